@@ -1,0 +1,24 @@
+import ./complex { Complex }
+
+const wave_count = 40
+
+// Carries the wall through two layers of the same transfers, and sums the absorption.
+fn absorbed(transfers: [Transfer], span: Span) -> F32 {
+  layer = pack_transfers(transfers)
+  var behind = rigid_wall(layer.size)
+  carry(layer, rigid_wall(layer.size), edit behind, span)
+  absorb(layer, behind, pack_weights(List.filled(transfers.size, 1.0)), span)
+}
+
+// Two of these give an admittance of 1, which absorbs everything.
+const half_match = Transfer { series: Complex(0.0), shunt: Complex(0.5) }
+
+test "each wave in a span counts once, and no other counts at all" {
+  span = Span { start: each(0..=wave_count), end: each(0, 1, 15, 16, 17, 32, 33, wave_count) }
+  poison = Complex(each(F64.nan(), F64.infinity(), 0.3))
+  transfers = List.filled_by(wave_count, wave => {
+    if span.has(wave) { half_match } else { Transfer { series: poison, shunt: poison } }
+  })
+
+  expect absorbed(transfers, span) == F32(max(span.end - span.start, 0))
+}
