@@ -10,13 +10,18 @@ pub type Incidence = diffuse | at(Degrees)
 
 pub data Tone { frequency: Hertz, weight: F64 }
 
-data Angle { cosine: F64, weight: F64 }
+// `cosine` is that of the angle from the wall's normal.
+data Wave { frequency: Hertz, cosine: F64, weight: F64 }
 
-const diffuse_angles: List<Angle> = paris_angles(32)
+data Node { at: F64, weight: F64 }
 
-// Paris's formula for a diffuse field integrates 2 cos θ over cos θ from 0 to 1. This returns its
-// Gauss-Legendre points.
-fn paris_angles(count: Size) -> List<Angle> {
+const gauss_nodes: List<Node> = gauss_legendre(32)
+
+// With this many panels the angles are so close that a resonance between two adds next to nothing.
+const max_panels = 64
+
+// Returns the nodes for an integral from 0 to 1.
+fn gauss_legendre(count: Size) -> List<Node> {
   List.filled_by(count, index => {
     var root = (pi * (F64(index) + 0.75) / (F64(count) + 0.5)).cos()
     for _ in 0..6 {
@@ -25,8 +30,7 @@ fn paris_angles(count: Size) -> List<Angle> {
     }
 
     (_, slope) = legendre(count, root)
-    cosine = (1.0 + root) / 2.0
-    Angle { cosine, weight: 2.0 * cosine / ((1.0 - root * root) * slope * slope) }
+    Node { at: (1.0 + root) / 2.0, weight: 1.0 / ((1.0 - root * root) * slope * slope) }
   })
 }
 
@@ -40,52 +44,66 @@ fn legendre(degree: Size, x: F64) -> (F64, F64) {
   (value, F64(degree) * (x * value - lower) / (x * x - 1.0))
 }
 
-// The waves go by rising frequency, and then by angle, so those in a model's range are one Span.
-pub type Field {
-  pub readonly tones: List<Tone>,
-  angles: List<Angle>,
-  pub readonly weights: List<Row>,
-}
-  claim every i in 0..@tones.size, k in i..@tones.size {
-    @tones[i].frequency <= @tones[k].frequency
+// Paris's formula for a diffuse field integrates 2 cos θ over cos θ from 0 to 1. A cavity resonates
+// at narrower angles as it gets deeper, and one set of nodes would miss those by up to 0.04. So
+// the integral is cut into 32 panels for each wavelength of depth.
+fn diffuse_waves(tone: Tone, depth: Millimeters) -> List<Wave> {
+  panels =
+    (32.0 * models.in_wavelengths(depth, tone.frequency)).ceil().to_int_clamped(1, max_panels)
+  var waves = List<Wave>()
+  for panel in 0..panels {
+    for node in gauss_nodes {
+      cosine = (F64(panel) + node.at) / F64(panels)
+      weight = tone.weight * 2.0 * cosine * node.weight / F64(panels)
+      waves.push(Wave { frequency: tone.frequency, cosine, weight })
+    }
   }
 
-pub fn Field.new(tones: [Tone], incidence: Incidence) -> Field {
-  rising = tones.sorted_by(tone => tone.frequency.units)
-  angles: List<Angle> = match incidence {
-    :diffuse => diffuse_angles
-    :at(degrees) => [Angle { cosine: F64(degrees).to_radians().cos(), weight: 1.0 }]
+  waves
+}
+
+fn Tone.waves(self, incidence: Incidence, depth: Millimeters) -> List<Wave> {
+  match incidence {
+    :diffuse => diffuse_waves(self, depth)
+    :at(degrees) => [
+      Wave { frequency: @frequency, cosine: F64(degrees).to_radians().cos(), weight: @weight },
+    ]
+  }
+}
+
+// The waves go by rising frequency, so those in a model's range are one Span.
+pub type Field { waves: List<Wave>, pub readonly weights: List<Row> }
+  claim every i in 0..@waves.size, k in i..@waves.size {
+    @waves[i].frequency <= @waves[k].frequency
   }
 
-  weights = rising.flat_map(tone => angles.map(angle => tone.weight * angle.weight))
-  Field { tones: rising, angles, weights: kernel.pack_weights(weights) }
+// The field has enough angles for stacks that are up to `depth` deep.
+pub fn Field.new(tones: [Tone], incidence: Incidence, depth: Millimeters) -> Field {
+  waves =
+    tones.flat_map(tone => tone.waves(incidence, depth)).sorted_by(wave => wave.frequency.units)
+  weights = kernel.pack_weights(waves.map(wave => wave.weight))
+  Field { waves, weights }
 }
 
-// Returns the waves of the tones from `start` up to `end`.
-pub fn Field.waves(self, start: Size, end: Size) -> Span {
-  Span { start: start * @angles.size, end: end * @angles.size }
-}
-
-pub fn Field.all_waves(self) -> Span { @waves(0, @tones.size) }
+pub fn Field.all_waves(self) -> Span { Span { start: 0, end: @waves.size } }
 
 pub fn Field.waves_in(self, range: Range) -> Span {
-  claim every index, tone in @tones, angle in 0..@angles.size {
-    result.has(index * @angles.size + angle) == range.has(tone.frequency)
-  }
+  claim every index, wave in @waves { result.has(index) == range.has(wave.frequency) }
+  claim result.end <= @waves.size
 
-  @waves(
-    @tones.partition_point(tone => tone.frequency < range.low),
-    @tones.partition_point(tone => tone.frequency <= range.high),
-  )
+  Span {
+    start: @waves.partition_point(wave => wave.frequency < range.low),
+    end: @waves.partition_point(wave => wave.frequency <= range.high),
+  }
 }
 
 // Works out what a layer does to each wave. All the roots and tangents are here, outside the
 // search.
 pub fn Field.transfers(self, model: Model, thickness: Millimeters) -> List<Transfers> {
   var transfers = List<Transfer>()
-  for tone in @tones {
-    medium = model.medium(thickness, tone.frequency)
-    for angle in @angles { transfers.push(medium.transfer(angle.cosine)) }
+  for tone in @waves.chunks_by(wave => wave.frequency) {
+    medium = model.medium(thickness, tone[0].frequency)
+    for wave in tone { transfers.push(medium.transfer(wave.cosine)) }
   }
 
   kernel.pack_transfers(transfers)

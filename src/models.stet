@@ -27,6 +27,10 @@ pub fn to_float(number: Hundredths) -> F64 { F64(number.units) / 100.0 }
 
 fn meters(thickness: Millimeters) -> F64 { F64(thickness) / 1000.0 }
 
+pub fn in_wavelengths(thickness: Millimeters, frequency: Hertz) -> F64 {
+  meters(thickness) * to_float(frequency) / sound_speed
+}
+
 // The frequencies from `low` to `high`, both included. It's empty if `low` is above `high`.
 pub data Range { low: Hundredths, high: Hundredths }
 
@@ -91,7 +95,7 @@ pub data Fluid { density: Complex, compressibility: Complex }
 
 pub fn Model.medium(self, thickness: Millimeters, frequency: Hertz) -> Medium {
   hz = to_float(frequency)
-  phase = tau * hz / sound_speed * meters(thickness)
+  phase = tau * in_wavelengths(thickness, frequency)
   match self {
     :air => :fluid(still_air(hz), phase)
     :miki(resistivity) => :fluid(miki(hz / F64(resistivity)), phase)

@@ -1,0 +1,112 @@
+import random
+import ./field { Degrees }
+import ./models { Holes, Hundredths, to_float }
+import ./plain
+
+const tolerance = 0.001
+
+fn air(thickness: Millimeters) -> Layer { Layer { model: :air, thickness } }
+
+fn wool(thickness: Millimeters) -> Layer { Layer { model: :miki(10_000), thickness } }
+
+fn fiber(thickness: Millimeters) -> Layer { Layer { model: :allard_champoux(20_000), thickness } }
+
+const board = Layer { model: :perforated(Holes { diameter: 5, open: 2 }), thickness: 9 }
+const foil = Layer { model: :perforated(Holes { diameter: 0.4, open: 1 }), thickness: 1 }
+
+const octaves: List<Hertz> = [31.5, 63, 125, 250, 500, 1000, 2000, 4000]
+
+fn expect_plain_curve(layers: Layers, frequencies: [Hertz], degrees: Degrees) {
+  for point in curve(layers, frequencies, :at(degrees), 10_000) {
+    expected = plain.absorption_at(layers, to_float(point.frequency), F64(degrees).to_radians())
+    expect (F64(point.absorption) - expected).abs() <= tolerance
+    expect not point.is_in_range or -1e-6 <= point.absorption <= 1.0 + 1e-6
+  }
+}
+
+test "any layers agree with the plain version" (
+  layers: Layers,
+  frequencies: List<Hertz>,
+  degrees: Degrees,
+) {
+  expect_plain_curve(layers, frequencies + octaves, degrees)
+}
+
+// Draws evenly on a log scale. Generated inputs lean toward the ends, and so miss resonances.
+fn draw(edit rng: random.Rng, low: Int, high: Int) -> Int {
+  (F64(low) * (F64(high) / F64(low)).pow(rng.float())).round().to_int_clamped(low, high)
+}
+
+fn draw_layer(edit rng: random.Rng) -> Layer {
+  model: Model = match rng.below(6) {
+    0 => :miki(draw(edit rng, 100, 10_000_000))
+    1 => :allard_champoux(draw(edit rng, 100, 10_000_000))
+    2 | 3 => :perforated(Holes {
+      diameter: Hundredths.units(draw(edit rng, 5, 10_000)),
+      open: Hundredths.units(draw(edit rng, 1, 7800)),
+    })
+    else => :air
+  }
+
+  Layer { model, thickness: draw(edit rng, 1, 10_000) }
+}
+
+test "stacks drawn from the whole of every range agree with the plain version" {
+  var rng = random.new(1)
+  for _ in 0..1000 {
+    layers = List.filled_by(draw(edit rng, 1, 12), _ => draw_layer(edit rng))
+    frequencies: List<Hertz> =
+      List.filled_by(8, _ => Hundredths.units(draw(edit rng, 100, 2_000_000)))
+    expect_plain_curve(layers, frequencies, rng.below(90))
+  }
+}
+
+test "a gap of a quarter or half a wavelength doesn't overflow" {
+  front = each(board, wool(50), air(100), air(200))
+  expect_plain_curve([front, air(100)], [857.5, 1715], 0)
+}
+
+test "a diffuse field agrees with the plain version" {
+  layers: Layers = each(
+    [wool(50)].list(),
+    [fiber(50), air(50)].list(),
+    [board, fiber(40), air(50)].list(),
+    [foil, air(99)].list(),
+    [board, air(91)].list(),
+    [foil, air(30), board, air(60)].list(),
+  )
+
+  for point in curve(layers, octaves, :diffuse, 100) {
+    expected = plain.diffuse_absorption(layers, to_float(point.frequency), 4000)
+    expect (F64(point.absorption) - expected).abs() <= tolerance
+  }
+}
+
+// These come from a separate script, which integrated over 20,000 angles.
+test "a diffuse field has the values that were worked out apart from this program" {
+  expect curve([wool(50)], [500], :diffuse, 50)[0].absorption.is_near(0.5895, 0.001)
+  expect curve([board, wool(40), air(50)], [250], :diffuse, 99)[0].absorption.is_near(0.8485, 0.001)
+  expect curve([foil, air(400)], [2000], :diffuse, 401)[0].absorption.is_near(0.2504, 0.001)
+}
+
+test "a bare gap absorbs nothing, and very deep light wool nearly everything" {
+  expect curve([air(100)], [500], :at(0), 100)[0].absorption < 1e-5
+  expect curve([wool(2000)], [8000], :at(0), 2000)[0].absorption > 0.99
+}
+
+test "a layer acts the same when it's cut in two" {
+  whole = curve([board, wool(80)], octaves, :diffuse, 100)
+  for index, point in curve([board, wool(30), wool(50)], octaves, :diffuse, 100) {
+    expect (point.absorption - whole[index].absorption).abs() < 1e-5
+  }
+}
+
+test "a target that's out of range adds nothing to the score, but keeps its weight" {
+  layers: Layers = [wool(100)]
+  [low, high] = curve(layers, [80, 125], :diffuse, 100) else panic("there are two frequencies")
+  expect not low.is_in_range and low.absorption > 0.1 and high.is_in_range
+
+  targets = [Target { frequency: 125 }, Target { frequency: 80, weight: 3 }]
+  expect score(layers, scoring_field(targets, :diffuse, 100)) == round_score(high.absorption / 4.0)
+  expect score(layers, scoring_field(targets[1..], :diffuse, 100)) is none
+}
