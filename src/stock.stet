@@ -1,0 +1,95 @@
+// The materials that can be bought, read from a CSV price list with a row for each thickness.
+import csv
+import ./models {
+  FlowResistivity, HoleDiameter, Holes, Hundredths, Millimeters, Model, OpenPercent,
+}
+
+// Per square meter, in any one currency.
+pub type Money = Decimal(2)
+pub type Price = Money where 0 <= it <= 1_000_000_000
+
+pub data Offer { thickness: Millimeters, price: Price }
+
+pub data Material { name: Text, model: Model, offers: List<Offer> }
+
+pub fn Material.price(self, thickness: Millimeters) -> Price? {
+  claim (result is none) == @offers.all(offer => offer.thickness != thickness)
+  claim if result is some(price) { @offers.has(Offer { thickness, price }) }
+
+  @offers.first_where(offer => offer.thickness == thickness)?.price
+}
+
+pub table Problem   | message: Str {
+  bad_name          | "a material's name can't be empty, begin with -, or have a +, a : or a control character"
+  needs_resistivity | "a porous material needs a flow_resistivity, and no hole_mm or open_percent"
+  needs_holes       | "a perforated sheet needs a hole_mm and an open_percent, and no flow_resistivity"
+  needs_nothing     | "air has no flow_resistivity, hole_mm or open_percent"
+  changed_material  | "an earlier row gives this material another model or other properties"
+  repeated_offer    | "an earlier row has this material in this thickness"
+}
+
+pub data BadRow { line: Int, problem: Problem }
+
+pub BadRow is Shown {
+  fn text(self) -> Text { "line {@line}: {@problem.message}" }
+}
+
+type ModelName = air | miki | allard_champoux | perforated
+
+data Row {
+  material: Text,
+  model: ModelName,
+  thickness_mm: Millimeters,
+  price: Price,
+  flow_resistivity: FlowResistivity?,
+  hole_mm: HoleDiameter?,
+  open_percent: OpenPercent?,
+}
+
+Row is csv.Csv
+
+// A name has to survive being printed in a stack, and passed back on the command line.
+fn is_name(name: Str) -> Bool {
+  not name.is_empty()
+    and not name.starts_with("-")
+    and not name.chars.any(c => c is '+' | ':' or c.is_unsafe_to_print())
+}
+
+fn Row.to_model(self) -> Model {
+  match (@model, @flow_resistivity, @hole_mm, @open_percent) {
+    (:air, none, none, none) => :air
+    (:miki, some(resistivity), none, none) => :miki(resistivity)
+    (:allard_champoux, some(resistivity), none, none) => :allard_champoux(resistivity)
+    (:perforated, none, some(diameter), some(open)) => :perforated(Holes { diameter, open })
+    (:air, _, _, _) => fail Problem.needs_nothing
+    (:miki | :allard_champoux, _, _, _) => fail Problem.needs_resistivity
+    (:perforated, _, _, _) => fail Problem.needs_holes
+  }
+}
+
+fn add_row(edit materials: Map<Text, Material>, row: Row) {
+  if not is_name(row.material) { fail Problem.bad_name }
+  model = row.to_model()
+  edit material =
+    materials.get_or_insert(row.material, Material { name: row.material, model, offers: [] })
+  if material.model != model { fail Problem.changed_material }
+  if material.price(row.thickness_mm) is not none { fail Problem.repeated_offer }
+  material.offers.push(Offer { thickness: row.thickness_mm, price: row.price })
+}
+
+// Returns the materials in the order in which they first appear.
+pub fn parse(text: Str) -> List<Material> {
+  options = csv.RecordOptions {
+    allow_missing: ["flow_resistivity", "hole_mm", "open_percent"],
+    trim_cells: true,
+  }
+
+  var reader = csv.named_reader(text, ','), materials = Map<Text, Material>()
+  while reader.next() {
+    add_row(edit materials, reader.decode<Row>(options)) catch Problem(problem) {
+      fail BadRow { line: reader.line, problem }
+    }
+  }
+
+  materials.values()
+}
