@@ -1,5 +1,6 @@
 // A construction: pieces of the stock's materials, written as in "board:6 + wool:50 + air:25".
-import ./absorption { Layer, Layers }
+import ./absorption { Layer, Layers, Score, Target }
+import ./field { Incidence }
 import ./models { Millimeters, Model }
 import ./stock { Material, Money }
 
@@ -74,4 +75,17 @@ pub fn parse(written: Str, materials: [Material]) -> Stack {
   if Millimeters.of(depth(stack)) is none { fail BadStack.too_deep }
   if not has_open_holes(stack, materials) { fail BadStack.blocked_holes }
   stack
+}
+
+// A stack with its score, which is none if no target is within its range.
+pub data Rated { stack: Stack, score: Score? }
+
+pub fn rate(
+  stack: [Piece],
+  materials: [Material],
+  targets: [Target],
+  incidence: Incidence,
+) -> Rated {
+  field = absorption.scoring_field(targets, incidence, depth(stack))
+  Rated { stack, score: absorption.score(layers(stack, materials), field) }
 }
