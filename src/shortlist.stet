@@ -1,0 +1,43 @@
+// The best few stacks so far, with only the best way to build each set of layers.
+import ./absorption { Layers, Score }
+import ./stacks { Stack }
+import ./stock { Money }
+
+pub type Places = Int where 1 <= it <= 100
+
+pub data Rank { score: Score, cost: Money, depth: Size, pieces: Size }
+
+// The higher score wins. Ties go to the cheaper stack, then the thinner, and then the simpler.
+pub fn Rank.beats(self, other: Rank) -> Bool {
+  claim if @score > other.score { result }
+  claim if @score < other.score { not result }
+
+  if @score != other.score { return @score > other.score }
+  (@cost, @depth, @pieces) < (other.cost, other.depth, other.pieces)
+}
+
+pub data Entry { rank: Rank, stack: Stack, layers: Layers }
+
+pub type Shortlist { places: Places, pub readonly entries: List<Entry> = [] }
+  claim @entries.size <= @places
+  claim every i in 0..@entries.size, k in i..@entries.size {
+    not @entries[k].rank.beats(@entries[i].rank)
+  }
+
+pub fn Shortlist.new(places: Places) -> Shortlist { Shortlist { places } }
+
+// This is cheap, so that the search needn't build an Entry for a stack that has no chance.
+pub fn Shortlist.has_place_for(self, rank: Rank) -> Bool {
+  @entries.size < @places or rank.beats(@entries[@entries.size - 1].rank)
+}
+
+pub fn Shortlist.offer(edit self, take entry: Entry) {
+  if @entries.find_where(held => held.layers == entry.layers) is some(twin) {
+    if not entry.rank.beats(@entries[twin].rank) { return }
+    _ = @entries.remove(twin)
+  }
+
+  place = @entries.find_where(held => entry.rank.beats(held.rank)) else @entries.size
+  @entries.insert(place, entry)
+  @entries.truncate(@places)
+}
