@@ -1,0 +1,166 @@
+// Tries every stack that can be built within the limits, and keeps the best.
+//
+// Stacks grow outward from the wall. Those with the same back share its admittance, so a stack
+// costs one pass of the kernel however many layers it has.
+import parallel
+import ./absorption { Target }
+import ./field { Field, Incidence }
+import ./kernel { Admittances, Span, Transfers }
+import ./models { Millimeters, Model }
+import ./shortlist { Entry, Places, Rank, Shortlist }
+import ./slabs { Slab }
+import ./stacks { Piece, Rated }
+import ./stock { Material, Money }
+
+pub type PieceCount = Size where it >= 1
+
+pub data Limits { depth: Millimeters, pieces: PieceCount, budget: Money? = none }
+
+pub data Outcome { best: List<Rated>, compared: Int }
+
+// A slab, with all that the inner loop needs to know of it.
+data Choice { slab: Slab, model: Model, trusted: Span, transfers: List<Transfers> }
+
+// What all threads read.
+data Job { materials: [Material], limits: Limits, field: Field, choices: List<Choice> }
+
+// The totals of a stack so far, and its front slab. `trusted` has the waves within every range.
+data Tally { depth: Size, pieces: Size, cost: Money, trusted: Span, front: Size? }
+
+// What one thread changes. `path` has the choices behind the one that's being tried.
+data Walk { path: List<Size>, shortlist: Shortlist, compared: Int }
+
+pub fn best(
+  materials: [Material],
+  targets: [Target],
+  incidence: Incidence,
+  limits: Limits,
+  places: Places,
+) -> Outcome {
+  // Every stack fits the depth, and has only stocked thicknesses.
+  claim every rated in result.best { rated.stack.sum(piece => piece.thickness) <= limits.depth }
+  claim every rated in result.best, piece in rated.stack {
+    piece.material < materials.size
+      and materials[piece.material].offers.any(offer => offer.thickness == piece.thickness)
+  }
+
+  job = prepare(materials, absorption.scoring_field(targets, incidence, limits.depth), limits)
+  var shortlist = Shortlist(places), compared = 0
+  for walk in parallel.filled_by(job.choices.size, first => job.walk_from(first, places)) {
+    compared += walk.compared
+    for entry in walk.shortlist.entries { shortlist.offer(entry) }
+  }
+
+  ranked = shortlist.entries.map(entry => Rated { stack: entry.stack, score: entry.rank.score })
+  if not ranked.all(rated => limits.allow(rated.stack, materials)) {
+    panic("the search only builds stacks that are within the limits")
+  }
+
+  Outcome { best: ranked, compared }
+}
+
+// Judges a finished stack from the stock alone, with none of the search's running totals.
+fn Limits.allow(self, stack: [Piece], materials: [Material]) -> Bool {
+  cost = stacks.cost(stack, materials) else return false
+  stacks.depth(stack) <= @depth and stack.size <= @pieces and @can_afford(cost)
+}
+
+fn Limits.can_afford(self, cost: Money) -> Bool {
+  budget = @budget else return true
+  cost <= budget
+}
+
+fn prepare(materials: [Material], take field: Field, limits: Limits) -> Job {
+  choices = parallel.map(slabs.all(materials, limits.depth, limits.pieces), slab => {
+    model = materials[slab.material].model
+    trusted = field.waves_in(model.range(slab.thickness))
+    Choice { slab, model, trusted, transfers: field.transfers(model, slab.thickness) }
+  })
+
+  Job { materials, limits, field, choices }
+}
+
+// Tries every stack that has the given choice against the wall.
+fn Job.walk_from(self, first: Size, places: Places) -> Walk {
+  var walk = Walk { path: [], shortlist: Shortlist(places), compared: 0 }
+  bare_wall = Tally { depth: 0, pieces: 0, cost: 0, trusted: @field.all_waves(), front: none }
+  levels = min(@limits.pieces, @limits.depth / @choices[0].slab.thickness)
+  var admittances = List.filled(levels, kernel.rigid_wall(@field.weights.size))
+  @try_choices(first, first + 1, bare_wall, edit admittances, edit walk)
+  walk
+}
+
+// Tries some of the choices in front of a stack, and every stack that can be built on those. The
+// first of `admittances` is that of the stack, and the others are room for those in front of it.
+fn Job.try_choices(
+  self,
+  start: Size,
+  end: Size,
+  behind: Tally,
+  edit admittances: [List<Admittances>],
+  edit walk: Walk,
+) {
+  for index in start..end {
+    choice = @choices[index]
+    if behind.depth + choice.slab.thickness > @limits.depth { break }  // The rest are thicker.
+    tally = @add(behind, index) else continue
+
+    // Air in front would only move the wall out into the room.
+    if choice.model is not :air {
+      mean = kernel.absorb(choice.transfers, admittances[0], @field.weights, tally.trusted)
+      rank = Rank {
+        score: absorption.round_score(mean),
+        cost: tally.cost,
+        depth: tally.depth,
+        pieces: tally.pieces,
+      }
+
+      walk.compared += 1
+      if walk.shortlist.has_place_for(rank) {
+        walk.shortlist.offer(@entry(walk.path + [index], rank))
+      }
+    }
+
+    if @has_room_for_more(tally) {
+      kernel.carry(choice.transfers, admittances[0], edit admittances[1], tally.trusted)
+      walk.path.push(index)
+      @try_choices(0, @choices.size, tally, edit admittances[1..], edit walk)
+      _ = walk.path.pop()
+    }
+  }
+}
+
+// Returns none if the choice can't go in front, or would leave no target within range.
+fn Job.add(self, behind: Tally, index: Size) -> Tally? {
+  choice = @choices[index]
+  tally = Tally {
+    depth: behind.depth + choice.slab.thickness,
+    pieces: behind.pieces + choice.slab.pieces.size,
+    cost: behind.cost + choice.slab.cost,
+    trusted: behind.trusted.overlap(choice.trusted),
+    front: index,
+  }
+
+  if tally.pieces > @limits.pieces or not @limits.can_afford(tally.cost) { return none }
+  if tally.trusted.is_empty() { return none }
+  if not stacks.can_cover(choice.model, behind.front.map(last => @choices[last].model)) {
+    return none
+  }
+
+  // Two slabs of one material are tried as a single thicker one.
+  if behind.front is some(last) and @choices[last].slab.material == choice.slab.material {
+    return none
+  }
+
+  tally
+}
+
+fn Job.has_room_for_more(self, tally: Tally) -> Bool {
+  tally.pieces < @limits.pieces and tally.depth + @choices[0].slab.thickness <= @limits.depth
+}
+
+// `path` goes from the wall to the room.
+fn Job.entry(self, path: [Size], rank: Rank) -> Entry {
+  stack = path.reversed().flat_map(index => @choices[index].slab.pieces)
+  Entry { rank, stack, layers: stacks.layers(stack, @materials) }
+}

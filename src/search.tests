@@ -1,0 +1,168 @@
+import ./absorption { Layers, Score }
+import ./models { Hertz, Holes, to_float }
+import ./plain
+import ./samples
+import ./stacks { Stack }
+import ./stock { Offer }
+
+// Returns every sequence of stocked pieces within the depth and the count, with its cost.
+fn every_stack(materials: [Material], depth: Int, pieces: Int) -> List<(Stack, Money)> {
+  var found: List<(Stack, Money)> = [([], 0)]
+  if pieces == 0 { return found }
+  for index, material in materials {
+    for offer in material.offers.filter(each => each.thickness <= depth) {
+      for (rest, cost) in every_stack(materials, depth - offer.thickness, pieces - 1) {
+        found.push(
+          (
+            [Piece { material: index, thickness: offer.thickness }].list() + rest,
+            cost + offer.price,
+          )
+        )
+      }
+    }
+  }
+
+  found
+}
+
+fn is_worth_building(stack: Stack, materials: [Material]) -> Bool {
+  is_sheet = stack.map(piece => materials[piece.material].model is :perforated(_))
+  not stack.is_empty()
+    and materials[stack[0].material].model is not :air
+    and not is_sheet[stack.size - 1]
+    and every i in 1..stack.size { not (is_sheet[i - 1] and is_sheet[i]) }
+}
+
+// What the ranking goes by, in order.
+type Standing = (Int, Money, Int, Int)
+
+fn standing(stack: Stack, score: Score, cost: Money) -> Standing {
+  (-score.units, cost, stack.sum(piece => piece.thickness), stack.size)
+}
+
+// Scores each stack by itself, and sorts them all.
+fn exhaustive(materials: [Material], field: Field, limits: Limits) -> List<Standing> {
+  var scored = List<(Standing, Layers)>()
+  for (stack, cost) in every_stack(materials, limits.depth, limits.pieces) {
+    if not is_worth_building(stack, materials) or cost > (limits.budget else cost) { continue }
+    layers = stacks.layers(stack, materials)
+    score = absorption.score(layers, field) else continue
+    scored.push((standing(stack, score, cost), layers))
+  }
+
+  var seen = List<Layers>(), standings = List<Standing>()
+  for (place, layers) in scored.sorted_by(each => each.0) {
+    if seen.has(layers) { continue }
+    seen.push(layers)
+    standings.push(place)
+  }
+
+  standings
+}
+
+fn expect_exhaustive(
+  materials: [Material],
+  targets: [Target],
+  incidence: Incidence,
+  limits: Limits,
+  places: Places,
+) {
+  found = best(materials, targets, incidence, limits, places).best.map(rated => {
+    score = rated.score else panic("a proposal has a score")
+    standing(rated.stack, score, stacks.cost(rated.stack, materials) else panic("it's stocked"))
+  })
+
+  field = absorption.scoring_field(targets, incidence, limits.depth)
+  expect found == exhaustive(materials, field, limits).first_items(places)
+}
+
+fn targets_at(frequencies: [Hertz]) -> List<Target> {
+  frequencies.map(frequency => Target { frequency })
+}
+
+table Product | model: Model {
+  gap         | :air
+  wool        | :allard_champoux(20_000)
+  foam        | :miki(12_000)
+  felt        | :miki(40_000)
+  board       | :perforated(Holes { diameter: 4, open: 0.5 })
+  foil        | :perforated(Holes { diameter: 0.5, open: 1 })
+}
+
+type Few = Int where 1 <= it <= 4
+type Tens = Int where 1 <= it <= 12
+
+test "any small stock gives what trying everything gives" (
+  rows: [(Product, Few, Few); 6],
+  depth: Tens,
+  pieces: Few,
+  budget: Tens?,
+  places: Tens,
+) {
+  var materials =
+    Product.all.map(product => Material { name: product.name, model: product.model, offers: [] })
+  for (product, tens, price) in rows {
+    edit material = materials[Int(product)]
+    offer = Offer { thickness: 10 * tens, price: Money.units(price) }
+    if material.price(offer.thickness) is none { material.offers.push(offer) }
+  }
+
+  limits = Limits { depth: 10 * depth, pieces, budget: budget.map(cents => Money.units(cents)) }
+  expect_exhaustive(materials, targets_at([40, 100, 250, 3000]), :at(30), limits, places)
+}
+
+test "a diffuse field gives what trying everything gives, at the edge of the depth" {
+  limits = Limits { depth: each(99, 100), pieces: 4, budget: each(none, 20.00) }
+  expect_exhaustive(samples.materials(), targets_at([125, 63]), :diffuse, limits, each(3, 100))
+}
+
+test "each proposal's score is the plain version's, at the targets within its range" {
+  materials = samples.materials()
+  targets = [Target { frequency: 250, weight: 3 }, Target { frequency: 63 }]
+  ranked = best(materials, targets, :diffuse, Limits { depth: 100, pieces: 3 }, 20).best
+  expect ranked.size == 20
+  for rated in ranked {
+    layers = stacks.layers(rated.stack, materials)
+    has_foam = rated.stack.any(piece => materials[piece.material].name == "foam")
+    low = if has_foam { 0.0 } else { plain.diffuse_absorption(layers, 63.0, 200) }
+    expected = (3.0 * plain.diffuse_absorption(layers, 250.0, 200) + low) / 4.0
+    expect rated.score is some(score) and (F64(score.units) / 1000.0).is_near(expected, 0.001)
+  }
+}
+
+test "a stack that only looks better out of range doesn't win" {
+  materials = stock.parse("""
+    material,model,thickness_mm,price,flow_resistivity
+    thick,miki,100,1,12000
+    thin,allard_champoux,20,9,12000
+    """)
+
+  (targets, limits) = (targets_at([100]), Limits { depth: 100, pieces: 1 })
+  curves = ["thick:100", "thin:20"].map(text => {
+    absorption.curve(stacks.layers(stacks.parse(text, materials), materials), [100], :diffuse, 100)
+  })
+
+  expect curves[0][0].absorption > 2.0 * curves[1][0].absorption
+  expect best(materials, targets, :diffuse, limits, 5).best
+      .map(rated => stacks.text(rated.stack, materials))
+    == ["thin:20"]
+}
+
+test "an empty stock, or one that doesn't fit, gives nothing" {
+  materials = each([], samples.materials())
+  expect best(materials, targets_at([125]), :diffuse, Limits { depth: 24, pieces: 4 }, 5)
+    == Outcome { best: [], compared: 0 }
+}
+
+test "the final check refuses a stack that breaks any limit" {
+  materials = samples.materials()
+  limits = Limits { depth: 100, pieces: 2, budget: 14 }
+  expect limits.allow(stacks.parse("wool:50+wool:50", materials), materials)
+  expect not Limits { ..limits, depth: 99 }.allow(
+    stacks.parse("wool:50+wool:50", materials),
+    materials,
+  )
+  for text in ["wool:49", "wool:25+wool:25+air:25", "foam:50+wool:25"] {
+    expect not limits.allow(stacks.parse(text, materials), materials)
+  }
+}
