@@ -2,13 +2,14 @@
 import cli
 import io
 import system
-import ./options { Command, Predict }
+import ./options { Command, Predict, Search }
 import ./report
+import ./search { Limits }
 import ./stacks
 import ./stock { Material }
 
 // The ways that a run can fail. Each one holds the message for the user.
-type Failure = bad_input(Text) | write_failed(Text)
+type Failure = nothing_found | bad_input(Text) | write_failed(Text)
 
 fn read_stock(file: cli.File) -> List<Material> {
   text = io.read_text(file.path()) catch e { fail Failure.bad_input("{e}") }
@@ -29,9 +30,20 @@ fn predict(materials: [Material], written: [Text], given: Predict) -> Text {
   report.render(rated, materials, targets, incidence)
 }
 
+fn propose(materials: [Material], given: Search) -> Text {
+  incidence = options.incidence(given.angle)
+  limits = Limits { depth: given.depth, pieces: given.pieces, budget: given.budget }
+  outcome = search.best(materials, given.hz.list, incidence, limits, given.top)
+  if outcome.best.is_empty() { fail Failure.nothing_found }
+
+  report.search_heading(outcome.compared, limits)
+    + report.render(outcome.best, materials, given.hz.list, incidence)
+}
+
 fn run(command: Command) {
   output = match command {
     :predict(file, written, given) => predict(read_stock(file), written, given)
+    :search(file, given) => propose(read_stock(file), given)
   }
 
   io.with_stdout(printer => printer(output)) catch e {
@@ -48,6 +60,10 @@ fn main() -> u8 {
   command = cli.read<Command>("absorber") catch e { return cli.report(e) }
   run(command) catch failure {
     return match failure {
+      :nothing_found => report_error(
+        1,
+        "no stack both fits the limits and is within its models' range at one of the frequencies",
+      )
       :bad_input(message) => report_error(2, message)
       :write_failed(message) => report_error(3, message)
     }

@@ -30,6 +30,27 @@ test "predict takes one angle, needs no targets, and wraps many curves" with sce
   })
 }
 
+const proposals: [u8] = embed "../test/search.out"
+
+test "search prints the best stacks, and predict agrees with it" with scenarios {
+  with_tool(() => {
+    result = run_command("search stock.csv --depth 100 --hz 100,160:2 --budget 25 --top 3")
+    expect result == CommandResult { stdout: proposals.utf8_lossy() }
+
+    winner = result.stdout.lines()[4]
+    stack = (winner.split_text("  ").last() else panic("a row has cells")).replace(" ", "")
+    expect run_command("predict stock.csv {stack} --hz 100,160:2").stdout.lines()[3] == winner
+  })
+}
+
+test "search exits with 1 if it has nothing to propose" with scenarios {
+  limits = each("--depth 24", "--depth 100 --budget 2.99")
+  with_tool(() => {
+    result = run_command("search stock.csv --hz 125 {limits}")
+    expect result.exit_code == 1 and result.stdout == "" and result.stderr.contains("no stack")
+  })
+}
+
 test "bad input is refused, and nothing else is printed" with scenarios {
   with_tool(() => {
     expect run_command("predict x wool:50") == refusal("\"x\": no such file or folder")
@@ -37,6 +58,7 @@ test "bad input is refused, and nothing else is printed" with scenarios {
       == refusal("\"felt:5\": it names a material that isn't in the stock")
     expect run_command("predict stock.csv wool:50 --angle 90")
       == refusal("--angle must be 0 to 89 (see --help)")
+    expect run_command("search stock.csv --hz 125 --depth 99.5").exit_code == 2
     expect run_command("predict bad.csv air:5").stderr
       .starts_with("absorber: bad.csv: thickness_mm")
   })

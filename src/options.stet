@@ -2,12 +2,17 @@
 import cli
 import ./absorption { Target, Weight }
 import ./field { Degrees, Incidence }
-import ./models { Hertz, Hundredths }
+import ./models { Hertz, Hundredths, Millimeters }
+import ./search { PieceCount }
+import ./shortlist { Places }
+import ./stock { Price }
 
 // Predicts how much sound a stack of layers on a wall absorbs. STOCK is a CSV price list.
 pub type Command =
   // print the curves of stacks such as wool:50+air:25
   | predict(stock: cli.File, stacks: Stacks, Predict)
+  // find the stocked stacks that absorb the most
+  | search(stock: cli.File, Search)
 
 pub Command is cli.Cli
 
@@ -19,6 +24,19 @@ pub data Predict {
 }
 
 pub Predict is cli.Cli { hz as "--hz LIST", angle as "--angle DEGREES" }
+
+pub data Search {
+  depth: Millimeters,  // the depth that a stack has to fit
+  hz: Targets,  // the frequencies that matter, each with an optional weight, as in 63,80:2,125
+  angle: Degrees?,  // sound arrives at this angle from the normal, and not from all angles
+  pieces: PieceCount = 4,  // the most pieces in a stack, counting air gaps
+  budget: Price?,  // the most that a square meter may cost
+  top: Places = 4,  // how many stacks to show
+}
+
+pub Search is cli.Cli {
+  depth as "--depth MM", hz as "--hz LIST", angle as "--angle DEGREES", budget as "--budget PRICE"
+}
 
 pub fn incidence(angle: Degrees?) -> Incidence {
   if angle is some(degrees) { :at(degrees) } else { :diffuse }

@@ -3,6 +3,7 @@ import unicode
 import ./absorption { Point, Target }
 import ./field { Incidence }
 import ./models { Hertz, Hundredths }
+import ./search { Limits }
 import ./stacks { Piece, Rated }
 import ./stock { Material }
 
@@ -43,6 +44,12 @@ pub fn render(
   }
 
   sections.join("\n")
+}
+
+pub fn search_heading(compared: Int, limits: Limits) -> Text {
+  budget = limits.budget.map(most => ", for at most {most}") else ""
+  noun = if compared == 1 { "stack" } else { "stacks" }
+  "Compared {compared.with_commas()} {noun} of up to {limits.pieces.with_noun("piece", "pieces")} in {limits.depth} mm{budget}.\n"
 }
 
 fn heading(incidence: Incidence) -> Text {

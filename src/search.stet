@@ -12,7 +12,7 @@ import ./slabs { Slab }
 import ./stacks { Piece, Rated }
 import ./stock { Material, Money }
 
-pub type PieceCount = Size where it >= 1
+pub type PieceCount = Int where it >= 1
 
 pub data Limits { depth: Millimeters, pieces: PieceCount, budget: Money? = none }
 
@@ -116,9 +116,7 @@ fn Job.try_choices(
       }
 
       walk.compared += 1
-      if walk.shortlist.has_place_for(rank) {
-        walk.shortlist.offer(@entry(walk.path + [index], rank))
-      }
+      if walk.shortlist.has_place_for(rank) { walk.shortlist.offer(@entry(index, walk.path, rank)) }
     }
 
     if @has_room_for_more(tally) {
@@ -159,8 +157,9 @@ fn Job.has_room_for_more(self, tally: Tally) -> Bool {
   tally.pieces < @limits.pieces and tally.depth + @choices[0].slab.thickness <= @limits.depth
 }
 
-// `path` goes from the wall to the room.
-fn Job.entry(self, path: [Size], rank: Rank) -> Entry {
-  stack = path.reversed().flat_map(index => @choices[index].slab.pieces)
+// `path` goes from the wall to the slab that's behind `front`.
+fn Job.entry(self, front: Size, path: [Size], rank: Rank) -> Entry {
+  var stack = @choices[front].slab.pieces
+  for index in reverse path { stack.extend(@choices[index].slab.pieces) }
   Entry { rank, stack, layers: stacks.layers(stack, @materials) }
 }
