@@ -96,26 +96,65 @@ pub simd fn carry(
   }
 }
 
+// The share of the arriving power that's absorbed. The arriving pressure is half of pressure plus
+// velocity, which gives the 4.
+inline fn Face.absorption(self) -> F32 {
+  4.0 * @power() / squared_size(@pressure_re + @velocity_re, @pressure_im + @velocity_im)
+}
+
+// Returns the absorption of a block's waves, with 0 for those outside `span`. Giving those a weight
+// of 0 wouldn't do, since it would let a NaN through.
+inline fn absorption_row(layer: Transfers, behind: Admittances, block: Size, span: Span) -> Row {
+  first = i32((span.start - block * lanes).clamp(0, lanes))
+  end = i32((span.end - block * lanes).clamp(0, lanes))
+  var absorbed = [F32(0); lanes]
+  for lane in 0..lanes {
+    absorption = face(layer, behind, lane).absorption()
+    absorbed[lane] = if (first <= i32(lane)) & (i32(lane) < end) { absorption } else { 0.0 }
+  }
+
+  absorbed
+}
+
 // Returns the weighted sum of the absorption in front of a layer, over just the waves in `span`.
 pub simd fn absorb(layer: [Transfers], behind: [Admittances], weights: [Row], span: Span) -> F32 {
   require behind.size == layer.size, weights.size == layer.size, span.end <= layer.size * lanes
 
   var sums = [F32(0); lanes]
   for block in span.start / lanes..span.end.ceil_div(lanes) {
-    first = i32(max(span.start - block * lanes, 0))
-    end = i32(min(span.end - block * lanes, lanes))
+    absorbed = absorption_row(layer[block], behind[block], block, span)
     for lane in 0..lanes {
-      at = face(layer[block], behind[block], lane)
-      arriving = squared_size(at.pressure_re + at.velocity_re, at.pressure_im + at.velocity_im)
-      sum = weights[block][lane].mul_add(at.power() / arriving, sums[lane])
-
-      // A weight of 0 wouldn't do for the other waves, since it would let a NaN through.
-      sums[lane] = if (first <= i32(lane)) & (i32(lane) < end) { sum } else { sums[lane] }
+      sums[lane] = weights[block][lane].mul_add(absorbed[lane], sums[lane])
     }
   }
 
-  // The arriving pressure is half of pressure plus velocity, which leaves a factor of 4.
-  4.0 * total(sums)
+  total(sums)
+}
+
+// Whether `absorb` would fall short of the sum of all the weights by more than `allowed`. No wave
+// can make up for another, so this stops once the answer is yes. That's usually within the lowest
+// frequencies, which are the hardest to absorb and have the fewest angles.
+pub simd fn misses_more_than(
+  allowed: F32,
+  layer: [Transfers],
+  behind: [Admittances],
+  weights: [Row],
+  span: Span,
+) -> Bool {
+  require behind.size == layer.size, weights.size == layer.size
+
+  var missed = [F32(0); lanes]
+  for block in 0..layer.size {
+    absorbed = absorption_row(layer[block], behind[block], block, span)
+    for lane in 0..lanes {
+      missed[lane] = weights[block][lane].mul_add(1.0 - absorbed[lane], missed[lane])
+    }
+
+    // Adding across lanes costs about as much as a block does, so it isn't done for each one.
+    if block % 4 == 3 and total(missed) > allowed { return true }
+  }
+
+  total(missed) > allowed
 }
 
 inline fn total(sums: Row) -> F32 {

@@ -22,3 +22,17 @@ test "each wave in a span counts once, and no other counts at all" {
 
   expect absorbed(transfers, span) == F32(max(span.end - span.start, 0))
 }
+
+test "the early exit agrees with the full sum, and a wave outside the span is all missed" {
+  count = 160
+  span = Span { start: each(0, 5, 70), end: each(70, 150, count) }
+  poison = Transfer { series: Complex(F64.nan()), shunt: Complex(F64.nan()) }
+  matched = Transfer { series: Complex(0.0), shunt: Complex(1.0) }
+  layer =
+    pack_transfers(List.filled_by(count, wave => if span.has(wave) { matched } else { poison }))
+  (wall, weights) = (rigid_wall(layer.size), pack_weights(List.filled(count, 1.0)))
+
+  missed = F32(count) - absorb(layer, wall, weights, span)
+  expect misses_more_than(missed - 0.5, layer, wall, weights, span)
+  expect not misses_more_than(missed, layer, wall, weights, span)
+}

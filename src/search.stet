@@ -3,7 +3,7 @@
 // Stacks grow outward from the wall. Those with the same back share its admittance, so a stack
 // costs one pass of the kernel however many layers it has.
 import parallel
-import ./absorption { Target }
+import ./absorption { Score, Target }
 import ./field { Field, Incidence }
 import ./kernel { Admittances, Span, Transfers }
 import ./models { Millimeters, Model }
@@ -28,7 +28,7 @@ data Job { materials: [Material], limits: Limits, field: Field, choices: List<Ch
 data Tally { depth: Size, pieces: Size, cost: Money, trusted: Span, front: Size? }
 
 // What one thread changes. `path` has the choices behind the one that's being tried.
-data Walk { path: List<Size>, shortlist: Shortlist, compared: Int }
+data Walk { path: List<Size>, shortlist: Shortlist, allowed_miss: F32, compared: Int }
 
 pub fn best(
   materials: [Material],
@@ -82,7 +82,13 @@ fn prepare(materials: [Material], take field: Field, limits: Limits) -> Job {
 
 // Tries every stack that has the given choice against the wall.
 fn Job.walk_from(self, first: Size, places: Places) -> Walk {
-  var walk = Walk { path: [], shortlist: Shortlist(places), compared: 0 }
+  var walk = Walk {
+    path: [],
+    shortlist: Shortlist(places),
+    allowed_miss: allowed_miss(0),
+    compared: 0,
+  }
+
   bare_wall = Tally { depth: 0, pieces: 0, cost: 0, trusted: @field.all_waves(), front: none }
   levels = min(@limits.pieces, @limits.depth / @choices[0].slab.thickness)
   var admittances = List.filled(levels, kernel.rigid_wall(@field.weights.size))
@@ -107,16 +113,17 @@ fn Job.try_choices(
 
     // Air in front would only move the wall out into the room.
     if choice.model is not :air {
-      mean = kernel.absorb(choice.transfers, admittances[0], @field.weights, tally.trusted)
-      rank = Rank {
-        score: absorption.round_score(mean),
-        cost: tally.cost,
-        depth: tally.depth,
-        pieces: tally.pieces,
-      }
-
       walk.compared += 1
-      if walk.shortlist.has_place_for(rank) { walk.shortlist.offer(@entry(index, walk.path, rank)) }
+      (transfers, weights) = (choice.transfers, @field.weights)
+      if not kernel.misses_more_than(
+        walk.allowed_miss,
+        transfers,
+        admittances[0],
+        weights,
+        tally.trusted,
+      ) {
+        @enter(index, tally, admittances[0], edit walk)
+      }
     }
 
     if @has_room_for_more(tally) {
@@ -157,9 +164,25 @@ fn Job.has_room_for_more(self, tally: Tally) -> Bool {
   tally.pieces < @limits.pieces and tally.depth + @choices[0].slab.thickness <= @limits.depth
 }
 
-// `path` goes from the wall to the slab that's behind `front`.
-fn Job.entry(self, front: Size, path: [Size], rank: Rank) -> Entry {
+// Scores the stack that has `front` before the walk's path, and offers it to the shortlist.
+fn Job.enter(self, front: Size, tally: Tally, behind: [Admittances], edit walk: Walk) {
+  mean = kernel.absorb(@choices[front].transfers, behind, @field.weights, tally.trusted)
+  rank = Rank {
+    score: absorption.round_score(mean),
+    cost: tally.cost,
+    depth: tally.depth,
+    pieces: tally.pieces,
+  }
+
+  if not walk.shortlist.has_place_for(rank) { return }
+
   var stack = @choices[front].slab.pieces
-  for index in reverse path { stack.extend(@choices[index].slab.pieces) }
-  Entry { rank, stack, layers: stacks.layers(stack, @materials) }
+  for index in reverse walk.path { stack.extend(@choices[index].slab.pieces) }
+  layers = stacks.layers(stack, @materials)
+  walk.shortlist.offer(Entry { rank, stack, layers })
+  walk.allowed_miss = allowed_miss(walk.shortlist.score_to_match())
 }
+
+// Returns how far below 1 a mean can be and still round to `score`, with as much again to spare
+// for the kernel's own rounding.
+fn allowed_miss(score: Score) -> F32 { F32(1000 - score.units + 1) / 1000.0 }

@@ -31,6 +31,15 @@ pub fn Shortlist.has_place_for(self, rank: Rank) -> Bool {
   @entries.size < @places or rank.beats(@entries[@entries.size - 1].rank)
 }
 
+// A stack with a lower score has no place.
+pub fn Shortlist.score_to_match(self) -> Score {
+  claim every rank: Rank {
+    if @has_place_for(rank) { rank.score >= result }
+  }
+
+  if @entries.size < @places { 0 } else { @entries[@entries.size - 1].rank.score }
+}
+
 pub fn Shortlist.offer(edit self, take entry: Entry) {
   if @entries.find_where(held => held.layers == entry.layers) is some(twin) {
     if not entry.rank.beats(@entries[twin].rank) { return }
