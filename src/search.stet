@@ -39,9 +39,14 @@ pub fn best(
 ) -> Outcome {
   // Every stack fits the depth, and has only stocked thicknesses.
   claim every rated in result.best { rated.stack.sum(piece => piece.thickness) <= limits.depth }
-  claim every rated in result.best, piece in rated.stack {
-    piece.material < materials.size
-      and materials[piece.material].offers.any(offer => offer.thickness == piece.thickness)
+  claim every rated in result.best, piece in rated.stack { stacks.is_stocked(piece, materials) }
+
+  // It keeps to the number of pieces, and to the budget if there is one.
+  claim every rated in result.best { rated.stack.size <= limits.pieces }
+  claim if limits.budget is some(budget) {
+    every rated in result.best {
+      stacks.cost(rated.stack, materials) is some(cost) and cost <= budget
+    }
   }
 
   job = prepare(materials, absorption.scoring_field(targets, incidence, limits.depth), limits)
@@ -61,6 +66,10 @@ pub fn best(
 
 // Judges a finished stack from the stock alone, with none of the search's running totals.
 fn Limits.allow(self, stack: [Piece], materials: [Material]) -> Bool {
+  claim if result {
+    every piece in stack { stacks.is_stocked(piece, materials) }
+  }
+
   cost = stacks.cost(stack, materials) else return false
   stacks.depth(stack) <= @depth and stack.size <= @pieces and @can_afford(cost)
 }

@@ -12,8 +12,25 @@ pub type Stack = List<Piece>
 
 pub fn depth(stack: [Piece]) -> Int { stack.sum(piece => piece.thickness) }
 
+pub spec fn is_stocked(piece: Piece, materials: [Material]) -> Bool {
+  piece.material < materials.size
+    and materials[piece.material].offers.any(offer => offer.thickness == piece.thickness)
+}
+
+// In hundredths.
+spec fn listed_price(piece: Piece, materials: [Material]) -> Int {
+  material = materials.get(piece.material) else return 0
+  offer = material.offers.first_where(each => each.thickness == piece.thickness) else return 0
+  offer.price.units
+}
+
 // Returns none if a piece isn't stocked in its thickness.
 pub fn cost(stack: [Piece], materials: [Material]) -> Money? {
+  claim (result is not none) == every piece in stack { is_stocked(piece, materials) }
+  claim if result is some(sum) {
+    sum.units == stack.sum(piece => listed_price(piece, materials))
+  }
+
   var total: Money = 0
   for piece in stack {
     total += try materials[piece.material].price(piece.thickness)
