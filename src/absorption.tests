@@ -61,6 +61,11 @@ test "stacks drawn from the whole of every range agree with the plain version" {
   }
 }
 
+test "the most layers that a stack can have agree with the plain version" {
+  pair = each([foil, air(1)], [Layer { ..board, thickness: 1 }, air(1)], [fiber(1), air(1)])
+  expect_plain_curve(List.filled_by(10_000, index => pair[index % 2]), [20, 250, 4000], 40)
+}
+
 test "a gap of a quarter or half a wavelength doesn't overflow" {
   front = each(board, wool(50), air(100), air(200))
   expect_plain_curve([front, air(100)], [857.5, 1715], 0)

@@ -6,6 +6,10 @@ import ./models { Transfer }
 
 pub const lanes = 16
 
+// A long sum in F32 would drop the waves with small weights, so it moves into an F64 this often.
+// Adding across lanes costs about as much as a block does, so it isn't done for each one.
+const blocks_per_sum = 4
+
 pub type Row = [F32; lanes]
 
 // A layer's Transfer for each of 16 waves.
@@ -120,15 +124,21 @@ inline fn absorption_row(layer: Transfers, behind: Admittances, block: Size, spa
 pub simd fn absorb(layer: [Transfers], behind: [Admittances], weights: [Row], span: Span) -> F32 {
   require behind.size == layer.size, weights.size == layer.size, span.end <= layer.size * lanes
 
-  var sums = [F32(0); lanes]
-  for block in span.start / lanes..span.end.ceil_div(lanes) {
-    absorbed = absorption_row(layer[block], behind[block], block, span)
-    for lane in 0..lanes {
-      sums[lane] = weights[block][lane].mul_add(absorbed[lane], sums[lane])
+  var sum = 0.0
+  end = span.end.ceil_div(lanes)
+  for first in span.start / lanes..end by blocks_per_sum {
+    var sums = [F32(0); lanes]
+    for block in first..min(first + blocks_per_sum, end) {
+      absorbed = absorption_row(layer[block], behind[block], block, span)
+      for lane in 0..lanes {
+        sums[lane] = weights[block][lane].mul_add(absorbed[lane], sums[lane])
+      }
     }
+
+    sum += F64(total(sums))
   }
 
-  total(sums)
+  F32(sum)
 }
 
 // Whether `absorb` would fall short of the sum of all the weights by more than `allowed`. No wave
@@ -143,18 +153,21 @@ pub simd fn misses_more_than(
 ) -> Bool {
   require behind.size == layer.size, weights.size == layer.size
 
-  var missed = [F32(0); lanes]
-  for block in 0..layer.size {
-    absorbed = absorption_row(layer[block], behind[block], block, span)
-    for lane in 0..lanes {
-      missed[lane] = weights[block][lane].mul_add(1.0 - absorbed[lane], missed[lane])
+  var missed = 0.0
+  for first in 0..layer.size by blocks_per_sum {
+    var sums = [F32(0); lanes]
+    for block in first..min(first + blocks_per_sum, layer.size) {
+      absorbed = absorption_row(layer[block], behind[block], block, span)
+      for lane in 0..lanes {
+        sums[lane] = weights[block][lane].mul_add(1.0 - absorbed[lane], sums[lane])
+      }
     }
 
-    // Adding across lanes costs about as much as a block does, so it isn't done for each one.
-    if block % 4 == 3 and total(missed) > allowed { return true }
+    missed += F64(total(sums))
+    if missed > allowed { return true }
   }
 
-  total(missed) > allowed
+  false
 }
 
 inline fn total(sums: Row) -> F32 {

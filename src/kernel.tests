@@ -36,3 +36,13 @@ test "the early exit agrees with the full sum, and a wave outside the span is al
   expect misses_more_than(missed - 0.5, layer, wall, weights, span)
   expect not misses_more_than(missed, layer, wall, weights, span)
 }
+
+test "many small weights aren't lost beside a large one" {
+  count = 64_000
+  layer = pack_transfers(List.filled(count, Transfer { series: Complex(0.0), shunt: Complex(1.0) }))
+  weights =
+    pack_weights(List.filled_by(count, wave => if wave < lanes { 1.0 / 16.0 } else { 3e-9 }))
+  wall = rigid_wall(layer.size)
+  expect absorb(layer, wall, weights, Span { start: 0, end: count }).is_near(1.000192, 1e-6)
+  expect misses_more_than(1.0001, layer, wall, weights, Span { start: 0, end: 0 })
+}
