@@ -99,22 +99,22 @@ fn Job.walk_from(self, first: Size, places: Places) -> Walk {
   }
 
   bare_wall = Tally { depth: 0, pieces: 0, cost: 0, trusted: @field.all_waves(), front: none }
-  levels = min(@limits.pieces, @limits.depth / @choices[0].slab.thickness)
-  var admittances = List.filled(levels, kernel.rigid_wall(@field.weights.size))
+  var admittances = [kernel.rigid_wall(@field.weights.size)].list()
   @try_choices(first, first + 1, bare_wall, edit admittances, edit walk)
   walk
 }
 
-// Tries some of the choices in front of a stack, and every stack that can be built on those. The
-// first of `admittances` is that of the stack, and the others are room for those in front of it.
+// Tries some of the choices in front of a stack, and every stack that can be built on those.
+// `admittances` has the wall's, and then the one in front of each slab on the path.
 fn Job.try_choices(
   self,
   start: Size,
   end: Size,
   behind: Tally,
-  edit admittances: [List<Admittances>],
+  edit admittances: List<List<Admittances>>,
   edit walk: Walk,
 ) {
+  level = walk.path.size
   for index in start..end {
     choice = @choices[index]
     if behind.depth + choice.slab.thickness > @limits.depth { break }  // The rest are thicker.
@@ -123,22 +123,21 @@ fn Job.try_choices(
     // Air in front would only move the wall out into the room.
     if choice.model is not :air {
       walk.compared += 1
-      (transfers, weights) = (choice.transfers, @field.weights)
-      if not kernel.misses_more_than(
+      is_hopeless = kernel.misses_more_than(
         walk.allowed_miss,
-        transfers,
-        admittances[0],
-        weights,
+        choice.transfers,
+        admittances[level],
+        @field.weights,
         tally.trusted,
-      ) {
-        @enter(index, tally, admittances[0], edit walk)
-      }
+      )
+      if not is_hopeless { @enter(index, tally, admittances[level], edit walk) }
     }
 
     if @has_room_for_more(tally) {
-      kernel.carry(choice.transfers, admittances[0], edit admittances[1], tally.trusted)
+      if admittances.size == level + 1 { admittances.push(kernel.rigid_wall(@field.weights.size)) }
+      kernel.carry(choice.transfers, admittances[level], edit admittances[level + 1], tally.trusted)
       walk.path.push(index)
-      @try_choices(0, @choices.size, tally, edit admittances[1..], edit walk)
+      @try_choices(0, @choices.size, tally, edit admittances, edit walk)
       _ = walk.path.pop()
     }
   }
