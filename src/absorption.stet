@@ -1,5 +1,5 @@
 // What a given set of layers absorbs: its curve, and its score at the frequencies that matter.
-import ./field { Field, Incidence, Tone }
+import ./field { Detail, Field, Incidence, Tone }
 import ./kernel { Span }
 import ./models { Hertz, Millimeters, Model, Range }
 
@@ -42,13 +42,7 @@ fn absorbed(layers: Layers, field: Field, waves: Span) -> F32 {
   kernel.absorb(field.transfers(layers[0].model, layers[0].thickness), behind, field.weights, waves)
 }
 
-// `depth` sets how many angles a diffuse field has, and is at least the layers' own.
-pub fn curve(
-  layers: Layers,
-  frequencies: [Hertz],
-  incidence: Incidence,
-  depth: Millimeters,
-) -> List<Point> {
+pub fn curve(layers: Layers, frequencies: [Hertz], incidence: Incidence) -> List<Point> {
   claim result.size == frequencies.size
   claim every index, point in result { point.frequency == frequencies[index] }
   claim every point in result {
@@ -58,18 +52,18 @@ pub fn curve(
 
   range = shared_range(layers)
   frequencies.map(frequency => {
-    field = Field([Tone { frequency, weight: 1.0 }], incidence, depth)
+    field = Field([Tone { frequency, weight: 1.0 }], incidence, :fine)
     absorption = absorbed(layers, field, field.all_waves())
     Point { frequency, absorption, is_in_range: range.has(frequency) }
   })
 }
 
 // Returns a field whose weights add up to 1.
-pub fn scoring_field(targets: [Target], incidence: Incidence, depth: Millimeters) -> Field {
+pub fn scoring_field(targets: [Target], incidence: Incidence, detail: Detail = :fine) -> Field {
   total = F64(targets.sum(target => target.weight))
   tones =
     targets.map(target => Tone { frequency: target.frequency, weight: F64(target.weight) / total })
-  Field(tones, incidence, depth)
+  Field(tones, incidence, detail)
 }
 
 pub fn round_score(mean: F32) -> Score {

@@ -17,7 +17,7 @@ const foil = Layer { model: :perforated(Holes { diameter: 0.4, open: 1 }), thick
 const octaves: List<Hertz> = [31.5, 63, 125, 250, 500, 1000, 2000, 4000]
 
 fn expect_plain_curve(layers: Layers, frequencies: [Hertz], degrees: Degrees) {
-  for point in curve(layers, frequencies, :at(degrees), 10_000) {
+  for point in curve(layers, frequencies, :at(degrees)) {
     expected = plain.absorption_at(layers, to_float(point.frequency), F64(degrees).to_radians())
     expect (F64(point.absorption) - expected).abs() <= tolerance
     expect not point.is_in_range or -1e-6 <= point.absorption <= 1.0 + 1e-6
@@ -78,40 +78,50 @@ test "a diffuse field agrees with the plain version" {
     [board, fiber(40), air(50)].list(),
     [foil, air(99)].list(),
     [board, air(91)].list(),
+    [Layer { model: :perforated(Holes { diameter: 4, open: 0.05 }), thickness: 3 }, air(30)].list(),
     [foil, air(30), board, air(60)].list(),
   )
 
-  for point in curve(layers, octaves, :diffuse, 100) {
+  for point in curve(layers, octaves, :diffuse) {
     expected = plain.diffuse_absorption(layers, to_float(point.frequency), 4000)
     expect (F64(point.absorption) - expected).abs() <= tolerance
   }
 }
 
+test "the angles that the search sifts with are enough for ordinary cavities" {
+  layers: Layers =
+    each([foil, air(99)].list(), [board, air(91)].list(), [foil, air(30), board, air(60)].list())
+  for point in curve(layers, octaves, :diffuse) {
+    field = scoring_field([Target { frequency: point.frequency }], :diffuse, :sifting(100))
+    expect absorbed(layers, field, field.all_waves()).is_near(point.absorption, tolerance)
+  }
+}
+
 // These come from a separate script, which integrated over 20,000 angles.
 test "a diffuse field has the values that were worked out apart from this program" {
-  expect curve([wool(50)], [500], :diffuse, 50)[0].absorption.is_near(0.5895, 0.001)
-  expect curve([board, wool(40), air(50)], [250], :diffuse, 99)[0].absorption.is_near(0.8485, 0.001)
-  expect curve([foil, air(400)], [2000], :diffuse, 401)[0].absorption.is_near(0.2504, 0.001)
+  expect curve([wool(50)], [500], :diffuse)[0].absorption.is_near(0.5895, 0.001)
+  expect curve([board, wool(40), air(50)], [250], :diffuse)[0].absorption.is_near(0.8485, 0.001)
+  expect curve([foil, air(400)], [2000], :diffuse)[0].absorption.is_near(0.2504, 0.001)
 }
 
 test "a bare gap absorbs nothing, and very deep light wool nearly everything" {
-  expect curve([air(100)], [500], :at(0), 100)[0].absorption < 1e-5
-  expect curve([wool(2000)], [8000], :at(0), 2000)[0].absorption > 0.99
+  expect curve([air(100)], [500], :at(0))[0].absorption < 1e-5
+  expect curve([wool(2000)], [8000], :at(0))[0].absorption > 0.99
 }
 
 test "a layer acts the same when it's cut in two" {
-  whole = curve([board, wool(80)], octaves, :diffuse, 100)
-  for index, point in curve([board, wool(30), wool(50)], octaves, :diffuse, 100) {
+  whole = curve([board, wool(80)], octaves, :diffuse)
+  for index, point in curve([board, wool(30), wool(50)], octaves, :diffuse) {
     expect (point.absorption - whole[index].absorption).abs() < 1e-5
   }
 }
 
 test "a target that's out of range adds nothing to the score, but keeps its weight" {
   layers: Layers = [wool(100)]
-  [low, high] = curve(layers, [80, 125], :diffuse, 100) else panic("there are two frequencies")
+  [low, high] = curve(layers, [80, 125], :diffuse) else panic("there are two frequencies")
   expect not low.is_in_range and low.absorption > 0.1 and high.is_in_range
 
   targets = [Target { frequency: 125 }, Target { frequency: 80, weight: 3 }]
-  expect score(layers, scoring_field(targets, :diffuse, 100)) == round_score(high.absorption / 4.0)
-  expect score(layers, scoring_field(targets[1..], :diffuse, 100)) is none
+  expect score(layers, scoring_field(targets, :diffuse)) == round_score(high.absorption / 4.0)
+  expect score(layers, scoring_field(targets[1..], :diffuse)) is none
 }

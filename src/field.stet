@@ -8,6 +8,10 @@ pub type Degrees = Int where 0 <= it <= 89
 
 pub type Incidence = diffuse | at(Degrees)
 
+// How closely a diffuse field's angles are spaced. All that's printed is `fine`, and the search
+// sifts stacks of up to a given depth with fewer angles.
+pub type Detail = fine | sifting(depth: Millimeters)
+
 pub data Tone { frequency: Hertz, weight: F64 }
 
 // `cosine` is that of the angle from the wall's normal.
@@ -44,12 +48,20 @@ fn legendre(degree: Size, x: F64) -> (F64, F64) {
   (value, F64(degree) * (x * value - lower) / (x * x - 1.0))
 }
 
-// Paris's formula for a diffuse field integrates 2 cos θ over cos θ from 0 to 1. A cavity resonates
-// at narrower angles as it gets deeper, and one set of nodes would miss those by up to 0.04. So
-// the integral is cut into 32 panels for each wavelength of depth.
-fn diffuse_waves(tone: Tone, depth: Millimeters) -> List<Wave> {
-  panels =
-    (32.0 * models.in_wavelengths(depth, tone.frequency)).ceil().to_int_clamped(1, max_panels)
+// A cavity resonates at narrower angles as it gets deeper, and one panel would miss those by up to
+// 0.04. So even sifting takes 32 for each wavelength of depth.
+fn Detail.panels(self, frequency: Hertz) -> Int {
+  match self {
+    :fine => max_panels
+    :sifting(depth) =>
+      (32.0 * models.in_wavelengths(depth, frequency)).ceil().to_int_clamped(1, max_panels)
+  }
+}
+
+// Paris's formula for a diffuse field integrates 2 cos θ over cos θ from 0 to 1. The integral is
+// cut into equal panels, each with one set of nodes.
+fn diffuse_waves(tone: Tone, detail: Detail) -> List<Wave> {
+  panels = detail.panels(tone.frequency)
   var waves = List<Wave>()
   for panel in 0..panels {
     for node in gauss_nodes {
@@ -62,9 +74,9 @@ fn diffuse_waves(tone: Tone, depth: Millimeters) -> List<Wave> {
   waves
 }
 
-fn Tone.waves(self, incidence: Incidence, depth: Millimeters) -> List<Wave> {
+fn Tone.waves(self, incidence: Incidence, detail: Detail) -> List<Wave> {
   match incidence {
-    :diffuse => diffuse_waves(self, depth)
+    :diffuse => diffuse_waves(self, detail)
     :at(degrees) => [
       Wave { frequency: @frequency, cosine: F64(degrees).to_radians().cos(), weight: @weight },
     ]
@@ -77,10 +89,9 @@ pub type Field { waves: List<Wave>, pub readonly weights: List<Row> }
     @waves[i].frequency <= @waves[k].frequency
   }
 
-// The field has enough angles for stacks that are up to `depth` deep.
-pub fn Field.new(tones: [Tone], incidence: Incidence, depth: Millimeters) -> Field {
+pub fn Field.new(tones: [Tone], incidence: Incidence, detail: Detail) -> Field {
   waves =
-    tones.flat_map(tone => tone.waves(incidence, depth)).sorted_by(wave => wave.frequency.units)
+    tones.flat_map(tone => tone.waves(incidence, detail)).sorted_by(wave => wave.frequency.units)
   weights = kernel.pack_weights(waves.map(wave => wave.weight))
   Field { waves, weights }
 }

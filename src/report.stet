@@ -27,8 +27,7 @@ pub fn render(
   var frequencies = (third_octaves + targets.map(target => target.frequency)).sorted()
   frequencies.dedup()
   curves = rated.map(entry => {
-    layers = stacks.layers(entry.stack, materials)
-    absorption.curve(layers, frequencies, incidence, stacks.depth(entry.stack))
+    absorption.curve(stacks.layers(entry.stack, materials), frequencies, incidence)
   })
 
   var sections = [heading(incidence), summary(rated, curves, materials, targets)].list()

@@ -49,19 +49,36 @@ pub fn best(
     }
   }
 
-  job = prepare(materials, absorption.scoring_field(targets, incidence, limits.depth), limits)
+  job = prepare(
+    materials,
+    absorption.scoring_field(targets, incidence, :sifting(limits.depth)),
+    limits,
+  )
   var shortlist = Shortlist(places), compared = 0
   for walk in parallel.filled_by(job.choices.size, first => job.walk_from(first, places)) {
     compared += walk.compared
     for entry in walk.shortlist.entries { shortlist.offer(entry) }
   }
 
-  ranked = shortlist.entries.map(entry => Rated { stack: entry.stack, score: entry.rank.score })
+  finalists = rescore(shortlist.entries, absorption.scoring_field(targets, incidence), places)
+  ranked = finalists.entries.map(entry => Rated { stack: entry.stack, score: entry.rank.score })
   if not ranked.all(rated => limits.allow(rated.stack, materials)) {
     panic("the search only builds stacks that are within the limits")
   }
 
   Outcome { best: ranked, compared }
+}
+
+// Ranks the entries again by the scores that are printed, which come from more angles.
+fn rescore(entries: [Entry], field: Field, places: Places) -> Shortlist {
+  var shortlist = Shortlist(places)
+  for entry in entries {
+    score =
+      absorption.score(entry.layers, field) else panic("an entry has a target within its range")
+    shortlist.offer(Entry { ..entry, rank: Rank { ..entry.rank, score } })
+  }
+
+  shortlist
 }
 
 // Judges a finished stack from the stock alone, with none of the search's running totals.

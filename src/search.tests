@@ -40,24 +40,32 @@ fn standing(stack: Stack, score: Score, cost: Money) -> Standing {
   (-score.units, cost, stack.sum(piece => piece.thickness), stack.size)
 }
 
-// Scores each stack by itself, and sorts them all.
-fn exhaustive(materials: [Material], field: Field, limits: Limits) -> List<Standing> {
-  var scored = List<(Standing, Layers)>()
+// Scores each stack by itself, sorts them all, and orders the best by their printed scores.
+fn exhaustive(
+  materials: [Material],
+  targets: [Target],
+  incidence: Incidence,
+  limits: Limits,
+  places: Places,
+) -> List<Standing> {
+  sifting = absorption.scoring_field(targets, incidence, :sifting(limits.depth))
+  var scored = List<(Standing, Stack)>()
   for (stack, cost) in every_stack(materials, limits.depth, limits.pieces) {
     if not is_worth_building(stack, materials) or cost > (limits.budget else cost) { continue }
-    layers = stacks.layers(stack, materials)
-    score = absorption.score(layers, field) else continue
-    scored.push((standing(stack, score, cost), layers))
+    score = absorption.score(stacks.layers(stack, materials), sifting) else continue
+    scored.push((standing(stack, score, cost), stack))
   }
 
   var seen = List<Layers>(), standings = List<Standing>()
-  for (place, layers) in scored.sorted_by(each => each.0) {
-    if seen.has(layers) { continue }
+  for ((_, cost, _, _), stack) in scored.sorted_by(each => each.0) {
+    layers = stacks.layers(stack, materials)
+    if seen.size == places or seen.has(layers) { continue }
     seen.push(layers)
-    standings.push(place)
+    score = stacks.rate(stack, materials, targets, incidence).score else panic("it had a score")
+    standings.push(standing(stack, score, cost))
   }
 
-  standings
+  standings.sorted()
 }
 
 fn expect_exhaustive(
@@ -72,8 +80,7 @@ fn expect_exhaustive(
     standing(rated.stack, score, stacks.cost(rated.stack, materials) else panic("it's stocked"))
   })
 
-  field = absorption.scoring_field(targets, incidence, limits.depth)
-  expect found == exhaustive(materials, field, limits).first_items(places)
+  expect found == exhaustive(materials, targets, incidence, limits, places)
 }
 
 fn targets_at(frequencies: [Hertz]) -> List<Target> {
@@ -139,7 +146,7 @@ test "a stack that only looks better out of range doesn't win" {
 
   (targets, limits) = (targets_at([100]), Limits { depth: 100, pieces: 1 })
   curves = ["thick:100", "thin:20"].map(text => {
-    absorption.curve(stacks.layers(stacks.parse(text, materials), materials), [100], :diffuse, 100)
+    absorption.curve(stacks.layers(stacks.parse(text, materials), materials), [100], :diffuse)
   })
 
   expect curves[0][0].absorption > 2.0 * curves[1][0].absorption

@@ -103,6 +103,6 @@ pub fn rate(
   targets: [Target],
   incidence: Incidence,
 ) -> Rated {
-  field = absorption.scoring_field(targets, incidence, depth(stack))
+  field = absorption.scoring_field(targets, incidence)
   Rated { stack, score: absorption.score(layers(stack, materials), field) }
 }
