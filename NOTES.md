@@ -15,4 +15,21 @@
 2. Every layer that's proposed is a thickness that's in stock, and the cost is the sum of their prices.
 3. A result outside a model's range is always flagged, and its value never moves a stack up or down.
 4. The absorption that I'm shown is within 0.001 of the plain version's.
-5. No stack that I could have built beats the ones that I'm shown.
+5. No stack that I could have built, within my limits, beats the ones that I'm shown by more than the
+   search's accuracy, which README.md gives.
+
+## Other rules
+- Scores are rounded to 0.001 before they're compared. A tie goes to the cheaper stack, then the
+  thinner, and then the one with fewer pieces.
+- A stack that's out of range at every target has no score, and is never proposed.
+- Stacks that differ only in how a layer is cut into pieces count as one, and the cheapest is shown.
+- No proposal has an air gap in front.
+- A sheet needs air or a porous material right behind it, in `predict` too.
+- `predict` takes thicknesses that aren't stocked, and then shows no cost. It keeps the given order.
+- A frequency that's listed twice counts twice.
+- Out of range, Miki's model can give a negative absorption, which is printed as it is, with its `*`.
+- A material's name can't begin with `-`, or have a `+`, a `:` or a control character. Its rows have
+  to agree on its model and properties, and can't repeat a thickness.
+- Inputs are refused outside these limits: 1 to 20,000 Hz, 1 to 10,000 mm for a piece or a stack,
+  100 to 10,000,000 Pa·s/m², holes of 0.05 to 100 mm, 0.01 to 78% open, prices up to a billion,
+  weights up to a million, and 100 stacks shown. Frequencies, holes and prices have up to two decimals.
