@@ -1,7 +1,10 @@
 // What a given set of layers absorbs: its curve, and its score at the frequencies that matter.
+import parallel
+import ./angles { Angles }
 import ./field { Detail, Field, Incidence, Tone }
-import ./kernel { Span }
 import ./models { Hertz, Millimeters, Model, Range }
+import ./sums { Route }
+import ./transfers { Line }
 
 pub data Layer { model: Model, thickness: Millimeters }
 
@@ -31,30 +34,42 @@ fn shared_range(layers: [Layer]) -> Range {
   range
 }
 
-// Returns the weighted sum of what the layers absorb of some of the field's waves.
-fn absorbed(layers: Layers, field: Field, waves: Span) -> F32 {
-  var behind = kernel.rigid_wall(field.weights.size), front = kernel.rigid_wall(field.weights.size)
-  for layer in reverse layers[1..] {
-    kernel.carry(field.transfers(layer.model, layer.thickness), behind, edit front, waves)
-    swap(edit behind, edit front)
+// Walls that are worked out together, so that a layer which several have is only worked out once.
+data Batch { layers: List<Layer>, routes: List<Route> }
+
+fn Batch.new(walls: [Layers]) -> Batch {
+  var places = Map<Layer, Size>(), routes = List<Route>()
+  for wall in walls {
+    routes.push(wall.map(layer => places.get_or_insert(layer, places.size)))
   }
 
-  kernel.absorb(field.transfers(layers[0].model, layers[0].thickness), behind, field.weights, waves)
+  Batch { layers: places.keys(), routes }
 }
 
-pub fn curve(layers: Layers, frequencies: [Hertz], incidence: Incidence) -> List<Point> {
-  claim result.size == frequencies.size
-  claim every index, point in result { point.frequency == frequencies[index] }
-  claim every point in result {
+// Returns each wall's mean absorption.
+fn Batch.absorbed(self, frequency: Hertz, angles: Angles) -> List<F64> {
+  lines = @layers.map(layer => Line(layer.model.medium(layer.thickness, frequency)))
+  sums.mean_absorptions(lines, @routes, angles)
+}
+
+pub fn curves(walls: [Layers], frequencies: [Hertz], incidence: Incidence) -> List<List<Point>> {
+  claim result.size == walls.size
+  claim every points in result { points.size == frequencies.size }
+  claim every points in result, index, point in points { point.frequency == frequencies[index] }
+  claim every wall, points in result, point in points {
     point.is_in_range
-      == layers.all(layer => layer.model.range(layer.thickness).has(point.frequency))
+      == walls[wall].all(layer => layer.model.range(layer.thickness).has(point.frequency))
   }
 
-  range = shared_range(layers)
-  frequencies.map(frequency => {
-    field = Field([Tone { frequency, weight: 1.0 }], incidence, :fine)
-    absorption = absorbed(layers, field, field.all_waves())
-    Point { frequency, absorption, is_in_range: range.has(frequency) }
+  batch = Batch(walls)
+  absorbed = parallel.map(frequencies, hz => batch.absorbed(hz, incidence.angles(hz, :fine)))
+  List.filled_by(walls.size, wall => {
+    range = shared_range(walls[wall])
+    List.filled_by(frequencies.size, index => Point {
+      frequency: frequencies[index],
+      absorption: F32(absorbed[index][wall]),
+      is_in_range: range.has(frequencies[index]),
+    })
   })
 }
 
@@ -72,9 +87,28 @@ pub fn round_score(mean: F32) -> Score {
   Thousandths.units(units)
 }
 
-// A target outside the layers' range adds nothing. If they all are, there's no score.
-pub fn score(layers: Layers, field: Field) -> Score? {
-  trusted = field.waves_in(shared_range(layers))
-  if trusted.is_empty() { return none }
-  round_score(absorbed(layers, field, trusted))
+// A target outside a wall's range adds nothing. If they all are, the wall has no score.
+pub fn scores(
+  walls: [Layers],
+  targets: [Target],
+  incidence: Incidence,
+  detail: Detail = :fine,
+) -> List<Score?> {
+  batch = Batch(walls)
+  total = F64(targets.sum(target => target.weight))
+  absorbed = parallel.map(targets, target => {
+    batch.absorbed(target.frequency, incidence.angles(target.frequency, detail))
+  })
+
+  List.filled_by(walls.size, wall => {
+    range = shared_range(walls[wall])
+    var mean: F64? = none
+    for index, target in targets {
+      if range.has(target.frequency) {
+        mean = (mean else 0.0) + F64(target.weight) / total * absorbed[index][wall]
+      }
+    }
+
+    mean.map(value => round_score(F32(value)))
+  })
 }

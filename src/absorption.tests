@@ -16,6 +16,10 @@ const foil = Layer { model: :perforated(Holes { diameter: 0.4, open: 1 }), thick
 
 const octaves: List<Hertz> = [31.5, 63, 125, 250, 500, 1000, 2000, 4000]
 
+fn curve(layers: Layers, frequencies: [Hertz], incidence: Incidence) -> List<Point> {
+  curves([layers], frequencies, incidence)[0]
+}
+
 fn expect_plain_curve(layers: Layers, frequencies: [Hertz], degrees: Degrees) {
   for point in curve(layers, frequencies, :at(degrees)) {
     expected = plain.absorption_at(layers, to_float(point.frequency), F64(degrees).to_radians())
@@ -92,8 +96,9 @@ test "the angles that the search sifts with are enough for ordinary cavities" {
   layers: Layers =
     each([foil, air(99)].list(), [board, air(91)].list(), [foil, air(30), board, air(60)].list())
   for point in curve(layers, octaves, :diffuse) {
-    field = scoring_field([Target { frequency: point.frequency }], :diffuse, :sifting(100))
-    expect absorbed(layers, field, field.all_waves()).is_near(point.absorption, tolerance)
+    angles = Incidence.diffuse.angles(point.frequency, :sifting(100))
+    sifted = Batch([layers]).absorbed(point.frequency, angles)[0]
+    expect F32(sifted).is_near(point.absorption, tolerance)
   }
 }
 
@@ -122,6 +127,21 @@ test "a target that's out of range adds nothing to the score, but keeps its weig
   expect not low.is_in_range and low.absorption > 0.1 and high.is_in_range
 
   targets = [Target { frequency: 125 }, Target { frequency: 80, weight: 3 }]
-  expect score(layers, scoring_field(targets, :diffuse)) == round_score(high.absorption / 4.0)
-  expect score(layers, scoring_field(targets[1..], :diffuse)) is none
+  expect scores([layers], targets, :diffuse)[0] == round_score(high.absorption / 4.0)
+  expect scores([layers], targets[1..], :diffuse)[0] is none
+}
+
+test "walls that are worked out together get what each would alone" {
+  walls: List<Layers> = [[board, wool(40), air(50)], [wool(40)], [air(50), wool(40), air(50)]]
+  incidence: Incidence = each(:diffuse, :at(60))
+  frequencies = octaves[2..5]
+  expect curves(walls, frequencies, incidence)
+    == walls.map(wall => curve(wall, frequencies, incidence))
+}
+
+test "many small weights aren't lost beside a large one" {
+  heavy = [Target { frequency: 63, weight: 1_000_000 }].list()
+  targets = heavy + List.filled(2000, Target { frequency: 4000 })
+  absorbed = curve([wool(50)], [4000], :at(0))[0].absorption
+  expect absorbed > 0.9 and scores([[wool(50)]], targets, :at(0))[0] == 0.002
 }

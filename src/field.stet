@@ -1,5 +1,5 @@
 // The sound that arrives at the wall: every frequency at every angle, laid out for the kernel.
-import math { pi }
+import ./angles { Angles, gauss_nodes }
 import ./kernel { Row, Span, Transfers }
 import ./models { Hertz, Millimeters, Model, Range, Transfer }
 
@@ -17,36 +17,8 @@ pub data Tone { frequency: Hertz, weight: F64 }
 // `cosine` is that of the angle from the wall's normal.
 data Wave { frequency: Hertz, cosine: F64, weight: F64 }
 
-data Node { at: F64, weight: F64 }
-
-const gauss_nodes: List<Node> = gauss_legendre(32)
-
 // With this many panels the angles are so close that a resonance between two adds next to nothing.
 const max_panels = 64
-
-// Returns the nodes for an integral from 0 to 1.
-fn gauss_legendre(count: Size) -> List<Node> {
-  List.filled_by(count, index => {
-    var root = (pi * (F64(index) + 0.75) / (F64(count) + 0.5)).cos()
-    for _ in 0..6 {
-      (value, slope) = legendre(count, root)
-      root -= value / slope
-    }
-
-    (_, slope) = legendre(count, root)
-    Node { at: (1.0 + root) / 2.0, weight: 1.0 / ((1.0 - root * root) * slope * slope) }
-  })
-}
-
-// Returns a Legendre polynomial's value and slope at x.
-fn legendre(degree: Size, x: F64) -> (F64, F64) {
-  var lower = 1.0, value = x
-  for n in 2..=degree {
-    (lower, value) = (value, (F64(2 * n - 1) * x * value - F64(n - 1) * lower) / F64(n))
-  }
-
-  (value, F64(degree) * (x * value - lower) / (x * x - 1.0))
-}
 
 // A cavity resonates at narrower angles as it gets deeper, and one panel would miss those by up to
 // 0.04. So even sifting takes 32 for each wavelength of depth.
@@ -58,8 +30,13 @@ fn Detail.panels(self, frequency: Hertz) -> Int {
   }
 }
 
-// Paris's formula for a diffuse field integrates 2 cos θ over cos θ from 0 to 1. The integral is
-// cut into equal panels, each with one set of nodes.
+pub fn Incidence.angles(self, frequency: Hertz, detail: Detail) -> Angles {
+  match self {
+    :diffuse => :spread(detail.panels(frequency))
+    :at(degrees) => :single(F64(degrees).to_radians().cos())
+  }
+}
+
 fn diffuse_waves(tone: Tone, detail: Detail) -> List<Wave> {
   panels = detail.panels(tone.frequency)
   var waves = List<Wave>()

@@ -19,15 +19,11 @@ fn read_stock(file: cli.File) -> List<Material> {
 fn predict(materials: [Material], written: [Text], given: Predict) -> Text {
   targets = given.hz?.list else []
   incidence = options.incidence(given.angle)
-  rated = written.map(text => {
-    stack = stacks.parse(text, materials) catch e {
-      fail Failure.bad_input("\"{text}\": {e.message}")
-    }
-
-    stacks.rate(stack, materials, targets, incidence)
+  parsed = written.map(text => {
+    stacks.parse(text, materials) catch e { fail Failure.bad_input("\"{text}\": {e.message}") }
   })
 
-  report.render(rated, materials, targets, incidence)
+  report.render(stacks.rate(parsed, materials, targets, incidence), materials, targets, incidence)
 }
 
 fn propose(materials: [Material], given: Search) -> Text {

@@ -26,9 +26,8 @@ pub fn render(
 ) -> Text {
   var frequencies = (third_octaves + targets.map(target => target.frequency)).sorted()
   frequencies.dedup()
-  curves = rated.map(entry => {
-    absorption.curve(stacks.layers(entry.stack, materials), frequencies, incidence)
-  })
+  walls = rated.map(entry => stacks.layers(entry.stack, materials))
+  curves = absorption.curves(walls, frequencies, incidence)
 
   var sections = [heading(incidence), summary(rated, curves, materials, targets)].list()
   for first in 0..curves.size by curves_across {

@@ -60,7 +60,7 @@ pub fn best(
     for entry in walk.shortlist.entries { shortlist.offer(entry) }
   }
 
-  finalists = rescore(shortlist.entries, absorption.scoring_field(targets, incidence), places)
+  finalists = rescore(shortlist.entries, targets, incidence, places)
   ranked = finalists.entries.map(entry => Rated { stack: entry.stack, score: entry.rank.score })
   if not ranked.all(rated => limits.allow(rated.stack, materials)) {
     panic("the search only builds stacks that are within the limits")
@@ -70,11 +70,11 @@ pub fn best(
 }
 
 // Ranks the entries again by the scores that are printed, which come from more angles.
-fn rescore(entries: [Entry], field: Field, places: Places) -> Shortlist {
+fn rescore(entries: [Entry], targets: [Target], incidence: Incidence, places: Places) -> Shortlist {
+  scores = absorption.scores(entries.map(entry => entry.layers), targets, incidence)
   var shortlist = Shortlist(places)
-  for entry in entries {
-    score =
-      absorption.score(entry.layers, field) else panic("an entry has a target within its range")
+  for index, entry in entries {
+    score = scores[index] else panic("an entry has a target within its range")
     shortlist.offer(Entry { ..entry, rank: Rank { ..entry.rank, score } })
   }
 

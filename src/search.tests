@@ -48,11 +48,11 @@ fn exhaustive(
   limits: Limits,
   places: Places,
 ) -> List<Standing> {
-  sifting = absorption.scoring_field(targets, incidence, :sifting(limits.depth))
   var scored = List<(Standing, Stack)>()
   for (stack, cost) in every_stack(materials, limits.depth, limits.pieces) {
     if not is_worth_building(stack, materials) or cost > (limits.budget else cost) { continue }
-    score = absorption.score(stacks.layers(stack, materials), sifting) else continue
+    walls = [stacks.layers(stack, materials)]
+    score = absorption.scores(walls, targets, incidence, :sifting(limits.depth))[0] else continue
     scored.push((standing(stack, score, cost), stack))
   }
 
@@ -61,7 +61,8 @@ fn exhaustive(
     layers = stacks.layers(stack, materials)
     if seen.size == places or seen.has(layers) { continue }
     seen.push(layers)
-    score = stacks.rate(stack, materials, targets, incidence).score else panic("it had a score")
+    score =
+      stacks.rate([stack], materials, targets, incidence)[0].score else panic("it had a score")
     standings.push(standing(stack, score, cost))
   }
 
@@ -145,10 +146,9 @@ test "a stack that only looks better out of range doesn't win" {
     """)
 
   (targets, limits) = (targets_at([100]), Limits { depth: 100, pieces: 1 })
-  curves = ["thick:100", "thin:20"].map(text => {
-    absorption.curve(stacks.layers(stacks.parse(text, materials), materials), [100], :diffuse)
-  })
-
+  walls =
+    ["thick:100", "thin:20"].map(text => stacks.layers(stacks.parse(text, materials), materials))
+  curves = absorption.curves(walls, [100], :diffuse)
   expect curves[0][0].absorption > 2.0 * curves[1][0].absorption
   expect best(materials, targets, :diffuse, limits, 5).best
       .map(rated => stacks.text(rated.stack, materials))

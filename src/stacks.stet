@@ -98,11 +98,11 @@ pub fn parse(written: Str, materials: [Material]) -> Stack {
 pub data Rated { stack: Stack, score: Score? }
 
 pub fn rate(
-  stack: [Piece],
+  stacks: [Stack],
   materials: [Material],
   targets: [Target],
   incidence: Incidence,
-) -> Rated {
-  field = absorption.scoring_field(targets, incidence)
-  Rated { stack, score: absorption.score(layers(stack, materials), field) }
+) -> List<Rated> {
+  scores = absorption.scores(stacks.map(stack => layers(stack, materials)), targets, incidence)
+  List.filled_by(stacks.size, index => Rated { stack: stacks[index], score: scores[index] })
 }
