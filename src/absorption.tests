@@ -2,6 +2,7 @@ import random
 import ./field { Degrees }
 import ./models { Holes, Hundredths, to_float }
 import ./plain
+import ./samples { draw, draw_layer }
 
 const tolerance = 0.001
 
@@ -34,25 +35,6 @@ test "any layers agree with the plain version" (
   degrees: Degrees,
 ) {
   expect_plain_curve(layers, frequencies + octaves, degrees)
-}
-
-// Draws evenly on a log scale. Generated inputs lean toward the ends, and so miss resonances.
-fn draw(edit rng: random.Rng, low: Int, high: Int) -> Int {
-  (F64(low) * (F64(high) / F64(low)).pow(rng.float())).round().to_int_clamped(low, high)
-}
-
-fn draw_layer(edit rng: random.Rng) -> Layer {
-  model: Model = match rng.below(6) {
-    0 => :miki(draw(edit rng, 100, 10_000_000))
-    1 => :allard_champoux(draw(edit rng, 100, 10_000_000))
-    2 | 3 => :perforated(Holes {
-      diameter: Hundredths.units(draw(edit rng, 5, 10_000)),
-      open: Hundredths.units(draw(edit rng, 1, 7800)),
-    })
-    else => :air
-  }
-
-  Layer { model, thickness: draw(edit rng, 1, 10_000) }
 }
 
 test "stacks drawn from the whole of every range agree with the plain version" {

@@ -1,5 +1,8 @@
-// A small stock that several modules' tests share.
-import ./stock { Material }
+// A small stock, and ways to draw others, that several modules' tests share.
+import random
+import ./absorption { Layer, Target }
+import ./models { Holes, Hundredths, Model }
+import ./stock { Material, Money, Offer }
 
 pub const price_list = """
   material,model,thickness_mm,price,flow_resistivity,hole_mm,open_percent
@@ -13,4 +16,73 @@ pub const price_list = """
 
 pub fn materials() -> List<Material> {
   stock.parse(price_list) catch _ { panic("the list is valid") }
+}
+
+// Draws evenly on a log scale. Generated inputs lean toward the ends, and so miss resonances.
+pub fn draw(edit rng: random.Rng, low: Int, high: Int) -> Int {
+  (F64(low) * (F64(high) / F64(low)).pow(rng.float())).round().to_int_clamped(low, high)
+}
+
+// Draws from the whole of every range.
+pub fn draw_layer(edit rng: random.Rng) -> Layer {
+  model: Model = match rng.below(6) {
+    0 => :miki(draw(edit rng, 100, 10_000_000))
+    1 => :allard_champoux(draw(edit rng, 100, 10_000_000))
+    2 | 3 => :perforated(Holes {
+      diameter: Hundredths.units(draw(edit rng, 5, 10_000)),
+      open: Hundredths.units(draw(edit rng, 1, 7800)),
+    })
+    else => :air
+  }
+
+  Layer { model, thickness: draw(edit rng, 1, 10_000) }
+}
+
+// Draws something that a supplier might sell.
+fn draw_model(edit rng: random.Rng) -> Model {
+  match rng.below(6) {
+    0 => :miki(draw(edit rng, 1000, 70_000))
+    1 | 2 => :allard_champoux(draw(edit rng, 1000, 70_000))
+    3 | 4 => :perforated(Holes {
+      diameter: Hundredths.units(draw(edit rng, 30, 1500)),
+      open: Hundredths.units(draw(edit rng, 10, 2000)),
+    })
+    else => :air
+  }
+}
+
+// Some materials are another's under a new name, and prices are round, so that ties are common.
+pub fn draw_stock(edit rng: random.Rng, rows: Int) -> List<Material> {
+  var stock = List<Material>()
+  for _ in 0..rows {
+    if stock.is_empty() or rng.below(2) == 0 {
+      twin = stock.get(rng.below(4 * stock.size + 1))?.model
+      stock.push(Material {
+        name: "m{stock.size}",
+        model: twin else draw_model(edit rng),
+        offers: [],
+      })
+    }
+
+    edit material = stock[stock.size - 1]
+    thickness = if material.model is :perforated(_) {
+      1 + rng.below(12)
+    } else {
+      5 * draw(edit rng, 1, 15)
+    }
+
+    if material.price(thickness) is none {
+      material.offers.push(Offer { thickness, price: Money.units(100 * rng.below(12)) })
+    }
+  }
+
+  stock
+}
+
+pub fn draw_targets(edit rng: random.Rng) -> List<Target> {
+  highest = draw(edit rng, 100, 8000)
+  List.filled_by(1 + rng.below(5), _ => Target {
+    frequency: Hundredths.units(100 * draw(edit rng, 20, highest)),
+    weight: draw(edit rng, 1, 5),
+  })
 }

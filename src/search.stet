@@ -4,6 +4,8 @@
 // costs one pass of the kernel however many layers it has.
 import parallel
 import ./absorption { Score, Target }
+import ./census
+import ./choices { Amount }
 import ./field { Field, Incidence }
 import ./kernel { Admittances, Span, Transfers }
 import ./models { Millimeters, Model }
@@ -28,7 +30,7 @@ data Job { materials: [Material], limits: Limits, field: Field, choices: List<Ch
 data Tally { depth: Size, pieces: Size, cost: Money, trusted: Span, front: Size? }
 
 // What one thread changes. `path` has the choices behind the one that's being tried.
-data Walk { path: List<Size>, shortlist: Shortlist, allowed_miss: F32, compared: Int }
+data Walk { path: List<Size>, shortlist: Shortlist, allowed_miss: F32 }
 
 pub fn best(
   materials: [Material],
@@ -54,9 +56,8 @@ pub fn best(
     absorption.scoring_field(targets, incidence, :sifting(limits.depth)),
     limits,
   )
-  var shortlist = Shortlist(places), compared = 0
+  var shortlist = Shortlist(places)
   for walk in parallel.filled_by(job.choices.size, first => job.walk_from(first, places)) {
-    compared += walk.compared
     for entry in walk.shortlist.entries { shortlist.offer(entry) }
   }
 
@@ -66,7 +67,11 @@ pub fn best(
     panic("the search only builds stacks that are within the limits")
   }
 
-  Outcome { best: ranked, compared }
+  room = limits.room()
+  Outcome {
+    best: ranked,
+    compared: census.count(choices.all(materials, targets, room), targets, room),
+  }
 }
 
 // Ranks the entries again by the scores that are printed, which come from more angles.
@@ -91,29 +96,29 @@ fn Limits.allow(self, stack: [Piece], materials: [Material]) -> Bool {
   stacks.depth(stack) <= @depth and stack.size <= @pieces and @can_afford(cost)
 }
 
+// A piece is at least 1 mm thick, so a stack can't have more pieces than that allows.
+fn Limits.room(self) -> Amount {
+  Amount { depth: @depth, pieces: min(@pieces, @depth), cost: @budget?.units else Int.max_value() }
+}
+
 fn Limits.can_afford(self, cost: Money) -> Bool {
   budget = @budget else return true
   cost <= budget
 }
 
 fn prepare(materials: [Material], take field: Field, limits: Limits) -> Job {
-  choices = parallel.map(slabs.all(materials, limits.depth, limits.pieces), slab => {
+  prepared = parallel.map(slabs.all(materials, limits.depth, limits.pieces), slab => {
     model = materials[slab.material].model
     trusted = field.waves_in(model.range(slab.thickness))
     Choice { slab, model, trusted, transfers: field.transfers(model, slab.thickness) }
   })
 
-  Job { materials, limits, field, choices }
+  Job { materials, limits, field, choices: prepared }
 }
 
 // Tries every stack that has the given choice against the wall.
 fn Job.walk_from(self, first: Size, places: Places) -> Walk {
-  var walk = Walk {
-    path: [],
-    shortlist: Shortlist(places),
-    allowed_miss: allowed_miss(0),
-    compared: 0,
-  }
+  var walk = Walk { path: [], shortlist: Shortlist(places), allowed_miss: allowed_miss(0) }
 
   bare_wall = Tally { depth: 0, pieces: 0, cost: 0, trusted: @field.all_waves(), front: none }
   var admittances = [kernel.rigid_wall(@field.weights.size)].list()
@@ -139,7 +144,6 @@ fn Job.try_choices(
 
     // Air in front would only move the wall out into the room.
     if choice.model is not :air {
-      walk.compared += 1
       is_hopeless = kernel.misses_more_than(
         walk.allowed_miss,
         choice.transfers,

@@ -1,0 +1,63 @@
+// The slabs that a search picks among, and the rules for putting them together.
+import ./absorption { Layer, Target }
+import ./models { Range }
+import ./slabs
+import ./stacks { Piece }
+import ./stock { Material }
+
+// What a part of a stack uses up, or what's left for one. The cost is in hundredths.
+pub data Amount { depth: Int, pieces: Int, cost: Int }
+
+pub const nothing = Amount { depth: 0, pieces: 0, cost: 0 }
+
+pub fn Amount.plus(self, other: Amount) -> Amount {
+  Amount { depth: @depth + other.depth, pieces: @pieces + other.pieces, cost: @cost + other.cost }
+}
+
+pub fn Amount.minus(self, other: Amount) -> Amount {
+  Amount { depth: @depth - other.depth, pieces: @pieces - other.pieces, cost: @cost - other.cost }
+}
+
+pub fn Amount.fits(self, room: Amount) -> Bool {
+  (@depth <= room.depth) & (@pieces <= room.pieces) & (@cost <= room.cost)
+}
+
+// Two slabs can touch only if their kinds differ. Each fluid material is a kind, since two slabs of
+// it are tried as a single thicker one. The sheets are all one kind, since they'd block each
+// other's holes.
+pub type Kind = Size
+
+pub const sheet: Kind = 0
+
+pub data Choice { layer: Layer, pieces: List<Piece>, amount: Amount, kind: Kind, range: Range }
+
+// The wall would block a sheet's holes.
+pub fn Choice.can_end(self) -> Bool { @kind != sheet }
+
+// Air in front would only move the wall out into the room.
+pub fn Choice.can_begin(self) -> Bool { @layer.model is not :air }
+
+// Whether this can go right behind a slab of the given kind, or face the room if there's none.
+pub fn Choice.can_follow(self, ahead: Kind?) -> Bool {
+  if ahead is some(kind) { @kind != kind } else { @can_begin() }
+}
+
+// Returns the slabs that fit, and have a target within their range, thinnest first.
+pub fn all(materials: [Material], targets: [Target], room: Amount) -> List<Choice> {
+  slabs.all(materials, room.depth, room.pieces).filter_map(slab => {
+    model = materials[slab.material].model
+    range = model.range(slab.thickness)
+    amount = Amount { depth: slab.thickness, pieces: slab.pieces.size, cost: slab.cost.units }
+    if not amount.fits(room) or not targets.any(target => range.has(target.frequency)) {
+      return none
+    }
+
+    Choice {
+      layer: Layer { model, thickness: slab.thickness },
+      pieces: slab.pieces,
+      amount,
+      kind: if model is :perforated(_) { sheet } else { slab.material + 1 },
+      range,
+    }
+  })
+}
