@@ -87,13 +87,13 @@ pub fn round_score(mean: F32) -> Score {
   Thousandths.units(units)
 }
 
-// A target outside a wall's range adds nothing. If they all are, the wall has no score.
-pub fn scores(
+// A target outside a wall's range adds nothing. If they all are, the wall has no mean.
+pub fn means(
   walls: [Layers],
   targets: [Target],
   incidence: Incidence,
-  detail: Detail = :fine,
-) -> List<Score?> {
+  detail: Detail,
+) -> List<F64?> {
   batch = Batch(walls)
   total = F64(targets.sum(target => target.weight))
   absorbed = parallel.map(targets, target => {
@@ -109,6 +109,15 @@ pub fn scores(
       }
     }
 
-    mean.map(value => round_score(F32(value)))
+    mean
   })
+}
+
+pub fn scores(
+  walls: [Layers],
+  targets: [Target],
+  incidence: Incidence,
+  detail: Detail = :fine,
+) -> List<Score?> {
+  means(walls, targets, incidence, detail).map(mean => mean.map(value => round_score(F32(value))))
 }

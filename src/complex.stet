@@ -10,6 +10,8 @@ pub fn Complex.new(re: F64, im: F64 = 0.0) -> Complex { Complex { re, im } }
 
 pub fn Complex.abs(self) -> F64 { @re.hypot(@im) }
 
+pub fn Complex.squared_size(self) -> F64 { @re * @re + @im * @im }
+
 pub fn Complex.times(self, other: Complex) -> Complex {
   Complex(@re * other.re - @im * other.im, @re * other.im + @im * other.re)
 }

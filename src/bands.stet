@@ -1,0 +1,239 @@
+// Puts a ceiling on a stack's score, from a few bands of angles in place of every angle.
+//
+// Two things change across a band. One is what each layer does, which discs.stet encloses. The
+// other is the arriving wave's own admittance, cos θ, which is replaced by its geometric mean.
+// That's safe because absorption is sech²(d / 2), where d is the hyperbolic distance from cos θ to
+// the stack's admittance. The distance to a convex set is convex in ln cos θ, with a slope of at
+// most 1, and sech²(d / 2) has a second derivative of at most 1/6. So a band's mean absorption is
+// above the most that's absorbed at its geometric mean by no more than a twelfth of the variance of
+// ln cos θ. Nor is it above by a larger factor than the mean of exp |ln cos θ - its mean|, which
+// helps near 0.
+import math { tau }
+import ./absorption { Layer, Target }
+import ./angles { Angles }
+import ./complex { Complex }
+import ./discs { Circle, Discs, Fronts, Sections }
+import ./field { Incidence }
+import ./models { Hertz, Millimeters }
+import ./transfers { Line, Row, WideRow, lanes }
+
+// A target, with the angles that the search sifts it at.
+pub type Tone {
+  frequency: Hertz,
+  share: F64,
+  phase: F64,
+  cosines: List<WideRow>,
+  weights: List<F64>,
+}
+
+// Returns the tones from low to high.
+pub fn tones(targets: [Target], incidence: Incidence, depth: Millimeters) -> List<Tone> {
+  total = F64(targets.sum(target => target.weight))
+  targets.sorted_by(target => target.frequency.units).map(target => {
+    Tone(
+      target.frequency,
+      F64(target.weight) / total,
+      tau * models.in_wavelengths(depth, target.frequency),
+      incidence.angles(target.frequency, :sifting(depth)),
+    )
+  })
+}
+
+fn Tone.new(frequency: Hertz, share: F64, phase: F64, angles: Angles) -> Tone {
+  var cosines = List<WideRow>(), weights = List<F64>()
+  for index in 0..angles.blocks() {
+    block = angles.block(index)
+    cosines.push(block.0)
+    weights.extend(block.1)
+  }
+
+  if angles is :single(_) { weights = [1.0] }
+  Tone { frequency, share, phase, cosines, weights }
+}
+
+fn Tone.cosine(self, angle: Size) -> F64 { @cosines[angle / lanes][angle % lanes] }
+
+// Returns where each of about `count` bands ends. They're a little wider toward grazing, which has
+// less weight.
+fn Tone.cut(self, count: Size) -> List<Size> {
+  var ends = List<Size>(), end = 0
+  for band in 1..=count {
+    (start, edge) = (end, (F64(band) / F64(count)).pow(0.9))
+    while end < @weights.size and @cosine(end) <= edge { end += 1 }
+    if end > start { ends.push(end) }
+  }
+
+  ends
+}
+
+// `ends` has each tone's bands. They take the lanes in order, and any lanes left over have no
+// weight. `slack` and `gain` are the two limits above, for all the bands together.
+pub type Bands {
+  ends: List<List<Size>>,
+  weights: List<Row>,
+  pub readonly room: List<Fronts>,
+  slack: F64,
+  gain: F64,
+}
+
+// A tone of average weight has about `fineness` bands, or twice that if the depth is over a sixth
+// of its wavelength, since layers then change more with the angle.
+pub fn Bands.new(tones: [Tone], fineness: F64) -> Bands {
+  wanted = tones.map(tone => (1.0 + min(tone.phase, 1.0)) * (tone.share * F64(tones.size)).pow(0.4))
+  blocks = max((fineness * wanted.sum() / F64(lanes)).round(), 1.0)
+  stretch = blocks * F64(lanes) / wanted.sum()
+
+  var ends = List<List<Size>>(), weights = List<F64>(), cosines = List<F64>()
+  var slack = 0.0, gain = 1.0, so_far = 0.0
+  for index, tone in tones {
+    before = so_far.round()
+    so_far += wanted[index] * stretch
+    ends.push(tone.cut((so_far.round() - before).to_int_clamped(1, tone.weights.size)))
+
+    var start = 0
+    for end in ends[index] {
+      band = Band(tone, start, end)
+      weights.push(tone.share * band.weight)
+      cosines.push(band.cosine)
+      slack += tone.share * band.weight * band.variance / 12.0
+      (gain, start) = (max(gain, band.gain), end)
+    }
+  }
+
+  room = pack(cosines, 1.0).map(row => Fronts(row))
+  Bands { ends, weights: pack(weights, 0.0), room, slack, gain }
+}
+
+data Band { weight: F64, cosine: F64, variance: F64, gain: F64 }
+
+fn Band.new(tone: Tone, start: Size, end: Size) -> Band {
+  logs = List.filled_by(end - start, offset => tone.cosine(start + offset).ln())
+  weights = tone.weights[start..end]
+  weight = weights.sum()
+  var mean = 0.0, variance = 0.0, gain = 0.0
+  for index, log in logs { mean += weights[index] * log / weight }
+  cosine = mean.exp()
+  for index, log in logs {
+    ratio = tone.cosine(start + index) / cosine
+    variance += weights[index] * (log - mean) * (log - mean) / weight
+    gain += weights[index] * max(ratio, 1.0 / ratio) / weight
+  }
+
+  Band { weight, cosine, variance, gain }
+}
+
+fn pack(values: [F64], padding: F32) -> List<Row> {
+  values.chunks(lanes).map(chunk => {
+    var row = [padding; lanes]
+    for lane, value in chunk { row[lane] = F32(value) }
+    row
+  })
+}
+
+pub fn Bands.blocks(self) -> Size { @weights.size }
+
+// For rounding, here and in the score itself. The worst that's been seen in a score is 0.00003.
+const margin = 0.0002
+
+// Returns the highest mean absorption that a stack can have, if the discs say that it misses this
+// much.
+pub fn Bands.ceiling(self, missed: F32) -> F64 {
+  absorbed = 1.0 - F64(missed)
+  min(absorbed + @slack, absorbed * @gain) + margin
+}
+
+// A stack that misses more than this has a ceiling below `mean`.
+pub fn Bands.most_missed(self, mean: F64) -> F32 {
+  F32(1.0 - max(mean - margin - @slack, (mean - margin) / @gain))
+}
+
+// Sums move from F32 to F64 after this many blocks, so that small weights aren't lost.
+const blocks_per_sum = 64
+
+// Returns a floor under the weighted share of the power that's missed with these fronts and backs.
+pub inline fn Bands.least_missed(self, fronts: [Fronts], backs: [Discs]) -> F32 {
+  require fronts.size == @weights.size, backs.size == @weights.size
+
+  var missed = 0.0
+  for first in 0..@weights.size by blocks_per_sum {
+    var sums = [F32(0); lanes]
+    for block in first..min(first + blocks_per_sum, @weights.size) {
+      fronts[block].add_least_missed(backs[block], @weights[block], edit sums)
+    }
+
+    missed += F64(discs.total(sums))
+  }
+
+  F32(missed)
+}
+
+// A layer's own and mutual admittances at each of a tone's angles.
+data Sweep { own: List<Complex>, mutual: List<Complex> }
+
+inline fn Sweep.fill(edit self, line: Line, tone: Tone) {
+  @own.grow_to(tone.cosines.size * lanes, Complex(0.0))
+  @mutual.grow_to(tone.cosines.size * lanes, Complex(0.0))
+  for block, cosines in tone.cosines {
+    at = line.transfers(cosines)
+    edit owns = @own[block * lanes..][..lanes]
+    edit mutuals = @mutual[block * lanes..][..lanes]
+    for lane in 0..lanes {
+      own = complex.one / Complex(at.series_re[lane], at.series_im[lane])
+      owns[lane] = own
+      mutuals[lane] = own * (own - Complex(at.shunt_re[lane], at.shunt_im[lane]))
+    }
+  }
+}
+
+// The points are nearly on a line, so the circle's center is put halfway between the two ends.
+inline fn circle_around(points: [Complex]) -> Circle {
+  center = (points[0] + points[points.size - 1]) * 0.5
+  var farthest = 0.0
+  for point in points {
+    distance = (point - center).squared_size()
+    farthest = if distance > farthest { distance } else { farthest }
+  }
+
+  Circle { center, radius: farthest.sqrt() }
+}
+
+// Returns the layer's discs for each of several ways to cut the tones into bands.
+pub simd fn enclose(layer: Layer, tones: [Tone], cuts: [Bands]) -> List<List<Sections>> {
+  range = layer.model.range(layer.thickness)
+  var enclosed = cuts.map(bands => List.filled(bands.blocks(), discs.no_sections))
+  var used = List.filled(cuts.size, 0), sweep = Sweep { own: [], mutual: [] }
+  for index, tone in tones {
+    is_in_range = range.has(tone.frequency)
+    if is_in_range {
+      sweep.fill(Line(layer.model.medium(layer.thickness, tone.frequency)), tone)
+    }
+
+    for cut, bands in cuts {
+      var start = 0, at = used[cut]
+      used[cut] += bands.ends[index].size
+      if not is_in_range { continue }
+      for end in bands.ends[index] {
+        (own, mutual) =
+          (circle_around(sweep.own[start..end]), circle_around(sweep.mutual[start..end]))
+        enclosed[cut][at / lanes].put(at % lanes, own, mutual)
+        (start, at) = (end, at + 1)
+      }
+    }
+  }
+
+  enclosed
+}
+
+// Writes the admittance in front of a layer.
+pub simd fn cover(layer: [Sections], behind: [Discs], edit front: [Discs]) {
+  require behind.size == layer.size, front.size == layer.size
+
+  for block in 0..layer.size { front[block] = layer[block].cover(behind[block]) }
+}
+
+// Writes the fronts with a layer put behind them.
+pub simd fn deepen(fronts: [Fronts], layer: [Sections], edit deeper: [Fronts]) {
+  require fronts.size == layer.size, deeper.size == layer.size
+
+  for block in 0..layer.size { deeper[block] = fronts[block].deepen(layer[block]) }
+}

@@ -1,0 +1,73 @@
+import random
+import ./models { Holes, Hundredths }
+import ./samples { draw }
+
+// Returns the ceiling that comes from taking the first `split` layers as the front.
+fn ceiling_of(wall: [Layer], split: Size, tones: [Tone], bands: Bands) -> F64 {
+  var fronts = bands.room, backs = List.filled(bands.blocks(), discs.rigid_wall)
+  for layer in wall[..split] {
+    deepen(copy fronts, enclose(layer, tones, [bands])[0], edit fronts)
+  }
+
+  for layer in reverse wall[split..] {
+    cover(enclose(layer, tones, [bands])[0], copy backs, edit backs)
+  }
+
+  bands.ceiling(bands.least_missed(fronts, backs))
+}
+
+// Returns how far the highest of the wall's ceilings is above its mean, and checks that none is
+// below.
+fn headroom(wall: List<Layer>, targets: [Target], incidence: Incidence, fineness: F64) -> F64 {
+  depth = wall.sum(layer => layer.thickness).clamp(1, 10_000)
+  mean = absorption.means([wall], targets, incidence, :sifting(depth))[0] else 0.0
+  all = tones(targets, incidence, depth)
+  bands = Bands(all, fineness)
+  var most = 0.0
+  for split in 0..=wall.size {
+    ceiling = ceiling_of(wall, split, all, bands)
+    expect ceiling >= mean + margin / 2.0
+    most = max(most, ceiling - mean)
+  }
+
+  most
+}
+
+fn draw_incidence(edit rng: random.Rng) -> Incidence {
+  if rng.below(3) == 0 { :at(rng.below(90)) } else { :diffuse }
+}
+
+test "no stack from the whole of every range is above its ceiling" (seed: u32) {
+  var rng = random.new(u64(seed))
+  wall = List.filled_by(draw(edit rng, 1, 8), _ => samples.draw_layer(edit rng))
+  target = Target { frequency: Hundredths.units(draw(edit rng, 100, 2_000_000)) }
+  _ = headroom(wall, [target], draw_incidence(edit rng), F64(draw(edit rng, 1, 40)))
+}
+
+test "no stack from a supplier is above its ceiling" (seed: u32) {
+  var rng = random.new(u64(seed))
+  wall = samples.draw_stock(edit rng, rows: 10)
+    .map(material => Layer { model: material.model, thickness: material.offers[0].thickness })
+
+  targets = samples.draw_targets(edit rng)
+  _ = headroom(wall, targets, draw_incidence(edit rng), F64(draw(edit rng, 1, 40)))
+}
+
+test "a ceiling is close, and closer with more bands or at a single angle" {
+  board = Layer { model: :perforated(Holes { diameter: 5, open: 1 }), thickness: 9 }
+  wool = Layer { model: :allard_champoux(20_000), thickness: 40 }
+  foam = Layer { model: :miki(12_000), thickness: 30 }
+  wall: List<Layer> =
+    each([wool, foam].list(), [board, wool, Layer { model: :air, thickness: 20 }].list())
+  frequencies: List<Hertz> = [63, 125, 250, 500, 1000]
+  targets = frequencies.map(frequency => Target { frequency })
+  expect headroom(wall, targets, :diffuse, 4.0) < 0.03
+  expect headroom(wall, targets, :diffuse, 16.0) < 0.008
+  expect headroom(wall, targets, :at(30), 4.0) < 0.0003
+}
+
+test "the most that may be missed is what has that ceiling" {
+  bands = Bands(tones([Target { frequency: 125 }], :diffuse, 100), 4.0)
+  mean = each(0.0005, 0.01, 0.5, 1.0)
+  expect bands.ceiling(bands.most_missed(mean)).is_near(mean, 1e-6)
+}

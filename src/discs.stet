@@ -1,0 +1,290 @@
+// Arithmetic on discs in the complex plane, which gives a floor under what a set of stacks
+// reflects.
+//
+// A disc holds every value that a quantity takes over a band of angles, and over a set of stacks. A
+// layer maps discs to discs, so little is lost in carrying one through it. Each lane is one band.
+// Admittances are relative to that of air, and are all passive: their real parts aren't negative.
+//
+// A radius can overflow to infinity or NaN, which means that nothing is known. So each comparison
+// is written to take its safe side when it's false.
+import ./complex { Complex }
+import ./transfers { Row, lanes }
+
+data Point { re: F32, im: F32 }
+
+// Returns a * b + c.
+inline fn times_plus(a: Point, b: Point, c: Point) -> Point {
+  Point {
+    re: a.re.mul_add(b.re, (-a.im).mul_add(b.im, c.re)),
+    im: a.re.mul_add(b.im, a.im.mul_add(b.re, c.im)),
+  }
+}
+
+inline fn times(a: Point, b: Point) -> Point {
+  Point { re: a.re.mul_add(b.re, -a.im * b.im), im: a.re.mul_add(b.im, a.im * b.re) }
+}
+
+inline fn Point.scaled(self, factor: F32) -> Point { Point { re: @re * factor, im: @im * factor } }
+
+inline fn Point.squared_size(self) -> F32 { @re.mul_add(@re, @im * @im) }
+
+// These return b if a is NaN.
+inline fn lesser(a: F32, b: F32) -> F32 {
+  if a < b { a } else { b }
+}
+
+inline fn greater(a: F32, b: F32) -> F32 {
+  if a > b { a } else { b }
+}
+
+// Halving a float's bits halves its exponent, which gives a root that's up to 7% too large.
+inline fn root_or_more(square: F32) -> F32 { F32.from_bits((square.bits() >> 1) + 0x1fc0_0001) }
+
+data Disc { center: Point, radius: F32 }
+
+const origin = Point { re: 0.0, im: 0.0 }
+
+// A band that's outside a model's range has no values at all. Nothing is absorbed there.
+const out_of_range = Disc { center: origin, radius: -1.0 }
+
+// Air's own loss keeps every admittance far smaller than this.
+const unknown = Disc { center: origin, radius: 1e15 }
+
+// Each step widens a radius by this factor, which is more than rounding can take from it.
+const widening: F32 = 1.0001
+
+pub data Discs { re: Row, im: Row, radius: Row }
+
+const zeros: Row = [0.0; lanes]
+
+// No air moves at a rigid wall, so its admittance is 0.
+pub const rigid_wall = Discs { re: zeros, im: zeros, radius: zeros }
+
+inline fn Discs.at(self, lane: Int) -> Disc {
+  require 0 <= lane < lanes
+
+  Disc { center: Point { re: @re[lane], im: @im[lane] }, radius: @radius[lane] }
+}
+
+inline fn Discs.put(edit self, lane: Int, disc: Disc) {
+  require 0 <= lane < lanes
+
+  (@re[lane], @im[lane], @radius[lane]) = (disc.center.re, disc.center.im, disc.radius)
+}
+
+pub data Circle { center: Complex, radius: F64 }
+
+// A layer turns the admittance y on either side into own - mutual / (own + y) on the other. For a
+// thin layer those two terms nearly cancel, so `rest` has own² - mutual, from before it's rounded.
+pub type Sections { own: Discs, mutual: Discs, largest_mutual: Row, rest_re: Row, rest_im: Row }
+
+// A layer is like this wherever it's outside its range.
+pub const no_sections = Sections {
+  own: Discs { ..rigid_wall, radius: [F32.infinity(); lanes] },
+  mutual: rigid_wall,
+  largest_mutual: zeros,
+  rest_re: zeros,
+  rest_im: zeros,
+}
+
+inline fn Sections.is_out_of_range(self, lane: Int) -> Bool {
+  require 0 <= lane < lanes
+
+  @own.radius[lane] == F32.infinity()
+}
+
+inline fn Circle.disc(self) -> Disc {
+  Disc { center: Point { re: F32(@center.re), im: F32(@center.im) }, radius: F32(@radius) }
+}
+
+pub inline fn Sections.put(edit self, lane: Int, own: Circle, mutual: Circle) {
+  require 0 <= lane < lanes
+
+  rest = own.center * own.center - mutual.center
+  @own.put(lane, own.disc())
+  @mutual.put(lane, mutual.disc())
+  @largest_mutual[lane] = F32(mutual.center.squared_size().sqrt() + mutual.radius)
+  (@rest_re[lane], @rest_im[lane]) = (F32(rest.re), F32(rest.im))
+}
+
+// `inverse` is 1 / (own + y), and `beyond` is the admittance on the layer's other side.
+data Crossing { inverse: Disc, inverse_size: F32, beyond: Disc }
+
+inline fn Sections.cross(self, lane: Int, y: Disc) -> Crossing {
+  require 0 <= lane < lanes
+
+  own = @own.at(lane)
+  conjugate = Point { re: own.center.re + y.center.re, im: -(own.center.im + y.center.im) }
+  reach = (own.radius + y.radius) * widening
+  clearance = (-reach).mul_add(reach, conjugate.squared_size())
+
+  // Since y is passive, the inverse is also in the disc that has 1 / loss as its center and radius.
+  // The smaller disc is used. `top` and `remainder` are the inverse, and 1 - own * inverse,
+  // unscaled.
+  loss = greater(2.0 * (own.center.re - own.radius), 0.0)
+  is_tight = reach * loss < clearance
+  scale = 1.0 / (if is_tight { clearance } else { loss })
+  top = Point {
+    re: if is_tight { conjugate.re } else { 1.0 },
+    im: if is_tight { conjugate.im } else { 0.0 },
+  }
+
+  tight_remainder = times_plus(y.center, conjugate, Point { re: -reach * reach, im: 0.0 })
+  remainder = Point {
+    re: if is_tight { tight_remainder.re } else { loss - own.center.re },
+    im: if is_tight { tight_remainder.im } else { -own.center.im },
+  }
+
+  inverse = Disc {
+    center: top.scaled(scale),
+    radius: (if is_tight { reach } else { widening }) * scale,
+  }
+
+  inverse_size = top.squared_size().sqrt() * scale
+  rest = Point { re: @rest_re[lane], im: @rest_im[lane] }
+  center = times_plus(own.center, remainder, times(rest, top)).scaled(scale)
+  radius = @largest_mutual[lane].mul_add(
+    inverse.radius,
+    @mutual.radius[lane].mul_add(inverse_size, own.radius),
+  )
+  is_known = radius < unknown.radius
+  beyond = Disc {
+    center: Point {
+      re: if is_known { center.re } else { 0.0 },
+      im: if is_known { center.im } else { 0.0 },
+    },
+    radius: lesser(radius, unknown.radius),
+  }
+
+  Crossing { inverse, inverse_size, beyond }
+}
+
+// Returns the admittance in front of the layers.
+pub inline fn Sections.cover(self, behind: Discs) -> Discs {
+  var front = rigid_wall
+  for lane in 0..lanes {
+    beyond = @cross(lane, behind.at(lane)).beyond
+    is_out = @is_out_of_range(lane) | (behind.radius[lane] < 0.0)
+    front.put(lane, Disc {
+      ..beyond,
+      radius: if is_out { out_of_range.radius } else { beyond.radius },
+    })
+  }
+
+  front
+}
+
+// The room and some layers behind it. With an admittance y behind those, the reflection coefficient
+// is offset + gain / (admittance + y). Whatever y is, at least `floor` of the power is missed.
+pub type Fronts { offset: Discs, gain: Discs, largest_gain: Row, admittance: Discs, floor: Row }
+
+// The room alone, for sound that arrives at these angles.
+pub fn Fronts.new(cosines: Row) -> Fronts {
+  var gain = zeros
+  for lane in 0..lanes { gain[lane] = 2.0 * cosines[lane] }
+  Fronts {
+    offset: Discs { ..rigid_wall, re: [-1.0; lanes] },
+    gain: Discs { ..rigid_wall, re: gain },
+    largest_gain: gain,
+    admittance: Discs { ..rigid_wall, re: cosines },
+    floor: zeros,
+  }
+}
+
+// Returns at most the least share of the power that a reflection coefficient in the disc sends
+// back. A center outside the unit circle is pulled in to it, which loses no passive value.
+// bands.stet counts on that, since it makes the disc convex in the hyperbolic plane.
+inline fn Disc.least_reflected(self) -> F32 {
+  square = lesser(@center.squared_size(), 1.0)
+  size = root_or_more(square)
+  radius = lesser(@radius, size)
+  radius.mul_add(size.mul_add(-2.0, radius), square)
+}
+
+// Returns the fronts with the layers put behind them.
+pub inline fn Fronts.deepen(self, layers: Sections) -> Fronts {
+  var offsets = rigid_wall, gains = rigid_wall, admittances = rigid_wall
+  var largest_gains = zeros, floors = zeros
+  for lane in 0..lanes {
+    Crossing { inverse, inverse_size, beyond } = layers.cross(lane, @admittance.at(lane))
+    (gain, mutual) = (@gain.at(lane), layers.mutual.at(lane))
+    largest_inverse = inverse_size + inverse.radius
+
+    // The offset grows by gain * inverse, and the new gain is that times mutual * inverse.
+    near = times(gain.center, inverse.center)
+    near_radius = @largest_gain[lane].mul_add(inverse.radius, gain.radius * inverse_size)
+    largest_near = @largest_gain[lane] * largest_inverse
+    far_radius = layers.largest_mutual[lane].mul_add(inverse.radius, mutual.radius * inverse_size)
+    largest_far = layers.largest_mutual[lane] * largest_inverse
+
+    offset = Disc {
+      center: Point { re: @offset.re[lane] + near.re, im: @offset.im[lane] + near.im },
+      radius: @offset.radius[lane] + near_radius,
+    }
+
+    new_gain = Disc {
+      center: times(near, times(mutual.center, inverse.center)),
+      radius: near_radius.mul_add(largest_far, far_radius * largest_near),
+    }
+
+    largest_gain = largest_near * largest_far
+    half = 0.5 / greater(beyond.center.re - beyond.radius, 0.0)
+    any_back = Disc {
+      center: Point {
+        re: new_gain.center.re.mul_add(half, offset.center.re),
+        im: new_gain.center.im.mul_add(half, offset.center.im),
+      },
+      radius: largest_gain.mul_add(widening, new_gain.radius).mul_add(half, offset.radius),
+    }
+
+    offsets.put(lane, offset)
+    gains.put(lane, new_gain)
+    admittances.put(lane, beyond)
+    largest_gains[lane] = largest_gain
+    floor = greater(any_back.least_reflected(), @floor[lane])
+    floors[lane] = if layers.is_out_of_range(lane) { 1.0 } else { floor }
+  }
+
+  Fronts {
+    offset: offsets,
+    gain: gains,
+    largest_gain: largest_gains,
+    admittance: admittances,
+    floor: floors,
+  }
+}
+
+// Adds to each sum its weight times the least share of the power that's missed with those backs.
+pub inline fn Fronts.add_least_missed(self, backs: Discs, weights: Row, edit sums: Row) {
+  for lane in 0..lanes {
+    (own, back, gain) = (@admittance.at(lane), backs.at(lane), @gain.at(lane))
+    conjugate = Point { re: own.center.re + back.center.re, im: -(own.center.im + back.center.im) }
+    reach = (own.radius + back.radius) * widening
+    scale = 1.0 / greater((-reach).mul_add(reach, conjugate.squared_size()), 0.0)
+    turned = times(gain.center, conjugate)
+    spread =
+      @largest_gain[lane].mul_add(reach, gain.radius * (conjugate.re.abs() + conjugate.im.abs()))
+    reflection = Disc {
+      center: Point {
+        re: turned.re.mul_add(scale, @offset.re[lane]),
+        im: turned.im.mul_add(scale, @offset.im[lane]),
+      },
+      radius: spread.mul_add(scale, @offset.radius[lane]),
+    }
+
+    missed = if back.radius < 0.0 {
+      1.0
+    } else {
+      greater(reflection.least_reflected(), @floor[lane])
+    }
+
+    sums[lane] = weights[lane].mul_add(missed, sums[lane])
+  }
+}
+
+pub inline fn total(sums: Row) -> F32 {
+  var eight = [F32(0); 8], four = [F32(0); 4]
+  for lane in 0..8 { eight[lane] = sums[lane] + sums[lane + 8] }
+  for lane in 0..4 { four[lane] = eight[lane] + eight[lane + 4] }
+  (four[0] + four[2]) + (four[1] + four[3])
+}
