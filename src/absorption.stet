@@ -1,7 +1,7 @@
 // What a given set of layers absorbs: its curve, and its score at the frequencies that matter.
 import parallel
 import ./angles { Angles }
-import ./field { Detail, Field, Incidence, Tone }
+import ./field { Detail, Incidence }
 import ./models { Hertz, Millimeters, Model, Range }
 import ./sums { Route }
 import ./transfers { Line }
@@ -71,14 +71,6 @@ pub fn curves(walls: [Layers], frequencies: [Hertz], incidence: Incidence) -> Li
       is_in_range: range.has(frequencies[index]),
     })
   })
-}
-
-// Returns a field whose weights add up to 1.
-pub fn scoring_field(targets: [Target], incidence: Incidence, detail: Detail = :fine) -> Field {
-  total = F64(targets.sum(target => target.weight))
-  tones =
-    targets.map(target => Tone { frequency: target.frequency, weight: F64(target.weight) / total })
-  Field(tones, incidence, detail)
 }
 
 pub fn round_score(mean: F32) -> Score {

@@ -6,11 +6,11 @@ import ./transfers { WideRow, lanes }
 // cut into equal panels, each with one set of nodes.
 pub type Angles = spread(panels: Size) | single(cosine: F64)
 
-pub data Node { at: F64, weight: F64 }
+data Node { at: F64, weight: F64 }
 
 const blocks_per_panel = 2
 
-pub const gauss_nodes: List<Node> = gauss_legendre(blocks_per_panel * lanes).reversed()
+const gauss_nodes: List<Node> = gauss_legendre(blocks_per_panel * lanes).reversed()
 
 // Returns the nodes for an integral from 0 to 1.
 fn gauss_legendre(count: Size) -> List<Node> {

@@ -37,11 +37,6 @@ pub fn Choice.can_end(self) -> Bool { @kind != sheet }
 // Air in front would only move the wall out into the room.
 pub fn Choice.can_begin(self) -> Bool { @layer.model is not :air }
 
-// Whether this can go right behind a slab of the given kind, or face the room if there's none.
-pub fn Choice.can_follow(self, ahead: Kind?) -> Bool {
-  if ahead is some(kind) { @kind != kind } else { @can_begin() }
-}
-
 // Returns the slabs that fit, and have a target within their range, thinnest first.
 pub fn all(materials: [Material], targets: [Target], room: Amount) -> List<Choice> {
   slabs.all(materials, room.depth, room.pieces).filter_map(slab => {

@@ -1,4 +1,5 @@
-// Complex numbers, for the work that's done once for each layer. The hot loops are in kernel.stet.
+// Complex numbers, for the work that's done once for each layer. The hot loops are in sums.stet and
+// discs.stet.
 
 pub data Complex { re: F64, im: F64 }
 pub Complex is vector
@@ -31,10 +32,4 @@ pub fn Complex.sqrt(self) -> Complex {
   } else {
     Complex(smaller, larger.copysign(@im))
   }
-}
-
-// This goes through tanh, so it doesn't overflow for a layer that's many decay lengths thick.
-pub fn Complex.tan(self) -> Complex {
-  (sin, cos, tanh) = (@re.sin(), @re.cos(), @im.tanh())
-  Complex(sin, cos * tanh) / Complex(cos, -sin * tanh)
 }

@@ -11,8 +11,3 @@ test "a root squares back, and is in the right half plane" (re: i16, im: i16) {
 test "a root keeps a tiny imaginary part" {
   expect Complex(4.0, -4e-20).sqrt() == Complex(2.0, -1e-20)
 }
-
-test "the tangent has its known values, even far from the real axis" {
-  expect is_near(Complex(1.0, 1.0).tan(), Complex(0.2717525853195118, 1.0839233273386946))
-  expect is_near(Complex(2.0, -5000.0).tan(), -j)
-}

@@ -83,10 +83,6 @@ fn Holes.highest_frequency(self, thickness: Millimeters) -> Hundredths {
   Hundredths.units(hundredths.floor().to_int() else panic("a sheet is at least 1 mm thick"))
 }
 
-// What a layer does to one wave. If the admittance behind the layer is y, then the one in front of
-// it is (y + shunt) / (1 + series * y). Admittances are relative to that of the arriving wave.
-pub data Transfer { series: Complex, shunt: Complex }
-
 // A layer at one frequency, which is all that can be worked out before the angle is known.
 pub type Medium = fluid(Fluid, phase: F64) | sheet(impedance: Complex)
 
@@ -101,20 +97,6 @@ pub fn Model.medium(self, thickness: Millimeters, frequency: Hertz) -> Medium {
     :miki(resistivity) => :fluid(miki(hz / F64(resistivity)), phase)
     :allard_champoux(resistivity) => :fluid(allard_champoux(hz / F64(resistivity)), phase)
     :perforated(holes) => :sheet(holes.impedance(meters(thickness), hz))
-  }
-}
-
-// `cosine` is that of the angle between the arriving wave and the wall's normal.
-pub fn Medium.transfer(self, cosine: F64) -> Transfer {
-  match self {
-    :sheet(impedance) => Transfer { series: impedance * cosine, shunt: Complex(0.0) }
-    :fluid(fluid, phase) => {
-      // By Snell's law, this is the part of the wavenumber that points at the wall.
-      inward = (fluid.density * fluid.compressibility - one + Complex(cosine * cosine)).sqrt()
-      impedance = fluid.density * cosine / inward
-      turn = j * (inward * phase).tan()
-      Transfer { series: turn * impedance, shunt: turn / impedance }
-    }
   }
 }
 

@@ -1,5 +1,6 @@
+import random
 import ./absorption { Layers, Score }
-import ./models { Hertz, Holes, to_float }
+import ./models { Hertz, Holes, Model, to_float }
 import ./plain
 import ./samples
 import ./stacks { Stack }
@@ -172,4 +173,42 @@ test "the final check refuses a stack that breaks any limit" {
   for text in ["wool:49", "wool:25+wool:25+air:25", "foam:50+wool:25"] {
     expect not limits.allow(stacks.parse(text, materials), materials)
   }
+}
+
+// The plain version of the whole search: it offers every stack in turn, from the wall outward.
+fn offer_every_stack(judge: Judge, left: Amount, path: List<Size>, edit shortlist: Shortlist) {
+  behind = path.last().map(index => judge.choices[index].kind) else choices.sheet
+  for index, choice in judge.choices {
+    if choice.kind == behind or not choice.amount.fits(left) { continue }
+    longer = path + [index]
+    slabs = longer.reversed().map(at => judge.choices[at])
+    layers: Layers = slabs.map(slab => slab.layer)
+    scores = absorption.scores([layers], judge.targets, judge.incidence, :sifting(judge.depth))
+    if scores[0] is some(score) and choice.layer.model is not :air {
+      stack = slabs.flat_map(slab => slab.pieces)
+      cost = Money.units(slabs.sum(slab => slab.amount.cost))
+      rank = Rank { score, cost, depth: stacks.depth(stack), pieces: stack.size }
+      shortlist.offer(Entry { rank, stack, layers, order: longer })
+    }
+
+    offer_every_stack(judge, left.minus(choice.amount), longer, edit shortlist)
+  }
+}
+
+test "any stock gives the very stacks that offering each in turn gives, ties and all" (seed: u32) {
+  var rng = random.new(u64(seed))
+  pieces = 1 + rng.below(6)
+  materials = samples.draw_stock(edit rng, rows: [30, 20, 10, 6, 4, 3][pieces - 1])
+  targets = samples.draw_targets(edit rng)
+  incidence: Incidence = if rng.below(3) == 0 { :at(rng.below(90)) } else { :diffuse }
+  (depth, places) = (samples.draw(edit rng, 30, 150), samples.draw(edit rng, 1, 20))
+  budget = if rng.below(2) == 0 { none } else { Money.units(samples.draw(edit rng, 500, 4000)) }
+  room = Limits { depth, pieces, budget }.room()
+
+  all = choices.all(materials, targets, room)
+  judge = Judge { choices: all, targets, incidence, depth }
+  var expected = Shortlist(places)
+  offer_every_stack(judge, room, [], edit expected)
+  job = Job { catalog: Catalog(all, targets, incidence, depth), judge, room }
+  expect job.run(places).entries == expected.entries
 }

@@ -16,7 +16,8 @@ pub fn Rank.beats(self, other: Rank) -> Bool {
   (@cost, @depth, @pieces) < (other.cost, other.depth, other.pieces)
 }
 
-pub data Entry { rank: Rank, stack: Stack, layers: Layers }
+// `order` is the positions of its slabs among all of them, from the wall outward.
+pub data Entry { rank: Rank, stack: Stack, layers: Layers, order: List<Size> = [] }
 
 pub type Shortlist { places: Places, pub readonly entries: List<Entry> = [] }
   claim @entries.size <= @places
@@ -26,18 +27,16 @@ pub type Shortlist { places: Places, pub readonly entries: List<Entry> = [] }
 
 pub fn Shortlist.new(places: Places) -> Shortlist { Shortlist { places } }
 
-// This is cheap, so that the search needn't build an Entry for a stack that has no chance.
-pub fn Shortlist.has_place_for(self, rank: Rank) -> Bool {
-  @entries.size < @places or rank.beats(@entries[@entries.size - 1].rank)
+// Returns the last place's rank, once every place is taken.
+pub fn Shortlist.rank_to_match(self) -> Rank? {
+  if @entries.size < @places { none } else { @entries[@entries.size - 1].rank }
 }
 
-// A stack with a lower score has no place.
-pub fn Shortlist.score_to_match(self) -> Score {
-  claim every rank: Rank {
-    if @has_place_for(rank) { rank.score >= result }
-  }
+// This is cheap, so that the search needn't score a stack that has no chance.
+pub fn Shortlist.rules_out(self, rank: Rank) -> Bool {
+  tested claim result == (@entries.size == @places and @entries.all(held => held.rank.beats(rank)))
 
-  if @entries.size < @places { 0 } else { @entries[@entries.size - 1].rank.score }
+  @rank_to_match() is some(last) and last.beats(rank)
 }
 
 pub fn Shortlist.offer(edit self, take entry: Entry) {

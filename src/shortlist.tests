@@ -24,7 +24,7 @@ test "the list is what sorting everything and dropping twins would give" (
 ) {
   var shortlist = Shortlist(places)
   for offered in offers {
-    if shortlist.has_place_for(offered.entry().rank) { shortlist.offer(offered.entry()) }
+    if not shortlist.rules_out(offered.entry().rank) { shortlist.offer(offered.entry()) }
   }
 
   var expected = List<Offered>()

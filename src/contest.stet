@@ -1,0 +1,117 @@
+// The shortlist, and the stacks that may belong on it but haven't been scored yet.
+//
+// Scoring at every angle is slow, and much cheaper for many stacks at once. So candidates wait, the
+// most hopeful go first, and most of the others are beaten before their turn.
+import ./absorption { Score, Target, Thousandths }
+import ./choices { Amount, Choice }
+import ./field { Incidence }
+import ./models { Millimeters }
+import ./shortlist { Entry, Places, Rank, Shortlist }
+import ./stock { Money }
+
+// All that's needed to score a stack.
+pub data Judge { choices: [Choice], targets: [Target], incidence: Incidence, depth: Millimeters }
+
+// `path` has its choices, from the room to the wall. Its rank is no better than `hope`.
+data Candidate { path: List<Size>, hope: Rank }
+
+// A stack needs a mean of `to_beat` to have a place, or `to_tie` if it's no dearer than `rival`.
+pub data Bar { to_tie: F64, to_beat: F64, rival: Amount }
+
+// `promising` counts the candidates that have come since the last scoring and are well above the
+// bar.
+pub type Contest {
+  places: Places,
+  pub readonly shortlist: Shortlist,
+  waiting: List<Candidate> = [],
+  promising: Size = 0,
+}
+
+// A ceiling that's this many thousandths above the bar is likely to raise it.
+const promising_lead = 4
+
+// Scoring this many at once shares enough of their layers.
+const min_batch = 16
+
+const max_waiting = 4096
+
+pub fn Contest.new(places: Places) -> Contest { Contest { places, shortlist: Shortlist(places) } }
+
+// Returns a contest for another thread, which starts from the same bar.
+pub fn Contest.heat(self) -> Contest { Contest { places: @places, shortlist: @shortlist } }
+
+pub fn Contest.bar(self) -> Bar {
+  last = @shortlist.rank_to_match()
+    else return Bar { to_tie: -1.0, to_beat: -1.0, rival: choices.nothing }
+  mean = F64(last.score.units) / 1000.0
+  Bar {
+    to_tie: mean - 0.0005,
+    to_beat: mean + 0.0005,
+    rival: Amount { depth: last.depth, pieces: last.pieces, cost: last.cost.units },
+  }
+}
+
+// Returns true if the bar may have moved.
+pub fn Contest.enter(edit self, path: [Size], used: Amount, ceiling: F64, judge: Judge) -> Bool {
+  score: Score = Thousandths.units((ceiling * 1000.0).round().to_int_clamped(0, 1000))
+  hope = Rank { score, cost: Money.units(used.cost), depth: used.depth, pieces: used.pieces }
+  if @shortlist.rules_out(hope) { return false }
+
+  @waiting.push(Candidate { path, hope })
+  @promising += Int(
+    score.units >= (@shortlist.rank_to_match()?.score.units else -1000) + promising_lead
+  )
+  if @promising < 2 * @batch_size() and @waiting.size < max_waiting { return false }
+  @review(judge)
+  true
+}
+
+fn Contest.batch_size(self) -> Size { max(@places, min_batch) }
+
+pub fn Contest.merge(edit self, take heat: Contest) {
+  if heat.shortlist.entries != @shortlist.entries { @record(heat.shortlist.entries) }
+  @waiting.append(take heat.waiting)
+}
+
+// Scores enough of the candidates to bring the bar near to where they all would.
+pub fn Contest.review(edit self, judge: Judge) { @score_until(max_waiting / 2, judge) }
+
+pub fn Contest.settle(edit self, judge: Judge) { @score_until(0, judge) }
+
+// Scores a batch, and then larger ones until no more than `allowed` candidates are waiting.
+fn Contest.score_until(edit self, allowed: Size, judge: Judge) {
+  @promising = 0
+  @waiting.retain(candidate => not @shortlist.rules_out(candidate.hope))
+  @waiting.sort_with((a, b) => b.hope.beats(a.hope))
+  var size = @batch_size()
+  while not @waiting.is_empty() {
+    @score(@waiting.split_off(max(@waiting.size - size, 0)), judge)
+    @waiting.retain(candidate => not @shortlist.rules_out(candidate.hope))
+    if @waiting.size <= allowed { return }
+    size = min(4 * size, max_waiting / 4)
+  }
+}
+
+fn Contest.score(edit self, batch: [Candidate], judge: Judge) {
+  walls: List<absorption.Layers> =
+    batch.map(candidate => candidate.path.map(index => judge.choices[index].layer))
+  scores = absorption.scores(walls, judge.targets, judge.incidence, :sifting(judge.depth))
+  var entries = List<Entry>()
+  for index, candidate in batch {
+    rank = Rank { ..candidate.hope, score: scores[index] else continue }
+    if @shortlist.rules_out(rank) { continue }
+    stack = candidate.path.flat_map(at => judge.choices[at].pieces)
+    entries.push(Entry { rank, stack, layers: walls[index], order: candidate.path.reversed() })
+  }
+
+  if not entries.is_empty() { @record(entries) }
+}
+
+// A shortlist gives a full tie to the earlier offer, so the offers are made in a fixed order. That
+// makes the result the same in whatever order the stacks were found.
+fn Contest.record(edit self, entries: [Entry]) {
+  var offers = @shortlist.entries + entries
+  offers.sort_with((a, b) => a.order < b.order)
+  @shortlist = Shortlist(@places)
+  for entry in take offers { @shortlist.offer(entry) }
+}

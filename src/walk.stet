@@ -1,0 +1,163 @@
+// Builds stacks from the room toward the wall, and enters those whose ceilings reach the bar.
+import parallel
+import ./bands { Bands }
+import ./catalog { Catalog, View }
+import ./choices { Amount, Kind }
+import ./contest { Bar, Contest, Judge }
+import ./discs { Fronts }
+import ./shortlist { Places, Shortlist }
+
+// What all threads read.
+pub data Job { catalog: Catalog, judge: Judge, room: Amount }
+
+// The stacks that have one choice in front are cut into this many shares, by their second choice.
+const stripes = 8
+
+// The most walks in a round. Each takes several shares.
+const max_walks = 64
+
+// Returns the best stacks. Threads only learn of each other's finds between rounds, so the first
+// rounds are small, and each takes its shares from all over the stock.
+pub fn Job.run(self, places: Places) -> Shortlist {
+  shares = @catalog.choices.size * stripes
+  var stride = shares * 5 / 13
+  while stride.gcd(shares) > 1 { stride += 1 }
+
+  var contest = Contest(places), start = 0
+  while start < shares {
+    end = min(max(3 * start, stripes), shares)
+    walks = min(end - start, max_walks)
+    heats = parallel.filled_by(walks, number => {
+      var walk = Walk(self, contest.heat())
+      for turn in start + number..end by walks { walk.take_share(self, turn * stride % shares) }
+      take walk.contest
+    })
+
+    for heat in take heats { contest.merge(heat) }
+    contest.review(@judge)
+    start = end
+  }
+
+  contest.settle(@judge)
+  contest.shortlist
+}
+
+// The fronts for the room alone, and then behind each choice on a path. The first `known` of them
+// are up to date.
+type Trail { levels: List<List<Fronts>>, known: Size = 1 }
+
+fn Trail.new(bands: Bands) -> Trail { Trail { levels: [bands.room] } }
+
+fn Trail.catch_up(edit self, view: View, path: [Size]) {
+  for level in @known..=path.size {
+    if level == @levels.size { @levels.push(view.bands.room) }
+    bands.deepen(@levels[level - 1], view.slabs[path[level - 1]].sections, edit @levels[level])
+  }
+
+  @known = path.size + 1
+}
+
+// The bar, as the most that a stack may miss in one set of bands.
+data Allowance { to_tie: F32, to_beat: F32, rival: Amount }
+
+fn Allowance.new(bar: Bar, bands: Bands) -> Allowance {
+  Allowance {
+    to_tie: bands.most_missed(bar.to_tie),
+    to_beat: bands.most_missed(bar.to_beat),
+    rival: bar.rival,
+  }
+}
+
+// For stacks that use at least this much.
+inline fn Allowance.most_missed(self, used: Amount) -> F32 {
+  is_dearer = (used.cost > @rival.cost) | ((used.cost == @rival.cost) & (used.depth > @rival.depth))
+  if is_dearer { @to_beat } else { @to_tie }
+}
+
+// What one thread changes. `path` has the choices so far, which use `used`.
+type Walk {
+  path: List<Size> = [],
+  used: Amount = choices.nothing,
+  coarse: Trail,
+  fine: Trail,
+  contest: Contest,
+  allowance: Allowance,
+}
+
+fn Walk.new(job: Job, take contest: Contest) -> Walk {
+  Walk {
+    coarse: Trail(job.catalog.coarse.bands),
+    fine: Trail(job.catalog.fine.bands),
+    allowance: Allowance(contest.bar(), job.catalog.coarse.bands),
+    contest,
+  }
+}
+
+fn Walk.take_share(edit self, job: Job, share: Size) {
+  (first, stripe) = (share / stripes, share % stripes)
+  choice = job.catalog.choices[first]
+  if not choice.can_begin() { return }
+  if stripe == 0 and choice.can_end() { @try_last(job, first) }
+  if choice.amount.pieces == job.room.pieces { return }
+
+  @push(job, first)
+  @try_choices(job, stripe, stripes)
+  @pop(job)
+}
+
+fn Walk.push(edit self, job: Job, index: Size) {
+  @path.push(index)
+  @used = @used.plus(job.catalog.choices[index].amount)
+  @coarse.catch_up(job.catalog.coarse, @path)
+}
+
+fn Walk.pop(edit self, job: Job) {
+  index = @path.pop() else panic("each pop follows a push")
+  @used = @used.minus(job.catalog.choices[index].amount)
+  @coarse.known = @path.size + 1
+  @fine.known = min(@fine.known, @path.size + 1)
+}
+
+// The kind of the last choice on the path.
+fn Walk.ahead(self, job: Job) -> Kind { job.catalog.choices[@path[@path.size - 1]].kind }
+
+// Tries some of the choices behind the path, and every stack that can be built on those.
+fn Walk.try_choices(edit self, job: Job, start: Size, step: Size) {
+  (left, ahead) = (job.room.minus(@used), @ahead(job))
+  for index in start..job.catalog.choices.size by step {
+    choice = job.catalog.choices[index]
+    if choice.amount.depth > left.depth { break }  // The rest are thicker.
+    if choice.kind == ahead or not choice.amount.fits(left) { continue }
+    if choice.can_end() { @try_last(job, index) }
+
+    spare = left.minus(choice.amount)
+    if spare.pieces > 0 and spare.depth >= job.catalog.choices[0].amount.depth {
+      @push(job, index)
+      @try_choices(job, 0, 1)
+      @pop(job)
+    }
+  }
+}
+
+// Tries the stack that has one more choice behind the path, against the wall.
+simd fn Walk.try_last(edit self, job: Job, last: Size) {
+  view = job.catalog.coarse
+  missed = view.bands.least_missed(@coarse.levels[@path.size], view.slabs[last].on_wall)
+  if missed <= @allowance.most_missed(@used.plus(job.catalog.choices[last].amount)) {
+    @look_closer(job, last)
+  }
+}
+
+simd fn Walk.look_closer(edit self, job: Job, last: Size) {
+  view = job.catalog.fine
+  @fine.catch_up(view, @path)
+  ceiling =
+    view.bands.ceiling(view.bands.least_missed(@fine.levels[@path.size], view.slabs[last].on_wall))
+
+  @path.push(last)
+  if @contest.enter(@path, @used.plus(job.catalog.choices[last].amount), ceiling, job.judge) {
+    @allowance = Allowance(@contest.bar(), job.catalog.coarse.bands)
+  }
+
+  _ = @path.pop()
+}
