@@ -72,6 +72,7 @@ pub type Bands {
   ends: List<List<Size>>,
   weights: List<Row>,
   pub readonly room: List<Fronts>,
+  pub readonly probes: List<Probe>,
   slack: F64,
   gain: F64,
 }
@@ -101,7 +102,23 @@ pub fn Bands.new(tones: [Tone], fineness: F64) -> Bands {
   }
 
   room = pack(cosines, 1.0).map(row => Fronts(row))
-  Bands { ends, weights: pack(weights, 0.0), room, slack, gain }
+  Bands { ends, weights: pack(weights, 0.0), room, probes: probes(tones, ends), slack, gain }
+}
+
+// A band at which backs are compared, and the usual size of their admittance there.
+pub data Probe { band: Size, usual: F32 }
+
+const probe_count = 7
+
+// A front hides its back from the high tones, so the probes are spread over the lower half or so.
+fn probes(tones: [Tone], ends: [List<Size>]) -> List<Probe> {
+  List.filled_by(probe_count, index => {
+    tone = (2 * index + 1) * tones.size * 11 / (40 * probe_count)
+    Probe {
+      band: ends[..tone].sum(each => each.size) + ends[tone].size / 2,
+      usual: F32(min(0.7 * tones[tone].phase, 1.0)),
+    }
+  })
 }
 
 data Band { weight: F64, cosine: F64, variance: F64, gain: F64 }

@@ -18,6 +18,14 @@ pub fn Amount.minus(self, other: Amount) -> Amount {
   Amount { depth: @depth - other.depth, pieces: @pieces - other.pieces, cost: @cost - other.cost }
 }
 
+pub fn Amount.least(self, other: Amount) -> Amount {
+  Amount {
+    depth: min(@depth, other.depth),
+    pieces: min(@pieces, other.pieces),
+    cost: min(@cost, other.cost),
+  }
+}
+
 pub fn Amount.fits(self, room: Amount) -> Bool {
   (@depth <= room.depth) & (@pieces <= room.pieces) & (@cost <= room.cost)
 }

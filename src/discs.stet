@@ -165,10 +165,9 @@ pub inline fn Sections.cover(self, behind: Discs) -> Discs {
   for lane in 0..lanes {
     beyond = @cross(lane, behind.at(lane)).beyond
     is_out = @is_out_of_range(lane) | (behind.radius[lane] < 0.0)
-    front.put(lane, Disc {
-      ..beyond,
-      radius: if is_out { out_of_range.radius } else { beyond.radius },
-    })
+    front.re[lane] = if is_out { out_of_range.center.re } else { beyond.center.re }
+    front.im[lane] = if is_out { out_of_range.center.im } else { beyond.center.im }
+    front.radius[lane] = if is_out { out_of_range.radius } else { beyond.radius }
   }
 
   front
@@ -287,4 +286,43 @@ pub inline fn total(sums: Row) -> F32 {
   for lane in 0..8 { eight[lane] = sums[lane] + sums[lane + 8] }
   for lane in 0..4 { four[lane] = eight[lane] + eight[lane + 4] }
   (four[0] + four[2]) + (four[1] + four[3])
+}
+
+// `sets` has several sets of discs, each of this many blocks. Returns one set that holds them all.
+pub simd fn around(sets: [Discs], blocks: Size) -> List<Discs> {
+  require blocks > 0, sets.size % blocks == 0
+
+  var all = List.filled(blocks, rigid_wall)
+  for block in 0..blocks {
+    far = unknown.radius
+    var left = [far; lanes], right = [-far; lanes], bottom = [far; lanes], top = [-far; lanes]
+    for index in block..sets.size by blocks {
+      for lane in 0..lanes {
+        Disc { center, radius } = sets[index].at(lane)
+        reach = if radius < 0.0 { -far } else { radius }
+        left[lane] = lesser(center.re - reach, left[lane])
+        right[lane] = greater(center.re + reach, right[lane])
+        bottom[lane] = lesser(center.im - reach, bottom[lane])
+        top[lane] = greater(center.im + reach, top[lane])
+      }
+    }
+
+    var re = zeros, im = zeros, radii = [out_of_range.radius; lanes]
+    for lane in 0..lanes {
+      (re[lane], im[lane]) = ((left[lane] + right[lane]) * 0.5, (bottom[lane] + top[lane]) * 0.5)
+    }
+
+    for index in block..sets.size by blocks {
+      for lane in 0..lanes {
+        Disc { center, radius } = sets[index].at(lane)
+        offset = Point { re: center.re - re[lane], im: center.im - im[lane] }
+        reach = (offset.squared_size().sqrt() + radius) * widening
+        radii[lane] = greater(if radius < 0.0 { radius } else { reach }, radii[lane])
+      }
+    }
+
+    all[block] = Discs { re, im, radius: radii }
+  }
+
+  all
 }

@@ -3,7 +3,6 @@
 // Nearly all of them are ruled out by a ceiling on their score (walk.stet), and the few that are
 // left are scored (contest.stet). The result is what scoring every one would give.
 import ./absorption { Target }
-import ./catalog { Catalog }
 import ./census
 import ./choices { Amount }
 import ./contest { Judge }
@@ -41,12 +40,7 @@ pub fn best(
 
   room = limits.room()
   all = choices.all(materials, targets, room)
-  job = Job {
-    catalog: Catalog(all, targets, incidence, limits.depth),
-    judge: Judge { choices: all, targets, incidence, depth: limits.depth },
-    room,
-  }
-
+  job = Job(Judge { choices: all, targets, incidence, depth: limits.depth }, room)
   finalists = rescore(job.run(places).entries, targets, incidence, places)
   ranked = finalists.entries.map(entry => Rated { stack: entry.stack, score: entry.rank.score })
   if not ranked.all(rated => limits.allow(rated.stack, materials)) {

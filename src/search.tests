@@ -209,6 +209,5 @@ test "any stock gives the very stacks that offering each in turn gives, ties and
   judge = Judge { choices: all, targets, incidence, depth }
   var expected = Shortlist(places)
   offer_every_stack(judge, room, [], edit expected)
-  job = Job { catalog: Catalog(all, targets, incidence, depth), judge, room }
-  expect job.run(places).entries == expected.entries
+  expect Job(judge, room).run(places).entries == expected.entries
 }

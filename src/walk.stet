@@ -1,5 +1,7 @@
 // Builds stacks from the room toward the wall, and enters those whose ceilings reach the bar.
 import parallel
+import cpu/simd512
+import ./backs { Backs }
 import ./bands { Bands }
 import ./catalog { Catalog, View }
 import ./choices { Amount, Kind }
@@ -8,7 +10,12 @@ import ./discs { Fronts }
 import ./shortlist { Places, Shortlist }
 
 // What all threads read.
-pub data Job { catalog: Catalog, judge: Judge, room: Amount }
+pub type Job { catalog: Catalog, backs: Backs, judge: Judge, room: Amount }
+
+pub fn Job.new(judge: Judge, room: Amount) -> Job {
+  catalog = Catalog(judge.choices, judge.targets, judge.incidence, judge.depth)
+  Job { backs: Backs(catalog, room), catalog, judge, room }
+}
 
 // The stacks that have one choice in front are cut into this many shares, by their second choice.
 const stripes = 8
@@ -74,10 +81,13 @@ inline fn Allowance.most_missed(self, used: Amount) -> F32 {
   if is_dearer { @to_beat } else { @to_tie }
 }
 
-// What one thread changes. `path` has the choices so far, which use `used`.
+// What one thread changes. `path` has the choices so far, which use `used`. `nodes` has the backs
+// to try next, and `leaves` what each step on the path has put off.
 type Walk {
   path: List<Size> = [],
   used: Amount = choices.nothing,
+  nodes: List<u32> = [],
+  leaves: List<(u32, u32)> = [],
   coarse: Trail,
   fine: Trail,
   contest: Contest,
@@ -133,14 +143,59 @@ fn Walk.try_choices(edit self, job: Job, start: Size, step: Size) {
     spare = left.minus(choice.amount)
     if spare.pieces > 0 and spare.depth >= job.catalog.choices[0].amount.depth {
       @push(job, index)
-      @try_choices(job, 0, 1)
+      if job.backs.roots.get(spare.pieces - 1) is some(root) {
+        @nodes.push(u32(root))
+        @try_backs(job)
+      } else {
+        @try_choices(job, 0, 1)
+      }
+
       @pop(job)
+    }
+  }
+}
+
+// Tries the backs in `nodes` behind the path. Those that begin with the same choice go on together.
+fn Walk.try_backs(edit self, job: Job) {
+  start = @leaves.size
+  @sift_nodes(job)
+  end = @leaves.size
+  @leaves[start..].sort_with((a, b) => a.0 < b.0)
+  for at in start..end {
+    (choice, behind) = @leaves[at]
+    @nodes.push(behind)
+    if at + 1 < end and @leaves[at + 1].0 == choice { continue }
+    @push(job, Int(choice))
+    @try_backs(job)
+    @pop(job)
+  }
+
+  @leaves.truncate(start)
+}
+
+// Empties `nodes`, and puts in `leaves` those of their leaves that can't be ruled out yet.
+simd fn Walk.sift_nodes(edit self, job: Job) {
+  simd512.enable()
+  (left, ahead) = (job.room.minus(@used), @ahead(job))
+  while @nodes.pop() is some(index) {
+    node = job.backs.nodes[Int(index)]
+    if node.kind == ahead or not node.least.fits(left) { continue }
+    if not node.discs.is_empty() {
+      missed = job.catalog.coarse.bands.least_missed(@coarse.levels[@path.size], node.discs)
+      if missed > @allowance.most_missed(@used.plus(node.least)) { continue }
+    }
+
+    match node.shape {
+      :group(first, end) => for member in first..end { @nodes.push(member) }
+      :covered(choice, behind) => @leaves.push((choice, behind))
+      :last(choice) => @look_closer(job, Int(choice))
     }
   }
 }
 
 // Tries the stack that has one more choice behind the path, against the wall.
 simd fn Walk.try_last(edit self, job: Job, last: Size) {
+  simd512.enable()
   view = job.catalog.coarse
   missed = view.bands.least_missed(@coarse.levels[@path.size], view.slabs[last].on_wall)
   if missed <= @allowance.most_missed(@used.plus(job.catalog.choices[last].amount)) {
@@ -149,6 +204,7 @@ simd fn Walk.try_last(edit self, job: Job, last: Size) {
 }
 
 simd fn Walk.look_closer(edit self, job: Job, last: Size) {
+  simd512.enable()
   view = job.catalog.fine
   @fine.catch_up(view, @path)
   ceiling =
