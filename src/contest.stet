@@ -61,7 +61,7 @@ pub fn Contest.enter(edit self, path: [Size], used: Amount, ceiling: F64, judge:
   @promising += Int(
     score.units >= (@shortlist.rank_to_match()?.score.units else -1000) + promising_lead
   )
-  if @promising < 2 * @batch_size() and @waiting.size < max_waiting { return false }
+  if @promising < 16 * @batch_size() and @waiting.size < max_waiting { return false }
   @review(judge)
   true
 }
@@ -71,10 +71,13 @@ fn Contest.batch_size(self) -> Size { max(@places, min_batch) }
 pub fn Contest.merge(edit self, take heat: Contest) {
   if heat.shortlist.entries != @shortlist.entries { @record(heat.shortlist.entries) }
   @waiting.append(take heat.waiting)
+  @promising += heat.promising
 }
 
 // Scores enough of the candidates to bring the bar near to where they all would.
-pub fn Contest.review(edit self, judge: Judge) { @score_until(max_waiting / 2, judge) }
+pub fn Contest.review(edit self, judge: Judge) {
+  if @promising > 0 or @waiting.size >= max_waiting { @score_until(max_waiting / 2, judge) }
+}
 
 pub fn Contest.settle(edit self, judge: Judge) { @score_until(0, judge) }
 

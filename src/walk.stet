@@ -23,19 +23,38 @@ const stripes = 8
 // The most walks in a round. Each takes several shares.
 const max_walks = 64
 
-// Returns the best stacks. Threads only learn of each other's finds between rounds, so the first
-// rounds are small, and each takes its shares from all over the stock.
+// Stacks of up to this many pieces are searched first, one size at a time.
+const max_warm_up = 5
+
+// Returns the best stacks. A high bar rules out far more, and small stacks set one cheaply.
 pub fn Job.run(self, places: Places) -> Shortlist {
+  var contest = Contest(places), done = 0
+  for pieces in 2..=min(@room.pieces - 1, max_warm_up) {
+    @pass(Scope { room: Amount { ..@room, pieces }, done }, edit contest)
+    done = pieces
+  }
+
+  @pass(Scope { room: @room, done }, edit contest)
+  contest.settle(@judge)
+  contest.shortlist
+}
+
+// The stacks that fit `room`, apart from those of up to `done` pieces.
+data Scope { room: Amount, done: Int }
+
+// Threads only learn of each other's finds between rounds. So the first rounds are small, and each
+// takes its shares from all over the stock.
+fn Job.pass(self, scope: Scope, edit contest: Contest) {
   shares = @catalog.choices.size * stripes
   var stride = shares * 5 / 13
   while stride.gcd(shares) > 1 { stride += 1 }
 
-  var contest = Contest(places), start = 0
+  var start = 0
   while start < shares {
-    end = min(max(3 * start, stripes), shares)
+    end = min(max(4 * start, shares.ceil_div(16)), shares)
     walks = min(end - start, max_walks)
     heats = parallel.filled_by(walks, number => {
-      var walk = Walk(self, contest.heat())
+      var walk = Walk(self, scope, contest.heat())
       for turn in start + number..end by walks { walk.take_share(self, turn * stride % shares) }
       take walk.contest
     })
@@ -44,9 +63,6 @@ pub fn Job.run(self, places: Places) -> Shortlist {
     contest.review(@judge)
     start = end
   }
-
-  contest.settle(@judge)
-  contest.shortlist
 }
 
 // The fronts for the room alone, and then behind each choice on a path. The first `known` of them
@@ -84,6 +100,7 @@ inline fn Allowance.most_missed(self, used: Amount) -> F32 {
 // What one thread changes. `path` has the choices so far, which use `used`. `nodes` has the backs
 // to try next, and `leaves` what each step on the path has put off.
 type Walk {
+  scope: Scope,
   path: List<Size> = [],
   used: Amount = choices.nothing,
   nodes: List<u32> = [],
@@ -94,8 +111,9 @@ type Walk {
   allowance: Allowance,
 }
 
-fn Walk.new(job: Job, take contest: Contest) -> Walk {
+fn Walk.new(job: Job, scope: Scope, take contest: Contest) -> Walk {
   Walk {
+    scope,
     coarse: Trail(job.catalog.coarse.bands),
     fine: Trail(job.catalog.fine.bands),
     allowance: Allowance(contest.bar(), job.catalog.coarse.bands),
@@ -106,9 +124,9 @@ fn Walk.new(job: Job, take contest: Contest) -> Walk {
 fn Walk.take_share(edit self, job: Job, share: Size) {
   (first, stripe) = (share / stripes, share % stripes)
   choice = job.catalog.choices[first]
-  if not choice.can_begin() { return }
+  if not choice.can_begin() or not choice.amount.fits(@scope.room) { return }
   if stripe == 0 and choice.can_end() { @try_last(job, first) }
-  if choice.amount.pieces == job.room.pieces { return }
+  if choice.amount.pieces == @scope.room.pieces { return }
 
   @push(job, first)
   @try_choices(job, stripe, stripes)
@@ -133,7 +151,7 @@ fn Walk.ahead(self, job: Job) -> Kind { job.catalog.choices[@path[@path.size - 1
 
 // Tries some of the choices behind the path, and every stack that can be built on those.
 fn Walk.try_choices(edit self, job: Job, start: Size, step: Size) {
-  (left, ahead) = (job.room.minus(@used), @ahead(job))
+  (left, ahead) = (@scope.room.minus(@used), @ahead(job))
   for index in start..job.catalog.choices.size by step {
     choice = job.catalog.choices[index]
     if choice.amount.depth > left.depth { break }  // The rest are thicker.
@@ -176,7 +194,7 @@ fn Walk.try_backs(edit self, job: Job) {
 // Empties `nodes`, and puts in `leaves` those of their leaves that can't be ruled out yet.
 simd fn Walk.sift_nodes(edit self, job: Job) {
   simd512.enable()
-  (left, ahead) = (job.room.minus(@used), @ahead(job))
+  (left, ahead) = (@scope.room.minus(@used), @ahead(job))
   while @nodes.pop() is some(index) {
     node = job.backs.nodes[Int(index)]
     if node.kind == ahead or not node.least.fits(left) { continue }
@@ -205,13 +223,16 @@ simd fn Walk.try_last(edit self, job: Job, last: Size) {
 
 simd fn Walk.look_closer(edit self, job: Job, last: Size) {
   simd512.enable()
+  used = @used.plus(job.catalog.choices[last].amount)
+  if used.pieces <= @scope.done { return }
+
   view = job.catalog.fine
   @fine.catch_up(view, @path)
   ceiling =
     view.bands.ceiling(view.bands.least_missed(@fine.levels[@path.size], view.slabs[last].on_wall))
 
   @path.push(last)
-  if @contest.enter(@path, @used.plus(job.catalog.choices[last].amount), ceiling, job.judge) {
+  if @contest.enter(@path, used, ceiling, job.judge) {
     @allowance = Allowance(@contest.bar(), job.catalog.coarse.bands)
   }
 
