@@ -14,9 +14,12 @@ import ./transfers { Row, lanes }
 // `first` and `behind` are positions among the nodes.
 pub type Shape = group(first: u32, end: u32) | covered(choice: u32, behind: u32) | last(choice: u32)
 
-// Each of a node's backs uses at least `least`, has `kind` in front unless that's none, and has its
-// admittances within `discs`. Most leaves leave those out, since there are so many.
-pub data Node { least: Amount, kind: Kind?, shape: Shape, discs: List<Discs> }
+// Each of a node's backs uses at least `least`, has `kind` in front unless that's `mixed`, and has
+// its admittances within `discs`. Most leaves leave those out, since there are so many.
+pub data Node { least: Amount, kind: Kind, shape: Shape, discs: List<Discs> }
+
+// No choice is of this kind.
+const mixed: Kind = 1 << 40
 
 // `roots[n - 1]` is the tree for up to n pieces.
 pub type Backs { pub readonly nodes: List<Node> = [], pub readonly roots: List<Size> = [] }
@@ -150,7 +153,7 @@ fn Backs.finished(self, catalog: Catalog, node: Node) -> Node {
   var enclosed = List.filled(members.size * blocks, discs.rigid_wall)
   for index, member in members {
     least = least.least(member.least)
-    if member.kind != kind { kind = none }
+    if member.kind != kind { kind = mixed }
     edit own = enclosed[index * blocks..][..blocks]
     if member.discs.is_empty() {
       @enclose(catalog, member.shape, edit own)

@@ -104,6 +104,7 @@ type Walk {
   path: List<Size> = [],
   used: Amount = choices.nothing,
   nodes: List<u32> = [],
+  hopeful: List<u32> = [],
   leaves: List<(u32, u32)> = [],
   coarse: Trail,
   fine: Trail,
@@ -191,24 +192,50 @@ fn Walk.try_backs(edit self, job: Job) {
   @leaves.truncate(start)
 }
 
-// Empties `nodes`, and puts in `leaves` those of their leaves that can't be ruled out yet.
-simd fn Walk.sift_nodes(edit self, job: Job) {
-  simd512.enable()
+// Empties `nodes`, and puts in `leaves` those of their leaves that can't be ruled out yet. It goes
+// a level at a time, so that no test has to wait for the answer to the one before.
+fn Walk.sift_nodes(edit self, job: Job) {
   (left, ahead) = (@scope.room.minus(@used), @ahead(job))
-  while @nodes.pop() is some(index) {
-    node = job.backs.nodes[Int(index)]
-    if node.kind == ahead or not node.least.fits(left) { continue }
-    if not node.discs.is_empty() {
-      missed = job.catalog.coarse.bands.least_missed(@coarse.levels[@path.size], node.discs)
-      if missed > @allowance.most_missed(@used.plus(node.least)) { continue }
-    }
-
-    match node.shape {
-      :group(first, end) => for member in first..end { @nodes.push(member) }
-      :covered(choice, behind) => @leaves.push((choice, behind))
-      :last(choice) => @look_closer(job, Int(choice))
+  while not @nodes.is_empty() {
+    @keep_hopeful(job, left, ahead)
+    swap(edit @nodes, edit @hopeful)
+    @nodes.clear()
+    for at in 0..@hopeful.size {
+      match job.backs.nodes[Int(@hopeful[at])].shape {
+        :group(first, end) => for member in first..end { @nodes.push(member) }
+        :covered(choice, behind) => @leaves.push((choice, behind))
+        :last(choice) => @look_closer(job, Int(choice))
+      }
     }
   }
+}
+
+// Removes from `nodes` those that can't go behind the path, or can't reach the bar there.
+simd fn Walk.keep_hopeful(edit self, job: Job, left: Amount, ahead: Kind) {
+  simd512.enable()
+  (all, fronts) = (job.backs.nodes[..], @coarse.levels[@path.size][..])
+  edit nodes = @nodes[..]
+  var fitting = 0, hopeful = 0
+  for at in 0..nodes.size {
+    node = all[Int(nodes[at])]
+    node.discs.prefetch(0)
+    nodes[fitting] = nodes[at]
+    fitting += Int((node.kind != ahead) & node.least.fits(left))
+  }
+
+  for at in 0..fitting {
+    node = all[Int(nodes[at])]
+    missed = if node.discs.is_empty() {
+      F32(0)
+    } else {
+      job.catalog.coarse.bands.least_missed(fronts, node.discs)
+    }
+
+    nodes[hopeful] = nodes[at]
+    hopeful += Int(missed <= @allowance.most_missed(@used.plus(node.least)))
+  }
+
+  @nodes.truncate(hopeful)
 }
 
 // Tries the stack that has one more choice behind the path, against the wall.
