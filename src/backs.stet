@@ -8,7 +8,7 @@ import parallel
 import ./bands { Probe }
 import ./catalog { Catalog }
 import ./choices { Amount, Kind }
-import ./discs { Discs }
+import ./discs { Discs, Packed }
 import ./transfers { Row, lanes }
 
 // `first` and `behind` are positions among the nodes.
@@ -16,7 +16,7 @@ pub type Shape = group(first: u32, end: u32) | covered(choice: u32, behind: u32)
 
 // Each of a node's backs uses at least `least`, has `kind` in front unless that's `mixed`, and has
 // its admittances within `discs`. Most leaves leave those out, since there are so many.
-pub data Node { least: Amount, kind: Kind, shape: Shape, discs: List<Discs> }
+pub data Node { least: Amount, kind: Kind, shape: Shape, discs: List<Packed> }
 
 // No choice is of this kind.
 const mixed: Kind = 1 << 40
@@ -85,7 +85,7 @@ fn Backs.leaves(self, catalog: Catalog, cuts: [List<Size>], room: Amount) -> Lis
 fn Backs.enclose(self, catalog: Catalog, leaf: Shape, edit into: [Discs]) {
   slabs = catalog.coarse.slabs
   match leaf {
-    :last(choice) => into.copy_from(slabs[Int(choice)].on_wall)
+    :last(choice) => discs.unpack_all(slabs[Int(choice)].on_wall, edit into)
     :covered(choice, behind) =>
       bands.cover(slabs[Int(choice)].sections, @nodes[Int(behind)].discs, edit into)
     :group(_, _) => panic("a group isn't a leaf")
@@ -158,7 +158,7 @@ fn Backs.finished(self, catalog: Catalog, node: Node) -> Node {
     if member.discs.is_empty() {
       @enclose(catalog, member.shape, edit own)
     } else {
-      own.copy_from(member.discs)
+      discs.unpack_all(member.discs, edit own)
     }
   }
 
@@ -248,7 +248,7 @@ fn Backs.cut(edit self, catalog: Catalog, root: Size, count: Int, probes: [Probe
     if not @nodes[branch].discs.is_empty() { continue }
     var enclosed = blank(catalog)
     @enclose(catalog, @nodes[branch].shape, edit enclosed)
-    @nodes[branch].discs = enclosed
+    @nodes[branch].discs = discs.pack_all(enclosed)
   }
 
   branches.map(branch => branch.0)
@@ -258,8 +258,8 @@ fn Backs.cut(edit self, catalog: Catalog, root: Size, count: Int, probes: [Probe
 fn looseness(node: Node, probes: [Probe]) -> F32 {
   if node.shape is not :group(_, _) { return -1.0 }
   probes.sum(probe => {
-    (at, lane) = (node.discs[probe.band / lanes], probe.band % lanes)
-    radius = max(at.radius[lane], 0.0)
-    radius / (radius + at.re[lane].hypot(at.im[lane]) + probe.usual)
+    (at, lane) = (node.discs[probe.band / lanes].unpack(), probe.band % lanes)
+    size = at.re[lane].hypot(at.im[lane]) + probe.usual
+    1.0 - size / (size + max(at.radius[lane], 0.0))
   })
 }

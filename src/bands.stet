@@ -12,7 +12,7 @@ import math { tau }
 import ./absorption { Layer, Target }
 import ./angles { Angles }
 import ./complex { Complex }
-import ./discs { Circle, Discs, Fronts, Sections }
+import ./discs { Circle, Discs, Fronts, Packed, Sections }
 import ./field { Incidence }
 import ./models { Hertz, Millimeters }
 import ./transfers { Line, Row, WideRow, lanes }
@@ -168,14 +168,14 @@ pub fn Bands.most_missed(self, mean: F64) -> F32 {
 const blocks_per_sum = 64
 
 // Returns a floor under the weighted share of the power that's missed with these fronts and backs.
-pub inline fn Bands.least_missed(self, fronts: [Fronts], backs: [Discs]) -> F32 {
+pub inline fn Bands.least_missed(self, fronts: [Fronts], backs: [Packed]) -> F32 {
   require fronts.size == @weights.size, backs.size == @weights.size
 
   var missed = 0.0
   for first in 0..@weights.size by blocks_per_sum {
     var sums = [F32(0); lanes]
     for block in first..min(first + blocks_per_sum, @weights.size) {
-      fronts[block].add_least_missed(backs[block], @weights[block], edit sums)
+      fronts[block].add_least_missed(backs[block].unpack(), @weights[block], edit sums)
     }
 
     missed += F64(discs.total(sums))
@@ -242,10 +242,10 @@ pub simd fn enclose(layer: Layer, tones: [Tone], cuts: [Bands]) -> List<List<Sec
 }
 
 // Writes the admittance in front of a layer.
-pub simd fn cover(layer: [Sections], behind: [Discs], edit front: [Discs]) {
+pub simd fn cover(layer: [Sections], behind: [Packed], edit front: [Discs]) {
   require behind.size == layer.size, front.size == layer.size
 
-  for block in 0..layer.size { front[block] = layer[block].cover(behind[block]) }
+  for block in 0..layer.size { front[block] = layer[block].cover(behind[block].unpack()) }
 }
 
 // Writes the fronts with a layer put behind them.

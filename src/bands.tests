@@ -10,10 +10,10 @@ fn ceiling_of(wall: [Layer], split: Size, tones: [Tone], bands: Bands) -> F64 {
   }
 
   for layer in reverse wall[split..] {
-    cover(enclose(layer, tones, [bands])[0], copy backs, edit backs)
+    cover(enclose(layer, tones, [bands])[0], discs.pack_all(backs), edit backs)
   }
 
-  bands.ceiling(bands.least_missed(fronts, backs))
+  bands.ceiling(bands.least_missed(fronts, discs.pack_all(backs)))
 }
 
 // Returns how far the highest of the wall's ceilings is above its mean, and checks that none is
@@ -63,7 +63,7 @@ test "a ceiling is close, and closer with more bands or at a single angle" {
   targets = frequencies.map(frequency => Target { frequency })
   expect headroom(wall, targets, :diffuse, 4.0) < 0.03
   expect headroom(wall, targets, :diffuse, 16.0) < 0.008
-  expect headroom(wall, targets, :at(30), 4.0) < 0.0003
+  expect headroom(wall, targets, :at(30), 4.0) < 0.0005
 }
 
 test "the most that may be missed is what has that ceiling" {

@@ -3,12 +3,12 @@ import parallel
 import ./absorption { Target }
 import ./bands { Bands }
 import ./choices { Choice }
-import ./discs { Discs, Sections }
+import ./discs { Packed, Sections }
 import ./field { Incidence }
 import ./models { Millimeters }
 
 // One choice in one set of bands. `on_wall` is the admittance in front of it, if it can be last.
-pub data Enclosed { sections: List<Sections>, on_wall: List<Discs> }
+pub data Enclosed { sections: List<Sections>, on_wall: List<Packed> }
 
 // Coarse bands rule out nearly every stack, and fine ones most of the rest.
 pub data Catalog { choices: List<Choice>, coarse: View, fine: View }
@@ -48,8 +48,8 @@ pub fn Catalog.new(
   Catalog { choices, coarse, fine }
 }
 
-fn on_wall(sections: [Sections]) -> List<Discs> {
+fn on_wall(sections: [Sections]) -> List<Packed> {
   var front = List.filled(sections.size, discs.rigid_wall)
-  bands.cover(sections, copy front, edit front)
-  front
+  bands.cover(sections, List.filled(sections.size, discs.bare_wall), edit front)
+  discs.pack_all(front)
 }

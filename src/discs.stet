@@ -72,6 +72,43 @@ inline fn Discs.put(edit self, lane: Int, disc: Disc) {
   (@re[lane], @im[lane], @radius[lane]) = (disc.center.re, disc.center.im, disc.radius)
 }
 
+// Discs in half-precision floats, for the many that are kept. They're widened to make up for
+// rounding.
+pub type Packed { re: [u16; lanes], im: [u16; lanes], radius: [u16; lanes] }
+
+pub const bare_wall = Packed { re: [0; lanes], im: [0; lanes], radius: [0; lanes] }
+
+const largest_half: F32 = 60_000.0
+
+pub inline fn Discs.pack(self) -> Packed {
+  var re = [u16(0); lanes], im = [u16(0); lanes], radii = [u16(0); lanes]
+  for lane in 0..lanes {
+    re[lane] = greater(lesser(@re[lane], largest_half), -largest_half).half_bits()
+    im[lane] = greater(lesser(@im[lane], largest_half), -largest_half).half_bits()
+  }
+
+  for lane in 0..lanes {
+    moved = (@re[lane] - F32.from_half_bits(re[lane])).abs()
+      + (@im[lane] - F32.from_half_bits(im[lane])).abs()
+    radius = (@radius[lane] + moved).mul_add(1.001, 6e-8)
+    radii[lane] = (if @radius[lane] < 0.0 { out_of_range.radius } else { radius }).half_bits()
+  }
+
+  Packed { re, im, radius: radii }
+}
+
+// A radius that was too large to pack comes back as infinity.
+pub inline fn Packed.unpack(self) -> Discs {
+  var re = zeros, im = zeros, radius = zeros
+  for lane in 0..lanes {
+    re[lane] = F32.from_half_bits(@re[lane])
+    im[lane] = F32.from_half_bits(@im[lane])
+    radius[lane] = F32.from_half_bits(@radius[lane])
+  }
+
+  Discs { re, im, radius }
+}
+
 pub data Circle { center: Complex, radius: F64 }
 
 // A layer turns the admittance y on either side into own - mutual / (own + y) on the other. For a
@@ -288,18 +325,26 @@ pub inline fn total(sums: Row) -> F32 {
   (four[0] + four[2]) + (four[1] + four[3])
 }
 
+pub simd fn pack_all(all: [Discs]) -> List<Packed> { all.map(each => each.pack()) }
+
+pub simd fn unpack_all(all: [Packed], edit into: [Discs]) {
+  require into.size == all.size
+
+  for block in 0..all.size { into[block] = all[block].unpack() }
+}
+
 // `sets` has several sets of discs, each of this many blocks. Returns one set that holds them all.
-pub simd fn around(sets: [Discs], blocks: Size) -> List<Discs> {
+pub simd fn around(sets: [Discs], blocks: Size) -> List<Packed> {
   require blocks > 0, sets.size % blocks == 0
 
-  var all = List.filled(blocks, rigid_wall)
+  var all = List.filled(blocks, bare_wall)
   for block in 0..blocks {
     far = unknown.radius
     var left = [far; lanes], right = [-far; lanes], bottom = [far; lanes], top = [-far; lanes]
     for index in block..sets.size by blocks {
       for lane in 0..lanes {
         Disc { center, radius } = sets[index].at(lane)
-        reach = if radius < 0.0 { -far } else { radius }
+        reach = if radius < 0.0 { -far } else { lesser(radius, far) }
         left[lane] = lesser(center.re - reach, left[lane])
         right[lane] = greater(center.re + reach, right[lane])
         bottom[lane] = lesser(center.im - reach, bottom[lane])
@@ -321,7 +366,7 @@ pub simd fn around(sets: [Discs], blocks: Size) -> List<Discs> {
       }
     }
 
-    all[block] = Discs { re, im, radius: radii }
+    all[block] = Discs { re, im, radius: radii }.pack()
   }
 
   all
