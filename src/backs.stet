@@ -28,18 +28,19 @@ pub type Backs { pub readonly nodes: List<Node> = [], pub readonly roots: List<S
 const max_trees = 6
 
 // How many branches a tree is cut into for later trees to build on. More make tighter discs.
-const max_branches = 128
+const max_branches = 256
 
 // With very many slabs or frequencies there are fewer branches, or no trees, to keep near this
 // size.
-const max_blocks = 1 << 19
+const max_blocks = 1 << 22
 
 const group_size = 4
 
 // The first two slabs are tried one by one, so the trees don't need their pieces.
 pub fn Backs.new(catalog: Catalog, room: Amount) -> Backs {
   trees = min(room.pieces - 2, max_trees)
-  blocks_per_branch = catalog.choices.size * catalog.coarse.bands.blocks() * max(trees - 1, 1)
+  singles = catalog.choices.count(choice => choice.amount.pieces == 1)
+  blocks_per_branch = singles * catalog.coarse.bands.blocks() * max(trees - 1, 1)
   branches = min(max_blocks / max(blocks_per_branch, 1), max_branches)
   var backs = Backs {}, cuts = List<List<Size>>()
   if branches == 0 { return backs }

@@ -16,7 +16,7 @@ pub data Catalog { choices: List<Choice>, coarse: View, fine: View }
 pub data View { bands: Bands, slabs: List<Enclosed> }
 
 const coarse_bands = 4.0
-const fine_bands = 16.0
+const fine_bands = 24.0
 
 pub fn Catalog.new(
   take choices: List<Choice>,
