@@ -88,14 +88,17 @@ pub fn means(
 ) -> List<F64?> {
   batch = Batch(walls)
   total = F64(targets.sum(target => target.weight))
-  absorbed = parallel.map(targets, target => {
+
+  // High frequencies have the most angles, so they start first.
+  by_frequency = targets.sorted_by(target => -target.frequency.units)
+  absorbed = parallel.map(by_frequency, target => {
     batch.absorbed(target.frequency, incidence.angles(target.frequency, detail))
   })
 
   List.filled_by(walls.size, wall => {
     range = shared_range(walls[wall])
     var mean: F64? = none
-    for index, target in targets {
+    for index, target in by_frequency {
       if range.has(target.frequency) {
         mean = (mean else 0.0) + F64(target.weight) / total * absorbed[index][wall]
       }

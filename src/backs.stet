@@ -27,8 +27,9 @@ pub type Backs { pub readonly nodes: List<Node> = [], pub readonly roots: List<S
 // Deeper trees are too loose to rule out much.
 const max_trees = 6
 
-// How many branches a tree is cut into for later trees to build on. More make tighter discs.
-const max_branches = 256
+// A tree is cut into branches for later trees to build on. More make tighter discs, and two for
+// each stocked piece pay for themselves, up to this many.
+const max_branches = 512
 
 // With very many slabs or frequencies there are fewer branches, or no trees, to keep near this
 // size.
@@ -36,22 +37,24 @@ const max_blocks = 1 << 22
 
 const group_size = 4
 
+// The last level has larger groups, since it has most of the discs.
+const leaf_group_size = 6
+
 // The first two slabs are tried one by one, so the trees don't need their pieces.
 pub fn Backs.new(catalog: Catalog, room: Amount) -> Backs {
   trees = min(room.pieces - 2, max_trees)
   singles = catalog.choices.count(choice => choice.amount.pieces == 1)
   blocks_per_branch = singles * catalog.coarse.bands.blocks() * max(trees - 1, 1)
-  branches = min(max_blocks / max(blocks_per_branch, 1), max_branches)
+  branches = min(max_blocks / max(blocks_per_branch, 1), min(2 * singles, max_branches))
   var backs = Backs {}, cuts = List<List<Size>>()
   if branches == 0 { return backs }
 
-  probes = catalog.coarse.bands.probes
   for pieces in 1..=trees {
     leaves = backs.leaves(catalog, cuts, Amount { ..room, pieces })
     if leaves.is_empty() { break }
     root = backs.plant(catalog, leaves, room.depth)
     backs.roots.push(root)
-    if pieces < trees { cuts.push(backs.cut(catalog, root, branches, probes)) }
+    if pieces < trees { cuts.push(backs.cut(catalog, root, branches, room.depth)) }
   }
 
   backs
@@ -190,7 +193,7 @@ fn place(leaf: Leaf, enclosed: [Discs], probes: [Probe], depth: Int) -> Row {
 // Returns the parts that some leaves are divided into, or none for a single leaf.
 fn divide(members: [u32], places: [Row]) -> List<List<u32>> {
   if members.size == 1 { return [] }
-  if members.size <= group_size { return members.map(member => [member].list()) }
+  if members.size <= leaf_group_size { return members.map(member => [member].list()) }
 
   var parts = [members.list()].list()
   while parts.size < group_size {
@@ -234,14 +237,15 @@ simd fn halve(edit members: List<u32>, places: [Row]) -> List<u32> {
 
 // Returns about `count` nodes that have all of a tree's leaves between them, and gives each its
 // discs.
-fn Backs.cut(edit self, catalog: Catalog, root: Size, count: Int, probes: [Probe]) -> List<Size> {
-  var branches = [(root, looseness(@nodes[root], probes))].list()
+fn Backs.cut(edit self, catalog: Catalog, root: Size, count: Int, depth: Int) -> List<Size> {
+  probes = catalog.coarse.bands.probes
+  var branches = [(root, looseness(@nodes[root], probes, depth))].list()
   while branches.size < count {
     loosest = branches.find_max_by(branch => branch.1) else panic("there's a branch")
     :group(first, end) = @nodes[branches[loosest].0].shape else break
     _ = branches.swap_remove(loosest)
     for member in Int(first)..Int(end) {
-      branches.push((member, looseness(@nodes[member], probes)))
+      branches.push((member, looseness(@nodes[member], probes, depth)))
     }
   }
 
@@ -255,10 +259,11 @@ fn Backs.cut(edit self, catalog: Catalog, root: Size, count: Int, probes: [Probe
   branches.map(branch => branch.0)
 }
 
-// How much a node's backs differ. A leaf is below any group.
-fn looseness(node: Node, probes: [Probe]) -> F32 {
+// How much a node's backs differ, weighted toward the shallow ones, which fit behind more fronts. A
+// leaf is below any group.
+fn looseness(node: Node, probes: [Probe], depth: Int) -> F32 {
   if node.shape is not :group(_, _) { return -1.0 }
-  probes.sum(probe => {
+  F32(depth + 1 - node.least.depth) * probes.sum(probe => {
     (at, lane) = (node.discs[probe.band / lanes].unpack(), probe.band % lanes)
     size = at.re[lane].hypot(at.im[lane]) + probe.usual
     1.0 - size / (size + max(at.radius[lane], 0.0))

@@ -152,36 +152,32 @@ pub fn Bands.blocks(self) -> Size { @weights.size }
 // For rounding, here and in the score itself. The worst that's been seen in a score is 0.00003.
 const margin = 0.0002
 
+// Each block that's added to a sum can round it up once more.
+fn Bands.margin(self) -> F64 { margin + F64(@blocks()) * F64(F32.epsilon()) / 2.0 }
+
 // Returns the highest mean absorption that a stack can have, if the discs say that it misses this
 // much.
 pub fn Bands.ceiling(self, missed: F32) -> F64 {
   absorbed = 1.0 - F64(missed)
-  min(absorbed + @slack, absorbed * @gain) + margin
+  min(absorbed + @slack, absorbed * @gain) + @margin()
 }
 
 // A stack that misses more than this has a ceiling below `mean`.
 pub fn Bands.most_missed(self, mean: F64) -> F32 {
-  F32(1.0 - max(mean - margin - @slack, (mean - margin) / @gain))
+  F32(1.0 - max(mean - @margin() - @slack, (mean - @margin()) / @gain))
 }
 
-// Sums move from F32 to F64 after this many blocks, so that small weights aren't lost.
-const blocks_per_sum = 64
-
-// Returns a floor under the weighted share of the power that's missed with these fronts and backs.
-pub inline fn Bands.least_missed(self, fronts: [Fronts], backs: [Packed]) -> F32 {
+// The total of these lanes is a floor under the weighted share of the power that's missed with
+// these fronts and backs.
+pub inline fn Bands.least_missed(self, fronts: [Fronts], backs: [Packed]) -> Row {
   require fronts.size == @weights.size, backs.size == @weights.size
 
-  var missed = 0.0
-  for first in 0..@weights.size by blocks_per_sum {
-    var sums = [F32(0); lanes]
-    for block in first..min(first + blocks_per_sum, @weights.size) {
-      fronts[block].add_least_missed(backs[block].unpack(), @weights[block], edit sums)
-    }
-
-    missed += F64(discs.total(sums))
+  var sums = [F32(0); lanes]
+  for block in 0..@weights.size {
+    fronts[block].add_least_missed(backs[block].unpack(), @weights[block], edit sums)
   }
 
-  F32(missed)
+  sums
 }
 
 // A layer's own and mutual admittances at each of a tone's angles.

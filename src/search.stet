@@ -2,6 +2,7 @@
 //
 // Nearly all of them are ruled out by a ceiling on their score (walk.stet), and the few that are
 // left are scored (contest.stet). The result is what scoring every one would give.
+import parallel
 import ./absorption { Target }
 import ./census
 import ./choices { Amount }
@@ -40,14 +41,20 @@ pub fn best(
 
   room = limits.room()
   all = choices.all(materials, targets, room)
-  job = Job(Judge { choices: all, targets, incidence, depth: limits.depth }, room)
-  finalists = rescore(job.run(places).entries, targets, incidence, places)
+  judge = Judge { choices: all, targets, incidence, depth: limits.depth }
+
+  // Counting fills the time that other cores would spend waiting for the search.
+  (sifted, compared) = parallel.both_complete(
+    () => Job(judge, room).run(places),
+    () => census.count(all, targets, room),
+  )
+  finalists = rescore(sifted.entries, targets, incidence, places)
   ranked = finalists.entries.map(entry => Rated { stack: entry.stack, score: entry.rank.score })
   if not ranked.all(rated => limits.allow(rated.stack, materials)) {
     panic("the search only builds stacks that are within the limits")
   }
 
-  Outcome { best: ranked, compared: census.count(all, targets, room) }
+  Outcome { best: ranked, compared }
 }
 
 // Ranks the entries again by the scores that are printed, which come from more angles.

@@ -8,6 +8,7 @@ import ./choices { Amount, Kind }
 import ./contest { Bar, Contest, Judge }
 import ./discs { Fronts }
 import ./shortlist { Places, Shortlist }
+import ./transfers { Row, lanes }
 
 // What all threads read.
 pub type Job { catalog: Catalog, backs: Backs, judge: Judge, room: Amount }
@@ -97,6 +98,30 @@ inline fn Allowance.most_missed(self, used: Amount) -> F32 {
   if is_dearer { @to_beat } else { @to_tie }
 }
 
+// Puts pairs with the same first number together, faster than a sort would. `places` has an item
+// for each such number, and is all 0 between calls.
+type Grouper { places: List<u32>, seen: List<u32> = [], unsorted: List<(u32, u32)> = [] }
+
+fn Grouper.group(edit self, edit pairs: [(u32, u32)]) {
+  @unsorted.clear()
+  @unsorted.extend(pairs)
+  @seen.grow_to(pairs.size, 0)
+  var distinct = 0, start: u32 = 0
+  for (key, _) in pairs {
+    @seen[distinct] = key
+    distinct += Int(@places[Int(key)] == 0)
+    @places[Int(key)] += 1
+  }
+
+  for key in @seen[..distinct] { start += replace(edit @places[Int(key)], start) }
+  for pair in @unsorted {
+    pairs[Int(@places[Int(pair.0)])] = pair
+    @places[Int(pair.0)] += 1
+  }
+
+  for key in @seen[..distinct] { @places[Int(key)] = 0 }
+}
+
 // What one thread changes. `path` has the choices so far, which use `used`. `nodes` has the backs
 // to try next, and `leaves` what each step on the path has put off.
 type Walk {
@@ -105,7 +130,9 @@ type Walk {
   used: Amount = choices.nothing,
   nodes: List<u32> = [],
   hopeful: List<u32> = [],
+  sums: List<Row> = [],
   leaves: List<(u32, u32)> = [],
+  grouper: Grouper,
   coarse: Trail,
   fine: Trail,
   contest: Contest,
@@ -115,6 +142,7 @@ type Walk {
 fn Walk.new(job: Job, scope: Scope, take contest: Contest) -> Walk {
   Walk {
     scope,
+    grouper: Grouper { places: List.filled(job.catalog.choices.size, 0) },
     coarse: Trail(job.catalog.coarse.bands),
     fine: Trail(job.catalog.fine.bands),
     allowance: Allowance(contest.bar(), job.catalog.coarse.bands),
@@ -179,7 +207,7 @@ fn Walk.try_backs(edit self, job: Job) {
   start = @leaves.size
   @sift_nodes(job)
   end = @leaves.size
-  @leaves[start..].sort_with((a, b) => a.0 < b.0)
+  if end - start > 2 { @grouper.group(edit @leaves[start..]) }
   for at in start..end {
     (choice, behind) = @leaves[at]
     @nodes.push(behind)
@@ -214,25 +242,31 @@ fn Walk.sift_nodes(edit self, job: Job) {
 simd fn Walk.keep_hopeful(edit self, job: Job, left: Amount, ahead: Kind) {
   simd512.enable()
   (all, fronts) = (job.backs.nodes[..], @coarse.levels[@path.size][..])
+  coarse = job.catalog.coarse.bands
   edit nodes = @nodes[..]
   var fitting = 0, hopeful = 0
   for at in 0..nodes.size {
     node = all[Int(nodes[at])]
-    node.discs.prefetch(0)
     nodes[fitting] = nodes[at]
     fitting += Int((node.kind != ahead) & node.least.fits(left))
   }
 
+  // Adding across lanes has a loop of its own, since it would hold up the next test.
+  @sums.grow_to(fitting, [0.0; lanes])
+  edit sums = @sums[..fitting]
   for at in 0..fitting {
-    node = all[Int(nodes[at])]
-    missed = if node.discs.is_empty() {
-      F32(0)
+    enclosed = all[Int(nodes[at])].discs[..]
+    sums[at] = if enclosed.is_empty() {
+      [0.0; lanes]
     } else {
-      job.catalog.coarse.bands.least_missed(fronts, node.discs)
+      coarse.least_missed(fronts, enclosed)
     }
+  }
 
+  for at in 0..fitting {
+    used = @used.plus(all[Int(nodes[at])].least)
     nodes[hopeful] = nodes[at]
-    hopeful += Int(missed <= @allowance.most_missed(@used.plus(node.least)))
+    hopeful += Int(discs.total(sums[at]) <= @allowance.most_missed(used))
   }
 
   @nodes.truncate(hopeful)
@@ -241,11 +275,13 @@ simd fn Walk.keep_hopeful(edit self, job: Job, left: Amount, ahead: Kind) {
 // Tries the stack that has one more choice behind the path, against the wall.
 simd fn Walk.try_last(edit self, job: Job, last: Size) {
   simd512.enable()
+  used = @used.plus(job.catalog.choices[last].amount)
+  if used.pieces <= @scope.done { return }
+
   view = job.catalog.coarse
-  missed = view.bands.least_missed(@coarse.levels[@path.size], view.slabs[last].on_wall)
-  if missed <= @allowance.most_missed(@used.plus(job.catalog.choices[last].amount)) {
-    @look_closer(job, last)
-  }
+  missed =
+    discs.total(view.bands.least_missed(@coarse.levels[@path.size], view.slabs[last].on_wall))
+  if missed <= @allowance.most_missed(used) { @look_closer(job, last) }
 }
 
 simd fn Walk.look_closer(edit self, job: Job, last: Size) {
@@ -255,8 +291,8 @@ simd fn Walk.look_closer(edit self, job: Job, last: Size) {
 
   view = job.catalog.fine
   @fine.catch_up(view, @path)
-  ceiling =
-    view.bands.ceiling(view.bands.least_missed(@fine.levels[@path.size], view.slabs[last].on_wall))
+  missed = view.bands.least_missed(@fine.levels[@path.size], view.slabs[last].on_wall)
+  ceiling = view.bands.ceiling(discs.total(missed))
 
   @path.push(last)
   if @contest.enter(@path, used, ceiling, job.judge) {
