@@ -3,7 +3,7 @@ import parallel
 import ./angles { Angles }
 import ./field { Detail, Incidence }
 import ./models { Hertz, Millimeters, Model, Range }
-import ./sums { Route }
+import ./sums { Link }
 import ./transfers { Line }
 
 pub data Layer { model: Model, thickness: Millimeters }
@@ -34,22 +34,30 @@ fn shared_range(layers: [Layer]) -> Range {
   range
 }
 
-// Walls that are worked out together, so that a layer which several have is only worked out once.
-data Batch { layers: List<Layer>, routes: List<Route> }
+// Walls that are worked out together, so that a layer or a back that several have is only worked
+// out once. `outer` has each wall's front layer.
+data Batch { layers: List<Layer>, inner: List<Link>, outer: List<Link> }
 
+// The links are made a level at a time, so that each seldom has to wait for the one before it.
 fn Batch.new(walls: [Layers]) -> Batch {
-  var places = Map<Layer, Size>(), routes = List<Route>()
-  for wall in walls {
-    routes.push(wall.map(layer => places.get_or_insert(layer, places.size)))
+  var layers = Map<Layer, Size>(), inner = Map<Link, Size>()
+  var outer = List.filled(walls.size, Link { line: 0, behind: 0 })
+  for level in 0..(walls.map(wall => wall.size).max() else 0) {
+    for index, wall in walls {
+      if level >= wall.size { continue }
+      behind = if level == 0 { 0 } else { inner.get_or_insert(outer[index], inner.size + 1) }
+      line = layers.get_or_insert(wall[wall.size - 1 - level], layers.size)
+      outer[index] = Link { line, behind }
+    }
   }
 
-  Batch { layers: places.keys(), routes }
+  Batch { layers: layers.keys(), inner: inner.keys(), outer }
 }
 
 // Returns each wall's mean absorption.
 fn Batch.absorbed(self, frequency: Hertz, angles: Angles) -> List<F64> {
   lines = @layers.map(layer => Line(layer.model.medium(layer.thickness, frequency)))
-  sums.mean_absorptions(lines, @routes, angles)
+  sums.mean_absorptions(lines, @inner, @outer, angles)
 }
 
 pub fn curves(walls: [Layers], frequencies: [Hertz], incidence: Incidence) -> List<List<Point>> {

@@ -63,39 +63,48 @@ inline fn Face.absorption(self) -> F32 {
   4.0 * @power() / squared_size(@pressure_re + @velocity_re, @pressure_im + @velocity_im)
 }
 
-// Positions in a list of lines, from the room to the wall.
-pub type Route = List<Size> where it.size > 0
+// A line in front of one of the admittances that have been worked out. The wall's is the first, and
+// then comes the one in front of each inner link.
+pub data Link { line: Size, behind: Size }
 
-inline fn absorption_row(steps: [Step], route: Route) -> Row {
-  var re = [F32(0); lanes], im = [F32(0); lanes]
-  for index in reverse route[1..] {
-    layer = steps[index]
-    for lane in 0..lanes {
-      (re[lane], im[lane]) = layer.face(lane, re[lane], im[lane]).admittance()
-    }
-  }
+data Admittances { re: Row, im: Row }
 
-  front = steps[route[0]]
-  var absorbed = [F32(0); lanes]
-  for lane in 0..lanes {
-    absorbed[lane] = front.face(lane, re[lane], im[lane]).absorption()
-  }
+// Returns the mean absorption in front of each of the `outer` links. All the links share each
+// line's transfers, which cost several times as much to work out as to use. The sums are in F64, so
+// small weights aren't lost.
+pub simd fn mean_absorptions(
+  lines: [Line],
+  inner: [Link],
+  outer: [Link],
+  angles: Angles,
+) -> List<F64> {
+  var steps = List.filled(lines.size, no_step), sums = List.filled(outer.size, [0.0; lanes])
 
-  absorbed
-}
-
-// Returns the mean absorption along each route. The routes share each line's transfers, which cost
-// several times as much to work out as to use. The sums are in F64, so small weights aren't lost.
-pub simd fn mean_absorptions(lines: [Line], routes: [Route], angles: Angles) -> List<F64> {
-  var steps = List.filled(lines.size, no_step), sums = List.filled(routes.size, [0.0; lanes])
+  // No air moves at a rigid wall, so its admittance is 0.
+  var known = List.filled(inner.size + 1, Admittances { re: [0.0; lanes], im: [0.0; lanes] })
   for block in 0..angles.blocks() {
     (cosines, weights) = angles.block(block)
     var secants = [0.0; lanes]
     for lane in 0..lanes { secants[lane] = 1.0 / cosines[lane] }
     for index, line in lines { steps[index] = step(line, cosines, secants) }
 
-    for index, route in routes {
-      absorbed = absorption_row(steps, route)
+    for index, link in inner {
+      (layer, behind) = (steps[link.line], known[link.behind])
+      var re = [F32(0); lanes], im = [F32(0); lanes]
+      for lane in 0..lanes {
+        (re[lane], im[lane]) = layer.face(lane, behind.re[lane], behind.im[lane]).admittance()
+      }
+
+      known[index + 1] = Admittances { re, im }
+    }
+
+    for index, link in outer {
+      (layer, behind) = (steps[link.line], known[link.behind])
+      var absorbed = [F32(0); lanes]
+      for lane in 0..lanes {
+        absorbed[lane] = layer.face(lane, behind.re[lane], behind.im[lane]).absorption()
+      }
+
       edit sum = sums[index]
       for lane in 0..lanes {
         sum[lane] = weights[lane].mul_add(F64(absorbed[lane]), sum[lane])
