@@ -10,8 +10,9 @@ import ./models { Millimeters }
 // One choice in one set of bands. `on_wall` is the admittance in front of it, if it can be last.
 pub data Enclosed { sections: List<Sections>, on_wall: List<Packed> }
 
-// Coarse bands rule out nearly every stack, and fine ones most of the rest.
-pub data Catalog { choices: List<Choice>, coarse: View, fine: View }
+// Coarse bands rule out nearly every stack, and fine ones most of the rest. A single angle
+// needs only one set.
+pub data Catalog { choices: List<Choice>, coarse: View, fine: View? }
 
 pub data View { bands: Bands, slabs: List<Enclosed> }
 
@@ -25,27 +26,27 @@ pub fn Catalog.new(
   depth: Millimeters,
 ) -> Catalog {
   tones = bands.tones(targets, incidence, depth)
-  cuts = [Bands(tones, coarse_bands), Bands(tones, fine_bands)]
+  var cuts = [Bands(tones, coarse_bands)].list()
+  if incidence is :diffuse { cuts.push(Bands(tones, fine_bands)) }
   enclosed = parallel.map(choices, choice => {
-    var both = List<Enclosed>()
+    var slabs = List<Enclosed>()
     for sections in take bands.enclose(choice.layer, tones, cuts) {
-      both.push(Enclosed {
+      slabs.push(Enclosed {
         on_wall: if choice.can_end() { on_wall(sections) } else { [] },
         sections,
       })
     }
 
-    both
+    slabs
   })
 
-  var coarse = View { bands: cuts[0], slabs: [] }, fine = View { bands: cuts[1], slabs: [] }
-  for both in take enclosed {
-    for cut, slab in take both {
-      if cut == 0 { coarse.slabs.push(slab) } else { fine.slabs.push(slab) }
-    }
+  var views = cuts.map(bands => View { bands, slabs: [] })
+  for slabs in take enclosed {
+    for cut, slab in take slabs { views[cut].slabs.push(slab) }
   }
 
-  Catalog { choices, coarse, fine }
+  coarse = views.remove(0)
+  Catalog { choices, coarse, fine: views.pop() }
 }
 
 fn on_wall(sections: [Sections]) -> List<Packed> {

@@ -111,46 +111,76 @@ pub inline fn Packed.unpack(self) -> Discs {
 
 pub data Circle { center: Complex, radius: F64 }
 
+// Upper limits, each as the top half of an F32's bits. That has the full range, and is at most 1%
+// high.
+type Limits = [u16; lanes]
+
+inline fn limit_bits(value: F64) -> u16 { u16((F32(value).bits() + 0xffff) >> 16) }
+
+inline fn limit(bits: u16) -> F32 { F32.from_bits(u32(bits) << 16) }
+
 // A layer turns the admittance y on either side into own - mutual / (own + y) on the other. For a
-// thin layer those two terms nearly cancel, so `rest` has own² - mutual, from before it's rounded.
-pub type Sections { own: Discs, mutual: Discs, largest_mutual: Row, rest_re: Row, rest_im: Row }
+// thin layer those two terms nearly cancel, so what's kept of mutual is `rest`: own² - mutual.
+pub type Sections {
+  own_re: Row,
+  own_im: Row,
+  rest_re: Row,
+  rest_im: Row,
+  own_radius: Limits,
+  mutual_radius: Limits,
+  largest_mutual: Limits,
+}
+
+const infinite = limit_bits(F64.infinity())
 
 // A layer is like this wherever it's outside its range.
 pub const no_sections = Sections {
-  own: Discs { ..rigid_wall, radius: [F32.infinity(); lanes] },
-  mutual: rigid_wall,
-  largest_mutual: zeros,
+  own_re: zeros,
+  own_im: zeros,
   rest_re: zeros,
   rest_im: zeros,
-}
-
-inline fn Sections.is_out_of_range(self, lane: Int) -> Bool {
-  require 0 <= lane < lanes
-
-  @own.radius[lane] == F32.infinity()
-}
-
-inline fn Circle.disc(self) -> Disc {
-  Disc { center: Point { re: F32(@center.re), im: F32(@center.im) }, radius: F32(@radius) }
+  own_radius: [infinite; lanes],
+  mutual_radius: [0; lanes],
+  largest_mutual: [0; lanes],
 }
 
 pub inline fn Sections.put(edit self, lane: Int, own: Circle, mutual: Circle) {
   require 0 <= lane < lanes
 
   rest = own.center * own.center - mutual.center
-  @own.put(lane, own.disc())
-  @mutual.put(lane, mutual.disc())
-  @largest_mutual[lane] = F32(mutual.center.squared_size().sqrt() + mutual.radius)
+  (@own_re[lane], @own_im[lane]) = (F32(own.center.re), F32(own.center.im))
   (@rest_re[lane], @rest_im[lane]) = (F32(rest.re), F32(rest.im))
+  @own_radius[lane] = limit_bits(own.radius)
+  @mutual_radius[lane] = limit_bits(mutual.radius)
+  @largest_mutual[lane] = limit_bits(mutual.center.squared_size().sqrt() + mutual.radius)
 }
+
+// One lane of some Sections.
+data Section { own: Disc, rest: Point, mutual_radius: F32, largest_mutual: F32 }
+
+inline fn Sections.at(self, lane: Int) -> Section {
+  require 0 <= lane < lanes
+
+  Section {
+    own: Disc {
+      center: Point { re: @own_re[lane], im: @own_im[lane] },
+      radius: limit(@own_radius[lane]),
+    },
+    rest: Point { re: @rest_re[lane], im: @rest_im[lane] },
+    mutual_radius: limit(@mutual_radius[lane]),
+    largest_mutual: limit(@largest_mutual[lane]),
+  }
+}
+
+inline fn Section.is_out_of_range(self) -> Bool { @own.radius == F32.infinity() }
+
+inline fn Section.mutual(self) -> Point { times_plus(@own.center, @own.center, @rest.scaled(-1.0)) }
 
 // `inverse` is 1 / (own + y), and `beyond` is the admittance on the layer's other side.
 data Crossing { inverse: Disc, inverse_size: F32, beyond: Disc }
 
-inline fn Sections.cross(self, lane: Int, y: Disc) -> Crossing {
-  require 0 <= lane < lanes
-
-  own = @own.at(lane)
+inline fn Section.cross(self, y: Disc) -> Crossing {
+  own = @own
   conjugate = Point { re: own.center.re + y.center.re, im: -(own.center.im + y.center.im) }
   reach = (own.radius + y.radius) * widening
   clearance = (-reach).mul_add(reach, conjugate.squared_size())
@@ -178,12 +208,8 @@ inline fn Sections.cross(self, lane: Int, y: Disc) -> Crossing {
   }
 
   inverse_size = top.squared_size().sqrt() * scale
-  rest = Point { re: @rest_re[lane], im: @rest_im[lane] }
-  center = times_plus(own.center, remainder, times(rest, top)).scaled(scale)
-  radius = @largest_mutual[lane].mul_add(
-    inverse.radius,
-    @mutual.radius[lane].mul_add(inverse_size, own.radius),
-  )
+  center = times_plus(own.center, remainder, times(@rest, top)).scaled(scale)
+  radius = @largest_mutual.mul_add(inverse.radius, @mutual_radius.mul_add(inverse_size, own.radius))
   is_known = radius < unknown.radius
   beyond = Disc {
     center: Point {
@@ -200,8 +226,8 @@ inline fn Sections.cross(self, lane: Int, y: Disc) -> Crossing {
 pub inline fn Sections.cover(self, behind: Discs) -> Discs {
   var front = rigid_wall
   for lane in 0..lanes {
-    beyond = @cross(lane, behind.at(lane)).beyond
-    is_out = @is_out_of_range(lane) | (behind.radius[lane] < 0.0)
+    beyond = @at(lane).cross(behind.at(lane)).beyond
+    is_out = @at(lane).is_out_of_range() | (behind.radius[lane] < 0.0)
     front.re[lane] = if is_out { out_of_range.center.re } else { beyond.center.re }
     front.im[lane] = if is_out { out_of_range.center.im } else { beyond.center.im }
     front.radius[lane] = if is_out { out_of_range.radius } else { beyond.radius }
@@ -242,16 +268,16 @@ pub inline fn Fronts.deepen(self, layers: Sections) -> Fronts {
   var offsets = rigid_wall, gains = rigid_wall, admittances = rigid_wall
   var largest_gains = zeros, floors = zeros
   for lane in 0..lanes {
-    Crossing { inverse, inverse_size, beyond } = layers.cross(lane, @admittance.at(lane))
-    (gain, mutual) = (@gain.at(lane), layers.mutual.at(lane))
+    (layer, gain) = (layers.at(lane), @gain.at(lane))
+    Crossing { inverse, inverse_size, beyond } = layer.cross(@admittance.at(lane))
     largest_inverse = inverse_size + inverse.radius
 
     // The offset grows by gain * inverse, and the new gain is that times mutual * inverse.
     near = times(gain.center, inverse.center)
     near_radius = @largest_gain[lane].mul_add(inverse.radius, gain.radius * inverse_size)
     largest_near = @largest_gain[lane] * largest_inverse
-    far_radius = layers.largest_mutual[lane].mul_add(inverse.radius, mutual.radius * inverse_size)
-    largest_far = layers.largest_mutual[lane] * largest_inverse
+    far_radius = layer.largest_mutual.mul_add(inverse.radius, layer.mutual_radius * inverse_size)
+    largest_far = layer.largest_mutual * largest_inverse
 
     offset = Disc {
       center: Point { re: @offset.re[lane] + near.re, im: @offset.im[lane] + near.im },
@@ -259,7 +285,7 @@ pub inline fn Fronts.deepen(self, layers: Sections) -> Fronts {
     }
 
     new_gain = Disc {
-      center: times(near, times(mutual.center, inverse.center)),
+      center: times(near, times(layer.mutual(), inverse.center)),
       radius: near_radius.mul_add(largest_far, far_radius * largest_near),
     }
 
@@ -278,7 +304,7 @@ pub inline fn Fronts.deepen(self, layers: Sections) -> Fronts {
     admittances.put(lane, beyond)
     largest_gains[lane] = largest_gain
     floor = greater(any_back.least_reflected(), @floor[lane])
-    floors[lane] = if layers.is_out_of_range(lane) { 1.0 } else { floor }
+    floors[lane] = if layer.is_out_of_range() { 1.0 } else { floor }
   }
 
   Fronts {

@@ -68,17 +68,22 @@ fn Job.pass(self, scope: Scope, edit contest: Contest) {
 
 // The fronts for the room alone, and then behind each choice on a path. The first `known` of them
 // are up to date.
-type Trail { levels: List<List<Fronts>>, known: Size = 1 }
-
-fn Trail.new(bands: Bands) -> Trail { Trail { levels: [bands.room] } }
+type Trail { levels: List<List<Fronts>> = [], known: Size = 1 }
 
 fn Trail.catch_up(edit self, view: View, path: [Size]) {
+  while @levels.size <= path.size { @levels.push(view.bands.room) }
   for level in @known..=path.size {
-    if level == @levels.size { @levels.push(view.bands.room) }
     bands.deepen(@levels[level - 1], view.slabs[path[level - 1]].sections, edit @levels[level])
   }
 
   @known = path.size + 1
+}
+
+// Returns a floor under what's missed by the stack that has `last` behind the path.
+simd fn Trail.least_missed(edit self, view: View, path: [Size], last: Size) -> F32 {
+  simd512.enable()
+  @catch_up(view, path)
+  discs.total(view.bands.least_missed(@levels[path.size], view.slabs[last].on_wall))
 }
 
 // The bar, as the most that a stack may miss in one set of bands.
@@ -143,8 +148,8 @@ fn Walk.new(job: Job, scope: Scope, take contest: Contest) -> Walk {
   Walk {
     scope,
     grouper: Grouper { places: List.filled(job.catalog.choices.size, 0) },
-    coarse: Trail(job.catalog.coarse.bands),
-    fine: Trail(job.catalog.fine.bands),
+    coarse: Trail {},
+    fine: Trail {},
     allowance: Allowance(contest.bar(), job.catalog.coarse.bands),
     contest,
   }
@@ -273,26 +278,22 @@ simd fn Walk.keep_hopeful(edit self, job: Job, left: Amount, ahead: Kind) {
 }
 
 // Tries the stack that has one more choice behind the path, against the wall.
-simd fn Walk.try_last(edit self, job: Job, last: Size) {
-  simd512.enable()
+fn Walk.try_last(edit self, job: Job, last: Size) {
   used = @used.plus(job.catalog.choices[last].amount)
   if used.pieces <= @scope.done { return }
-
-  view = job.catalog.coarse
-  missed =
-    discs.total(view.bands.least_missed(@coarse.levels[@path.size], view.slabs[last].on_wall))
+  missed = @coarse.least_missed(job.catalog.coarse, @path, last)
   if missed <= @allowance.most_missed(used) { @look_closer(job, last) }
 }
 
-simd fn Walk.look_closer(edit self, job: Job, last: Size) {
-  simd512.enable()
+fn Walk.look_closer(edit self, job: Job, last: Size) {
   used = @used.plus(job.catalog.choices[last].amount)
   if used.pieces <= @scope.done { return }
 
-  view = job.catalog.fine
-  @fine.catch_up(view, @path)
-  missed = view.bands.least_missed(@fine.levels[@path.size], view.slabs[last].on_wall)
-  ceiling = view.bands.ceiling(discs.total(missed))
+  ceiling = if job.catalog.fine is some(view) {
+    view.bands.ceiling(@fine.least_missed(view, @path, last))
+  } else {
+    job.catalog.coarse.bands.ceiling(@coarse.least_missed(job.catalog.coarse, @path, last))
+  }
 
   @path.push(last)
   if @contest.enter(@path, used, ceiling, job.judge) {
