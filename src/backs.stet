@@ -47,7 +47,10 @@ pub fn Backs.new(catalog: Catalog, room: Amount) -> Backs {
   blocks_per_branch = singles * catalog.coarse.bands.blocks() * max(trees - 1, 1)
   branches = min(max_blocks / max(blocks_per_branch, 1), min(2 * singles, max_branches))
   var backs = Backs {}, cuts = List<List<Size>>()
-  if branches == 0 { return backs }
+  if branches == 0 or trees < 1 { return backs }
+
+  // This is room for nearly any trees. What isn't used costs no memory, and growing the list would.
+  backs.nodes.reserve(2 * (trees * catalog.choices.size + (trees - 1) * singles * branches))
 
   for pieces in 1..=trees {
     leaves = backs.leaves(catalog, cuts, Amount { ..room, pieces })
@@ -65,6 +68,11 @@ data Leaf { least: Amount, kind: Kind, shape: Shape }
 
 fn Backs.leaves(self, catalog: Catalog, cuts: [List<Size>], room: Amount) -> List<Leaf> {
   var leaves = List<Leaf>()
+  leaves.reserve(
+    catalog.choices.sum(
+      choice => 1 + (cuts.get(room.pieces - choice.amount.pieces - 1)?.size else 0)
+    )
+  )
   for index, choice in catalog.choices {
     (amount, kind) = (choice.amount, choice.kind)
     if not amount.fits(room) { continue }
@@ -85,88 +93,96 @@ fn Backs.leaves(self, catalog: Catalog, cuts: [List<Size>], room: Amount) -> Lis
   leaves
 }
 
-// Writes a leaf's discs.
-fn Backs.enclose(self, catalog: Catalog, leaf: Shape, edit into: [Discs]) {
+// Writes a leaf's discs. `earlier` has the nodes of the earlier trees.
+fn enclose(leaf: Shape, earlier: [Node], catalog: Catalog, edit into: [Discs]) {
   slabs = catalog.coarse.slabs
   match leaf {
     :last(choice) => discs.unpack_all(slabs[Int(choice)].on_wall, edit into)
     :covered(choice, behind) =>
-      bands.cover(slabs[Int(choice)].sections, @nodes[Int(behind)].discs, edit into)
+      bands.cover(slabs[Int(choice)].sections, earlier[Int(behind)].discs, edit into)
     :group(_, _) => panic("a group isn't a leaf")
   }
 }
 
-fn blank(catalog: Catalog) -> List<Discs> {
-  List.filled(catalog.coarse.bands.blocks(), discs.rigid_wall)
+fn blank(catalog: Catalog, sets: Size = 1) -> List<Discs> {
+  List.filled(sets * catalog.coarse.bands.blocks(), discs.rigid_wall)
 }
 
-// Adds a tree of the leaves, a level at a time, and returns its root.
-fn Backs.plant(edit self, catalog: Catalog, leaves: [Leaf], depth: Int) -> Size {
-  var places = List.filled(leaves.size, [F32(0); lanes])
-  places.parallel_chunks(256, (start, edit chunk) => {
-    var enclosed = blank(catalog)
-    for offset in 0..chunk.size {
-      @enclose(catalog, leaves[start + offset].shape, edit enclosed)
-      chunk[offset] = place(leaves[start + offset], enclosed, catalog.coarse.bands.probes, depth)
-    }
-  })
-
-  var starts = [@nodes.size].list()
-  var level = [List.filled_by(leaves.size, index => u32(index))].list()
-  while not level.is_empty() {
-    divided = parallel.map(level, members => divide(members, places))
-    next_start = @nodes.size + level.size
-    var next = List<List<u32>>()
-    for index, parts in take divided {
-      leaf = leaves[Int(level[index][0])]
-      first = next_start + next.size
-      shape: Shape = if parts.is_empty() {
-        leaf.shape
-      } else {
-        :group(u32(first), u32(first + parts.size))
-      }
-
-      @nodes.push(Node { least: leaf.least, kind: leaf.kind, shape, discs: [] })
-      next.append(parts)
-    }
-
-    starts.push(next_start)
-    level = next
-  }
-
+// Adds a tree of the leaves, and returns its root.
+fn Backs.plant(edit self, catalog: Catalog, take leaves: List<Leaf>, depth: Int) -> Size {
+  starts = @lay_out(catalog, leaves, depth)
   for at in reverse 1..starts.size {
-    start = starts[at - 1]
-    finished =
-      parallel.filled_by(starts[at] - start, offset => @finished(catalog, @nodes[start + offset]))
-    for offset, node in take finished { @nodes[start + offset] = node }
+    (start, end) = (starts[at - 1], starts[at])
+    finish_level(@nodes[..start], edit @nodes[start..end], @nodes[end..], catalog)
   }
 
   starts[0]
 }
 
-// Returns the node with what it has to know of its members, which are finished already.
-fn Backs.finished(self, catalog: Catalog, node: Node) -> Node {
-  if node.shape is :last(choice) {
-    return Node { ..node, discs: catalog.coarse.slabs[Int(choice)].on_wall }
-  }
-
-  :group(first, end) = node.shape else return node
-  members = @nodes[Int(first)..Int(end)]
-  blocks = catalog.coarse.bands.blocks()
-  var least = members[0].least, kind = members[0].kind
-  var enclosed = List.filled(members.size * blocks, discs.rigid_wall)
-  for index, member in members {
-    least = least.least(member.least)
-    if member.kind != kind { kind = mixed }
-    edit own = enclosed[index * blocks..][..blocks]
-    if member.discs.is_empty() {
-      @enclose(catalog, member.shape, edit own)
-    } else {
-      discs.unpack_all(member.discs, edit own)
+// Adds a tree's nodes a level at a time, and returns where each level starts, and where the last
+// ends.
+fn Backs.lay_out(edit self, catalog: Catalog, take leaves: List<Leaf>, depth: Int) -> List<Int> {
+  var places = List.filled(leaves.size, [F32(0); lanes])
+  places.parallel_chunks(256, (start, edit chunk) => {
+    var enclosed = blank(catalog)
+    for offset in 0..chunk.size {
+      enclose(leaves[start + offset].shape, @nodes, catalog, edit enclosed)
+      chunk[offset] = place(leaves[start + offset], enclosed, catalog.coarse.bands.probes, depth)
     }
+  })
+
+  // Each of a level's nodes has the leaves in `order` from one of the `bounds` to the next. Between
+  // the nodes are the leaves of the levels above.
+  var order = List.filled_by(leaves.size, index => u32(index))
+  var starts = [@nodes.size].list(), bounds = [0, leaves.size].list()
+  while not bounds.is_empty() {
+    divisions = parallel.map_parts(edit order, bounds, (part, edit members) => {
+      if part % 2 == 0 { divide(edit members, places) } else { undivided }
+    })
+
+    next_start = @nodes.size + bounds.size / 2
+    var next = List<Int>()
+    for part in 0..bounds.size by 2 {
+      (first, leaf) = (next_start + next.size / 2, leaves[Int(order[bounds[part]])])
+      Division { count, edges } = divisions[part]
+      for at in 0..Int(count) {
+        next.extend([bounds[part] + edges[at], bounds[part] + edges[at + 1]])
+      }
+
+      shape: Shape = if count == 0 { leaf.shape } else { :group(u32(first), u32(first + count)) }
+      @nodes.push(Node { least: leaf.least, kind: leaf.kind, shape, discs: [] })
+    }
+
+    starts.push(next_start)
+    bounds = next
   }
 
-  Node { least, kind, shape: node.shape, discs: discs.around(enclosed, blocks) }
+  starts
+}
+
+// Tells each node of a level what it has to know of its members, which are finished already.
+fn finish_level(earlier: [Node], edit level: [Node], deeper: [Node], catalog: Catalog) {
+  (end, blocks) = (earlier.size + level.size, catalog.coarse.bands.blocks())
+  level.parallel_chunks(32, (_, edit chunk) => {
+    var enclosed = blank(catalog, leaf_group_size)
+    for edit node in chunk {
+      if node.shape is :last(choice) { node.discs = catalog.coarse.slabs[Int(choice)].on_wall }
+      :group(first, after) = node.shape else continue
+      members = deeper[first - end..after - end]
+      for index, member in members {
+        node.least = node.least.least(member.least)
+        if member.kind != node.kind { node.kind = mixed }
+        edit own = enclosed[index * blocks..][..blocks]
+        if member.discs.is_empty() {
+          enclose(member.shape, earlier, catalog, edit own)
+        } else {
+          discs.unpack_all(member.discs, edit own)
+        }
+      }
+
+      node.discs = discs.around(enclosed[..members.size * blocks], blocks)
+    }
+  })
 }
 
 // Returns a point for a leaf, which is near the points of those that sound like it. It only decides
@@ -190,22 +206,38 @@ fn place(leaf: Leaf, enclosed: [Discs], probes: [Probe], depth: Int) -> Row {
   point
 }
 
-// Returns the parts that some leaves are divided into, or none for a single leaf.
-fn divide(members: [u32], places: [Row]) -> List<List<u32>> {
-  if members.size == 1 { return [] }
-  if members.size <= leaf_group_size { return members.map(member => [member].list()) }
+// Part n is from `edges[n]` up to the next. A single leaf has no parts.
+data Division { count: u32, edges: [u32; leaf_group_size + 1] }
 
-  var parts = [members.list()].list()
-  while parts.size < group_size {
-    largest = parts.find_max_by(part => part.size) else panic("there's a part")
-    parts.push(halve(edit parts[largest], places))
+const undivided = Division { count: 0, edges: [0; leaf_group_size + 1] }
+
+// Puts the members that are alike next to each other, in a few parts.
+fn divide(edit members: [u32], places: [Row]) -> Division {
+  var edges = undivided.edges
+  if members.size == 1 { return undivided }
+  if members.size <= leaf_group_size {
+    for at in 1..=members.size { edges[at] = u32(at) }
+    return Division { count: u32(members.size), edges }
   }
 
-  parts
+  edges[1] = u32(members.size)
+  for count in 1..group_size {
+    var largest = 0
+    for at in 1..count {
+      if edges[at + 1] - edges[at] > edges[largest + 1] - edges[largest] { largest = at }
+    }
+
+    lower = halve(edit members[Int(edges[largest])..Int(edges[largest + 1])], places)
+    for at in reverse largest + 1..=count { edges[at + 1] = edges[at] }
+    edges[largest + 1] = edges[largest] + u32(lower)
+  }
+
+  Division { count: group_size, edges }
 }
 
-// Removes and returns the members that are beyond the mean, along the axis where they vary most.
-simd fn halve(edit members: List<u32>, places: [Row]) -> List<u32> {
+// Moves to the start the members that are below the mean, along the axis where they vary most, and
+// returns how many there are. Neither half is empty.
+simd fn halve(edit members: [u32], places: [Row]) -> Size {
   origin = places[Int(members[0])]
   var sums = [F32(0); lanes], squares = [F32(0); lanes]
   for member in members {
@@ -232,7 +264,7 @@ simd fn halve(edit members: List<u32>, places: [Row]) -> List<u32> {
     below += Int(is_below)
   }
 
-  members.split_off(if 0 < below < members.size { below } else { members.size / 2 })
+  if 0 < below < members.size { below } else { members.size / 2 }
 }
 
 // Returns about `count` nodes that have all of a tree's leaves between them, and gives each its
@@ -252,7 +284,7 @@ fn Backs.cut(edit self, catalog: Catalog, root: Size, count: Int, depth: Int) ->
   for (branch, _) in branches {
     if not @nodes[branch].discs.is_empty() { continue }
     var enclosed = blank(catalog)
-    @enclose(catalog, @nodes[branch].shape, edit enclosed)
+    enclose(@nodes[branch].shape, @nodes, catalog, edit enclosed)
     @nodes[branch].discs = discs.pack_all(enclosed)
   }
 
