@@ -43,7 +43,7 @@ pub fn Job.run(self, places: Places) -> Shortlist {
 // The stacks that fit `room`, apart from those of up to `done` pieces.
 data Scope { room: Amount, done: Int }
 
-// Threads only learn of each other's finds between rounds. So the first rounds are small, and each
+// Threads only learn of each other's finds between rounds. So the first round is small, and each
 // takes its shares from all over the stock.
 fn Job.pass(self, scope: Scope, edit contest: Contest) {
   shares = @catalog.choices.size * stripes
@@ -52,7 +52,7 @@ fn Job.pass(self, scope: Scope, edit contest: Contest) {
 
   var start = 0
   while start < shares {
-    end = min(max(4 * start, shares.ceil_div(16)), shares)
+    end = min(max(5 * start, shares.ceil_div(6)), shares)
     walks = min(end - start, max_walks)
     heats = parallel.filled_by(walks, number => {
       var walk = Walk(self, scope, contest.heat())
