@@ -34,7 +34,7 @@ pub fn Shortlist.rank_to_match(self) -> Rank? {
 
 // This is cheap, so that the search needn't score a stack that has no chance.
 pub fn Shortlist.rules_out(self, rank: Rank) -> Bool {
-  tested claim result == (@entries.size == @places and @entries.all(held => held.rank.beats(rank)))
+  claim result == (@entries.size == @places and @entries.all(held => held.rank.beats(rank)))
 
   @rank_to_match() is some(last) and last.beats(rank)
 }
