@@ -104,16 +104,25 @@ pub fn means(
   })
 
   List.filled_by(walls.size, wall => {
-    range = shared_range(walls[wall])
-    var mean: F64? = none
-    for index, target in by_frequency {
-      if range.has(target.frequency) {
-        mean = (mean else 0.0) + F64(target.weight) / total * absorbed[index][wall]
-      }
-    }
-
-    mean
+    trusted_sum(walls[wall], by_frequency, absorbed.map(at_target => at_target[wall]))
+      .map(sum => sum / total)
   })
+}
+
+// Adds up the weighted absorption at the targets that are within the layers' range.
+fn trusted_sum(layers: [Layer], targets: [Target], absorbed: [F64]) -> F64? {
+  require absorbed.size == targets.size
+  claim (result is none) == every target in targets {
+    not layers.all(layer => layer.model.range(layer.thickness).has(target.frequency))
+  }
+
+  range = shared_range(layers)
+  var sum: F64? = none
+  for index, target in targets {
+    if range.has(target.frequency) { sum = (sum else 0.0) + F64(target.weight) * absorbed[index] }
+  }
+
+  sum
 }
 
 pub fn scores(

@@ -127,3 +127,9 @@ test "many small weights aren't lost beside a large one" {
   absorbed = curve([wool(50)], [4000], :at(0))[0].absorption
   expect absorbed > 0.9 and scores([[wool(50)]], targets, :at(0))[0] == 0.002
 }
+
+test "a value that's out of range can't reach a sum, even as a NaN" {
+  targets = [Target { frequency: 99.99 }, Target { frequency: 100, weight: 2 }]
+  poison = each(F64.nan(), F64.infinity(), 0.3)
+  expect trusted_sum([wool(50)], targets, [poison, 0.25]) == 0.5
+}
