@@ -1,5 +1,5 @@
 import random
-import ./models { Holes, Hundredths }
+import ./models { Holes, Hundredths, Model }
 import ./samples { draw }
 
 // Returns the ceiling that comes from taking the first `split` layers as the front.
@@ -51,6 +51,30 @@ test "no stack from a supplier is above its ceiling" (seed: u32) {
 
   targets = samples.draw_targets(edit rng)
   _ = headroom(wall, targets, draw_incidence(edit rng), F64(draw(edit rng, 1, 40)))
+}
+
+test "a resonance behind an opaque front doesn't magnify rounding" {
+  sheet = Model.perforated(Holes { diameter: 3.51, open: 30.41 })
+  wall: List<Layer> = [
+    Layer { model: :miki(354_607), thickness: 303 },
+    Layer { model: :air, thickness: each(49, 1129, 4126) },
+    Layer { model: sheet, thickness: 4 },
+    Layer { model: :air, thickness: each(1, 704) },
+    Layer { model: :miki(25_769), thickness: 1 },
+  ]
+
+  for fineness in 1..=40 by 3 {
+    _ = headroom(wall, [Target { frequency: 9737.29 }], :diffuse, F64(fineness))
+  }
+}
+
+test "a circle holds all its points, and is as small as it can be for a line" (
+  points: [(i8, i8); 5],
+) {
+  scattered = points[..].map(point => Complex(F64(point.0), F64(point.1)))
+  circle = circle_around(scattered)
+  expect scattered.all(point => (point - circle.center).abs() <= circle.radius + 1e-9)
+  expect circle_around([Complex(0.0), Complex(1.0), Complex(4.0)]).radius == 2.0
 }
 
 test "a ceiling is close, and closer with more bands or at a single angle" {

@@ -174,7 +174,14 @@ inline fn Sections.at(self, lane: Int) -> Section {
 
 inline fn Section.is_out_of_range(self) -> Bool { @own.radius == F32.infinity() }
 
-inline fn Section.mutual(self) -> Point { times_plus(@own.center, @own.center, @rest.scaled(-1.0)) }
+// Returns mutual, and the largest that it can be. For a thick layer it's next to nothing, and the
+// center is mostly what rounding left over. The radius has to cover that, since a resonance further
+// back can magnify it.
+inline fn Section.mutual(self) -> (Disc, F32) {
+  rounding = 1e-6 * @own.center.squared_size()
+  center = times_plus(@own.center, @own.center, @rest.scaled(-1.0))
+  (Disc { center, radius: @mutual_radius + rounding }, @largest_mutual + rounding)
+}
 
 // `inverse` is 1 / (own + y), and `beyond` is the admittance on the layer's other side.
 data Crossing { inverse: Disc, inverse_size: F32, beyond: Disc }
@@ -270,14 +277,15 @@ pub inline fn Fronts.deepen(self, layers: Sections) -> Fronts {
   for lane in 0..lanes {
     (layer, gain) = (layers.at(lane), @gain.at(lane))
     Crossing { inverse, inverse_size, beyond } = layer.cross(@admittance.at(lane))
+    (mutual, largest_mutual) = layer.mutual()
     largest_inverse = inverse_size + inverse.radius
 
     // The offset grows by gain * inverse, and the new gain is that times mutual * inverse.
     near = times(gain.center, inverse.center)
     near_radius = @largest_gain[lane].mul_add(inverse.radius, gain.radius * inverse_size)
     largest_near = @largest_gain[lane] * largest_inverse
-    far_radius = layer.largest_mutual.mul_add(inverse.radius, layer.mutual_radius * inverse_size)
-    largest_far = layer.largest_mutual * largest_inverse
+    far_radius = largest_mutual.mul_add(inverse.radius, mutual.radius * inverse_size)
+    largest_far = largest_mutual * largest_inverse
 
     offset = Disc {
       center: Point { re: @offset.re[lane] + near.re, im: @offset.im[lane] + near.im },
@@ -285,7 +293,7 @@ pub inline fn Fronts.deepen(self, layers: Sections) -> Fronts {
     }
 
     new_gain = Disc {
-      center: times(near, times(layer.mutual(), inverse.center)),
+      center: times(near, times(mutual.center, inverse.center)),
       radius: near_radius.mul_add(largest_far, far_radius * largest_near),
     }
 
