@@ -17,7 +17,7 @@ pub type Weight = Int where 1 <= it <= 1_000_000
 pub data Target { frequency: Hertz, weight: Weight = 1 }
 
 // The weighted mean absorption at the targets. It's rounded to the tolerance, so that cost decides
-// between stacks that the kernel can't tell apart.
+// between stacks that the sums can't tell apart.
 pub type Thousandths = Decimal(3)
 pub type Score = Thousandths where 0 <= it <= 1
 

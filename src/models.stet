@@ -4,7 +4,7 @@
 import math { pi, tau }
 import ./complex { Complex, j, one }
 
-// These limits are far wider than any wall needs. The kernel's accuracy is tested up to them.
+// These limits are far wider than any wall needs. Accuracy is tested up to them.
 pub type Hundredths = Decimal(2)
 pub type Hertz = Hundredths where 1 <= it <= 20_000
 pub type Millimeters = Int where 1 <= it <= 10_000
@@ -101,7 +101,7 @@ pub fn Model.medium(self, thickness: Millimeters, frequency: Hertz) -> Medium {
 }
 
 // The loss to viscosity and heat is too small to hear. But without it, a gap of a quarter of a
-// wavelength would have an infinite admittance, and the kernel would overflow.
+// wavelength would have an infinite admittance, and the sums would overflow.
 fn still_air(hz: F64) -> Fluid {
   diffusivity = viscosity / air_density * (4.0 / 3.0 + (heat_ratio - 1.0) / prandtl)
   loss = tau * hz * diffusivity / (sound_speed * sound_speed)
