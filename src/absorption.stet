@@ -3,7 +3,7 @@ import parallel
 import ./angles { Angles }
 import ./field { Detail, Incidence }
 import ./models { Hertz, Millimeters, Model, Range }
-import ./sums { Link }
+import ./sums { Link, Sum }
 import ./transfers { Line }
 
 pub data Layer { model: Model, thickness: Millimeters }
@@ -36,7 +36,7 @@ fn shared_range(layers: [Layer]) -> Range {
 
 // Walls that are worked out together, so that a layer or a back that several have is only worked
 // out once. `outer` has each wall's front layer.
-data Batch { layers: List<Layer>, inner: List<Link>, outer: List<Link> }
+data Batch { walls: [Layers], layers: List<Layer>, inner: List<Link>, outer: List<Link> }
 
 // The links are made a level at a time, so that each seldom has to wait for the one before it.
 fn Batch.new(walls: [Layers]) -> Batch {
@@ -51,13 +51,36 @@ fn Batch.new(walls: [Layers]) -> Batch {
     }
   }
 
-  Batch { layers: layers.keys(), inner: inner.keys(), outer }
+  Batch { walls, layers: layers.keys(), inner: inner.keys(), outer }
+}
+
+fn Batch.lines(self, frequency: Hertz) -> List<Line> {
+  @layers.map(layer => Line(layer.model.medium(layer.thickness, frequency)))
 }
 
 // Returns each wall's mean absorption.
 fn Batch.absorbed(self, frequency: Hertz, angles: Angles) -> List<F64> {
-  lines = @layers.map(layer => Line(layer.model.medium(layer.thickness, frequency)))
-  sums.mean_absorptions(lines, @inner, @outer, angles)
+  all = sums.add_up(@lines(frequency), @inner, @outer, angles)
+  List.filled_by(@walls.size, wall => {
+    Sum { absorbed, rough } = all[wall]
+    if rough.is_empty() { return absorbed }
+    absorbed + look_closer(@walls[wall], frequency, rough.map(panel => angles.cut(panel)))
+  })
+}
+
+// Returns what a wall absorbs from these angles, and cuts up each panel until it can be trusted.
+fn look_closer(wall: Layers, frequency: Hertz, take waiting: List<Angles>) -> F64 {
+  walls = [wall]
+  alone = Batch(walls)
+  lines = alone.lines(frequency)
+  var total = 0.0
+  while waiting.pop() is some(angles) {
+    Sum { absorbed, rough } = sums.add_up(lines, alone.inner, alone.outer, angles)[0]
+    total += absorbed
+    for panel in rough { waiting.push(angles.cut(panel)) }
+  }
+
+  total
 }
 
 pub fn curves(walls: [Layers], frequencies: [Hertz], incidence: Incidence) -> List<List<Point>> {

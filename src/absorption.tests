@@ -1,6 +1,6 @@
 import random
 import ./field { Degrees }
-import ./models { Holes, Hundredths, to_float }
+import ./models { HoleDiameter, Holes, Hundredths, OpenPercent, to_float }
 import ./plain
 import ./samples { draw, draw_layer }
 
@@ -74,6 +74,36 @@ test "a diffuse field agrees with the plain version" {
   }
 }
 
+// The plain version has to take more steps for a wall that has more resonances.
+fn expect_plain_diffuse(layers: Layers, frequency: Hertz) {
+  wavelengths = models.in_wavelengths(layers.sum(layer => layer.thickness), frequency)
+  steps = 10_000 + (500.0 * wavelengths).to_int_clamped(0, 300_000)
+  expected = plain.diffuse_absorption(layers, to_float(frequency), steps)
+  expect F64(curve(layers, [frequency], :diffuse)[0].absorption).is_near(expected, tolerance)
+}
+
+test "any wall agrees with the plain version in a diffuse field" (seed: u32) {
+  set_time_limit(120s)
+  var rng = random.new(u64(seed))
+  expect_plain_diffuse(samples.draw_wall(edit rng), samples.draw_frequency(edit rng))
+}
+
+fn sheet(diameter: HoleDiameter, open: OpenPercent, thickness: Millimeters) -> Layer {
+  Layer { model: :perforated(Holes { diameter, open }), thickness }
+}
+
+// With 2,048 angles, and no closer look, the first three were off by 0.002 to 0.005.
+test "deep empty cavities agree with the plain version in a diffuse field" {
+  set_time_limit(120s)
+  expect_plain_diffuse(
+    [sheet(4.2, 18.72, 29), air(2495), sheet(1.22, 2.65, 3), air(265)],
+    12_093.56,
+  )
+  expect_plain_diffuse([sheet(0.36, 9.69, 20), air(8229), sheet(0.07, 0.05, 2), air(14)], 1750.4)
+  expect_plain_diffuse([sheet(1.37, 0.51, 4), air(5022), sheet(3.77, 55.87, 5), air(2)], 1760.97)
+  expect_plain_diffuse([sheet(1, 10, 1), air(9999)], 20_000)
+}
+
 test "the angles that the search sifts with are enough for ordinary cavities" {
   layers: Layers =
     each([foil, air(99)].list(), [board, air(91)].list(), [foil, air(30), board, air(60)].list())
@@ -119,6 +149,14 @@ test "walls that are worked out together get what each would alone" {
   frequencies = octaves[2..5]
   expect curves(walls, frequencies, incidence)
     == walls.map(wall => curve(wall, frequencies, incidence))
+}
+
+test "a closer look at one wall doesn't change another's result" (seed: u32) {
+  var rng = random.new(u64(seed))
+  walls: List<Layers> = List.filled_by(3, _ => samples.draw_wall(edit rng))
+  frequencies = [samples.draw_frequency(edit rng)]
+  expect curves(walls, frequencies, :diffuse)
+    == walls.map(wall => curve(wall, frequencies, :diffuse))
 }
 
 test "many small weights aren't lost beside a large one" {

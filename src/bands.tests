@@ -13,7 +13,7 @@ fn ceiling_of(wall: [Layer], split: Size, tones: [Tone], bands: Bands) -> F64 {
     cover(enclose(layer, tones, [bands])[0], discs.pack_all(backs), edit backs)
   }
 
-  bands.ceiling(discs.total(bands.least_missed(fronts, discs.pack_all(backs))))
+  bands.ceiling(transfers.total(bands.least_missed(fronts, discs.pack_all(backs))))
 }
 
 // Returns how far the highest of the wall's ceilings is above its mean, and checks that none is

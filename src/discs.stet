@@ -352,13 +352,6 @@ pub inline fn Fronts.add_least_missed(self, backs: Discs, weights: Row, edit sum
   }
 }
 
-pub inline fn total(sums: Row) -> F32 {
-  var eight = [F32(0); 8], four = [F32(0); 4]
-  for lane in 0..8 { eight[lane] = sums[lane] + sums[lane + 8] }
-  for lane in 0..4 { four[lane] = eight[lane] + eight[lane + 4] }
-  (four[0] + four[2]) + (four[1] + four[3])
-}
-
 pub simd fn pack_all(all: [Discs]) -> List<Packed> { all.map(each => each.pack()) }
 
 pub simd fn unpack_all(all: [Packed], edit into: [Discs]) {

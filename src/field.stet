@@ -1,5 +1,5 @@
 // How sound arrives at the wall, and how closely its angles are sampled.
-import ./angles { Angles }
+import ./angles { Angles, Panels }
 import ./models { Hertz, Millimeters }
 
 // An angle from the wall's normal. Nothing arrives at 90°.
@@ -11,7 +11,7 @@ pub type Incidence = diffuse | at(Degrees)
 // sifts stacks of up to a given depth with fewer angles.
 pub type Detail = fine | sifting(depth: Millimeters)
 
-// With this many panels the angles are so close that a resonance between two adds next to nothing.
+// A sum starts with at most this many panels, and cuts up those that hide a resonance.
 const max_panels = 64
 
 // A cavity resonates at narrower angles as it gets deeper, and one panel would miss those by up to
@@ -26,7 +26,10 @@ fn Detail.panels(self, frequency: Hertz) -> Int {
 
 pub fn Incidence.angles(self, frequency: Hertz, detail: Detail) -> Angles {
   match self {
-    :diffuse => :spread(detail.panels(frequency))
+    :diffuse => {
+      count = detail.panels(frequency)
+      :spread(Panels { first: 0, count, total: count, can_cut: detail is :fine })
+    }
     :at(degrees) => :single(F64(degrees).to_radians().cos())
   }
 }

@@ -1,7 +1,7 @@
 // A small stock, and ways to draw others, that several modules' tests share.
 import random
 import ./absorption { Layer, Target }
-import ./models { Holes, Hundredths, Model }
+import ./models { Hertz, Holes, Hundredths, Model }
 import ./stock { Material, Money, Offer }
 
 pub const price_list = """
@@ -23,19 +23,45 @@ pub fn draw(edit rng: random.Rng, low: Int, high: Int) -> Int {
   (F64(low) * (F64(high) / F64(low)).pow(rng.float())).round().to_int_clamped(low, high)
 }
 
+fn draw_sheet(edit rng: random.Rng) -> Model {
+  :perforated(Holes {
+    diameter: Hundredths.units(draw(edit rng, 5, 10_000)),
+    open: Hundredths.units(draw(edit rng, 1, 7800)),
+  })
+}
+
+pub fn draw_frequency(edit rng: random.Rng) -> Hertz {
+  Hundredths.units(draw(edit rng, 100, 2_000_000))
+}
+
 // Draws from the whole of every range.
 pub fn draw_layer(edit rng: random.Rng) -> Layer {
   model: Model = match rng.below(6) {
     0 => :miki(draw(edit rng, 100, 10_000_000))
     1 => :allard_champoux(draw(edit rng, 100, 10_000_000))
-    2 | 3 => :perforated(Holes {
-      diameter: Hundredths.units(draw(edit rng, 5, 10_000)),
-      open: Hundredths.units(draw(edit rng, 1, 7800)),
-    })
+    2 | 3 => draw_sheet(edit rng)
     else => :air
   }
 
   Layer { model, thickness: draw(edit rng, 1, 10_000) }
+}
+
+// Draws a wall of up to 10 m. Half are only sheets and gaps, which have the narrowest resonances.
+pub fn draw_wall(edit rng: random.Rng) -> List<Layer> {
+  is_hollow = rng.below(2) == 0
+  loop {
+    var wall = List<Layer>()
+    for _ in 0..draw(edit rng, 1, 4) {
+      if is_hollow {
+        wall.push(Layer { model: draw_sheet(edit rng), thickness: draw(edit rng, 1, 100) })
+        wall.push(Layer { model: :air, thickness: draw(edit rng, 1, 10_000) })
+      } else {
+        wall.push(draw_layer(edit rng))
+      }
+    }
+
+    if wall.sum(layer => layer.thickness) <= 10_000 { return wall }
+  }
 }
 
 // Draws something that a supplier might sell.

@@ -57,10 +57,19 @@ inline fn Face.admittance(self) -> (F32, F32) {
   (@power() * scale, @velocity_im.mul_add(@pressure_re, -@velocity_re * @pressure_im) * scale)
 }
 
-// The share of the arriving power that's absorbed. The arriving pressure is half of pressure plus
-// velocity, which gives the 4.
-inline fn Face.absorption(self) -> F32 {
-  4.0 * @power() / squared_size(@pressure_re + @velocity_re, @pressure_im + @velocity_im)
+// The share of the arriving power that's absorbed, and half the ratio of the pressure at the face
+// to the arriving pressure.
+data Response { absorbed: F32, re: F32, im: F32 }
+
+// The arriving pressure is half of pressure plus velocity, which gives the 4.
+inline fn Face.response(self) -> Response {
+  (re, im) = (@pressure_re + @velocity_re, @pressure_im + @velocity_im)
+  scale = 1.0 / squared_size(re, im)
+  Response {
+    absorbed: 4.0 * @power() * scale,
+    re: @pressure_re.mul_add(re, @pressure_im * im) * scale,
+    im: @pressure_im.mul_add(re, -@pressure_re * im) * scale,
+  }
 }
 
 // A line in front of one of the admittances that have been worked out. The wall's is the first, and
@@ -69,21 +78,32 @@ pub data Link { line: Size, behind: Size }
 
 data Admittances { re: Row, im: Row }
 
-// Returns the mean absorption in front of each of the `outer` links. All the links share each
+// One link's sums over one panel. The ripple is that of the pressure and not of the absorption,
+// since a resonance that falls between two angles disturbs the pressure much further off.
+data Tally { absorbed: WideRow, ripple_re: Row, ripple_im: Row }
+
+const no_tally = Tally { absorbed: [0.0; lanes], ripple_re: [0.0; lanes], ripple_im: [0.0; lanes] }
+
+inline fn Tally.is_rough(self, limit: F32) -> Bool {
+  squared_size(transfers.total(@ripple_re), transfers.total(@ripple_im)) > limit * limit
+}
+
+// `absorbed` leaves out the `rough` panels, whose angles are too far apart to be trusted.
+pub data Sum { absorbed: F64, rough: List<Size> }
+
+// Adds up the weighted absorption in front of each of the `outer` links. All the links share each
 // line's transfers, which cost several times as much to work out as to use. The sums are in F64, so
 // small weights aren't lost.
-pub simd fn mean_absorptions(
-  lines: [Line],
-  inner: [Link],
-  outer: [Link],
-  angles: Angles,
-) -> List<F64> {
-  var steps = List.filled(lines.size, no_step), sums = List.filled(outer.size, [0.0; lanes])
+pub simd fn add_up(lines: [Line], inner: [Link], outer: [Link], angles: Angles) -> List<Sum> {
+  var steps = List.filled(lines.size, no_step), tallies = List.filled(outer.size, no_tally)
+  var sums = List.filled(outer.size, [0.0; lanes]), rough = List.filled(outer.size, List<Size>())
+  (panel_size, limit) = (angles.panel_size(), angles.ripple_limit())
 
   // No air moves at a rigid wall, so its admittance is 0.
   var known = List.filled(inner.size + 1, Admittances { re: [0.0; lanes], im: [0.0; lanes] })
   for block in 0..angles.blocks() {
     (cosines, weights) = angles.block(block)
+    ripples = angles.ripples(block, weights)
     var secants = [0.0; lanes]
     for lane in 0..lanes { secants[lane] = 1.0 / cosines[lane] }
     for index, line in lines { steps[index] = step(line, cosines, secants) }
@@ -100,17 +120,32 @@ pub simd fn mean_absorptions(
 
     for index, link in outer {
       (layer, behind) = (steps[link.line], known[link.behind])
+      edit tally = tallies[index]
       var absorbed = [F32(0); lanes]
       for lane in 0..lanes {
-        absorbed[lane] = layer.face(lane, behind.re[lane], behind.im[lane]).absorption()
+        response = layer.face(lane, behind.re[lane], behind.im[lane]).response()
+        absorbed[lane] = response.absorbed
+        tally.ripple_re[lane] = ripples[lane].mul_add(response.re, tally.ripple_re[lane])
+        tally.ripple_im[lane] = ripples[lane].mul_add(response.im, tally.ripple_im[lane])
       }
 
-      edit sum = sums[index]
       for lane in 0..lanes {
-        sum[lane] = weights[lane].mul_add(F64(absorbed[lane]), sum[lane])
+        tally.absorbed[lane] = weights[lane].mul_add(F64(absorbed[lane]), tally.absorbed[lane])
       }
+    }
+
+    if (block + 1) % panel_size != 0 { continue }
+    for index, edit tally in tallies {
+      if tally.is_rough(limit) {
+        rough[index].push(block / panel_size)
+      } else {
+        edit sum = sums[index]
+        for lane in 0..lanes { sum[lane] += tally.absorbed[lane] }
+      }
+
+      tally = no_tally
     }
   }
 
-  sums.map(row => row.sum())
+  List.filled_by(outer.size, index => Sum { absorbed: sums[index].sum(), rough: rough[index] })
 }

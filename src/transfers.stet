@@ -11,6 +11,13 @@ pub const lanes = 16
 pub type Row = [F32; lanes]
 pub type WideRow = [F64; lanes]
 
+pub inline fn total(sums: Row) -> F32 {
+  var eight = [F32(0); 8], four = [F32(0); 4]
+  for lane in 0..8 { eight[lane] = sums[lane] + sums[lane + 8] }
+  for lane in 0..4 { four[lane] = eight[lane] + eight[lane + 4] }
+  (four[0] + four[2]) + (four[1] + four[3])
+}
+
 // Admittances here are relative to that of air, whatever the angle.
 pub data Transfers { series_re: WideRow, series_im: WideRow, shunt_re: WideRow, shunt_im: WideRow }
 

@@ -83,7 +83,7 @@ fn Trail.catch_up(edit self, view: View, path: [Size]) {
 simd fn Trail.least_missed(edit self, view: View, path: [Size], last: Size) -> F32 {
   simd512.enable()
   @catch_up(view, path)
-  discs.total(view.bands.least_missed(@levels[path.size], view.slabs[last].on_wall))
+  transfers.total(view.bands.least_missed(@levels[path.size], view.slabs[last].on_wall))
 }
 
 // The bar, as the most that a stack may miss in one set of bands.
@@ -271,7 +271,7 @@ simd fn Walk.keep_hopeful(edit self, job: Job, left: Amount, ahead: Kind) {
   for at in 0..fitting {
     used = @used.plus(all[Int(nodes[at])].least)
     nodes[hopeful] = nodes[at]
-    hopeful += Int(discs.total(sums[at]) <= @allowance.most_missed(used))
+    hopeful += Int(transfers.total(sums[at]) <= @allowance.most_missed(used))
   }
 
   @nodes.truncate(hopeful)
