@@ -114,6 +114,24 @@ test "the angles that the search sifts with are enough for ordinary cavities" {
   }
 }
 
+fn expect_sifted_well(wall: Layers, frequency: Hertz) {
+  angles = Incidence.diffuse.angles(frequency, :sifting(wall.sum(layer => layer.thickness)))
+  sifted = Batch([wall]).absorbed(frequency, angles)[0]
+  point = curve(wall, [frequency], :diffuse)[0]
+  expect F32(sifted).is_near(point.absorption, 0.0001)
+}
+
+test "any wall is sifted within 0.0001 of what's printed" (seed: u32) {
+  var rng = random.new(u64(seed))
+  expect_sifted_well(samples.draw_wall(edit rng), samples.draw_frequency(edit rng))
+}
+
+// With no closer look, these were 0.026 too high and 0.014 too low.
+test "a nearly solid sheet over a gap is sifted within 0.0001 of what's printed" {
+  expect_sifted_well([sheet(26.2, 0.02, 5), air(12)], 51.56)
+  expect_sifted_well([sheet(6.02, 0.04, 4), air(6)], 247.21)
+}
+
 // These come from a separate script, which integrated over 20,000 angles.
 test "a diffuse field has the values that were worked out apart from this program" {
   expect curve([wool(50)], [500], :diffuse)[0].absorption.is_near(0.5895, 0.001)

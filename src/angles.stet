@@ -7,7 +7,7 @@ import ./transfers { Row, WideRow, lanes }
 pub type Angles = spread(Panels) | single(cosine: F64)
 
 // `count` panels in a row, out of the `total` that would cover every angle.
-pub data Panels { first: Size, count: Size, total: Size, can_cut: Bool = true }
+pub data Panels { first: Size, count: Size, total: Size }
 
 // With `ripple` as a factor in the weights, any polynomial of a degree up to 30 sums to 0.
 data Node { at: F64, weight: F64, ripple: F64 }
@@ -90,7 +90,7 @@ const least_ripple = 2e-9
 
 // The largest ripple that a panel may have, if its sum is to be trusted.
 pub fn Angles.ripple_limit(self) -> F32 {
-  :spread(Panels { total, can_cut: true, .. }) = self else return F32.infinity()
+  total = if self is :spread(panels) { panels.total } else { 1 }
   F32(max(shared_ripple / F64(total), least_ripple))
 }
 

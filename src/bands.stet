@@ -10,59 +10,57 @@
 // helps near 0.
 import math { tau }
 import ./absorption { Layer, Target }
-import ./angles { Angles }
 import ./complex { Complex }
 import ./discs { Circle, Discs, Fronts, Packed, Sections }
 import ./field { Incidence }
 import ./models { Hertz, Millimeters }
 import ./transfers { Line, Row, WideRow, lanes }
 
-// A target, with the angles that the search sifts it at.
-pub type Tone {
-  frequency: Hertz,
-  share: F64,
-  phase: F64,
-  cosines: List<WideRow>,
-  weights: List<F64>,
-}
+// A target, with the angles at which layers are sampled. In a diffuse field their cosines go from 0
+// to 1 in equal `steps`, and a band has every angle from one of them to a later one. A single angle
+// has no steps.
+pub type Tone { frequency: Hertz, share: F64, phase: F64, cosines: List<WideRow>, steps: Size }
 
 // Returns the tones from low to high.
 pub fn tones(targets: [Target], incidence: Incidence, depth: Millimeters) -> List<Tone> {
   total = F64(targets.sum(target => target.weight))
-  targets.sorted_by(target => target.frequency.units).map(target => {
-    Tone(
-      target.frequency,
-      F64(target.weight) / total,
-      tau * models.in_wavelengths(depth, target.frequency),
-      incidence.angles(target.frequency, :sifting(depth)),
-    )
-  })
+  targets
+    .sorted_by(target => target.frequency.units)
+    .map(target => Tone(target.frequency, F64(target.weight) / total, incidence, depth))
 }
 
-fn Tone.new(frequency: Hertz, share: F64, phase: F64, angles: Angles) -> Tone {
-  var cosines = List<WideRow>(), weights = List<F64>()
-  for index in 0..angles.blocks() {
-    block = angles.block(index)
-    cosines.push(block.0)
-    weights.extend(block.1)
+// The phase across a layer changes by at most 0.05 in a step, until there are this many blocks. A
+// layer that's deeper than that is opaque, or else it's air, which `resonates` deals with.
+const max_blocks = 128
+
+fn Tone.new(frequency: Hertz, share: F64, incidence: Incidence, depth: Millimeters) -> Tone {
+  phase = tau * models.in_wavelengths(depth, frequency)
+  if incidence.angles(frequency, :fine) is :single(cosine) {
+    return Tone { frequency, share, phase, cosines: [[cosine; lanes]], steps: 0 }
   }
 
-  if angles is :single(_) { weights = [1.0] }
-  Tone { frequency, share, phase, cosines, weights }
+  blocks = (4.0 + phase / (0.05 * F64(lanes))).to_int_clamped(1, max_blocks)
+  steps = blocks * lanes - 1
+  cosines = List.filled_by(blocks, block => {
+    var row = [0.0; lanes]
+    for lane in 0..lanes { row[lane] = F64(block * lanes + lane) / F64(steps) }
+    row
+  })
+
+  Tone { frequency, share, phase, cosines, steps }
 }
 
 fn Tone.cosine(self, angle: Size) -> F64 { @cosines[angle / lanes][angle % lanes] }
 
-// Returns where each of about `count` bands ends. They're a little wider toward grazing, which has
-// less weight.
+// Returns where each of about `count` bands ends, and the next starts. They're a little wider
+// toward grazing, which has less weight.
 fn Tone.cut(self, count: Size) -> List<Size> {
-  var ends = List<Size>(), end = 0
-  for band in 1..=count {
-    (start, edge) = (end, (F64(band) / F64(count)).pow(0.9))
-    while end < @weights.size and @cosine(end) <= edge { end += 1 }
-    if end > start { ends.push(end) }
-  }
+  var ends: List<Size> = List.filled_by(count, band => {
+    edge = (F64(band + 1) / F64(count)).pow(0.9)
+    (edge * F64(@steps)).ceil().to_int_clamped(0, @steps)
+  })
 
+  ends.dedup()
   ends
 }
 
@@ -89,11 +87,11 @@ pub fn Bands.new(tones: [Tone], fineness: F64) -> Bands {
   for index, tone in tones {
     before = so_far.round()
     so_far += wanted[index] * stretch
-    ends.push(tone.cut((so_far.round() - before).to_int_clamped(1, tone.weights.size)))
+    ends.push(tone.cut((so_far.round() - before).to_int_clamped(1, tone.steps + 1)))
 
     var start = 0
     for end in ends[index] {
-      band = Band(tone, start, end)
+      band = Band(tone.cosine(start), tone.cosine(end))
       weights.push(tone.share * band.weight)
       cosines.push(band.cosine)
       slack += tone.share * band.weight * band.variance / 12.0
@@ -123,20 +121,21 @@ fn probes(tones: [Tone], ends: [List<Size>]) -> List<Probe> {
 
 data Band { weight: F64, cosine: F64, variance: F64, gain: F64 }
 
-fn Band.new(tone: Tone, start: Size, end: Size) -> Band {
-  logs = List.filled_by(end - start, offset => tone.cosine(start + offset).ln())
-  weights = tone.weights[start..end]
-  weight = weights.sum()
-  var mean = 0.0, variance = 0.0, gain = 0.0
-  for index, log in logs { mean += weights[index] * log / weight }
-  cosine = mean.exp()
-  for index, log in logs {
-    ratio = tone.cosine(start + index) / cosine
-    variance += weights[index] * (log - mean) * (log - mean) / weight
-    gain += weights[index] * max(ratio, 1.0 / ratio) / weight
+// These are integrals from one cosine to the other, with the weight 2 cos θ. If the two are equal,
+// all the sound arrives at that angle.
+fn Band.new(low: F64, high: F64) -> Band {
+  if low == high {
+    return Band { weight: 1.0, cosine: low, variance: 0.0, gain: 1.0 }
   }
 
-  Band { weight, cosine, variance, gain }
+  // The logs are of the cosine over `high`. `drop` is the one at `low`, where that has any weight.
+  weight = (high - low) * (high + low)
+  drop = if low > 0.0 { (low / high).ln() } else { 0.0 }
+  mean = -0.5 - low * low * drop / weight
+  mean_square = -mean - low * low * drop * drop / weight
+  cosine = high * mean.exp()
+  gain = 2.0 * cosine * (cosine - low) + 2.0 * (high.powi(3) - cosine.powi(3)) / (3.0 * cosine)
+  Band { weight, cosine, variance: mean_square - mean * mean, gain: gain / weight }
 }
 
 fn pack(values: [F64], padding: F32) -> List<Row> {
@@ -210,6 +209,31 @@ inline fn circle_around(points: [Complex]) -> Circle {
   Circle { center, radius: farthest.sqrt() }
 }
 
+// Returns a circle that holds a smooth curve from one of its samples to a later one. Between two
+// samples a curve strays from their chord by an eighth of its second difference, and twice that is
+// allowed.
+inline fn circle_along(curve: [Complex], start: Size, end: Size) -> Circle {
+  circle = circle_around(curve[start..end + 1])
+  if start == end { return circle }
+  var sharpest = 0.0
+  for at in max(start, 1)..min(end + 1, curve.size - 1) {
+    bend = (curve[at - 1] + curve[at + 1] - curve[at] * 2.0).squared_size()
+    sharpest = if bend > sharpest { bend } else { sharpest }
+  }
+
+  Circle { ..circle, radius: circle.radius + sharpest.sqrt() / 4.0 }
+}
+
+// Whether a gap is a whole number of half wavelengths deep at some angle in a band. Its admittances
+// peak there so sharply that samples can't follow them.
+inline fn resonates(layer: Layer, tone: Tone, start: Size, end: Size) -> Bool {
+  if layer.model is not :air { return false }
+  halves = 2.0 * models.in_wavelengths(layer.thickness, tone.frequency)
+  (halves * tone.cosine(start)).floor() != (halves * tone.cosine(end)).floor()
+}
+
+const anywhere = Circle { center: Complex(0.0), radius: 1e15 }
+
 // Returns the layer's discs for each of several ways to cut the tones into bands.
 pub simd fn enclose(layer: Layer, tones: [Tone], cuts: [Bands]) -> List<List<Sections>> {
   range = layer.model.range(layer.thickness)
@@ -226,8 +250,12 @@ pub simd fn enclose(layer: Layer, tones: [Tone], cuts: [Bands]) -> List<List<Sec
       used[cut] += bands.ends[index].size
       if not is_in_range { continue }
       for end in bands.ends[index] {
-        (own, mutual) =
-          (circle_around(sweep.own[start..end]), circle_around(sweep.mutual[start..end]))
+        (own, mutual) = if resonates(layer, tone, start, end) {
+          (anywhere, anywhere)
+        } else {
+          (circle_along(sweep.own, start, end), circle_along(sweep.mutual, start, end))
+        }
+
         enclosed[cut][at / lanes].put(at % lanes, own, mutual)
         (start, at) = (end, at + 1)
       }

@@ -21,12 +21,13 @@ fn ceiling_of(wall: [Layer], split: Size, tones: [Tone], bands: Bands) -> F64 {
 fn headroom(wall: List<Layer>, targets: [Target], incidence: Incidence, fineness: F64) -> F64 {
   depth = wall.sum(layer => layer.thickness).clamp(1, 10_000)
   mean = absorption.means([wall], targets, incidence, :sifting(depth))[0] else 0.0
+  printed = absorption.means([wall], targets, incidence, :fine)[0] else 0.0
   all = tones(targets, incidence, depth)
   bands = Bands(all, fineness)
   var most = 0.0
   for split in 0..=wall.size {
     ceiling = ceiling_of(wall, split, all, bands)
-    expect ceiling >= mean + margin / 2.0
+    expect ceiling >= max(mean, printed) + margin / 2.0
     most = max(most, ceiling - mean)
   }
 
@@ -42,6 +43,13 @@ test "no stack from the whole of every range is above its ceiling" (seed: u32) {
   wall = List.filled_by(draw(edit rng, 1, 8), _ => samples.draw_layer(edit rng))
   target = Target { frequency: Hundredths.units(draw(edit rng, 100, 2_000_000)) }
   _ = headroom(wall, [target], draw_incidence(edit rng), F64(draw(edit rng, 1, 40)))
+}
+
+test "no narrow resonance lifts a stack above its ceiling" (seed: u32) {
+  var rng = random.new(u64(seed))
+  wall = samples.draw_wall(edit rng)
+  target = Target { frequency: samples.draw_frequency(edit rng) }
+  _ = headroom(wall, [target], :diffuse, F64(draw(edit rng, 1, 400)))
 }
 
 test "no stack from a supplier is above its ceiling" (seed: u32) {
@@ -75,6 +83,27 @@ test "a circle holds all its points, and is as small as it can be for a line" (
   circle = circle_around(scattered)
   expect scattered.all(point => (point - circle.center).abs() <= circle.radius + 1e-9)
   expect circle_around([Complex(0.0), Complex(1.0), Complex(4.0)]).radius == 2.0
+}
+
+test "a circle along a curve holds the peak between two samples" {
+  curve = List.filled_by(6, at => Complex((0.3 * (F64(at) - 2.5)).cos()))
+  (start, end) = each((2, 3), (0, 5), (0, 3))
+  circle = circle_along(curve, start, end)
+  expect (complex.one - circle.center).abs() <= circle.radius
+}
+
+test "a band's figures are those of a sum over many of its angles" {
+  (low, high) = each((0.0, 1.0), (0.0, 0.02), (0.1, 0.4), (0.9995, 1.0))
+  band = Band(low, high)
+  step = (high - low) / 4000.0
+  cosines = List.filled_by(4000, at => low + (F64(at) + 0.5) * step)
+  share = 2.0 * step / band.weight
+  expect cosines.sum(c => share * c).is_near(1.0, 1e-9)
+  expect cosines.sum(c => share * c * (c / band.cosine).ln()).is_near(0.0, 1e-6)
+  expect cosines.sum(c => share * c * (c / band.cosine).ln().powi(2)).is_near(band.variance, 1e-5)
+  expect cosines
+    .sum(c => share * c * max(c / band.cosine, band.cosine / c))
+    .is_near(band.gain, 1e-6)
 }
 
 test "a ceiling is close, and closer with more bands or at a single angle" {

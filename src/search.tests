@@ -139,6 +139,19 @@ test "each proposal's score is the plain version's, at the targets within its ra
   }
 }
 
+// Sifting used to give the sheet over its gap 0.067 for 0.041, and so drop the felt.
+test "a narrow resonance doesn't push out a better stack" {
+  materials = stock.parse("""
+    material,model,thickness_mm,price,flow_resistivity,hole_mm,open_percent
+    sheet,perforated,5,1,,26.2,0.02
+    air,air,12,1,,,
+    felt,allard_champoux,17,1,1600000,,
+    """)
+
+  ranked = best(materials, targets_at([51.56]), :diffuse, Limits { depth: 17, pieces: 2 }, 1).best
+  expect ranked.map(rated => stacks.text(rated.stack, materials)) == ["felt:17"]
+}
+
 test "a stack that only looks better out of range doesn't win" {
   materials = stock.parse("""
     material,model,thickness_mm,price,flow_resistivity
