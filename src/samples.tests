@@ -2,7 +2,7 @@
 import random
 import ./absorption { Layer, Target }
 import ./models { Hertz, Holes, Hundredths, Model }
-import ./stock { Material, Money, Offer }
+import ./stock { Material, Money, Offer, Price }
 
 pub const price_list = """
   material,model,thickness_mm,price,flow_resistivity,hole_mm,open_percent
@@ -110,5 +110,60 @@ pub fn draw_targets(edit rng: random.Rng) -> List<Target> {
   List.filled_by(1 + rng.below(5), _ => Target {
     frequency: Hundredths.units(100 * draw(edit rng, 20, highest)),
     weight: draw(edit rng, 1, 5),
+  })
+}
+
+// Like `draw`, but a quarter of the time it's one of the two ends.
+pub fn draw_or_end(edit rng: random.Rng, low: Int, high: Int) -> Int {
+  match rng.below(8) {
+    0 => low
+    1 => high
+    else => draw(edit rng, low, high)
+  }
+}
+
+fn draw_extreme_model(edit rng: random.Rng) -> Model {
+  match rng.below(7) {
+    0 => :miki(draw_or_end(edit rng, 100, 10_000_000))
+    1 | 2 => :allard_champoux(draw_or_end(edit rng, 100, 10_000_000))
+    3 | 4 => :perforated(Holes {
+      diameter: Hundredths.units(draw_or_end(edit rng, 5, 10_000)),
+      open: Hundredths.units(draw_or_end(edit rng, 1, 7800)),
+    })
+    else => :air
+  }
+}
+
+// Zero, or up to a billion.
+pub fn draw_extreme_price(edit rng: random.Rng) -> Price {
+  Money.units(draw_or_end(edit rng, 1, 100_000_000_001) - 1)
+}
+
+// Draws a stock that reaches the ends of every limit. All of it fits the depth.
+pub fn draw_extreme_stock(edit rng: random.Rng, rows: Int, depth: Int) -> List<Material> {
+  var stock = List<Material>()
+  for _ in 0..rows {
+    if stock.is_empty() or rng.below(3) > 0 {
+      stock.push(Material {
+        name: "m{stock.size}",
+        model: draw_extreme_model(edit rng),
+        offers: [],
+      })
+    }
+
+    edit material = stock[stock.size - 1]
+    thickness = draw_or_end(edit rng, 1, depth)
+    if material.price(thickness) is none {
+      material.offers.push(Offer { thickness, price: draw_extreme_price(edit rng) })
+    }
+  }
+
+  stock
+}
+
+pub fn draw_extreme_targets(edit rng: random.Rng) -> List<Target> {
+  List.filled_by(1 + rng.below(3), _ => Target {
+    frequency: Hundredths.units(draw_or_end(edit rng, 100, 2_000_000)),
+    weight: draw_or_end(edit rng, 1, 1_000_000),
   })
 }

@@ -208,7 +208,16 @@ fn offer_every_stack(judge: Judge, left: Amount, path: List<Size>, edit shortlis
   }
 }
 
-test "any stock gives the very stacks that offering each in turn gives, ties and all" (seed: u32) {
+// All that a search is given.
+data Case {
+  materials: List<Material>,
+  targets: List<Target>,
+  incidence: Incidence,
+  limits: Limits,
+  places: Places,
+}
+
+fn ordinary_case(seed: u32) -> Case {
   var rng = random.new(u64(seed))
   pieces = 1 + rng.below(6)
   materials = samples.draw_stock(edit rng, rows: [30, 20, 10, 6, 4, 3][pieces - 1])
@@ -216,11 +225,71 @@ test "any stock gives the very stacks that offering each in turn gives, ties and
   incidence: Incidence = if rng.below(3) == 0 { :at(rng.below(90)) } else { :diffuse }
   (depth, places) = (samples.draw(edit rng, 30, 150), samples.draw(edit rng, 1, 20))
   budget = if rng.below(2) == 0 { none } else { Money.units(samples.draw(edit rng, 500, 4000)) }
-  room = Limits { depth, pieces, budget }.room()
+  Case { materials, targets, incidence, limits: Limits { depth, pieces, budget }, places }
+}
 
-  all = choices.all(materials, targets, room)
-  judge = Judge { choices: all, targets, incidence, depth }
-  var expected = Shortlist(places)
+fn extreme_case(seed: u32) -> Case {
+  var rng = random.new(u64(seed))
+  (pieces, depth) = (1 + rng.below(5), samples.draw_or_end(edit rng, 1, 10_000))
+  materials = samples.draw_extreme_stock(edit rng, rows: [20, 12, 7, 5, 4][pieces - 1], depth)
+  targets = samples.draw_extreme_targets(edit rng)
+  incidence: Incidence = if rng.below(3) == 0 {
+    :at(samples.draw_or_end(edit rng, 1, 90) - 1)
+  } else {
+    :diffuse
+  }
+
+  budget: Money? = if rng.below(3) > 0 { none } else { samples.draw_extreme_price(edit rng) }
+  places = samples.draw_or_end(edit rng, 1, 100)
+  Case { materials, targets, incidence, limits: Limits { depth, pieces, budget }, places }
+}
+
+fn Case.expect_every_offer(self) {
+  room = @limits.room()
+  all = choices.all(@materials, @targets, room)
+  judge = Judge { choices: all, targets: @targets, incidence: @incidence, depth: @limits.depth }
+  var expected = Shortlist(@places)
   offer_every_stack(judge, room, [], edit expected)
-  expect Job(judge, room).run(places).entries == expected.entries
+  expect Job(judge, room).run(@places).entries == expected.entries
+}
+
+test "any stock gives the very stacks that offering each in turn gives, ties and all" (seed: u32) {
+  ordinary_case(seed).expect_every_offer()
+}
+
+test "the ends of the limits give the very stacks that offering each in turn gives" (seed: u32) {
+  set_time_limit(120s)
+  extreme_case(seed).expect_every_offer()
+}
+
+// This is rule 5 as a user would check it, by giving `predict` every stack that they could build.
+// It has none of the search's slabs, ceilings or angles.
+fn Case.expect_unbeaten(self) {
+  buildable = every_stack(@materials, @limits.depth, @limits.pieces).filter_map(((stack, cost)) => {
+    if not is_worth_building(stack, @materials) or cost > (@limits.budget else cost) { return none }
+    stack
+  })
+
+  predicted = stacks.rate(buildable, @materials, @targets, @incidence)
+  shown = best(@materials, @targets, @incidence, @limits, @places).best
+  walls = shown.map(rated => stacks.layers(rated.stack, @materials))
+  expect shown.size <= @places and Set.of(walls).size == shown.size
+  expect shown.all(rated => rated.score is not none and predicted.has(rated))
+
+  for rated in predicted {
+    score = rated.score else continue
+    if walls.has(stacks.layers(rated.stack, @materials)) { continue }
+    expect shown.size == @places
+    expect shown.all(each => each.score is some(held) and score <= held + 0.001)
+  }
+}
+
+test "no stack that's left out would print more than 0.001 above one that's shown" (seed: u32) {
+  set_time_limit(120s)
+  ordinary_case(seed).expect_unbeaten()
+}
+
+test "at the ends of the limits, no stack that's left out would print 0.002 higher" (seed: u32) {
+  set_time_limit(120s)
+  extreme_case(seed).expect_unbeaten()
 }
