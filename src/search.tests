@@ -262,6 +262,43 @@ test "the ends of the limits give the very stacks that offering each in turn giv
   extreme_case(seed).expect_every_offer()
 }
 
+test "stacks with more pieces than the trees hold give what offering each in turn gives" {
+  materials = stock.parse("""
+    material,model,thickness_mm,price,flow_resistivity,hole_mm,open_percent
+    felt,allard_champoux,9,2,60000,,
+    air,air,11,1,,,
+    foil,perforated,1,3,,0.5,2
+    """)
+
+  limits = Limits { depth: 80, pieces: 10, budget: each(none, 18.00) }
+  Case {
+    materials,
+    targets: targets_at([500, 2000]),
+    incidence: :at(20),
+    limits,
+    places: 30,
+  }.expect_every_offer()
+}
+
+// So many stacks pass the first bar that each thread has to score some, and raise its own.
+test "a bar that rises in the middle of a walk loses no stack" {
+  set_time_limit(120s)
+  materials = List.filled_by(150, index => Material {
+    name: "m{index}",
+    model: :allard_champoux(2000 + 500 * (index * 61 % 150)),
+    offers: [Offer { thickness: 10 + index * 7 % 31, price: Money.units(100 * (index % 5)) }],
+  })
+
+  limits = Limits { depth: 45, pieces: 3 }
+  Case {
+    materials,
+    targets: targets_at([500]),
+    incidence: :at(0),
+    limits,
+    places: each(1, 16),
+  }.expect_every_offer()
+}
+
 // This is rule 5 as a user would check it, by giving `predict` every stack that they could build.
 // It has none of the search's slabs, ceilings or angles.
 fn Case.expect_unbeaten(self) {
