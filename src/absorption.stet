@@ -23,6 +23,10 @@ pub type Score = Thousandths where 0 <= it <= 1
 
 pub data Point { frequency: Hertz, absorption: F32, is_in_range: Bool }
 
+spec fn is_in_range(layers: [Layer], frequency: Hertz) -> Bool {
+  layers.all(layer => layer.model.range(layer.thickness).has(frequency))
+}
+
 // Returns the frequencies at which every layer's model holds.
 fn shared_range(layers: [Layer]) -> Range {
   claim every frequency: Hertz {
@@ -117,19 +121,53 @@ pub fn means(
   incidence: Incidence,
   detail: Detail,
 ) -> List<F64?> {
-  batch = Batch(walls)
+  claim result.size == walls.size
+  claim every wall, mean in result {
+    (mean is none) == every target in targets { not is_in_range(walls[wall], target.frequency) }
+  }
+
+  // Each is the sum over just the targets within that wall's range, over the weight of them all.
+  claim every wall, mean in result {
+    ordered = high_to_low(targets)
+    absorbed = absorbed_at(walls, ordered, incidence, detail).map(at_target => at_target[wall])
+    sum = sum_within(shared_range(walls[wall]), ordered, absorbed)
+    identical(mean, sum.map(value => value / F64(targets.sum(target => target.weight))))
+  }
+
   total = F64(targets.sum(target => target.weight))
-
-  // High frequencies have the most angles, so they start first.
-  by_frequency = targets.sorted_by(target => -target.frequency.units)
-  absorbed = parallel.map(by_frequency, target => {
-    batch.absorbed(target.frequency, incidence.angles(target.frequency, detail))
-  })
-
+  by_frequency = high_to_low(targets)
+  absorbed = absorbed_at(walls, by_frequency, incidence, detail)
   List.filled_by(walls.size, wall => {
     trusted_sum(walls[wall], by_frequency, absorbed.map(at_target => at_target[wall]))
       .map(sum => sum / total)
   })
+}
+
+// High frequencies have the most angles, so they start first.
+fn high_to_low(targets: [Target]) -> List<Target> {
+  targets.sorted_by(target => -target.frequency.units)
+}
+
+// Returns a row for each target, with what each wall absorbs there.
+fn absorbed_at(
+  walls: [Layers],
+  targets: [Target],
+  incidence: Incidence,
+  detail: Detail,
+) -> List<List<F64>> {
+  batch = Batch(walls)
+  parallel.map(targets, target => {
+    batch.absorbed(target.frequency, incidence.angles(target.frequency, detail))
+  })
+}
+
+// Each target that's in the range adds its weight times its absorption, and no other adds anything.
+spec fn sum_within(range: Range, targets: [Target], absorbed: [F64]) -> F64? {
+  if targets.is_empty() or absorbed.size < targets.size { return none }
+  last = targets.size - 1
+  before = sum_within(range, targets[..last], absorbed)
+  if not range.has(targets[last].frequency) { return before }
+  (before else 0.0) + F64(targets[last].weight) * absorbed[last]
 }
 
 // Adds up the weighted absorption at the targets that are within the layers' range.
@@ -139,13 +177,45 @@ fn trusted_sum(layers: [Layer], targets: [Target], absorbed: [F64]) -> F64? {
     not layers.all(layer => layer.model.range(layer.thickness).has(target.frequency))
   }
 
+  claim identical(result, sum_within(shared_range(layers), targets, absorbed))
+
   range = shared_range(layers)
   var sum: F64? = none
   for index, target in targets {
+    invariant identical(sum, sum_within(range, targets[..index], absorbed))
+
     if range.has(target.frequency) { sum = (sum else 0.0) + F64(target.weight) * absorbed[index] }
   }
 
   sum
+}
+
+// Whatever the models give outside their range, even a NaN, the sum is the same to the last bit.
+pub proof fn values_out_of_range_are_ignored(
+  layers: [Layer],
+  targets: [Target],
+  a: [F64],
+  b: [F64],
+) {
+  require a.size == targets.size, b.size == targets.size
+  require every index, target in targets {
+    if is_in_range(layers, target.frequency) { identical(a[index], b[index]) }
+  }
+
+  claim identical(trusted_sum(layers, targets, a), trusted_sum(layers, targets, b))
+
+  same_within(shared_range(layers), targets, a, b)
+}
+
+proof fn same_within(range: Range, targets: [Target], a: [F64], b: [F64]) {
+  require a.size >= targets.size, b.size >= targets.size
+  require every index, target in targets {
+    if range.has(target.frequency) { identical(a[index], b[index]) }
+  }
+
+  claim identical(sum_within(range, targets, a), sum_within(range, targets, b))
+
+  if not targets.is_empty() { same_within(range, targets[..targets.size - 1], a, b) }
 }
 
 pub fn scores(
@@ -154,5 +224,10 @@ pub fn scores(
   incidence: Incidence,
   detail: Detail = :fine,
 ) -> List<Score?> {
+  claim result.size == walls.size
+  claim every wall, score in result {
+    (score is none) == every target in targets { not is_in_range(walls[wall], target.frequency) }
+  }
+
   means(walls, targets, incidence, detail).map(mean => mean.map(value => round_score(F32(value))))
 }

@@ -236,6 +236,11 @@ const anywhere = Circle { center: Complex(0.0), radius: 1e15 }
 
 // Returns the layer's discs for each of several ways to cut the tones into bands.
 pub simd fn enclose(layer: Layer, tones: [Tone], cuts: [Bands]) -> List<List<Sections>> {
+  // No value from outside a model's range is even worked out, so none can move a ceiling.
+  claim before models.Model.medium(model, thickness, frequency) {
+    model.range(thickness).has(frequency)
+  }
+
   range = layer.model.range(layer.thickness)
   var enclosed = cuts.map(bands => List.filled(bands.blocks(), discs.no_sections))
   var used = List.filled(cuts.size, 0), sweep = Sweep { own: [], mutual: [] }

@@ -61,6 +61,20 @@ test "no stack from a supplier is above its ceiling" (seed: u32) {
   _ = headroom(wall, targets, draw_incidence(edit rng), F64(draw(edit rng, 1, 40)))
 }
 
+test "a target that's out of range adds nothing to a ceiling, wherever the layer is" {
+  foam = Layer { model: :miki(30_000), thickness: 80 }
+  wool = Layer { model: :allard_champoux(10_000), thickness: 80 }
+  wall = each([foam, wool], [wool, foam])
+  all = tones(
+    [Target { frequency: 299.99, weight: 9 }, Target { frequency: 300 }],
+    each(:diffuse, :at(0)),
+    160,
+  )
+  for split in 0..=2 {
+    expect 0.05 < ceiling_of(wall, split, all, Bands(all, 24.0)) < 0.101
+  }
+}
+
 test "a resonance behind an opaque front doesn't magnify rounding" {
   sheet = Model.perforated(Holes { diameter: 3.51, open: 30.41 })
   wall: List<Layer> = [

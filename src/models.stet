@@ -61,6 +61,19 @@ pub fn Model.range(self, thickness: Millimeters) -> Range {
     }
   }
 
+  claim if self is :air {
+    every f: Hertz { result.has(f) }
+  }
+
+  // A quarter wavelength is 85,750 mm at 1 Hz. The pitch is only known to a rounding, as π is.
+  claim if self is :perforated(holes) {
+    result.low == 0
+      and thickness * result.high.units <= 8_575_000
+      and holes.pitch() * F64(result.high.units) <= 8_575_000.001
+      and (thickness * (result.high.units + 1) > 8_575_000
+        or holes.pitch() * F64(result.high.units + 1) >= 8_574_999.999)
+  }
+
   match self {
     :air => every_frequency
     :miki(resistivity) => Range {
@@ -75,12 +88,27 @@ pub fn Model.range(self, thickness: Millimeters) -> Range {
   }
 }
 
-// A sheet acts as one even impedance only while its thickness, and the pitch of its holes on a
-// square grid, are within a quarter of a wavelength.
+// Returns how far apart the holes are on a square grid, in mm.
+fn Holes.pitch(self) -> F64 {
+  claim 0.05 <= result <= 9000.0
+
+  // The open share of a square of that side is one hole's area.
+  claim (
+    result * result * F64(@open.units) / (F64(@diameter.units) * F64(@diameter.units)) - pi / 4.0
+  ).abs() <= 1e-9
+
+  to_float(@diameter) * (25.0 * pi / to_float(@open)).sqrt()
+}
+
+// A quarter wavelength in mm, times the frequency in hundredths of a hertz.
+const quarter_wave = (100_000.0 * sound_speed / 4.0).to_int_clamped(0, 1 << 32)
+
+// A sheet acts as one even impedance only while its thickness, and the pitch of its holes, are
+// within a quarter of a wavelength.
 fn Holes.highest_frequency(self, thickness: Millimeters) -> Hundredths {
-  pitch_mm = to_float(@diameter) * (25.0 * pi / to_float(@open)).sqrt()
-  hundredths = 100_000.0 * sound_speed / (4.0 * max(pitch_mm, F64(thickness)))
-  Hundredths.units(hundredths.floor().to_int() else panic("a sheet is at least 1 mm thick"))
+  by_pitch =
+    (F64(quarter_wave) / @pitch()).floor().to_int() else panic("holes are 0.05 mm apart or more")
+  Hundredths.units(min(by_pitch, quarter_wave / thickness))
 }
 
 // A layer at one frequency, which is all that can be worked out before the angle is known.

@@ -3,7 +3,7 @@
 import math { pi }
 import ./absorption { Layer }
 import ./complex { Complex, j, one }
-import ./models { Holes, Model }
+import ./models { Hertz, Holes, Model }
 
 const c0 = 343.0
 const rho0 = 1.204
@@ -92,4 +92,19 @@ pub fn diffuse_absorption(layers: [Layer], f: F64, steps: Size) -> F64 {
   }
 
   sum
+}
+
+// The ranges, as README.md gives them.
+pub fn is_in_range(layers: [Layer], f: Hertz) -> Bool {
+  hz = F64(f.units) / 100.0
+  layers.all(layer => match layer.model {
+    :air => true
+    :miki(sigma) => F64(sigma) / 100.0 <= hz <= F64(sigma)
+    :allard_champoux(sigma) => 45.0 <= hz <= 11_000.0 and hz <= F64(sigma)
+    :perforated(holes) => {
+      hole_area = pi * (F64(holes.diameter.units) / 200.0).powi(2)
+      pitch = (hole_area / (F64(holes.open.units) * 1e-4)).sqrt()
+      max(pitch, F64(layer.thickness)) <= 1000.0 * c0 / hz / 4.0
+    }
+  })
 }

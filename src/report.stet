@@ -108,6 +108,9 @@ fn curve_table(
 
 // A point that's out of range gets a star, and a faint bar.
 fn point_text(point: Point) -> Text {
+  // The number is followed by a star exactly when it's out of range.
+  claim (result.get(point.absorption.to_fixed(2).size) == '*') == not point.is_in_range
+
   number = point.absorption.to_fixed(2)
   eighths = (point.absorption * F32(8 * bar_width)).round().to_int_clamped(0, 8 * bar_width)
   text = if point.is_in_range {

@@ -139,6 +139,35 @@ test "each proposal's score is the plain version's, at the targets within its ra
   }
 }
 
+test "at the ends of the limits, each score is the plain version's at the targets in range" (
+  seed: u32,
+) {
+  Case { materials, targets, limits, places, .. } = extreme_case(seed)
+  for rated in best(materials, targets, :at(45), limits, places).best {
+    layers = stacks.layers(rated.stack, materials)
+    trusted = targets.filter(target => plain.is_in_range(layers, target.frequency))
+    sum = trusted.sum(target => {
+      F64(target.weight)
+        * plain.absorption_at(layers, to_float(target.frequency), 45.0.to_radians())
+    })
+
+    expected = sum / F64(targets.sum(target => target.weight))
+    expect not trusted.is_empty()
+    expect rated.score is some(score) and (F64(score.units) / 1000.0).is_near(expected, 0.001)
+  }
+}
+
+// Every stack has a fibrous layer, and so is out of range at each of these frequencies.
+test "what stacks would absorb out of range doesn't change what's proposed" {
+  materials = samples.materials()
+    .filter(material => material.model is not :miki(_) and material.model is not :air)
+  limits = Limits { depth: 100, pieces: 4 }
+  incidence: Incidence = each(:diffuse, :at(0))
+  outside: List<Hertz> = [1, 44.99, 11_000.01, 20_000]
+  outcomes = outside.map(hz => best(materials, targets_at([hz, 125]), incidence, limits, 5))
+  expect outcomes[0].best.size == 5 and outcomes.all(outcome => outcome == outcomes[0])
+}
+
 // Sifting used to give the sheet over its gap 0.067 for 0.041, and so drop the felt.
 test "a narrow resonance doesn't push out a better stack" {
   materials = stock.parse("""
