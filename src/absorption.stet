@@ -108,7 +108,12 @@ pub fn curves(walls: [Layers], frequencies: [Hertz], incidence: Incidence) -> Li
   })
 }
 
+// No mean that's lower than this rounds to the score.
+pub spec fn least_mean(score: Score) -> F64 { (F64(score.units) - 0.5) / 1000.0 }
+
 pub fn round_score(mean: F32) -> Score {
+  claim least_mean(result) - 1e-9 <= F64(mean) <= least_mean(result) + 0.001 + 1e-9
+
   units = (F64(mean) * 1000.0).round().to_int(0, 1000)
     else panic("within its range, each model absorbs from 0 to 1")
   Thousandths.units(units)

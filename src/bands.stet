@@ -71,8 +71,8 @@ pub type Bands {
   weights: List<Row>,
   pub readonly room: List<Fronts>,
   pub readonly probes: List<Probe>,
-  slack: F64,
-  gain: F64,
+  slack: F64 where 0.0 <= it <= 1.0,
+  gain: F64 where 1.0 <= it <= 2.0,
 }
 
 // A tone of average weight has about `fineness` bands, or twice that if the depth is over a sixth
@@ -163,6 +163,12 @@ pub fn Bands.ceiling(self, missed: F32) -> F64 {
 
 // A stack that misses more than this has a ceiling below `mean`.
 pub fn Bands.most_missed(self, mean: F64) -> F32 {
+  claim every missed: F32 {
+    if -1.0 <= mean <= 2.0 and 0.0 <= missed <= 2.0 and @ceiling(missed) >= mean + 9e-7 {
+      missed <= result
+    }
+  }
+
   F32(1.0 - max(mean - @margin() - @slack, (mean - @margin()) / @gain))
 }
 

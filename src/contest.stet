@@ -18,6 +18,20 @@ data Candidate { path: List<Size>, hope: Rank }
 // A stack needs a mean of `to_beat` to have a place, or `to_tie` if it's no dearer than `rival`.
 pub data Bar { to_tie: F64, to_beat: F64, rival: Amount }
 
+// Whether every stack that uses at least this much would lose a tie to the rival.
+pub inline fn loses_ties(least: Amount, rival: Amount) -> Bool {
+  (least.cost > rival.cost) | ((least.cost == rival.cost) & (least.depth > rival.depth))
+}
+
+pub spec fn Bar.mean_needed(self, least: Amount) -> F64 {
+  if loses_ties(least, @rival) { @to_beat } else { @to_tie }
+}
+
+// Whether a stack of this rank could be among those that use at least this much.
+pub spec fn uses_at_least(rank: Rank, least: Amount) -> Bool {
+  rank.cost.units >= least.cost and rank.depth >= least.depth
+}
+
 // `promising` counts the candidates that have come since the last scoring and are well above the
 // bar.
 pub type Contest {
@@ -41,6 +55,13 @@ pub fn Contest.new(places: Places) -> Contest { Contest { places, shortlist: Sho
 pub fn Contest.heat(self) -> Contest { Contest { places: @places, shortlist: @shortlist } }
 
 pub fn Contest.bar(self) -> Bar {
+  // It never shuts out a stack that has a place.
+  claim every rank: Rank, least: Amount {
+    if uses_at_least(rank, least) and not @shortlist.rules_out(rank) {
+      -1.0 <= result.mean_needed(least) <= absorption.least_mean(rank.score) + 1e-9
+    }
+  }
+
   last = @shortlist.rank_to_match()
     else return Bar { to_tie: -1.0, to_beat: -1.0, rival: choices.nothing }
   mean = F64(last.score.units) / 1000.0
@@ -51,9 +72,18 @@ pub fn Contest.bar(self) -> Bar {
   }
 }
 
+// Returns the best score that a stack with this ceiling can have.
+fn best_score(ceiling: F64) -> Score {
+  claim every score: Score {
+    if absorption.least_mean(score) + 1e-9 <= ceiling <= 1e9 { score <= result }
+  }
+
+  Thousandths.units((ceiling * 1000.0).round().to_int_clamped(0, 1000))
+}
+
 // Returns true if the bar may have moved.
 pub fn Contest.enter(edit self, path: [Size], used: Amount, ceiling: F64, judge: Judge) -> Bool {
-  score: Score = Thousandths.units((ceiling * 1000.0).round().to_int_clamped(0, 1000))
+  score = best_score(ceiling)
   hope = Rank { score, cost: Money.units(used.cost), depth: used.depth, pieces: used.pieces }
   if @shortlist.rules_out(hope) { return false }
 

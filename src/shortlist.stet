@@ -39,7 +39,23 @@ pub fn Shortlist.rules_out(self, rank: Rank) -> Bool {
   @rank_to_match() is some(last) and last.beats(rank)
 }
 
+// Whether the list has these layers at a rank that's as good, or is full of stacks that are.
+spec fn Shortlist.does_justice_to(self, entry: Entry) -> Bool {
+  @entries.any(held => held.layers == entry.layers and not entry.rank.beats(held.rank))
+    or (@entries.size == @places and @entries.all(held => not entry.rank.beats(held.rank)))
+}
+
 pub fn Shortlist.offer(edit self, take entry: Entry) {
+  // Nothing is made up, and neither this entry nor an earlier one gives way to a worse one.
+  claim every held in @entries { held == old entry or (old @entries).has(held) }
+  claim @does_justice_to(old entry)
+  claim every earlier in old @entries { @does_justice_to(earlier) }
+
+  // The bar never falls, so a stack that was ruled out earlier would have no place now.
+  claim every rank: Rank {
+    if (old self).rules_out(rank) { @rules_out(rank) }
+  }
+
   if @entries.find_where(held => held.layers == entry.layers) is some(twin) {
     if not entry.rank.beats(@entries[twin].rank) { return }
     _ = @entries.remove(twin)

@@ -7,8 +7,9 @@ import ./catalog { Catalog, View }
 import ./choices { Amount, Kind }
 import ./contest { Bar, Contest, Judge }
 import ./discs { Fronts }
-import ./shortlist { Places, Shortlist }
+import ./shortlist { Places, Rank, Shortlist }
 import ./transfers { Row, lanes }
+import ./absorption
 
 // What all threads read.
 pub type Job { catalog: Catalog, backs: Backs, judge: Judge, room: Amount }
@@ -99,8 +100,27 @@ fn Allowance.new(bar: Bar, bands: Bands) -> Allowance {
 
 // For stacks that use at least this much.
 inline fn Allowance.most_missed(self, used: Amount) -> F32 {
-  is_dearer = (used.cost > @rival.cost) | ((used.cost == @rival.cost) & (used.depth > @rival.depth))
-  if is_dearer { @to_beat } else { @to_tie }
+  if contest.loses_ties(used, @rival) { @to_beat } else { @to_tie }
+}
+
+// The walk drops the stacks that miss more than their allowance. That never drops one that has a
+// place, so long as its ceiling is a millionth above the least mean that gets its score.
+pub proof fn pruning_spares_a_place(
+  field: Contest,
+  bands: Bands,
+  rank: Rank,
+  least: Amount,
+  missed: F32,
+) {
+  require not field.shortlist.rules_out(rank), contest.uses_at_least(rank, least)
+  require 0.0 <= missed <= 2.0, bands.ceiling(missed) >= absorption.least_mean(rank.score) + 1e-6
+  claim missed <= Allowance(field.bar(), bands).most_missed(least) by {
+    needed = field.bar().mean_needed(least)
+    prove -1.0 <= needed <= absorption.least_mean(rank.score) + 1e-9
+    prove needed <= 2.0
+    prove bands.ceiling(missed) >= needed + 9e-7
+    prove missed <= bands.most_missed(needed)
+  }
 }
 
 // Puts pairs with the same first number together, faster than a sort would. `places` has an item
