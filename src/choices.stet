@@ -39,6 +39,11 @@ pub const sheet: Kind = 0
 
 pub data Choice { layer: Layer, pieces: List<Piece>, amount: Amount, kind: Kind, range: Range }
 
+// Whether the pieces are all stocked, and use just this amount.
+pub spec fn Amount.is_used_by(self, pieces: [Piece], materials: [Material]) -> Bool {
+  pieces.size == @pieces and stacks.adds_up(pieces, @depth, @cost, materials)
+}
+
 // The wall would block a sheet's holes.
 pub fn Choice.can_end(self) -> Bool { @kind != sheet }
 
@@ -47,6 +52,9 @@ pub fn Choice.can_begin(self) -> Bool { @layer.model is not :air }
 
 // Returns the slabs that fit, and have a target within their range, thinnest first.
 pub fn all(materials: [Material], targets: [Target], room: Amount) -> List<Choice> {
+  proved require every material in materials { material.has_one_price_each() }
+  claim every choice in result { choice.amount.is_used_by(choice.pieces, materials) }
+
   slabs.all(materials, room.depth, room.pieces).filter_map(slab => {
     model = materials[slab.material].model
     range = model.range(slab.thickness)

@@ -27,6 +27,8 @@ fn predict(materials: [Material], written: [Text], given: Predict) -> Text {
 }
 
 fn propose(materials: [Material], given: Search) -> Text {
+  proved require every material in materials { material.has_one_price_each() }
+
   incidence = options.incidence(given.angle)
   limits = Limits { depth: given.depth, pieces: given.pieces, budget: given.budget }
   outcome = search.best(materials, given.hz.list, incidence, limits, given.top)

@@ -27,6 +27,8 @@ pub fn best(
   limits: Limits,
   places: Places,
 ) -> Outcome {
+  proved require every material in materials { material.has_one_price_each() }
+
   // Every stack fits the depth, and has only stocked thicknesses.
   claim every rated in result.best { rated.stack.sum(piece => piece.thickness) <= limits.depth }
   claim every rated in result.best, piece in rated.stack { stacks.is_stocked(piece, materials) }

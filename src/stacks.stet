@@ -18,10 +18,17 @@ pub spec fn is_stocked(piece: Piece, materials: [Material]) -> Bool {
 }
 
 // In hundredths.
-spec fn listed_price(piece: Piece, materials: [Material]) -> Int {
+pub spec fn listed_price(piece: Piece, materials: [Material]) -> Int {
   material = materials.get(piece.material) else return 0
   offer = material.offers.first_where(each => each.thickness == piece.thickness) else return 0
   offer.price.units
+}
+
+// Whether the pieces are all stocked, and add up to this depth and this cost, in hundredths.
+pub spec fn adds_up(pieces: [Piece], depth: Int, cost: Int, materials: [Material]) -> Bool {
+  (every piece in pieces { is_stocked(piece, materials) })
+    and pieces.sum(piece => piece.thickness) == depth
+    and pieces.sum(piece => listed_price(piece, materials)) == cost
 }
 
 // Returns none if a piece isn't stocked in its thickness.

@@ -12,6 +12,11 @@ pub data Offer { thickness: Millimeters, price: Price }
 
 pub data Material { name: Text, model: Model, offers: List<Offer> }
 
+// No thickness is listed twice.
+pub spec fn Material.has_one_price_each(self) -> Bool {
+  every i in 0..@offers.size, k in 0..i { @offers[k].thickness != @offers[i].thickness }
+}
+
 pub fn Material.price(self, thickness: Millimeters) -> Price? {
   claim (result is none) == @offers.all(offer => offer.thickness != thickness)
   claim if result is some(price) { @offers.has(Offer { thickness, price }) }
@@ -68,6 +73,9 @@ fn Row.to_model(self) -> Model {
 }
 
 fn add_row(edit materials: Map<Text, Material>, row: Row) {
+  proved require every _, material in materials { material.has_one_price_each() }
+  claim every _, material in materials { material.has_one_price_each() }
+
   if not is_name(row.material) { fail Problem.bad_name }
   model = row.to_model()
   edit material =
@@ -79,6 +87,10 @@ fn add_row(edit materials: Map<Text, Material>, row: Row) {
 
 // Returns the materials in the order in which they first appear.
 pub fn parse(text: Str) -> List<Material> {
+  claim if succeeds {
+    every material in result { material.has_one_price_each() }
+  }
+
   options = csv.RecordOptions {
     allow_missing: ["flow_resistivity", "hole_mm", "open_percent"],
     trim_cells: true,
