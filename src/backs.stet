@@ -7,7 +7,7 @@
 import parallel
 import ./bands { Probe }
 import ./catalog { Catalog }
-import ./choices { Amount, Kind }
+import ./choices { Amount, Choice, Kind }
 import ./discs { Discs, Packed }
 import ./transfers { Row, lanes }
 
@@ -17,6 +17,15 @@ pub type Shape = group(first: u32, end: u32) | covered(choice: u32, behind: u32)
 // Each of a node's backs uses at least `least`, has `kind` in front unless that's `mixed`, and has
 // its admittances within `discs`. Most leaves leave those out, since there are so many.
 pub data Node { least: Amount, kind: Kind, shape: Shape, discs: List<Packed> }
+
+// A back that's a single choice uses just what that does, so the walk can trust it to fit.
+spec fn is_exact(shape: Shape, least: Amount, all: [Choice]) -> Bool {
+  if shape is :last(choice) { choice < all.size and least == all[Int(choice)].amount } else { true }
+}
+
+pub spec fn ends_are_exact(nodes: [Node], all: [Choice]) -> Bool {
+  every node in nodes { is_exact(node.shape, node.least, all) }
+}
 
 // No choice is of this kind.
 const mixed: Kind = 1 << 40
@@ -42,6 +51,8 @@ const leaf_group_size = 6
 
 // The first two slabs are tried one by one, so the trees don't need their pieces.
 pub fn Backs.new(catalog: Catalog, room: Amount) -> Backs {
+  claim ends_are_exact(result.nodes, catalog.choices)
+
   trees = min(room.pieces - 2, max_trees)
   singles = catalog.choices.count(choice => choice.amount.pieces == 1)
   blocks_per_branch = singles * catalog.coarse.bands.blocks() * max(trees - 1, 1)
@@ -67,6 +78,8 @@ pub fn Backs.new(catalog: Catalog, room: Amount) -> Backs {
 data Leaf { least: Amount, kind: Kind, shape: Shape }
 
 fn Backs.leaves(self, catalog: Catalog, cuts: [List<Size>], room: Amount) -> List<Leaf> {
+  claim every leaf in result { is_exact(leaf.shape, leaf.least, catalog.choices) }
+
   var leaves = List<Leaf>()
   leaves.reserve(
     catalog.choices.sum(
@@ -110,6 +123,10 @@ fn blank(catalog: Catalog, sets: Size = 1) -> List<Discs> {
 
 // Adds a tree of the leaves, and returns its root.
 fn Backs.plant(edit self, catalog: Catalog, take leaves: List<Leaf>, depth: Int) -> Size {
+  proved require every leaf in leaves { is_exact(leaf.shape, leaf.least, catalog.choices) }
+  proved require ends_are_exact(@nodes, catalog.choices)
+  claim ends_are_exact(@nodes, catalog.choices)
+
   starts = @lay_out(catalog, leaves, depth)
   for at in reverse 1..starts.size {
     (start, end) = (starts[at - 1], starts[at])
@@ -122,6 +139,10 @@ fn Backs.plant(edit self, catalog: Catalog, take leaves: List<Leaf>, depth: Int)
 // Adds a tree's nodes a level at a time, and returns where each level starts, and where the last
 // ends.
 fn Backs.lay_out(edit self, catalog: Catalog, take leaves: List<Leaf>, depth: Int) -> List<Int> {
+  proved require every leaf in leaves { is_exact(leaf.shape, leaf.least, catalog.choices) }
+  proved require ends_are_exact(@nodes, catalog.choices)
+  claim ends_are_exact(@nodes, catalog.choices)
+
   var places = List.filled(leaves.size, [F32(0); lanes])
   places.parallel_chunks(256, (start, edit chunk) => {
     var enclosed = blank(catalog)
@@ -162,6 +183,9 @@ fn Backs.lay_out(edit self, catalog: Catalog, take leaves: List<Leaf>, depth: In
 
 // Tells each node of a level what it has to know of its members, which are finished already.
 fn finish_level(earlier: [Node], edit level: [Node], deeper: [Node], catalog: Catalog) {
+  proved require ends_are_exact(level, catalog.choices)
+  claim ends_are_exact(level, catalog.choices)
+
   (end, blocks) = (earlier.size + level.size, catalog.coarse.bands.blocks())
   level.parallel_chunks(32, (_, edit chunk) => {
     var enclosed = blank(catalog, leaf_group_size)
@@ -270,6 +294,9 @@ simd fn halve(edit members: [u32], places: [Row]) -> Size {
 // Returns about `count` nodes that have all of a tree's leaves between them, and gives each its
 // discs.
 fn Backs.cut(edit self, catalog: Catalog, root: Size, count: Int, depth: Int) -> List<Size> {
+  proved require ends_are_exact(@nodes, catalog.choices)
+  claim ends_are_exact(@nodes, catalog.choices)
+
   probes = catalog.coarse.bands.probes
   var branches = [(root, looseness(@nodes[root], probes, depth))].list()
   while branches.size < count {

@@ -50,6 +50,58 @@ pub fn Choice.can_end(self) -> Bool { @kind != sheet }
 // Air in front would only move the wall out into the room.
 pub fn Choice.can_begin(self) -> Bool { @layer.model is not :air }
 
+// A path is some choices in a row, given by their positions among them all.
+pub spec fn path_depth(path: [Size], all: [Choice]) -> Int {
+  path.sum(at => all.get(at)?.amount.depth else 0)
+}
+
+pub spec fn path_pieces(path: [Size], all: [Choice]) -> Int {
+  path.sum(at => all.get(at)?.amount.pieces else 0)
+}
+
+pub spec fn path_cost(path: [Size], all: [Choice]) -> Int {
+  path.sum(at => all.get(at)?.amount.cost else 0)
+}
+
+pub spec fn path_fits(path: [Size], all: [Choice], room: Amount) -> Bool {
+  path_depth(path, all) <= room.depth
+    and path_pieces(path, all) <= room.pieces
+    and path_cost(path, all) <= room.cost
+}
+
+pub spec fn path_stack(path: [Size], all: [Choice]) -> [Piece] {
+  at = path.last() else return []
+  path_stack(path[..path.size - 1], all) + if at < all.size { all[at].pieces[..] } else { [] }
+}
+
+// Returns the pieces of a path.
+pub fn stack(path: [Size], all: [Choice]) -> List<Piece> {
+  claim result == path_stack(path, all)
+
+  var pieces = List<Piece>()
+  for step, at in path {
+    invariant pieces == path_stack(path[..step], all)
+
+    pieces.extend(all[at].pieces)
+  }
+
+  pieces
+}
+
+// What a path uses is what its pieces do.
+pub proof fn path_adds_up(path: [Size], all: [Choice], materials: [Material]) {
+  require every choice in all { choice.amount.is_used_by(choice.pieces, materials) }
+  claim path_stack(path, all).size == path_pieces(path, all)
+  claim stacks.adds_up(
+    path_stack(path, all),
+    path_depth(path, all),
+    path_cost(path, all),
+    materials,
+  )
+
+  if not path.is_empty() { path_adds_up(path[..path.size - 1], all, materials) }
+}
+
 // Returns the slabs that fit, and have a target within their range, thinnest first.
 pub fn all(materials: [Material], targets: [Target], room: Amount) -> List<Choice> {
   proved require every material in materials { material.has_one_price_each() }

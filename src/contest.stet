@@ -5,12 +5,11 @@
 import ./absorption { Score, Target, Thousandths }
 import ./choices { Amount, Choice }
 import ./field { Incidence }
-import ./models { Millimeters }
 import ./shortlist { Entry, Places, Rank, Shortlist }
 import ./stock { Money }
 
-// All that's needed to score a stack.
-pub data Judge { choices: [Choice], targets: [Target], incidence: Incidence, depth: Millimeters }
+// All that's needed to score a stack, and the room that it has to fit.
+pub data Judge { choices: [Choice], targets: [Target], incidence: Incidence, room: Amount }
 
 // `path` has its choices, from the room to the wall. Its rank is no better than `hope`.
 data Candidate { path: List<Size>, hope: Rank }
@@ -39,6 +38,18 @@ pub type Contest {
   pub readonly shortlist: Shortlist,
   waiting: List<Candidate> = [],
   promising: Size = 0,
+}
+
+// Whether an entry's stack is that of a path that fits.
+pub spec fn entry_fits(entry: Entry, all: [Choice], room: Amount) -> Bool {
+  entry.stack == choices.path_stack(entry.order.reversed(), all)
+    and choices.path_fits(entry.order.reversed(), all, room)
+}
+
+// Whether all its stacks fit, scored or not.
+pub spec fn Contest.fits(self, judge: Judge) -> Bool {
+  (every candidate in @waiting { choices.path_fits(candidate.path, judge.choices, judge.room) })
+    and every entry in @shortlist.entries { entry_fits(entry, judge.choices, judge.room) }
 }
 
 // A ceiling that's this many thousandths above the bar is likely to raise it.
@@ -83,6 +94,9 @@ fn best_score(ceiling: F64) -> Score {
 
 // Returns true if the bar may have moved.
 pub fn Contest.enter(edit self, path: [Size], used: Amount, ceiling: F64, judge: Judge) -> Bool {
+  proved require @fits(judge) and choices.path_fits(path, judge.choices, judge.room)
+  claim @fits(judge)
+
   score = best_score(ceiling)
   hope = Rank { score, cost: Money.units(used.cost), depth: used.depth, pieces: used.pieces }
   if @shortlist.rules_out(hope) { return false }
@@ -99,6 +113,10 @@ pub fn Contest.enter(edit self, path: [Size], used: Amount, ceiling: F64, judge:
 fn Contest.batch_size(self) -> Size { max(@places, min_batch) }
 
 pub fn Contest.merge(edit self, take heat: Contest) {
+  claim every judge: Judge {
+    if (old self).fits(judge) and (old heat).fits(judge) { @fits(judge) }
+  }
+
   if heat.shortlist.entries != @shortlist.entries { @record(heat.shortlist.entries) }
   @waiting.append(take heat.waiting)
   @promising += heat.promising
@@ -106,18 +124,31 @@ pub fn Contest.merge(edit self, take heat: Contest) {
 
 // Scores enough of the candidates to bring the bar near to where they all would.
 pub fn Contest.review(edit self, judge: Judge) {
+  proved require @fits(judge)
+  claim @fits(judge)
+
   if @promising > 0 or @waiting.size >= max_waiting { @score_until(max_waiting / 2, judge) }
 }
 
-pub fn Contest.settle(edit self, judge: Judge) { @score_until(0, judge) }
+pub fn Contest.settle(edit self, judge: Judge) {
+  proved require @fits(judge)
+  claim @fits(judge)
+
+  @score_until(0, judge)
+}
 
 // Scores a batch, and then larger ones until no more than `allowed` candidates are waiting.
 fn Contest.score_until(edit self, allowed: Size, judge: Judge) {
+  proved require @fits(judge)
+  claim @fits(judge)
+
   @promising = 0
   @waiting.retain(candidate => not @shortlist.rules_out(candidate.hope))
   @waiting.sort_with((a, b) => b.hope.beats(a.hope))
   var size = @batch_size()
   while not @waiting.is_empty() {
+    invariant @fits(judge)
+
     @score(@waiting.split_off(max(@waiting.size - size, 0)), judge)
     @waiting.retain(candidate => not @shortlist.rules_out(candidate.hope))
     if @waiting.size <= allowed { return }
@@ -126,14 +157,23 @@ fn Contest.score_until(edit self, allowed: Size, judge: Judge) {
 }
 
 fn Contest.score(edit self, batch: [Candidate], judge: Judge) {
+  proved require every candidate in batch {
+    choices.path_fits(candidate.path, judge.choices, judge.room)
+  }
+
+  proved require @fits(judge)
+  claim @fits(judge)
+
   walls: List<absorption.Layers> =
     batch.map(candidate => candidate.path.map(index => judge.choices[index].layer))
-  scores = absorption.scores(walls, judge.targets, judge.incidence, :sifting(judge.depth))
+  scores = absorption.scores(walls, judge.targets, judge.incidence, :sifting(judge.room.depth))
   var entries = List<Entry>()
   for index, candidate in batch {
+    invariant every entry in entries { entry_fits(entry, judge.choices, judge.room) }
+
     rank = Rank { ..candidate.hope, score: scores[index] else continue }
     if @shortlist.rules_out(rank) { continue }
-    stack = candidate.path.flat_map(at => judge.choices[at].pieces)
+    stack = choices.stack(candidate.path, judge.choices)
     entries.push(Entry { rank, stack, layers: walls[index], order: candidate.path.reversed() })
   }
 
@@ -143,6 +183,9 @@ fn Contest.score(edit self, batch: [Candidate], judge: Judge) {
 // A shortlist gives a full tie to the earlier offer, so the offers are made in a fixed order. That
 // makes the result the same in whatever order the stacks were found.
 fn Contest.record(edit self, entries: [Entry]) {
+  claim every held in @shortlist.entries { (old @shortlist.entries).has(held) or entries.has(held) }
+  claim @waiting == old @waiting
+
   var offers = @shortlist.entries + entries
   offers.sort_with((a, b) => a.order < b.order)
   @shortlist = Shortlist(@places)

@@ -41,26 +41,58 @@ pub fn best(
     }
   }
 
-  room = limits.room()
-  all = choices.all(materials, targets, room)
-  judge = Judge { choices: all, targets, incidence, depth: limits.depth }
+  // Each has a score, and the higher ones come first.
+  claim every i in 0..result.best.size, k in i..result.best.size {
+    result.best[i].score is some(first) and result.best[k].score is some(later) and first >= later
+  }
 
-  // Counting fills the time that other cores would spend waiting for the search.
-  (sifted, compared) = parallel.both_complete(
-    () => Job(judge, room).run(places),
-    () => census.count(all, targets, room),
-  )
-  finalists = rescore(sifted.entries, targets, incidence, places)
-  ranked = finalists.entries.map(entry => Rated { stack: entry.stack, score: entry.rank.score })
-  if not ranked.all(rated => limits.allow(rated.stack, materials)) {
+  outcome = find(materials, targets, incidence, limits, places)
+  if not outcome.best.all(rated => limits.allow(rated.stack, materials)) {
     panic("the search only builds stacks that are within the limits")
   }
 
+  outcome
+}
+
+// The search itself keeps to the limits, without the help of the check above.
+fn find(
+  materials: [Material],
+  targets: [Target],
+  incidence: Incidence,
+  limits: Limits,
+  places: Places,
+) -> Outcome {
+  proved require every material in materials { material.has_one_price_each() }
+  claim every rated in result.best { limits.are_kept_by(rated.stack, materials) }
+
+  room = limits.room()
+  all = choices.all(materials, targets, room)
+  judge = Judge { choices: all, targets, incidence, room }
+
+  // Counting fills the time that other cores would spend waiting for the search.
+  (sifted, compared) =
+    parallel.both_complete(() => Job(judge).run(places), () => census.count(all, targets, room))
+  prove every entry in sifted.entries { limits.are_kept_by(entry.stack, materials) } by {
+    choices.path_adds_up(entry.order.reversed(), all, materials)
+  }
+
+  finalists = rescore(sifted.entries, targets, incidence, places)
+  ranked = finalists.entries.map(entry => Rated { stack: entry.stack, score: entry.rank.score })
   Outcome { best: ranked, compared }
+}
+
+spec fn Limits.are_kept_by(self, stack: [Piece], materials: [Material]) -> Bool {
+  cost = stack.sum(piece => stacks.listed_price(piece, materials))
+  (every piece in stack { stacks.is_stocked(piece, materials) })
+    and stack.sum(piece => piece.thickness) <= @depth
+    and stack.size <= @pieces
+    and cost <= (@budget?.units else cost)
 }
 
 // Ranks the entries again by the scores that are printed, which come from more angles.
 fn rescore(entries: [Entry], targets: [Target], incidence: Incidence, places: Places) -> Shortlist {
+  claim every held in result.entries { entries.any(entry => entry.stack == held.stack) }
+
   scores = absorption.scores(entries.map(entry => entry.layers), targets, incidence)
   var shortlist = Shortlist(places)
   for index, entry in entries {

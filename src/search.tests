@@ -225,7 +225,7 @@ fn offer_every_stack(judge: Judge, left: Amount, path: List<Size>, edit shortlis
     longer = path + [index]
     slabs = longer.reversed().map(at => judge.choices[at])
     layers: Layers = slabs.map(slab => slab.layer)
-    scores = absorption.scores([layers], judge.targets, judge.incidence, :sifting(judge.depth))
+    scores = absorption.scores([layers], judge.targets, judge.incidence, :sifting(judge.room.depth))
     if scores[0] is some(score) and choice.layer.model is not :air {
       stack = slabs.flat_map(slab => slab.pieces)
       cost = Money.units(slabs.sum(slab => slab.amount.cost))
@@ -276,10 +276,10 @@ fn extreme_case(seed: u32) -> Case {
 fn Case.expect_every_offer(self) {
   room = @limits.room()
   all = choices.all(@materials, @targets, room)
-  judge = Judge { choices: all, targets: @targets, incidence: @incidence, depth: @limits.depth }
+  judge = Judge { choices: all, targets: @targets, incidence: @incidence, room }
   var expected = Shortlist(@places)
   offer_every_stack(judge, room, [], edit expected)
-  expect Job(judge, room).run(@places).entries == expected.entries
+  expect Job(judge).run(@places).entries == expected.entries
 }
 
 test "any stock gives the very stacks that offering each in turn gives, ties and all" (seed: u32) {

@@ -5,18 +5,20 @@ import ./backs { Backs }
 import ./bands { Bands }
 import ./catalog { Catalog, View }
 import ./choices { Amount, Kind }
-import ./contest { Bar, Contest, Judge }
+import ./contest { Bar, Contest, Judge, entry_fits }
 import ./discs { Fronts }
 import ./shortlist { Places, Rank, Shortlist }
 import ./transfers { Row, lanes }
 import ./absorption
 
 // What all threads read.
-pub type Job { catalog: Catalog, backs: Backs, judge: Judge, room: Amount }
+pub type Job { catalog: Catalog, backs: Backs, pub readonly judge: Judge }
+  claim @catalog.choices == @judge.choices
+  claim backs.ends_are_exact(@backs.nodes, @judge.choices)
 
-pub fn Job.new(judge: Judge, room: Amount) -> Job {
-  catalog = Catalog(judge.choices, judge.targets, judge.incidence, judge.depth)
-  Job { backs: Backs(catalog, room), catalog, judge, room }
+pub fn Job.new(judge: Judge) -> Job {
+  catalog = Catalog(judge.choices, judge.targets, judge.incidence, judge.room.depth)
+  Job { backs: Backs(catalog, judge.room), catalog, judge }
 }
 
 // The stacks that have one choice in front are cut into this many shares, by their second choice.
@@ -30,13 +32,16 @@ const max_warm_up = 5
 
 // Returns the best stacks. A high bar rules out far more, and small stacks set one cheaply.
 pub fn Job.run(self, places: Places) -> Shortlist {
+  claim every entry in result.entries { entry_fits(entry, @judge.choices, @judge.room) }
+
+  room = @judge.room
   var contest = Contest(places), done = 0
-  for pieces in 2..=min(@room.pieces - 1, max_warm_up) {
-    @pass(Scope { room: Amount { ..@room, pieces }, done }, edit contest)
+  for pieces in 2..=min(room.pieces - 1, max_warm_up) {
+    @pass(Scope { room: Amount { ..room, pieces }, done }, edit contest)
     done = pieces
   }
 
-  @pass(Scope { room: @room, done }, edit contest)
+  @pass(Scope { room, done }, edit contest)
   contest.settle(@judge)
   contest.shortlist
 }
@@ -47,24 +52,58 @@ data Scope { room: Amount, done: Int }
 // Threads only learn of each other's finds between rounds. So the first round is small, and each
 // takes its shares from all over the stock.
 fn Job.pass(self, scope: Scope, edit contest: Contest) {
+  proved require contest.fits(@judge) and scope.room.fits(@judge.room)
+  claim contest.fits(@judge)
+
   shares = @catalog.choices.size * stripes
   var stride = shares * 5 / 13
   while stride.gcd(shares) > 1 { stride += 1 }
 
   var start = 0
   while start < shares {
-    end = min(max(5 * start, shares.ceil_div(6)), shares)
-    walks = min(end - start, max_walks)
-    heats = parallel.filled_by(walks, number => {
-      var walk = Walk(self, scope, contest.heat())
-      for turn in start + number..end by walks { walk.take_share(self, turn * stride % shares) }
-      take walk.contest
-    })
+    invariant contest.fits(@judge)
 
-    for heat in take heats { contest.merge(heat) }
+    end = min(max(5 * start, shares.ceil_div(6)), shares)
+    @round(scope, Turns { start, end, stride }, edit contest)
     contest.review(@judge)
     start = end
   }
+}
+
+// At each turn from `start` up to `end`, the share that's taken is `stride` further on.
+data Turns { start: Int, end: Int, stride: Int }
+
+fn Job.round(self, scope: Scope, turns: Turns, edit contest: Contest) {
+  proved require contest.fits(@judge) and scope.room.fits(@judge.room)
+  claim contest.fits(@judge)
+
+  walks = min(turns.end - turns.start, max_walks)
+  heats = parallel.filled_by(walks, number => {
+    @take_turns(scope, Turns { ..turns, start: turns.start + number }, walks, contest)
+  })
+
+  prove every heat in heats { heat.fits(@judge) }
+  for heat in take heats {
+    invariant contest.fits(@judge)
+
+    contest.merge(heat)
+  }
+}
+
+// Takes one in every `walks` of the turns, and returns the heat that has its finds.
+fn Job.take_turns(self, scope: Scope, turns: Turns, walks: Int, contest: Contest) -> Contest {
+  proved require contest.fits(@judge) and scope.room.fits(@judge.room)
+  claim result.fits(@judge)
+
+  shares = @catalog.choices.size * stripes
+  var walk = Walk(self, scope, contest.heat())
+  for turn in turns.start..turns.end by walks {
+    invariant walk.is_sound(self) and walk.path.is_empty()
+
+    walk.take_share(self, turn * turns.stride % shares)
+  }
+
+  take walk.contest
 }
 
 // The fronts for the room alone, and then behind each choice on a path. The first `known` of them
@@ -164,6 +203,28 @@ type Walk {
   allowance: Allowance,
 }
 
+// Whether the running total is right, and every stack that's been entered fits.
+spec fn Walk.is_sound(self, job: Job) -> Bool {
+  all = job.judge.choices
+  @used.depth == choices.path_depth(@path, all)
+    and @used.pieces == choices.path_pieces(@path, all)
+    and @used.cost == choices.path_cost(@path, all)
+    and @scope.room.fits(job.judge.room)
+    and @contest.fits(job.judge)
+}
+
+// Whether it's sound, and back where it was.
+spec fn Walk.is_back_at(self, before: Walk, job: Job) -> Bool {
+  @is_sound(job) and @path == before.path and @used == before.used and @scope == before.scope
+}
+
+// Whether one more choice fits behind the path.
+spec fn Walk.has_room_for(self, amount: Amount) -> Bool {
+  @used.depth + amount.depth <= @scope.room.depth
+    and @used.pieces + amount.pieces <= @scope.room.pieces
+    and @used.cost + amount.cost <= @scope.room.cost
+}
+
 fn Walk.new(job: Job, scope: Scope, take contest: Contest) -> Walk {
   Walk {
     scope,
@@ -176,6 +237,9 @@ fn Walk.new(job: Job, scope: Scope, take contest: Contest) -> Walk {
 }
 
 fn Walk.take_share(edit self, job: Job, share: Size) {
+  proved require @is_sound(job) and @path.is_empty()
+  claim @is_back_at(old self, job)
+
   (first, stripe) = (share / stripes, share % stripes)
   choice = job.catalog.choices[first]
   if not choice.can_begin() or not choice.amount.fits(@scope.room) { return }
@@ -188,12 +252,18 @@ fn Walk.take_share(edit self, job: Job, share: Size) {
 }
 
 fn Walk.push(edit self, job: Job, index: Size) {
+  proved require @is_sound(job)
+  claim @is_sound(job) and @path == old @path + [index] and @scope == old @scope
+
   @path.push(index)
   @used = @used.plus(job.catalog.choices[index].amount)
   @coarse.catch_up(job.catalog.coarse, @path)
 }
 
 fn Walk.pop(edit self, job: Job) {
+  proved require @is_sound(job)
+  claim @is_sound(job) and @path == (old @path)[..(old @path).size - 1] and @scope == old @scope
+
   index = @path.pop() else panic("each pop follows a push")
   @used = @used.minus(job.catalog.choices[index].amount)
   @coarse.known = @path.size + 1
@@ -205,8 +275,13 @@ fn Walk.ahead(self, job: Job) -> Kind { job.catalog.choices[@path[@path.size - 1
 
 // Tries some of the choices behind the path, and every stack that can be built on those.
 fn Walk.try_choices(edit self, job: Job, start: Size, step: Size) {
+  proved require @is_sound(job)
+  claim @is_back_at(old self, job)
+
   (left, ahead) = (@scope.room.minus(@used), @ahead(job))
   for index in start..job.catalog.choices.size by step {
+    invariant @is_back_at(old self, job)
+
     choice = job.catalog.choices[index]
     if choice.amount.depth > left.depth { break }  // The rest are thicker.
     if choice.kind == ahead or not choice.amount.fits(left) { continue }
@@ -229,11 +304,16 @@ fn Walk.try_choices(edit self, job: Job, start: Size, step: Size) {
 
 // Tries the backs in `nodes` behind the path. Those that begin with the same choice go on together.
 fn Walk.try_backs(edit self, job: Job) {
+  proved require @is_sound(job)
+  claim @is_back_at(old self, job)
+
   start = @leaves.size
   @sift_nodes(job)
   end = @leaves.size
   if end - start > 2 { @grouper.group(edit @leaves[start..]) }
   for at in start..end {
+    invariant @is_back_at(old self, job)
+
     (choice, behind) = @leaves[at]
     @nodes.push(behind)
     if at + 1 < end and @leaves[at + 1].0 == choice { continue }
@@ -248,12 +328,20 @@ fn Walk.try_backs(edit self, job: Job) {
 // Empties `nodes`, and puts in `leaves` those of their leaves that can't be ruled out yet. It goes
 // a level at a time, so that no test has to wait for the answer to the one before.
 fn Walk.sift_nodes(edit self, job: Job) {
+  proved require @is_sound(job)
+  claim @is_back_at(old self, job)
+
   (left, ahead) = (@scope.room.minus(@used), @ahead(job))
   while not @nodes.is_empty() {
+    invariant @is_back_at(old self, job)
+
     @keep_hopeful(job, left, ahead)
     swap(edit @nodes, edit @hopeful)
     @nodes.clear()
     for at in 0..@hopeful.size {
+      invariant @is_back_at(old self, job)
+      invariant all_fit(@hopeful, job, left)
+
       match job.backs.nodes[Int(@hopeful[at])].shape {
         :group(first, end) => for member in first..end { @nodes.push(member) }
         :covered(choice, behind) => @leaves.push((choice, behind))
@@ -263,14 +351,25 @@ fn Walk.sift_nodes(edit self, job: Job) {
   }
 }
 
+spec fn all_fit(nodes: [u32], job: Job, left: Amount) -> Bool {
+  every node in nodes {
+    node < job.backs.nodes.size and job.backs.nodes[Int(node)].least.fits(left)
+  }
+}
+
 // Removes from `nodes` those that can't go behind the path, or can't reach the bar there.
 simd fn Walk.keep_hopeful(edit self, job: Job, left: Amount, ahead: Kind) {
+  claim all_fit(@nodes, job, left)
+  claim identical(self, Walk { ..old self, nodes: @nodes, sums: @sums })
+
   simd512.enable()
   (all, fronts) = (job.backs.nodes[..], @coarse.levels[@path.size][..])
   coarse = job.catalog.coarse.bands
   edit nodes = @nodes[..]
   var fitting = 0, hopeful = 0
   for at in 0..nodes.size {
+    invariant fitting <= at and all_fit(nodes[..fitting], job, left)
+
     node = all[Int(nodes[at])]
     nodes[fitting] = nodes[at]
     fitting += Int((node.kind != ahead) & node.least.fits(left))
@@ -289,6 +388,8 @@ simd fn Walk.keep_hopeful(edit self, job: Job, left: Amount, ahead: Kind) {
   }
 
   for at in 0..fitting {
+    invariant hopeful <= at and all_fit(nodes[..fitting], job, left)
+
     used = @used.plus(all[Int(nodes[at])].least)
     nodes[hopeful] = nodes[at]
     hopeful += Int(transfers.total(sums[at]) <= @allowance.most_missed(used))
@@ -299,6 +400,11 @@ simd fn Walk.keep_hopeful(edit self, job: Job, left: Amount, ahead: Kind) {
 
 // Tries the stack that has one more choice behind the path, against the wall.
 fn Walk.try_last(edit self, job: Job, last: Size) {
+  proved require @is_sound(job)
+    and last < job.judge.choices.size
+    and @has_room_for(job.judge.choices[last].amount)
+  claim @is_back_at(old self, job)
+
   used = @used.plus(job.catalog.choices[last].amount)
   if used.pieces <= @scope.done { return }
   missed = @coarse.least_missed(job.catalog.coarse, @path, last)
@@ -306,6 +412,12 @@ fn Walk.try_last(edit self, job: Job, last: Size) {
 }
 
 fn Walk.look_closer(edit self, job: Job, last: Size) {
+  proved require @is_sound(job)
+    and last < job.judge.choices.size
+    and @has_room_for(job.judge.choices[last].amount)
+  claim @is_back_at(old self, job)
+  claim @hopeful == old @hopeful
+
   used = @used.plus(job.catalog.choices[last].amount)
   if used.pieces <= @scope.done { return }
 
