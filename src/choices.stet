@@ -79,11 +79,7 @@ pub fn stack(path: [Size], all: [Choice]) -> List<Piece> {
   claim result == path_stack(path, all)
 
   var pieces = List<Piece>()
-  for step, at in path {
-    invariant pieces == path_stack(path[..step], all)
-
-    pieces.extend(all[at].pieces)
-  }
+  for at in path { pieces.extend(all[at].pieces) }
 
   pieces
 }

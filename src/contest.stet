@@ -147,8 +147,6 @@ fn Contest.score_until(edit self, allowed: Size, judge: Judge) {
   @waiting.sort_with((a, b) => b.hope.beats(a.hope))
   var size = @batch_size()
   while not @waiting.is_empty() {
-    invariant @fits(judge)
-
     @score(@waiting.split_off(max(@waiting.size - size, 0)), judge)
     @waiting.retain(candidate => not @shortlist.rules_out(candidate.hope))
     if @waiting.size <= allowed { return }

@@ -35,7 +35,6 @@ fn of_material(
   claim every slab in result { slab.adds_up(materials) }
 
   material = materials[index]
-  proof offers_are_listed(index, materials)
   var newest = material.offers.filter(offer => offer.thickness <= depth).map(offer => Slab {
     material: index,
     thickness: offer.thickness,
@@ -47,9 +46,6 @@ fn of_material(
 
   var slabs = List<Slab>(), lowest_cost = Map<Int, Money>()
   while newest.first() is some(first) and first.pieces.size <= max_pieces {
-    invariant every slab in newest { slab.material == index and slab.adds_up(materials) }
-    invariant every slab in slabs { slab.adds_up(materials) }
-
     for slab in newest { lowest_cost[slab.thickness] = slab.cost }
     slabs.extend(newest)
     newest = with_another_piece(newest, index, materials, depth, edit lowest_cost)

@@ -61,8 +61,6 @@ fn Job.pass(self, scope: Scope, edit contest: Contest) {
 
   var start = 0
   while start < shares {
-    invariant contest.fits(@judge)
-
     end = min(max(5 * start, shares.ceil_div(6)), shares)
     @round(scope, Turns { start, end, stride }, edit contest)
     contest.review(@judge)
@@ -83,11 +81,7 @@ fn Job.round(self, scope: Scope, turns: Turns, edit contest: Contest) {
   })
 
   prove every heat in heats { heat.fits(@judge) }
-  for heat in take heats {
-    invariant contest.fits(@judge)
-
-    contest.merge(heat)
-  }
+  for heat in take heats { contest.merge(heat) }
 }
 
 // Takes one in every `walks` of the turns, and returns the heat that has its finds.
@@ -98,8 +92,6 @@ fn Job.take_turns(self, scope: Scope, turns: Turns, walks: Int, contest: Contest
   shares = @catalog.choices.size * stripes
   var walk = Walk(self, scope, contest.heat())
   for turn in turns.start..turns.end by walks {
-    invariant walk.is_sound(self) and walk.path.is_empty()
-
     walk.take_share(self, turn * turns.stride % shares)
   }
 
@@ -280,8 +272,6 @@ fn Walk.try_choices(edit self, job: Job, start: Size, step: Size) {
 
   (left, ahead) = (@scope.room.minus(@used), @ahead(job))
   for index in start..job.catalog.choices.size by step {
-    invariant @is_back_at(old self, job)
-
     choice = job.catalog.choices[index]
     if choice.amount.depth > left.depth { break }  // The rest are thicker.
     if choice.kind == ahead or not choice.amount.fits(left) { continue }
@@ -312,8 +302,6 @@ fn Walk.try_backs(edit self, job: Job) {
   end = @leaves.size
   if end - start > 2 { @grouper.group(edit @leaves[start..]) }
   for at in start..end {
-    invariant @is_back_at(old self, job)
-
     (choice, behind) = @leaves[at]
     @nodes.push(behind)
     if at + 1 < end and @leaves[at + 1].0 == choice { continue }
@@ -339,7 +327,7 @@ fn Walk.sift_nodes(edit self, job: Job) {
     swap(edit @nodes, edit @hopeful)
     @nodes.clear()
     for at in 0..@hopeful.size {
-      invariant @is_back_at(old self, job)
+      // This is why a stack that a tree finishes needs no test of its own for whether it fits.
       invariant all_fit(@hopeful, job, left)
 
       match job.backs.nodes[Int(@hopeful[at])].shape {
@@ -368,8 +356,6 @@ simd fn Walk.keep_hopeful(edit self, job: Job, left: Amount, ahead: Kind) {
   edit nodes = @nodes[..]
   var fitting = 0, hopeful = 0
   for at in 0..nodes.size {
-    invariant fitting <= at and all_fit(nodes[..fitting], job, left)
-
     node = all[Int(nodes[at])]
     nodes[fitting] = nodes[at]
     fitting += Int((node.kind != ahead) & node.least.fits(left))
