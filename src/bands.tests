@@ -106,6 +106,18 @@ test "a circle along a curve holds the peak between two samples" {
   expect (complex.one - circle.center).abs() <= circle.radius
 }
 
+// Half a meter is one half wavelength at a cosine of 0.343, and two at 0.686.
+test "a gap resonates in just the bands where it's a whole number of half wavelengths deep" {
+  tone = Tone(1000, 1.0, :diffuse, 500)
+  gap = Layer { model: :air, thickness: 500 }
+  for at in 0..tone.steps {
+    has_peak = [0.343, 0.686].any(cosine => tone.cosine(at) < cosine <= tone.cosine(at + 1))
+    expect resonates(gap, tone, at, at + 1) == has_peak
+  }
+
+  expect not resonates(Layer { ..gap, model: :miki(5000) }, tone, 0, tone.steps)
+}
+
 test "a band's figures are those of a sum over many of its angles" {
   (low, high) = each((0.0, 1.0), (0.0, 0.02), (0.1, 0.4), (0.9995, 1.0))
   band = Band(low, high)

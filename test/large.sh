@@ -36,4 +36,8 @@ awk -F, '
 "$PROGRAM" search stock.csv --depth 10000 --pieces 2 --hz 1,45,11000,20000 > out
 "$PROGRAM" predict stock.csv board1:1+wool8:1+air:9998 --hz 1,20000 --angle 89 >> out
 "$PROGRAM" predict stock.csv "$(yes wool1:1+air:1 | head -n 5000 | paste -sd+ -)" --angle 0 >> out
+
+# These have the most resonances to look closer at.
+"$PROGRAM" predict stock.csv board1:1+air:9999 --hz 20000 >> out
+"$PROGRAM" predict stock.csv "$(yes board1:1+air:1 | head -n 5000 | paste -sd+ -)" --hz 20000 >> out
 if grep -iE 'nan|inf' out; then exit 1; fi
