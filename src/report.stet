@@ -109,6 +109,7 @@ fn curve_table(
 // A point that's out of range gets a star, and a faint bar.
 fn point_text(point: Point) -> Text {
   // The number is followed by a star exactly when it's out of range.
+  claim point.is_in_range or result.starts_with(point.absorption.to_fixed(2))
   claim (result.get(point.absorption.to_fixed(2).size) == '*') == not point.is_in_range
 
   number = point.absorption.to_fixed(2)
