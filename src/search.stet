@@ -1,7 +1,7 @@
 // Finds the best of all the stacks that can be built within the limits.
 //
 // Nearly all of them are ruled out by a ceiling on their score (walk.stet), and the few that are
-// left are scored (contest.stet). The result is what scoring every one would give.
+// left are scored (contest.stet). The result is what sifting every one would give.
 import parallel
 import ./absorption { Target }
 import ./census
