@@ -64,6 +64,19 @@ test "bad input is refused, and nothing else is printed" with scenarios {
   })
 }
 
+test "an option that's given twice is refused, so that neither value is lost" with scenarios {
+  (command, option) = each(
+    ("search stock.csv --depth 100 --hz 63 --hz 4000", "--hz"),
+    ("search stock.csv --depth 100 --hz 63 --budget 10 --budget 50", "--budget"),
+    ("predict stock.csv wool:50 --hz 63 wool:25 --hz 4000", "--hz"),
+    ("predict stock.csv wool:50 --angle 0 --angle 45", "--angle"),
+  )
+
+  with_tool(() => {
+    expect run_command(command) == refusal("{option} was given twice (see --help)")
+  })
+}
+
 test "a reader that goes away ends the tool with 141" with scenarios {
   with_tool(() => {
     process = start_command("predict stock.csv wool:50")
