@@ -27,7 +27,7 @@
 - No proposal has an air gap in front.
 - A sheet needs air or a porous material right behind it, in `predict` too.
 - `predict` takes thicknesses that aren't stocked, and then shows no cost. It keeps the given order.
-- A frequency that's listed twice counts twice.
+- A frequency that's listed twice counts twice. An option that's given twice is refused.
 - Out of range, Miki's model can give a negative absorption, which is printed as it is, with its `*`.
 - A material's name can't begin with `-`, or have a `+`, a `:` or a control character. Its rows have
   to agree on its model and properties, and can't repeat a thickness.

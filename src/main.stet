@@ -55,7 +55,7 @@ fn report_error(exit_code: u8, message: Str) -> u8 {
 }
 
 fn main() -> u8 {
-  command = cli.read<Command>("absorber") catch e { return cli.report(e) }
+  command = cli.read<Command>("absorber", reject_repeats: true) catch e { return cli.report(e) }
   run(command) catch failure {
     return match failure {
       :nothing_found => report_error(
