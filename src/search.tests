@@ -198,6 +198,18 @@ test "a stack that only looks better out of range doesn't win" {
     == ["thin:20"]
 }
 
+test "a layer is shown once, whatever its pieces are called" {
+  materials = stock.parse("""
+    material,model,thickness_mm,price,flow_resistivity
+    slab25,allard_champoux,25,3.20,9000
+    slab50,allard_champoux,50,5.60,9000
+    """)
+
+  ranked = best(materials, targets_at([250]), :diffuse, Limits { depth: 75, pieces: 4 }, 3).best
+  expect ranked.map(rated => stacks.text(rated.stack, materials))
+    == ["slab50:50 + slab25:25", "slab50:50", "slab25:25"]
+}
+
 test "an empty stock, or one that doesn't fit, gives nothing" {
   materials = each([], samples.materials())
   expect best(materials, targets_at([125]), :diffuse, Limits { depth: 24, pieces: 4 }, 5)
