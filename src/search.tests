@@ -371,3 +371,23 @@ test "at the ends of the limits, no stack that's left out would print 0.002 high
   set_time_limit(120s)
   extreme_case(seed).expect_unbeaten()
 }
+
+// All that a user is told, apart from the names.
+fn Case.figures(self) -> (List<Standing>, Int) {
+  outcome = best(@materials, @targets, @incidence, @limits, @places)
+  standings = outcome.best.map(rated => {
+    score = rated.score else panic("a proposal has a score")
+    standing(rated.stack, score, stacks.cost(rated.stack, @materials) else panic("it's stocked"))
+  })
+
+  (standings, outcome.compared)
+}
+
+test "giving each row of the stock a name of its own changes no figure" (seed: u32) {
+  case = ordinary_case(seed)
+  materials = case.materials.flat_map(material => material.offers.map(offer => {
+    Material { name: "{material.name}_{offer.thickness}", model: material.model, offers: [offer] }
+  }))
+
+  expect Case { ..case, materials }.figures() == case.figures()
+}
