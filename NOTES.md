@@ -24,6 +24,7 @@
 - The number of stacks that were compared includes those that were ruled out without being scored.
 - A stack that's out of range at every target has no score, and is never proposed.
 - Stacks that differ only in how a layer is cut into pieces count as one, and the cheapest is shown.
+  Materials with the same model and properties are one material here, whatever they're called.
 - No proposal has an air gap in front.
 - A sheet needs air or a porous material right behind it, in `predict` too.
 - `predict` takes thicknesses that aren't stocked, and then shows no cost. It keeps the given order.

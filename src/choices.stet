@@ -30,7 +30,7 @@ pub fn Amount.fits(self, room: Amount) -> Bool {
   (@depth <= room.depth) & (@pieces <= room.pieces) & (@cost <= room.cost)
 }
 
-// Two slabs can touch only if their kinds differ. Each fluid material is a kind, since two slabs of
+// Two slabs can touch only if their kinds differ. Each fluid model is a kind, since two slabs of
 // it are tried as a single thicker one. The sheets are all one kind, since they'd block each
 // other's holes.
 pub type Kind = Size

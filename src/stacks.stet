@@ -63,11 +63,11 @@ fn has_open_holes(stack: [Piece], materials: [Material]) -> Bool {
   true
 }
 
-// Returns the stack as sound meets it, with touching pieces of one material as one layer.
+// Returns the stack as sound meets it, with touching pieces of one model as one layer.
 pub fn layers(stack: [Piece], materials: [Material]) -> Layers {
   require stack.size > 0
 
-  stack.chunks_by(piece => piece.material).map(run => {
+  stack.chunks_by(piece => materials[piece.material].model).map(run => {
     Layer { model: materials[run[0].material].model, thickness: depth(run) }
   })
 }

@@ -1,4 +1,4 @@
-Compared 86,774,278 stacks of up to 5 pieces in 100 mm.
+Compared 69,625,105 stacks of up to 5 pieces in 100 mm.
 Sound arrives from all angles. Stacks read from room to wall, in mm.
 
  #  Score  Depth   Cost  Stack
