@@ -198,6 +198,18 @@ test "a stack that only looks better out of range doesn't win" {
     == ["thin:20"]
 }
 
+// The dear one's mean is a hair under 0.9335.
+test "a tie in the printed scores goes to the cheaper stack" {
+  materials = stock.parse("""
+    material,model,thickness_mm,price,flow_resistivity
+    dear,allard_champoux,38,20,20000
+    cheap,allard_champoux,38,5,19900
+    """)
+
+  ranked = best(materials, targets_at([2594]), :diffuse, Limits { depth: 56, pieces: 1 }, 1).best
+  expect ranked == [Rated { stack: stacks.parse("cheap:38", materials), score: 0.933 }]
+}
+
 test "a layer is shown once, whatever its pieces are called" {
   materials = stock.parse("""
     material,model,thickness_mm,price,flow_resistivity
