@@ -1,6 +1,6 @@
 import random
-import ./absorption { Layers, Score }
-import ./models { Hertz, Holes, Model, to_float }
+import ./absorption { Layers, Score, Weight }
+import ./models { Hertz, Holes, Hundredths, Model, to_float }
 import ./plain
 import ./samples
 import ./stacks { Stack }
@@ -41,6 +41,11 @@ fn standing(stack: Stack, score: Score, cost: Money) -> Standing {
   (-score.units, cost, stack.sum(piece => piece.thickness), stack.size)
 }
 
+fn printed_standing(rated: Rated, materials: [Material]) -> Standing {
+  score = rated.score else panic("a proposal has a score")
+  standing(rated.stack, score, stacks.cost(rated.stack, materials) else panic("it's stocked"))
+}
+
 // Scores each stack by itself, sorts them all, and orders the best by their printed scores.
 fn exhaustive(
   materials: [Material],
@@ -77,11 +82,8 @@ fn expect_exhaustive(
   limits: Limits,
   places: Places,
 ) {
-  found = best(materials, targets, incidence, limits, places).best.map(rated => {
-    score = rated.score else panic("a proposal has a score")
-    standing(rated.stack, score, stacks.cost(rated.stack, materials) else panic("it's stocked"))
-  })
-
+  found = best(materials, targets, incidence, limits, places).best
+    .map(rated => printed_standing(rated, materials))
   expect found == exhaustive(materials, targets, incidence, limits, places)
 }
 
@@ -387,12 +389,7 @@ test "at the ends of the limits, no stack that's left out would print 0.002 high
 // All that a user is told, apart from the names.
 fn Case.figures(self) -> (List<Standing>, Int) {
   outcome = best(@materials, @targets, @incidence, @limits, @places)
-  standings = outcome.best.map(rated => {
-    score = rated.score else panic("a proposal has a score")
-    standing(rated.stack, score, stacks.cost(rated.stack, @materials) else panic("it's stocked"))
-  })
-
-  (standings, outcome.compared)
+  (outcome.best.map(rated => printed_standing(rated, @materials)), outcome.compared)
 }
 
 test "giving each row of the stock a name of its own changes no figure" (seed: u32) {
@@ -402,4 +399,47 @@ test "giving each row of the stock a name of its own changes no figure" (seed: u
   }))
 
   expect Case { ..case, materials }.figures() == case.figures()
+}
+
+// Draws a few felts that are nearly alike, and tunes a target's weight until the middle one is as
+// close as it can be to where its printed score steps.
+fn rounding_case(seed: u32) -> Case {
+  var rng = random.new(u64(seed))
+  (thickness, resistivity) = (samples.draw(edit rng, 10, 100), samples.draw(edit rng, 9000, 90_000))
+  materials = List.filled_by(3, index => Material {
+    name: "m{index}",
+    model: :allard_champoux(resistivity + 5 * index),
+    offers: [Offer { thickness, price: Money.units(rng.below(1000)) }],
+  })
+
+  walls = [stacks.layers([Piece { material: 1, thickness }], materials)]
+  hz = samples.draw(edit rng, 100, 5000)
+  first = absorption.scores(walls, close_targets(hz, 1), :diffuse)
+  var low = 1, high = 1_000_000
+  while high - low > 1 {
+    middle = (low + high) / 2
+    is_same = absorption.scores(walls, close_targets(hz, middle), :diffuse) == first
+    if is_same { low = middle } else { high = middle }
+  }
+
+  targets = close_targets(hz, low + rng.below(2))
+  limits = Limits { depth: thickness, pieces: 1 }
+  Case { materials, targets, incidence: :diffuse, limits, places: 1 + rng.below(2) }
+}
+
+fn close_targets(hz: Int, second_weight: Weight) -> List<Target> {
+  [
+    Target { frequency: Hundredths.units(100 * hz), weight: 1_000_000 },
+    Target { frequency: Hundredths.units(103 * hz), weight: second_weight },
+  ]
+}
+
+test "where a score is about to round the other way, the printed one decides" (seed: u32) {
+  case = rounding_case(seed)
+  all = case.materials
+    .map(material => "{material.name}:{case.limits.depth}")
+    .map(text => stacks.parse(text, case.materials))
+  expected = stacks.rate(all, case.materials, case.targets, case.incidence)
+    .map(rated => printed_standing(rated, case.materials))
+  expect case.figures().0 == expected.sorted().first_items(case.places)
 }
