@@ -15,8 +15,8 @@
 2. Every layer that's proposed is a thickness that's in stock, and the cost is the sum of their prices.
 3. A result outside a model's range is always flagged, and its value never moves a stack up or down.
 4. The absorption that I'm shown is within 0.001 of the plain version's.
-5. No stack that I could have built, within my limits, beats the ones that I'm shown by more than 0.001
-   of score.
+5. No stack that I could have built, within my limits, beats the ones that I'm shown, going by the
+   scores that `predict` prints.
 
 ## Other rules
 - Scores are rounded to 0.001 before they're compared. A tie goes to the cheaper stack, then the

@@ -223,16 +223,11 @@ proof fn same_within(range: Range, targets: [Target], a: [F64], b: [F64]) {
   if not targets.is_empty() { same_within(range, targets[..targets.size - 1], a, b) }
 }
 
-pub fn scores(
-  walls: [Layers],
-  targets: [Target],
-  incidence: Incidence,
-  detail: Detail = :fine,
-) -> List<Score?> {
+pub fn scores(walls: [Layers], targets: [Target], incidence: Incidence) -> List<Score?> {
   claim result.size == walls.size
   claim every wall, score in result {
     (score is none) == every target in targets { not is_in_range(walls[wall], target.frequency) }
   }
 
-  means(walls, targets, incidence, detail).map(mean => mean.map(value => round_score(F32(value))))
+  means(walls, targets, incidence, :fine).map(mean => mean.map(value => round_score(F32(value))))
 }

@@ -2,7 +2,7 @@
 //
 // Scoring at every angle is slow, and much cheaper for many stacks at once. So candidates wait, the
 // most hopeful go first, and most of the others are beaten before their turn.
-import ./absorption { Score, Target, Thousandths }
+import ./absorption { Layers, Score, Target, Thousandths }
 import ./choices { Amount, Choice }
 import ./field { Incidence }
 import ./shortlist { Entry, Places, Rank, Shortlist }
@@ -13,6 +13,8 @@ pub data Judge { choices: [Choice], targets: [Target], incidence: Incidence, roo
 
 // `path` has its choices, from the room to the wall. Its rank is no better than `hope`.
 data Candidate { path: List<Size>, hope: Rank }
+
+fn Candidate.layers(self, judge: Judge) -> Layers { @path.map(index => judge.choices[index].layer) }
 
 // A stack needs a mean of `to_beat` to have a place, or `to_tie` if it's no dearer than `rival`.
 pub data Bar { to_tie: F64, to_beat: F64, rival: Amount }
@@ -162,20 +164,39 @@ fn Contest.score(edit self, batch: [Candidate], judge: Judge) {
   proved require @fits(judge)
   claim @fits(judge)
 
-  walls: List<absorption.Layers> =
-    batch.map(candidate => candidate.path.map(index => judge.choices[index].layer))
-  scores = absorption.scores(walls, judge.targets, judge.incidence, :sifting(judge.room.depth))
+  left = @sift(batch, judge)
+  if left.is_empty() { return }
+
+  walls = left.map(candidate => candidate.layers(judge))
+  scores = absorption.scores(walls, judge.targets, judge.incidence)
   var entries = List<Entry>()
-  for index, candidate in batch {
+  for index, candidate in left {
     invariant every entry in entries { entry_fits(entry, judge.choices, judge.room) }
 
-    rank = Rank { ..candidate.hope, score: scores[index] else continue }
+    score = scores[index] else panic("a sifted stack has a target within its range")
+    rank = Rank { ..candidate.hope, score }
     if @shortlist.rules_out(rank) { continue }
     stack = choices.stack(candidate.path, judge.choices)
     entries.push(Entry { rank, stack, layers: walls[index], order: candidate.path.reversed() })
   }
 
   if not entries.is_empty() { @record(entries) }
+}
+
+// Returns the candidates that may still have a place, going by their means over fewer angles.
+fn Contest.sift(self, batch: [Candidate], judge: Judge) -> List<Candidate> {
+  claim every candidate in result { batch.has(candidate) }
+
+  walls = batch.map(candidate => candidate.layers(judge))
+  means = absorption.means(walls, judge.targets, judge.incidence, :sifting(judge.room.depth))
+  var left = List<Candidate>()
+  for index, candidate in batch {
+    mean = means[index] else continue
+    hope = Rank { ..candidate.hope, score: best_score(mean + field.sifting_error) }
+    if not @shortlist.rules_out(hope) { left.push(candidate) }
+  }
+
+  left
 }
 
 // A shortlist gives a full tie to the earlier offer, so the offers are made in a fixed order. That

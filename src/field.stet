@@ -12,6 +12,9 @@ pub type Incidence = diffuse | at(Degrees)
 // to.
 pub type Detail = fine | sifting(depth: Millimeters)
 
+// The most that a sifted mean is off from the printed one. The worst that's been seen is 0.00001.
+pub const sifting_error = 0.0001
+
 // A sum starts with at most this many panels, and cuts up those that hide a resonance.
 const max_panels = 64
 

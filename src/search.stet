@@ -1,7 +1,7 @@
 // Finds the best of all the stacks that can be built within the limits.
 //
 // Nearly all of them are ruled out by a ceiling on their score (walk.stet), and the few that are
-// left are scored (contest.stet). The result is what sifting every one would give.
+// left are scored (contest.stet). The result is what scoring every one would give.
 import parallel
 import ./absorption { Target }
 import ./census
@@ -9,7 +9,7 @@ import ./choices { Amount }
 import ./contest { Judge }
 import ./field { Incidence }
 import ./models { Millimeters }
-import ./shortlist { Entry, Places, Rank, Shortlist }
+import ./shortlist { Places }
 import ./stacks { Piece, Rated }
 import ./stock { Material, Money }
 import ./walk { Job }
@@ -70,13 +70,12 @@ fn find(
   judge = Judge { choices: all, targets, incidence, room }
 
   // Counting fills the time that other cores would spend waiting for the search.
-  (sifted, compared) =
+  (finalists, compared) =
     parallel.both_complete(() => Job(judge).run(places), () => census.count(all, targets, room))
-  prove every entry in sifted.entries { limits.are_kept_by(entry.stack, materials) } by {
+  prove every entry in finalists.entries { limits.are_kept_by(entry.stack, materials) } by {
     choices.path_adds_up(entry.order.reversed(), all, materials)
   }
 
-  finalists = rescore(sifted.entries, targets, incidence, places)
   ranked = finalists.entries.map(entry => Rated { stack: entry.stack, score: entry.rank.score })
   Outcome { best: ranked, compared }
 }
@@ -87,20 +86,6 @@ spec fn Limits.are_kept_by(self, stack: [Piece], materials: [Material]) -> Bool 
     and stack.sum(piece => piece.thickness) <= @depth
     and stack.size <= @pieces
     and cost <= (@budget?.units else cost)
-}
-
-// Ranks the entries again by the scores that are printed, which come from more angles.
-fn rescore(entries: [Entry], targets: [Target], incidence: Incidence, places: Places) -> Shortlist {
-  claim every held in result.entries { entries.any(entry => entry.stack == held.stack) }
-
-  scores = absorption.scores(entries.map(entry => entry.layers), targets, incidence)
-  var shortlist = Shortlist(places)
-  for index, entry in entries {
-    score = scores[index] else panic("an entry has a target within its range")
-    shortlist.offer(Entry { ..entry, rank: Rank { ..entry.rank, score } })
-  }
-
-  shortlist
 }
 
 // Judges a finished stack from the stock alone, with none of the search's running totals.

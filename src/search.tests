@@ -1,8 +1,10 @@
 import random
 import ./absorption { Layers, Score, Weight }
+import ./choices { Choice }
 import ./models { Hertz, Holes, Hundredths, Model, to_float }
 import ./plain
 import ./samples
+import ./shortlist { Entry, Rank, Shortlist }
 import ./stacks { Stack }
 import ./stock { Offer }
 
@@ -46,7 +48,7 @@ fn printed_standing(rated: Rated, materials: [Material]) -> Standing {
   standing(rated.stack, score, stacks.cost(rated.stack, materials) else panic("it's stocked"))
 }
 
-// Scores each stack by itself, sorts them all, and orders the best by their printed scores.
+// Scores each stack by itself, and sorts them all.
 fn exhaustive(
   materials: [Material],
   targets: [Target],
@@ -58,21 +60,19 @@ fn exhaustive(
   for (stack, cost) in every_stack(materials, limits.depth, limits.pieces) {
     if not is_worth_building(stack, materials) or cost > (limits.budget else cost) { continue }
     walls = [stacks.layers(stack, materials)]
-    score = absorption.scores(walls, targets, incidence, :sifting(limits.depth))[0] else continue
+    score = absorption.scores(walls, targets, incidence)[0] else continue
     scored.push((standing(stack, score, cost), stack))
   }
 
   var seen = List<Layers>(), standings = List<Standing>()
-  for ((_, cost, _, _), stack) in scored.sorted_by(each => each.0) {
+  for (place, stack) in scored.sorted_by(each => each.0) {
     layers = stacks.layers(stack, materials)
     if seen.size == places or seen.has(layers) { continue }
     seen.push(layers)
-    score =
-      stacks.rate([stack], materials, targets, incidence)[0].score else panic("it had a score")
-    standings.push(standing(stack, score, cost))
+    standings.push(place)
   }
 
-  standings.sorted()
+  standings
 }
 
 fn expect_exhaustive(
@@ -243,23 +243,31 @@ test "the final check refuses a stack that breaks any limit" {
   }
 }
 
-// The plain version of the whole search: it offers every stack in turn, from the wall outward.
-fn offer_every_stack(judge: Judge, left: Amount, path: List<Size>, edit shortlist: Shortlist) {
-  behind = path.last().map(index => judge.choices[index].kind) else choices.sheet
-  for index, choice in judge.choices {
+// Returns every path that can go in front of this one, with its choices from the wall outward.
+fn every_path(all: [Choice], left: Amount, path: List<Size>) -> List<List<Size>> {
+  behind = path.last().map(index => all[index].kind) else choices.sheet
+  var paths = List<List<Size>>()
+  for index, choice in all {
     if choice.kind == behind or not choice.amount.fits(left) { continue }
     longer = path + [index]
-    slabs = longer.reversed().map(at => judge.choices[at])
-    layers: Layers = slabs.map(slab => slab.layer)
-    scores = absorption.scores([layers], judge.targets, judge.incidence, :sifting(judge.room.depth))
-    if scores[0] is some(score) and choice.layer.model is not :air {
-      stack = slabs.flat_map(slab => slab.pieces)
-      cost = Money.units(slabs.sum(slab => slab.amount.cost))
-      rank = Rank { score, cost, depth: stacks.depth(stack), pieces: stack.size }
-      shortlist.offer(Entry { rank, stack, layers, order: longer })
-    }
+    if choice.layer.model is not :air { paths.push(longer) }
+    paths.append(every_path(all, left.minus(choice.amount), longer))
+  }
 
-    offer_every_stack(judge, left.minus(choice.amount), longer, edit shortlist)
+  paths
+}
+
+// The plain version of the whole search: it offers every stack in turn, at its printed score.
+fn offer_every_stack(judge: Judge, edit shortlist: Shortlist) {
+  paths = every_path(judge.choices, judge.room, [])
+  walls: List<Layers> = paths.map(path => path.reversed().map(at => judge.choices[at].layer))
+  for index, printed in absorption.scores(walls, judge.targets, judge.incidence) {
+    score = printed else continue
+    slabs = paths[index].reversed().map(at => judge.choices[at])
+    stack = slabs.flat_map(slab => slab.pieces)
+    cost = Money.units(slabs.sum(slab => slab.amount.cost))
+    rank = Rank { score, cost, depth: stacks.depth(stack), pieces: stack.size }
+    shortlist.offer(Entry { rank, stack, layers: walls[index], order: paths[index] })
   }
 }
 
@@ -304,7 +312,7 @@ fn Case.expect_every_offer(self) {
   all = choices.all(@materials, @targets, room)
   judge = Judge { choices: all, targets: @targets, incidence: @incidence, room }
   var expected = Shortlist(@places)
-  offer_every_stack(judge, room, [], edit expected)
+  offer_every_stack(judge, edit expected)
   expect Job(judge).run(@places).entries == expected.entries
 }
 
@@ -372,16 +380,16 @@ fn Case.expect_unbeaten(self) {
     score = rated.score else continue
     if walls.has(stacks.layers(rated.stack, @materials)) { continue }
     expect shown.size == @places
-    expect shown.all(each => each.score is some(held) and score <= held + 0.001)
+    expect shown.all(each => each.score is some(held) and score <= held)
   }
 }
 
-test "no stack that's left out would print more than 0.001 above one that's shown" (seed: u32) {
+test "no stack that's left out would print a higher score than one that's shown" (seed: u32) {
   set_time_limit(120s)
   ordinary_case(seed).expect_unbeaten()
 }
 
-test "at the ends of the limits, no stack that's left out would print 0.002 higher" (seed: u32) {
+test "at the ends of the limits, no stack that's left out would print a higher score" (seed: u32) {
   set_time_limit(120s)
   extreme_case(seed).expect_unbeaten()
 }
