@@ -1,0 +1,15 @@
+#!/bin/sh
+# Runs the built program, $PROGRAM, on searches that have many pieces, and an answer that's quick to
+# find. Each takes a second or so, and gets half a minute.
+set -eu
+
+examples=$(dirname "$0")/../examples
+search() {
+  stock=$1
+  shift
+  timeout 30 "$PROGRAM" search "$examples/$stock" --angle 0 "$@" > out ||
+    { echo "$stock $*: exit code $?"; exit 1; }
+}
+
+search supplier.csv --depth 100 --hz 63 --pieces 10
+grep -F '1  0.994    100  61.72' out
