@@ -13,3 +13,9 @@ search() {
 
 search supplier.csv --depth 100 --hz 63 --pieces 10
 grep -F '1  0.994    100  61.72' out
+
+# However many stacks there are, counting them doesn't hold up the answer.
+search supplier.csv --depth 100 --hz 1000 --pieces 10 --budget 50
+search supplier.csv --depth 200 --hz 1000 --pieces 9
+search supplier.csv --depth 100 --hz 63,1000 --pieces 9 --budget 200
+search stock.csv --depth 1000 --hz 63 --pieces 11
