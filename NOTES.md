@@ -22,6 +22,7 @@
 - Scores are rounded to 0.001 before they're compared. A tie goes to the cheaper stack, then the
   thinner, and then the one with fewer pieces. If that's a tie too, the order is the same on every run.
 - The number of stacks that were compared includes those that were ruled out without being scored.
+  If there are too many to count quickly, it says "at least".
 - A stack that's out of range at every target has no score, and is never proposed.
 - Stacks that differ only in how a layer is cut into pieces count as one, and the cheapest is shown.
   Materials with the same model and properties are one material here, whatever they're called.

@@ -6,22 +6,37 @@ import ./absorption { Target }
 import ./choices { Amount, Choice, Kind }
 import ./models { Hertz }
 
+// If it isn't exact, there are at least this many.
+pub data Count { stacks: Int, is_exact: Bool = true }
+
+// Each extra piece multiplies the fronts, even where the search can rule them all out at once. So
+// counting stops after this many steps, which take under a second.
+const step_limit = 400_000_000
+
 // A stack counts if some target is within the range of all its slabs.
-pub fn count(all: [Choice], targets: [Target], room: Amount) -> Int {
+pub fn count(
+  all: [Choice],
+  targets: [Target],
+  room: Amount,
+  max_steps: Size = step_limit,
+) -> Count {
   // The frequencies that suit a stack are consecutive. So it's counted once for each of them, and
   // taken off again for each but the first.
   var total = 0, previous: Hertz? = none
   for frequency in telling_frequencies(all, targets) {
     suited = all.filter(choice => choice.range.has(frequency))
-    total += count_stacks(suited, room)
-    if previous is some(lower) {
-      total -= count_stacks(suited.filter(choice => choice.range.has(lower)), room)
+    suited_before = suited.filter(choice => previous is some(lower) and choice.range.has(lower))
+    found = count_stacks(suited, room, max_steps)
+    again = count_stacks(suited_before, room, max_steps)
+    if not (found.is_exact and again.is_exact) {
+      return Count { stacks: max(total, found.stacks), is_exact: false }
     }
 
+    total += found.stacks - again.stacks
     previous = frequency
   }
 
-  total
+  Count { stacks: total }
 }
 
 // Returns a few of the targets' frequencies, in order, such that a stack that's within range at any
@@ -54,7 +69,8 @@ const max_backs = 1 << 20
 // `finishes[n - 1]` has the backs of up to n pieces. `parts` is the slabs, thinnest first.
 data Census { parts: List<Part>, finishes: List<Finishes> }
 
-fn count_stacks(all: [Choice], room: Amount) -> Int {
+// Each slab that can be in front gets an equal share of the steps, so every run stops at one count.
+fn count_stacks(all: [Choice], room: Amount, max_steps: Size) -> Count {
   parts = all.map(choice => Part { amount: choice.amount, kind: choice.kind })
   singles = parts.filter(part => part.amount.pieces == 1)
   var finishes = [Finishes(singles.filter(part => part.kind != choices.sheet))].list()
@@ -63,12 +79,14 @@ fn count_stacks(all: [Choice], room: Amount) -> Int {
   }
 
   census = Census { parts, finishes }
-  parallel
-    .map(all, first => {
-      if not first.can_begin() { return 0 }
-      Int(first.can_end()) + census.ways_to_finish(first.kind, room.minus(first.amount))
-    })
-    .sum()
+  firsts = all.filter(choice => choice.can_begin())
+  counts = parallel.map(firsts, first => {
+    var steps = max_steps / firsts.size
+    ways = census.ways_to_finish(first.kind, room.minus(first.amount), edit steps)
+    Count { stacks: Int(first.can_end()) + ways, is_exact: steps >= 0 }
+  })
+
+  Count { stacks: counts.sum(each => each.stacks), is_exact: counts.all(each => each.is_exact) }
 }
 
 fn backs_of_two(parts: [Part], singles: [Part], room: Amount) -> List<Part> {
@@ -86,16 +104,20 @@ fn backs_of_two(parts: [Part], singles: [Part], room: Amount) -> List<Part> {
   backs
 }
 
-// Counts the ways to put at least one more slab behind one of the kind `ahead`, up to the wall.
-simd fn Census.ways_to_finish(self, ahead: Kind, left: Amount) -> Int {
+// Counts the ways to put at least one more slab behind one of the kind `ahead`, up to the wall. It
+// leaves out the rest once `steps` is below 0.
+simd fn Census.ways_to_finish(self, ahead: Kind, left: Amount, edit steps: Int) -> Int {
   if left.pieces == 0 { return 0 }
   if left.pieces <= @finishes.size { return @finishes[left.pieces - 1].count(ahead, left) }
 
   var ways = 0
   for part in @parts {
     if part.amount.depth > left.depth { break }  // The rest are thicker.
+    steps -= 1
+    if steps < 0 { break }
     if part.kind == ahead or not part.amount.fits(left) { continue }
-    ways += Int(part.kind != choices.sheet) + @ways_to_finish(part.kind, left.minus(part.amount))
+    ways += Int(part.kind != choices.sheet)
+    ways += @ways_to_finish(part.kind, left.minus(part.amount), edit steps)
   }
 
   ways

@@ -27,8 +27,12 @@ test "the count is what visiting every stack gives" (seed: u32) {
   }
 
   all = choices.all(materials, targets, room)
-  expect count(all, targets, room)
-    == visited(all, targets, room, choices.sheet, models.every_frequency)
+  stacks = visited(all, targets, room, choices.sheet, models.every_frequency)
+  expect count(all, targets, room) == Count { stacks }
+
+  // One that runs out of steps says so, and is never too high.
+  hurried = count(all, targets, room, max_steps: samples.draw(edit rng, 1, 10_000))
+  expect if hurried.is_exact { hurried.stacks == stacks } else { hurried.stacks <= stacks }
 }
 
 test "a ledger counts what's within a depth and a cost, across its pages" {

@@ -1,6 +1,7 @@
 // The text that's printed: a table of stacks, their absorption curves, and what's out of range.
 import unicode
 import ./absorption { Point, Target }
+import ./census { Count }
 import ./field { Incidence }
 import ./models { Hertz, Hundredths }
 import ./search { Limits }
@@ -44,10 +45,11 @@ pub fn render(
   sections.join("\n")
 }
 
-pub fn search_heading(compared: Int, limits: Limits) -> Text {
+pub fn search_heading(compared: Count, limits: Limits) -> Text {
   budget = limits.budget.map(most => ", for at most {most}") else ""
-  noun = if compared == 1 { "stack" } else { "stacks" }
-  "Compared {compared.with_commas()} {noun} of up to {limits.pieces.with_noun("piece", "pieces")} in {limits.depth} mm{budget}.\n"
+  hedge = if compared.is_exact { "" } else { "at least " }
+  noun = if compared.stacks == 1 { "stack" } else { "stacks" }
+  "Compared {hedge}{compared.stacks.with_commas()} {noun} of up to {limits.pieces.with_noun("piece", "pieces")} in {limits.depth} mm{budget}.\n"
 }
 
 fn heading(incidence: Incidence) -> Text {

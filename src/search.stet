@@ -4,7 +4,7 @@
 // left are scored (contest.stet). The result is what scoring every one would give.
 import parallel
 import ./absorption { Target }
-import ./census
+import ./census { Count }
 import ./choices { Amount }
 import ./contest { Judge }
 import ./field { Incidence }
@@ -18,7 +18,7 @@ pub type PieceCount = Int where it >= 1
 
 pub data Limits { depth: Millimeters, pieces: PieceCount, budget: Money? = none }
 
-pub data Outcome { best: List<Rated>, compared: Int }
+pub data Outcome { best: List<Rated>, compared: Count }
 
 pub fn best(
   materials: [Material],

@@ -227,7 +227,7 @@ test "a layer is shown once, whatever its pieces are called" {
 test "an empty stock, or one that doesn't fit, gives nothing" {
   materials = each([], samples.materials())
   expect best(materials, targets_at([125]), :diffuse, Limits { depth: 24, pieces: 4 }, 5)
-    == Outcome { best: [], compared: 0 }
+    == Outcome { best: [], compared: Count { stacks: 0 } }
 }
 
 test "the final check refuses a stack that breaks any limit" {
@@ -395,7 +395,7 @@ test "at the ends of the limits, no stack that's left out would print a higher s
 }
 
 // All that a user is told, apart from the names.
-fn Case.figures(self) -> (List<Standing>, Int) {
+fn Case.figures(self) -> (List<Standing>, Count) {
   outcome = best(@materials, @targets, @incidence, @limits, @places)
   (outcome.best.map(rated => printed_standing(rated, @materials)), outcome.compared)
 }

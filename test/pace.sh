@@ -12,6 +12,7 @@ search() {
 }
 
 search supplier.csv --depth 100 --hz 63 --pieces 10
+grep -F 'Compared at least ' out
 grep -F '1  0.994    100  61.72' out
 
 # However many stacks there are, counting them doesn't hold up the answer.
