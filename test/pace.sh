@@ -20,3 +20,7 @@ search supplier.csv --depth 100 --hz 1000 --pieces 10 --budget 50
 search supplier.csv --depth 200 --hz 1000 --pieces 9
 search supplier.csv --depth 100 --hz 63,1000 --pieces 9 --budget 200
 search stock.csv --depth 1000 --hz 63 --pieces 11
+
+# The best stacks are small ones, and score only a little more than the next best.
+search stock.csv --depth 300 --hz 1000 --pieces 12
+grep -F '1  1.000     95  10.40' out
