@@ -54,6 +54,9 @@ pub spec fn Contest.fits(self, judge: Judge) -> Bool {
     and every entry in @shortlist.entries { entry_fits(entry, judge.choices, judge.room) }
 }
 
+// Whether the bar is as high as the stacks that have been entered can make it.
+pub spec fn Contest.is_settled(self) -> Bool { @waiting.is_empty() }
+
 // A ceiling that's this many thousandths above the bar is likely to raise it.
 const promising_lead = 4
 
@@ -134,7 +137,7 @@ pub fn Contest.review(edit self, judge: Judge) {
 
 pub fn Contest.settle(edit self, judge: Judge) {
   proved require @fits(judge)
-  claim @fits(judge)
+  claim @fits(judge) and @is_settled()
 
   @score_until(0, judge)
 }
@@ -142,7 +145,7 @@ pub fn Contest.settle(edit self, judge: Judge) {
 // Scores a batch, and then larger ones until no more than `allowed` candidates are waiting.
 fn Contest.score_until(edit self, allowed: Size, judge: Judge) {
   proved require @fits(judge)
-  claim @fits(judge)
+  claim @fits(judge) and @waiting.size <= allowed
 
   @promising = 0
   @waiting.retain(candidate => not @shortlist.rules_out(candidate.hope))

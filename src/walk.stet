@@ -55,6 +55,9 @@ fn Job.pass(self, scope: Scope, edit contest: Contest) {
   proved require contest.fits(@judge) and scope.room.fits(@judge.room)
   claim contest.fits(@judge)
 
+  // Nothing that it finds is left waiting, so the next pass starts from the best bar there is.
+  claim contest.is_settled()
+
   shares = @catalog.choices.size * stripes
   var stride = shares * 5 / 13
   while stride.gcd(shares) > 1 { stride += 1 }
