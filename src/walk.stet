@@ -42,7 +42,6 @@ pub fn Job.run(self, places: Places) -> Shortlist {
   }
 
   @pass(Scope { room, done }, edit contest)
-  contest.settle(@judge)
   contest.shortlist
 }
 
@@ -69,6 +68,8 @@ fn Job.pass(self, scope: Scope, edit contest: Contest) {
     contest.review(@judge)
     start = end
   }
+
+  contest.settle(@judge)
 }
 
 // At each turn from `start` up to `end`, the share that's taken is `stride` further on.

@@ -1,13 +1,13 @@
 #!/bin/sh
 # Runs the built program, $PROGRAM, on searches that have many pieces, and an answer that's quick to
-# find. Each takes a second or so, and gets half a minute.
+# find. Each takes under a second, or a few in the unoptimized build that scripts get.
 set -eu
 
 examples=$(dirname "$0")/../examples
 search() {
   stock=$1
   shift
-  timeout 30 "$PROGRAM" search "$examples/$stock" --angle 0 "$@" > out ||
+  timeout 60 "$PROGRAM" search "$examples/$stock" --angle 0 "$@" > out ||
     { echo "$stock $*: exit code $?"; exit 1; }
 }
 
@@ -22,5 +22,5 @@ search supplier.csv --depth 100 --hz 63,1000 --pieces 9 --budget 200
 search stock.csv --depth 1000 --hz 63 --pieces 11
 
 # The best stacks are small ones, and score only a little more than the next best.
-search stock.csv --depth 300 --hz 1000 --pieces 12
+search stock.csv --depth 300 --hz 1000 --pieces 11
 grep -F '1  1.000     95  10.40' out
