@@ -1,5 +1,5 @@
 // These tests run the real main on a simulated machine.
-import server/scenarios { CommandResult, run_command, start_command }
+import server/scenarios { CommandResult, run_command, start_command, write_file }
 import ./samples
 
 fn with_tool(scene: fn()) {
@@ -61,6 +61,15 @@ test "bad input is refused, and nothing else is printed" with scenarios {
     expect run_command("search stock.csv --hz 125 --depth 99.5").exit_code == 2
     expect run_command("predict bad.csv air:5").stderr
       .starts_with("absorber: bad.csv: thickness_mm")
+  })
+}
+
+test "a file with no rows is bad input, and the limits aren't blamed" with scenarios {
+  text = each("", "\n", "<html>Not found</html>\n", "material,model,thickness_mm,price\n")
+  with_tool(() => {
+    write_file("empty.csv", text)
+    expect run_command("search empty.csv --depth 100 --hz 125")
+      == refusal("empty.csv: it lists no materials")
   })
 }
 
