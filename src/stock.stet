@@ -87,6 +87,7 @@ fn add_row(edit materials: Map<Text, Material>, row: Row) {
 
 // Returns the materials in the order in which they first appear.
 pub fn parse(text: Str) -> List<Material> {
+  claim if succeeds { result.size > 0 }
   claim if succeeds {
     every material in result { material.has_one_price_each() }
   }
