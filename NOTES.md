@@ -32,7 +32,7 @@
 - A frequency that's listed twice counts twice. An option that's given twice is refused.
 - Out of range, Miki's model can give a negative absorption, which is printed as it is, with its `*`.
 - A material's name can't begin with `-`, or have a `+`, a `:` or a control character. Its rows have
-  to agree on its model and properties, and can't repeat a thickness.
+  to agree on its model and properties, and can't repeat a thickness. A stock with no rows is refused.
 - Inputs are refused outside these limits: 1 to 20,000 Hz, 1 to 10,000 mm for a piece or a stack,
   100 to 10,000,000 Pa·s/m², holes of 0.05 to 100 mm, 0.01 to 78% open, prices up to a billion,
   weights up to a million, and 100 stacks shown. Frequencies, holes and prices have up to two decimals.

@@ -39,6 +39,12 @@ pub BadRow is Shown {
   fn text(self) -> Text { "line {@line}: {@problem.message}" }
 }
 
+pub type NoRows {}
+
+pub NoRows is Shown {
+  fn text(self) -> Text { "it lists no materials" }
+}
+
 type ModelName = air | miki | allard_champoux | perforated
 
 data Row {
@@ -104,5 +110,6 @@ pub fn parse(text: Str) -> List<Material> {
     }
   }
 
+  if materials.is_empty() { fail NoRows {} }
   materials.values()
 }
