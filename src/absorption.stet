@@ -229,5 +229,10 @@ pub fn scores(walls: [Layers], targets: [Target], incidence: Incidence) -> List<
     (score is none) == every target in targets { not is_in_range(walls[wall], target.frequency) }
   }
 
+  // Each is that wall's mean, rounded.
+  claim every wall, score in result {
+    score == means(walls, targets, incidence, :fine)[wall].map(mean => round_score(F32(mean)))
+  }
+
   means(walls, targets, incidence, :fine).map(mean => mean.map(value => round_score(F32(value))))
 }

@@ -9,8 +9,13 @@ import ./stock { Material, Money }
 // that has their model.
 pub data Slab { material: Size, thickness: Millimeters, cost: Money, pieces: List<Piece> }
 
+// Whether it's made of stocked pieces that have its model, and add up to its thickness and cost.
 pub spec fn Slab.adds_up(self, materials: [Material]) -> Bool {
   stacks.adds_up(@pieces, @thickness, @cost.units, materials)
+    and @material < materials.size
+    and every piece in @pieces {
+      materials[piece.material].model == materials[@material].model
+    }
 }
 
 // Returns the slabs of every model, thinnest first. One thickness may have several, if more pieces
@@ -45,7 +50,7 @@ fn of_model(
   while newest.first() is some(first) and first.pieces.size <= max_pieces {
     for slab in newest { lowest_cost[slab.thickness] = slab.cost }
     slabs.extend(newest)
-    newest = with_another_piece(newest, singles, materials, depth, edit lowest_cost)
+    newest = with_another_piece(newest, singles, index, materials, depth, edit lowest_cost)
   }
 
   slabs
@@ -54,16 +59,16 @@ fn of_model(
 // Returns the cheapest piece of each thickness, among the materials that have the model of `first`.
 fn of_one_piece(first: Size, materials: [Material], depth: Millimeters) -> List<Slab> {
   proved require every material in materials { material.has_one_price_each() }
-  claim every slab in result { slab.adds_up(materials) }
+  claim every slab in result { slab.material == first and slab.adds_up(materials) }
 
   var cheapest = Map<Int, Slab>()
   for index in first..materials.size {
-    invariant every _, each in cheapest { each.adds_up(materials) }
+    invariant every _, each in cheapest { each.material == first and each.adds_up(materials) }
 
     if materials[index].model != materials[first].model { continue }
     proof offers_are_listed(index, materials)
     for offer in materials[index].offers {
-      invariant every _, each in cheapest { each.adds_up(materials) }
+      invariant every _, each in cheapest { each.material == first and each.adds_up(materials) }
 
       (thickness, cost) = (offer.thickness, offer.price)
       if thickness > depth { continue }
@@ -82,20 +87,21 @@ fn of_one_piece(first: Size, materials: [Material], depth: Millimeters) -> List<
 fn with_another_piece(
   slabs: [Slab],
   singles: [Slab],
+  first: Size,
   materials: [Material],
   depth: Millimeters,
   edit lowest_cost: Map<Int, Money>,
 ) -> List<Slab> {
-  proved require every slab in slabs { slab.adds_up(materials) }
-  proved require every slab in singles { slab.adds_up(materials) }
-  claim every slab in result { slab.adds_up(materials) }
+  proved require every slab in slabs { slab.material == first and slab.adds_up(materials) }
+  proved require every slab in singles { slab.material == first and slab.adds_up(materials) }
+  claim every slab in result { slab.material == first and slab.adds_up(materials) }
 
   var cheaper = Map<Int, Slab>()
   for slab in slabs {
-    invariant every _, each in cheaper { each.adds_up(materials) }
+    invariant every _, each in cheaper { each.material == first and each.adds_up(materials) }
 
     for single in singles {
-      invariant every _, each in cheaper { each.adds_up(materials) }
+      invariant every _, each in cheaper { each.material == first and each.adds_up(materials) }
 
       (thickness, cost) = (slab.thickness + single.thickness, slab.cost + single.cost)
       if thickness > depth { continue }
@@ -103,7 +109,7 @@ fn with_another_piece(
 
       pieces = (slab.pieces + single.pieces).sorted_by(each => -each.thickness)
       lowest_cost[thickness] = cost
-      cheaper[thickness] = Slab { material: slab.material, thickness, cost, pieces }
+      cheaper[thickness] = Slab { material: first, thickness, cost, pieces }
     }
   }
 
