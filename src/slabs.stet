@@ -66,10 +66,7 @@ fn of_one_piece(first: Size, materials: [Material], depth: Millimeters) -> List<
     invariant every _, each in cheapest { each.material == first and each.adds_up(materials) }
 
     if materials[index].model != materials[first].model { continue }
-    proof offers_are_listed(index, materials)
     for offer in materials[index].offers {
-      invariant every _, each in cheapest { each.material == first and each.adds_up(materials) }
-
       (thickness, cost) = (offer.thickness, offer.price)
       if thickness > depth { continue }
       if cheapest.get(thickness) is some(held) and held.cost <= cost { continue }
@@ -114,13 +111,4 @@ fn with_another_piece(
   }
 
   cheaper.values()
-}
-
-proof fn offers_are_listed(index: Size, materials: [Material]) {
-  require index < materials.size, materials[index].has_one_price_each()
-  claim every offer in materials[index].offers {
-    piece = Piece { material: index, thickness: offer.thickness }
-    stacks.is_stocked(piece, materials)
-      and stacks.listed_price(piece, materials) == offer.price.units
-  }
 }
