@@ -1,6 +1,6 @@
 // Finds the best of all the stacks that can be built within the limits.
 //
-// Nearly all of them are ruled out by a ceiling on their score (walk.stet), and the few that are
+// Nearly all of them are ruled out by a ceiling on their score (ranking.stet), and the few that are
 // left are scored (contest.stet). The result is what scoring every one would give.
 import parallel
 import ./absorption { Target }
@@ -9,10 +9,10 @@ import ./choices { Amount }
 import ./contest { Judge }
 import ./field { Incidence }
 import ./models { Millimeters }
+import ./ranking
 import ./shortlist { Places }
 import ./stacks { Piece, Rated }
 import ./stock { Material, Money }
-import ./walk { Job }
 
 pub type PieceCount = Int where it >= 1
 
@@ -70,8 +70,10 @@ fn find(
   judge = Judge { choices: all, targets, incidence, room }
 
   // Counting fills the time that other cores would spend waiting for the search.
-  (finalists, compared) =
-    parallel.both_complete(() => Job(judge).run(places), () => census.count(all, targets, room))
+  (finalists, compared) = parallel.both_complete(
+    () => ranking.best(judge, places),
+    () => census.count(all, targets, room),
+  )
   prove every entry in finalists.entries { limits.are_kept_by(entry.stack, materials) } by {
     choices.path_adds_up(entry.order.reversed(), all, materials)
   }

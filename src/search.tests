@@ -313,7 +313,7 @@ fn Case.expect_every_offer(self) {
   judge = Judge { choices: all, targets: @targets, incidence: @incidence, room }
   var expected = Shortlist(@places)
   offer_every_stack(judge, edit expected)
-  expect Job(judge).run(@places).entries == expected.entries
+  expect ranking.best(judge, @places).entries == expected.entries
 }
 
 test "any stock gives the very stacks that offering each in turn gives, ties and all" (seed: u32) {

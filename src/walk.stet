@@ -1,18 +1,62 @@
-// Builds stacks from the room toward the wall, and enters those whose ceilings reach the bar.
+// Builds stacks from the room toward the wall, and enters those that a referee can't rule out.
 import parallel
-import cpu/simd512
-import ./backs { Backs }
+import ./backs { Backs, Node }
 import ./bands { Bands }
 import ./catalog { Catalog, View }
 import ./choices { Amount, Kind }
-import ./contest { Bar, Contest, Judge, entry_fits }
-import ./discs { Fronts }
-import ./shortlist { Places, Rank, Shortlist }
-import ./transfers { Row, lanes }
-import ./absorption
+import ./contest { Judge }
+import ./discs { Fronts, Packed }
+
+// The choices on a path, as one set of bands sees them, and what they use.
+pub data Front { bands: read Bands, fronts: [Fronts], used: Amount }
+
+// What a walk is looking for, and the best that it has found.
+pub trait Referee: Owned + Copy {
+  // Whether all its stacks fit, scored or not.
+  spec fits(self, judge: Judge) -> Bool
+
+  // Whether every stack that's been entered has been scored or ruled out.
+  spec is_settled(self) -> Bool
+
+  // Returns a referee for another thread, which starts from what this one has scored.
+  heat(self, catalog: Catalog) -> Self
+    claim every judge: Judge {
+      if @fits(judge) { result.fits(judge) }
+    }
+
+  merge(edit self, take heat: Self)
+    claim every judge: Judge {
+      if (old self).fits(judge) and (old heat).fits(judge) { @fits(judge) }
+    }
+
+  // Scores enough of the stacks that have been entered to rule out more in the next round.
+  review(edit self, judge: Judge)
+    proved require @fits(judge)
+    claim @fits(judge)
+
+  settle(edit self, judge: Judge)
+    proved require @fits(judge)
+    claim @fits(judge) and @is_settled()
+
+  // Whether a stack may have a place, if it has a back that's within these discs and uses this
+  // much.
+  is_hopeful(self, front: Front, back: [Packed], least: Amount) -> Bool
+
+  // Removes the nodes whose backs aren't hopeful. One that has no discs is taken to miss nothing.
+  keep_hopeful(edit self, front: Front, edit nodes: List<u32>, all: [Node])
+    claim every node in nodes { (old nodes).has(node) }
+    claim every judge: Judge {
+      if (old self).fits(judge) { @fits(judge) }
+    }
+
+  // Takes a whole stack. `front` has the discs of all but its last choice, and what all of it uses.
+  enter(edit self, path: [Size], front: Front, last: [Packed], catalog: Catalog, judge: Judge)
+    proved require @fits(judge) and choices.path_fits(path, judge.choices, judge.room)
+    claim @fits(judge)
+}
 
 // What all threads read.
-pub type Job { catalog: Catalog, backs: Backs, pub readonly judge: Judge }
+pub type Job { pub readonly catalog: Catalog, backs: Backs, pub readonly judge: Judge }
   claim @catalog.choices == @judge.choices
   claim backs.ends_are_exact(@backs.nodes, @judge.choices)
 
@@ -30,19 +74,19 @@ const max_walks = 64
 // Stacks of up to this many pieces are searched first, one size at a time.
 const max_warm_up = 5
 
-// Returns the best stacks. A high bar rules out far more, and small stacks set one cheaply.
-pub fn Job.run(self, places: Places) -> Shortlist {
-  claim every entry in result.entries { entry_fits(entry, @judge.choices, @judge.room) }
+// Goes through every stack. A high bar rules out far more, and small stacks set one cheaply.
+pub fn Job.run<R: Referee>(self, edit referee: R) {
+  proved require referee.fits(@judge)
+  claim referee.fits(@judge) and referee.is_settled()
 
   room = @judge.room
-  var contest = Contest(places), done = 0
+  var done = 0
   for pieces in 2..=min(room.pieces - 1, max_warm_up) {
-    @pass(Scope { room: Amount { ..room, pieces }, done }, edit contest)
+    @pass(Scope { room: Amount { ..room, pieces }, done }, edit referee)
     done = pieces
   }
 
-  @pass(Scope { room, done }, edit contest)
-  contest.shortlist
+  @pass(Scope { room, done }, edit referee)
 }
 
 // The stacks that fit `room`, apart from those of up to `done` pieces.
@@ -50,12 +94,12 @@ data Scope { room: Amount, done: Int }
 
 // Threads only learn of each other's finds between rounds. So the first round is small, and each
 // takes its shares from all over the stock.
-fn Job.pass(self, scope: Scope, edit contest: Contest) {
-  proved require contest.fits(@judge) and scope.room.fits(@judge.room)
-  claim contest.fits(@judge)
+fn Job.pass<R: Referee>(self, scope: Scope, edit referee: R) {
+  proved require referee.fits(@judge) and scope.room.fits(@judge.room)
+  claim referee.fits(@judge)
 
   // Nothing that it finds is left waiting, so the next pass starts from the best bar there is.
-  claim contest.is_settled()
+  claim referee.is_settled()
 
   shares = @catalog.choices.size * stripes
   var stride = shares * 5 / 13
@@ -64,42 +108,42 @@ fn Job.pass(self, scope: Scope, edit contest: Contest) {
   var start = 0
   while start < shares {
     end = min(max(5 * start, shares.ceil_div(6)), shares)
-    @round(scope, Turns { start, end, stride }, edit contest)
-    contest.review(@judge)
+    @round(scope, Turns { start, end, stride }, edit referee)
+    referee.review(@judge)
     start = end
   }
 
-  contest.settle(@judge)
+  referee.settle(@judge)
 }
 
 // At each turn from `start` up to `end`, the share that's taken is `stride` further on.
 data Turns { start: Int, end: Int, stride: Int }
 
-fn Job.round(self, scope: Scope, turns: Turns, edit contest: Contest) {
-  proved require contest.fits(@judge) and scope.room.fits(@judge.room)
-  claim contest.fits(@judge)
+fn Job.round<R: Referee>(self, scope: Scope, turns: Turns, edit referee: R) {
+  proved require referee.fits(@judge) and scope.room.fits(@judge.room)
+  claim referee.fits(@judge)
 
   walks = min(turns.end - turns.start, max_walks)
   heats = parallel.filled_by(walks, number => {
-    @take_turns(scope, Turns { ..turns, start: turns.start + number }, walks, contest)
+    @take_turns(scope, Turns { ..turns, start: turns.start + number }, walks, referee)
   })
 
   prove every heat in heats { heat.fits(@judge) }
-  for heat in take heats { contest.merge(heat) }
+  for heat in take heats { referee.merge(heat) }
 }
 
 // Takes one in every `walks` of the turns, and returns the heat that has its finds.
-fn Job.take_turns(self, scope: Scope, turns: Turns, walks: Int, contest: Contest) -> Contest {
-  proved require contest.fits(@judge) and scope.room.fits(@judge.room)
+fn Job.take_turns<R: Referee>(self, scope: Scope, turns: Turns, walks: Int, referee: R) -> R {
+  proved require referee.fits(@judge) and scope.room.fits(@judge.room)
   claim result.fits(@judge)
 
   shares = @catalog.choices.size * stripes
-  var walk = Walk(self, scope, contest.heat())
+  var walk = Walk(self, scope, referee.heat(@catalog))
   for turn in turns.start..turns.end by walks {
     walk.take_share(self, turn * turns.stride % shares)
   }
 
-  take walk.contest
+  take walk.referee
 }
 
 // The fronts for the room alone, and then behind each choice on a path. The first `known` of them
@@ -113,49 +157,6 @@ fn Trail.catch_up(edit self, view: View, path: [Size]) {
   }
 
   @known = path.size + 1
-}
-
-// Returns a floor under what's missed by the stack that has `last` behind the path.
-simd fn Trail.least_missed(edit self, view: View, path: [Size], last: Size) -> F32 {
-  simd512.enable()
-  @catch_up(view, path)
-  transfers.total(view.bands.least_missed(@levels[path.size], view.slabs[last].on_wall))
-}
-
-// The bar, as the most that a stack may miss in one set of bands.
-data Allowance { to_tie: F32, to_beat: F32, rival: Amount }
-
-fn Allowance.new(bar: Bar, bands: Bands) -> Allowance {
-  Allowance {
-    to_tie: bands.most_missed(bar.to_tie),
-    to_beat: bands.most_missed(bar.to_beat),
-    rival: bar.rival,
-  }
-}
-
-// For stacks that use at least this much.
-inline fn Allowance.most_missed(self, used: Amount) -> F32 {
-  if contest.loses_ties(used, @rival) { @to_beat } else { @to_tie }
-}
-
-// The walk drops the stacks that miss more than their allowance. That never drops one that has a
-// place, so long as its ceiling is a millionth above the least mean that gets its score.
-pub proof fn pruning_spares_a_place(
-  field: Contest,
-  bands: Bands,
-  rank: Rank,
-  least: Amount,
-  missed: F32,
-) {
-  require not field.shortlist.rules_out(rank), contest.uses_at_least(rank, least)
-  require 0.0 <= missed <= 2.0, bands.ceiling(missed) >= absorption.least_mean(rank.score) + 1e-6
-  claim missed <= Allowance(field.bar(), bands).most_missed(least) by {
-    needed = field.bar().mean_needed(least)
-    prove -1.0 <= needed <= absorption.least_mean(rank.score) + 1e-9
-    prove needed <= 2.0
-    prove bands.ceiling(missed) >= needed + 9e-7
-    prove missed <= bands.most_missed(needed)
-  }
 }
 
 // Puts pairs with the same first number together, faster than a sort would. `places` has an item
@@ -184,19 +185,17 @@ fn Grouper.group(edit self, edit pairs: [(u32, u32)]) {
 
 // What one thread changes. `path` has the choices so far, which use `used`. `nodes` has the backs
 // to try next, and `leaves` what each step on the path has put off.
-type Walk {
+type Walk<R: Referee> {
   scope: Scope,
   path: List<Size> = [],
   used: Amount = choices.nothing,
   nodes: List<u32> = [],
   hopeful: List<u32> = [],
-  sums: List<Row> = [],
   leaves: List<(u32, u32)> = [],
   grouper: Grouper,
   coarse: Trail,
   fine: Trail,
-  contest: Contest,
-  allowance: Allowance,
+  referee: R,
 }
 
 // Whether the running total is right, and every stack that's been entered fits.
@@ -206,11 +205,11 @@ spec fn Walk.is_sound(self, job: Job) -> Bool {
     and @used.pieces == choices.path_pieces(@path, all)
     and @used.cost == choices.path_cost(@path, all)
     and @scope.room.fits(job.judge.room)
-    and @contest.fits(job.judge)
+    and @referee.fits(job.judge)
 }
 
 // Whether it's sound, and back where it was.
-spec fn Walk.is_back_at(self, before: Walk, job: Job) -> Bool {
+spec fn Walk.is_back_at(self, before: Walk<R>, job: Job) -> Bool {
   @is_sound(job) and @path == before.path and @used == before.used and @scope == before.scope
 }
 
@@ -221,14 +220,13 @@ spec fn Walk.has_room_for(self, amount: Amount) -> Bool {
     and @used.cost + amount.cost <= @scope.room.cost
 }
 
-fn Walk.new(job: Job, scope: Scope, take contest: Contest) -> Walk {
+fn Walk.new(job: Job, scope: Scope, take referee: R) -> Walk<R> {
   Walk {
     scope,
     grouper: Grouper { places: List.filled(job.catalog.choices.size, 0) },
     coarse: Trail {},
     fine: Trail {},
-    allowance: Allowance(contest.bar(), job.catalog.coarse.bands),
-    contest,
+    referee,
   }
 }
 
@@ -349,43 +347,24 @@ spec fn all_fit(nodes: [u32], job: Job, left: Amount) -> Bool {
   }
 }
 
-// Removes from `nodes` those that can't go behind the path, or can't reach the bar there.
-simd fn Walk.keep_hopeful(edit self, job: Job, left: Amount, ahead: Kind) {
+// Removes from `nodes` those that can't go behind the path, or can't have a place there.
+fn Walk.keep_hopeful(edit self, job: Job, left: Amount, ahead: Kind) {
+  proved require @is_sound(job)
   claim all_fit(@nodes, job, left)
-  claim identical(self, Walk { ..old self, nodes: @nodes, sums: @sums })
+  claim @is_back_at(old self, job)
 
-  simd512.enable()
-  (all, fronts) = (job.backs.nodes[..], @coarse.levels[@path.size][..])
-  coarse = job.catalog.coarse.bands
+  all = job.backs.nodes[..]
   edit nodes = @nodes[..]
-  var fitting = 0, hopeful = 0
+  var fitting = 0
   for at in 0..nodes.size {
     node = all[Int(nodes[at])]
     nodes[fitting] = nodes[at]
     fitting += Int((node.kind != ahead) & node.least.fits(left))
   }
 
-  // Adding across lanes has a loop of its own, since it would hold up the next test.
-  @sums.grow_to(fitting, [0.0; lanes])
-  edit sums = @sums[..fitting]
-  for at in 0..fitting {
-    enclosed = all[Int(nodes[at])].discs[..]
-    sums[at] = if enclosed.is_empty() {
-      [0.0; lanes]
-    } else {
-      coarse.least_missed(fronts, enclosed)
-    }
-  }
-
-  for at in 0..fitting {
-    invariant hopeful <= at and all_fit(nodes[..fitting], job, left)
-
-    used = @used.plus(all[Int(nodes[at])].least)
-    nodes[hopeful] = nodes[at]
-    hopeful += Int(transfers.total(sums[at]) <= @allowance.most_missed(used))
-  }
-
-  @nodes.truncate(hopeful)
+  @nodes.truncate(fitting)
+  front = Front { bands: job.catalog.coarse.bands, fronts: @coarse.levels[@path.size], used: @used }
+  @referee.keep_hopeful(front, edit @nodes, all)
 }
 
 // Tries the stack that has one more choice behind the path, against the wall.
@@ -395,10 +374,11 @@ fn Walk.try_last(edit self, job: Job, last: Size) {
     and @has_room_for(job.judge.choices[last].amount)
   claim @is_back_at(old self, job)
 
-  used = @used.plus(job.catalog.choices[last].amount)
-  if used.pieces <= @scope.done { return }
-  missed = @coarse.least_missed(job.catalog.coarse, @path, last)
-  if missed <= @allowance.most_missed(used) { @look_closer(job, last) }
+  (view, amount) = (job.catalog.coarse, job.catalog.choices[last].amount)
+  if @used.pieces + amount.pieces <= @scope.done { return }
+  @coarse.catch_up(view, @path)
+  front = Front { bands: view.bands, fronts: @coarse.levels[@path.size], used: @used }
+  if @referee.is_hopeful(front, view.slabs[last].on_wall, amount) { @look_closer(job, last) }
 }
 
 fn Walk.look_closer(edit self, job: Job, last: Size) {
@@ -411,16 +391,11 @@ fn Walk.look_closer(edit self, job: Job, last: Size) {
   used = @used.plus(job.catalog.choices[last].amount)
   if used.pieces <= @scope.done { return }
 
-  ceiling = if job.catalog.fine is some(view) {
-    view.bands.ceiling(@fine.least_missed(view, @path, last))
-  } else {
-    job.catalog.coarse.bands.ceiling(@coarse.least_missed(job.catalog.coarse, @path, last))
-  }
-
+  view = if job.catalog.fine is some(fine) { fine } else { job.catalog.coarse }
+  edit trail = if job.catalog.fine is none { @coarse } else { @fine }
+  trail.catch_up(view, @path)
+  front = Front { bands: view.bands, fronts: trail.levels[@path.size], used }
   @path.push(last)
-  if @contest.enter(@path, used, ceiling, job.judge) {
-    @allowance = Allowance(@contest.bar(), job.catalog.coarse.bands)
-  }
-
+  @referee.enter(@path, front, view.slabs[last].on_wall, job.catalog, job.judge)
   _ = @path.pop()
 }

@@ -1,0 +1,116 @@
+// The referee of a search for the highest scores. It compares ceilings with a contest's bar.
+import cpu/simd512
+import ./backs { Node }
+import ./bands { Bands }
+import ./catalog { Catalog }
+import ./choices { Amount }
+import ./contest { Bar, Contest, Judge, entry_fits }
+import ./discs { Packed }
+import ./shortlist { Places, Rank, Shortlist }
+import ./transfers { Row, lanes }
+import ./walk { Front, Job, Referee }
+import ./absorption
+
+// Returns the best stacks.
+pub fn best(judge: Judge, places: Places) -> Shortlist {
+  claim every entry in result.entries { entry_fits(entry, judge.choices, judge.room) }
+
+  job = Job(judge)
+  var ranking = Ranking(Contest(places), job.catalog)
+  job.run(edit ranking)
+  ranking.contest.shortlist
+}
+
+// The bar, as the most that a stack may miss in one set of bands.
+data Allowance { to_tie: F32, to_beat: F32, rival: Amount }
+
+fn Allowance.new(bar: Bar, bands: Bands) -> Allowance {
+  Allowance {
+    to_tie: bands.most_missed(bar.to_tie),
+    to_beat: bands.most_missed(bar.to_beat),
+    rival: bar.rival,
+  }
+}
+
+// For stacks that use at least this much.
+inline fn Allowance.most_missed(self, used: Amount) -> F32 {
+  if contest.loses_ties(used, @rival) { @to_beat } else { @to_tie }
+}
+
+// The walk drops the stacks that miss more than their allowance. That never drops one that has a
+// place, so long as its ceiling is a millionth above the least mean that gets its score.
+pub proof fn pruning_spares_a_place(
+  field: Contest,
+  bands: Bands,
+  rank: Rank,
+  least: Amount,
+  missed: F32,
+) {
+  require not field.shortlist.rules_out(rank), contest.uses_at_least(rank, least)
+  require 0.0 <= missed <= 2.0, bands.ceiling(missed) >= absorption.least_mean(rank.score) + 1e-6
+  claim missed <= Allowance(field.bar(), bands).most_missed(least) by {
+    needed = field.bar().mean_needed(least)
+    prove -1.0 <= needed <= absorption.least_mean(rank.score) + 1e-9
+    prove needed <= 2.0
+    prove bands.ceiling(missed) >= needed + 9e-7
+    prove missed <= bands.most_missed(needed)
+  }
+}
+
+// `allowance` is for the coarse bands.
+type Ranking { contest: Contest, allowance: Allowance, sums: List<Row> = [] }
+
+fn Ranking.new(take contest: Contest, catalog: Catalog) -> Ranking {
+  Ranking { allowance: Allowance(contest.bar(), catalog.coarse.bands), contest }
+}
+
+Ranking is Referee {
+  spec fn fits(self, judge: Judge) -> Bool { @contest.fits(judge) }
+  spec fn is_settled(self) -> Bool { @contest.is_settled() }
+
+  fn heat(self, catalog: Catalog) -> Ranking { Ranking(@contest.heat(), catalog) }
+  fn merge(edit self, take heat: Ranking) { @contest.merge(take heat.contest) }
+  fn review(edit self, judge: Judge) { @contest.review(judge) }
+  fn settle(edit self, judge: Judge) { @contest.settle(judge) }
+
+  fn is_hopeful(self, front: Front, back: [Packed], least: Amount) -> Bool {
+    least_missed(front, back) <= @allowance.most_missed(front.used.plus(least))
+  }
+
+  simd fn keep_hopeful(edit self, front: Front, edit nodes: List<u32>, all: [Node]) {
+    simd512.enable()
+
+    // Adding across lanes has a loop of its own, since it would hold up the next test.
+    @sums.grow_to(nodes.size, [0.0; lanes])
+    edit sums = @sums[..nodes.size]
+    for at in 0..nodes.size {
+      enclosed = all[Int(nodes[at])].discs[..]
+      sums[at] = if enclosed.is_empty() {
+        [0.0; lanes]
+      } else {
+        front.bands.least_missed(front.fronts, enclosed)
+      }
+    }
+
+    var hopeful = 0
+    for at in 0..nodes.size {
+      used = front.used.plus(all[Int(nodes[at])].least)
+      nodes[hopeful] = nodes[at]
+      hopeful += Int(transfers.total(sums[at]) <= @allowance.most_missed(used))
+    }
+
+    nodes.truncate(hopeful)
+  }
+
+  fn enter(edit self, path: [Size], front: Front, last: [Packed], catalog: Catalog, judge: Judge) {
+    if @contest.enter(path, front.used, front.bands.ceiling(least_missed(front, last)), judge) {
+      @allowance = Allowance(@contest.bar(), catalog.coarse.bands)
+    }
+  }
+}
+
+// Returns a floor under what's missed with this back behind the front.
+simd fn least_missed(front: Front, back: [Packed]) -> F32 {
+  simd512.enable()
+  transfers.total(front.bands.least_missed(front.fronts, back))
+}
