@@ -82,13 +82,36 @@ pub fn Bands.new(tones: [Tone], fineness: F64) -> Bands {
   blocks = max((fineness * wanted.sum() / F64(lanes)).round(), 1.0)
   stretch = blocks * F64(lanes) / wanted.sum()
 
-  var ends = List<List<Size>>(), weights = List<F64>(), cosines = List<F64>()
-  var slack = 0.0, gain = 1.0, so_far = 0.0
+  var ends = List<List<Size>>(), so_far = 0.0
   for index, tone in tones {
     before = so_far.round()
     so_far += wanted[index] * stretch
     ends.push(tone.cut((so_far.round() - before).to_int_clamped(1, tone.steps + 1)))
+  }
 
+  Bands.ending_at(ends, tones)
+}
+
+// Gives each tone this many blocks to itself, and the whole weight, so that each can have a ceiling
+// of its own. Even the lowest tone of a diffuse field has enough angles for three.
+pub fn Bands.apart(tones: [Tone], blocks: Size) -> Bands {
+  alone =
+    tones.map(tone => Bands.ending_at([tone.cut(blocks * lanes)], [Tone { ..tone, share: 1.0 }]))
+  ends = alone.map(bands => bands.ends[0])
+  if ends.any(each => each.size != blocks * lanes) { panic("each tone's bands fill its blocks") }
+  Bands {
+    weights: alone.flat_map(bands => bands.weights),
+    room: alone.flat_map(bands => bands.room),
+    probes: probes(tones, ends),
+    slack: alone.map(bands => bands.slack).max() else panic("there's a tone"),
+    gain: alone.map(bands => bands.gain).max() else panic("there's a tone"),
+    ends,
+  }
+}
+
+fn Bands.ending_at(take ends: List<List<Size>>, tones: [Tone]) -> Bands {
+  var weights = List<F64>(), cosines = List<F64>(), slack = 0.0, gain = 1.0
+  for index, tone in tones {
     var start = 0
     for end in ends[index] {
       band = Band(tone.cosine(start), tone.cosine(end))
@@ -183,6 +206,17 @@ pub inline fn Bands.least_missed(self, fronts: [Fronts], backs: [Packed]) -> Row
   }
 
   sums
+}
+
+// The same for one tone, if the bands keep the tones apart.
+pub inline fn Bands.least_missed_at(self, tone: Size, fronts: [Fronts], backs: [Packed]) -> F32 {
+  blocks = @ends[tone].size / lanes
+  var sums = [F32(0); lanes]
+  for block in tone * blocks..(tone + 1) * blocks {
+    fronts[block].add_least_missed(backs[block].unpack(), @weights[block], edit sums)
+  }
+
+  transfers.total(sums)
 }
 
 // A layer's own and mutual admittances at each of a tone's angles.

@@ -2,8 +2,8 @@ import random
 import ./models { Holes, Hundredths, Model }
 import ./samples { draw }
 
-// Returns the ceiling that comes from taking the first `split` layers as the front.
-fn ceiling_of(wall: [Layer], split: Size, tones: [Tone], bands: Bands) -> F64 {
+// Returns the discs that come from taking the first `split` layers as the front.
+fn halves(wall: [Layer], split: Size, tones: [Tone], bands: Bands) -> (List<Fronts>, List<Packed>) {
   var fronts = bands.room, backs = List.filled(bands.blocks(), discs.rigid_wall)
   for layer in wall[..split] {
     deepen(copy fronts, enclose(layer, tones, [bands])[0], edit fronts)
@@ -13,7 +13,12 @@ fn ceiling_of(wall: [Layer], split: Size, tones: [Tone], bands: Bands) -> F64 {
     cover(enclose(layer, tones, [bands])[0], discs.pack_all(backs), edit backs)
   }
 
-  bands.ceiling(transfers.total(bands.least_missed(fronts, discs.pack_all(backs))))
+  (fronts, discs.pack_all(backs))
+}
+
+fn ceiling_of(wall: [Layer], split: Size, tones: [Tone], bands: Bands) -> F64 {
+  (fronts, backs) = halves(wall, split, tones, bands)
+  bands.ceiling(transfers.total(bands.least_missed(fronts, backs)))
 }
 
 // Returns how far the highest of the wall's ceilings is above its mean, and checks that none is
@@ -59,6 +64,35 @@ test "no stack from a supplier is above its ceiling" (seed: u32) {
 
   targets = samples.draw_targets(edit rng)
   _ = headroom(wall, targets, draw_incidence(edit rng), F64(draw(edit rng, 1, 40)))
+}
+
+test "with the tones apart, no stack is above its ceiling at any one of them" (seed: u32) {
+  var rng = random.new(u64(seed))
+  wall: List<Layer> = if rng.below(2) == 0 {
+    samples.draw_wall(edit rng)
+  } else {
+    samples.draw_stock(edit rng, rows: 10)
+      .map(material => Layer { model: material.model, thickness: material.offers[0].thickness })
+  }
+
+  all = tones(samples.draw_extreme_targets(edit rng), :diffuse, wall.sum(layer => layer.thickness))
+  bands = Bands.apart(all, 1 + rng.below(3))
+  (fronts, backs) = halves(wall, rng.below(wall.size + 1), all, bands)
+  for index, tone in all {
+    ceiling = bands.ceiling(bands.least_missed_at(index, fronts, backs))
+    printed = absorption.means([wall], [Target { frequency: tone.frequency }], :diffuse, :fine)[0]
+    expect ceiling >= (printed else 0.0) + margin / 2.0
+    if printed is none { expect ceiling < 0.0005 }
+  }
+}
+
+test "a tone's bands fill its blocks, however many angles it has" {
+  for hz in 1..=400 {
+    all = tones([Target { frequency: Hundredths.units(5000 * hz) }], :diffuse, 300)
+    for blocks in 1..=3 {
+      expect Bands.apart(all, blocks).ends[0].size == blocks * lanes
+    }
+  }
 }
 
 test "a target that's out of range adds nothing to a ceiling, wherever the layer is" {

@@ -19,15 +19,27 @@ pub data View { bands: Bands, slabs: List<Enclosed> }
 const coarse_bands = 4.0
 const fine_bands = 24.0
 
+// What the ceilings are on. One on each target is only for a diffuse field.
+pub type Ceilings = on_the_mean | on_each_target
+
+// For each target, when it has a ceiling of its own.
+const coarse_blocks = 1
+const fine_blocks = 3
+
 pub fn Catalog.new(
   take choices: List<Choice>,
   targets: [Target],
   incidence: Incidence,
   depth: Millimeters,
+  ceilings: Ceilings = :on_the_mean,
 ) -> Catalog {
   tones = bands.tones(targets, incidence, depth)
-  var cuts = [Bands(tones, coarse_bands)].list()
-  if incidence is :diffuse { cuts.push(Bands(tones, fine_bands)) }
+  cuts: List<Bands> = match (ceilings, incidence) {
+    (:on_the_mean, :at(_)) => [Bands(tones, coarse_bands)]
+    (:on_the_mean, :diffuse) => [Bands(tones, coarse_bands), Bands(tones, fine_bands)]
+    (:on_each_target, _) => [Bands.apart(tones, coarse_blocks), Bands.apart(tones, fine_blocks)]
+  }
+
   enclosed = parallel.map(choices, choice => {
     var slabs = List<Enclosed>()
     for sections in take bands.enclose(choice.layer, tones, cuts) {

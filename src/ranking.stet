@@ -15,7 +15,7 @@ import ./absorption
 pub fn best(judge: Judge, places: Places) -> Shortlist {
   claim every entry in result.entries { entry_fits(entry, judge.choices, judge.room) }
 
-  job = Job(judge)
+  job = Job(judge, :on_the_mean)
   var ranking = Ranking(Contest(places), job.catalog)
   job.run(edit ranking)
   ranking.contest.shortlist

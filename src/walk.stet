@@ -2,7 +2,7 @@
 import parallel
 import ./backs { Backs, Node }
 import ./bands { Bands }
-import ./catalog { Catalog, View }
+import ./catalog { Catalog, Ceilings, View }
 import ./choices { Amount, Kind }
 import ./contest { Judge }
 import ./discs { Fronts, Packed }
@@ -60,8 +60,8 @@ pub type Job { pub readonly catalog: Catalog, backs: Backs, pub readonly judge: 
   claim @catalog.choices == @judge.choices
   claim backs.ends_are_exact(@backs.nodes, @judge.choices)
 
-pub fn Job.new(judge: Judge) -> Job {
-  catalog = Catalog(judge.choices, judge.targets, judge.incidence, judge.room.depth)
+pub fn Job.new(judge: Judge, ceilings: Ceilings) -> Job {
+  catalog = Catalog(judge.choices, judge.targets, judge.incidence, judge.room.depth, ceilings)
   Job { backs: Backs(catalog, judge.room), catalog, judge }
 }
 
