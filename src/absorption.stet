@@ -236,3 +236,16 @@ pub fn scores(walls: [Layers], targets: [Target], incidence: Incidence) -> List<
 
   means(walls, targets, incidence, :fine).map(mean => mean.map(value => round_score(F32(value))))
 }
+
+// Returns a row for each wall, with the score that it gets at each frequency alone, from all
+// angles.
+pub fn scores_at_each(walls: [Layers], frequencies: [Hertz]) -> List<List<Score?>> {
+  claim result.size == walls.size
+  claim every row in result { row.size == frequencies.size }
+  claim every wall, row in result, index, score in row {
+    (score is none) == not is_in_range(walls[wall], frequencies[index])
+  }
+
+  columns = parallel.map(frequencies, frequency => scores(walls, [Target { frequency }], :diffuse))
+  List.filled_by(walls.size, wall => columns.map(column => column[wall]))
+}

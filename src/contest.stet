@@ -89,7 +89,7 @@ pub fn Contest.bar(self) -> Bar {
 }
 
 // Returns the best score that a stack with this ceiling can have.
-fn best_score(ceiling: F64) -> Score {
+pub fn best_score(ceiling: F64) -> Score {
   claim every score: Score {
     if absorption.least_mean(score) + 1e-9 <= ceiling <= 1e9 { score <= result }
   }

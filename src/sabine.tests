@@ -6,7 +6,7 @@ fn plain_decay(volume: Volume, now: Seconds, area: Int, score: Score) -> F64 {
   constant / (constant / models.to_float(now) + F64(area) * F64(score.units) / 1000.0)
 }
 
-fn area_for(decay: Decay, volume: Volume, score: Score?) -> Area? {
+fn area_needed(decay: Decay, volume: Volume, score: Score?) -> Area? {
   (decay.need(volume) else panic("it needs help")).area(score)
 }
 
@@ -35,8 +35,8 @@ test "the area is the fewest square meters with which the formula meets the goal
 // 0.161 × 62.5 × (1 / 0.7 - 1 / 2.3) is 10 exactly.
 test "a goal that's met exactly takes no extra square meter" {
   decay = Decay { frequency: 160, now: 2.3, goal: 0.7 }
-  expect area_for(decay, 62.5, 0.625) == 16 and area_for(decay, 62.5, 0.624) == 17
-  expect area_for(decay, 62.51, 0.625) == 17
+  expect area_needed(decay, 62.5, 0.625) == 16 and area_needed(decay, 62.5, 0.624) == 17
+  expect area_needed(decay, 62.51, 0.625) == 17
 }
 
 // 16.1 / (16.1 + 161 × 0.7) is 0.125.
@@ -48,10 +48,10 @@ test "a decay that's halfway between two hundredths goes up" {
 test "a stack that's out of range, or absorbs nothing, is no help" {
   decay = Decay { frequency: 125, now: 1.4, goal: 0.9 }
   score: Score? = each(none, 0.000)
-  expect area_for(decay, 60, score) is none and decay.treated(60, 10_000, score) == 1.4
+  expect area_needed(decay, 60, score) is none and decay.treated(60, 10_000, score) == 1.4
 }
 
 test "the largest room takes more wall than any has" {
   decay = Decay { frequency: 1, now: 30, goal: 0.05 }
-  expect area_for(decay, 100_000, Thousandths.units(1)) == 321_463_334
+  expect area_needed(decay, 100_000, Thousandths.units(1)) == 321_463_334
 }

@@ -2,6 +2,7 @@
 import random
 import ./absorption { Layer, Target }
 import ./models { Hertz, Holes, Hundredths, Model }
+import ./stacks { Piece, Stack }
 import ./stock { Material, Money, Offer, Price }
 
 pub const price_list = """
@@ -166,4 +167,32 @@ pub fn draw_extreme_targets(edit rng: random.Rng) -> List<Target> {
     frequency: Hundredths.units(draw_or_end(edit rng, 100, 2_000_000)),
     weight: draw_or_end(edit rng, 1, 1_000_000),
   })
+}
+
+// Returns every sequence of stocked pieces within the depth and the count, with its cost.
+pub fn every_stack(materials: [Material], depth: Int, pieces: Int) -> List<(Stack, Money)> {
+  var found: List<(Stack, Money)> = [([], 0)]
+  if pieces == 0 { return found }
+  for index, material in materials {
+    for offer in material.offers.filter(each => each.thickness <= depth) {
+      for (rest, cost) in every_stack(materials, depth - offer.thickness, pieces - 1) {
+        found.push(
+          (
+            [Piece { material: index, thickness: offer.thickness }].list() + rest,
+            cost + offer.price,
+          )
+        )
+      }
+    }
+  }
+
+  found
+}
+
+pub fn is_worth_building(stack: Stack, materials: [Material]) -> Bool {
+  is_sheet = stack.map(piece => materials[piece.material].model is :perforated(_))
+  not stack.is_empty()
+    and materials[stack[0].material].model is not :air
+    and not is_sheet[stack.size - 1]
+    and every i in 1..stack.size { not (is_sheet[i - 1] and is_sheet[i]) }
 }

@@ -101,7 +101,7 @@ fn Limits.allow(self, stack: [Piece], materials: [Material]) -> Bool {
 }
 
 // A piece is at least 1 mm thick, so a stack can't have more pieces than that allows.
-fn Limits.room(self) -> Amount {
+pub fn Limits.room(self) -> Amount {
   Amount { depth: @depth, pieces: min(@pieces, @depth), cost: @budget?.units else Int.max_value() }
 }
 

@@ -3,38 +3,10 @@ import ./absorption { Layers, Score, Weight }
 import ./choices { Choice }
 import ./models { Hertz, Holes, Hundredths, Model, to_float }
 import ./plain
-import ./samples
+import ./samples { every_stack, is_worth_building }
 import ./shortlist { Entry, Rank, Shortlist }
 import ./stacks { Stack }
 import ./stock { Offer }
-
-// Returns every sequence of stocked pieces within the depth and the count, with its cost.
-fn every_stack(materials: [Material], depth: Int, pieces: Int) -> List<(Stack, Money)> {
-  var found: List<(Stack, Money)> = [([], 0)]
-  if pieces == 0 { return found }
-  for index, material in materials {
-    for offer in material.offers.filter(each => each.thickness <= depth) {
-      for (rest, cost) in every_stack(materials, depth - offer.thickness, pieces - 1) {
-        found.push(
-          (
-            [Piece { material: index, thickness: offer.thickness }].list() + rest,
-            cost + offer.price,
-          )
-        )
-      }
-    }
-  }
-
-  found
-}
-
-fn is_worth_building(stack: Stack, materials: [Material]) -> Bool {
-  is_sheet = stack.map(piece => materials[piece.material].model is :perforated(_))
-  not stack.is_empty()
-    and materials[stack[0].material].model is not :air
-    and not is_sheet[stack.size - 1]
-    and every i in 1..stack.size { not (is_sheet[i - 1] and is_sheet[i]) }
-}
 
 // What the ranking goes by, in order.
 type Standing = (Int, Money, Int, Int)
