@@ -2,14 +2,16 @@
 import cli
 import io
 import system
-import ./options { Command, Predict, Search }
+import ./options { Command, Predict, Search, Sizing }
+import ./plans { Room }
+import ./quote
 import ./report
 import ./search { Limits }
 import ./stacks
 import ./stock { Material }
 
 // The ways that a run can fail. Each one holds the message for the user.
-type Failure = nothing_found | bad_input(Text) | write_failed(Text)
+type Failure = nothing_found | no_plan(Text) | bad_input(Text) | write_failed(Text)
 
 fn read_stock(file: cli.File) -> List<Material> {
   text = io.read_text(file.path()) catch e { fail Failure.bad_input("{e}") }
@@ -38,10 +40,24 @@ fn propose(materials: [Material], given: Search) -> Text {
     + report.render(outcome.best, materials, given.hz.list, incidence)
 }
 
+fn size(materials: [Material], given: Sizing) -> Text {
+  proved require every material in materials { material.has_one_price_each() }
+
+  room = Room { volume: given.volume, wall: given.wall, decays: given.decay.list }
+  limits = Limits { depth: given.depth, pieces: given.pieces, budget: given.budget }
+  match plans.best(materials, room, limits, given.top) {
+    :already_met => quote.already_met
+    :plans(shown) => quote.render(shown, materials, room)
+    :needs_wall(area) => fail Failure.no_plan(quote.no_plan(area, materials, room))
+    :no_area => fail Failure.no_plan(quote.no_plan(none, materials, room))
+  }
+}
+
 fn run(command: Command) {
   output = match command {
     :predict(file, written, given) => predict(read_stock(file), written, given)
     :search(file, given) => propose(read_stock(file), given)
+    :room(file, given) => size(read_stock(file), given)
   }
 
   io.with_stdout(printer => printer(output)) catch e {
@@ -62,6 +78,7 @@ fn main() -> u8 {
         1,
         "no stack both fits the limits and is within its models' range at one of the frequencies",
       )
+      :no_plan(message) => report_error(1, message)
       :bad_input(message) => report_error(2, message)
       :write_failed(message) => report_error(3, message)
     }

@@ -93,3 +93,150 @@ test "a reader that goes away ends the tool with 141" with scenarios {
     expect process.wait_for_exit(1m) == 141
   })
 }
+
+const example_stock: [u8] = embed "../examples/stock.csv"
+
+// Runs `room` in 100 mm, on the example stock or else on one that has these rows.
+fn expect_room(options: Str, expected: CommandResult, rows: [Str] = []) {
+  header = "material,model,thickness_mm,price,flow_resistivity,hole_mm,open_percent"
+  text = if rows.is_empty() { example_stock.utf8_lossy() } else { "{header}\n{rows.join("\n")}\n" }
+  with_tool(() => {
+    write_file("room.csv", text)
+    expect run_command("room room.csv --depth 100 {options}") == expected
+  })
+}
+
+fn no_plan(reason: Str) -> CommandResult {
+  CommandResult {
+    exit_code: 1,
+    stderr: "absorber: no plan fits: within the other limits, {reason}\n",
+  }
+}
+
+test "room lists the cheapest plan, then those that need less wall, and what's left out"
+    with scenarios {
+  options = "--volume 60 --wall 30 --decay 63:1.4:0.9,80:1.2:0.8,100:1.1:0.7,125:0.9:0.6"
+  stdout = """
+    Areas are in m², and decays in seconds. Stacks read from room to wall, in mm.
+
+    #   Total  Area  Depth   Cost  Stack
+    1  213.00    15    100  14.20  rock:25 + glass:50 + glass:25
+    2  217.10    13    100  16.70  rock:75 + glass:25
+    3  295.00    10     96  29.50  plywood:6 + rock:40 + glass:50
+    4  324.00     9     87  36.00  plywood:12 + rock:25 + rock:25 + glass:25
+
+     Hz   Now  Goal  #1    #2    #3    #4
+     63  1.40  0.90  0.89  0.90  0.88  0.89
+     80  1.20  0.80  0.73  0.74  0.67  0.65
+    100  1.10  0.70  0.63  0.65  0.56  0.58
+    125  0.90  0.60  0.51  0.54  0.50  0.60
+
+    Left out, as out of range where the room needs help: foam.
+
+    """
+
+  expect_room(options, CommandResult { stdout })
+}
+
+test "room sorts the decays, wraps many plans, and stars what's out of range" with scenarios {
+  options = "--volume 150 --wall 60 --decay 500:1.1:0.8,125:1.8:0.9,250:1.4:0.8,1000:0.9:0.8,4000:0.7:0.8 --top 10"
+  stdout = """
+    Areas are in m², and decays in seconds. Stacks read from room to wall, in mm.
+
+    #    Total  Area  Depth   Cost  Stack
+    1   355.00    25    100  14.20  rock:25 + glass:50 + glass:25
+    2   504.00    24     93  21.00  pegboard:3 + rock:40 + glass:50
+    3   563.50    23     96  24.50  pegboard:6 + rock:40 + glass:50
+    4   704.00    22     99  32.00  pegboard:6 + rock:40 + pegboard:3 + glass:50
+    5  1344.00    21     99  64.00  microperf:1 + foam:20 + pegboard:3 + rock:75
+
+      Hz   Now  Goal  #1    #2     #3     #4
+     125  1.80  0.90  0.90  0.90   0.89   0.89
+     250  1.40  0.80  0.66  0.64   0.63   0.65
+     500  1.10  0.80  0.55  0.55   0.60   0.61
+    1000  0.90  0.80  0.49  0.60   0.70   0.71
+    4000  0.70  0.80  0.42  0.70*  0.70*  0.70*
+
+      Hz   Now  Goal  #5
+     125  1.80  0.90  0.90
+     250  1.40  0.80  0.68
+     500  1.10  0.80  0.64
+    1000  0.90  0.80  0.58
+    4000  0.70  0.80  0.70*
+
+    * Outside a model's stated range. The stack gets no credit there.
+
+    """
+
+  expect_room(options, CommandResult { stdout })
+}
+
+test "room takes a goal that's met exactly, on a wall that's just enough" with scenarios {
+  options = "--volume 62.5 --wall 16 --decay 160:2.3:0.7,31.5:1:1"
+  rows = ["rock,allard_champoux,100,17.90,32000,,"]
+  stdout = """
+    Areas are in m², and decays in seconds. Stacks read from room to wall, in mm.
+
+    #   Total  Area  Depth   Cost  Stack
+    1  286.40    16    100  17.90  rock:100
+
+      Hz   Now  Goal  #1
+    31.5  1.00  1.00  1.00*
+     160  2.30  0.70  0.70
+
+    * Outside a model's stated range. The stack gets no credit there.
+
+    """
+
+  expect_room(options, CommandResult { stdout }, rows)
+}
+
+test "room keeps to the pieces, and to a budget for each square meter" with scenarios {
+  options = "--volume 50 --wall 40 --decay 125:1:0.6 --pieces 1 --budget 10"
+  rows = [
+    "glass,allard_champoux,50,2.00,9000,,", "rock,allard_champoux,75,5.00,32000,,",
+    "rock,allard_champoux,100,10.50,32000,,",
+  ]
+  stdout = """
+    Areas are in m², and decays in seconds. Stacks read from room to wall, in mm.
+
+    #  Total  Area  Depth  Cost  Stack
+    1  70.00    14     75  5.00  rock:75
+
+     Hz   Now  Goal  #1
+    125  1.00  0.60  0.58
+
+    """
+
+  expect_room(options, CommandResult { stdout }, rows)
+}
+
+test "room gives the least wall that would do, if no plan fits" with scenarios {
+  options = "--volume 60 --wall 8 --decay 63:1.4:0.9,80:1.2:0.8,100:1.1:0.7,125:0.9:0.6"
+  note = "Left out, as out of range where the room needs help: foam."
+  expect_room(options, no_plan("the room needs 9 m² of wall. {note}"))
+}
+
+test "room says if no area is enough, and names what's left out" with scenarios {
+  options = "--volume 60 --wall 30 --decay 63:1.4:0.9,250:1:0.6"
+  rows = ["foam,miki,50,19.50,12000,,", "air,air,50,2.40,,,"]
+  note = "Left out, as out of range where the room needs help: foam."
+  expect_room(options, no_plan("no area is enough. {note}"), rows)
+}
+
+test "room says if no frequency needs help" with scenarios {
+  options = "--volume 60 --wall 30 --decay 63:0.8:0.8,125:0.5:0.6"
+  rows = ["rock,allard_champoux,100,17.90,32000,,"]
+  expect_room(options, CommandResult { stdout: "The room already meets every goal.\n" }, rows)
+}
+
+test "room refuses a frequency that's given twice" with scenarios {
+  options = "--volume 60 --wall 30 --decay 63:1.4:0.9,125:1:0.6,63.0:1.2:0.9"
+  rows = ["rock,allard_champoux,100,17.90,32000,,"]
+  rule = "with 1 to 20000 Hz, no frequency twice and times of 0.05 to 30 s"
+  expect_room(
+    options,
+    refusal("--decay must be like 63:1.4:0.9,125:0.9:0.6, {rule} (see --help)"),
+    rows,
+  )
+}

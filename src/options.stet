@@ -2,7 +2,10 @@
 import cli
 import ./absorption { Target, Weight }
 import ./field { Degrees, Incidence }
+import ./frontier { Wall }
 import ./models { Hertz, Hundredths, Millimeters }
+import ./plans { Decays }
+import ./sabine { Decay, Seconds, Volume }
 import ./search { PieceCount }
 import ./shortlist { Places }
 import ./stock { Price }
@@ -13,6 +16,8 @@ pub type Command =
   | predict(stock: cli.File, stacks: Stacks, Predict)
   // find the stocked stacks that absorb the most
   | search(stock: cli.File, Search)
+  // find the cheapest stacks and areas that bring a room's decay times to their goals
+  | room(stock: cli.File, Sizing)
 
 pub Command is cli.Cli
 
@@ -36,6 +41,22 @@ pub data Search {
 
 pub Search is cli.Cli {
   depth as "--depth MM", hz as "--hz LIST", angle as "--angle DEGREES", budget as "--budget PRICE"
+}
+
+pub data Sizing {
+  depth: Millimeters,  // the depth that a stack has to fit
+  volume: Volume,      // the room's volume
+  wall: Wall,          // the wall that's free to be covered
+  // each frequency, its decay time now and its goal, as in 63:1.4:0.9,125:0.9:0.6
+  decay: DecayList,
+  pieces: PieceCount = 4,  // the most pieces in a stack, counting air gaps
+  budget: Price?,          // the most that a square meter may cost
+  top: Places = 4,         // how many plans to show
+}
+
+pub Sizing is cli.Cli {
+  depth as "--depth MM", volume as "--volume M3", wall as "--wall M2", decay as "--decay LIST"
+  budget as "--budget PRICE"
 }
 
 pub fn incidence(angle: Degrees?) -> Incidence {
@@ -72,4 +93,37 @@ expect Targets.read("31.5, 80:2")?.list
 
 test "a bad frequency or weight is refused" {
   expect Targets.read(each("", "63,", "0", "20000.01", "63:0", "63:", "63:1.5", "low")) is none
+}
+
+pub data DecayList { list: Decays }
+
+pub DecayList is Shown {
+  fn text(self) -> Text {
+    @list.map(decay => "{decay.frequency}:{decay.now}:{decay.goal}").join(",")
+  }
+}
+
+pub DecayList is FromText {
+  misfit = "must be like 63:1.4:0.9,125:0.9:0.6, with 1 to 20000 Hz, no frequency twice and times of 0.05 to 30 s"
+
+  fn read(text: Str) -> DecayList? {
+    var list = List<Decay>()
+    for item in text.split(',') { list.push(try read_decay(item)) }
+    DecayList { list: try Decays.of(list.sorted_by(decay => decay.frequency.units)) }
+  }
+}
+
+fn read_decay(text: Str) -> Decay? {
+  [some(hz), some(now), some(goal)] =
+    text.split(':').map(part => Hundredths.read(part.trim())) else return none
+  Decay { frequency: try Hertz.of(hz), now: try Seconds.of(now), goal: try Seconds.of(goal) }
+}
+
+expect DecayList.read("125:30:0.05, 31.5:1:1.25")?.list
+  == [Decay { frequency: 31.5, now: 1, goal: 1.25 }, Decay { frequency: 125, now: 30, goal: 0.05 }]
+
+test "a bad decay is refused" {
+  shape = ["", "63", "63:1", "63:1:", "63:1:1:1", "63:1:1,", "63:1:1,125:1:1,63.0:2:1"]
+  numbers = ["0.99:1:1", "20000.01:1:1", "63:30.01:1", "63:1:0.04", "63:1.005:1", "63:-1:1"]
+  for text in shape[..] + numbers { expect DecayList.read(text) is none }
 }

@@ -45,3 +45,16 @@ pub fn best(materials: [Material], room: Room, limits: Limits, places: Places) -
     scores: scores[at],
   }))
 }
+
+// Returns the materials that are out of range, in each stocked thickness, where the room needs
+// help.
+pub fn left_out(materials: [Material], room: Room) -> List<Text> {
+  materials.filter(material => is_left_out(material, room)).map(material => material.name)
+}
+
+fn is_left_out(material: Material, room: Room) -> Bool {
+  material.offers.all(offer => {
+    range = material.model.range(offer.thickness)
+    room.decays.any(decay => decay.needs_help() and not range.has(decay.frequency))
+  })
+}

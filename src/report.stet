@@ -65,7 +65,7 @@ fn is_target(frequency: Hertz, targets: [Target]) -> Bool {
   targets.any(target => target.frequency == frequency)
 }
 
-fn hertz_text(frequency: Hundredths) -> Text { frequency.text().without_trailing_zeros() }
+pub fn hertz_text(frequency: Hundredths) -> Text { frequency.text().without_trailing_zeros() }
 
 fn summary(
   rated: [Rated],
