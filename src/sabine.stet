@@ -76,12 +76,3 @@ pub fn Need.area(self, score: Score?) -> Area? {
   if absorbed == 0 { return none }
   @lacking.ceil_div(absorbed.units)
 }
-
-// Returns the fewest m² that make up for every need, with a stack that has a score for each.
-pub fn area_for(needs: [Need], scores: [Score?]) -> Area? {
-  require scores.size == needs.size
-
-  var area: Area = 1
-  for index, need in needs { area = max(area, try need.area(scores[index])) }
-  area
-}

@@ -12,7 +12,7 @@ import ./discs { Packed }
 import ./frontier { Bid, Frontier, Wall }
 import ./sabine { Area, Need }
 import ./walk { Front, Job, Referee }
-import ./field
+import ./field { Detail }
 
 // Returns the frontier of all the stacks that can be built from the choices. The needs go from low
 // to high, as a catalog's tones do.
@@ -22,7 +22,12 @@ pub fn hold(all: [Choice], room: Amount, needs: [Need], wall: Wall) -> Frontier 
   claim every bid in result.bids { bid_fits(bid, all, room) }
 
   targets = needs.map(need => Target { frequency: need.frequency })
-  var tender = Tender { needs, frontier: Frontier(wall) }
+  var tender = Tender {
+    needs,
+    turns: List.filled_by(needs.size, at => at),
+    frontier: Frontier(wall),
+  }
+
   Job(Judge { choices: all, targets, incidence: :diffuse, room }, :on_each_target).run(edit tender)
   tender.frontier
 }
@@ -31,8 +36,9 @@ pub spec fn bid_fits(bid: Bid, all: [Choice], room: Amount) -> Bool {
   choices.path_fits(bid.order.reversed(), all, room)
 }
 
-// A bid that's waiting needs at least its area, and maybe more.
-type Tender { needs: List<Need>, frontier: Frontier, waiting: List<Bid> = [] }
+// A bid that's waiting needs at least its area, and maybe more. One need is enough to rule a stack
+// out, so `turns` has their positions with the likeliest first.
+type Tender { needs: List<Need>, turns: List<Size>, frontier: Frontier, waiting: List<Bid> = [] }
 
 // Scoring this many at once shares enough of their layers.
 const min_batch = 16
@@ -47,7 +53,9 @@ Tender is Referee {
 
   spec fn is_settled(self) -> Bool { @waiting.is_empty() }
 
-  fn heat(self, _catalog: Catalog) -> Tender { Tender { needs: @needs, frontier: @frontier } }
+  fn heat(self, _catalog: Catalog) -> Tender {
+    Tender { needs: @needs, turns: @turns, frontier: @frontier }
+  }
 
   fn merge(edit self, take heat: Tender) {
     @frontier.merge(heat.frontier)
@@ -100,9 +108,9 @@ inline fn Tender.least_area(self, front: Front, back: [Packed], least: Amount) -
     return if area <= most { area } else { none }
   }
 
-  for tone, need in @needs {
+  for tone in @turns {
     ceiling = front.bands.ceiling(front.bands.least_missed_at(tone, front.fronts, back))
-    area = max(area, try need.area(best_score(ceiling)))
+    area = max(area, try @needs[tone].area(best_score(ceiling)))
     if area > most { return none }
   }
 
@@ -114,40 +122,50 @@ fn Tender.score_waiting(edit self, judge: Judge) {
   @waiting.sort_with((a, b) => b.beats(a))
   var size = min_batch
   while not @waiting.is_empty() {
-    @score(@sift(@waiting.split_off(max(@waiting.size - size, 0)), judge), judge)
+    batch = @waiting.split_off(max(@waiting.size - size, 0))
+    sifted = @measure(batch, :sifting(judge.room.depth), judge)
+    for bid in take @measure(sifted, :fine, judge) { @frontier.offer(bid) }
     @waiting.retain(hope => not @frontier.rules_out(hope))
     size = min(4 * size, max_waiting)
   }
 }
 
-fn walls_of(bids: [Bid], judge: Judge) -> List<Layers> {
-  bids.map(bid => bid.order.reversed().map(index => judge.choices[index].layer))
-}
-
-// Returns the bids that may still have a place, going by their means over fewer angles.
-fn Tender.sift(self, take hopes: List<Bid>, judge: Judge) -> List<Bid> {
-  for need in @needs {
-    alone = [Target { frequency: need.frequency }]
-    means = absorption.means(walls_of(hopes, judge), alone, :diffuse, :sifting(judge.room.depth))
-    var left = List<Bid>()
-    for index, hope in take hopes {
-      best = means[index].map(mean => best_score(mean + field.sifting_error))
-      area = need.area(best) else continue
-      closer = Bid { ..hope, area: max(hope.area, area) }
-      if not @frontier.rules_out(closer) { left.push(closer) }
-    }
-
-    hopes = left
+// Returns the bids that may still have a place, with the areas that their scores give. Those are
+// exact if the detail is fine, and otherwise floors.
+fn Tender.measure(edit self, hopes: [Bid], detail: Detail, judge: Judge) -> List<Bid> {
+  var left = hopes.map(hope => Bid { ..hope, area: 1 }), dropped = List.filled(@needs.size, 0)
+  for tone in @turns {
+    if left.is_empty() { break }
+    before = left.size
+    left = @measure_at(@needs[tone], left, detail, judge)
+    dropped[tone] = before - left.size
   }
 
-  hopes
+  @turns.sort_by(tone => -dropped[tone])
+  left
 }
 
-// Offers each bid at the area that its printed scores give.
-fn Tender.score(edit self, hopes: [Bid], judge: Judge) {
-  frequencies = @needs.map(need => need.frequency)
-  for index, scores in absorption.scores_at_each(walls_of(hopes, judge), frequencies) {
-    area = sabine.area_for(@needs, scores) else continue
-    @frontier.offer(Bid { ..hopes[index], area })
+fn Tender.measure_at(
+  self,
+  need: Need,
+  take bids: List<Bid>,
+  detail: Detail,
+  judge: Judge,
+) -> List<Bid> {
+  walls: List<Layers> = bids.map(bid => bid.order.reversed().map(at => judge.choices[at].layer))
+  alone = [Target { frequency: need.frequency }]
+  scores = match detail {
+    :fine => absorption.scores(walls, alone, :diffuse)
+    :sifting(_) => absorption.means(walls, alone, :diffuse, detail)
+      .map(mean => mean.map(value => best_score(value + field.sifting_error)))
   }
+
+  var left = List<Bid>()
+  for index, bid in take bids {
+    area = need.area(scores[index]) else continue
+    measured = Bid { ..bid, area: max(bid.area, area) }
+    if not @frontier.rules_out(measured) { left.push(measured) }
+  }
+
+  left
 }
