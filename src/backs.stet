@@ -7,16 +7,17 @@
 import parallel
 import ./bands { Probe }
 import ./catalog { Catalog }
-import ./choices { Amount, Choice, Kind }
+import ./choices { Amount, Choice, Ending, Kind }
 import ./discs { Discs, Packed }
 import ./transfers { Row, lanes }
 
 // `first` and `behind` are positions among the nodes.
 pub type Shape = group(first: u32, end: u32) | covered(choice: u32, behind: u32) | last(choice: u32)
 
-// Each of a node's backs uses at least `least`, has `kind` in front unless that's `mixed`, and has
-// its admittances within `discs`. Most leaves leave those out, since there are so many.
-pub data Node { least: Amount, kind: Kind, shape: Shape, discs: List<Packed> }
+// Each of a node's backs uses at least `least`, has `kind` in front unless that's `mixed`, has an
+// ending no earlier than `ending`, and has its admittances within `discs`. Most leaves leave those
+// out, since there are so many.
+pub data Node { least: Amount, kind: Kind, ending: Ending, shape: Shape, discs: List<Packed> }
 
 // A back that's a single choice uses just what that does, so the walk can trust it to fit.
 spec fn is_exact(shape: Shape, least: Amount, all: [Choice]) -> Bool {
@@ -106,6 +107,17 @@ fn Backs.leaves(self, catalog: Catalog, cuts: [List<Size>], room: Amount) -> Lis
   leaves
 }
 
+fn Backs.ending(self, leaf: Shape) -> Ending {
+  match leaf {
+    :last(choice) => (choice, 0)
+    :covered(choice, behind) => {
+      node = @nodes[Int(behind)]
+      if node.shape is :last(last) { (last, choice) } else { node.ending }
+    }
+    :group(_, _) => panic("a group isn't a leaf")
+  }
+}
+
 // Writes a leaf's discs. `earlier` has the nodes of the earlier trees.
 fn enclose(leaf: Shape, earlier: [Node], catalog: Catalog, edit into: [Discs]) {
   slabs = catalog.coarse.slabs
@@ -171,7 +183,8 @@ fn Backs.lay_out(edit self, catalog: Catalog, take leaves: List<Leaf>, depth: In
       }
 
       shape: Shape = if count == 0 { leaf.shape } else { :group(u32(first), u32(first + count)) }
-      @nodes.push(Node { least: leaf.least, kind: leaf.kind, shape, discs: [] })
+      ending = @ending(leaf.shape)
+      @nodes.push(Node { least: leaf.least, kind: leaf.kind, ending, shape, discs: [] })
     }
 
     starts.push(next_start)
@@ -195,6 +208,7 @@ fn finish_level(earlier: [Node], edit level: [Node], deeper: [Node], catalog: Ca
       members = deeper[first - end..after - end]
       for index, member in members {
         node.least = node.least.least(member.least)
+        if member.ending < node.ending { node.ending = member.ending }
         if member.kind != node.kind { node.kind = mixed }
         edit own = enclosed[index * blocks..][..blocks]
         if member.discs.is_empty() {

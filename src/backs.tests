@@ -19,6 +19,7 @@ fn Backs.checked_paths(self, index: Size, catalog: Catalog) -> List<List<Size>> 
 
   for path in paths {
     expect node.least.fits(amount_of(path, catalog))
+    expect node.ending <= (u32(path[path.size - 1]), u32(path.get(path.size - 2) else 0))
     expect node.kind == mixed or node.kind == catalog.choices[path[0]].kind
   }
 

@@ -74,6 +74,10 @@ pub spec fn path_stack(path: [Size], all: [Choice]) -> [Piece] {
   path_stack(path[..path.size - 1], all) + if at < all.size { all[at].pieces[..] } else { [] }
 }
 
+// The choice that's on the wall and the one in front of it, or 0 if there isn't one. A tie in all
+// else goes by the choices from the wall outward, so a later ending loses it.
+pub type Ending = (u32, u32)
+
 // Returns the pieces of a path.
 pub fn stack(path: [Size], all: [Choice]) -> List<Piece> {
   claim result == path_stack(path, all)

@@ -2,7 +2,7 @@
 //
 // All of them are kept, and not just the first few. One new plan can push out several, and then
 // the later ones move up.
-import ./choices { Amount }
+import ./choices { Amount, Ending }
 import ./sabine { Area }
 
 pub type Wall = Int where 1 <= it <= 10_000  // m²
@@ -70,16 +70,18 @@ pub fn Frontier.merge(edit self, other: Frontier) {
   if other.least_over is some(area) and area <= @most_wall() { @least_over = area }
 }
 
-// Stacks that use at least this much have no place if they need a larger area than it returns.
-pub fn Frontier.most_area(self, least: Amount) -> Int {
+// Returns the largest area at which a stack may have a place, if it uses at least this much and has
+// this ending or a later one.
+pub fn Frontier.most_area(self, least: Amount, ending: Ending) -> Int {
   // The bids before `next` cost less for each m², so these stacks have to need less wall than they
   // do. They also have to need less than `rival`, or else come to no more.
   next = @bids.partition_point(held => held.used.cost < least.cost)
   most = if next == 0 { @most_wall() } else { @bids[next - 1].area - 1 }
   rival = @bids.get(next) else return most
   if rival.used.cost == least.cost {
-    is_clumsier = (least.depth, least.pieces) > (rival.used.depth, rival.used.pieces)
-    return rival.area - Int(is_clumsier)
+    loses_ties = (least.depth, least.pieces, Int(ending.0), Int(ending.1))
+      > (rival.used.depth, rival.used.pieces, rival.order[0], rival.order.get(1) else 0)
+    return rival.area - Int(loses_ties)
   }
 
   if i128(most) * least.cost <= rival.total() { most } else { Int(rival.total() / least.cost) }

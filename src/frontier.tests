@@ -2,12 +2,12 @@
 type Few = Int where 1 <= it <= 4
 type Several = Int where 1 <= it <= 12
 
-data Offered { area: Several, cost: Several, depth: Few, pieces: Few, last: Few }
+data Offered { area: Several, cost: Several, depth: Few, pieces: Few, last: Few, next: Few }
 
-// Some are free.
+// Some are free, and some have only one choice.
 fn Offered.bid(self) -> Bid {
   used = Amount { depth: @depth, pieces: @pieces, cost: @cost - 1 }
-  Bid { area: @area, used, order: [@last] }
+  Bid { area: @area, used, order: if @next == 4 { [@last] } else { [@last, @next - 1] } }
 }
 
 fn offered_all(offers: [Offered], wall: Wall) -> Frontier {
@@ -23,7 +23,14 @@ fn plain_list(offers: [Offered], wall: Wall) -> List<Bid> {
     best = offers
         .filter(each => each.area <= most)
         .min_by(
-          each => (each.area * (each.cost - 1), each.area, each.depth, each.pieces, each.last)
+          each => (
+            each.area * (each.cost - 1),
+            each.area,
+            each.depth,
+            each.pieces,
+            each.last,
+            each.next % 4,
+          )
         )
       else return list
     list.push(best.bid())
@@ -51,20 +58,23 @@ test "no bid that has a place is over the most area for anything less" (
   offers: List<Offered>,
   wall: Several,
   offered: Offered,
-  less: (Few, Few, Few),
+  less: (Few, Few, Few, Few),
 ) {
   (frontier, bid) = (offered_all(offers, wall), offered.bid())
   spared = Amount { depth: less.0 - 1, pieces: less.1 - 1, cost: min(less.2 - 1, bid.used.cost) }
-  expect frontier.rules_out(bid) or bid.area <= frontier.most_area(bid.used.minus(spared))
+  ending = (u32(offered.last), u32(max((bid.order.get(1) else 0) - (less.3 - 1), 0)))
+  expect frontier.rules_out(bid) or bid.area <= frontier.most_area(bid.used.minus(spared), ending)
 }
 
 test "a dearer stack has to need less wall, and a cheaper one has to come to no more" {
-  plain = Offered { area: 8, cost: 4, depth: 2, pieces: 2, last: 1 }
+  plain = Offered { area: 8, cost: 4, depth: 2, pieces: 2, last: 1, next: 2 }
   frontier = offered_all([plain, Offered { ..plain, area: 3, cost: 11 }], 12)
-  areas =
-    [0, 2, 3, 4, 6, 10, 11].map(cost => frontier.most_area(Amount { ..plain.bid().used, cost }))
+  areas = [0, 2, 3, 4, 6, 10, 11].map(
+    cost => frontier.most_area(Amount { ..plain.bid().used, cost }, (1, 1))
+  )
   expect areas == [12, 12, 8, 7, 5, 3, 2]
-  expect frontier.most_area(Amount { depth: 2, pieces: 3, cost: 3 }) == 7
+  expect frontier.most_area(Amount { depth: 2, pieces: 3, cost: 3 }, (0, 0)) == 7
+  expect frontier.most_area(plain.bid().used, each((1, 2), (2, 0))) == 7
 }
 
 test "the dearest stack on the largest wall has a total" {
@@ -72,5 +82,5 @@ test "the dearest stack on the largest wall has a total" {
   var frontier = Frontier(10_000)
   frontier.offer(Bid { area: 10_000, used, order: [0] })
   expect frontier.bids[0].total().text() == "10000000000000000000"
-  expect frontier.most_area(Amount { ..used, cost: 1 }) == 10_000
+  expect frontier.most_area(Amount { ..used, cost: 1 }, (0, 0)) == 10_000
 }

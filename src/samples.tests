@@ -1,6 +1,7 @@
 // A small stock, and ways to draw others, that several modules' tests share.
 import random
 import ./absorption { Layer, Target }
+import ./choices { Amount, Choice }
 import ./models { Hertz, Holes, Hundredths, Model }
 import ./stacks { Piece, Stack }
 import ./stock { Material, Money, Offer, Price }
@@ -195,4 +196,18 @@ pub fn is_worth_building(stack: Stack, materials: [Material]) -> Bool {
     and materials[stack[0].material].model is not :air
     and not is_sheet[stack.size - 1]
     and every i in 1..stack.size { not (is_sheet[i - 1] and is_sheet[i]) }
+}
+
+// Returns every path that can go in front of this one, with its choices from the wall outward.
+pub fn every_path(all: [Choice], left: Amount, path: List<Size>) -> List<List<Size>> {
+  behind = path.last().map(index => all[index].kind) else choices.sheet
+  var paths = List<List<Size>>()
+  for index, choice in all {
+    if choice.kind == behind or not choice.amount.fits(left) { continue }
+    longer = path + [index]
+    if choice.layer.model is not :air { paths.push(longer) }
+    paths.append(every_path(all, left.minus(choice.amount), longer))
+  }
+
+  paths
 }

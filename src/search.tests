@@ -1,9 +1,8 @@
 import random
 import ./absorption { Layers, Score, Weight }
-import ./choices { Choice }
 import ./models { Hertz, Holes, Hundredths, Model, to_float }
 import ./plain
-import ./samples { every_stack, is_worth_building }
+import ./samples { every_path, every_stack, is_worth_building }
 import ./shortlist { Entry, Rank, Shortlist }
 import ./stacks { Stack }
 import ./stock { Offer }
@@ -213,20 +212,6 @@ test "the final check refuses a stack that breaks any limit" {
   for text in ["wool:49", "wool:25+wool:25+air:25", "foam:50+wool:25"] {
     expect not limits.allow(stacks.parse(text, materials), materials)
   }
-}
-
-// Returns every path that can go in front of this one, with its choices from the wall outward.
-fn every_path(all: [Choice], left: Amount, path: List<Size>) -> List<List<Size>> {
-  behind = path.last().map(index => all[index].kind) else choices.sheet
-  var paths = List<List<Size>>()
-  for index, choice in all {
-    if choice.kind == behind or not choice.amount.fits(left) { continue }
-    longer = path + [index]
-    if choice.layer.model is not :air { paths.push(longer) }
-    paths.append(every_path(all, left.minus(choice.amount), longer))
-  }
-
-  paths
 }
 
 // The plain version of the whole search: it offers every stack in turn, at its printed score.

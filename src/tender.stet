@@ -6,7 +6,7 @@ import cpu/simd512
 import ./absorption { Layers, Target }
 import ./backs { Node }
 import ./catalog { Catalog }
-import ./choices { Amount, Choice }
+import ./choices { Amount, Choice, Ending }
 import ./contest { Judge, best_score }
 import ./discs { Packed }
 import ./frontier { Bid, Frontier, Wall }
@@ -45,6 +45,8 @@ const min_batch = 16
 
 const max_waiting = 1024
 
+const any_ending: Ending = (0, 0)
+
 Tender is Referee {
   spec fn fits(self, judge: Judge) -> Bool {
     (every bid in @waiting { bid_fits(bid, judge.choices, judge.room) })
@@ -67,7 +69,7 @@ Tender is Referee {
 
   simd fn is_hopeful(self, front: Front, back: [Packed], least: Amount) -> Bool {
     simd512.enable()
-    @least_area(front, back, front.used.plus(least)) is not none
+    @least_area(front, back, @frontier.most_area(front.used.plus(least), any_ending)) is not none
   }
 
   simd fn keep_hopeful(edit self, front: Front, edit nodes: List<u32>, all: [Node]) {
@@ -76,7 +78,8 @@ Tender is Referee {
     for at in 0..nodes.size {
       node = all[Int(nodes[at])]
       nodes[hopeful] = nodes[at]
-      hopeful += Int(@least_area(front, node.discs, front.used.plus(node.least)) is not none)
+      most = @frontier.most_area(front.used.plus(node.least), node.ending)
+      hopeful += Int(@least_area(front, node.discs, most) is not none)
     }
 
     nodes.truncate(hopeful)
@@ -91,7 +94,7 @@ Tender is Referee {
     judge: Judge,
   ) {
     simd512.enable()
-    area = @least_area(front, last, front.used) else return
+    area = @least_area(front, last, @frontier.most_area(front.used, any_ending)) else return
     hope = Bid { area, used: front.used, order: path.reversed() }
     if @frontier.rules_out(hope) { return }
     @waiting.push(hope)
@@ -99,10 +102,9 @@ Tender is Referee {
   }
 }
 
-// Returns a floor under the area of the stacks that have this front and back and use at least this
-// much, or none if it leaves them no place. Nothing is known of a back that has no discs.
-inline fn Tender.least_area(self, front: Front, back: [Packed], least: Amount) -> Area? {
-  most = @frontier.most_area(least)
+// Returns a floor under the area of the stacks that have this front and back, or none if it's
+// over `most`. Nothing is known of a back that has no discs.
+inline fn Tender.least_area(self, front: Front, back: [Packed], most: Int) -> Area? {
   var area: Area = 1
   if back.is_empty() {
     return if area <= most { area } else { none }

@@ -1,0 +1,57 @@
+import random
+import ./models { Hundredths }
+import ./samples { draw }
+import ./stock { Material, Money, Offer }
+
+// Offers every stack in turn, at the area that its printed scores give.
+fn expect_every_offer(materials: [Material], room: Amount, needs: [Need], wall: Wall) {
+  all = choices.all(materials, needs.map(need => Target { frequency: need.frequency }), room)
+  orders = samples.every_path(all, room, [])
+  walls: List<Layers> = orders.map(order => order.reversed().map(at => all[at].layer))
+  var expected = Frontier(wall)
+  for index, scores in absorption.scores_at_each(walls, needs.map(need => need.frequency)) {
+    areas = List.filled_by(needs.size, at => needs[at].area(scores[at]))
+    if areas.any(area => area is none) { continue }
+    var used = choices.nothing
+    for at in orders[index] { used = used.plus(all[at].amount) }
+    area = areas.filter_map(each => each).max() else panic("there's a need")
+    expected.offer(Bid { area, used, order: orders[index] })
+  }
+
+  found = hold(all, room, needs, wall)
+  expect found.bids == expected.bids
+  if found.bids.is_empty() { expect found.least_over == expected.least_over }
+}
+
+// Pieces that are alike in price and thickness, on a small area, tie in every order.
+test "a stock that's full of ties gives the very bids that offering each stack gives" (seed: u32) {
+  set_time_limit(120s)
+  var rng = random.new(u64(seed))
+  (pieces, price) = (3 + rng.below(3), Money.units(100 * rng.below(2)))
+  materials = List.filled_by([9, 5, 4][pieces - 3], index => Material {
+    name: "m{index}",
+    model: if rng.below(6) == 0 { :air } else { :allard_champoux(draw(edit rng, 4000, 90_000)) },
+    offers: [Offer { thickness: 20 + 5 * (rng.below(5) / 4), price }],
+  })
+
+  needs = List.filled_by(1 + rng.below(2), octave => Need {
+    frequency: Hundredths.units(12_500 << octave),
+    lacking: draw(edit rng, 500, 20_000),
+  })
+
+  room = Amount { depth: 110, pieces, cost: Int.max_value() }
+  expect_every_offer(materials, room, needs, draw(edit rng, 5, 100))
+}
+
+// Nearly any five of these need less wall than any four, so a thread soon has too many waiting.
+test "a frontier that moves in the middle of a walk loses no bid" {
+  set_time_limit(120s)
+  materials = List.filled_by(10, index => Material {
+    name: "m{index}",
+    model: :allard_champoux(20_000 + 2000 * (index * 7 % 10)),
+    offers: [Offer { thickness: 20, price: Money.units(100 + index * 37 % 50) }],
+  })
+
+  needs = [Need { frequency: 125, lacking: 300_000 }]
+  expect_every_offer(materials, Amount { depth: 100, pieces: 5, cost: 1000 }, needs, each(1, 9000))
+}
