@@ -36,14 +36,27 @@ pub type Frontier {
   pub readonly least_over: Area? = none,
 }
   claim every bid in @bids { bid.area <= @wall }
+  claim if @least_over is some(area) { area > @wall }
   claim every k in 0..@bids.size, i in 0..k {
     @bids[i].area > @bids[k].area and @bids[i].total() < @bids[k].total()
   }
 
 pub fn Frontier.new(wall: Wall) -> Frontier { Frontier { wall } }
 
+// Whether a plan of this area and total has been done justice. If it fits the wall, one of the bids
+// is as cheap and needs no more. If it doesn't, something that needs no more wall has been offered.
+pub spec fn Frontier.matches(self, area: Int, total: Int) -> Bool {
+  if area <= @wall {
+    return @bids.any(held => held.area <= area and held.total() <= total)
+  }
+
+  not @bids.is_empty() or (@least_over is some(least) and least <= area)
+}
+
 // Whether offering it would change nothing that's shown.
 pub fn Frontier.rules_out(self, bid: Bid) -> Bool {
+  claim if result { @matches(bid.area, bid.total()) }
+
   if bid.area > @wall { return bid.area > @most_wall() }
   @bids.get(@bids.partition_point(held => held.area > bid.area)) is some(held) and held.covers(bid)
 }
@@ -55,6 +68,15 @@ fn Frontier.most_wall(self) -> Int {
 }
 
 pub fn Frontier.offer(edit self, take bid: Bid) {
+  // Nothing is made up, and neither this bid nor an earlier one gives way to a worse one.
+  claim @wall == old @wall
+  claim every held in @bids { held == old bid or (old @bids).has(held) }
+  claim @least_over == old @least_over or @least_over == (old bid).area
+  claim @matches((old bid).area, (old bid).total())
+  claim every area: Int, total: Int {
+    if (old self).matches(area, total) { @matches(area, total) }
+  }
+
   if @rules_out(bid) { return }
   if bid.area > @wall {
     @least_over = bid.area
@@ -66,13 +88,33 @@ pub fn Frontier.offer(edit self, take bid: Bid) {
 }
 
 pub fn Frontier.merge(edit self, other: Frontier) {
-  for bid in other.bids { @offer(bid) }
+  require other.wall == @wall
+  claim @wall == old @wall
+  claim every held in @bids { (old @bids).has(held) or other.bids.has(held) }
+  claim every area: Int, total: Int {
+    if (old self).matches(area, total) or other.matches(area, total) { @matches(area, total) }
+  }
+
+  for at, bid in other.bids {
+    invariant every done in other.bids[..at] { @matches(done.area, done.total()) }
+    invariant every area: Int, total: Int {
+      if (old self).matches(area, total) { @matches(area, total) }
+    }
+
+    @offer(bid)
+  }
+
   if other.least_over is some(area) and area <= @most_wall() { @least_over = area }
 }
 
 // Returns the largest area at which a stack may have a place, if it uses at least this much and has
 // this ending or a later one.
 pub fn Frontier.most_area(self, least: Amount, ending: Ending) -> Int {
+  // Whatever it shuts out is no cheaper than a bid that needs no more wall.
+  claim every area: Area, cost: Int {
+    if area > result and cost >= least.cost and least.cost >= 0 { @matches(area, area * cost) }
+  }
+
   // The bids before `next` cost less for each m², so these stacks have to need less wall than they
   // do. They also have to need less than `rival`, or else come to no more.
   next = @bids.partition_point(held => held.used.cost < least.cost)

@@ -9,7 +9,7 @@ data Case { materials: List<Material>, room: Room, limits: Limits, places: Place
 fn Case.outcome(self) -> Outcome { best(@materials, @room, @limits, @places) }
 
 // Whether 0.161 V / (0.161 V / now + S a) is at most each goal. The fractions are kept whole.
-fn Room.is_cured_by(self, area: Int, scores: [Score?]) -> Bool {
+fn Room.meets_goals(self, area: Int, scores: [Score?]) -> Bool {
   (top, bottom) = (i128(161 * @volume.units), i128(1000 * 100))
   for index, decay in @decays {
     // The room's absorption, over this denominator.
@@ -24,10 +24,10 @@ fn Room.is_cured_by(self, area: Int, scores: [Score?]) -> Bool {
 // Finds it by halving. With a score of 0.001, the largest room needs a third of a billion.
 fn Room.fewest(self, scores: [Score?]) -> Int? {
   var short = 0, enough = 1_000_000_000
-  if not @is_cured_by(enough, scores) { return none }
+  if not @meets_goals(enough, scores) { return none }
   while enough - short > 1 {
     middle = (short + enough) / 2
-    if @is_cured_by(middle, scores) { enough = middle } else { short = middle }
+    if @meets_goals(middle, scores) { enough = middle } else { short = middle }
   }
 
   enough

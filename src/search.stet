@@ -82,7 +82,7 @@ fn find(
   Outcome { best: ranked, compared }
 }
 
-spec fn Limits.are_kept_by(self, stack: [Piece], materials: [Material]) -> Bool {
+pub spec fn Limits.are_kept_by(self, stack: [Piece], materials: [Material]) -> Bool {
   cost = stack.sum(piece => stacks.listed_price(piece, materials))
   (every piece in stack { stacks.is_stocked(piece, materials) })
     and stack.sum(piece => piece.thickness) <= @depth

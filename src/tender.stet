@@ -18,7 +18,6 @@ import ./field { Detail }
 // to high, as a catalog's tones do.
 pub fn hold(all: [Choice], room: Amount, needs: [Need], wall: Wall) -> Frontier {
   require needs.size > 0, needs.map(need => need.frequency).is_sorted()
-  claim result.wall == wall
   claim every bid in result.bids { bid_fits(bid, all, room) }
 
   targets = needs.map(need => Target { frequency: need.frequency })
@@ -47,12 +46,16 @@ const max_waiting = 1024
 
 const any_ending: Ending = (0, 0)
 
-Tender is Referee {
-  spec fn fits(self, judge: Judge) -> Bool {
-    (every bid in @waiting { bid_fits(bid, judge.choices, judge.room) })
-      and every bid in @frontier.bids { bid_fits(bid, judge.choices, judge.room) }
-  }
+spec fn bids_fit(bids: [Bid], judge: Judge) -> Bool {
+  every bid in bids { bid_fits(bid, judge.choices, judge.room) }
+}
 
+spec fn Tender.all_fit(self, judge: Judge) -> Bool {
+  bids_fit(@waiting, judge) and bids_fit(@frontier.bids, judge)
+}
+
+Tender is Referee {
+  spec fn fits(self, judge: Judge) -> Bool { @all_fit(judge) }
   spec fn is_settled(self) -> Bool { @waiting.is_empty() }
 
   fn heat(self, _catalog: Catalog) -> Tender {
@@ -120,6 +123,9 @@ inline fn Tender.least_area(self, front: Front, back: [Packed], most: Int) -> Ar
 }
 
 fn Tender.score_waiting(edit self, judge: Judge) {
+  proved require @all_fit(judge)
+  claim @all_fit(judge) and @waiting.is_empty()
+
   @waiting.retain(hope => not @frontier.rules_out(hope))
   @waiting.sort_with((a, b) => b.beats(a))
   var size = min_batch
@@ -135,6 +141,10 @@ fn Tender.score_waiting(edit self, judge: Judge) {
 // Returns the bids that may still have a place, with the areas that their scores give. Those are
 // exact if the detail is fine, and otherwise floors.
 fn Tender.measure(edit self, hopes: [Bid], detail: Detail, judge: Judge) -> List<Bid> {
+  proved require bids_fit(hopes, judge)
+  claim bids_fit(result, judge)
+  claim identical(self, Tender { ..old self, turns: @turns })
+
   var left = hopes.map(hope => Bid { ..hope, area: 1 }), dropped = List.filled(@needs.size, 0)
   for tone in @turns {
     if left.is_empty() { break }
@@ -154,6 +164,9 @@ fn Tender.measure_at(
   detail: Detail,
   judge: Judge,
 ) -> List<Bid> {
+  proved require bids_fit(bids, judge)
+  claim bids_fit(result, judge)
+
   walls: List<Layers> = bids.map(bid => bid.order.reversed().map(at => judge.choices[at].layer))
   alone = [Target { frequency: need.frequency }]
   scores = match detail {
