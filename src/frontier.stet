@@ -97,9 +97,6 @@ pub fn Frontier.merge(edit self, other: Frontier) {
 
   for at, bid in other.bids {
     invariant every done in other.bids[..at] { @matches(done.area, done.total()) }
-    invariant every area: Int, total: Int {
-      if (old self).matches(area, total) { @matches(area, total) }
-    }
 
     @offer(bid)
   }

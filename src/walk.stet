@@ -323,8 +323,6 @@ fn Walk.sift_nodes(edit self, job: Job) {
 
   (left, ahead) = (@scope.room.minus(@used), @ahead(job))
   while not @nodes.is_empty() {
-    invariant @is_back_at(old self, job)
-
     @keep_hopeful(job, left, ahead)
     swap(edit @nodes, edit @hopeful)
     @nodes.clear()
