@@ -240,3 +240,35 @@ test "room refuses a frequency that's given twice" with scenarios {
     rows,
   )
 }
+
+// The board holds up to 2,858 Hz at 30 mm, and only to 714 Hz at 120 mm. The foam
+// is out of range only at 31.5 Hz, where the room needs no help.
+test "what's left out is named last, in the stock's order, and only if no thickness is in range"
+    with scenarios {
+  rows = [
+    "slats,perforated,6,9,,30,3",
+    "board,perforated,120,9,,1,20",
+    "board,perforated,30,99,,1,20",
+    "foam,miki,100,5,10000,,",
+    "dense,miki,50,1,90000,,",
+  ]
+
+  stdout = """
+    Areas are in m², and decays in seconds. Stacks read from room to wall, in mm.
+
+    #  Total  Area  Depth  Cost  Stack
+    1   5.00     1    100  5.00  foam:100
+
+      Hz    Now   Goal  #1
+    31.5  12.00  12.00  12.00*
+     800   1.00   0.50  0.15
+    1000   1.00   0.50  0.15
+
+    * Outside a model's stated range. The stack gets no credit there.
+    Left out, as out of range where the room needs help: slats, dense.
+
+    """
+
+  options = "--volume 1 --wall 1 --decay 31.5:12:12,800:1:0.5,1000:1:0.5"
+  expect_room(options, CommandResult { stdout }, rows)
+}
