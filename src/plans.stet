@@ -25,6 +25,15 @@ spec fn Room.is_cured_by(self, area: Int, scores: [Score?]) -> Bool {
     and every index, decay in @decays { decay.is_met(@volume, area, scores[index]) }
 }
 
+// Whether it has no score, and so no credit, exactly where one of its layers is out of range.
+spec fn Plan.is_scored_in_range(self, materials: [Material], room: Room) -> Bool {
+  @scores.size == room.decays.size and every index, score in @scores {
+    (score is none) == stacks.layers(@stack, materials).any(layer => {
+      not layer.model.range(layer.thickness).has(room.decays[index].frequency)
+    })
+  }
+}
+
 // Returns the fewest m² that meet every goal, or none if no area does. It's never less than one.
 fn Room.area(self, scores: [Score?]) -> Area? {
   require scores.size == @decays.size
@@ -64,6 +73,10 @@ pub fn best(materials: [Material], room: Room, limits: Limits, places: Places) -
     every k in 0..shown.size, i in 0..k { shown[k].area < shown[i].area }
   }
 
+  claim if result is :plans(shown) {
+    every plan in shown { plan.is_scored_in_range(materials, room) }
+  }
+
   needs = room.decays.filter_map(decay => decay.need(room.volume))
   if needs.is_empty() { return :already_met }
 
@@ -91,13 +104,7 @@ pub fn best(materials: [Material], room: Room, limits: Limits, places: Places) -
 fn Plan.new(take stack: Stack, area: Area, materials: [Material], room: Room) -> Plan {
   claim result.stack == old stack and result.area == area
   claim room.area(result.scores) == area and area <= room.wall
-
-  // It has no score, and so no credit, exactly where one of its layers is out of range.
-  claim every index, score in result.scores {
-    (score is none) == stacks.layers(result.stack, materials).any(layer => {
-      not layer.model.range(layer.thickness).has(room.decays[index].frequency)
-    })
-  }
+  claim result.is_scored_in_range(materials, room)
 
   walls = [stacks.layers(stack, materials)]
   scores = absorption.scores_at_each(walls, room.decays.map(decay => decay.frequency))[0]

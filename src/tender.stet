@@ -9,10 +9,10 @@ import ./catalog { Catalog }
 import ./choices { Amount, Choice, Ending }
 import ./contest { Judge, best_score }
 import ./discs { Packed }
+import ./field { Detail }
 import ./frontier { Bid, Frontier, Wall }
 import ./sabine { Area, Need }
 import ./walk { Front, Job, Referee }
-import ./field { Detail }
 
 // Returns the frontier of all the stacks that can be built from the choices. The needs go from low
 // to high, as a catalog's tones do.
