@@ -1,7 +1,10 @@
 # Notes
 
 ## Open questions
-None.
+- **Do the ten seconds have to cover a stock of near copies?** `room` stays exact, and so misses them
+  where billions of stacks nearly tie. 100 wools of 20 mm that are all within 5% of each other take
+  37 s for a boom in 8,000 m³. A supplier's list takes under a second. Stopping early would break
+  rule 7.
 
 ## Rules that must always hold
 1. Every stack that's proposed fits my depth, in whole millimeters, and my budget if I gave one.
@@ -47,4 +50,4 @@ None.
 - If no plan fits, `room` gives the least wall that would do, even if it's over 10,000 m². It says
   "no area is enough" if no stack within the other limits absorbs at each frequency that needs help.
 - With a 100-row stock, five pieces in 100 mm and eight frequencies, `room` answers within ten
-  seconds, whether or not a plan fits.
+  seconds, whether or not a plan fits, but for the question above.
