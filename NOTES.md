@@ -1,10 +1,11 @@
 # Notes
 
 ## Open questions
-- **Do the ten seconds have to cover a stock of near copies?** `room` stays exact, and so misses them
-  where billions of stacks nearly tie. 100 wools of 20 mm that are all within 5% of each other take
-  37 s for a boom in 8,000 m³. A supplier's list takes under a second. Stopping early would break
-  rule 7.
+- **How should the CSV flag a result that's outside a model's range?** It was asked for with plain
+  numbers, but rule 3 says that such a result is always flagged. So just those cells keep their `*`,
+  as in `0.048*`, and so does the score of a stack that's out of range at a target. A spreadsheet
+  takes them for text. A column of flags would leave them plain, but would change the first line,
+  and a warning on standard error wouldn't travel with the file.
 
 ## Rules that must always hold
 1. Every stack that's proposed fits my depth, in whole millimeters, and my budget if I gave one.
@@ -35,6 +36,12 @@
 - A frequency that's listed twice counts twice in `--hz`, and is refused in `--decay`. An option
   that's given twice is refused.
 - Out of range, Miki's model can give a negative absorption, which is printed as it is, with its `*`.
+- `--csv` gives the stacks that I'd see without it, in the same order, with the same depths, costs
+  and scores. A run that fails prints no CSV, and has the same message and exit code as without it.
+- In the CSV, a stack that's out of range at every target has just a `*` for its score. A value that
+  rounds to zero has no minus sign.
+- In the CSV, only a cell with a comma or a double quote is quoted, and each line ends with a newline
+  alone. A name is never altered, even if it begins with `=`, so that `predict` can read it back.
 - A material's name can't begin with `-`, or have a `+`, a `:` or a control character. Its rows have
   to agree on its model and properties, and can't repeat a thickness. A stock with no rows is refused.
 - Inputs are refused outside these limits: 1 to 20,000 Hz, 1 to 10,000 mm for a piece or a stack,
@@ -50,4 +57,4 @@
 - If no plan fits, `room` gives the least wall that would do, even if it's over 10,000 m². It says
   "no area is enough" if no stack within the other limits absorbs at each frequency that needs help.
 - With a 100-row stock, five pieces in 100 mm and eight frequencies, `room` answers within ten
-  seconds, whether or not a plan fits, but for the question above.
+  seconds, whether or not a plan fits. That needn't cover a stock of near copies, where it stays exact.
