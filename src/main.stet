@@ -7,6 +7,7 @@ import ./plans { Room }
 import ./quote
 import ./report
 import ./search { Limits }
+import ./spreadsheet
 import ./stacks
 import ./stock { Material }
 
@@ -25,7 +26,12 @@ fn predict(materials: [Material], written: [Text], given: Predict) -> Text {
     stacks.parse(text, materials) catch e { fail Failure.bad_input("\"{text}\": {e.message}") }
   })
 
-  report.render(stacks.rate(parsed, materials, targets, incidence), materials, targets, incidence)
+  rated = stacks.rate(parsed, materials, targets, incidence)
+  if given.csv {
+    return spreadsheet.render(rated, materials, targets, incidence)
+  }
+
+  report.render(rated, materials, targets, incidence)
 }
 
 fn propose(materials: [Material], given: Search) -> Text {

@@ -272,3 +272,92 @@ test "what's left out is named last, in the stock's order, and only if no thickn
   options = "--volume 1 --wall 1 --decay 31.5:12:12,800:1:0.5,1000:1:0.5"
   expect_room(options, CommandResult { stdout }, rows)
 }
+
+fn small_stock(glass: Int, rock: Int) -> Text {
+  """
+    material,model,thickness_mm,price,flow_resistivity,hole_mm,open_percent
+    air,air,25,1.30,,,
+    air,air,50,2.40,,,
+    glass,allard_champoux,25,3.20,{glass},,
+    glass,allard_champoux,50,5.60,{glass},,
+    rock,allard_champoux,40,7.90,{rock},,
+    microperf,perforated,1,34.00,,0.5,0.8
+
+    """
+}
+
+fn expect_run(command: Str, price_list: Str, expected: CommandResult) {
+  with_tool(() => {
+    write_file("stock.csv", price_list)
+    expect run_command(command) == expected
+  })
+}
+
+const usual_header = "stack,depth_mm,cost,score,50,63,80,100,125,160,200,250,315,400,500,630,800,1000,1250,1600,2000,2500,3150,4000,5000"
+
+fn csv_table(rows: [Str], header: Str = usual_header) -> CommandResult {
+  CommandResult { stdout: "{header}\n{rows.join("\n")}\n" }
+}
+
+test "the CSV has no score without targets, and no cost for what isn't stocked" with scenarios {
+  command = "predict stock.csv glass:50+air:50 rock:33 --csv"
+  rows = [
+    "glass:50+air:50,100,8.00,,0.048,0.073,0.111,0.161,0.227,0.319,0.416,0.518,0.621,0.716,0.788,0.845,0.885,0.907,0.914,0.907,0.905,0.933,0.945,0.948,0.956",
+    "rock:33,33,,,0.016,0.025,0.038,0.057,0.085,0.128,0.181,0.249,0.335,0.436,0.534,0.631,0.719,0.786,0.840,0.884,0.912,0.930,0.940,0.943,0.944",
+  ]
+
+  expect_run(command, small_stock(glass: 13000, rock: 32_000), csv_table(rows))
+}
+
+test "the CSV has a column for each target, once and in its place" with scenarios {
+  command = "predict stock.csv glass:25+glass:25 microperf:1+glass:25+air:25 --hz 6300,70.50:3,125,125 --angle 45 --csv"
+  header = "stack,depth_mm,cost,score,50,63,70.5,80,100,125,160,200,250,315,400,500,630,800,1000,1250,1600,2000,2500,3150,4000,5000,6300"
+  rows = [
+    "glass:25+glass:25,50,6.40,0.233,0.026,0.040,0.050,0.063,0.093,0.136,0.199,0.270,0.353,0.444,0.540,0.623,0.701,0.770,0.822,0.865,0.903,0.932,0.955,0.971,0.976,0.973,0.980",
+    "microperf:1+glass:25+air:25,51,38.50,0.063,0.019,0.031,0.038,0.049,0.076,0.116,0.183,0.273,0.399,0.573,0.785,0.952,0.983,0.823,0.600,0.405,0.255,0.170,0.117,0.087,0.097,0.069,0.032",
+  ]
+
+  expect_run(command, small_stock(glass: 8500, rock: 32_000), csv_table(rows, header))
+}
+
+test "the CSV quotes a name that has a comma or a double quote" with scenarios {
+  command = `predict stock.csv 'glass 2":50 + air:25' 'rock, dense:40' --hz 500 --angle 0 --csv`
+  price_list = small_stock(glass: 9500, rock: 31_000)
+    .replace("glass", `"glass 2"""`)
+    .replace("rock", `"rock, dense"`)
+  rows = [
+    `"glass 2"":50+air:25",75,6.90,0.698,0.023,0.036,0.057,0.085,0.126,0.188,0.263,0.353,0.461,0.582,0.698,0.813,0.913,0.976,0.997,0.965,0.903,0.885,0.963,0.939,0.937`,
+    `"rock, dense:40",40,7.90,0.551,0.012,0.020,0.031,0.048,0.073,0.114,0.167,0.237,0.330,0.441,0.551,0.659,0.757,0.832,0.888,0.931,0.951,0.954,0.946,0.947,0.975`,
+  ]
+
+  expect_run(command, price_list, csv_table(rows))
+}
+
+test "the CSV stars what's out of range, and a score that it's left out of" with scenarios {
+  with_tool(() => {
+    command = "predict stock.csv foam:50+air:44 foam:20 board:6+wool:60 --csv"
+    lines = run_command("{command} --hz 71.5,125:3").stdout.lines()
+    expect lines[1].starts_with("foam:50+air:44,94,13.50,0.145*,")
+    expect lines[3].starts_with("board:6+wool:60,66,,0.389,")
+    expect lines.map(line => line.count("*")) == [0, 6, 6, 4]
+
+    // Miki's model gives a little less than zero here.
+    expect run_command("{command} --hz 1").stdout.lines()[2].starts_with("foam:20,20,,*,0.000*,")
+  })
+}
+
+test "a prediction that fails prints no CSV" with scenarios {
+  expect_run(
+    "predict stock.csv glass:50 felt:10 --csv",
+    small_stock(glass: 9000, rock: 32_000),
+    refusal("\"felt:10\": it names a material that isn't in the stock"),
+  )
+}
+
+test "room doesn't take --csv" with scenarios {
+  expect_run(
+    "room stock.csv --depth 100 --volume 60 --wall 30 --decay 125:0.9:0.6 --csv",
+    small_stock(glass: 9000, rock: 32_000),
+    refusal("unknown option --csv (see --help)"),
+  )
+}

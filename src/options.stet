@@ -26,6 +26,7 @@ pub type Stacks = List<Text> where it.size > 0
 pub data Predict {
   hz: Targets?,     // the frequencies to score, each with an optional weight, as in 63,80:2,125
   angle: Degrees?,  // sound arrives at this angle from the normal, and not from all angles
+  csv: Bool,        // print one CSV table, with a line for each stack
 }
 
 pub Predict is cli.Cli { hz as "--hz LIST", angle as "--angle DEGREES" }

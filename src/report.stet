@@ -25,8 +25,7 @@ pub fn render(
   targets: [Target],
   incidence: Incidence,
 ) -> Text {
-  var frequencies = (third_octaves + targets.map(target => target.frequency)).sorted()
-  frequencies.dedup()
+  frequencies = curve_frequencies(targets)
   walls = rated.map(entry => stacks.layers(entry.stack, materials))
   curves = absorption.curves(walls, frequencies, incidence)
 
@@ -43,6 +42,13 @@ pub fn render(
   }
 
   sections.join("\n")
+}
+
+// Returns the third octaves and the targets, rising, each once.
+pub fn curve_frequencies(targets: [Target]) -> List<Hertz> {
+  var frequencies = (third_octaves + targets.map(target => target.frequency)).sorted()
+  frequencies.dedup()
+  frequencies
 }
 
 pub fn search_heading(compared: Count, limits: Limits) -> Text {
@@ -65,6 +71,11 @@ fn is_target(frequency: Hertz, targets: [Target]) -> Bool {
   targets.any(target => target.frequency == frequency)
 }
 
+// Such a curve's score gets a star.
+pub fn is_out_of_range_at_a_target(curve: [Point], targets: [Target]) -> Bool {
+  curve.any(point => is_target(point.frequency, targets) and not point.is_in_range)
+}
+
 pub fn hertz_text(frequency: Hundredths) -> Text { frequency.text().without_trailing_zeros() }
 
 fn summary(
@@ -75,8 +86,7 @@ fn summary(
 ) -> Text {
   var rows: List<List<Text>> = [["#", "Score", "Depth", "Cost", "Stack"]]
   for index, entry in rated {
-    is_partial =
-      curves[index].any(point => is_target(point.frequency, targets) and not point.is_in_range)
+    is_partial = is_out_of_range_at_a_target(curves[index], targets)
     score = entry.score.map(value => value.text()) else "-"
     rows.push([
       "{index + 1}",

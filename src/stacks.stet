@@ -72,8 +72,8 @@ pub fn layers(stack: [Piece], materials: [Material]) -> Layers {
   })
 }
 
-pub fn text(stack: [Piece], materials: [Material]) -> Text {
-  stack.map(piece => "{materials[piece.material].name}:{piece.thickness}").join(" + ")
+pub fn text(stack: [Piece], materials: [Material], separator: Str = " + ") -> Text {
+  stack.map(piece => "{materials[piece.material].name}:{piece.thickness}").join(separator)
 }
 
 pub table BadStack | message: Str {
