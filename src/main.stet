@@ -41,6 +41,9 @@ fn propose(materials: [Material], given: Search) -> Text {
   limits = Limits { depth: given.depth, pieces: given.pieces, budget: given.budget }
   outcome = search.best(materials, given.hz.list, incidence, limits, given.top)
   if outcome.best.is_empty() { fail Failure.nothing_found }
+  if given.csv {
+    return spreadsheet.render(outcome.best, materials, given.hz.list, incidence)
+  }
 
   report.search_heading(outcome.compared, limits)
     + report.render(outcome.best, materials, given.hz.list, incidence)

@@ -361,3 +361,64 @@ test "room doesn't take --csv" with scenarios {
     refusal("unknown option --csv (see --help)"),
   )
 }
+
+test "search's CSV has no count above it" with scenarios {
+  command = "search stock.csv --depth 100 --hz 63,80:2,125 --budget 20 --pieces 3 --top 2 --csv"
+  rows = [
+    "rock:40+glass:50,90,13.50,0.361,0.184,0.254,0.340,0.426,0.512,0.599,0.664,0.716,0.758,0.791,0.815,0.834,0.851,0.863,0.875,0.889,0.905,0.921,0.931,0.939,0.944",
+    "rock:40+rock:40,80,15.80,0.311,0.148,0.209,0.288,0.372,0.460,0.553,0.626,0.686,0.734,0.771,0.799,0.822,0.843,0.862,0.879,0.896,0.910,0.921,0.931,0.938,0.944",
+  ]
+
+  expect_run(command, small_stock(glass: 9500, rock: 36_000), csv_table(rows))
+}
+
+test "search's CSV has every stack in one table, with a tie going to the cheaper" with scenarios {
+  command = "search stock.csv --csv --depth 91 --hz 250,500 --angle 0 --pieces 3 --top 5"
+  rows = [
+    "microperf:1+glass:50+rock:40,91,47.50,0.834,0.083,0.129,0.199,0.291,0.413,0.578,0.733,0.863,0.930,0.905,0.805,0.661,0.511,0.391,0.296,0.216,0.160,0.117,0.082,0.052,0.038",
+    "microperf:1+glass:50+glass:25,76,42.80,0.816,0.057,0.089,0.140,0.209,0.305,0.447,0.606,0.776,0.918,0.955,0.855,0.672,0.483,0.348,0.257,0.208,0.197,0.117,0.069,0.061,0.035",
+    "microperf:1+air:50+rock:40,91,44.30,0.816,0.040,0.064,0.104,0.163,0.253,0.406,0.596,0.811,0.971,0.967,0.822,0.624,0.445,0.320,0.232,0.168,0.129,0.105,0.093,0.050,0.033",
+    "microperf:1+glass:50+air:25,76,40.90,0.800,0.044,0.069,0.109,0.166,0.249,0.381,0.540,0.728,0.905,0.970,0.871,0.675,0.477,0.338,0.245,0.193,0.206,0.125,0.064,0.059,0.034",
+    "microperf:1+glass:25+rock:40,66,45.10,0.796,0.045,0.071,0.113,0.172,0.258,0.391,0.546,0.717,0.867,0.929,0.875,0.736,0.565,0.421,0.307,0.215,0.154,0.108,0.074,0.054,0.039",
+  ]
+
+  expect_run(command, small_stock(glass: 7000, rock: 31_000), csv_table(rows))
+}
+
+test "a search that finds nothing prints no CSV" with scenarios {
+  message =
+    "no stack both fits the limits and is within its models' range at one of the frequencies"
+  expect_run(
+    "search stock.csv --depth 20 --hz 125 --csv",
+    small_stock(glass: 9000, rock: 32_000),
+    CommandResult { exit_code: 1, stderr: "absorber: {message}\n" },
+  )
+}
+
+test "each stack in search's CSV can be handed back to predict, which gives the same lines"
+    with scenarios {
+  options = each("--hz 100,160:2 --csv", "--hz 71.5,3000 --angle 30 --csv")
+  with_tool(() => {
+    found = run_command("search stock.csv --depth 100 --top 20 {options}")
+    written = found.stdout.lines()[1..].map(line => line.cut(',').0)
+    expect written.size == 20
+    expect run_command("predict stock.csv {written.join(" ")} {options}") == found
+  })
+}
+
+test "--csv doesn't change how a run fails" with scenarios {
+  command = each(
+    "search stock.csv --depth 100 --hz 125 --budget 2.99",
+    "search stock.csv --depth 100",
+    "search missing.csv --depth 100 --hz 125",
+    "predict bad.csv air:5",
+    "predict stock.csv",
+    "predict stock.csv wool:50 --angle 90",
+  )
+
+  with_tool(() => {
+    failed = run_command(command)
+    expect failed.exit_code != 0 and failed.stdout == ""
+    expect run_command("{command} --csv") == failed
+  })
+}

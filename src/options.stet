@@ -38,6 +38,7 @@ pub data Search {
   pieces: PieceCount = 4,  // the most pieces in a stack, counting air gaps
   budget: Price?,  // the most that a square meter may cost
   top: Places = 4,  // how many stacks to show
+  csv: Bool,  // print one CSV table, with a line for each stack
 }
 
 pub Search is cli.Cli {
