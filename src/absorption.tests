@@ -4,7 +4,9 @@ import ./models { HoleDiameter, Holes, Hundredths, OpenPercent, to_float }
 import ./plain
 import ./samples { draw, draw_layer }
 
-const tolerance = 0.001
+// What's shown has to be within 0.001, and rounding to the CSV's three decimals can use half of
+// that.
+const tolerance = 0.0005
 
 fn air(thickness: Millimeters) -> Layer { Layer { model: :air, thickness } }
 

@@ -2,27 +2,11 @@ import random
 import ./plain
 import ./samples
 
-// No two sheets touch, since `predict` refuses that and the search never builds it.
-fn draw_stack(edit rng: random.Rng, materials: [Material]) -> List<Piece> {
-  var stack = List<Piece>()
-  for _ in 0..1 + rng.below(3) {
-    material = rng.below(materials.size)
-    if stack.last() is some(front)
-        and not stacks.can_cover(materials[front.material].model, materials[material].model) {
-      continue
-    }
-
-    stack.push(Piece { material, thickness: samples.draw(edit rng, 1, 1000) })
-  }
-
-  stack
-}
-
 test "a value or a score has a star exactly when the plain version is out of range" (seed: u32) {
   var rng = random.new(u64(seed))
   materials = samples.draw_extreme_stock(edit rng, rows: 6, depth: 1000)
   targets = samples.draw_extreme_targets(edit rng)
-  given = List.filled_by(1 + rng.below(6), _ => draw_stack(edit rng, materials))
+  given = List.filled_by(1 + rng.below(6), _ => samples.draw_stack(edit rng, materials))
   walls = given.map(stack => stacks.layers(stack, materials))
   output = render(stacks.rate(given, materials, targets, :at(0)), materials, targets, :at(0))
   sections = output.split_text("\n\n").list()

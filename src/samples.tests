@@ -170,6 +170,22 @@ pub fn draw_extreme_targets(edit rng: random.Rng) -> List<Target> {
   })
 }
 
+// No two sheets touch, since `predict` refuses that and the search never builds it.
+pub fn draw_stack(edit rng: random.Rng, materials: [Material]) -> List<Piece> {
+  var stack = List<Piece>()
+  for _ in 0..1 + rng.below(3) {
+    material = rng.below(materials.size)
+    if stack.last() is some(front)
+        and not stacks.can_cover(materials[front.material].model, materials[material].model) {
+      continue
+    }
+
+    stack.push(Piece { material, thickness: draw(edit rng, 1, 1000) })
+  }
+
+  stack
+}
+
 // Returns every sequence of stocked pieces within the depth and the count, with its cost.
 pub fn every_stack(materials: [Material], depth: Int, pieces: Int) -> List<(Stack, Money)> {
   var found: List<(Stack, Money)> = [([], 0)]

@@ -1,3 +1,9 @@
+import csv
+import random
+import ./models { Hertz, Hundredths, to_float }
+import ./plain
+import ./samples
+
 test "only a comma or a double quote gets a cell quoted" {
   cell = each("", "a b", "it's", "a;b", "=a", "\\.", "laine é", "\u{feff}wool")
   expect line([cell, "1"]) == "{cell},1\n"
@@ -15,4 +21,64 @@ test "a value has three decimals, and a minus sign only if it's below zero as it
 
   expect point_cell(Point { frequency: 50, absorption, is_in_range: true }) == written
   expect point_cell(Point { frequency: 50, absorption, is_in_range: false }) == "{written}*"
+}
+
+// Draws from the whole of every range, with names that are hard to write in a cell.
+fn draw_named_stock(edit rng: random.Rng) -> List<Material> {
+  endings = ["", `"`, ", dense", ` "a,b"`, " é"]
+  var materials = samples.draw_extreme_stock(edit rng, rows: 6, depth: 1000)
+  for edit material in materials { material.name.add(endings[rng.below(endings.size)]) }
+  materials
+}
+
+test "each line has the depth, cost and score that the table has, and a stack that reads back" (
+  seed: u32,
+) {
+  var rng = random.new(u64(seed))
+  materials = draw_named_stock(edit rng)
+  targets = samples.draw_extreme_targets(edit rng)
+  given = List.filled_by(1 + rng.below(6), _ => samples.draw_stack(edit rng, materials))
+  rated = stacks.rate(given, materials, targets, :at(0))
+  sections = report.render(rated, materials, targets, :at(0)).split_text("\n\n").list()
+  rows = csv.rows(render(rated, materials, targets, :at(0)), ',')
+
+  expect rows[0][4..].map(cell => cell[..])
+    == sections[2].lines()[1..].map(line => { line.trim_prefix(">").words().list()[0] })
+
+  expect rows.size == 1 + given.size
+  for index, row in rows[1..] {
+    shown = sections[1].lines()[1 + index].words().list()
+    expect row[3] == shown[1].trim_prefix("-") and row[1] == shown[2]
+    expect row[2] == if shown[3] == "not" { "" } else { shown[3] }
+    if stacks.can_cover(materials[given[index][given[index].size - 1].material].model, none) {
+      expect stacks.parse(row[0], materials) == given[index]
+    } else {
+      expect stacks.parse(row[0], materials) fails :blocked_holes
+    }
+  }
+}
+
+test "a value is within 0.001 of the plain version, and has a star exactly when it's out of range" (
+  seed: u32,
+) {
+  var rng = random.new(u64(seed))
+  materials = draw_named_stock(edit rng)
+  targets = samples.draw_extreme_targets(edit rng)
+  given = List.filled_by(1 + rng.below(6), _ => samples.draw_stack(edit rng, materials))
+  degrees = rng.below(90)
+  rated = stacks.rate(given, materials, targets, :at(degrees))
+  rows = csv.rows(render(rated, materials, targets, :at(degrees)), ',')
+  for index, row in rows[1..] {
+    wall = stacks.layers(given[index], materials)
+    is_trusted = targets.all(target => plain.is_in_range(wall, target.frequency))
+    expect row[3].ends_with("*") == not is_trusted
+    expect row.size == rows[0].size
+    for column in 4..row.size {
+      frequency: Hertz = Hundredths.read(rows[0][column]) else panic("a label is a frequency")
+      value = row[column].trim_suffix("*").to_float() else panic("a cell is a number")
+      expected = plain.absorption_at(wall, to_float(frequency), F64(degrees).to_radians())
+      expect (value - expected).abs() <= 0.001
+      expect row[column].ends_with("*") == not plain.is_in_range(wall, frequency)
+    }
+  }
 }
