@@ -42,6 +42,10 @@ fn score_cell(score: Score?, is_partial: Bool) -> Text {
 
 // Out of range, the number keeps its star, so that it can't be charted as one to be trusted.
 fn point_cell(point: Point) -> Text {
+  // It's the number alone in range, and is never without its star outside.
+  claim if point.is_in_range { result == F64(point.absorption).round_to(3).to_fixed(3) }
+  claim point.is_in_range or result.ends_with("*")
+
   // Rounding first keeps a tiny negative number from being written as -0.000.
   number = F64(point.absorption).round_to(3).to_fixed(3)
   if point.is_in_range { number } else { "{number}*" }
