@@ -33,6 +33,13 @@ awk -F, '
   END { exit bad || stacks != 100 }
 ' stock.csv out
 
+# The table's stacks, depths, costs and scores, to compare with the CSV's.
+awk '/^ *[0-9]+  .*:/ {
+  stack = ""
+  for (i = 5; i <= NF; i++) stack = stack $i
+  print stack "," $3 "," $4 "," $2
+}' out > summary
+
 "$PROGRAM" search stock.csv --depth 10000 --pieces 2 --hz 1,45,11000,20000 > out
 "$PROGRAM" predict stock.csv board1:1+wool8:1+air:9998 --hz 1,20000 --angle 89 >> out
 "$PROGRAM" predict stock.csv "$(yes wool1:1+air:1 | head -n 5000 | paste -sd+ -)" --angle 0 >> out
@@ -41,3 +48,13 @@ awk -F, '
 "$PROGRAM" predict stock.csv board1:1+air:9999 --hz 20000 >> out
 "$PROGRAM" predict stock.csv "$(yes board1:1+air:1 | head -n 5000 | paste -sd+ -)" --hz 20000 >> out
 if grep -iE 'nan|inf' out; then exit 1; fi
+
+# The CSV has the most stacks that a search shows, as the table has them, and predict reads them back.
+"$PROGRAM" search stock.csv --depth 100 --hz $hz --top 100 --csv > found.csv
+cut -d, -f1-4 found.csv | tail -n +2 | diff - summary
+"$PROGRAM" predict stock.csv $(cut -d, -f1 summary) --hz $hz --csv | diff - found.csv
+
+# It has a line for each of many stacks, and for the longest.
+longest=$(yes wool1:1+air:1 | head -n 5000 | paste -sd+ -)
+"$PROGRAM" predict stock.csv $(seq -f wool1:%g 10000) "$longest" --hz 1,20000 --angle 89 --csv > out
+awk -F, 'NF != 27 || /NaN|Inf/ { bad = 1 } END { exit bad || NR != 10002 }' out
