@@ -79,8 +79,20 @@ fn report_error(exit_code: u8, message: Str) -> u8 {
   io.report(exit_code, "absorber: {system.unquoted_line(message)}")
 }
 
+// `reject_repeats` covers only the options that take a value. What follows -- is never an option.
+fn read_command() -> Command {
+  command = cli.read<Command>("absorber", reject_repeats: true)
+  args = Env.args()
+  end = args.find_where(arg => arg == "--") else args.size
+  if args[..end].count(arg => arg == "--csv") > 1 {
+    fail cli.invalid("absorber", "--csv was given twice")
+  }
+
+  command
+}
+
 fn main() -> u8 {
-  command = cli.read<Command>("absorber", reject_repeats: true) catch e { return cli.report(e) }
+  command = read_command() catch e { return cli.report(e) }
   run(command) catch failure {
     return match failure {
       :nothing_found => report_error(

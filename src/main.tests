@@ -79,6 +79,8 @@ test "an option that's given twice is refused, so that neither value is lost" wi
     ("search stock.csv --depth 100 --hz 63 --budget 10 --budget 50", "--budget"),
     ("predict stock.csv wool:50 --hz 63 wool:25 --hz 4000", "--hz"),
     ("predict stock.csv wool:50 --angle 0 --angle 45", "--angle"),
+    ("predict stock.csv --csv wool:50 --csv", "--csv"),
+    ("search stock.csv --depth 100 --hz 63 --csv --csv", "--csv"),
   )
 
   with_tool(() => {
@@ -420,5 +422,13 @@ test "--csv doesn't change how a run fails" with scenarios {
     failed = run_command(command)
     expect failed.exit_code != 0 and failed.stdout == ""
     expect run_command("{command} --csv") == failed
+  })
+}
+
+test "a stock whose file is named --csv doesn't count as the option" with scenarios {
+  with_tool(() => {
+    write_file("--csv", samples.price_list)
+    expect run_command("predict --csv -- --csv wool:50")
+      == run_command("predict stock.csv wool:50 --csv")
   })
 }
