@@ -53,3 +53,59 @@ README.md or NOTES.md names each of these, and each was seen.
   into `predict`. Output to a full disk or a closed descriptor exits with 3.
 - A stock of 1,020 rows (9 s), 2,000 frequencies (4 s), and rooms with stocks that are all free, all
   one price, or only sheets and gaps (each under a second). A stock of near copies took 58 s.
+
+## 2027-01-09, a second review, at f37f580
+Two bugs: a long wait, and a wrong count. No wrong stack, score, plan or panic was seen. The code is
+the same as in the review above, so its bug is still open.
+
+### Bug: `room` takes minutes on the example supplier's list, to show one thin piece
+    tmp/main room examples/supplier.csv --depth 200 --pieces 6 --top 1 --volume 8000 --wall 3000 \
+      --decay 1000:1.5:1,2000:1.5:1,4000:1.5:0.8
+
+**The right answer** is 1,349 m² of `wool3:10` for 2671.02, and seconds would do. Even a perfect
+absorber would need 752 m² here, so no stack that costs over 3.55 a m² can be cheaper. With
+`--budget 5` added, the program gives that plan in under 0.1 s.
+
+**It took 219 s** to give the same plan, on four cores with AVX-512, and 7 s with `--pieces 5`. This
+is outside the ten seconds' promise, which is for five pieces in 100 mm. But it needs no unusual
+stock, and README.md's only times for a supplier's list in `room` are 0.02 to 0.7 s.
+
+### Bug: "Compared N stacks" counts a layer once for each of several ways to cut it
+    printf '%s\n' material,model,thickness_mm,price,flow_resistivity \
+      glass,allard_champoux,50,5.60,9000 glass,allard_champoux,100,11.90,9000 > tmp/two.csv
+    tmp/main search tmp/two.csv --depth 100 --hz 125 --top 100
+
+**The right answer** is "Compared 2 stacks", for 50 and 100 mm of glass. NOTES.md says that stacks
+that differ only in how a layer is cut into pieces count as one.
+
+**It printed "Compared 3 stacks",** and then listed all that there are, which is two. With 11.00 in
+place of 11.90 it prints 2, though there's no budget. Only the count is wrong, so the harm is small.
+
+| Search | Printed | Different stacks |
+|-|-|-|
+| README.md's first example | 8,156 | 8,155 |
+| examples/stock.csv, `--depth 200 --hz 125` | 35,084 | 34,628 |
+| tmp/two.csv, `--depth 10000 --pieces 10000 --hz 125` | 10,200 | 200 |
+
+### For the owner to decide
+- **A search in the treble is far slower than README.md's table suggests.** The table gives 0.12 and
+  1.5 s for five pieces of examples/supplier.csv in 200 mm. With `--hz 500,1000,2000,4000` that took
+  7 s, and with `--hz 2000,2500,3150,4000,5000,6300` it took 33 and 40 s. README.md says that a search
+  is slower when very many stacks come close to the best, but not that ordinary treble does this.
+
+### What else was tried
+- 276 drawn searches and rooms on full-size stocks, of up to 216 million stacks each, against a
+  separate program that visits every stack and has `predict` score those that come close. The scores,
+  costs, order, areas and least wall agreed. That program starts from 48 angles, so it could miss a
+  stack that's only good through a very narrow resonance.
+- 2,861 drawn searches and rooms, each with AVX-512, without it, and on one core. All three printed
+  the same bytes, ties and all.
+- 916 stacks of up to four sheets, over gaps of up to 1.6 m or wool, against a separate sum over
+  20,000 angles or more. Each printed score was within 0.0005.
+- About 2,000 timed runs on the two example stocks. Those within the ten seconds' promise, all on
+  examples/supplier.csv, each took under 4 s. Eighteen others took longer, all with five pieces in
+  150 mm or more, and nearly all in the treble.
+- Options that are misspelled, empty, signed, at their limits or written with `=`, and names that
+  begin or end with unusual spaces. Each was read rightly or refused.
+- A room with 496 frequencies (4 s), and `--pieces 10000` in 10,000 mm with 1 mm pieces and a small
+  budget (3 s, but 1.6 GB).
