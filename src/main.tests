@@ -432,3 +432,36 @@ test "a stock whose file is named --csv doesn't count as the option" with scenar
       == run_command("predict stock.csv wool:50 --csv")
   })
 }
+
+test "a name that a spreadsheet would take for a formula is refused, in every command"
+    with scenarios {
+  header = "material,model,thickness_mm,price,flow_resistivity"
+  glass = "glass,allard_champoux,50,5.60,9000"
+  (rows, line) = each(
+    ("{glass}\n=1*2,allard_champoux,50,5.60,19000", 3),
+    ("\"  @SUM(1,2)\",allard_champoux,50,5.60,19000\n{glass}", 2),
+  )
+
+  command = each(
+    "search stock.csv --depth 50 --hz 125 --csv",
+    "search stock.csv --depth 50 --hz 125",
+    "predict stock.csv glass:50 --csv",
+    "predict stock.csv glass:50",
+    "room stock.csv --depth 50 --volume 60 --wall 30 --decay 125:0.9:0.6",
+  )
+
+  rule = "can't be empty, begin with -, = or @, or have a +, a : or a control character"
+  expect_run(
+    command,
+    "{header}\n{rows}\n",
+    refusal("stock.csv: line {line}: a material's name {rule}"),
+  )
+}
+
+test "a name with an = or an @ further in is written as it is" with scenarios {
+  with_tool(() => {
+    write_file("stock.csv", samples.price_list.replace("wool", "rock@32k").replace("foam", "d=40"))
+    lines = run_command("predict stock.csv rock@32k:50 d=40:50+rock@32k:25 --csv").stdout.lines()
+    expect lines[1].starts_with("rock@32k:50,") and lines[2].starts_with("d=40:50+rock@32k:25,")
+  })
+}
