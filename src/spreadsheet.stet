@@ -2,7 +2,7 @@
 import ./absorption { Point, Score, Target }
 import ./field { Incidence }
 import ./report
-import ./stacks { Rated }
+import ./stacks { Piece, Rated }
 import ./stock { Material }
 
 pub fn render(
@@ -26,13 +26,20 @@ pub fn render(
 
 fn cells(entry: Rated, curve: [Point], materials: [Material], targets: [Target]) -> List<Text> {
   summary: List<Text> = [
-    stacks.text(entry.stack, materials, separator: "+"),
+    stack_cell(entry.stack, materials),
     "{stacks.depth(entry.stack)}",
     stacks.cost(entry.stack, materials).map(cost => cost.text()) else "",
     score_cell(entry.score, report.is_out_of_range_at_a_target(curve, targets)),
   ]
 
   summary + curve.map(point => point_cell(point))
+}
+
+fn stack_cell(stack: [Piece], materials: [Material]) -> Text {
+  // A spreadsheet never takes it for a formula.
+  claim result.is_empty() or result[0] is not '=' | '@' | '+' | '-'
+
+  stacks.text(stack, materials, separator: "+")
 }
 
 fn score_cell(score: Score?, is_partial: Bool) -> Text {

@@ -1,5 +1,6 @@
 import csv
 import random
+import unicode
 import ./models { Hertz, Hundredths, to_float }
 import ./plain
 import ./samples
@@ -27,7 +28,10 @@ test "a value has three decimals, and a minus sign only if it's below zero as it
 fn draw_named_stock(edit rng: random.Rng) -> List<Material> {
   endings = ["", `"`, ", dense", ` "a,b"`, " é"]
   var materials = samples.draw_extreme_stock(edit rng, rows: 6, depth: 1000)
-  for edit material in materials { material.name.add(endings[rng.below(endings.size)]) }
+  for edit material in materials {
+    material.name = material.name + endings[rng.below(endings.size)]
+  }
+
   materials
 }
 
@@ -79,6 +83,22 @@ test "a value is within 0.001 of the plain version, and has a star exactly when 
       expected = plain.absorption_at(wall, to_float(frequency), F64(degrees).to_radians())
       expect (value - expected).abs() <= 0.001
       expect row[column].ends_with("*") == not plain.is_in_range(wall, frequency)
+    }
+  }
+}
+
+test "whatever a stock calls a material, its stack doesn't begin as a formula does" {
+  marks = ["", " ", "\t", "\u{a0}", "\u{3000}", "\"", ",", "=", "@", "+", "-", "a"]
+  for first in marks {
+    for second in marks {
+      name = "{first}{second}1".replace("\"", "\"\"")
+      materials = stock.parse("material,model,thickness_mm,price\n\"{name}\",air,5,1\n") catch _ {
+        continue
+      }
+
+      rated = [Rated { stack: [Piece { material: 0, thickness: 5 }], score: none }]
+      cell = csv.rows(render(rated, materials, [], :at(0)), ',')[1][0]
+      expect cell[0] is not '=' | '@' | '+' | '-' and unicode.trim(cell)[0] is not '=' | '@'
     }
   }
 }

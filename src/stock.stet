@@ -10,7 +10,10 @@ pub type Price = Money where 0 <= it <= 1_000_000_000
 
 pub data Offer { thickness: Millimeters, price: Price }
 
-pub data Material { name: Text, model: Model, offers: List<Offer> }
+// A stack's cell in the CSV begins with a name, and a spreadsheet would take these for a formula.
+pub type Name = Text where it.size > 0 and it[0] is not '=' | '@' | '+' | '-'
+
+pub data Material { name: Name, model: Model, offers: List<Offer> }
 
 // No thickness is listed twice.
 pub spec fn Material.has_one_price_each(self) -> Bool {
