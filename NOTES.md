@@ -1,11 +1,7 @@
 # Notes
 
 ## Open questions
-- **How should the CSV flag a result that's outside a model's range?** It was asked for with plain
-  numbers, but rule 3 says that such a result is always flagged. So just those cells keep their `*`,
-  as in `0.048*`, and so does the score of a stack that's out of range at a target. A spreadsheet
-  takes them for text. A column of flags would leave them plain, but would change the first line,
-  and a warning on standard error wouldn't travel with the file.
+None.
 
 ## Rules that must always hold
 1. Every stack that's proposed fits my depth, in whole millimeters, and my budget if I gave one.
@@ -19,6 +15,7 @@
 7. No plan that I could have built is cheaper than one I'm shown while needing no more wall, and the
    list stops early only when none needs less. Stacks with an air gap in front don't count.
 8. A value outside a model's range never shortens a decay or changes a plan.
+9. No stack in the CSV begins with `=`, `@`, `+` or `-`.
 
 ## Other rules
 - Scores are rounded to 0.001 before they're compared. A tie goes to the cheaper stack, then the
@@ -41,9 +38,11 @@
 - In the CSV, a stack that's out of range at every target has just a `*` for its score. A value that
   rounds to zero has no minus sign.
 - In the CSV, only a cell with a comma or a double quote is quoted, and each line ends with a newline
-  alone. A name is never altered, even if it begins with `=`, so that `predict` can read it back.
-- A material's name can't begin with `-`, or have a `+`, a `:` or a control character. Its rows have
-  to agree on its model and properties, and can't repeat a thickness. A stock with no rows is refused.
+  alone. A name is never altered, so that `predict` can read it back.
+- A material's name can't begin with `-`, `=` or `@`, even after spaces, or have a `+`, a `:` or a
+  control character. Before `=` or `@`, that goes for Unicode's other spaces too.
+- A material's rows have to agree on its model and properties, and can't repeat a thickness. A stock
+  with no rows is refused.
 - Inputs are refused outside these limits: 1 to 20,000 Hz, 1 to 10,000 mm for a piece or a stack,
   100 to 10,000,000 Pa·s/m², holes of 0.05 to 100 mm, 0.01 to 78% open, prices up to a billion,
   weights up to a million, and 100 stacks shown. Frequencies, holes and prices have up to two decimals.

@@ -1,5 +1,6 @@
 // The materials that can be bought, read from a CSV price list with a row for each thickness.
 import csv
+import unicode
 import ./models {
   FlowResistivity, HoleDiameter, Holes, Hundredths, Millimeters, Model, OpenPercent,
 }
@@ -28,7 +29,7 @@ pub fn Material.price(self, thickness: Millimeters) -> Price? {
 }
 
 pub table Problem   | message: Str {
-  bad_name          | "a material's name can't be empty, begin with -, or have a +, a : or a control character"
+  bad_name          | "a material's name can't be empty, begin with -, = or @, or have a +, a : or a control character"
   needs_resistivity | "a porous material needs a flow_resistivity, and no hole_mm or open_percent"
   needs_holes       | "a perforated sheet needs a hole_mm and an open_percent, and no flow_resistivity"
   needs_nothing     | "air has no flow_resistivity, hole_mm or open_percent"
@@ -62,11 +63,12 @@ data Row {
 
 Row is csv.Csv
 
-// A name has to survive being printed in a stack, and passed back on the command line.
-fn is_name(name: Str) -> Bool {
-  not name.is_empty()
-    and not name.starts_with("-")
-    and not name.chars.any(c => c is '+' | ':' or c.is_unsafe_to_print())
+// A name has to survive being printed in a stack, and passed back on the command line. The reader
+// trims only ASCII's spaces, and a spreadsheet may trim the others from a formula.
+fn read_name(text: Str) -> Name? {
+  if text.chars.any(c => c is '+' | ':' or c.is_unsafe_to_print()) { return none }
+  if unicode.trim(text).get(0) is some('=' | '@') { return none }
+  Name.of(text)
 }
 
 fn Row.to_model(self) -> Model {
@@ -85,10 +87,9 @@ fn add_row(edit materials: Map<Text, Material>, row: Row) {
   proved require every _, material in materials { material.has_one_price_each() }
   claim every _, material in materials { material.has_one_price_each() }
 
-  if not is_name(row.material) { fail Problem.bad_name }
+  name = read_name(row.material) else fail Problem.bad_name
   model = row.to_model()
-  edit material =
-    materials.get_or_insert(row.material, Material { name: row.material, model, offers: [] })
+  edit material = materials.get_or_insert(name, Material { name, model, offers: [] })
   if material.model != model { fail Problem.changed_material }
   if material.price(row.thickness_mm) is not none { fail Problem.repeated_offer }
   material.offers.push(Offer { thickness: row.thickness_mm, price: row.price })

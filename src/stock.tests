@@ -23,6 +23,9 @@ test "a row that makes no sense is refused with its line" {
     ("a+b,air,10,0,,,", Problem.bad_name),
     ("a:b,air,10,0,,,", Problem.bad_name),
     ("-a,air,10,0,,,", Problem.bad_name),
+    ("=a,air,10,0,,,", Problem.bad_name),
+    (" @a,air,10,0,,,", Problem.bad_name),
+    ("\u{a0}=a,air,10,0,,,", Problem.bad_name),
     ("a\u{1b},air,10,0,,,", Problem.bad_name),
     ("gap,air,10,0,9000,,", Problem.needs_nothing),
     ("felt,miki,10,0,,,", Problem.needs_resistivity),
