@@ -465,3 +465,59 @@ test "a name with an = or an @ further in is written as it is" with scenarios {
     expect lines[1].starts_with("rock@32k:50,") and lines[2].starts_with("d=40:50+rock@32k:25,")
   })
 }
+
+const wool_header = "material,model,thickness_mm,price,flow_resistivity\n"
+
+// Expects a search's count, and then the first rows of its table.
+fn expect_compared(options: Str, price_list: Str, count: Str, rows: [Str]) {
+  with_tool(() => {
+    write_file("stock.csv", price_list)
+    lines = run_command("search stock.csv {options}").stdout.lines()
+    expect lines[0] == "Compared {count}." and lines[4..][..rows.size] == rows
+  })
+}
+
+test "a layer counts once, however it can be cut" with scenarios {
+  price_list =
+    "{wool_header}glass,allard_champoux,50,5.60,9000\nglass,allard_champoux,100,11.90,9000\n"
+  expect_compared(
+    "--depth 100 --hz 125 --top 100",
+    price_list,
+    "2 stacks of up to 4 pieces in 100 mm",
+    ["1  0.395    100  11.20  glass:50 + glass:50", "2  0.157     50   5.60  glass:50", ""],
+  )
+
+  expect_compared(
+    "--depth 10000 --pieces 10000 --hz 125 --angle 0 --top 1",
+    price_list,
+    "200 stacks of up to 10000 pieces in 10000 mm",
+    [],
+  )
+}
+
+test "the README's first search has the count that it gives" with scenarios {
+  expect_compared(
+    "--depth 100 --hz 63,80:2,125 --budget 50 --top 3",
+    example_stock.utf8_lossy(),
+    "8,155 stacks of up to 4 pieces in 100 mm, for at most 50.00",
+    [
+      "1  0.682     97  46.30  plywood:6 + air:10 + plywood:6 + rock:75",
+      "2  0.679     93  49.00  plywood:12 + rock:25 + plywood:6 + glass:50",
+      "3  0.675     98  48.80  plywood:12 + rock:40 + pegboard:6 + rock:40",
+    ],
+  )
+}
+
+test "a stack counts if one way of cutting it keeps both the pieces and the budget" with scenarios {
+  rows = [
+    "glass,allard_champoux,25,2.00,9000", "glass,allard_champoux,50,5.00,9000", "air,air,25,1.00,",
+    "air,air,50,3.00,",
+  ]
+
+  expect_compared(
+    "--depth 100 --hz 125 --pieces 3 --budget 7.50 --top 1",
+    wool_header + rows.join("\n"),
+    "10 stacks of up to 3 pieces in 100 mm, for at most 7.50",
+    ["1  0.267     75  6.00  glass:25 + glass:25 + glass:25"],
+  )
+}
