@@ -1,38 +1,66 @@
 import random
-import ./models { Range }
-import ./samples
+import ./absorption { Layers }
+import ./plain
+import ./samples { draw }
+import ./stacks
+import ./stock { Material, Money, Offer }
 
-// The plain version, which visits every stack, from the wall outward.
-fn visited(all: [Choice], targets: [Target], left: Amount, behind: Kind, range: Range) -> Int {
-  var total = 0
-  for choice in all {
-    shared = range.overlap(choice.range)
-    if choice.kind == behind or not choice.amount.fits(left) { continue }
-    if not targets.any(target => shared.has(target.frequency)) { continue }
-    total += Int(choice.layer.model is not :air)
-    total += visited(all, targets, left.minus(choice.amount), choice.kind, shared)
+// The plain version, which builds every stack from stocked pieces and has none of the search's
+// slabs. Those that have the same layers are one.
+fn different_stacks(materials: [Material], targets: [Target], room: Amount) -> Int {
+  var seen = Set<Layers>()
+  for (stack, cost) in samples.every_stack(materials, room.depth, room.pieces) {
+    if cost.units > room.cost or not samples.is_worth_building(stack, materials) { continue }
+    layers = stacks.layers(stack, materials)
+    if targets.any(target => plain.is_in_range(layers, target.frequency)) { seen.add(layers) }
   }
 
-  total
+  seen.size
 }
 
-test "the count is what visiting every stack gives" (seed: u32) {
+fn expect_count(materials: [Material], targets: [Target], room: Amount, few_steps: Size) {
+  all = choices.all(materials, targets, room)
+  expected = different_stacks(materials, targets, room)
+  expect count(all, targets, room) == Count { stacks: expected }
+
+  // One that runs out of steps says so, and is never too high.
+  hurried = count(all, targets, room, max_steps: few_steps)
+  expect if hurried.is_exact { hurried.stacks == expected } else { hurried.stacks <= expected }
+}
+
+test "the count is that of the different stacks that can be built" (seed: u32) {
+  set_time_limit(120s)
   var rng = random.new(u64(seed))
   materials = samples.draw_stock(edit rng, rows: 10)
   targets = samples.draw_targets(edit rng)
   room = Amount {
-    depth: samples.draw(edit rng, 20, 300),
+    depth: draw(edit rng, 20, 300),
     pieces: 1 + rng.below(5),
-    cost: samples.draw(edit rng, 100, 30_000),
+    cost: draw(edit rng, 100, 30_000),
   }
 
-  all = choices.all(materials, targets, room)
-  stacks = visited(all, targets, room, choices.sheet, models.every_frequency)
-  expect count(all, targets, room) == Count { stacks }
+  expect_count(materials, targets, room, draw(edit rng, 1, 10_000))
+}
 
-  // One that runs out of steps says so, and is never too high.
-  hurried = count(all, targets, room, max_steps: samples.draw(edit rng, 1, 10_000))
-  expect if hurried.is_exact { hurried.stacks == stacks } else { hurried.stacks <= stacks }
+// Thicker pieces are mostly dearer for each mm, so the pieces and the budget pull against each
+// other.
+test "it's so where most layers can be cut in several ways" (seed: u32) {
+  set_time_limit(120s)
+  var rng = random.new(u64(seed))
+  pieces = 2 + rng.below(6)
+  (kinds, sizes) = [(4, 4), (4, 4), (3, 3), (2 + rng.below(2), 3), (2, 3), (2, 2)][pieces - 2]
+  materials = List.filled_by(kinds, index => Material {
+    name: "m{index}",
+    model: samples.draw_model(edit rng),
+    offers: List.filled_by(sizes, size => Offer {
+      thickness: 10 * (size + 1),
+      price: Money.units((size + 1) * (size + 1 + rng.below(3))),
+    }),
+  })
+
+  cost = if rng.below(4) == 0 { Int.max_value() } else { draw(edit rng, 2 * pieces, 12 * pieces) }
+  room = Amount { depth: draw(edit rng, 10 * pieces, 30 * pieces), pieces, cost }
+  expect_count(materials, samples.draw_targets(edit rng), room, draw(edit rng, 1, 1000))
 }
 
 test "a ledger counts what's within a depth and a cost, across its pages" {

@@ -67,7 +67,7 @@ pub fn draw_wall(edit rng: random.Rng) -> List<Layer> {
 }
 
 // Draws something that a supplier might sell.
-fn draw_model(edit rng: random.Rng) -> Model {
+pub fn draw_model(edit rng: random.Rng) -> Model {
   match rng.below(6) {
     0 => :miki(draw(edit rng, 1000, 70_000))
     1 | 2 => :allard_champoux(draw(edit rng, 1000, 70_000))
