@@ -16,12 +16,15 @@ None.
    list stops early only when none needs less. Stacks with an air gap in front don't count.
 8. A value outside a model's range never shortens a decay or changes a plan.
 9. No stack in the CSV begins with `=`, `@`, `+` or `-`.
+10. The count of stacks is never more than the number of different stacks within my limits, and is
+    exactly that unless it says "at least".
 
 ## Other rules
 - Scores are rounded to 0.001 before they're compared. A tie goes to the cheaper stack, then the
   thinner, and then the one with fewer pieces. If that's a tie too, the order is the same on every run.
 - The number of stacks that were compared includes those that were ruled out without being scored.
-  If there are too many to count quickly, it says "at least".
+  A stack counts if any one way of cutting it keeps both the number of pieces and the budget. One
+  that could never be proposed doesn't. If there are too many to count quickly, it says "at least".
 - A stack gets no credit at a frequency where it's out of range, and stays in the running. One
   that's out of range at every target has no score, and is never proposed.
 - Stacks that differ only in how a layer is cut into pieces count as one, and the cheapest is shown.

@@ -13,7 +13,8 @@ pub data Count { stacks: Int, is_exact: Bool = true }
 // counting stops after this many steps, which take under a second.
 const step_limit = 400_000_000
 
-// A stack counts if some target is within the range of all its slabs.
+// A stack counts if some target is within the range of all its layers, and some way to cut them
+// into pieces fits the room. It counts once, however many do.
 pub fn count(
   all: [Choice],
   targets: [Target],
@@ -60,43 +61,87 @@ fn is_edge(choice: Choice, frequency: Hertz, neighbor: Hertz?) -> Bool {
   choice.range.has(frequency) and not (neighbor is some(other) and choice.range.has(other))
 }
 
-// A slab, or the slabs that finish a stack, with the kind of the one in front.
-data Part { amount: Amount, kind: Kind }
+// A layer, with the `amount` that it uses in the fewest pieces. The nth of its `savings` is the
+// most that comes off its cost if it may have n pieces more. A front has savings in the same way.
+data Part { amount: Amount, kind: Kind, can_begin: Bool, savings: List<Int> = [] }
+
+// `cuts` has a layer's choices, each in more pieces and cheaper than the one before.
+fn Part.new(cuts: [Choice], is_cost_limited: Bool) -> Part {
+  var part = Part { amount: cuts[0].amount, kind: cuts[0].kind, can_begin: cuts[0].can_begin() }
+  if not is_cost_limited { return part }
+  for cut in cuts[1..] {
+    extra = cut.amount.pieces - part.amount.pieces
+    part.savings.grow_to(extra - 1, saved(part.savings, extra - 1))
+    part.savings.push(part.amount.cost - cut.amount.cost)
+  }
+
+  part
+}
+
+// Returns the most that's saved with up to this many extra pieces.
+inline fn saved(savings: [Int], extra: Int) -> Int {
+  if savings.is_empty() or extra == 0 { 0 } else { savings[min(extra, savings.size) - 1] }
+}
+
+// Returns the savings of two parts that share up to `spare` extra pieces.
+fn shared_savings(a: [Int], b: [Int], spare: Size) -> List<Int> {
+  List.filled_by(min(a.size + b.size, spare), index => {
+    var most = 0, extra = index + 1
+    for own in max(extra - b.size, 0)..=min(extra, a.size) {
+      most = max(most, saved(a, own) + saved(b, extra - own))
+    }
+
+    most
+  })
+}
+
+// The layers that finish a stack, with the kind of the one in front.
+data Back { amount: Amount, kind: Kind }
 
 // Backs of two pieces are listed only if there can't be more than this many.
 const max_backs = 1 << 20
 
-// `finishes[n - 1]` has the backs of up to n pieces. `parts` is the slabs, thinnest first.
-data Census { parts: List<Part>, finishes: List<Finishes> }
+// `finishes[n - 1]` has the backs of up to n pieces. `parts` is the layers, thinnest first, and
+// `lasts` those that can finish a stack in one piece, cheapest first.
+data Census { parts: List<Part>, lasts: List<Part>, finishes: List<Finishes> }
 
-// Each slab that can be in front gets an equal share of the steps, so every run stops at one count.
+// Each layer that can be in front gets an equal share of the steps, so every run stops at one
+// count.
 fn count_stacks(all: [Choice], room: Amount, max_steps: Size) -> Count {
-  parts = all.map(choice => Part { amount: choice.amount, kind: choice.kind })
+  is_cost_limited = all.any(choice => choice.amount.cost > room.cost / room.pieces)
+  parts = all.chunks_by(choice => choice.layer).map(cuts => Part(cuts, is_cost_limited))
   singles = parts.filter(part => part.amount.pieces == 1)
-  var finishes = [Finishes(singles.filter(part => part.kind != choices.sheet))].list()
+  lasts = singles.filter(part => part.kind != choices.sheet).sorted_by(part => part.amount.cost)
+  var finishes = [Finishes(lasts.map(last => Back { amount: last.amount, kind: last.kind }))].list()
   if room.pieces > 3 and singles.size * singles.size <= max_backs {
-    finishes.push(Finishes(backs_of_two(parts, singles, room)))
+    finishes.push(Finishes(backs_of_two(parts, singles, lasts, room)))
   }
 
-  census = Census { parts, finishes }
-  firsts = all.filter(choice => choice.can_begin())
+  census = Census { parts, lasts, finishes }
+  firsts = census.parts.filter(part => part.can_begin)
   counts = parallel.map(firsts, first => {
     var steps = max_steps / firsts.size
-    ways = census.ways_to_finish(first.kind, room.minus(first.amount), edit steps)
-    Count { stacks: Int(first.can_end()) + ways, is_exact: steps >= 0 }
+    ways = census.ways_from(first.kind, room.minus(first.amount), first.savings, edit steps)
+    Count { stacks: ways, is_exact: steps >= 0 }
   })
 
   Count { stacks: counts.sum(each => each.stacks), is_exact: counts.all(each => each.is_exact) }
 }
 
-fn backs_of_two(parts: [Part], singles: [Part], room: Amount) -> List<Part> {
-  var backs = parts.filter(part => part.amount.pieces <= 2 and part.kind != choices.sheet)
-  for last in singles {
-    if last.kind == choices.sheet { continue }
+// Each has the least that it can cost in two pieces.
+fn backs_of_two(parts: [Part], singles: [Part], lasts: [Part], room: Amount) -> List<Back> {
+  var backs = List<Back>()
+  for part in parts {
+    if part.amount.pieces > 2 or part.kind == choices.sheet { continue }
+    cost = part.amount.cost - saved(part.savings, 2 - part.amount.pieces)
+    backs.push(Back { amount: Amount { ..part.amount, cost }, kind: part.kind })
+  }
+
+  for last in lasts {
     for part in singles {
       amount = part.amount.plus(last.amount)
       if part.kind != last.kind and amount.fits(room) {
-        backs.push(Part { amount, kind: part.kind })
+        backs.push(Back { amount, kind: part.kind })
       }
     }
   }
@@ -104,20 +149,67 @@ fn backs_of_two(parts: [Part], singles: [Part], room: Amount) -> List<Part> {
   backs
 }
 
-// Counts the ways to put at least one more slab behind one of the kind `ahead`, up to the wall. It
-// leaves out the rest once `steps` is below 0.
-simd fn Census.ways_to_finish(self, ahead: Kind, left: Amount, edit steps: Int) -> Int {
-  if left.pieces == 0 { return 0 }
-  if left.pieces <= @finishes.size { return @finishes[left.pieces - 1].count(ahead, left) }
+// Counts the stacks that have one front, which ends in a layer of the kind `ahead` and may be the
+// whole stack. In its fewest pieces it leaves `left`, whose cost may be below 0 until its savings
+// are counted.
+inline fn Census.ways_from(
+  self,
+  ahead: Kind,
+  left: Amount,
+  savings: [Int],
+  edit steps: Int,
+) -> Int {
+  if left.cost + saved(savings, left.pieces) < 0 { return 0 }
+  alone = Int(ahead != choices.sheet)
+  if left.pieces == 0 { return alone }
+  if left.pieces > @finishes.size {
+    return alone + @ways_to_finish(ahead, left, savings, edit steps)
+  }
 
+  listed = @finishes[left.pieces - 1].count(ahead, left)
+  alone + listed + @lasts_that_need(saved(savings, left.pieces - 1), ahead, left)
+}
+
+// With two pieces left, counts the backs that are only affordable if the front takes one of them,
+// and so saves this much.
+inline fn Census.lasts_that_need(self, saving: Int, ahead: Kind, left: Amount) -> Int {
+  if saving == 0 { return 0 }
+  var total = 0
+  for last in @lasts[@lasts.partition_point(last => last.amount.cost <= left.cost)..] {
+    if last.amount.cost > left.cost + saving { break }
+    is_listed = last.amount.cost - saved(last.savings, 1) <= left.cost
+    total += Int(last.kind != ahead and last.amount.depth <= left.depth and not is_listed)
+  }
+
+  total
+}
+
+// Counts the ways to put at least one more layer behind a front, up to the wall. It leaves out the
+// rest once `steps` is below 0.
+simd fn Census.ways_to_finish(
+  self,
+  ahead: Kind,
+  left: Amount,
+  savings: [Int],
+  edit steps: Int,
+) -> Int {
   var ways = 0
   for part in @parts {
     if part.amount.depth > left.depth { break }  // The rest are thicker.
     steps -= 1
     if steps < 0 { break }
-    if part.kind == ahead or not part.amount.fits(left) { continue }
-    ways += Int(part.kind != choices.sheet)
-    ways += @ways_to_finish(part.kind, left.minus(part.amount), edit steps)
+    if part.kind == ahead or part.amount.pieces > left.pieces { continue }
+
+    rest = left.minus(part.amount)
+    if part.savings.is_empty() or rest.pieces == 0 {
+      ways += @ways_from(part.kind, rest, savings, edit steps)
+    } else if savings.is_empty() {
+      ways += @ways_from(part.kind, rest, part.savings, edit steps)
+    } else {
+      steps -= min(savings.size, rest.pieces) * min(part.savings.size, rest.pieces)
+      shared = shared_savings(savings, part.savings, rest.pieces)
+      ways += @ways_from(part.kind, rest, shared, edit steps)
+    }
   }
 
   ways
@@ -126,7 +218,7 @@ simd fn Census.ways_to_finish(self, ahead: Kind, left: Amount, edit steps: Int) 
 // Some backs, all together and by the kind that's in front.
 type Finishes { all: Ledger, by_kind: List<Ledger> }
 
-fn Finishes.new(take backs: List<Part>) -> Finishes {
+fn Finishes.new(take backs: List<Back>) -> Finishes {
   backs.sort_by_int(back => back.amount.cost)
   var by_kind = List<List<Amount>>()
   for back in backs {

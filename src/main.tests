@@ -490,7 +490,7 @@ test "a layer counts once, however it can be cut" with scenarios {
   expect_compared(
     "--depth 10000 --pieces 10000 --hz 125 --angle 0 --top 1",
     price_list,
-    "200 stacks of up to 10000 pieces in 10000 mm",
+    "200 stacks of up to 10,000 pieces in 10000 mm",
     [],
   )
 }

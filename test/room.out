@@ -1,4 +1,4 @@
-Compared 215,147,517 stacks of up to 5 pieces in 100 mm, for at most 90.00.
+Compared 214,957,828 stacks of up to 5 pieces in 100 mm, for at most 90.00.
 Sound arrives from all angles. Stacks read from room to wall, in mm.
 
  #  Score  Depth   Cost  Stack

@@ -1,4 +1,4 @@
-Compared 111 stacks of up to 4 pieces in 100 mm, for at most 25.00.
+Compared 89 stacks of up to 4 pieces in 100 mm, for at most 25.00.
 Sound arrives from all angles. Stacks read from room to wall, in mm.
 
 #  Score  Depth   Cost  Stack
