@@ -123,5 +123,13 @@ pub fn Frontier.most_area(self, least: Amount, ending: Ending) -> Int {
     return rival.area - Int(loses_ties)
   }
 
-  if i128(most) * least.cost <= rival.total() { most } else { Int(rival.total() / least.cost) }
+  affordable(most, least.cost, rival.total())
 }
+
+// Returns the largest area, up to `most`, that comes to no more than the total at this cost.
+pub inline fn affordable(most: Int, cost: Int, total: i128) -> Int {
+  if i128(most) * cost <= total { most } else { Int(total / cost) }
+}
+
+// Returns the total of the bid in this place, where the first is 1.
+pub fn Frontier.total_at(self, place: Int) -> i128? { @bids.get(place - 1).map(bid => bid.total()) }

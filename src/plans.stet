@@ -84,7 +84,7 @@ pub fn best(materials: [Material], room: Room, limits: Limits, places: Places) -
   targets = needs.map(need => Target { frequency: need.frequency })
   all = choices.all(materials, targets, limits.room())
     .filter(choice => needs.all(need => choice.range.has(need.frequency)))
-  found = tender.hold(all, limits.room(), needs, room.wall)
+  found = tender.hold(all, limits.room(), needs, room.wall, places)
   if found.bids.is_empty() {
     return if found.least_over is some(area) { :needs_wall(area) } else { :no_area }
   }

@@ -14,21 +14,29 @@ import ./frontier { Bid, Frontier, Wall }
 import ./sabine { Area, Need }
 import ./walk { Front, Job, Referee }
 
-// Returns the frontier of all the stacks that can be built from the choices. The needs go from low
-// to high, as a catalog's tones do.
-pub fn hold(all: [Choice], room: Amount, needs: [Need], wall: Wall) -> Frontier {
+pub type BidCount = Int where it >= 1
+
+// Returns a frontier that begins with the first `wanted` bids among all the stacks that can be
+// built from the choices. The needs go from low to high, as a catalog's tones do.
+pub fn hold(all: [Choice], room: Amount, needs: [Need], wall: Wall, wanted: BidCount) -> Frontier {
   require needs.size > 0, needs.map(need => need.frequency).is_sorted()
   claim every bid in result.bids { bid_fits(bid, all, room) }
 
   targets = needs.map(need => Target { frequency: need.frequency })
+  job = Job(Judge { choices: all, targets, incidence: :diffuse, room }, :on_each_target)
   var tender = Tender {
     needs,
     turns: List.filled_by(needs.size, at => at),
     frontier: Frontier(wall),
+    reach: wanted,
   }
 
-  Job(Judge { choices: all, targets, incidence: :diffuse, room }, :on_each_target).run(edit tender)
-  tender.frontier
+  loop {
+    tender.cap = tender.frontier.total_at(tender.reach)
+    job.run(edit tender)
+    if tender.is_sure_of(wanted) { return tender.frontier }
+    tender.reach *= 2
+  }
 }
 
 pub spec fn bid_fits(bid: Bid, all: [Choice], room: Amount) -> Bool {
@@ -37,7 +45,33 @@ pub spec fn bid_fits(bid: Bid, all: [Choice], room: Amount) -> Bool {
 
 // A bid that's waiting needs at least its area, and maybe more. One need is enough to rule a stack
 // out, so `turns` has their positions with the likeliest first.
-type Tender { needs: List<Need>, turns: List<Size>, frontier: Frontier, waiting: List<Bid> = [] }
+//
+// The last plans, which need the least wall, are by far the hardest to be sure of, and are seldom
+// shown. So a walk passes over any stack whose total is above `cap`, which is the lowest that the
+// bid in place `reach` has had between its passes.
+type Tender {
+  needs: List<Need>,
+  turns: List<Size>,
+  frontier: Frontier,
+  reach: BidCount,
+  cap: i128? = none,
+  waiting: List<Bid> = [],
+}
+
+// One find can push out several bids, and then those that move up may have been passed over.
+fn Tender.is_sure_of(self, wanted: BidCount) -> Bool {
+  cap = @cap else return true
+  @frontier.total_at(wanted) is some(total) and total <= cap
+}
+
+inline fn Tender.most_area(self, least: Amount, ending: Ending) -> Int {
+  most = @frontier.most_area(least, ending)
+  if @cap is some(cap) { frontier.affordable(most, least.cost, cap) } else { most }
+}
+
+fn is_out(bid: Bid, found: Frontier, cap: i128?) -> Bool {
+  bid.total() > (cap else bid.total()) or found.rules_out(bid)
+}
 
 // Scoring this many at once shares enough of their layers.
 const min_batch = 16
@@ -59,7 +93,7 @@ Tender is Referee {
   spec fn is_settled(self) -> Bool { @waiting.is_empty() }
 
   fn heat(self, _catalog: Catalog) -> Tender {
-    Tender { needs: @needs, turns: @turns, frontier: @frontier }
+    Tender { needs: @needs, turns: @turns, frontier: @frontier, reach: @reach, cap: @cap }
   }
 
   fn merge(edit self, take heat: Tender) {
@@ -68,11 +102,15 @@ Tender is Referee {
   }
 
   fn review(edit self, judge: Judge) { @score_waiting(judge) }
-  fn settle(edit self, judge: Judge) { @score_waiting(judge) }
+
+  fn settle(edit self, judge: Judge) {
+    @score_waiting(judge)
+    if @frontier.total_at(@reach) is some(total) { @cap = min(total, @cap else total) }
+  }
 
   simd fn is_hopeful(self, front: Front, back: [Packed], least: Amount) -> Bool {
     simd512.enable()
-    @least_area(front, back, @frontier.most_area(front.used.plus(least), any_ending)) is not none
+    @least_area(front, back, @most_area(front.used.plus(least), any_ending)) is not none
   }
 
   simd fn keep_hopeful(edit self, front: Front, edit nodes: List<u32>, all: [Node]) {
@@ -81,7 +119,7 @@ Tender is Referee {
     for at in 0..nodes.size {
       node = all[Int(nodes[at])]
       nodes[hopeful] = nodes[at]
-      most = @frontier.most_area(front.used.plus(node.least), node.ending)
+      most = @most_area(front.used.plus(node.least), node.ending)
       hopeful += Int(@least_area(front, node.discs, most) is not none)
     }
 
@@ -97,9 +135,9 @@ Tender is Referee {
     judge: Judge,
   ) {
     simd512.enable()
-    area = @least_area(front, last, @frontier.most_area(front.used, any_ending)) else return
+    area = @least_area(front, last, @most_area(front.used, any_ending)) else return
     hope = Bid { area, used: front.used, order: path.reversed() }
-    if @frontier.rules_out(hope) { return }
+    if is_out(hope, @frontier, @cap) { return }
     @waiting.push(hope)
     if @waiting.size >= max_waiting { @score_waiting(judge) }
   }
@@ -126,14 +164,14 @@ fn Tender.score_waiting(edit self, judge: Judge) {
   proved require @all_fit(judge)
   claim @all_fit(judge) and @waiting.is_empty()
 
-  @waiting.retain(hope => not @frontier.rules_out(hope))
+  @waiting.retain(hope => not is_out(hope, @frontier, @cap))
   @waiting.sort_with((a, b) => b.beats(a))
   var size = min_batch
   while not @waiting.is_empty() {
     batch = @waiting.split_off(max(@waiting.size - size, 0))
     sifted = @measure(batch, :sifting(judge.room.depth), judge)
     for bid in take @measure(sifted, :fine, judge) { @frontier.offer(bid) }
-    @waiting.retain(hope => not @frontier.rules_out(hope))
+    @waiting.retain(hope => not is_out(hope, @frontier, @cap))
     size = min(4 * size, max_waiting)
   }
 }
@@ -179,7 +217,7 @@ fn Tender.measure_at(
   for index, bid in take bids {
     area = need.area(scores[index]) else continue
     measured = Bid { ..bid, area: max(bid.area, area) }
-    if not @frontier.rules_out(measured) { left.push(measured) }
+    if not is_out(measured, @frontier, @cap) { left.push(measured) }
   }
 
   left

@@ -18,9 +18,11 @@ fn expect_every_offer(materials: [Material], room: Amount, needs: [Need], wall: 
     expected.offer(Bid { area, used, order: orders[index] })
   }
 
-  found = hold(all, room, needs, wall)
-  expect found.bids == expected.bids
-  if found.bids.is_empty() { expect found.least_over == expected.least_over }
+  for wanted in [1, 2, 4, expected.bids.size + 1] {
+    found = hold(all, room, needs, wall, wanted)
+    expect found.bids.first_items(wanted) == expected.bids.first_items(wanted)
+    if found.bids.is_empty() { expect found.least_over == expected.least_over }
+  }
 }
 
 // Pieces that are alike in price and thickness, on a small area, tie in every order.
@@ -54,4 +56,18 @@ test "a frontier that moves in the middle of a walk loses no bid" {
 
   needs = [Need { frequency: 125, lacking: 300_000 }]
   expect_every_offer(materials, Amount { depth: 100, pieces: 5, cost: 1000 }, needs, each(1, 9000))
+}
+
+// In up to two pieces, the first bids are 40 mm of the thin wool and then the thick. Three thin
+// pieces push out both, and the dear wool moves up, though it comes to far more than either did.
+test "a bid that was passed over is found if those before it are pushed out" {
+  materials = stock.parse("""
+    material,model,thickness_mm,price,flow_resistivity
+    thin,allard_champoux,20,1,20000
+    thick,allard_champoux,50,5,20001
+    dear,allard_champoux,15,100,60000
+    """)
+
+  needs = [Need { frequency: 125, lacking: 30_000 }]
+  expect_every_offer(materials, Amount { depth: 60, pieces: 4, cost: 100_000 }, needs, 1000)
 }
