@@ -40,6 +40,10 @@ fn Tone.new(frequency: Hertz, share: F64, incidence: Incidence, depth: Millimete
   }
 
   blocks = (4.0 + phase / (0.05 * F64(lanes))).to_int_clamped(1, max_blocks)
+  Tone.in_steps(frequency, share, phase, blocks)
+}
+
+fn Tone.in_steps(frequency: Hertz, share: F64, phase: F64, blocks: Size) -> Tone {
   steps = blocks * lanes - 1
   cosines = List.filled_by(blocks, block => {
     var row = [0.0; lanes]
@@ -48,6 +52,12 @@ fn Tone.new(frequency: Hertz, share: F64, incidence: Incidence, depth: Millimete
   })
 
   Tone { frequency, share, phase, cosines, steps }
+}
+
+// Returns a tone of a diffuse field with enough angles to be cut into this many blocks of bands,
+// which come out nearly even.
+pub fn Tone.sampled_for(self, blocks: Size) -> Tone {
+  Tone.in_steps(@frequency, @share, @phase, max(@cosines.size, 3 * blocks))
 }
 
 fn Tone.cosine(self, angle: Size) -> F64 { @cosines[angle / lanes][angle % lanes] }
@@ -65,7 +75,8 @@ fn Tone.cut(self, count: Size) -> List<Size> {
 }
 
 // `ends` has each tone's bands. They take the lanes in order, and any lanes left over have no
-// weight. `slack` and `gain` are the two limits above, for all the bands together.
+// weight. `slack` and `gain` are the two limits above, for all the bands together. If the tones are
+// kept apart, each has one of the `spans`.
 pub type Bands {
   ends: List<List<Size>>,
   weights: List<Row>,
@@ -73,7 +84,11 @@ pub type Bands {
   pub readonly probes: List<Probe>,
   slack: F64 where 0.0 <= it <= 1.0,
   gain: F64 where 1.0 <= it <= 2.0,
+  spans: List<Span> = [],
 }
+
+// The blocks that a tone has to itself, with the two limits and the margin for just those.
+data Span { start: Size, end: Size, slack: F64, gain: F64, margin: F64 }
 
 // A tone of average weight has about `fineness` bands, or twice that if the depth is over a sixth
 // of its wavelength, since layers then change more with the angle.
@@ -92,21 +107,36 @@ pub fn Bands.new(tones: [Tone], fineness: F64) -> Bands {
   Bands.ending_at(ends, tones)
 }
 
-// Gives each tone this many blocks to itself, and the whole weight, so that each can have a ceiling
-// of its own. Even the lowest tone of a diffuse field has enough angles for three.
-pub fn Bands.apart(tones: [Tone], blocks: Size) -> Bands {
-  alone =
-    tones.map(tone => Bands.ending_at([tone.cut(blocks * lanes)], [Tone { ..tone, share: 1.0 }]))
-  ends = alone.map(bands => bands.ends[0])
-  if ends.any(each => each.size != blocks * lanes) { panic("each tone's bands fill its blocks") }
-  Bands {
-    weights: alone.flat_map(bands => bands.weights),
-    room: alone.flat_map(bands => bands.room),
-    probes: probes(tones, ends),
-    slack: alone.map(bands => bands.slack).max() else panic("there's a tone"),
-    gain: alone.map(bands => bands.gain).max() else panic("there's a tone"),
-    ends,
+// Gives each tone its number of blocks to itself, and the whole weight, so that each can have a
+// ceiling of its own. Even the lowest tone of a diffuse field has enough angles for three.
+pub fn Bands.apart(tones: [Tone], blocks: [Size]) -> Bands {
+  require blocks.size == tones.size
+
+  var all = Bands { ends: [], weights: [], room: [], probes: [], slack: 0.0, gain: 1.0 }
+  for index, tone in tones {
+    alone = Bands.ending_at([tone.cut(blocks[index] * lanes)], [Tone { ..copy tone, share: 1.0 }])
+    if alone.ends[0].size != blocks[index] * lanes { panic("each tone's bands fill its blocks") }
+    (start, end) = (all.blocks(), all.blocks() + blocks[index])
+    all.spans.push(Span {
+      start,
+      end,
+      slack: alone.slack,
+      gain: alone.gain,
+      margin: alone.margin(),
+    })
+
+    all.ends.extend(alone.ends)
+    all.weights.extend(alone.weights)
+    all.room.extend(alone.room)
   }
+
+  all.probes = if blocks.max() == blocks.min() {
+    probes(tones, all.ends)
+  } else {
+    close_probes(tones, all.spans)
+  }
+
+  all
 }
 
 fn Bands.ending_at(take ends: List<List<Size>>, tones: [Tone]) -> Bands {
@@ -137,10 +167,27 @@ fn probes(tones: [Tone], ends: [List<Size>]) -> List<Probe> {
     tone = (2 * index + 1) * tones.size * 11 / (40 * probe_count)
     Probe {
       band: ends[..tone].sum(each => each.size) + ends[tone].size / 2,
-      usual: F32(min(0.7 * tones[tone].phase, 1.0)),
+      usual: tones[tone].usual_admittance(),
     }
   })
 }
+
+// The tones that have the most blocks are those that decide, so they get the probes.
+fn close_probes(tones: [Tone], spans: [Span]) -> List<Probe> {
+  most = spans.map(span => span.end - span.start).max() else panic("there's a tone")
+  closest = List
+    .filled_by(tones.size, tone => tone)
+    .filter(tone => spans[tone].end - spans[tone].start == most)
+  List.filled_by(probe_count, index => {
+    tone = closest[index % closest.size]
+    Probe {
+      band: spans[tone].start * lanes + most * lanes * (index + 2) / (probe_count + 2),
+      usual: tones[tone].usual_admittance(),
+    }
+  })
+}
+
+fn Tone.usual_admittance(self) -> F32 { F32(min(0.7 * @phase, 1.0)) }
 
 data Band { weight: F64, cosine: F64, variance: F64, gain: F64 }
 
@@ -208,16 +255,20 @@ pub inline fn Bands.least_missed(self, fronts: [Fronts], backs: [Packed]) -> Row
   sums
 }
 
-// The same for one tone, if the bands keep the tones apart.
-pub inline fn Bands.least_missed_at(self, tone: Size, fronts: [Fronts], backs: [Packed]) -> F32 {
-  blocks = @ends[tone].size / lanes
+// Returns the most that's absorbed at one tone with these fronts and backs, if the bands keep the
+// tones apart.
+pub inline fn Bands.ceiling_at(self, tone: Size, fronts: [Fronts], backs: [Packed]) -> F64 {
+  span = @spans[tone]
   var sums = [F32(0); lanes]
-  for block in tone * blocks..(tone + 1) * blocks {
+  for block in span.start..span.end {
     fronts[block].add_least_missed(backs[block].unpack(), @weights[block], edit sums)
   }
 
-  transfers.total(sums)
+  absorbed = 1.0 - F64(transfers.total(sums))
+  min(absorbed + span.slack, absorbed * span.gain) + span.margin
 }
+
+pub fn Bands.tones(self) -> Size { @ends.size }
 
 // A layer's own and mutual admittances at each of a tone's angles.
 data Sweep { own: List<Complex>, mutual: List<Complex> }
@@ -274,7 +325,8 @@ inline fn resonates(layer: Layer, tone: Tone, start: Size, end: Size) -> Bool {
 
 const anywhere = Circle { center: Complex(0.0), radius: 1e15 }
 
-// Returns the layer's discs for each of several ways to cut the tones into bands.
+// Returns the layer's discs for each of several ways to cut the tones, or the first few, into
+// bands.
 pub simd fn enclose(layer: Layer, tones: [Tone], cuts: [Bands]) -> List<List<Sections>> {
   // No value from outside a model's range is even worked out, so none can move a ceiling.
   claim before models.Model.medium(model, thickness, frequency) {
@@ -291,6 +343,7 @@ pub simd fn enclose(layer: Layer, tones: [Tone], cuts: [Bands]) -> List<List<Sec
     }
 
     for cut, bands in cuts {
+      if index >= bands.tones() { continue }
       var start = 0, at = used[cut]
       used[cut] += bands.ends[index].size
       if not is_in_range { continue }

@@ -76,21 +76,60 @@ test "with the tones apart, no stack is above its ceiling at any one of them" (s
   }
 
   all = tones(samples.draw_extreme_targets(edit rng), :diffuse, wall.sum(layer => layer.thickness))
-  bands = Bands.apart(all, 1 + rng.below(3))
+  bands = Bands.apart(all, all.map(_ => 1 + rng.below(3)))
   (fronts, backs) = halves(wall, rng.below(wall.size + 1), all, bands)
   for index, tone in all {
-    ceiling = bands.ceiling(bands.least_missed_at(index, fronts, backs))
+    ceiling = bands.ceiling_at(index, fronts, backs)
     printed = absorption.means([wall], [Target { frequency: tone.frequency }], :diffuse, :fine)[0]
     expect ceiling >= (printed else 0.0) + margin / 2.0
     if printed is none { expect ceiling < 0.0005 }
   }
 }
 
+// Returns how far a tone's ceiling is above the wall's printed mean, with this many layers in
+// front.
+fn headroom_at(wall: List<Layer>, split: Size, tone: Tone, blocks: Size) -> F64 {
+  tones = [tone]
+  bands = Bands.apart(tones, [blocks])
+  (fronts, backs) = halves(wall, split, tones, bands)
+  printed = absorption.means([wall], [Target { frequency: tone.frequency }], :diffuse, :fine)[0]
+  bands.ceiling_at(0, fronts, backs) - (printed else 0.0)
+}
+
+fn tone_for(wall: [Layer], frequency: Hertz) -> Tone {
+  Tone(frequency, 1.0, :diffuse, wall.sum(layer => layer.thickness))
+}
+
+test "however narrow the bands are, no stack is above its ceiling" (seed: u32) {
+  var rng = random.new(u64(seed))
+  wall: List<Layer> = if rng.below(2) == 0 {
+    samples.draw_wall(edit rng)
+  } else {
+    samples.draw_stock(edit rng, rows: 10)
+      .map(material => Layer { model: material.model, thickness: material.offers[0].thickness })
+  }
+
+  blocks = samples.draw_or_end(edit rng, 4, 216)
+  tone = tone_for(wall, samples.draw_frequency(edit rng)).sampled_for(blocks)
+  expect headroom_at(wall, rng.below(wall.size + 1), tone, blocks) >= margin / 2.0
+}
+
+const graded_wools: List<Layer> = [5000, 5500, 30_000, 9000, 50_000][..].map(resistivity => Layer {
+  model: :allard_champoux(resistivity),
+  thickness: 20,
+})
+
+test "in the treble, it takes narrow bands to bring a ceiling within a score's last digit" {
+  tone = tone_for(graded_wools, 5000)
+  expect headroom_at(graded_wools, 2, tone, 1) > 0.01
+  expect headroom_at(graded_wools, 2, tone.sampled_for(216), 216) < 0.0005
+}
+
 test "a tone's bands fill its blocks, however many angles it has" {
   for hz in 1..=400 {
     all = tones([Target { frequency: Hundredths.units(5000 * hz) }], :diffuse, 300)
     for blocks in 1..=3 {
-      expect Bands.apart(all, blocks).ends[0].size == blocks * lanes
+      expect Bands.apart(all, [blocks]).ends[0].size == blocks * lanes
     }
   }
 }

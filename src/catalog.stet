@@ -19,8 +19,12 @@ pub data View { bands: Bands, slabs: List<Enclosed> }
 const coarse_bands = 4.0
 const fine_bands = 24.0
 
-// What the ceilings are on. One on each target is only for a diffuse field.
-pub type Ceilings = on_the_mean | on_each_target
+// What the ceilings are on. One on each target is only for a diffuse field. Its coarse bands have a
+// tone for each target, from low to high, and then one for each closeup.
+pub type Ceilings = on_the_mean | on_each_target(closeups: List<Closeup>)
+
+// A closer ceiling on one of the targets.
+pub data Closeup { target: Size, blocks: Size }
 
 // For each target, when it has a ceiling of its own.
 const coarse_blocks = 1
@@ -33,11 +37,20 @@ pub fn Catalog.new(
   depth: Millimeters,
   ceilings: Ceilings = :on_the_mean,
 ) -> Catalog {
-  tones = bands.tones(targets, incidence, depth)
+  var tones = bands.tones(targets, incidence, depth)
   cuts: List<Bands> = match (ceilings, incidence) {
     (:on_the_mean, :at(_)) => [Bands(tones, coarse_bands)]
     (:on_the_mean, :diffuse) => [Bands(tones, coarse_bands), Bands(tones, fine_bands)]
-    (:on_each_target, _) => [Bands.apart(tones, coarse_blocks), Bands.apart(tones, fine_blocks)]
+    (:on_each_target(closeups), _) => {
+      fine = Bands.apart(tones, tones.map(_ => fine_blocks))
+      var blocks: List<Size> = tones.map(_ => coarse_blocks)
+      for closeup in closeups {
+        tones.push(tones[closeup.target].sampled_for(closeup.blocks))
+        blocks.push(closeup.blocks)
+      }
+
+      [Bands.apart(tones, blocks), fine]
+    }
   }
 
   enclosed = parallel.map(choices, choice => {

@@ -23,7 +23,7 @@ pub fn hold(all: [Choice], room: Amount, needs: [Need], wall: Wall, wanted: BidC
   claim every bid in result.bids { bid_fits(bid, all, room) }
 
   targets = needs.map(need => Target { frequency: need.frequency })
-  job = Job(Judge { choices: all, targets, incidence: :diffuse, room }, :on_each_target)
+  job = Job(Judge { choices: all, targets, incidence: :diffuse, room }, :on_each_target([]))
   var tender = Tender {
     needs,
     turns: List.filled_by(needs.size, at => at),
@@ -152,7 +152,7 @@ inline fn Tender.least_area(self, front: Front, back: [Packed], most: Int) -> Ar
   }
 
   for tone in @turns {
-    ceiling = front.bands.ceiling(front.bands.least_missed_at(tone, front.fronts, back))
+    ceiling = front.bands.ceiling_at(tone, front.fronts, back)
     area = max(area, try @needs[tone].area(best_score(ceiling)))
     if area > most { return none }
   }
