@@ -10,6 +10,7 @@ import ./choices { Amount, Choice, Ending }
 import ./contest { Judge, best_score }
 import ./discs { Packed }
 import ./field { Detail }
+import ./focus { Focus }
 import ./frontier { Bid, Frontier, Wall }
 import ./sabine { Area, Need }
 import ./walk { Front, Job, Referee }
@@ -18,24 +19,38 @@ pub type BidCount = Int where it >= 1
 
 // Returns a frontier that begins with the first `wanted` bids among all the stacks that can be
 // built from the choices. The needs go from low to high, as a catalog's tones do.
-pub fn hold(all: [Choice], room: Amount, needs: [Need], wall: Wall, wanted: BidCount) -> Frontier {
+pub fn hold(
+  all: [Choice],
+  room: Amount,
+  needs: [Need],
+  wall: Wall,
+  wanted: BidCount,
+  patience: Int = focus.usual_patience,
+) -> Frontier {
   require needs.size > 0, needs.map(need => need.frequency).is_sorted()
   claim every bid in result.bids { bid_fits(bid, all, room) }
 
   targets = needs.map(need => Target { frequency: need.frequency })
-  job = Job(Judge { choices: all, targets, incidence: :diffuse, room }, :on_each_target([]))
+  judge = Judge { choices: all, targets, incidence: :diffuse, room }
   var tender = Tender {
     needs,
     turns: List.filled_by(needs.size, at => at),
     frontier: Frontier(wall),
+    focus: Focus(needs.size, all, patience),
     reach: wanted,
   }
 
   loop {
-    tender.cap = tender.frontier.total_at(tender.reach)
-    job.run(edit tender)
-    if tender.is_sure_of(wanted) { return tender.frontier }
-    tender.reach *= 2
+    job = Job(judge, :on_each_target(copy tender.focus.closeups))
+    loop {
+      tender.cap = tender.frontier.total_at(tender.reach)
+      job.run(edit tender)
+      if tender.focus.is_spent { break }
+      if tender.is_sure_of(wanted) { return tender.frontier }
+      tender.reach *= 2
+    }
+
+    tender.focus.sharpen()
   }
 }
 
@@ -48,11 +63,13 @@ pub spec fn bid_fits(bid: Bid, all: [Choice], room: Amount) -> Bool {
 //
 // The last plans, which need the least wall, are by far the hardest to be sure of, and are seldom
 // shown. So a walk passes over any stack whose total is above `cap`, which is the lowest that the
-// bid in place `reach` has had between its passes.
+// bid in place `reach` has had between its passes. Once its focus is spent, it passes over all that
+// are left, and has to be run again.
 type Tender {
   needs: List<Need>,
   turns: List<Size>,
   frontier: Frontier,
+  focus: Focus,
   reach: BidCount,
   cap: i128? = none,
   waiting: List<Bid> = [],
@@ -65,6 +82,7 @@ fn Tender.is_sure_of(self, wanted: BidCount) -> Bool {
 }
 
 inline fn Tender.most_area(self, least: Amount, ending: Ending) -> Int {
+  if @focus.is_spent { return 0 }
   most = @frontier.most_area(least, ending)
   if @cap is some(cap) { frontier.affordable(most, least.cost, cap) } else { most }
 }
@@ -93,11 +111,19 @@ Tender is Referee {
   spec fn is_settled(self) -> Bool { @waiting.is_empty() }
 
   fn heat(self, _catalog: Catalog) -> Tender {
-    Tender { needs: @needs, turns: @turns, frontier: @frontier, reach: @reach, cap: @cap }
+    Tender {
+      needs: @needs,
+      turns: @turns,
+      frontier: @frontier,
+      focus: @focus.heat(),
+      reach: @reach,
+      cap: @cap,
+    }
   }
 
   fn merge(edit self, take heat: Tender) {
     @frontier.merge(heat.frontier)
+    @focus.merge(heat.focus)
     @waiting.append(take heat.waiting)
   }
 
@@ -110,7 +136,7 @@ Tender is Referee {
 
   simd fn is_hopeful(self, front: Front, back: [Packed], least: Amount) -> Bool {
     simd512.enable()
-    @least_area(front, back, @most_area(front.used.plus(least), any_ending)) is not none
+    @floor(front, back, @most_area(front.used.plus(least), any_ending)) is :area(_)
   }
 
   simd fn keep_hopeful(edit self, front: Front, edit nodes: List<u32>, all: [Node]) {
@@ -120,7 +146,7 @@ Tender is Referee {
       node = all[Int(nodes[at])]
       nodes[hopeful] = nodes[at]
       most = @most_area(front.used.plus(node.least), node.ending)
-      hopeful += Int(@least_area(front, node.discs, most) is not none)
+      hopeful += Int(@floor(front, node.discs, most) is :area(_))
     }
 
     nodes.truncate(hopeful)
@@ -135,7 +161,12 @@ Tender is Referee {
     judge: Judge,
   ) {
     simd512.enable()
-    area = @least_area(front, last, @most_area(front.used, any_ending)) else return
+    area = match @floor(front, last, @most_area(front.used, any_ending)) {
+      :area(least) => least
+      :short_at(need) => return @focus.blame(need, 1)
+      :too_dear => return
+    }
+
     hope = Bid { area, used: front.used, order: path.reversed() }
     if is_out(hope, @frontier, @cap) { return }
     @waiting.push(hope)
@@ -143,21 +174,28 @@ Tender is Referee {
   }
 }
 
-// Returns a floor under the area of the stacks that have this front and back, or none if it's
-// over `most`. Nothing is known of a back that has no discs.
-inline fn Tender.least_area(self, front: Front, back: [Packed], most: Int) -> Area? {
+// Some stacks need at least this area, or absorb too little for one of the needs, or have no place
+// however little they need.
+type Floor = area(Area) | short_at(need: Size) | too_dear
+
+// Returns a floor under the area of the stacks that have this front and back, unless it's over
+// `most`. Nothing is known of a back that has no discs.
+inline fn Tender.floor(self, front: Front, back: [Packed], most: Int) -> Floor {
   var area: Area = 1
-  if back.is_empty() {
-    return if area <= most { area } else { none }
-  }
+  if area > most { return :too_dear }
+  if back.is_empty() { return :area(area) }
 
-  for tone in @turns {
+  // The closeups come last, if these bands have them.
+  for turn in 0..front.bands.tones() {
+    tone = @turns.get(turn) else turn
+    need = @focus.closeups.get(turn - @turns.size)?.target else tone
     ceiling = front.bands.ceiling_at(tone, front.fronts, back)
-    area = max(area, try @needs[tone].area(best_score(ceiling)))
-    if area > most { return none }
+    needed = @needs[need].area(best_score(ceiling)) else return :short_at(need)
+    if needed > most { return :short_at(need) }
+    area = max(area, needed)
   }
 
-  area
+  :area(area)
 }
 
 fn Tender.score_waiting(edit self, judge: Judge) {
@@ -181,7 +219,7 @@ fn Tender.score_waiting(edit self, judge: Judge) {
 fn Tender.measure(edit self, hopes: [Bid], detail: Detail, judge: Judge) -> List<Bid> {
   proved require bids_fit(hopes, judge)
   claim bids_fit(result, judge)
-  claim identical(self, Tender { ..old self, turns: @turns })
+  claim identical(self, Tender { ..old self, turns: @turns, focus: @focus })
 
   var left = hopes.map(hope => Bid { ..hope, area: 1 }), dropped = List.filled(@needs.size, 0)
   for tone in @turns {
@@ -189,6 +227,7 @@ fn Tender.measure(edit self, hopes: [Bid], detail: Detail, judge: Judge) -> List
     before = left.size
     left = @measure_at(@needs[tone], left, detail, judge)
     dropped[tone] = before - left.size
+    @focus.blame(tone, focus.sifting_waste * dropped[tone])
   }
 
   @turns.sort_by(tone => -dropped[tone])

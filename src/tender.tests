@@ -18,8 +18,10 @@ fn expect_every_offer(materials: [Material], room: Amount, needs: [Need], wall: 
     expected.offer(Bid { area, used, order: orders[index] })
   }
 
-  for wanted in [1, 2, 4, expected.bids.size + 1] {
-    found = hold(all, room, needs, wall, wanted)
+  // With no patience, it starts again with a closeup whenever a stack is scored in vain.
+  (every_bid, usual) = (expected.bids.size + 1, focus.usual_patience)
+  for (wanted, patience) in [(1, usual), (2, usual), (4, 1), (every_bid, usual), (every_bid, 0)] {
+    found = hold(all, room, needs, wall, wanted, patience)
     expect found.bids.first_items(wanted) == expected.bids.first_items(wanted)
     if found.bids.is_empty() { expect found.least_over == expected.least_over }
   }
@@ -70,4 +72,31 @@ test "a bid that was passed over is found if those before it are pushed out" {
 
   needs = [Need { frequency: 125, lacking: 30_000 }]
   expect_every_offer(materials, Amount { depth: 60, pieces: 4, cost: 100_000 }, needs, 1000)
+}
+
+// Many of these come within a thousandth of each other, so the closest ceilings decide.
+test "a hall that rings in the treble gives the very bids that offering each stack gives" (
+  seed: u32,
+) {
+  set_time_limit(120s)
+  var rng = random.new(u64(seed))
+  (lightest, pieces) = (draw(edit rng, 5000, 40_000), 3 + rng.below(2))
+  materials = List.filled_by([9, 6][pieces - 3], index => Material {
+    name: "m{index}",
+    model: match rng.below(8) {
+      0 => samples.draw_model(edit rng)
+      else => :allard_champoux(draw(edit rng, lightest, 8 * lightest))
+    },
+    offers: [Offer { thickness: 5 * (3 + rng.below(4)), price: Money.units(rng.below(500)) }],
+  })
+
+  needs = List
+    .filled_by(1 + rng.below(3), octave => Need {
+      frequency: Hundredths.units(500_000 >> octave),
+      lacking: draw(edit rng, 700_000, 1_000_000),
+    })
+    .reversed()
+
+  room = Amount { depth: 100, pieces, cost: Int.max_value() }
+  expect_every_offer(materials, room, needs, [1, 10_000][rng.below(2)])
 }

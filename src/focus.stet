@@ -1,0 +1,96 @@
+// Which closeups a room's search has, and when it should start again with more.
+//
+// In the treble, a ceiling from one block of bands is about 0.01 too high, and a hundred million
+// stacks of wool can be that close to the best. Closeups bring it down, but take longer to set up
+// and to test, and most rooms don't need them. So a target gets its next one only once it has let
+// through so many stacks in vain that the closeup would have paid for itself.
+//
+// This decides only how fast the search is.
+import ./catalog { Closeup }
+import ./choices { Choice }
+
+// The blocks of each of a target's closeups, in the order that it gets them.
+const ladder: List<Size> = [6, 36, 216]
+
+// With very many slabs or targets there are fewer closeups, to keep a catalog within this size.
+const max_blocks = 1 << 18
+
+// Waste is counted in tests of one stack's ceiling. Sifting a stack takes about this many.
+pub const sifting_waste = 8
+
+// Setting up one block for a large stock takes about this many.
+pub const usual_patience = 8000
+
+// The work is spread over several heats, so each has this fraction of the patience.
+const heats = 8
+
+// `closeups` has the cheapest first. Each target's `waste` is the work on stacks that passed its
+// ceilings and then fell short there. The search is spent once that's more than is `allowed`, which
+// is none for a target that can have no more closeups.
+pub type Focus {
+  pub readonly closeups: List<Closeup> = [],
+  pub readonly is_spent: Bool = false,
+  waste: List<Int>,
+  allowed: List<Int?> = [],
+  most_blocks: Int,
+  patience: Int,
+}
+
+pub fn Focus.new(targets: Size, all: [Choice], patience: Int) -> Focus {
+  var focus = Focus {
+    waste: List.filled(targets, 0),
+    most_blocks: max_blocks / max(all.size, 1),
+    patience,
+  }
+
+  focus.start_again()
+  focus
+}
+
+// Returns a focus for another thread, which has wasted nothing yet.
+pub fn Focus.heat(self) -> Focus {
+  allowed = @allowed.map(each => each.map(most => most / heats))
+  Focus { ..self, waste: @waste.map(_ => 0), allowed }
+}
+
+pub fn Focus.merge(edit self, heat: Focus) {
+  if heat.is_spent { @is_spent = true }
+  for target, waste in heat.waste { @blame(target, waste) }
+}
+
+pub fn Focus.blame(edit self, target: Size, waste: Int) {
+  @waste[target] += waste
+  if @allowed[target] is some(most) and @waste[target] > most { @is_spent = true }
+}
+
+// Gives a closeup to the target that has wasted the most, and to any that are close behind.
+pub fn Focus.sharpen(edit self) {
+  open = List
+    .filled_by(@waste.size, target => target)
+    .filter(target => @next(target) is not none)
+    .sorted_by(target => -@waste[target])
+  for target in open {
+    if 4 * @waste[target] >= @waste[open[0]] and @next(target) is some(closeup) {
+      @closeups.push(closeup)
+    }
+  }
+
+  @closeups.sort_by(closeup => closeup.blocks)
+  @start_again()
+}
+
+fn Focus.start_again(edit self) {
+  (@is_spent, @waste) = (false, @waste.map(_ => 0))
+  @allowed = List.filled_by(@waste.size, target => {
+    @next(target).map(closeup => @patience * (@blocks() + closeup.blocks))
+  })
+}
+
+fn Focus.next(self, target: Size) -> Closeup? {
+  blocks = try ladder.get(@closeups.count(closeup => closeup.target == target))
+  if @blocks() + blocks > @most_blocks { return none }
+  Closeup { target, blocks }
+}
+
+// Each target has one, apart from its closeups.
+fn Focus.blocks(self) -> Int { @waste.size + @closeups.sum(closeup => closeup.blocks) }
