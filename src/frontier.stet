@@ -104,6 +104,15 @@ pub fn Frontier.merge(edit self, other: Frontier) {
   if other.least_over is some(area) and area <= @most_wall() { @least_over = area }
 }
 
+// Takes a frontier of only some of the choices, and gives its bids their `positions` among them
+// all.
+pub fn Frontier.renumbered(self, positions: [Size]) -> Frontier {
+  claim result.wall == @wall
+
+  bids = @bids.map(bid => Bid { ..bid, order: bid.order.map(at => positions[at]) })
+  Frontier { wall: @wall, bids, least_over: @least_over }
+}
+
 // Returns the largest area at which a stack may have a place, if it uses at least this much and has
 // this ending or a later one.
 pub fn Frontier.most_area(self, least: Amount, ending: Ending) -> Int {

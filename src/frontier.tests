@@ -77,6 +77,13 @@ test "a dearer stack has to need less wall, and a cheaper one has to come to no 
   expect frontier.most_area(plain.bid().used, each((1, 2), (2, 0))) == 7
 }
 
+test "renumbering changes only the bids' choices" (offers: List<Offered>, wall: Several) {
+  frontier = offered_all(offers, wall)
+  moved = frontier.renumbered([0, 10, 20, 30, 40])
+  expect moved.least_over == frontier.least_over
+  expect moved.bids == frontier.bids.map(bid => Bid { ..bid, order: bid.order.map(at => 10 * at) })
+}
+
 test "the dearest stack on the largest wall has a total" {
   used = Amount { depth: 10_000, pieces: 10_000, cost: 10_000 * 100_000_000_000 }
   var frontier = Frontier(10_000)

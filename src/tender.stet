@@ -50,6 +50,7 @@ pub fn hold(
       tender.reach *= 2
     }
 
+    if tender.focus.closeups.is_empty() { tender.scout(judge, wanted, patience) }
     tender.focus.sharpen()
   }
 }
@@ -73,6 +74,26 @@ type Tender {
   reach: BidCount,
   cap: i128? = none,
   waiting: List<Bid> = [],
+}
+
+// A scout takes one in this many of the porous materials.
+const thinning = 3
+
+// Stacks may also get through because the frontier is still far from the best. Where there are many
+// porous materials, a few of them come close to it, and make hundreds of times fewer stacks.
+fn Tender.scout(edit self, judge: Judge, wanted: BidCount, patience: Int) {
+  proved require @all_fit(judge)
+  claim @all_fit(judge)
+
+  kept = List.filled_by(judge.choices.size, at => Size(at)).filter(at => {
+    choice = judge.choices[at]
+    choice.layer.model is :air | :perforated(_) or choice.kind % thinning == 1
+  })
+
+  if 3 * kept.size > 2 * judge.choices.size { return }
+  fewer = kept.map(at => judge.choices[at])
+  found = hold(fewer, judge.room, @needs, @frontier.wall, wanted, patience)
+  @frontier.merge(found.renumbered(kept))
 }
 
 // One find can push out several bids, and then those that move up may have been passed over.
