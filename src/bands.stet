@@ -8,8 +8,16 @@
 // above the most that's absorbed at its geometric mean by no more than a twelfth of the variance of
 // ln cos θ. Nor is it above by a larger factor than the mean of exp |ln cos θ - its mean|, which
 // helps near 0.
+//
+// Even thousands of bands leave a ceiling a few ten-thousandths too high. So there's a second kind,
+// which takes single angles, and adds them up by Gauss's rule as a score does. That's only safe if
+// no resonance can hide between them, and none can without an air gap. Within its range a porous
+// material has enough loss to stay passive if cos² θ is moved by 0.03 in any complex direction, and
+// a sheet is the same at every angle. So their admittance is analytic in a strip around the real
+// angles, and the rule converges quickly. Behind them, a gap is taken to be anything passive.
 import math { tau }
 import ./absorption { Layer, Target }
+import ./angles { Angles, Panels }
 import ./complex { Complex }
 import ./discs { Circle, Discs, Fronts, Packed, Sections }
 import ./field { Incidence }
@@ -18,8 +26,15 @@ import ./transfers { Line, Row, WideRow, lanes }
 
 // A target, with the angles at which layers are sampled. In a diffuse field their cosines go from 0
 // to 1 in equal `steps`, and a band has every angle from one of them to a later one. A single angle
-// has no steps.
-pub type Tone { frequency: Hertz, share: F64, phase: F64, cosines: List<WideRow>, steps: Size }
+// has no steps. Nor do points, which are single angles that have `weights`.
+pub type Tone {
+  frequency: Hertz,
+  share: F64,
+  phase: F64,
+  cosines: List<WideRow>,
+  steps: Size,
+  weights: List<WideRow> = [],
+}
 
 // Returns the tones from low to high.
 pub fn tones(targets: [Target], incidence: Incidence, depth: Millimeters) -> List<Tone> {
@@ -54,11 +69,27 @@ fn Tone.in_steps(frequency: Hertz, share: F64, phase: F64, blocks: Size) -> Tone
   Tone { frequency, share, phase, cosines, steps }
 }
 
-// Returns a tone of a diffuse field with enough angles to be cut into this many blocks of bands,
-// which come out nearly even.
-pub fn Tone.sampled_for(self, blocks: Size) -> Tone {
-  Tone.in_steps(@frequency, @share, @phase, max(@cosines.size, 3 * blocks))
+// The ways to look closer at a tone of a diffuse field.
+pub type Lens = bands(blocks: Size) | points
+
+const point_angles: Angles = :spread(Panels { first: 0, count: 4, total: 4 })
+
+pub fn Lens.blocks(self) -> Size {
+  if self is :bands(blocks) { blocks } else { point_angles.blocks() }
 }
+
+// Returns the tone with the angles that a lens needs. With three for each, bands come out nearly
+// even.
+pub fn Tone.through(self, lens: Lens) -> Tone {
+  if lens is :bands(blocks) {
+    return Tone.in_steps(@frequency, @share, @phase, max(@cosines.size, 3 * blocks))
+  }
+
+  rows = List.filled_by(point_angles.blocks(), block => point_angles.block(block))
+  Tone { ..self, cosines: rows.map(row => row.0), steps: 0, weights: rows.map(row => row.1) }
+}
+
+fn Tone.has_points(self) -> Bool { not @weights.is_empty() }
 
 fn Tone.cosine(self, angle: Size) -> F64 { @cosines[angle / lanes][angle % lanes] }
 
@@ -114,7 +145,12 @@ pub fn Bands.apart(tones: [Tone], blocks: [Size]) -> Bands {
 
   var all = Bands { ends: [], weights: [], room: [], probes: [], slack: 0.0, gain: 1.0 }
   for index, tone in tones {
-    alone = Bands.ending_at([tone.cut(blocks[index] * lanes)], [Tone { ..copy tone, share: 1.0 }])
+    alone = if tone.has_points() {
+      Bands.at_points(tone)
+    } else {
+      Bands.ending_at([tone.cut(blocks[index] * lanes)], [Tone { ..copy tone, share: 1.0 }])
+    }
+
     if alone.ends[0].size != blocks[index] * lanes { panic("each tone's bands fill its blocks") }
     (start, end) = (all.blocks(), all.blocks() + blocks[index])
     all.spans.push(Span {
@@ -122,7 +158,7 @@ pub fn Bands.apart(tones: [Tone], blocks: [Size]) -> Bands {
       end,
       slack: alone.slack,
       gain: alone.gain,
-      margin: alone.margin(),
+      margin: if tone.has_points() { point_margin } else { alone.margin() },
     })
 
     all.ends.extend(alone.ends)
@@ -137,6 +173,18 @@ pub fn Bands.apart(tones: [Tone], blocks: [Size]) -> Bands {
   }
 
   all
+}
+
+// Each point is a band that starts where it ends.
+fn Bands.at_points(tone: Tone) -> Bands {
+  Bands {
+    ends: [List.filled_by(tone.cosines.size * lanes, angle => angle)],
+    weights: tone.weights.flat_map(row => pack(row, 0.0)),
+    room: tone.cosines.flat_map(row => pack(row, 1.0)).map(row => Fronts(row)),
+    probes: [],
+    slack: 0.0,
+    gain: 1.0,
+  }
 }
 
 fn Bands.ending_at(take ends: List<List<Size>>, tones: [Tone]) -> Bands {
@@ -220,6 +268,9 @@ pub fn Bands.blocks(self) -> Size { @weights.size }
 
 // For rounding, here and in the score itself. The worst that's been seen in a score is 0.00003.
 const margin = 0.0002
+
+// The same for points, where there's no narrow resonance. The worst that's been seen is 0.0000003.
+const point_margin = 0.00001
 
 // Each block that's added to a sum can round it up once more.
 fn Bands.margin(self) -> F64 { margin + F64(@blocks()) * F64(F32.epsilon()) / 2.0 }
@@ -316,9 +367,11 @@ inline fn circle_along(curve: [Complex], start: Size, end: Size) -> Circle {
 }
 
 // Whether a gap is a whole number of half wavelengths deep at some angle in a band. Its admittances
-// peak there so sharply that samples can't follow them.
+// peak there so sharply that samples can't follow them. Points can't tell, so for them it always
+// may be.
 inline fn resonates(layer: Layer, tone: Tone, start: Size, end: Size) -> Bool {
   if layer.model is not :air { return false }
+  if tone.has_points() { return true }
   halves = 2.0 * models.in_wavelengths(layer.thickness, tone.frequency)
   (halves * tone.cosine(start)).floor() != (halves * tone.cosine(end)).floor()
 }
@@ -348,6 +401,7 @@ pub simd fn enclose(layer: Layer, tones: [Tone], cuts: [Bands]) -> List<List<Sec
       used[cut] += bands.ends[index].size
       if not is_in_range { continue }
       for end in bands.ends[index] {
+        if tone.has_points() { start = end }
         (own, mutual) = if resonates(layer, tone, start, end) {
           (anywhere, anywhere)
         } else {

@@ -110,8 +110,57 @@ test "however narrow the bands are, no stack is above its ceiling" (seed: u32) {
   }
 
   blocks = samples.draw_or_end(edit rng, 4, 216)
-  tone = tone_for(wall, samples.draw_frequency(edit rng)).sampled_for(blocks)
+  tone = tone_for(wall, samples.draw_frequency(edit rng)).through(:bands(blocks))
   expect headroom_at(wall, rng.below(wall.size + 1), tone, blocks) >= margin / 2.0
+}
+
+// Draws a frequency at which all the layers' models hold, if there is one.
+fn draw_in_range(edit rng: random.Rng, wall: [Layer]) -> Hertz? {
+  var range = models.Range { low: 1, high: 20_000 }
+  for layer in wall { range = range.overlap(layer.model.range(layer.thickness)) }
+  if range.low > range.high { return none }
+  Hundredths.units(samples.draw_or_end(edit rng, range.low.units, range.high.units))
+}
+
+test "no stack is above its ceiling from points, with or without gaps" (seed: u32) {
+  var rng = random.new(u64(seed))
+  stocks = [
+    samples.draw_stock(edit rng, rows: 10),
+    samples.draw_extreme_stock(edit rng, rows: 6, depth: 1500),
+  ]
+
+  var walls: List<List<Layer>> = stocks[..].map(materials => materials.map(material => {
+    Layer { model: material.model, thickness: material.offers[0].thickness }
+  }))
+
+  walls.push(samples.draw_wall(edit rng))
+  walls.push(List.filled_by(draw(edit rng, 1, 30), _ => {
+    Layer { ..samples.draw_layer(edit rng), thickness: draw(edit rng, 1, 30) }
+  }))
+
+  for wall in walls + walls.map(each => each.filter(layer => layer.model is not :air)) {
+    if wall.is_empty() { continue }
+    frequency = draw_in_range(edit rng, wall) else samples.draw_frequency(edit rng)
+    tone = tone_for(wall, frequency).through(:points)
+    split = rng.below(wall.size + 1)
+    expect headroom_at(wall, split, tone, Lens.points.blocks()) >= 0.9 * point_margin
+  }
+}
+
+test "within its range, a porous material has the loss that points rely on" {
+  is_fibrous = each(false, true)
+  for step in 0..=200 {
+    resistivity = (1000.0 * (10_000.0).pow(F64(step) / 200.0)).to_int_clamped(1000, 10_000_000)
+    model: Model = if is_fibrous { :allard_champoux(resistivity) } else { :miki(resistivity) }
+    frequencies: List<Hertz> = [45, 1000]
+    for frequency in frequencies.filter(hz => model.range(1).has(hz)) {
+      :fluid(fluid, _) = model.medium(1, frequency) else panic("it's porous")
+
+      // A layer loses power by its compressibility less sin² θ over its density, which is the
+      // least at an angle of 0.
+      expect fluid.density.im < 0.0 and -fluid.compressibility.im * fluid.density.abs() >= 0.03
+    }
+  }
 }
 
 const graded_wools: List<Layer> = [5000, 5500, 30_000, 9000, 50_000][..].map(resistivity => Layer {
@@ -119,10 +168,11 @@ const graded_wools: List<Layer> = [5000, 5500, 30_000, 9000, 50_000][..].map(res
   thickness: 20,
 })
 
-test "in the treble, it takes narrow bands to bring a ceiling within a score's last digit" {
+test "in the treble, it takes narrow bands or points to bring a ceiling within a score's last digit" {
   tone = tone_for(graded_wools, 5000)
   expect headroom_at(graded_wools, 2, tone, 1) > 0.01
-  expect headroom_at(graded_wools, 2, tone.sampled_for(216), 216) < 0.0005
+  expect headroom_at(graded_wools, 2, tone.through(:bands(216)), 216) < 0.0005
+  expect headroom_at(graded_wools, 2, tone.through(:points), Lens.points.blocks()) < 0.00005
 }
 
 test "a tone's bands fill its blocks, however many angles it has" {

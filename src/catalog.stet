@@ -1,7 +1,7 @@
 // The choices, with the discs that enclose them. All of a search's threads read this.
 import parallel
 import ./absorption { Target }
-import ./bands { Bands }
+import ./bands { Bands, Lens }
 import ./choices { Choice }
 import ./discs { Packed, Sections }
 import ./field { Incidence }
@@ -24,7 +24,7 @@ const fine_bands = 24.0
 pub type Ceilings = on_the_mean | on_each_target(closeups: List<Closeup>)
 
 // A closer ceiling on one of the targets.
-pub data Closeup { target: Size, blocks: Size }
+pub data Closeup { target: Size, lens: Lens }
 
 // For each target, when it has a ceiling of its own.
 const coarse_blocks = 1
@@ -45,8 +45,8 @@ pub fn Catalog.new(
       fine = Bands.apart(tones, tones.map(_ => fine_blocks))
       var blocks: List<Size> = tones.map(_ => coarse_blocks)
       for closeup in closeups {
-        tones.push(tones[closeup.target].sampled_for(closeup.blocks))
-        blocks.push(closeup.blocks)
+        tones.push(tones[closeup.target].through(closeup.lens))
+        blocks.push(closeup.lens.blocks())
       }
 
       [Bands.apart(tones, blocks), fine]

@@ -6,11 +6,13 @@
 // through so many stacks in vain that the closeup would have paid for itself.
 //
 // This decides only how fast the search is.
+import ./bands { Lens }
 import ./catalog { Closeup }
 import ./choices { Choice }
 
-// The blocks of each of a target's closeups, in the order that it gets them.
-const ladder: List<Size> = [6, 36, 216]
+// A target gets these in turn. Points are closer than any bands, but can't see past an air gap.
+const without_air: List<Lens> = [:points]
+const with_air: List<Lens> = [:points, :bands(6), :bands(36), :bands(216)]
 
 // With very many slabs or targets there are fewer closeups, to keep a catalog within this size.
 const max_blocks = 1 << 18
@@ -32,6 +34,7 @@ pub type Focus {
   pub readonly is_spent: Bool = false,
   waste: List<Int>,
   allowed: List<Int?> = [],
+  lenses: List<Lens>,
   most_blocks: Int,
   patience: Int,
 }
@@ -39,6 +42,7 @@ pub type Focus {
 pub fn Focus.new(targets: Size, all: [Choice], patience: Int) -> Focus {
   var focus = Focus {
     waste: List.filled(targets, 0),
+    lenses: if all.any(choice => choice.layer.model is :air) { with_air } else { without_air },
     most_blocks: max_blocks / max(all.size, 1),
     patience,
   }
@@ -75,22 +79,24 @@ pub fn Focus.sharpen(edit self) {
     }
   }
 
-  @closeups.sort_by(closeup => closeup.blocks)
+  @closeups.sort_by(closeup => closeup.lens.blocks())
   @start_again()
 }
 
 fn Focus.start_again(edit self) {
   (@is_spent, @waste) = (false, @waste.map(_ => 0))
   @allowed = List.filled_by(@waste.size, target => {
-    @next(target).map(closeup => @patience * (@blocks() + closeup.blocks))
+    @next(target).map(closeup => @patience * (@blocks() + closeup.lens.blocks()))
   })
 }
 
 fn Focus.next(self, target: Size) -> Closeup? {
-  blocks = try ladder.get(@closeups.count(closeup => closeup.target == target))
-  if @blocks() + blocks > @most_blocks { return none }
-  Closeup { target, blocks }
+  lens = try @lenses.get(@closeups.count(closeup => closeup.target == target))
+  if @blocks() + lens.blocks() > @most_blocks { return none }
+  Closeup { target, lens }
 }
 
 // Each target has one, apart from its closeups.
-fn Focus.blocks(self) -> Int { @waste.size + @closeups.sum(closeup => closeup.blocks) }
+fn Focus.blocks(self) -> Int {
+  @waste.size + @closeups.sum(closeup => closeup.lens.blocks())
+}

@@ -1,34 +1,52 @@
-fn sharpened(edit focus: Focus, wastes: [Int]) -> List<(Int, Int)> {
+import ./absorption
+import ./samples
+
+// The sample stock has air gaps.
+fn with_gaps(targets: Size, patience: Int) -> Focus {
+  room = choices.Amount { depth: 100, pieces: 1, cost: 10_000 }
+  all = choices.all(samples.materials(), [absorption.Target { frequency: 500 }], room)
+  Focus(targets, all, patience)
+}
+
+fn sharpened(edit focus: Focus, wastes: [Int]) -> List<(Int, Lens)> {
   for target, waste in wastes { focus.blame(target, waste) }
   expect focus.is_spent
   focus.sharpen()
-  focus.closeups.map(closeup => (closeup.target, closeup.blocks))
+  focus.closeups.map(closeup => (closeup.target, closeup.lens))
 }
 
 test "only the targets that waste the most get closeups, until there are no more" {
-  var focus = Focus(3, [], 1)
+  var focus = with_gaps(3, 1)
   focus.blame(1, 9)
   expect not focus.is_spent
-  expect sharpened(edit focus, [0, 0, 1000]) == [(2, 6)]
-  expect sharpened(edit focus, [300, 0, 1000]) == [(2, 6), (0, 6), (2, 36)]
-  expect sharpened(edit focus, [0, 0, 1000]).last() == (2, 216)
+  expect sharpened(edit focus, [0, 0, 1000]) == [(2, :points)]
+  expect sharpened(edit focus, [300, 0, 1000]) == [(2, :bands(6)), (2, :points), (0, :points)]
+  expect sharpened(edit focus, [0, 0, 1000]).last() == (2, :bands(36))
+  expect sharpened(edit focus, [0, 0, 1000]).last() == (2, :bands(216))
 
   focus.blame(2, 1_000_000_000)
   expect not focus.is_spent
-  expect sharpened(edit focus, [0, 1000, 0]).has((1, 6))
+  expect sharpened(edit focus, [0, 1000, 0]).has((1, :points))
+}
+
+test "without air gaps, nothing comes after points" {
+  var focus = Focus(1, [], 0)
+  expect sharpened(edit focus, [1]) == [(0, :points)]
+  focus.blame(0, 1000)
+  expect not focus.is_spent
 }
 
 test "a heat that's spent spends the whole search" {
   var focus = Focus(1, [], 100)
   var heat = focus.heat()
-  heat.blame(0, 100)
+  heat.blame(0, 200)
   focus.merge(heat)
   expect heat.is_spent and focus.is_spent
 }
 
 test "there's no closeup that the catalog has no room for" {
-  var focus = Focus { ..Focus(2, [], 0), most_blocks: 13 }
-  expect sharpened(edit focus, [1, 2]) == [(1, 6)]
+  var focus = Focus { ..with_gaps(2, 0), most_blocks: 15 }
+  expect sharpened(edit focus, [1, 2]) == [(1, :points)]
   focus.blame(each(0, 1), 1000)
   expect not focus.is_spent
 }

@@ -85,6 +85,7 @@ test "a hall that rings in the treble gives the very bids that offering each sta
     name: "m{index}",
     model: match rng.below(8) {
       0 => samples.draw_model(edit rng)
+      1 => :air
       else => :allard_champoux(draw(edit rng, lightest, 8 * lightest))
     },
     offers: [Offer { thickness: 5 * (3 + rng.below(4)), price: Money.units(rng.below(500)) }],
