@@ -102,6 +102,15 @@ pub proof fn path_adds_up(path: [Size], all: [Choice], materials: [Material]) {
   if not path.is_empty() { path_adds_up(path[..path.size - 1], all, materials) }
 }
 
+// A path among some of the choices uses the same, once it has their `positions` among them all.
+pub proof fn renumbered_path(path: [Size], fewer: [Choice], positions: [Size], all: [Choice]) {
+  require fewer.size == positions.size and every at in path { at < positions.size }
+  require every at, position in positions { all.get(position)?.amount == fewer[at].amount }
+  claim every room: Amount {
+    path_fits(path.map(at => positions[at]), all, room) == path_fits(path, fewer, room)
+  }
+}
+
 // Returns the slabs that fit, and have a target within their range, thinnest first.
 pub fn all(materials: [Material], targets: [Target], room: Amount) -> List<Choice> {
   proved require every material in materials { material.has_one_price_each() }

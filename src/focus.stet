@@ -1,4 +1,4 @@
-// Which closeups a room's search has, and when it should start again with more.
+// Which closeups a room's search has, and when it should stop for more.
 //
 // In the treble, a ceiling from one block of bands is about 0.01 too high, and a hundred million
 // stacks of wool can be that close to the best. Closeups bring it down, but take longer to set up
@@ -12,7 +12,7 @@ import ./choices { Choice }
 
 // A target gets these in turn. Points are closer than any bands, but can't see past an air gap.
 const without_air: List<Lens> = [:points]
-const with_air: List<Lens> = [:points, :bands(6), :bands(36), :bands(216)]
+const with_air: List<Lens> = [:bands(12), :points, :bands(72), :bands(216)]
 
 // With very many slabs or targets there are fewer closeups, to keep a catalog within this size.
 const max_blocks = 1 << 18
@@ -20,7 +20,8 @@ const max_blocks = 1 << 18
 // Waste is counted in tests of one stack's ceiling. Sifting a stack takes about this many.
 pub const sifting_waste = 8
 
-// Setting up one block for a large stock takes about this many.
+// The patience is the waste that's allowed for each block that would have to be set up. For a large
+// stock, that takes about this many.
 pub const usual_patience = 8000
 
 // The work is spread over several heats, so each has this fraction of the patience.
@@ -47,7 +48,7 @@ pub fn Focus.new(targets: Size, all: [Choice], patience: Int) -> Focus {
     patience,
   }
 
-  focus.start_again()
+  focus.reset()
   focus
 }
 
@@ -74,16 +75,16 @@ pub fn Focus.sharpen(edit self) {
     .filter(target => @next(target) is not none)
     .sorted_by(target => -@waste[target])
   for target in open {
-    if 4 * @waste[target] >= @waste[open[0]] and @next(target) is some(closeup) {
+    if 8 * @waste[target] >= @waste[open[0]] and @next(target) is some(closeup) {
       @closeups.push(closeup)
     }
   }
 
   @closeups.sort_by(closeup => closeup.lens.blocks())
-  @start_again()
+  @reset()
 }
 
-fn Focus.start_again(edit self) {
+fn Focus.reset(edit self) {
   (@is_spent, @waste) = (false, @waste.map(_ => 0))
   @allowed = List.filled_by(@waste.size, target => {
     @next(target).map(closeup => @patience * (@blocks() + closeup.lens.blocks()))

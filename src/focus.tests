@@ -19,14 +19,14 @@ test "only the targets that waste the most get closeups, until there are no more
   var focus = with_gaps(3, 1)
   focus.blame(1, 9)
   expect not focus.is_spent
-  expect sharpened(edit focus, [0, 0, 1000]) == [(2, :points)]
-  expect sharpened(edit focus, [300, 0, 1000]) == [(2, :bands(6)), (2, :points), (0, :points)]
-  expect sharpened(edit focus, [0, 0, 1000]).last() == (2, :bands(36))
+  expect sharpened(edit focus, [0, 0, 1000]) == [(2, :bands(12))]
+  expect sharpened(edit focus, [300, 0, 1000]) == [(2, :points), (2, :bands(12)), (0, :bands(12))]
+  expect sharpened(edit focus, [0, 0, 1000]).last() == (2, :bands(72))
   expect sharpened(edit focus, [0, 0, 1000]).last() == (2, :bands(216))
 
   focus.blame(2, 1_000_000_000)
   expect not focus.is_spent
-  expect sharpened(edit focus, [0, 1000, 0]).has((1, :points))
+  expect sharpened(edit focus, [0, 1000, 0]).has((1, :bands(12)))
 }
 
 test "without air gaps, nothing comes after points" {
@@ -45,8 +45,8 @@ test "a heat that's spent spends the whole search" {
 }
 
 test "there's no closeup that the catalog has no room for" {
-  var focus = Focus { ..with_gaps(2, 0), most_blocks: 15 }
-  expect sharpened(edit focus, [1, 2]) == [(1, :points)]
+  var focus = Focus { ..with_gaps(2, 0), most_blocks: 21 }
+  expect sharpened(edit focus, [1, 2]) == [(1, :bands(12))]
   focus.blame(each(0, 1), 1000)
   expect not focus.is_spent
 }

@@ -107,7 +107,11 @@ pub fn Frontier.merge(edit self, other: Frontier) {
 // Takes a frontier of only some of the choices, and gives its bids their `positions` among them
 // all.
 pub fn Frontier.renumbered(self, positions: [Size]) -> Frontier {
-  claim result.wall == @wall
+  claim result.wall == @wall and result.bids.size == @bids.size
+  claim every index, bid in @bids {
+    (every at in bid.order { at < positions.size })
+      and result.bids[index].order == bid.order.map(at => positions[at])
+  }
 
   bids = @bids.map(bid => Bid { ..bid, order: bid.order.map(at => positions[at]) })
   Frontier { wall: @wall, bids, least_over: @least_over }

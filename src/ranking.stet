@@ -8,7 +8,7 @@ import ./contest { Bar, Contest, Judge, entry_fits }
 import ./discs { Packed }
 import ./shortlist { Places, Rank, Shortlist }
 import ./transfers { Row, lanes }
-import ./walk { Front, Job, Referee }
+import ./walk { Front, Job, Progress, Referee }
 import ./absorption
 
 // Returns the best stacks.
@@ -16,8 +16,8 @@ pub fn best(judge: Judge, places: Places) -> Shortlist {
   claim every entry in result.entries { entry_fits(entry, judge.choices, judge.room) }
 
   job = Job(judge, :on_the_mean)
-  var ranking = Ranking(Contest(places), job.catalog)
-  job.run(edit ranking)
+  var ranking = Ranking(Contest(places), job.catalog), progress = Progress()
+  if not job.run(edit ranking, edit progress) { panic("a ranking is never spent") }
   ranking.contest.shortlist
 }
 
@@ -68,6 +68,7 @@ Ranking is Referee {
   spec fn fits(self, judge: Judge) -> Bool { @contest.fits(judge) }
   spec fn is_settled(self) -> Bool { @contest.is_settled() }
 
+  fn is_spent(self) -> Bool { false }
   fn heat(self, catalog: Catalog) -> Ranking { Ranking(@contest.heat(), catalog) }
   fn merge(edit self, take heat: Ranking) { @contest.merge(take heat.contest) }
   fn review(edit self, judge: Judge) { @contest.review(judge) }

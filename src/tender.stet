@@ -13,12 +13,13 @@ import ./field { Detail }
 import ./focus { Focus }
 import ./frontier { Bid, Frontier, Wall }
 import ./sabine { Area, Need }
-import ./walk { Front, Job, Referee }
+import ./walk { Front, Job, Progress, Referee }
 
 pub type BidCount = Int where it >= 1
 
 // Returns a frontier that begins with the first `wanted` bids among all the stacks that can be
-// built from the choices. The needs go from low to high, as a catalog's tones do.
+// built from the choices. The needs go from low to high, as a catalog's tones do. `patience` is as
+// in a Focus, and changes only how long it takes.
 pub fn hold(
   all: [Choice],
   room: Amount,
@@ -40,14 +41,13 @@ pub fn hold(
     reach: wanted,
   }
 
+  var progress = Progress()
   loop {
     job = Job(judge, :on_each_target(copy tender.focus.closeups))
-    loop {
-      tender.cap = tender.frontier.total_at(tender.reach)
-      job.run(edit tender)
-      if tender.focus.is_spent { break }
+    while job.run(edit tender, edit progress) {
       if tender.is_sure_of(wanted) { return tender.frontier }
       tender.reach *= 2
+      (tender.cap, progress) = (tender.frontier.total_at(tender.reach), Progress())
     }
 
     if tender.focus.closeups.is_empty() { tender.scout(judge, wanted, patience) }
@@ -64,8 +64,8 @@ pub spec fn bid_fits(bid: Bid, all: [Choice], room: Amount) -> Bool {
 //
 // The last plans, which need the least wall, are by far the hardest to be sure of, and are seldom
 // shown. So a walk passes over any stack whose total is above `cap`, which is the lowest that the
-// bid in place `reach` has had between its passes. Once its focus is spent, it passes over all that
-// are left, and has to be run again.
+// bid in place `reach` has had between its passes. Once its focus is spent, it passes over the rest
+// of its share, which is taken again later.
 type Tender {
   needs: List<Need>,
   turns: List<Size>,
@@ -79,22 +79,35 @@ type Tender {
 // A scout takes one in this many of the porous materials.
 const thinning = 3
 
-// Stacks may also get through because the frontier is still far from the best. Where there are many
-// porous materials, a few of them come close to it, and make hundreds of times fewer stacks.
+// Stacks may also get through because the frontier is still far from the best, since one more sheet
+// or gap can be worth a lot. Where there are many porous materials, a few of them come close to the
+// best, and make hundreds of times fewer stacks.
 fn Tender.scout(edit self, judge: Judge, wanted: BidCount, patience: Int) {
   proved require @all_fit(judge)
   claim @all_fit(judge)
 
   kept = List.filled_by(judge.choices.size, at => Size(at)).filter(at => {
-    choice = judge.choices[at]
-    choice.layer.model is :air | :perforated(_) or choice.kind % thinning == 1
+    not is_porous(judge.choices[at]) or judge.choices[at].kind % thinning == 1
   })
 
-  if 3 * kept.size > 2 * judge.choices.size { return }
+  if judge.choices.all(choice => is_porous(choice)) or 3 * kept.size > 2 * judge.choices.size {
+    return
+  }
+
   fewer = kept.map(at => judge.choices[at])
   found = hold(fewer, judge.room, @needs, @frontier.wall, wanted, patience)
-  @frontier.merge(found.renumbered(kept))
+  renumbered = found.renumbered(kept)
+  prove every index, bid in found.bids {
+    bid_fits(renumbered.bids[index], judge.choices, judge.room)
+  } by {
+    choices.renumbered_path(bid.order.reversed(), fewer, kept, judge.choices)
+    prove renumbered.bids[index].order.reversed() == bid.order.reversed().map(at => kept[at])
+  }
+
+  @frontier.merge(renumbered)
 }
+
+fn is_porous(choice: Choice) -> Bool { choice.layer.model is :miki(_) | :allard_champoux(_) }
 
 // One find can push out several bids, and then those that move up may have been passed over.
 fn Tender.is_sure_of(self, wanted: BidCount) -> Bool {
@@ -130,6 +143,8 @@ spec fn Tender.all_fit(self, judge: Judge) -> Bool {
 Tender is Referee {
   spec fn fits(self, judge: Judge) -> Bool { @all_fit(judge) }
   spec fn is_settled(self) -> Bool { @waiting.is_empty() }
+
+  fn is_spent(self) -> Bool { @focus.is_spent }
 
   fn heat(self, _catalog: Catalog) -> Tender {
     Tender {

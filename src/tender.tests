@@ -18,7 +18,7 @@ fn expect_every_offer(materials: [Material], room: Amount, needs: [Need], wall: 
     expected.offer(Bid { area, used, order: orders[index] })
   }
 
-  // With no patience, it starts again with a closeup whenever a stack is scored in vain.
+  // With no patience, it stops for a closeup whenever a stack is scored in vain.
   (every_bid, usual) = (expected.bids.size + 1, focus.usual_patience)
   for (wanted, patience) in [(1, usual), (2, usual), (4, 1), (every_bid, usual), (every_bid, 0)] {
     found = hold(all, room, needs, wall, wanted, patience)

@@ -18,6 +18,9 @@ pub trait Referee: Owned + Copy {
   // Whether every stack that's been entered has been scored or ruled out.
   spec is_settled(self) -> Bool
 
+  // Whether it wants the walk to stop. From then on it may pass over stacks that have a place.
+  is_spent(self) -> Bool
+
   // Returns a referee for another thread, which starts from what this one has scored.
   heat(self, catalog: Catalog) -> Self
     claim every judge: Judge {
@@ -74,27 +77,34 @@ const max_walks = 64
 // Stacks of up to this many pieces are searched first, one size at a time.
 const max_warm_up = 5
 
-// Goes through every stack. A high bar rules out far more, and small stacks set one cheaply.
-pub fn Job.run<R: Referee>(self, edit referee: R) {
+// How far a search has got, so that another job with the same choices can carry on. It has been
+// through the stacks of up to `done` pieces, and the shares that are `taken` of the next pass.
+pub type Progress { done: Int = 0, taken: List<Bool> = [] }
+
+pub fn Progress.new() -> Progress { Progress {} }
+
+// Goes through every stack that's left, and returns false if the referee was spent before that. A
+// high bar rules out far more, and small stacks set one cheaply.
+pub fn Job.run<R: Referee>(self, edit referee: R, edit progress: Progress) -> Bool {
   proved require referee.fits(@judge)
   claim referee.fits(@judge) and referee.is_settled()
 
   room = @judge.room
-  var done = 0
-  for pieces in 2..=min(room.pieces - 1, max_warm_up) {
-    @pass(Scope { room: Amount { ..room, pieces }, done }, edit referee)
-    done = pieces
+  for pieces in max(progress.done + 1, 2)..=min(room.pieces - 1, max_warm_up) {
+    scope = Scope { room: Amount { ..room, pieces }, done: progress.done }
+    if not @pass(scope, edit progress.taken, edit referee) { return false }
+    progress = Progress { done: pieces }
   }
 
-  @pass(Scope { room, done }, edit referee)
+  @pass(Scope { room, done: progress.done }, edit progress.taken, edit referee)
 }
 
 // The stacks that fit `room`, apart from those of up to `done` pieces.
 data Scope { room: Amount, done: Int }
 
 // Threads only learn of each other's finds between rounds. So the first round is small, and each
-// takes its shares from all over the stock.
-fn Job.pass<R: Referee>(self, scope: Scope, edit referee: R) {
+// takes its shares from all over the stock. Returns whether they've all been taken.
+fn Job.pass<R: Referee>(self, scope: Scope, edit taken: List<Bool>, edit referee: R) -> Bool {
   proved require referee.fits(@judge) and scope.room.fits(@judge.room)
   claim referee.fits(@judge)
 
@@ -102,48 +112,67 @@ fn Job.pass<R: Referee>(self, scope: Scope, edit referee: R) {
   claim referee.is_settled()
 
   shares = @catalog.choices.size * stripes
+  taken.grow_to(shares, false)
   var stride = shares * 5 / 13
   while stride.gcd(shares) > 1 { stride += 1 }
 
   var start = 0
-  while start < shares {
+  while start < shares and not referee.is_spent() {
     end = min(max(5 * start, shares.ceil_div(6)), shares)
-    @round(scope, Turns { start, end, stride }, edit referee)
+    @round(scope, Turns { start, end, stride }, edit taken, edit referee)
     referee.review(@judge)
     start = end
   }
 
   referee.settle(@judge)
+  not taken.has(false)
 }
 
 // At each turn from `start` up to `end`, the share that's taken is `stride` further on.
 data Turns { start: Int, end: Int, stride: Int }
 
-fn Job.round<R: Referee>(self, scope: Scope, turns: Turns, edit referee: R) {
+fn Job.round<R: Referee>(self, scope: Scope, turns: Turns, edit taken: [Bool], edit referee: R) {
   proved require referee.fits(@judge) and scope.room.fits(@judge.room)
   claim referee.fits(@judge)
 
   walks = min(turns.end - turns.start, max_walks)
   heats = parallel.filled_by(walks, number => {
-    @take_turns(scope, Turns { ..turns, start: turns.start + number }, walks, referee)
+    @take_turns(scope, Turns { ..turns, start: turns.start + number }, walks, taken, referee)
   })
 
-  prove every heat in heats { heat.fits(@judge) }
-  for heat in take heats { referee.merge(heat) }
+  prove every heat in heats { heat.referee.fits(@judge) }
+  for heat in take heats {
+    for share in heat.finished { taken[share] = true }
+    referee.merge(take heat.referee)
+  }
 }
 
-// Takes one in every `walks` of the turns, and returns the heat that has its finds.
-fn Job.take_turns<R: Referee>(self, scope: Scope, turns: Turns, walks: Int, referee: R) -> R {
+// One thread's finds, and the shares that it got to the end of.
+type Heat<R: Referee> { referee: R, finished: List<Size> }
+
+// Takes one in every `walks` of the turns, apart from the shares that have been taken already.
+fn Job.take_turns<R: Referee>(
+  self,
+  scope: Scope,
+  turns: Turns,
+  walks: Int,
+  taken: [Bool],
+  referee: R,
+) -> Heat<R> {
   proved require referee.fits(@judge) and scope.room.fits(@judge.room)
-  claim result.fits(@judge)
+  claim result.referee.fits(@judge)
 
   shares = @catalog.choices.size * stripes
-  var walk = Walk(self, scope, referee.heat(@catalog))
+  var walk = Walk(self, scope, referee.heat(@catalog)), finished = List<Size>()
   for turn in turns.start..turns.end by walks {
-    walk.take_share(self, turn * turns.stride % shares)
+    share = turn * turns.stride % shares
+    if taken[share] { continue }
+    walk.take_share(self, share)
+    if walk.referee.is_spent() { break }
+    finished.push(share)
   }
 
-  take walk.referee
+  Heat { referee: take walk.referee, finished }
 }
 
 // The fronts for the room alone, and then behind each choice on a path. The first `known` of them
