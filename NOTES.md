@@ -59,4 +59,7 @@ None.
 - If no plan fits, `room` gives the least wall that would do, even if it's over 10,000 m². It says
   "no area is enough" if no stack within the other limits absorbs at each frequency that needs help.
 - With a 100-row stock, five pieces in 100 mm and eight frequencies, `room` answers within ten
-  seconds, whether or not a plan fits. That needn't cover a stock of near copies, where it stays exact.
+  seconds, whether or not a plan fits. Where it can't be both exact and in time, it stays exact, and
+  README.md gives that limit with a measured time.
+- Nobody has to guess a budget to get the cheapest few plans from `room` within ten seconds. That
+  goes for the example supplier's list with six pieces in 200 mm too.
