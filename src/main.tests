@@ -1,10 +1,35 @@
 // These tests run the real main on a simulated machine.
 import server/scenarios { CommandResult, run_command, start_command, write_file }
-import ./samples
+import ./samples { listing, short_header }
 
 fn with_tool(scene: fn()) {
   files = [("stock.csv", samples.price_list), ("bad.csv", "material,model\nair,air\n")]
   scenarios.run(main, autostart: false, files: files.map(x => (x.0, x.1.bytes)), scene)
+}
+
+// Runs one command on a machine whose stock.csv has this text.
+fn run_on(price_list: Str, command: Str) -> CommandResult {
+  var result = CommandResult {}
+  with_tool(() => {
+    write_file("stock.csv", price_list)
+    result = run_command(command)
+  })
+
+  result
+}
+
+const example_bytes: [u8] = embed "../examples/stock.csv"
+const example_stock: Text = example_bytes.utf8_lossy()
+
+fn small_stock(glass: Int, rock: Int) -> Text {
+  listing([
+    "air,air,25,1.30,,,",
+    "air,air,50,2.40,,,",
+    "glass,allard_champoux,25,3.20,{glass},,",
+    "glass,allard_champoux,50,5.60,{glass},,",
+    "rock,allard_champoux,40,7.90,{rock},,",
+    "microperf,perforated,1,34.00,,0.5,0.8",
+  ])
 }
 
 fn refusal(message: Str) -> CommandResult {
@@ -96,18 +121,6 @@ test "a reader that goes away ends the tool with 141" with scenarios {
   })
 }
 
-const example_stock: [u8] = embed "../examples/stock.csv"
-
-// Runs `room` in 100 mm, on the example stock or else on one that has these rows.
-fn expect_room(options: Str, expected: CommandResult, rows: [Str] = []) {
-  header = "material,model,thickness_mm,price,flow_resistivity,hole_mm,open_percent"
-  text = if rows.is_empty() { example_stock.utf8_lossy() } else { "{header}\n{rows.join("\n")}\n" }
-  with_tool(() => {
-    write_file("room.csv", text)
-    expect run_command("room room.csv --depth 100 {options}") == expected
-  })
-}
-
 fn no_plan(reason: Str) -> CommandResult {
   CommandResult {
     exit_code: 1,
@@ -117,7 +130,7 @@ fn no_plan(reason: Str) -> CommandResult {
 
 test "room lists the cheapest plan, then those that need less wall, and what's left out"
     with scenarios {
-  options = "--volume 60 --wall 30 --decay 63:1.4:0.9,80:1.2:0.8,100:1.1:0.7,125:0.9:0.6"
+  command = "room stock.csv --depth 100 --volume 60 --wall 30 --decay 63:1.4:0.9,80:1.2:0.8,100:1.1:0.7,125:0.9:0.6"
   stdout = """
     Areas are in m², and decays in seconds. Stacks read from room to wall, in mm.
 
@@ -137,11 +150,11 @@ test "room lists the cheapest plan, then those that need less wall, and what's l
 
     """
 
-  expect_room(options, CommandResult { stdout })
+  expect run_on(example_stock, command) == CommandResult { stdout }
 }
 
 test "room sorts the decays, wraps many plans, and stars what's out of range" with scenarios {
-  options = "--volume 150 --wall 60 --decay 500:1.1:0.8,125:1.8:0.9,250:1.4:0.8,1000:0.9:0.8,4000:0.7:0.8 --top 10"
+  command = "room stock.csv --depth 100 --volume 150 --wall 60 --decay 500:1.1:0.8,125:1.8:0.9,250:1.4:0.8,1000:0.9:0.8,4000:0.7:0.8 --top 10"
   stdout = """
     Areas are in m², and decays in seconds. Stacks read from room to wall, in mm.
 
@@ -170,11 +183,11 @@ test "room sorts the decays, wraps many plans, and stars what's out of range" wi
 
     """
 
-  expect_room(options, CommandResult { stdout })
+  expect run_on(example_stock, command) == CommandResult { stdout }
 }
 
 test "room takes a goal that's met exactly, on a wall that's just enough" with scenarios {
-  options = "--volume 62.5 --wall 16 --decay 160:2.3:0.7,31.5:1:1"
+  command = "room stock.csv --depth 100 --volume 62.5 --wall 16 --decay 160:2.3:0.7,31.5:1:1"
   rows = ["rock,allard_champoux,100,17.90,32000,,"]
   stdout = """
     Areas are in m², and decays in seconds. Stacks read from room to wall, in mm.
@@ -190,11 +203,12 @@ test "room takes a goal that's met exactly, on a wall that's just enough" with s
 
     """
 
-  expect_room(options, CommandResult { stdout }, rows)
+  expect run_on(listing(rows), command) == CommandResult { stdout }
 }
 
 test "room keeps to the pieces, and to a budget for each square meter" with scenarios {
-  options = "--volume 50 --wall 40 --decay 125:1:0.6 --pieces 1 --budget 10"
+  command =
+    "room stock.csv --depth 100 --volume 50 --wall 40 --decay 125:1:0.6 --pieces 1 --budget 10"
   rows = [
     "glass,allard_champoux,50,2.00,9000,,", "rock,allard_champoux,75,5.00,32000,,",
     "rock,allard_champoux,100,10.50,32000,,",
@@ -210,37 +224,36 @@ test "room keeps to the pieces, and to a budget for each square meter" with scen
 
     """
 
-  expect_room(options, CommandResult { stdout }, rows)
+  expect run_on(listing(rows), command) == CommandResult { stdout }
 }
 
 test "room gives the least wall that would do, if no plan fits" with scenarios {
-  options = "--volume 60 --wall 8 --decay 63:1.4:0.9,80:1.2:0.8,100:1.1:0.7,125:0.9:0.6"
+  command = "room stock.csv --depth 100 --volume 60 --wall 8 --decay 63:1.4:0.9,80:1.2:0.8,100:1.1:0.7,125:0.9:0.6"
   note = "Left out, as out of range where the room needs help: foam."
-  expect_room(options, no_plan("the room needs 9 m² of wall. {note}"))
+  expect run_on(example_stock, command) == no_plan("the room needs 9 m² of wall. {note}")
 }
 
 test "room says if no area is enough, and names what's left out" with scenarios {
-  options = "--volume 60 --wall 30 --decay 63:1.4:0.9,250:1:0.6"
+  command = "room stock.csv --depth 100 --volume 60 --wall 30 --decay 63:1.4:0.9,250:1:0.6"
   rows = ["foam,miki,50,19.50,12000,,", "air,air,50,2.40,,,"]
   note = "Left out, as out of range where the room needs help: foam."
-  expect_room(options, no_plan("no area is enough. {note}"), rows)
+  expect run_on(listing(rows), command) == no_plan("no area is enough. {note}")
 }
 
 test "room says if no frequency needs help" with scenarios {
-  options = "--volume 60 --wall 30 --decay 63:0.8:0.8,125:0.5:0.6"
+  command = "room stock.csv --depth 100 --volume 60 --wall 30 --decay 63:0.8:0.8,125:0.5:0.6"
   rows = ["rock,allard_champoux,100,17.90,32000,,"]
-  expect_room(options, CommandResult { stdout: "The room already meets every goal.\n" }, rows)
+  expect run_on(listing(rows), command)
+    == CommandResult { stdout: "The room already meets every goal.\n" }
 }
 
 test "room refuses a frequency that's given twice" with scenarios {
-  options = "--volume 60 --wall 30 --decay 63:1.4:0.9,125:1:0.6,63.0:1.2:0.9"
+  command =
+    "room stock.csv --depth 100 --volume 60 --wall 30 --decay 63:1.4:0.9,125:1:0.6,63.0:1.2:0.9"
   rows = ["rock,allard_champoux,100,17.90,32000,,"]
   rule = "with 1 to 20000 Hz, no frequency twice and times of 0.05 to 30 s"
-  expect_room(
-    options,
-    refusal("--decay must be like 63:1.4:0.9,125:0.9:0.6, {rule} (see --help)"),
-    rows,
-  )
+  expect run_on(listing(rows), command)
+    == refusal("--decay must be like 63:1.4:0.9,125:0.9:0.6, {rule} (see --help)")
 }
 
 // The board holds up to 2,858 Hz at 30 mm, and only to 714 Hz at 120 mm. The foam
@@ -271,28 +284,8 @@ test "what's left out is named last, in the stock's order, and only if no thickn
 
     """
 
-  options = "--volume 1 --wall 1 --decay 31.5:12:12,800:1:0.5,1000:1:0.5"
-  expect_room(options, CommandResult { stdout }, rows)
-}
-
-fn small_stock(glass: Int, rock: Int) -> Text {
-  """
-    material,model,thickness_mm,price,flow_resistivity,hole_mm,open_percent
-    air,air,25,1.30,,,
-    air,air,50,2.40,,,
-    glass,allard_champoux,25,3.20,{glass},,
-    glass,allard_champoux,50,5.60,{glass},,
-    rock,allard_champoux,40,7.90,{rock},,
-    microperf,perforated,1,34.00,,0.5,0.8
-
-    """
-}
-
-fn expect_run(command: Str, price_list: Str, expected: CommandResult) {
-  with_tool(() => {
-    write_file("stock.csv", price_list)
-    expect run_command(command) == expected
-  })
+  command = "room stock.csv --depth 100 --volume 1 --wall 1 --decay 31.5:12:12,800:1:0.5,1000:1:0.5"
+  expect run_on(listing(rows), command) == CommandResult { stdout }
 }
 
 const usual_header = "stack,depth_mm,cost,score,50,63,80,100,125,160,200,250,315,400,500,630,800,1000,1250,1600,2000,2500,3150,4000,5000"
@@ -308,7 +301,7 @@ test "the CSV has no score without targets, and no cost for what isn't stocked" 
     "rock:33,33,,,0.016,0.025,0.038,0.057,0.085,0.128,0.181,0.249,0.335,0.436,0.534,0.631,0.719,0.786,0.840,0.884,0.912,0.930,0.940,0.943,0.944",
   ]
 
-  expect_run(command, small_stock(glass: 13000, rock: 32_000), csv_table(rows))
+  expect run_on(small_stock(glass: 13000, rock: 32_000), command) == csv_table(rows)
 }
 
 test "the CSV has a column for each target, once and in its place" with scenarios {
@@ -319,7 +312,7 @@ test "the CSV has a column for each target, once and in its place" with scenario
     "microperf:1+glass:25+air:25,51,38.50,0.063,0.019,0.031,0.038,0.049,0.076,0.116,0.183,0.273,0.399,0.573,0.785,0.952,0.983,0.823,0.600,0.405,0.255,0.170,0.117,0.087,0.097,0.069,0.032",
   ]
 
-  expect_run(command, small_stock(glass: 8500, rock: 32_000), csv_table(rows, header))
+  expect run_on(small_stock(glass: 8500, rock: 32_000), command) == csv_table(rows, header)
 }
 
 test "the CSV quotes a name that has a comma or a double quote" with scenarios {
@@ -332,7 +325,7 @@ test "the CSV quotes a name that has a comma or a double quote" with scenarios {
     `"rock, dense:40",40,7.90,0.551,0.012,0.020,0.031,0.048,0.073,0.114,0.167,0.237,0.330,0.441,0.551,0.659,0.757,0.832,0.888,0.931,0.951,0.954,0.946,0.947,0.975`,
   ]
 
-  expect_run(command, price_list, csv_table(rows))
+  expect run_on(price_list, command) == csv_table(rows)
 }
 
 test "the CSV stars what's out of range, and a score that it's left out of" with scenarios {
@@ -349,19 +342,15 @@ test "the CSV stars what's out of range, and a score that it's left out of" with
 }
 
 test "a prediction that fails prints no CSV" with scenarios {
-  expect_run(
-    "predict stock.csv glass:50 felt:10 --csv",
-    small_stock(glass: 9000, rock: 32_000),
-    refusal("\"felt:10\": it names a material that isn't in the stock"),
-  )
+  command = "predict stock.csv glass:50 felt:10 --csv"
+  expect run_on(small_stock(glass: 9000, rock: 32_000), command)
+    == refusal("\"felt:10\": it names a material that isn't in the stock")
 }
 
 test "room doesn't take --csv" with scenarios {
-  expect_run(
-    "room stock.csv --depth 100 --volume 60 --wall 30 --decay 125:0.9:0.6 --csv",
-    small_stock(glass: 9000, rock: 32_000),
-    refusal("unknown option --csv (see --help)"),
-  )
+  command = "room stock.csv --depth 100 --volume 60 --wall 30 --decay 125:0.9:0.6 --csv"
+  expect run_on(small_stock(glass: 9000, rock: 32_000), command)
+    == refusal("unknown option --csv (see --help)")
 }
 
 test "search's CSV has no count above it" with scenarios {
@@ -371,7 +360,7 @@ test "search's CSV has no count above it" with scenarios {
     "rock:40+rock:40,80,15.80,0.311,0.148,0.209,0.288,0.372,0.460,0.553,0.626,0.686,0.734,0.771,0.799,0.822,0.843,0.862,0.879,0.896,0.910,0.921,0.931,0.938,0.944",
   ]
 
-  expect_run(command, small_stock(glass: 9500, rock: 36_000), csv_table(rows))
+  expect run_on(small_stock(glass: 9500, rock: 36_000), command) == csv_table(rows)
 }
 
 test "search's CSV has every stack in one table, with a tie going to the cheaper" with scenarios {
@@ -384,17 +373,15 @@ test "search's CSV has every stack in one table, with a tie going to the cheaper
     "microperf:1+glass:25+rock:40,66,45.10,0.796,0.045,0.071,0.113,0.172,0.258,0.391,0.546,0.717,0.867,0.929,0.875,0.736,0.565,0.421,0.307,0.215,0.154,0.108,0.074,0.054,0.039",
   ]
 
-  expect_run(command, small_stock(glass: 7000, rock: 31_000), csv_table(rows))
+  expect run_on(small_stock(glass: 7000, rock: 31_000), command) == csv_table(rows)
 }
 
 test "a search that finds nothing prints no CSV" with scenarios {
   message =
     "no stack both fits the limits and is within its models' range at one of the frequencies"
-  expect_run(
-    "search stock.csv --depth 20 --hz 125 --csv",
-    small_stock(glass: 9000, rock: 32_000),
-    CommandResult { exit_code: 1, stderr: "absorber: {message}\n" },
-  )
+  command = "search stock.csv --depth 20 --hz 125 --csv"
+  expect run_on(small_stock(glass: 9000, rock: 32_000), command)
+    == CommandResult { exit_code: 1, stderr: "absorber: {message}\n" }
 }
 
 test "each stack in search's CSV can be handed back to predict, which gives the same lines"
@@ -435,7 +422,6 @@ test "a stock whose file is named --csv doesn't count as the option" with scenar
 
 test "a name that a spreadsheet would take for a formula is refused, in every command"
     with scenarios {
-  header = "material,model,thickness_mm,price,flow_resistivity"
   glass = "glass,allard_champoux,50,5.60,9000"
   (rows, line) = each(
     ("{glass}\n=1*2,allard_champoux,50,5.60,19000", 3),
@@ -451,61 +437,39 @@ test "a name that a spreadsheet would take for a formula is refused, in every co
   )
 
   rule = "can't be empty, begin with -, = or @, or have a +, a : or a control character"
-  expect_run(
-    command,
-    "{header}\n{rows}\n",
-    refusal("stock.csv: line {line}: a material's name {rule}"),
-  )
+  expect run_on(listing([rows], short_header), command)
+    == refusal("stock.csv: line {line}: a material's name {rule}")
 }
 
 test "a name with an = or an @ further in is written as it is" with scenarios {
-  with_tool(() => {
-    write_file("stock.csv", samples.price_list.replace("wool", "rock@32k").replace("foam", "d=40"))
-    lines = run_command("predict stock.csv rock@32k:50 d=40:50+rock@32k:25 --csv").stdout.lines()
-    expect lines[1].starts_with("rock@32k:50,") and lines[2].starts_with("d=40:50+rock@32k:25,")
-  })
-}
-
-const wool_header = "material,model,thickness_mm,price,flow_resistivity\n"
-
-// Expects a search's count, and then the first rows of its table.
-fn expect_compared(options: Str, price_list: Str, count: Str, rows: [Str]) {
-  with_tool(() => {
-    write_file("stock.csv", price_list)
-    lines = run_command("search stock.csv {options}").stdout.lines()
-    expect lines[0] == "Compared {count}." and lines[4..][..rows.size] == rows
-  })
+  price_list = samples.price_list.replace("wool", "rock@32k").replace("foam", "d=40")
+  command = "predict stock.csv rock@32k:50 d=40:50+rock@32k:25 --csv"
+  lines = run_on(price_list, command).stdout.lines()
+  expect lines[1].starts_with("rock@32k:50,") and lines[2].starts_with("d=40:50+rock@32k:25,")
 }
 
 test "a layer counts once, however it can be cut" with scenarios {
-  price_list =
-    "{wool_header}glass,allard_champoux,50,5.60,9000\nglass,allard_champoux,100,11.90,9000\n"
-  expect_compared(
-    "--depth 100 --hz 125 --top 100",
-    price_list,
-    "2 stacks of up to 4 pieces in 100 mm",
-    ["1  0.395    100  11.20  glass:50 + glass:50", "2  0.157     50   5.60  glass:50", ""],
-  )
+  rows = ["glass,allard_champoux,50,5.60,9000", "glass,allard_champoux,100,11.90,9000"]
+  command = "search stock.csv --depth 100 --hz 125 --top 100"
+  lines = run_on(listing(rows, short_header), command).stdout.lines()
+  expect lines[0] == "Compared 2 stacks of up to 4 pieces in 100 mm."
+  expect lines[4..7]
+    == ["1  0.395    100  11.20  glass:50 + glass:50", "2  0.157     50   5.60  glass:50", ""]
 
-  expect_compared(
-    "--depth 10000 --pieces 10000 --hz 125 --angle 0 --top 1",
-    price_list,
-    "200 stacks of up to 10,000 pieces in 10000 mm",
-    [],
-  )
+  deepest = "search stock.csv --depth 10000 --pieces 10000 --hz 125 --angle 0 --top 1"
+  expect run_on(listing(rows, short_header), deepest).stdout.lines()[0]
+    == "Compared 200 stacks of up to 10,000 pieces in 10000 mm."
 }
 
 test "the README's first search has the count that it gives" with scenarios {
-  expect_compared(
-    "--depth 100 --hz 63,80:2,125 --budget 50 --top 3",
-    example_stock.utf8_lossy(),
-    "8,155 stacks of up to 4 pieces in 100 mm, for at most 50.00",
-    [
-      "1  0.682     97  46.30  plywood:6 + air:10 + plywood:6 + rock:75",
-      "2  0.679     93  49.00  plywood:12 + rock:25 + plywood:6 + glass:50",
-      "3  0.675     98  48.80  plywood:12 + rock:40 + pegboard:6 + rock:40",
-    ],
-  )
+  command = "search stock.csv --depth 100 --hz 63,80:2,125 --budget 50 --top 3"
+  lines = run_on(example_stock, command).stdout.lines()
+  expect lines[0] == "Compared 8,155 stacks of up to 4 pieces in 100 mm, for at most 50.00."
+  expect lines[4..7] == [
+    "1  0.682     97  46.30  plywood:6 + air:10 + plywood:6 + rock:75",
+    "2  0.679     93  49.00  plywood:12 + rock:25 + plywood:6 + glass:50",
+    "3  0.675     98  48.80  plywood:12 + rock:40 + pegboard:6 + rock:40",
+  ]
 }
 
 test "a stack counts if one way of cutting it keeps both the pieces and the budget" with scenarios {
@@ -514,10 +478,8 @@ test "a stack counts if one way of cutting it keeps both the pieces and the budg
     "air,air,50,3.00,",
   ]
 
-  expect_compared(
-    "--depth 100 --hz 125 --pieces 3 --budget 7.50 --top 1",
-    wool_header + rows.join("\n"),
-    "10 stacks of up to 3 pieces in 100 mm, for at most 7.50",
-    ["1  0.267     75  6.00  glass:25 + glass:25 + glass:25"],
-  )
+  command = "search stock.csv --depth 100 --hz 125 --pieces 3 --budget 7.50 --top 1"
+  lines = run_on(listing(rows, short_header), command).stdout.lines()
+  expect lines[0] == "Compared 10 stacks of up to 3 pieces in 100 mm, for at most 7.50."
+  expect lines[4] == "1  0.267     75  6.00  glass:25 + glass:25 + glass:25"
 }

@@ -141,11 +141,10 @@ fn booming(frequencies: [Hertz]) -> Decays {
 }
 
 test "a stack that would be cheaper out of range isn't a plan" {
-  materials = stock.parse("""
-    material,model,thickness_mm,price,flow_resistivity
-    thick,miki,100,1,12000
-    thin,allard_champoux,20,9,12000
-    """)
+  materials = samples.materials_of(
+    ["thick,miki,100,1,12000", "thin,allard_champoux,20,9,12000"],
+    samples.short_header,
+  )
 
   (hundredths, winner) = each((11_999, "thin:20"), (12_000, "thick:100"))
   room = Room { volume: 60, wall: 1000, decays: booming([Hundredths.units(hundredths), 500]) }
@@ -154,12 +153,13 @@ test "a stack that would be cheaper out of range isn't a plan" {
 }
 
 test "a tie in everything goes to the stack that search puts first" {
-  materials = stock.parse("""
-    material,model,thickness_mm,price,flow_resistivity
-    a,allard_champoux,25,3,20001
-    b,allard_champoux,25,3,20000
-    c,allard_champoux,25,3,20002
-    """)
+  materials = samples.materials_of(
+    [
+      "a,allard_champoux,25,3,20001", "b,allard_champoux,25,3,20000",
+      "c,allard_champoux,25,3,20002",
+    ],
+    samples.short_header,
+  )
 
   (limits, targets) = (Limits { depth: 100, pieces: 3 }, [Target { frequency: 125 }])
   room = Room { volume: 60, wall: 15, decays: booming([125]) }

@@ -6,19 +6,30 @@ import ./models { Hertz, Holes, Hundredths, Model }
 import ./stacks { Piece, Stack }
 import ./stock { Material, Money, Offer, Price }
 
-pub const price_list = """
-  material,model,thickness_mm,price,flow_resistivity,hole_mm,open_percent
-  air,air,25,1,,,
-  air,air,44,1.50,,,
-  wool,allard_champoux,25,3,20000,,
-  wool,allard_champoux,50,7,20000,,
-  foam,miki,50,12,12000,,
-  board,perforated,6,11,,4,1
-  """
+// A stock that has no sheets can leave out their columns.
+pub const short_header = "material,model,thickness_mm,price,flow_resistivity"
+pub const full_header = "{short_header},hole_mm,open_percent"
 
-pub fn materials() -> List<Material> {
-  stock.parse(price_list) catch _ { panic("the list is valid") }
+// Returns the text of a stock that has these rows.
+pub fn listing(rows: [Str], header: Str = full_header) -> Text { "{header}\n{rows.join("\n")}\n" }
+
+pub fn materials_of(rows: [Str], header: Str = full_header) -> List<Material> {
+  stock.parse(listing(rows, header)) catch _ { panic("the rows are valid") }
 }
+
+const usual_rows = [
+  "air,air,25,1,,,",
+  "air,air,44,1.50,,,",
+  "wool,allard_champoux,25,3,20000,,",
+  "wool,allard_champoux,50,7,20000,,",
+  "foam,miki,50,12,12000,,",
+  "board,perforated,6,11,,4,1",
+]
+
+// Its last line has no newline.
+pub const price_list: Text = listing(usual_rows).trim_end()
+
+pub fn materials() -> List<Material> { materials_of(usual_rows) }
 
 // Draws evenly on a log scale. Generated inputs lean toward the ends, and so miss resonances.
 pub fn draw(edit rng: random.Rng, low: Int, high: Int) -> Int {

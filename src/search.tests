@@ -143,23 +143,19 @@ test "what stacks would absorb out of range doesn't change what's proposed" {
 
 // Sifting used to give the sheet over its gap 0.067 for 0.041, and so drop the felt.
 test "a narrow resonance doesn't push out a better stack" {
-  materials = stock.parse("""
-    material,model,thickness_mm,price,flow_resistivity,hole_mm,open_percent
-    sheet,perforated,5,1,,26.2,0.02
-    air,air,12,1,,,
-    felt,allard_champoux,17,1,1600000,,
-    """)
+  materials = samples.materials_of([
+    "sheet,perforated,5,1,,26.2,0.02", "air,air,12,1,,,", "felt,allard_champoux,17,1,1600000,,",
+  ])
 
   ranked = best(materials, targets_at([51.56]), :diffuse, Limits { depth: 17, pieces: 2 }, 1).best
   expect ranked.map(rated => stacks.text(rated.stack, materials)) == ["felt:17"]
 }
 
 test "a stack that only looks better out of range doesn't win" {
-  materials = stock.parse("""
-    material,model,thickness_mm,price,flow_resistivity
-    thick,miki,100,1,12000
-    thin,allard_champoux,20,9,12000
-    """)
+  materials = samples.materials_of(
+    ["thick,miki,100,1,12000", "thin,allard_champoux,20,9,12000"],
+    samples.short_header,
+  )
 
   (targets, limits) = (targets_at([100]), Limits { depth: 100, pieces: 1 })
   walls =
@@ -173,22 +169,20 @@ test "a stack that only looks better out of range doesn't win" {
 
 // The dear one's mean is a hair under 0.9335.
 test "a tie in the printed scores goes to the cheaper stack" {
-  materials = stock.parse("""
-    material,model,thickness_mm,price,flow_resistivity
-    dear,allard_champoux,38,20,20000
-    cheap,allard_champoux,38,5,19900
-    """)
+  materials = samples.materials_of(
+    ["dear,allard_champoux,38,20,20000", "cheap,allard_champoux,38,5,19900"],
+    samples.short_header,
+  )
 
   ranked = best(materials, targets_at([2594]), :diffuse, Limits { depth: 56, pieces: 1 }, 1).best
   expect ranked == [Rated { stack: stacks.parse("cheap:38", materials), score: 0.933 }]
 }
 
 test "a layer is shown once, whatever its pieces are called" {
-  materials = stock.parse("""
-    material,model,thickness_mm,price,flow_resistivity
-    slab25,allard_champoux,25,3.20,9000
-    slab50,allard_champoux,50,5.60,9000
-    """)
+  materials = samples.materials_of(
+    ["slab25,allard_champoux,25,3.20,9000", "slab50,allard_champoux,50,5.60,9000"],
+    samples.short_header,
+  )
 
   ranked = best(materials, targets_at([250]), :diffuse, Limits { depth: 75, pieces: 4 }, 3).best
   expect ranked.map(rated => stacks.text(rated.stack, materials))
@@ -283,12 +277,9 @@ test "the ends of the limits give the very stacks that offering each in turn giv
 }
 
 test "stacks with more pieces than the trees hold give what offering each in turn gives" {
-  materials = stock.parse("""
-    material,model,thickness_mm,price,flow_resistivity,hole_mm,open_percent
-    felt,allard_champoux,9,2,60000,,
-    air,air,11,1,,,
-    foil,perforated,1,3,,0.5,2
-    """)
+  materials = samples.materials_of([
+    "felt,allard_champoux,9,2,60000,,", "air,air,11,1,,,", "foil,perforated,1,3,,0.5,2",
+  ])
 
   limits = Limits { depth: 80, pieces: 10, budget: each(none, 18.00) }
   Case {

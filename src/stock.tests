@@ -1,4 +1,6 @@
-const header = "material,model,thickness_mm,price,flow_resistivity,hole_mm,open_percent\n"
+import ./samples
+
+const header = "{samples.full_header}\n"
 
 fn complaint(rows: Str) -> Text {
   _ = parse(header + rows) catch e { return "{e}" }

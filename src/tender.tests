@@ -63,12 +63,13 @@ test "a frontier that moves in the middle of a walk loses no bid" {
 // In up to two pieces, the first bids are 40 mm of the thin wool and then the thick. Three thin
 // pieces push out both, and the dear wool moves up, though it comes to far more than either did.
 test "a bid that was passed over is found if those before it are pushed out" {
-  materials = stock.parse("""
-    material,model,thickness_mm,price,flow_resistivity
-    thin,allard_champoux,20,1,20000
-    thick,allard_champoux,50,5,20001
-    dear,allard_champoux,15,100,60000
-    """)
+  materials = samples.materials_of(
+    [
+      "thin,allard_champoux,20,1,20000", "thick,allard_champoux,50,5,20001",
+      "dear,allard_champoux,15,100,60000",
+    ],
+    samples.short_header,
+  )
 
   needs = [Need { frequency: 125, lacking: 30_000 }]
   expect_every_offer(materials, Amount { depth: 60, pieces: 4, cost: 100_000 }, needs, 1000)
