@@ -36,6 +36,14 @@ fn refusal(message: Str) -> CommandResult {
   CommandResult { exit_code: 2, stderr: "absorber: {message}\n" }
 }
 
+const usual_header = "stack,depth_mm,cost,score,50,63,80,100,125,160,200,250,315,400,500,630,800,1000,1250,1600,2000,2500,3150,4000,5000"
+
+fn csv_table(rows: [Str], header: Str = usual_header) -> CommandResult {
+  CommandResult { stdout: "{header}\n{rows.join("\n")}\n" }
+}
+
+// ---- predict ----
+
 const prediction: [u8] = embed "../test/predict.out"
 
 test "predict prints scores, costs, curves and ranges" with scenarios {
@@ -55,6 +63,76 @@ test "predict takes one angle, needs no targets, and wraps many curves" with sce
   })
 }
 
+test "the CSV has no score without targets, and no cost for what isn't stocked" with scenarios {
+  command = "predict stock.csv glass:50+air:50 rock:33 --csv"
+  rows = [
+    "glass:50+air:50,100,8.00,,0.048,0.073,0.111,0.161,0.227,0.319,0.416,0.518,0.621,0.716,0.788,0.845,0.885,0.907,0.914,0.907,0.905,0.933,0.945,0.948,0.956",
+    "rock:33,33,,,0.016,0.025,0.038,0.057,0.085,0.128,0.181,0.249,0.335,0.436,0.534,0.631,0.719,0.786,0.840,0.884,0.912,0.930,0.940,0.943,0.944",
+  ]
+
+  expect run_on(small_stock(glass: 13000, rock: 32_000), command) == csv_table(rows)
+}
+
+test "the CSV has a column for each target, once and in its place" with scenarios {
+  command = "predict stock.csv glass:25+glass:25 microperf:1+glass:25+air:25 --hz 6300,70.50:3,125,125 --angle 45 --csv"
+  header = "stack,depth_mm,cost,score,50,63,70.5,80,100,125,160,200,250,315,400,500,630,800,1000,1250,1600,2000,2500,3150,4000,5000,6300"
+  rows = [
+    "glass:25+glass:25,50,6.40,0.233,0.026,0.040,0.050,0.063,0.093,0.136,0.199,0.270,0.353,0.444,0.540,0.623,0.701,0.770,0.822,0.865,0.903,0.932,0.955,0.971,0.976,0.973,0.980",
+    "microperf:1+glass:25+air:25,51,38.50,0.063,0.019,0.031,0.038,0.049,0.076,0.116,0.183,0.273,0.399,0.573,0.785,0.952,0.983,0.823,0.600,0.405,0.255,0.170,0.117,0.087,0.097,0.069,0.032",
+  ]
+
+  expect run_on(small_stock(glass: 8500, rock: 32_000), command) == csv_table(rows, header)
+}
+
+test "the CSV quotes a name that has a comma or a double quote" with scenarios {
+  command = `predict stock.csv 'glass 2":50 + air:25' 'rock, dense:40' --hz 500 --angle 0 --csv`
+  price_list = small_stock(glass: 9500, rock: 31_000)
+    .replace("glass", `"glass 2"""`)
+    .replace("rock", `"rock, dense"`)
+  rows = [
+    `"glass 2"":50+air:25",75,6.90,0.698,0.023,0.036,0.057,0.085,0.126,0.188,0.263,0.353,0.461,0.582,0.698,0.813,0.913,0.976,0.997,0.965,0.903,0.885,0.963,0.939,0.937`,
+    `"rock, dense:40",40,7.90,0.551,0.012,0.020,0.031,0.048,0.073,0.114,0.167,0.237,0.330,0.441,0.551,0.659,0.757,0.832,0.888,0.931,0.951,0.954,0.946,0.947,0.975`,
+  ]
+
+  expect run_on(price_list, command) == csv_table(rows)
+}
+
+test "the CSV stars what's out of range, and a score that it's left out of" with scenarios {
+  with_tool(() => {
+    command = "predict stock.csv foam:50+air:44 foam:20 board:6+wool:60 --csv"
+    lines = run_command("{command} --hz 71.5,125:3").stdout.lines()
+    expect lines[1].starts_with("foam:50+air:44,94,13.50,0.145*,")
+    expect lines[3].starts_with("board:6+wool:60,66,,0.389,")
+    expect lines.map(line => line.count("*")) == [0, 6, 6, 4]
+
+    // Miki's model gives a little less than zero here.
+    expect run_command("{command} --hz 1").stdout.lines()[2].starts_with("foam:20,20,,*,0.000*,")
+  })
+}
+
+test "a name with an = or an @ further in is written as it is" with scenarios {
+  price_list = samples.price_list.replace("wool", "rock@32k").replace("foam", "d=40")
+  command = "predict stock.csv rock@32k:50 d=40:50+rock@32k:25 --csv"
+  lines = run_on(price_list, command).stdout.lines()
+  expect lines[1].starts_with("rock@32k:50,") and lines[2].starts_with("d=40:50+rock@32k:25,")
+}
+
+test "a prediction that fails prints no CSV" with scenarios {
+  command = "predict stock.csv glass:50 felt:10 --csv"
+  expect run_on(small_stock(glass: 9000, rock: 32_000), command)
+    == refusal("\"felt:10\": it names a material that isn't in the stock")
+}
+
+test "a stock whose file is named --csv doesn't count as the option" with scenarios {
+  with_tool(() => {
+    write_file("--csv", samples.price_list)
+    expect run_command("predict --csv -- --csv wool:50")
+      == run_command("predict stock.csv wool:50 --csv")
+  })
+}
+
+// ---- search ----
+
 const proposals: [u8] = embed "../test/search.out"
 
 test "search prints the best stacks, and predict agrees with it" with scenarios {
@@ -68,6 +146,42 @@ test "search prints the best stacks, and predict agrees with it" with scenarios 
   })
 }
 
+test "the README's first search has the count that it gives" with scenarios {
+  command = "search stock.csv --depth 100 --hz 63,80:2,125 --budget 50 --top 3"
+  lines = run_on(example_stock, command).stdout.lines()
+  expect lines[0] == "Compared 8,155 stacks of up to 4 pieces in 100 mm, for at most 50.00."
+  expect lines[4..7] == [
+    "1  0.682     97  46.30  plywood:6 + air:10 + plywood:6 + rock:75",
+    "2  0.679     93  49.00  plywood:12 + rock:25 + plywood:6 + glass:50",
+    "3  0.675     98  48.80  plywood:12 + rock:40 + pegboard:6 + rock:40",
+  ]
+}
+
+test "a layer counts once, however it can be cut" with scenarios {
+  rows = ["glass,allard_champoux,50,5.60,9000", "glass,allard_champoux,100,11.90,9000"]
+  command = "search stock.csv --depth 100 --hz 125 --top 100"
+  lines = run_on(listing(rows, short_header), command).stdout.lines()
+  expect lines[0] == "Compared 2 stacks of up to 4 pieces in 100 mm."
+  expect lines[4..7]
+    == ["1  0.395    100  11.20  glass:50 + glass:50", "2  0.157     50   5.60  glass:50", ""]
+
+  deepest = "search stock.csv --depth 10000 --pieces 10000 --hz 125 --angle 0 --top 1"
+  expect run_on(listing(rows, short_header), deepest).stdout.lines()[0]
+    == "Compared 200 stacks of up to 10,000 pieces in 10000 mm."
+}
+
+test "a stack counts if one way of cutting it keeps both the pieces and the budget" with scenarios {
+  rows = [
+    "glass,allard_champoux,25,2.00,9000", "glass,allard_champoux,50,5.00,9000", "air,air,25,1.00,",
+    "air,air,50,3.00,",
+  ]
+
+  command = "search stock.csv --depth 100 --hz 125 --pieces 3 --budget 7.50 --top 1"
+  lines = run_on(listing(rows, short_header), command).stdout.lines()
+  expect lines[0] == "Compared 10 stacks of up to 3 pieces in 100 mm, for at most 7.50."
+  expect lines[4] == "1  0.267     75  6.00  glass:25 + glass:25 + glass:25"
+}
+
 test "search exits with 1 if it has nothing to propose" with scenarios {
   limits = each("--depth 24", "--depth 100 --budget 2.99")
   with_tool(() => {
@@ -76,50 +190,49 @@ test "search exits with 1 if it has nothing to propose" with scenarios {
   })
 }
 
-test "bad input is refused, and nothing else is printed" with scenarios {
+test "search's CSV has no count above it" with scenarios {
+  command = "search stock.csv --depth 100 --hz 63,80:2,125 --budget 20 --pieces 3 --top 2 --csv"
+  rows = [
+    "rock:40+glass:50,90,13.50,0.361,0.184,0.254,0.340,0.426,0.512,0.599,0.664,0.716,0.758,0.791,0.815,0.834,0.851,0.863,0.875,0.889,0.905,0.921,0.931,0.939,0.944",
+    "rock:40+rock:40,80,15.80,0.311,0.148,0.209,0.288,0.372,0.460,0.553,0.626,0.686,0.734,0.771,0.799,0.822,0.843,0.862,0.879,0.896,0.910,0.921,0.931,0.938,0.944",
+  ]
+
+  expect run_on(small_stock(glass: 9500, rock: 36_000), command) == csv_table(rows)
+}
+
+test "search's CSV has every stack in one table, with a tie going to the cheaper" with scenarios {
+  command = "search stock.csv --csv --depth 91 --hz 250,500 --angle 0 --pieces 3 --top 5"
+  rows = [
+    "microperf:1+glass:50+rock:40,91,47.50,0.834,0.083,0.129,0.199,0.291,0.413,0.578,0.733,0.863,0.930,0.905,0.805,0.661,0.511,0.391,0.296,0.216,0.160,0.117,0.082,0.052,0.038",
+    "microperf:1+glass:50+glass:25,76,42.80,0.816,0.057,0.089,0.140,0.209,0.305,0.447,0.606,0.776,0.918,0.955,0.855,0.672,0.483,0.348,0.257,0.208,0.197,0.117,0.069,0.061,0.035",
+    "microperf:1+air:50+rock:40,91,44.30,0.816,0.040,0.064,0.104,0.163,0.253,0.406,0.596,0.811,0.971,0.967,0.822,0.624,0.445,0.320,0.232,0.168,0.129,0.105,0.093,0.050,0.033",
+    "microperf:1+glass:50+air:25,76,40.90,0.800,0.044,0.069,0.109,0.166,0.249,0.381,0.540,0.728,0.905,0.970,0.871,0.675,0.477,0.338,0.245,0.193,0.206,0.125,0.064,0.059,0.034",
+    "microperf:1+glass:25+rock:40,66,45.10,0.796,0.045,0.071,0.113,0.172,0.258,0.391,0.546,0.717,0.867,0.929,0.875,0.736,0.565,0.421,0.307,0.215,0.154,0.108,0.074,0.054,0.039",
+  ]
+
+  expect run_on(small_stock(glass: 7000, rock: 31_000), command) == csv_table(rows)
+}
+
+test "each stack in search's CSV can be handed back to predict, which gives the same lines"
+    with scenarios {
+  options = each("--hz 100,160:2 --csv", "--hz 71.5,3000 --angle 30 --csv")
   with_tool(() => {
-    expect run_command("predict x wool:50") == refusal("\"x\": no such file or folder")
-    expect run_command("predict stock.csv wool:50 felt:5")
-      == refusal("\"felt:5\": it names a material that isn't in the stock")
-    expect run_command("predict stock.csv wool:50 --angle 90")
-      == refusal("--angle must be 0 to 89 (see --help)")
-    expect run_command("search stock.csv --hz 125 --depth 99.5").exit_code == 2
-    expect run_command("predict bad.csv air:5").stderr
-      .starts_with("absorber: bad.csv: thickness_mm")
+    found = run_command("search stock.csv --depth 100 --top 20 {options}")
+    written = found.stdout.lines()[1..].map(line => line.cut(',').0)
+    expect written.size == 20
+    expect run_command("predict stock.csv {written.join(" ")} {options}") == found
   })
 }
 
-test "a file with no rows is bad input, and the limits aren't blamed" with scenarios {
-  text = each("", "\n", "<html>Not found</html>\n", "material,model,thickness_mm,price\n")
-  with_tool(() => {
-    write_file("empty.csv", text)
-    expect run_command("search empty.csv --depth 100 --hz 125")
-      == refusal("empty.csv: it lists no materials")
-  })
+test "a search that finds nothing prints no CSV" with scenarios {
+  message =
+    "no stack both fits the limits and is within its models' range at one of the frequencies"
+  command = "search stock.csv --depth 20 --hz 125 --csv"
+  expect run_on(small_stock(glass: 9000, rock: 32_000), command)
+    == CommandResult { exit_code: 1, stderr: "absorber: {message}\n" }
 }
 
-test "an option that's given twice is refused, so that neither value is lost" with scenarios {
-  (command, option) = each(
-    ("search stock.csv --depth 100 --hz 63 --hz 4000", "--hz"),
-    ("search stock.csv --depth 100 --hz 63 --budget 10 --budget 50", "--budget"),
-    ("predict stock.csv wool:50 --hz 63 wool:25 --hz 4000", "--hz"),
-    ("predict stock.csv wool:50 --angle 0 --angle 45", "--angle"),
-    ("predict stock.csv --csv wool:50 --csv", "--csv"),
-    ("search stock.csv --depth 100 --hz 63 --csv --csv", "--csv"),
-  )
-
-  with_tool(() => {
-    expect run_command(command) == refusal("{option} was given twice (see --help)")
-  })
-}
-
-test "a reader that goes away ends the tool with 141" with scenarios {
-  with_tool(() => {
-    process = start_command("predict stock.csv wool:50")
-    process.close_output()
-    expect process.wait_for_exit(1m) == 141
-  })
-}
+// ---- room ----
 
 fn no_plan(reason: Str) -> CommandResult {
   CommandResult {
@@ -227,35 +340,6 @@ test "room keeps to the pieces, and to a budget for each square meter" with scen
   expect run_on(listing(rows), command) == CommandResult { stdout }
 }
 
-test "room gives the least wall that would do, if no plan fits" with scenarios {
-  command = "room stock.csv --depth 100 --volume 60 --wall 8 --decay 63:1.4:0.9,80:1.2:0.8,100:1.1:0.7,125:0.9:0.6"
-  note = "Left out, as out of range where the room needs help: foam."
-  expect run_on(example_stock, command) == no_plan("the room needs 9 m² of wall. {note}")
-}
-
-test "room says if no area is enough, and names what's left out" with scenarios {
-  command = "room stock.csv --depth 100 --volume 60 --wall 30 --decay 63:1.4:0.9,250:1:0.6"
-  rows = ["foam,miki,50,19.50,12000,,", "air,air,50,2.40,,,"]
-  note = "Left out, as out of range where the room needs help: foam."
-  expect run_on(listing(rows), command) == no_plan("no area is enough. {note}")
-}
-
-test "room says if no frequency needs help" with scenarios {
-  command = "room stock.csv --depth 100 --volume 60 --wall 30 --decay 63:0.8:0.8,125:0.5:0.6"
-  rows = ["rock,allard_champoux,100,17.90,32000,,"]
-  expect run_on(listing(rows), command)
-    == CommandResult { stdout: "The room already meets every goal.\n" }
-}
-
-test "room refuses a frequency that's given twice" with scenarios {
-  command =
-    "room stock.csv --depth 100 --volume 60 --wall 30 --decay 63:1.4:0.9,125:1:0.6,63.0:1.2:0.9"
-  rows = ["rock,allard_champoux,100,17.90,32000,,"]
-  rule = "with 1 to 20000 Hz, no frequency twice and times of 0.05 to 30 s"
-  expect run_on(listing(rows), command)
-    == refusal("--decay must be like 63:1.4:0.9,125:0.9:0.6, {rule} (see --help)")
-}
-
 // The board holds up to 2,858 Hz at 30 mm, and only to 714 Hz at 120 mm. The foam
 // is out of range only at 31.5 Hz, where the room needs no help.
 test "what's left out is named last, in the stock's order, and only if no thickness is in range"
@@ -288,63 +372,33 @@ test "what's left out is named last, in the stock's order, and only if no thickn
   expect run_on(listing(rows), command) == CommandResult { stdout }
 }
 
-const usual_header = "stack,depth_mm,cost,score,50,63,80,100,125,160,200,250,315,400,500,630,800,1000,1250,1600,2000,2500,3150,4000,5000"
-
-fn csv_table(rows: [Str], header: Str = usual_header) -> CommandResult {
-  CommandResult { stdout: "{header}\n{rows.join("\n")}\n" }
+test "room gives the least wall that would do, if no plan fits" with scenarios {
+  command = "room stock.csv --depth 100 --volume 60 --wall 8 --decay 63:1.4:0.9,80:1.2:0.8,100:1.1:0.7,125:0.9:0.6"
+  note = "Left out, as out of range where the room needs help: foam."
+  expect run_on(example_stock, command) == no_plan("the room needs 9 m² of wall. {note}")
 }
 
-test "the CSV has no score without targets, and no cost for what isn't stocked" with scenarios {
-  command = "predict stock.csv glass:50+air:50 rock:33 --csv"
-  rows = [
-    "glass:50+air:50,100,8.00,,0.048,0.073,0.111,0.161,0.227,0.319,0.416,0.518,0.621,0.716,0.788,0.845,0.885,0.907,0.914,0.907,0.905,0.933,0.945,0.948,0.956",
-    "rock:33,33,,,0.016,0.025,0.038,0.057,0.085,0.128,0.181,0.249,0.335,0.436,0.534,0.631,0.719,0.786,0.840,0.884,0.912,0.930,0.940,0.943,0.944",
-  ]
-
-  expect run_on(small_stock(glass: 13000, rock: 32_000), command) == csv_table(rows)
+test "room says if no area is enough, and names what's left out" with scenarios {
+  command = "room stock.csv --depth 100 --volume 60 --wall 30 --decay 63:1.4:0.9,250:1:0.6"
+  rows = ["foam,miki,50,19.50,12000,,", "air,air,50,2.40,,,"]
+  note = "Left out, as out of range where the room needs help: foam."
+  expect run_on(listing(rows), command) == no_plan("no area is enough. {note}")
 }
 
-test "the CSV has a column for each target, once and in its place" with scenarios {
-  command = "predict stock.csv glass:25+glass:25 microperf:1+glass:25+air:25 --hz 6300,70.50:3,125,125 --angle 45 --csv"
-  header = "stack,depth_mm,cost,score,50,63,70.5,80,100,125,160,200,250,315,400,500,630,800,1000,1250,1600,2000,2500,3150,4000,5000,6300"
-  rows = [
-    "glass:25+glass:25,50,6.40,0.233,0.026,0.040,0.050,0.063,0.093,0.136,0.199,0.270,0.353,0.444,0.540,0.623,0.701,0.770,0.822,0.865,0.903,0.932,0.955,0.971,0.976,0.973,0.980",
-    "microperf:1+glass:25+air:25,51,38.50,0.063,0.019,0.031,0.038,0.049,0.076,0.116,0.183,0.273,0.399,0.573,0.785,0.952,0.983,0.823,0.600,0.405,0.255,0.170,0.117,0.087,0.097,0.069,0.032",
-  ]
-
-  expect run_on(small_stock(glass: 8500, rock: 32_000), command) == csv_table(rows, header)
+test "room says if no frequency needs help" with scenarios {
+  command = "room stock.csv --depth 100 --volume 60 --wall 30 --decay 63:0.8:0.8,125:0.5:0.6"
+  rows = ["rock,allard_champoux,100,17.90,32000,,"]
+  expect run_on(listing(rows), command)
+    == CommandResult { stdout: "The room already meets every goal.\n" }
 }
 
-test "the CSV quotes a name that has a comma or a double quote" with scenarios {
-  command = `predict stock.csv 'glass 2":50 + air:25' 'rock, dense:40' --hz 500 --angle 0 --csv`
-  price_list = small_stock(glass: 9500, rock: 31_000)
-    .replace("glass", `"glass 2"""`)
-    .replace("rock", `"rock, dense"`)
-  rows = [
-    `"glass 2"":50+air:25",75,6.90,0.698,0.023,0.036,0.057,0.085,0.126,0.188,0.263,0.353,0.461,0.582,0.698,0.813,0.913,0.976,0.997,0.965,0.903,0.885,0.963,0.939,0.937`,
-    `"rock, dense:40",40,7.90,0.551,0.012,0.020,0.031,0.048,0.073,0.114,0.167,0.237,0.330,0.441,0.551,0.659,0.757,0.832,0.888,0.931,0.951,0.954,0.946,0.947,0.975`,
-  ]
-
-  expect run_on(price_list, command) == csv_table(rows)
-}
-
-test "the CSV stars what's out of range, and a score that it's left out of" with scenarios {
-  with_tool(() => {
-    command = "predict stock.csv foam:50+air:44 foam:20 board:6+wool:60 --csv"
-    lines = run_command("{command} --hz 71.5,125:3").stdout.lines()
-    expect lines[1].starts_with("foam:50+air:44,94,13.50,0.145*,")
-    expect lines[3].starts_with("board:6+wool:60,66,,0.389,")
-    expect lines.map(line => line.count("*")) == [0, 6, 6, 4]
-
-    // Miki's model gives a little less than zero here.
-    expect run_command("{command} --hz 1").stdout.lines()[2].starts_with("foam:20,20,,*,0.000*,")
-  })
-}
-
-test "a prediction that fails prints no CSV" with scenarios {
-  command = "predict stock.csv glass:50 felt:10 --csv"
-  expect run_on(small_stock(glass: 9000, rock: 32_000), command)
-    == refusal("\"felt:10\": it names a material that isn't in the stock")
+test "room refuses a frequency that's given twice" with scenarios {
+  command =
+    "room stock.csv --depth 100 --volume 60 --wall 30 --decay 63:1.4:0.9,125:1:0.6,63.0:1.2:0.9"
+  rows = ["rock,allard_champoux,100,17.90,32000,,"]
+  rule = "with 1 to 20000 Hz, no frequency twice and times of 0.05 to 30 s"
+  expect run_on(listing(rows), command)
+    == refusal("--decay must be like 63:1.4:0.9,125:0.9:0.6, {rule} (see --help)")
 }
 
 test "room doesn't take --csv" with scenarios {
@@ -353,70 +407,27 @@ test "room doesn't take --csv" with scenarios {
     == refusal("unknown option --csv (see --help)")
 }
 
-test "search's CSV has no count above it" with scenarios {
-  command = "search stock.csv --depth 100 --hz 63,80:2,125 --budget 20 --pieces 3 --top 2 --csv"
-  rows = [
-    "rock:40+glass:50,90,13.50,0.361,0.184,0.254,0.340,0.426,0.512,0.599,0.664,0.716,0.758,0.791,0.815,0.834,0.851,0.863,0.875,0.889,0.905,0.921,0.931,0.939,0.944",
-    "rock:40+rock:40,80,15.80,0.311,0.148,0.209,0.288,0.372,0.460,0.553,0.626,0.686,0.734,0.771,0.799,0.822,0.843,0.862,0.879,0.896,0.910,0.921,0.931,0.938,0.944",
-  ]
+// ---- What the commands share ----
 
-  expect run_on(small_stock(glass: 9500, rock: 36_000), command) == csv_table(rows)
-}
-
-test "search's CSV has every stack in one table, with a tie going to the cheaper" with scenarios {
-  command = "search stock.csv --csv --depth 91 --hz 250,500 --angle 0 --pieces 3 --top 5"
-  rows = [
-    "microperf:1+glass:50+rock:40,91,47.50,0.834,0.083,0.129,0.199,0.291,0.413,0.578,0.733,0.863,0.930,0.905,0.805,0.661,0.511,0.391,0.296,0.216,0.160,0.117,0.082,0.052,0.038",
-    "microperf:1+glass:50+glass:25,76,42.80,0.816,0.057,0.089,0.140,0.209,0.305,0.447,0.606,0.776,0.918,0.955,0.855,0.672,0.483,0.348,0.257,0.208,0.197,0.117,0.069,0.061,0.035",
-    "microperf:1+air:50+rock:40,91,44.30,0.816,0.040,0.064,0.104,0.163,0.253,0.406,0.596,0.811,0.971,0.967,0.822,0.624,0.445,0.320,0.232,0.168,0.129,0.105,0.093,0.050,0.033",
-    "microperf:1+glass:50+air:25,76,40.90,0.800,0.044,0.069,0.109,0.166,0.249,0.381,0.540,0.728,0.905,0.970,0.871,0.675,0.477,0.338,0.245,0.193,0.206,0.125,0.064,0.059,0.034",
-    "microperf:1+glass:25+rock:40,66,45.10,0.796,0.045,0.071,0.113,0.172,0.258,0.391,0.546,0.717,0.867,0.929,0.875,0.736,0.565,0.421,0.307,0.215,0.154,0.108,0.074,0.054,0.039",
-  ]
-
-  expect run_on(small_stock(glass: 7000, rock: 31_000), command) == csv_table(rows)
-}
-
-test "a search that finds nothing prints no CSV" with scenarios {
-  message =
-    "no stack both fits the limits and is within its models' range at one of the frequencies"
-  command = "search stock.csv --depth 20 --hz 125 --csv"
-  expect run_on(small_stock(glass: 9000, rock: 32_000), command)
-    == CommandResult { exit_code: 1, stderr: "absorber: {message}\n" }
-}
-
-test "each stack in search's CSV can be handed back to predict, which gives the same lines"
-    with scenarios {
-  options = each("--hz 100,160:2 --csv", "--hz 71.5,3000 --angle 30 --csv")
+test "bad input is refused, and nothing else is printed" with scenarios {
   with_tool(() => {
-    found = run_command("search stock.csv --depth 100 --top 20 {options}")
-    written = found.stdout.lines()[1..].map(line => line.cut(',').0)
-    expect written.size == 20
-    expect run_command("predict stock.csv {written.join(" ")} {options}") == found
+    expect run_command("predict x wool:50") == refusal("\"x\": no such file or folder")
+    expect run_command("predict stock.csv wool:50 felt:5")
+      == refusal("\"felt:5\": it names a material that isn't in the stock")
+    expect run_command("predict stock.csv wool:50 --angle 90")
+      == refusal("--angle must be 0 to 89 (see --help)")
+    expect run_command("search stock.csv --hz 125 --depth 99.5").exit_code == 2
+    expect run_command("predict bad.csv air:5").stderr
+      .starts_with("absorber: bad.csv: thickness_mm")
   })
 }
 
-test "--csv doesn't change how a run fails" with scenarios {
-  command = each(
-    "search stock.csv --depth 100 --hz 125 --budget 2.99",
-    "search stock.csv --depth 100",
-    "search missing.csv --depth 100 --hz 125",
-    "predict bad.csv air:5",
-    "predict stock.csv",
-    "predict stock.csv wool:50 --angle 90",
-  )
-
+test "a file with no rows is bad input, and the limits aren't blamed" with scenarios {
+  text = each("", "\n", "<html>Not found</html>\n", "material,model,thickness_mm,price\n")
   with_tool(() => {
-    failed = run_command(command)
-    expect failed.exit_code != 0 and failed.stdout == ""
-    expect run_command("{command} --csv") == failed
-  })
-}
-
-test "a stock whose file is named --csv doesn't count as the option" with scenarios {
-  with_tool(() => {
-    write_file("--csv", samples.price_list)
-    expect run_command("predict --csv -- --csv wool:50")
-      == run_command("predict stock.csv wool:50 --csv")
+    write_file("empty.csv", text)
+    expect run_command("search empty.csv --depth 100 --hz 125")
+      == refusal("empty.csv: it lists no materials")
   })
 }
 
@@ -441,45 +452,42 @@ test "a name that a spreadsheet would take for a formula is refused, in every co
     == refusal("stock.csv: line {line}: a material's name {rule}")
 }
 
-test "a name with an = or an @ further in is written as it is" with scenarios {
-  price_list = samples.price_list.replace("wool", "rock@32k").replace("foam", "d=40")
-  command = "predict stock.csv rock@32k:50 d=40:50+rock@32k:25 --csv"
-  lines = run_on(price_list, command).stdout.lines()
-  expect lines[1].starts_with("rock@32k:50,") and lines[2].starts_with("d=40:50+rock@32k:25,")
+test "an option that's given twice is refused, so that neither value is lost" with scenarios {
+  (command, option) = each(
+    ("search stock.csv --depth 100 --hz 63 --hz 4000", "--hz"),
+    ("search stock.csv --depth 100 --hz 63 --budget 10 --budget 50", "--budget"),
+    ("predict stock.csv wool:50 --hz 63 wool:25 --hz 4000", "--hz"),
+    ("predict stock.csv wool:50 --angle 0 --angle 45", "--angle"),
+    ("predict stock.csv --csv wool:50 --csv", "--csv"),
+    ("search stock.csv --depth 100 --hz 63 --csv --csv", "--csv"),
+  )
+
+  with_tool(() => {
+    expect run_command(command) == refusal("{option} was given twice (see --help)")
+  })
 }
 
-test "a layer counts once, however it can be cut" with scenarios {
-  rows = ["glass,allard_champoux,50,5.60,9000", "glass,allard_champoux,100,11.90,9000"]
-  command = "search stock.csv --depth 100 --hz 125 --top 100"
-  lines = run_on(listing(rows, short_header), command).stdout.lines()
-  expect lines[0] == "Compared 2 stacks of up to 4 pieces in 100 mm."
-  expect lines[4..7]
-    == ["1  0.395    100  11.20  glass:50 + glass:50", "2  0.157     50   5.60  glass:50", ""]
+test "--csv doesn't change how a run fails" with scenarios {
+  command = each(
+    "search stock.csv --depth 100 --hz 125 --budget 2.99",
+    "search stock.csv --depth 100",
+    "search missing.csv --depth 100 --hz 125",
+    "predict bad.csv air:5",
+    "predict stock.csv",
+    "predict stock.csv wool:50 --angle 90",
+  )
 
-  deepest = "search stock.csv --depth 10000 --pieces 10000 --hz 125 --angle 0 --top 1"
-  expect run_on(listing(rows, short_header), deepest).stdout.lines()[0]
-    == "Compared 200 stacks of up to 10,000 pieces in 10000 mm."
+  with_tool(() => {
+    failed = run_command(command)
+    expect failed.exit_code != 0 and failed.stdout == ""
+    expect run_command("{command} --csv") == failed
+  })
 }
 
-test "the README's first search has the count that it gives" with scenarios {
-  command = "search stock.csv --depth 100 --hz 63,80:2,125 --budget 50 --top 3"
-  lines = run_on(example_stock, command).stdout.lines()
-  expect lines[0] == "Compared 8,155 stacks of up to 4 pieces in 100 mm, for at most 50.00."
-  expect lines[4..7] == [
-    "1  0.682     97  46.30  plywood:6 + air:10 + plywood:6 + rock:75",
-    "2  0.679     93  49.00  plywood:12 + rock:25 + plywood:6 + glass:50",
-    "3  0.675     98  48.80  plywood:12 + rock:40 + pegboard:6 + rock:40",
-  ]
-}
-
-test "a stack counts if one way of cutting it keeps both the pieces and the budget" with scenarios {
-  rows = [
-    "glass,allard_champoux,25,2.00,9000", "glass,allard_champoux,50,5.00,9000", "air,air,25,1.00,",
-    "air,air,50,3.00,",
-  ]
-
-  command = "search stock.csv --depth 100 --hz 125 --pieces 3 --budget 7.50 --top 1"
-  lines = run_on(listing(rows, short_header), command).stdout.lines()
-  expect lines[0] == "Compared 10 stacks of up to 3 pieces in 100 mm, for at most 7.50."
-  expect lines[4] == "1  0.267     75  6.00  glass:25 + glass:25 + glass:25"
+test "a reader that goes away ends the tool with 141" with scenarios {
+  with_tool(() => {
+    process = start_command("predict stock.csv wool:50")
+    process.close_output()
+    expect process.wait_for_exit(1m) == 141
+  })
 }
