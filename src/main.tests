@@ -53,6 +53,48 @@ test "predict prints scores, costs, curves and ranges" with scenarios {
   })
 }
 
+test "predict stars a score that's partly out of range, and gives each material's range"
+    with scenarios {
+  command = "predict stock.csv foam:50+air:25 plywood:12+rock:60 --hz 100,250:2"
+  stdout = """
+    Sound arrives from all angles. Stacks read from room to wall, in mm.
+
+    #  Score   Depth         Cost  Stack
+    1  0.269*     75        20.80  foam:50 + air:25
+    2  0.378      72  not stocked  plywood:12 + rock:60
+
+         Hz  #1               #2
+         50  0.04*            0.13  █▏
+         63  0.06*            0.25  ██▎
+         80  0.08*            0.54  ████▉
+    >   100  0.12* ░          0.90  ████████▏
+        125  0.17  █▌         0.71  ██████▍
+        160  0.24  ██▏        0.35  ███▏
+        200  0.31  ██▉        0.19  █▊
+    >   250  0.40  ███▋       0.11  █
+        315  0.51  ████▋      0.07  ▋
+        400  0.62  █████▋     0.04  ▍
+        500  0.72  ██████▌    0.03  ▎
+        630  0.80  ███████▎   0.02  ▏
+        800  0.86  ███████▊   0.01  ▏
+       1000  0.90  ████████▏  0.01  ▏
+       1250  0.92  ████████▎  0.01
+       1600  0.93  ████████▍  0.00
+       2000  0.93  ████████▍  0.00*
+       2500  0.94  ████████▍  0.00*
+       3150  0.96  ████████▋  0.00*
+       4000  0.96  ████████▋  0.00*
+       5000  0.95  ████████▋  0.00*
+
+    * Outside a model's stated range. It adds nothing to a score.
+      The model of foam holds from 120 to 12000 Hz.
+      The model of plywood:12 holds up to 1710.46 Hz.
+
+    """
+
+  expect run_on(example_stock, command) == CommandResult { stdout }
+}
+
 test "predict takes one angle, needs no targets, and wraps many curves" with scenarios {
   with_tool(() => {
     output =
@@ -61,6 +103,12 @@ test "predict takes one angle, needs no targets, and wraps many curves" with sce
     expect output.contains("5  -         50         7.00  wool:50\n")
     expect output.contains("Hz  #5\n") and not output.contains("*") and not output.contains(">")
   })
+}
+
+test "predict refuses a sheet that's against the wall" with scenarios {
+  command = "predict stock.csv glass:50 glass:50+pegboard:3"
+  rule = "a perforated sheet needs air or a porous material right behind it"
+  expect run_on(example_stock, command) == refusal("\"glass:50+pegboard:3\": {rule}")
 }
 
 test "the CSV has no score without targets, and no cost for what isn't stocked" with scenarios {
@@ -110,6 +158,17 @@ test "the CSV stars what's out of range, and a score that it's left out of" with
   })
 }
 
+test "in the CSV, a stack that's out of range at every target has just a star for its score"
+    with scenarios {
+  command = "predict stock.csv foam:50 plywood:6+foam:20+air:50 --hz 63,100 --csv"
+  rows = [
+    "foam:50,50,19.50,*,0.032*,0.047*,0.070*,0.100*,0.138,0.194,0.257,0.332,0.420,0.518,0.611,0.703,0.787,0.850,0.896,0.927,0.939,0.942,0.945,0.955,0.961",
+    "plywood:6+foam:20+air:50,76,27.40,*,0.019*,0.033*,0.061*,0.126*,0.323,0.724,0.615,0.344,0.168,0.086,0.049,0.030,0.018,0.012,0.008,0.005,0.004*,0.003*,0.002*,0.001*,0.001*",
+  ]
+
+  expect run_on(example_stock, command) == csv_table(rows)
+}
+
 test "a name with an = or an @ further in is written as it is" with scenarios {
   price_list = samples.price_list.replace("wool", "rock@32k").replace("foam", "d=40")
   command = "predict stock.csv rock@32k:50 d=40:50+rock@32k:25 --csv"
@@ -144,6 +203,54 @@ test "search prints the best stacks, and predict agrees with it" with scenarios 
     stack = (winner.split_text("  ").last() else panic("a row has cells")).replace(" ", "")
     expect run_command("predict stock.csv {stack} --hz 100,160:2").stdout.lines()[3] == winner
   })
+}
+
+test "search takes two names for one material, and ranks stacks that are partly out of range"
+    with scenarios {
+  command = "search stock.csv --depth 75 --hz 100,400:3 --angle 45 --pieces 3"
+  rows = [
+    "slab25,allard_champoux,25,3.20,9000,,", "slab50,allard_champoux,50,5.60,9000,,",
+    "foam,miki,50,4.00,12000,,", "air,air,25,1.30,,,",
+  ]
+  stdout = """
+    Compared 11 stacks of up to 3 pieces in 75 mm.
+    Sound arrives at 45° from the normal. Stacks read from room to wall, in mm.
+
+    #  Score   Depth  Cost  Stack
+    1  0.601      75  8.80  slab50:50 + slab25:25
+    2  0.585*     75  7.20  foam:50 + slab25:25
+    3  0.556*     75  7.20  slab25:25 + foam:50
+    4  0.479      75  6.90  slab50:50 + air:25
+
+         Hz  #1               #2               #3               #4
+         50  0.05  ▌          0.05*            0.05*            0.03  ▎
+         63  0.08  ▊          0.08*            0.08*            0.05  ▍
+         80  0.12  █▏         0.12* ░          0.11* ░          0.07  ▋
+    >   100  0.18  █▋         0.18* ░          0.17* ░          0.11  █
+        125  0.25  ██▎        0.25  ██▎        0.23  ██▏        0.16  █▍
+        160  0.35  ███▏       0.35  ███▏       0.33  ██▉        0.23  ██▏
+        200  0.45  ████       0.45  ████▏      0.43  ███▉       0.31  ██▊
+        250  0.55  █████      0.56  █████▏     0.53  ████▊      0.40  ███▋
+        315  0.65  █████▉     0.68  ██████▏    0.64  █████▊     0.50  ████▌
+    >   400  0.74  ██████▋    0.78  ███████    0.74  ██████▋    0.60  █████▍
+        500  0.81  ███████▍   0.86  ███████▊   0.82  ███████▍   0.69  ██████▎
+        630  0.87  ███████▉   0.92  ████████▎  0.89  ████████   0.77  ██████▉
+        800  0.92  ████████▎  0.96  ████████▋  0.94  ████████▌  0.83  ███████▌
+       1000  0.95  ████████▌  0.99  ████████▉  0.97  ████████▊  0.88  ███████▉
+       1250  0.98  ████████▊  1.00  █████████  0.99  ████████▉  0.92  ████████▎
+       1600  0.99  ████████▉  1.00  █████████  1.00  █████████  0.95  ████████▋
+       2000  1.00  █████████  0.99  ████████▉  1.00  █████████  0.97  ████████▊
+       2500  0.99  █████████  0.99  ████████▉  1.00  █████████  0.98  ████████▊
+       3150  0.99  ████████▉  0.99  ████████▉  0.99  █████████  0.96  ████████▋
+       4000  0.99  ████████▉  1.00  █████████  1.00  █████████  0.96  ████████▋
+       5000  1.00  █████████  1.00  █████████  1.00  █████████  0.98  ████████▉
+
+    * Outside a model's stated range. It adds nothing to a score.
+      The model of foam holds from 120 to 12000 Hz.
+
+    """
+
+  expect run_on(listing(rows), command) == CommandResult { stdout }
 }
 
 test "the README's first search has the count that it gives" with scenarios {
@@ -378,6 +485,15 @@ test "room gives the least wall that would do, if no plan fits" with scenarios {
   expect run_on(example_stock, command) == no_plan("the room needs 9 m² of wall. {note}")
 }
 
+test "the least wall may be more than any that can be given" with scenarios {
+  command = "room stock.csv --depth 100 --volume 40000 --wall 10000 --decay 63:4:1.2,125:3:1.2"
+  rows = [
+    "glass,allard_champoux,25,3.20,9000,,", "glass,allard_champoux,50,5.60,9000,,",
+    "air,air,50,2.40,,,",
+  ]
+  expect run_on(listing(rows), command) == no_plan("the room needs 23480 m² of wall.")
+}
+
 test "room says if no area is enough, and names what's left out" with scenarios {
   command = "room stock.csv --depth 100 --volume 60 --wall 30 --decay 63:1.4:0.9,250:1:0.6"
   rows = ["foam,miki,50,19.50,12000,,", "air,air,50,2.40,,,"]
@@ -431,6 +547,16 @@ test "a file with no rows is bad input, and the limits aren't blamed" with scena
   })
 }
 
+test "a stock that repeats a thickness is refused, with the line" with scenarios {
+  command = "search stock.csv --depth 100 --hz 125"
+  rows = [
+    "glass,allard_champoux,25,3.20,9000,,", "glass,allard_champoux,50,5.60,9000,,",
+    "air,air,50,2.40,,,", "glass,allard_champoux,50,4.90,9000,,",
+  ]
+  expect run_on(listing(rows), command)
+    == refusal("stock.csv: line 5: an earlier row has this material in this thickness")
+}
+
 test "a name that a spreadsheet would take for a formula is refused, in every command"
     with scenarios {
   glass = "glass,allard_champoux,50,5.60,9000"
@@ -456,6 +582,7 @@ test "an option that's given twice is refused, so that neither value is lost" wi
   (command, option) = each(
     ("search stock.csv --depth 100 --hz 63 --hz 4000", "--hz"),
     ("search stock.csv --depth 100 --hz 63 --budget 10 --budget 50", "--budget"),
+    ("search stock.csv --depth 100 --hz 125 --budget 10 --budget 50", "--budget"),
     ("predict stock.csv wool:50 --hz 63 wool:25 --hz 4000", "--hz"),
     ("predict stock.csv wool:50 --angle 0 --angle 45", "--angle"),
     ("predict stock.csv --csv wool:50 --csv", "--csv"),

@@ -26,3 +26,13 @@ room() {
   room hundred.csv --volume 8000 --wall 2000
   room hundred.csv --volume 8000 --wall 1010
 } | diff "$(dirname "$0")/halls.out" -
+
+# With air gaps, and a wall that only the very best stacks fit. halls_gaps.out is the owner's case.
+awk 'BEGIN { print "material,model,thickness_mm,price,flow_resistivity,hole_mm,open_percent"
+  for (t = 10; t <= 30; t += 10) printf "air,air,%d,%.2f,,,\n", t, 0.3 + t / 50
+  for (i = 0; i < 15; i++) for (t = 10; t <= 30; t += 5)
+    printf "w%d,allard_champoux,%d,%.2f,%.0f,,\n", i, t, (3 + i / 5) * t / 20, 5000 * 20 ^ (i / 14)
+}' > gaps.csv
+
+decay=1000:1.5:1,2000:1.5:1,4000:1.5:0.8,5000:1.5:0.7
+room gaps.csv --volume 8000 --wall 996 --top 100 | diff "$(dirname "$0")/halls_gaps.out" -
