@@ -1,6 +1,7 @@
 import random
 import ./models { Holes, Hundredths, Model }
-import ./samples { draw }
+import ./samples { draw, draw_incidence }
+import ./stock { Material }
 
 // Returns the discs that come from taking the first `split` layers as the front.
 fn halves(wall: [Layer], split: Size, tones: [Tone], bands: Bands) -> (List<Fronts>, List<Packed>) {
@@ -39,8 +40,20 @@ fn headroom(wall: List<Layer>, targets: [Target], incidence: Incidence, fineness
   most
 }
 
-fn draw_incidence(edit rng: random.Rng) -> Incidence {
-  if rng.below(3) == 0 { :at(rng.below(90)) } else { :diffuse }
+// Returns a wall with a layer of each material.
+fn wall_of(materials: [Material]) -> List<Layer> {
+  materials.map(material => Layer {
+    model: material.model,
+    thickness: material.offers[0].thickness,
+  })
+}
+
+fn draw_supplier_wall(edit rng: random.Rng) -> List<Layer> {
+  wall_of(samples.draw_stock(edit rng, rows: 10))
+}
+
+fn draw_any_wall(edit rng: random.Rng) -> List<Layer> {
+  if rng.below(2) == 0 { samples.draw_wall(edit rng) } else { draw_supplier_wall(edit rng) }
 }
 
 test "no stack from the whole of every range is above its ceiling" (seed: u32) {
@@ -59,22 +72,14 @@ test "no narrow resonance lifts a stack above its ceiling" (seed: u32) {
 
 test "no stack from a supplier is above its ceiling" (seed: u32) {
   var rng = random.new(u64(seed))
-  wall = samples.draw_stock(edit rng, rows: 10)
-    .map(material => Layer { model: material.model, thickness: material.offers[0].thickness })
-
+  wall = draw_supplier_wall(edit rng)
   targets = samples.draw_targets(edit rng)
   _ = headroom(wall, targets, draw_incidence(edit rng), F64(draw(edit rng, 1, 40)))
 }
 
 test "with the tones apart, no stack is above its ceiling at any one of them" (seed: u32) {
   var rng = random.new(u64(seed))
-  wall: List<Layer> = if rng.below(2) == 0 {
-    samples.draw_wall(edit rng)
-  } else {
-    samples.draw_stock(edit rng, rows: 10)
-      .map(material => Layer { model: material.model, thickness: material.offers[0].thickness })
-  }
-
+  wall = draw_any_wall(edit rng)
   all = tones(samples.draw_extreme_targets(edit rng), :diffuse, wall.sum(layer => layer.thickness))
   bands = Bands.apart(all, all.map(_ => 1 + rng.below(3)))
   (fronts, backs) = halves(wall, rng.below(wall.size + 1), all, bands)
@@ -102,13 +107,7 @@ fn tone_for(wall: [Layer], frequency: Hertz) -> Tone {
 
 test "however narrow the bands are, no stack is above its ceiling" (seed: u32) {
   var rng = random.new(u64(seed))
-  wall: List<Layer> = if rng.below(2) == 0 {
-    samples.draw_wall(edit rng)
-  } else {
-    samples.draw_stock(edit rng, rows: 10)
-      .map(material => Layer { model: material.model, thickness: material.offers[0].thickness })
-  }
-
+  wall = draw_any_wall(edit rng)
   blocks = samples.draw_or_end(edit rng, 4, 216)
   tone = tone_for(wall, samples.draw_frequency(edit rng)).through(:bands(blocks))
   expect headroom_at(wall, rng.below(wall.size + 1), tone, blocks) >= margin / 2.0
@@ -124,19 +123,14 @@ fn draw_in_range(edit rng: random.Rng, wall: [Layer]) -> Hertz? {
 
 test "no stack is above its ceiling from points, with or without gaps" (seed: u32) {
   var rng = random.new(u64(seed))
-  stocks = [
-    samples.draw_stock(edit rng, rows: 10),
-    samples.draw_extreme_stock(edit rng, rows: 6, depth: 1500),
+  walls: List<List<Layer>> = [
+    draw_supplier_wall(edit rng),
+    wall_of(samples.draw_extreme_stock(edit rng, rows: 6, depth: 1500)),
+    samples.draw_wall(edit rng),
+    List.filled_by(draw(edit rng, 1, 30), _ => {
+      Layer { ..samples.draw_layer(edit rng), thickness: draw(edit rng, 1, 30) }
+    }),
   ]
-
-  var walls: List<List<Layer>> = stocks[..].map(materials => materials.map(material => {
-    Layer { model: material.model, thickness: material.offers[0].thickness }
-  }))
-
-  walls.push(samples.draw_wall(edit rng))
-  walls.push(List.filled_by(draw(edit rng, 1, 30), _ => {
-    Layer { ..samples.draw_layer(edit rng), thickness: draw(edit rng, 1, 30) }
-  }))
 
   for wall in walls + walls.map(each => each.filter(layer => layer.model is not :air)) {
     if wall.is_empty() { continue }

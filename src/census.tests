@@ -2,15 +2,15 @@ import random
 import ./absorption { Layers }
 import ./plain
 import ./samples { draw }
+import ./search { Limits }
 import ./stacks
 import ./stock { Material, Money, Offer }
 
 // The plain version, which builds every stack from stocked pieces and has none of the search's
 // slabs. Those that have the same layers are one.
-fn different_stacks(materials: [Material], targets: [Target], room: Amount) -> Int {
+fn different_stacks(materials: [Material], targets: [Target], limits: Limits) -> Int {
   var seen = Set<Layers>()
-  for (stack, cost) in samples.every_stack(materials, room.depth, room.pieces) {
-    if cost.units > room.cost or not samples.is_worth_building(stack, materials) { continue }
+  for (stack, _) in samples.buildable(materials, limits) {
     layers = stacks.layers(stack, materials)
     if targets.any(target => plain.is_in_range(layers, target.frequency)) { seen.add(layers) }
   }
@@ -18,9 +18,10 @@ fn different_stacks(materials: [Material], targets: [Target], room: Amount) -> I
   seen.size
 }
 
-fn expect_count(materials: [Material], targets: [Target], room: Amount, few_steps: Size) {
+fn expect_count(materials: [Material], targets: [Target], limits: Limits, few_steps: Size) {
+  room = limits.room()
   all = choices.all(materials, targets, room)
-  expected = different_stacks(materials, targets, room)
+  expected = different_stacks(materials, targets, limits)
   expect count(all, targets, room) == Count { stacks: expected }
 
   // One that runs out of steps says so, and is never too high.
@@ -33,13 +34,13 @@ test "the count is that of the different stacks that can be built" (seed: u32) {
   var rng = random.new(u64(seed))
   materials = samples.draw_stock(edit rng, rows: 10)
   targets = samples.draw_targets(edit rng)
-  room = Amount {
+  limits = Limits {
     depth: draw(edit rng, 20, 300),
     pieces: 1 + rng.below(5),
-    cost: draw(edit rng, 100, 30_000),
+    budget: Money.units(draw(edit rng, 100, 30_000)),
   }
 
-  expect_count(materials, targets, room, draw(edit rng, 1, 10_000))
+  expect_count(materials, targets, limits, draw(edit rng, 1, 10_000))
 }
 
 // Thicker pieces are mostly dearer for each mm, so the pieces and the budget pull against each
@@ -58,9 +59,14 @@ test "it's so where most layers can be cut in several ways" (seed: u32) {
     }),
   })
 
-  cost = if rng.below(4) == 0 { Int.max_value() } else { draw(edit rng, 2 * pieces, 12 * pieces) }
-  room = Amount { depth: draw(edit rng, 10 * pieces, 30 * pieces), pieces, cost }
-  expect_count(materials, samples.draw_targets(edit rng), room, draw(edit rng, 1, 1000))
+  budget = if rng.below(4) == 0 {
+    none
+  } else {
+    Money.units(draw(edit rng, 2 * pieces, 12 * pieces))
+  }
+
+  limits = Limits { depth: draw(edit rng, 10 * pieces, 30 * pieces), pieces, budget }
+  expect_count(materials, samples.draw_targets(edit rng), limits, draw(edit rng, 1, 1000))
 }
 
 test "a ledger counts what's within a depth and a cost, across its pages" {

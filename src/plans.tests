@@ -1,7 +1,6 @@
 import random
 import ./models { Hertz, Hundredths }
 import ./samples { draw, draw_or_end }
-import ./stock { Money }
 
 // All that a room's search is given.
 data Case { materials: List<Material>, room: Room, limits: Limits, places: Places }
@@ -36,11 +35,7 @@ fn Room.fewest(self, scores: [Score?]) -> Int? {
 // Gives `predict` every stack that could be built, at one frequency at a time. It has none of the
 // search's slabs, ceilings or angles.
 fn Case.every_plan(self) -> List<Plan> {
-  buildable = samples.every_stack(@materials, @limits.depth, @limits.pieces)
-    .filter(((stack, cost)) => {
-      samples.is_worth_building(stack, @materials) and cost <= (@limits.budget else cost)
-    })
-    .map(each => each.0)
+  buildable = samples.buildable(@materials, @limits).map(each => each.0)
   predicted = @room.decays.map(decay => {
     stacks.rate(buildable, @materials, [Target { frequency: decay.frequency }], :diffuse)
   })
@@ -97,8 +92,7 @@ fn decays_at(targets: [Target], times: fn() -> (Int, Int)) -> Decays {
 
 fn ordinary_case(seed: u32) -> Case {
   var rng = random.new(u64(seed))
-  pieces = 1 + rng.below(6)
-  materials = samples.draw_stock(edit rng, rows: [30, 20, 10, 6, 4, 3][pieces - 1])
+  (materials, limits) = samples.draw_stock_and_limits(edit rng)
   highest = draw(edit rng, 100, 4000)
   targets = List.filled_by(1 + rng.below(4), _ => Target {
     frequency: Hundredths.units(100 * draw(edit rng, highest / 4, highest)),
@@ -107,23 +101,18 @@ fn ordinary_case(seed: u32) -> Case {
   decays = decays_at(targets, () => (draw(edit rng, 60, 300), draw(edit rng, 40, 100)))
   volume = Hundredths.units(draw(edit rng, 500, 500_000))
   room = Room { volume, wall: draw(edit rng, 10, 10_000), decays }
-  budget = if rng.below(2) == 0 { none } else { Money.units(draw(edit rng, 500, 4000)) }
-  limits = Limits { depth: draw(edit rng, 30, 150), pieces, budget }
   Case { materials, room, limits, places: draw(edit rng, 1, 100) }
 }
 
 fn extreme_case(seed: u32) -> Case {
   var rng = random.new(u64(seed))
-  (pieces, depth) = (1 + rng.below(5), draw_or_end(edit rng, 1, 10_000))
-  materials = samples.draw_extreme_stock(edit rng, rows: [20, 12, 7, 5, 4][pieces - 1], depth)
+  (materials, limits) = samples.draw_extreme_stock_and_limits(edit rng)
   targets = samples.draw_extreme_targets(edit rng)
   decays =
     decays_at(targets, () => (draw_or_end(edit rng, 5, 3000), draw_or_end(edit rng, 5, 3000)))
   volume = Hundredths.units(draw_or_end(edit rng, 100, 10_000_000))
   room = Room { volume, wall: draw_or_end(edit rng, 1, 10_000), decays }
-  budget: Money? = if rng.below(3) > 0 { none } else { samples.draw_extreme_price(edit rng) }
-  places = draw_or_end(edit rng, 1, 100)
-  Case { materials, room, limits: Limits { depth, pieces, budget }, places }
+  Case { materials, room, limits, places: draw_or_end(edit rng, 1, 100) }
 }
 
 test "any room gets the plans that predicting every stack gives" (seed: u32) {

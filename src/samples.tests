@@ -2,7 +2,9 @@
 import random
 import ./absorption { Layer, Target }
 import ./choices { Amount, Choice }
+import ./field { Incidence }
 import ./models { Hertz, Holes, Hundredths, Model }
+import ./search { Limits }
 import ./stacks { Piece, Stack }
 import ./stock { Material, Money, Offer, Price }
 
@@ -126,6 +128,10 @@ pub fn draw_targets(edit rng: random.Rng) -> List<Target> {
   })
 }
 
+pub fn draw_incidence(edit rng: random.Rng) -> Incidence {
+  if rng.below(3) == 0 { :at(rng.below(90)) } else { :diffuse }
+}
+
 // Like `draw`, but a quarter of the time it's one of the two ends.
 pub fn draw_or_end(edit rng: random.Rng, low: Int, high: Int) -> Int {
   match rng.below(8) {
@@ -148,7 +154,7 @@ fn draw_extreme_model(edit rng: random.Rng) -> Model {
 }
 
 // Zero, or up to a billion.
-pub fn draw_extreme_price(edit rng: random.Rng) -> Price {
+fn draw_extreme_price(edit rng: random.Rng) -> Price {
   Money.units(draw_or_end(edit rng, 1, 100_000_000_001) - 1)
 }
 
@@ -181,6 +187,22 @@ pub fn draw_extreme_targets(edit rng: random.Rng) -> List<Target> {
   })
 }
 
+// Draws limits, and a stock that's small enough to try every stack within them.
+pub fn draw_stock_and_limits(edit rng: random.Rng) -> (List<Material>, Limits) {
+  pieces = 1 + rng.below(6)
+  materials = draw_stock(edit rng, rows: [30, 20, 10, 6, 4, 3][pieces - 1])
+  budget = if rng.below(2) == 0 { none } else { Money.units(draw(edit rng, 500, 4000)) }
+  (materials, Limits { depth: draw(edit rng, 30, 150), pieces, budget })
+}
+
+// The same, but they reach the ends of every range.
+pub fn draw_extreme_stock_and_limits(edit rng: random.Rng) -> (List<Material>, Limits) {
+  (pieces, depth) = (1 + rng.below(5), draw_or_end(edit rng, 1, 10_000))
+  materials = draw_extreme_stock(edit rng, rows: [20, 12, 7, 5, 4][pieces - 1], depth)
+  budget: Money? = if rng.below(3) > 0 { none } else { draw_extreme_price(edit rng) }
+  (materials, Limits { depth, pieces, budget })
+}
+
 // No two sheets touch, since `predict` refuses that and the search never builds it.
 pub fn draw_stack(edit rng: random.Rng, materials: [Material]) -> List<Piece> {
   var stack = List<Piece>()
@@ -198,7 +220,7 @@ pub fn draw_stack(edit rng: random.Rng, materials: [Material]) -> List<Piece> {
 }
 
 // Returns every sequence of stocked pieces within the depth and the count, with its cost.
-pub fn every_stack(materials: [Material], depth: Int, pieces: Int) -> List<(Stack, Money)> {
+fn every_stack(materials: [Material], depth: Int, pieces: Int) -> List<(Stack, Money)> {
   var found: List<(Stack, Money)> = [([], 0)]
   if pieces == 0 { return found }
   for index, material in materials {
@@ -217,12 +239,19 @@ pub fn every_stack(materials: [Material], depth: Int, pieces: Int) -> List<(Stac
   found
 }
 
-pub fn is_worth_building(stack: Stack, materials: [Material]) -> Bool {
+fn is_worth_building(stack: Stack, materials: [Material]) -> Bool {
   is_sheet = stack.map(piece => materials[piece.material].model is :perforated(_))
   not stack.is_empty()
     and materials[stack[0].material].model is not :air
     and not is_sheet[stack.size - 1]
     and every i in 1..stack.size { not (is_sheet[i - 1] and is_sheet[i]) }
+}
+
+// Returns every stack that a user could build within the limits, with its cost.
+pub fn buildable(materials: [Material], limits: Limits) -> List<(Stack, Money)> {
+  every_stack(materials, limits.depth, limits.pieces).filter(((stack, cost)) => {
+    is_worth_building(stack, materials) and cost <= (limits.budget else cost)
+  })
 }
 
 // Returns every path that can go in front of this one, with its choices from the wall outward.

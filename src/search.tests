@@ -2,7 +2,7 @@ import random
 import ./absorption { Layers, Score, Weight }
 import ./models { Hertz, Holes, Hundredths, Model, to_float }
 import ./plain
-import ./samples { every_path, every_stack, is_worth_building }
+import ./samples { every_path }
 import ./shortlist { Entry, Rank, Shortlist }
 import ./stacks { Stack }
 import ./stock { Offer }
@@ -28,8 +28,7 @@ fn exhaustive(
   places: Places,
 ) -> List<Standing> {
   var scored = List<(Standing, Stack)>()
-  for (stack, cost) in every_stack(materials, limits.depth, limits.pieces) {
-    if not is_worth_building(stack, materials) or cost > (limits.budget else cost) { continue }
+  for (stack, cost) in samples.buildable(materials, limits) {
     walls = [stacks.layers(stack, materials)]
     score = absorption.scores(walls, targets, incidence)[0] else continue
     scored.push((standing(stack, score, cost), stack))
@@ -233,19 +232,15 @@ data Case {
 
 fn ordinary_case(seed: u32) -> Case {
   var rng = random.new(u64(seed))
-  pieces = 1 + rng.below(6)
-  materials = samples.draw_stock(edit rng, rows: [30, 20, 10, 6, 4, 3][pieces - 1])
+  (materials, limits) = samples.draw_stock_and_limits(edit rng)
   targets = samples.draw_targets(edit rng)
-  incidence: Incidence = if rng.below(3) == 0 { :at(rng.below(90)) } else { :diffuse }
-  (depth, places) = (samples.draw(edit rng, 30, 150), samples.draw(edit rng, 1, 20))
-  budget = if rng.below(2) == 0 { none } else { Money.units(samples.draw(edit rng, 500, 4000)) }
-  Case { materials, targets, incidence, limits: Limits { depth, pieces, budget }, places }
+  incidence = samples.draw_incidence(edit rng)
+  Case { materials, targets, incidence, limits, places: samples.draw(edit rng, 1, 20) }
 }
 
 fn extreme_case(seed: u32) -> Case {
   var rng = random.new(u64(seed))
-  (pieces, depth) = (1 + rng.below(5), samples.draw_or_end(edit rng, 1, 10_000))
-  materials = samples.draw_extreme_stock(edit rng, rows: [20, 12, 7, 5, 4][pieces - 1], depth)
+  (materials, limits) = samples.draw_extreme_stock_and_limits(edit rng)
   targets = samples.draw_extreme_targets(edit rng)
   incidence: Incidence = if rng.below(3) == 0 {
     :at(samples.draw_or_end(edit rng, 1, 90) - 1)
@@ -253,9 +248,7 @@ fn extreme_case(seed: u32) -> Case {
     :diffuse
   }
 
-  budget: Money? = if rng.below(3) > 0 { none } else { samples.draw_extreme_price(edit rng) }
-  places = samples.draw_or_end(edit rng, 1, 100)
-  Case { materials, targets, incidence, limits: Limits { depth, pieces, budget }, places }
+  Case { materials, targets, incidence, limits, places: samples.draw_or_end(edit rng, 1, 100) }
 }
 
 fn Case.expect_every_offer(self) {
@@ -313,11 +306,7 @@ test "a bar that rises in the middle of a walk loses no stack" {
 // This is rule 5 as a user would check it, by giving `predict` every stack that they could build.
 // It has none of the search's slabs, ceilings or angles.
 fn Case.expect_unbeaten(self) {
-  buildable = every_stack(@materials, @limits.depth, @limits.pieces).filter_map(((stack, cost)) => {
-    if not is_worth_building(stack, @materials) or cost > (@limits.budget else cost) { return none }
-    stack
-  })
-
+  buildable = samples.buildable(@materials, @limits).map(each => each.0)
   predicted = stacks.rate(buildable, @materials, @targets, @incidence)
   shown = best(@materials, @targets, @incidence, @limits, @places).best
   walls = shown.map(rated => stacks.layers(rated.stack, @materials))
