@@ -21,7 +21,7 @@ pub data Target { frequency: Hertz, weight: Weight = 1 }
 pub type Thousandths = Decimal(3)
 pub type Score = Thousandths where 0 <= it <= 1
 
-pub data Point { frequency: Hertz, absorption: F32, is_in_range: Bool }
+pub data CurvePoint { frequency: Hertz, absorption: F32, is_in_range: Bool }
 
 spec fn is_in_range(layers: [Layer], frequency: Hertz) -> Bool {
   layers.all(layer => layer.model.range(layer.thickness).has(frequency))
@@ -87,7 +87,11 @@ fn look_closer(wall: Layers, frequency: Hertz, take waiting: List<Angles>) -> F6
   total
 }
 
-pub fn curves(walls: [Layers], frequencies: [Hertz], incidence: Incidence) -> List<List<Point>> {
+pub fn curves(
+  walls: [Layers],
+  frequencies: [Hertz],
+  incidence: Incidence,
+) -> List<List<CurvePoint>> {
   claim result.size == walls.size
   claim every points in result { points.size == frequencies.size }
   claim every points in result, index, point in points { point.frequency == frequencies[index] }
@@ -100,7 +104,7 @@ pub fn curves(walls: [Layers], frequencies: [Hertz], incidence: Incidence) -> Li
   absorbed = parallel.map(frequencies, hz => batch.absorbed(hz, incidence.angles(hz, :fine)))
   List.filled_by(walls.size, wall => {
     range = shared_range(walls[wall])
-    List.filled_by(frequencies.size, index => Point {
+    List.filled_by(frequencies.size, index => CurvePoint {
       frequency: frequencies[index],
       absorption: F32(absorbed[index][wall]),
       is_in_range: range.has(frequencies[index]),

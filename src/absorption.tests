@@ -19,7 +19,7 @@ const foil = Layer { model: :perforated(Holes { diameter: 0.4, open: 1 }), thick
 
 const octaves: List<Hertz> = [31.5, 63, 125, 250, 500, 1000, 2000, 4000]
 
-fn curve(layers: Layers, frequencies: [Hertz], incidence: Incidence) -> List<Point> {
+fn curve(layers: Layers, frequencies: [Hertz], incidence: Incidence) -> List<CurvePoint> {
   curves([layers], frequencies, incidence)[0]
 }
 

@@ -43,7 +43,7 @@ const max_branches = 512
 
 // With very many slabs or frequencies there are fewer branches, or no trees, to keep near this
 // size.
-const max_blocks = 1 << 22
+const max_tree_blocks = 1 << 22
 
 const group_size = 4
 
@@ -51,25 +51,26 @@ const group_size = 4
 const leaf_group_size = 6
 
 // The first two slabs are tried one by one, so the trees don't need their pieces.
-pub fn Backs.new(catalog: Catalog, room: Amount) -> Backs {
+pub fn Backs.new(catalog: Catalog, limit: Amount) -> Backs {
   claim ends_are_exact(result.nodes, catalog.choices)
 
-  trees = min(room.pieces - 2, max_trees)
+  trees = min(limit.pieces - 2, max_trees)
   singles = catalog.choices.count(choice => choice.amount.pieces == 1)
   blocks_per_branch = singles * catalog.coarse.bands.blocks() * max(trees - 1, 1)
-  branches = min(max_blocks / max(blocks_per_branch, 1), min(2 * singles, max_branches))
+  branches = min(max_tree_blocks / max(blocks_per_branch, 1), min(2 * singles, max_branches))
   var backs = Backs {}, cuts = List<List<Size>>()
   if branches == 0 or trees < 1 { return backs }
 
-  // This is room for nearly any trees. What isn't used costs no memory, and growing the list would.
+  // This is enough for nearly any trees. What isn't used costs no memory, and growing the list
+  // would.
   backs.nodes.reserve(2 * (trees * catalog.choices.size + (trees - 1) * singles * branches))
 
   for pieces in 1..=trees {
-    leaves = backs.leaves(catalog, cuts, Amount { ..room, pieces })
+    leaves = backs.leaves(catalog, cuts, Amount { ..limit, pieces })
     if leaves.is_empty() { break }
-    root = backs.plant(catalog, leaves, room.depth)
+    root = backs.plant(catalog, leaves, limit.depth)
     backs.roots.push(root)
-    if pieces < trees { cuts.push(backs.cut(catalog, root, branches, room.depth)) }
+    if pieces < trees { cuts.push(backs.cut(catalog, root, branches, limit.depth)) }
   }
 
   backs
@@ -78,27 +79,27 @@ pub fn Backs.new(catalog: Catalog, room: Amount) -> Backs {
 // A leaf, before it has a place in a tree.
 data Leaf { least: Amount, kind: Kind, shape: Shape }
 
-fn Backs.leaves(self, catalog: Catalog, cuts: [List<Size>], room: Amount) -> List<Leaf> {
+fn Backs.leaves(self, catalog: Catalog, cuts: [List<Size>], limit: Amount) -> List<Leaf> {
   claim every leaf in result { is_exact(leaf.shape, leaf.least, catalog.choices) }
 
   var leaves = List<Leaf>()
   leaves.reserve(
     catalog.choices.sum(
-      choice => 1 + (cuts.get(room.pieces - choice.amount.pieces - 1)?.size else 0)
+      choice => 1 + (cuts.get(limit.pieces - choice.amount.pieces - 1)?.size else 0)
     )
   )
   for index, choice in catalog.choices {
     (amount, kind) = (choice.amount, choice.kind)
-    if not amount.fits(room) { continue }
+    if not amount.fits(limit) { continue }
     if choice.can_end() {
       leaves.push(Leaf { least: amount, kind, shape: :last(u32(index)) })
     }
 
-    if amount.pieces == room.pieces { continue }
+    if amount.pieces == limit.pieces { continue }
 
-    for behind in cuts[room.pieces - amount.pieces - 1] {
+    for behind in cuts[limit.pieces - amount.pieces - 1] {
       least = amount.plus(@nodes[behind].least)
-      if @nodes[behind].kind != kind and least.fits(room) {
+      if @nodes[behind].kind != kind and least.fits(limit) {
         leaves.push(Leaf { least, kind, shape: :covered(u32(index), u32(behind)) })
       }
     }
@@ -238,7 +239,7 @@ fn place(leaf: Leaf, enclosed: [Discs], probes: [Probe], depth: Int) -> Row {
     point[2 * index + 1] = if is_out { 0.0 } else { im * scale }
   }
 
-  // What a front leaves room for, and whether it can take a sheet, matter more than any one probe.
+  // The depth that a front leaves, and whether it can take a sheet, matter more than any one probe.
   point[lanes - 2] = 2.0 * F32(leaf.least.depth) / F32(depth)
   point[lanes - 1] = if leaf.kind == choices.sheet { 10.0 } else { 0.0 }
   point

@@ -49,12 +49,12 @@ fn every_back(catalog: Catalog, left: Amount) -> List<List<Size>> {
 test "each tree has every back that fits, once" (seed: u32) {
   var rng = random.new(u64(seed))
   (materials, targets) = (samples.draw_stock(edit rng, rows: 9), samples.draw_targets(edit rng))
-  room = Amount { depth: 100, pieces: 5, cost: samples.draw(edit rng, 1000, 4000) }
-  catalog = Catalog(choices.all(materials, targets, room), targets, :at(0), 100)
-  backs = Backs(catalog, room)
-  expect backs.roots.size == 3 or every_back(catalog, room).is_empty()
+  limit = Amount { depth: 100, pieces: 5, cost: samples.draw(edit rng, 1000, 4000) }
+  catalog = Catalog(choices.all(materials, targets, limit), targets, :at(0), 100)
+  backs = Backs(catalog, limit)
+  expect backs.roots.size == 3 or every_back(catalog, limit).is_empty()
   for index, root in backs.roots {
-    left = Amount { ..room, pieces: index + 1 }
+    left = Amount { ..limit, pieces: index + 1 }
     found = backs.checked_paths(root, catalog).filter(path => amount_of(path, catalog).fits(left))
     expect found.sorted() == every_back(catalog, left).sorted()
   }

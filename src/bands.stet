@@ -46,7 +46,7 @@ pub fn tones(targets: [Target], incidence: Incidence, depth: Millimeters) -> Lis
 
 // The phase across a layer changes by at most 0.05 in a step, until there are this many blocks. A
 // layer that's deeper than that is opaque, or else it's air, which `resonates` deals with.
-const max_blocks = 128
+const max_sample_blocks = 128
 
 fn Tone.new(frequency: Hertz, share: F64, incidence: Incidence, depth: Millimeters) -> Tone {
   phase = tau * models.in_wavelengths(depth, frequency)
@@ -54,7 +54,7 @@ fn Tone.new(frequency: Hertz, share: F64, incidence: Incidence, depth: Millimete
     return Tone { frequency, share, phase, cosines: [[cosine; lanes]], steps: 0 }
   }
 
-  blocks = (4.0 + phase / (0.05 * F64(lanes))).to_int_clamped(1, max_blocks)
+  blocks = (4.0 + phase / (0.05 * F64(lanes))).to_int_clamped(1, max_sample_blocks)
   Tone.in_steps(frequency, share, phase, blocks)
 }
 
@@ -111,7 +111,7 @@ fn Tone.cut(self, count: Size) -> List<Size> {
 pub type Bands {
   ends: List<List<Size>>,
   weights: List<Row>,
-  pub readonly room: List<Fronts>,
+  pub readonly empty_fronts: List<Fronts>,
   pub readonly probes: List<Probe>,
   slack: F64 where 0.0 <= it <= 1.0,
   gain: F64 where 1.0 <= it <= 2.0,
@@ -143,7 +143,7 @@ pub fn Bands.new(tones: [Tone], fineness: F64) -> Bands {
 pub fn Bands.apart(tones: [Tone], blocks: [Size]) -> Bands {
   require blocks.size == tones.size
 
-  var all = Bands { ends: [], weights: [], room: [], probes: [], slack: 0.0, gain: 1.0 }
+  var all = Bands { ends: [], weights: [], empty_fronts: [], probes: [], slack: 0.0, gain: 1.0 }
   for index, tone in tones {
     alone = if tone.has_points() {
       Bands.at_points(tone)
@@ -163,7 +163,7 @@ pub fn Bands.apart(tones: [Tone], blocks: [Size]) -> Bands {
 
     all.ends.extend(alone.ends)
     all.weights.extend(alone.weights)
-    all.room.extend(alone.room)
+    all.empty_fronts.extend(alone.empty_fronts)
   }
 
   all.probes = if blocks.max() == blocks.min() {
@@ -180,7 +180,7 @@ fn Bands.at_points(tone: Tone) -> Bands {
   Bands {
     ends: [List.filled_by(tone.cosines.size * lanes, angle => angle)],
     weights: tone.weights.flat_map(row => pack(row, 0.0)),
-    room: tone.cosines.flat_map(row => pack(row, 1.0)).map(row => Fronts(row)),
+    empty_fronts: tone.cosines.flat_map(row => pack(row, 1.0)).map(row => Fronts(row)),
     probes: [],
     slack: 0.0,
     gain: 1.0,
@@ -200,8 +200,15 @@ fn Bands.ending_at(take ends: List<List<Size>>, tones: [Tone]) -> Bands {
     }
   }
 
-  room = pack(cosines, 1.0).map(row => Fronts(row))
-  Bands { ends, weights: pack(weights, 0.0), room, probes: probes(tones, ends), slack, gain }
+  empty_fronts = pack(cosines, 1.0).map(row => Fronts(row))
+  Bands {
+    ends,
+    weights: pack(weights, 0.0),
+    empty_fronts,
+    probes: probes(tones, ends),
+    slack,
+    gain,
+  }
 }
 
 // A band at which backs are compared, and the usual size of their admittance there.

@@ -5,7 +5,7 @@ import ./stock { Material }
 
 // Returns the discs that come from taking the first `split` layers as the front.
 fn halves(wall: [Layer], split: Size, tones: [Tone], bands: Bands) -> (List<Fronts>, List<Packed>) {
-  var fronts = bands.room, backs = List.filled(bands.blocks(), discs.rigid_wall)
+  var fronts = bands.empty_fronts, backs = List.filled(bands.blocks(), discs.rigid_wall)
   for layer in wall[..split] {
     deepen(copy fronts, enclose(layer, tones, [bands])[0], edit fronts)
   }

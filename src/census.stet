@@ -14,11 +14,11 @@ pub data Count { stacks: Int, is_exact: Bool = true }
 const step_limit = 400_000_000
 
 // A stack counts if some target is within the range of all its layers, and some way to cut them
-// into pieces fits the room. It counts once, however many do.
+// into pieces fits the limit. It counts once, however many do.
 pub fn count(
   all: [Choice],
   targets: [Target],
-  room: Amount,
+  limit: Amount,
   max_steps: Size = step_limit,
 ) -> Count {
   // The frequencies that suit a stack are consecutive. So it's counted once for each of them, and
@@ -27,8 +27,8 @@ pub fn count(
   for frequency in telling_frequencies(all, targets) {
     suited = all.filter(choice => choice.range.has(frequency))
     suited_before = suited.filter(choice => previous is some(lower) and choice.range.has(lower))
-    found = count_stacks(suited, room, max_steps)
-    again = count_stacks(suited_before, room, max_steps)
+    found = count_stacks(suited, limit, max_steps)
+    again = count_stacks(suited_before, limit, max_steps)
     if not (found.is_exact and again.is_exact) {
       return Count { stacks: max(total, found.stacks), is_exact: false }
     }
@@ -107,21 +107,21 @@ data Census { parts: List<Part>, lasts: List<Part>, finishes: List<Finishes> }
 
 // Each layer that can be in front gets an equal share of the steps, so every run stops at one
 // count.
-fn count_stacks(all: [Choice], room: Amount, max_steps: Size) -> Count {
-  is_cost_limited = all.any(choice => choice.amount.cost > room.cost / room.pieces)
+fn count_stacks(all: [Choice], limit: Amount, max_steps: Size) -> Count {
+  is_cost_limited = all.any(choice => choice.amount.cost > limit.cost / limit.pieces)
   parts = all.chunks_by(choice => choice.layer).map(cuts => Part(cuts, is_cost_limited))
   singles = parts.filter(part => part.amount.pieces == 1)
   lasts = singles.filter(part => part.kind != choices.sheet).sorted_by(part => part.amount.cost)
   var finishes = [Finishes(lasts.map(last => Back { amount: last.amount, kind: last.kind }))].list()
-  if room.pieces > 3 and singles.size * singles.size <= max_backs {
-    finishes.push(Finishes(backs_of_two(parts, singles, lasts, room)))
+  if limit.pieces > 3 and singles.size * singles.size <= max_backs {
+    finishes.push(Finishes(backs_of_two(parts, singles, lasts, limit)))
   }
 
   census = Census { parts, lasts, finishes }
   firsts = census.parts.filter(part => part.can_begin)
   counts = parallel.map(firsts, first => {
     var steps = max_steps / firsts.size
-    ways = census.ways_from(first.kind, room.minus(first.amount), first.savings, edit steps)
+    ways = census.ways_from(first.kind, limit.minus(first.amount), first.savings, edit steps)
     Count { stacks: ways, is_exact: steps >= 0 }
   })
 
@@ -129,7 +129,7 @@ fn count_stacks(all: [Choice], room: Amount, max_steps: Size) -> Count {
 }
 
 // Each has the least that it can cost in two pieces.
-fn backs_of_two(parts: [Part], singles: [Part], lasts: [Part], room: Amount) -> List<Back> {
+fn backs_of_two(parts: [Part], singles: [Part], lasts: [Part], limit: Amount) -> List<Back> {
   var backs = List<Back>()
   for part in parts {
     if part.amount.pieces > 2 or part.kind == choices.sheet { continue }
@@ -140,7 +140,7 @@ fn backs_of_two(parts: [Part], singles: [Part], lasts: [Part], room: Amount) -> 
   for last in lasts {
     for part in singles {
       amount = part.amount.plus(last.amount)
-      if part.kind != last.kind and amount.fits(room) {
+      if part.kind != last.kind and amount.fits(limit) {
         backs.push(Back { amount, kind: part.kind })
       }
     }
@@ -277,10 +277,10 @@ inline fn Ledger.count(self, left: Amount) -> Int {
   affordable = @costs.partition_point(cost => cost <= left.cost)
   page = Int(u32(affordable) / u32(@page_size))
   var total = Int(@totals[page * row_size + depth])
-  limit = u16(depth)
+  most = u16(depth)
   for start in page * @page_size..affordable by scan_width {
     depths = @depths[start..start + scan_width]
-    is_within = u64(masks.bitmask_x32(lane => depths[lane] <= limit))
+    is_within = u64(masks.bitmask_x32(lane => depths[lane] <= most))
     total += (is_within & ((u64(1) << min(affordable - start, scan_width)) - 1)).count_ones()
   }
 

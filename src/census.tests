@@ -19,13 +19,13 @@ fn different_stacks(materials: [Material], targets: [Target], limits: Limits) ->
 }
 
 fn expect_count(materials: [Material], targets: [Target], limits: Limits, few_steps: Size) {
-  room = limits.room()
-  all = choices.all(materials, targets, room)
+  limit = limits.amount()
+  all = choices.all(materials, targets, limit)
   expected = different_stacks(materials, targets, limits)
-  expect count(all, targets, room) == Count { stacks: expected }
+  expect count(all, targets, limit) == Count { stacks: expected }
 
   // One that runs out of steps says so, and is never too high.
-  hurried = count(all, targets, room, max_steps: few_steps)
+  hurried = count(all, targets, limit, max_steps: few_steps)
   expect if hurried.is_exact { hurried.stacks == expected } else { hurried.stacks <= expected }
 }
 

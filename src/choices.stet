@@ -5,7 +5,7 @@ import ./slabs
 import ./stacks { Piece }
 import ./stock { Material }
 
-// What a part of a stack uses up, or what's left for one. The cost is in hundredths.
+// What a part of a stack uses up, or the limit on what it may. The cost is in hundredths.
 pub data Amount { depth: Int, pieces: Int, cost: Int }
 
 pub const nothing = Amount { depth: 0, pieces: 0, cost: 0 }
@@ -26,8 +26,8 @@ pub fn Amount.least(self, other: Amount) -> Amount {
   }
 }
 
-pub fn Amount.fits(self, room: Amount) -> Bool {
-  (@depth <= room.depth) & (@pieces <= room.pieces) & (@cost <= room.cost)
+pub fn Amount.fits(self, limit: Amount) -> Bool {
+  (@depth <= limit.depth) & (@pieces <= limit.pieces) & (@cost <= limit.cost)
 }
 
 // Two slabs can touch only if their kinds differ. Each fluid model is a kind, since two slabs of
@@ -63,10 +63,10 @@ pub spec fn path_cost(path: [Size], all: [Choice]) -> Int {
   path.sum(at => all.get(at)?.amount.cost else 0)
 }
 
-pub spec fn path_fits(path: [Size], all: [Choice], room: Amount) -> Bool {
-  path_depth(path, all) <= room.depth
-    and path_pieces(path, all) <= room.pieces
-    and path_cost(path, all) <= room.cost
+pub spec fn path_fits(path: [Size], all: [Choice], limit: Amount) -> Bool {
+  path_depth(path, all) <= limit.depth
+    and path_pieces(path, all) <= limit.pieces
+    and path_cost(path, all) <= limit.cost
 }
 
 pub spec fn path_stack(path: [Size], all: [Choice]) -> [Piece] {
@@ -106,21 +106,21 @@ pub proof fn path_adds_up(path: [Size], all: [Choice], materials: [Material]) {
 pub proof fn renumbered_path(path: [Size], fewer: [Choice], positions: [Size], all: [Choice]) {
   require fewer.size == positions.size and every at in path { at < positions.size }
   require every at, position in positions { all.get(position)?.amount == fewer[at].amount }
-  claim every room: Amount {
-    path_fits(path.map(at => positions[at]), all, room) == path_fits(path, fewer, room)
+  claim every limit: Amount {
+    path_fits(path.map(at => positions[at]), all, limit) == path_fits(path, fewer, limit)
   }
 }
 
 // Returns the slabs that fit, and have a target within their range, thinnest first.
-pub fn all(materials: [Material], targets: [Target], room: Amount) -> List<Choice> {
+pub fn all(materials: [Material], targets: [Target], limit: Amount) -> List<Choice> {
   proved require every material in materials { material.has_one_price_each() }
   claim every choice in result { choice.amount.is_used_by(choice.pieces, materials) }
 
-  slabs.all(materials, room.depth, room.pieces).filter_map(slab => {
+  slabs.all(materials, limit.depth, limit.pieces).filter_map(slab => {
     model = materials[slab.material].model
     range = model.range(slab.thickness)
     amount = Amount { depth: slab.thickness, pieces: slab.pieces.size, cost: slab.cost.units }
-    if not amount.fits(room) or not targets.any(target => range.has(target.frequency)) {
+    if not amount.fits(limit) or not targets.any(target => range.has(target.frequency)) {
       return none
     }
 

@@ -8,13 +8,13 @@ import ./field { Incidence }
 import ./shortlist { Entry, Places, Rank, Shortlist }
 import ./stock { Money }
 
-// All that's needed to score a stack, and the room that it has to fit.
-pub data Judge { choices: [Choice], targets: [Target], incidence: Incidence, room: Amount }
+// All that's needed to score a stack, and the limit that it has to fit.
+pub data Brief { choices: [Choice], targets: [Target], incidence: Incidence, limit: Amount }
 
 // `path` has its choices, from the room to the wall. Its rank is no better than `hope`.
 data Candidate { path: List<Size>, hope: Rank }
 
-fn Candidate.layers(self, judge: Judge) -> Layers { @path.map(index => judge.choices[index].layer) }
+fn Candidate.layers(self, brief: Brief) -> Layers { @path.map(index => brief.choices[index].layer) }
 
 // A stack needs a mean of `to_beat` to have a place, or `to_tie` if it's no dearer than `rival`.
 pub data Bar { to_tie: F64, to_beat: F64, rival: Amount }
@@ -43,15 +43,16 @@ pub type Contest {
 }
 
 // Whether an entry's stack is that of a path that fits.
-pub spec fn entry_fits(entry: Entry, all: [Choice], room: Amount) -> Bool {
+pub spec fn entry_fits(entry: Entry, all: [Choice], limit: Amount) -> Bool {
   entry.stack == choices.path_stack(entry.order.reversed(), all)
-    and choices.path_fits(entry.order.reversed(), all, room)
+    and choices.path_fits(entry.order.reversed(), all, limit)
 }
 
 // Whether all its stacks fit, scored or not.
-pub spec fn Contest.fits(self, judge: Judge) -> Bool {
-  (every candidate in @waiting { choices.path_fits(candidate.path, judge.choices, judge.room) })
-    and every entry in @shortlist.entries { entry_fits(entry, judge.choices, judge.room) }
+pub spec fn Contest.fits(self, brief: Brief) -> Bool {
+  (every candidate in @waiting {
+    choices.path_fits(candidate.path, brief.choices, brief.limit)
+  }) and every entry in @shortlist.entries { entry_fits(entry, brief.choices, brief.limit) }
 }
 
 // Whether the bar is as high as the stacks that have been entered can make it.
@@ -98,9 +99,9 @@ pub fn best_score(ceiling: F64) -> Score {
 }
 
 // Returns true if the bar may have moved.
-pub fn Contest.enter(edit self, path: [Size], used: Amount, ceiling: F64, judge: Judge) -> Bool {
-  proved require @fits(judge) and choices.path_fits(path, judge.choices, judge.room)
-  claim @fits(judge)
+pub fn Contest.enter(edit self, path: [Size], used: Amount, ceiling: F64, brief: Brief) -> Bool {
+  proved require @fits(brief) and choices.path_fits(path, brief.choices, brief.limit)
+  claim @fits(brief)
 
   score = best_score(ceiling)
   hope = Rank { score, cost: Money.units(used.cost), depth: used.depth, pieces: used.pieces }
@@ -111,15 +112,15 @@ pub fn Contest.enter(edit self, path: [Size], used: Amount, ceiling: F64, judge:
     score.units >= (@shortlist.rank_to_match()?.score.units else -1000) + promising_lead
   )
   if @promising < 16 * @batch_size() and @waiting.size < max_waiting { return false }
-  @review(judge)
+  @review(brief)
   true
 }
 
 fn Contest.batch_size(self) -> Size { max(@places, min_batch) }
 
 pub fn Contest.merge(edit self, take heat: Contest) {
-  claim every judge: Judge {
-    if (old self).fits(judge) and (old heat).fits(judge) { @fits(judge) }
+  claim every brief: Brief {
+    if (old self).fits(brief) and (old heat).fits(brief) { @fits(brief) }
   }
 
   if heat.shortlist.entries != @shortlist.entries { @record(heat.shortlist.entries) }
@@ -128,58 +129,58 @@ pub fn Contest.merge(edit self, take heat: Contest) {
 }
 
 // Scores enough of the candidates to bring the bar near to where they all would.
-pub fn Contest.review(edit self, judge: Judge) {
-  proved require @fits(judge)
-  claim @fits(judge)
+pub fn Contest.review(edit self, brief: Brief) {
+  proved require @fits(brief)
+  claim @fits(brief)
 
-  if @promising > 0 or @waiting.size >= max_waiting { @score_until(max_waiting / 2, judge) }
+  if @promising > 0 or @waiting.size >= max_waiting { @score_until(max_waiting / 2, brief) }
 }
 
-pub fn Contest.settle(edit self, judge: Judge) {
-  proved require @fits(judge)
-  claim @fits(judge) and @is_settled()
+pub fn Contest.settle(edit self, brief: Brief) {
+  proved require @fits(brief)
+  claim @fits(brief) and @is_settled()
 
-  @score_until(0, judge)
+  @score_until(0, brief)
 }
 
 // Scores a batch, and then larger ones until no more than `allowed` candidates are waiting.
-fn Contest.score_until(edit self, allowed: Size, judge: Judge) {
-  proved require @fits(judge)
-  claim @fits(judge) and @waiting.size <= allowed
+fn Contest.score_until(edit self, allowed: Size, brief: Brief) {
+  proved require @fits(brief)
+  claim @fits(brief) and @waiting.size <= allowed
 
   @promising = 0
   @waiting.retain(candidate => not @shortlist.rules_out(candidate.hope))
   @waiting.sort_with((a, b) => b.hope.beats(a.hope))
   var size = @batch_size()
   while not @waiting.is_empty() {
-    @score(@waiting.split_off(max(@waiting.size - size, 0)), judge)
+    @score(@waiting.split_off(max(@waiting.size - size, 0)), brief)
     @waiting.retain(candidate => not @shortlist.rules_out(candidate.hope))
     if @waiting.size <= allowed { return }
     size = min(4 * size, max_waiting / 4)
   }
 }
 
-fn Contest.score(edit self, batch: [Candidate], judge: Judge) {
+fn Contest.score(edit self, batch: [Candidate], brief: Brief) {
   proved require every candidate in batch {
-    choices.path_fits(candidate.path, judge.choices, judge.room)
+    choices.path_fits(candidate.path, brief.choices, brief.limit)
   }
 
-  proved require @fits(judge)
-  claim @fits(judge)
+  proved require @fits(brief)
+  claim @fits(brief)
 
-  left = @sift(batch, judge)
+  left = @sift(batch, brief)
   if left.is_empty() { return }
 
-  walls = left.map(candidate => candidate.layers(judge))
-  scores = absorption.scores(walls, judge.targets, judge.incidence)
+  walls = left.map(candidate => candidate.layers(brief))
+  scores = absorption.scores(walls, brief.targets, brief.incidence)
   var entries = List<Entry>()
   for index, candidate in left {
-    invariant every entry in entries { entry_fits(entry, judge.choices, judge.room) }
+    invariant every entry in entries { entry_fits(entry, brief.choices, brief.limit) }
 
     score = scores[index] else panic("a sifted stack has a target within its range")
     rank = Rank { ..candidate.hope, score }
     if @shortlist.rules_out(rank) { continue }
-    stack = choices.stack(candidate.path, judge.choices)
+    stack = choices.stack(candidate.path, brief.choices)
     entries.push(Entry { rank, stack, layers: walls[index], order: candidate.path.reversed() })
   }
 
@@ -187,11 +188,11 @@ fn Contest.score(edit self, batch: [Candidate], judge: Judge) {
 }
 
 // Returns the candidates that may still have a place, going by their means over fewer angles.
-fn Contest.sift(self, batch: [Candidate], judge: Judge) -> List<Candidate> {
+fn Contest.sift(self, batch: [Candidate], brief: Brief) -> List<Candidate> {
   claim every candidate in result { batch.has(candidate) }
 
-  walls = batch.map(candidate => candidate.layers(judge))
-  means = absorption.means(walls, judge.targets, judge.incidence, :sifting(judge.room.depth))
+  walls = batch.map(candidate => candidate.layers(brief))
+  means = absorption.means(walls, brief.targets, brief.incidence, :sifting(brief.limit.depth))
   var left = List<Candidate>()
   for index, candidate in batch {
     mean = means[index] else continue

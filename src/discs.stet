@@ -10,23 +10,25 @@
 import ./complex { Complex }
 import ./transfers { Row, lanes }
 
-data Point { re: F32, im: F32 }
+data Complex32 { re: F32, im: F32 }
 
 // Returns a * b + c.
-inline fn times_plus(a: Point, b: Point, c: Point) -> Point {
-  Point {
+inline fn times_plus(a: Complex32, b: Complex32, c: Complex32) -> Complex32 {
+  Complex32 {
     re: a.re.mul_add(b.re, (-a.im).mul_add(b.im, c.re)),
     im: a.re.mul_add(b.im, a.im.mul_add(b.re, c.im)),
   }
 }
 
-inline fn times(a: Point, b: Point) -> Point {
-  Point { re: a.re.mul_add(b.re, -a.im * b.im), im: a.re.mul_add(b.im, a.im * b.re) }
+inline fn times(a: Complex32, b: Complex32) -> Complex32 {
+  Complex32 { re: a.re.mul_add(b.re, -a.im * b.im), im: a.re.mul_add(b.im, a.im * b.re) }
 }
 
-inline fn Point.scaled(self, factor: F32) -> Point { Point { re: @re * factor, im: @im * factor } }
+inline fn Complex32.scaled(self, factor: F32) -> Complex32 {
+  Complex32 { re: @re * factor, im: @im * factor }
+}
 
-inline fn Point.squared_size(self) -> F32 { @re.mul_add(@re, @im * @im) }
+inline fn Complex32.squared_size(self) -> F32 { @re.mul_add(@re, @im * @im) }
 
 // These return b if a is NaN.
 inline fn lesser(a: F32, b: F32) -> F32 {
@@ -40,9 +42,9 @@ inline fn greater(a: F32, b: F32) -> F32 {
 // Halving a float's bits halves its exponent, which gives a root that's up to 7% too large.
 inline fn root_or_more(square: F32) -> F32 { F32.from_bits((square.bits() >> 1) + 0x1fc0_0001) }
 
-data Disc { center: Point, radius: F32 }
+data Disc { center: Complex32, radius: F32 }
 
-const origin = Point { re: 0.0, im: 0.0 }
+const origin = Complex32 { re: 0.0, im: 0.0 }
 
 // A band that's outside a model's range has no values at all. Nothing is absorbed there.
 const out_of_range = Disc { center: origin, radius: -1.0 }
@@ -63,7 +65,7 @@ pub const rigid_wall = Discs { re: zeros, im: zeros, radius: zeros }
 inline fn Discs.at(self, lane: Int) -> Disc {
   require 0 <= lane < lanes
 
-  Disc { center: Point { re: @re[lane], im: @im[lane] }, radius: @radius[lane] }
+  Disc { center: Complex32 { re: @re[lane], im: @im[lane] }, radius: @radius[lane] }
 }
 
 inline fn Discs.put(edit self, lane: Int, disc: Disc) {
@@ -111,13 +113,12 @@ pub inline fn Packed.unpack(self) -> Discs {
 
 pub data Circle { center: Complex, radius: F64 }
 
-// Upper limits, each as the top half of an F32's bits. That has the full range, and is at most 1%
-// high.
-type Limits = [u16; lanes]
+// Each is the top half of an F32's bits. That has the full range, and is at most 1% high.
+type UpperBounds = [u16; lanes]
 
-inline fn limit_bits(value: F64) -> u16 { u16((F32(value).bits() + 0xffff) >> 16) }
+inline fn bound_bits(value: F64) -> u16 { u16((F32(value).bits() + 0xffff) >> 16) }
 
-inline fn limit(bits: u16) -> F32 { F32.from_bits(u32(bits) << 16) }
+inline fn bound(bits: u16) -> F32 { F32.from_bits(u32(bits) << 16) }
 
 // A layer turns the admittance y on either side into own - mutual / (own + y) on the other. For a
 // thin layer those two terms nearly cancel, so what's kept of mutual is `rest`: own² - mutual.
@@ -126,12 +127,12 @@ pub type Sections {
   own_im: Row,
   rest_re: Row,
   rest_im: Row,
-  own_radius: Limits,
-  mutual_radius: Limits,
-  largest_mutual: Limits,
+  own_radius: UpperBounds,
+  mutual_radius: UpperBounds,
+  largest_mutual: UpperBounds,
 }
 
-const infinite = limit_bits(F64.infinity())
+const infinite = bound_bits(F64.infinity())
 
 // A layer is like this wherever it's outside its range.
 pub const no_sections = Sections {
@@ -150,25 +151,25 @@ pub inline fn Sections.put(edit self, lane: Int, own: Circle, mutual: Circle) {
   rest = own.center * own.center - mutual.center
   (@own_re[lane], @own_im[lane]) = (F32(own.center.re), F32(own.center.im))
   (@rest_re[lane], @rest_im[lane]) = (F32(rest.re), F32(rest.im))
-  @own_radius[lane] = limit_bits(own.radius)
-  @mutual_radius[lane] = limit_bits(mutual.radius)
-  @largest_mutual[lane] = limit_bits(mutual.center.squared_size().sqrt() + mutual.radius)
+  @own_radius[lane] = bound_bits(own.radius)
+  @mutual_radius[lane] = bound_bits(mutual.radius)
+  @largest_mutual[lane] = bound_bits(mutual.center.squared_size().sqrt() + mutual.radius)
 }
 
 // One lane of some Sections.
-data Section { own: Disc, rest: Point, mutual_radius: F32, largest_mutual: F32 }
+data Section { own: Disc, rest: Complex32, mutual_radius: F32, largest_mutual: F32 }
 
 inline fn Sections.at(self, lane: Int) -> Section {
   require 0 <= lane < lanes
 
   Section {
     own: Disc {
-      center: Point { re: @own_re[lane], im: @own_im[lane] },
-      radius: limit(@own_radius[lane]),
+      center: Complex32 { re: @own_re[lane], im: @own_im[lane] },
+      radius: bound(@own_radius[lane]),
     },
-    rest: Point { re: @rest_re[lane], im: @rest_im[lane] },
-    mutual_radius: limit(@mutual_radius[lane]),
-    largest_mutual: limit(@largest_mutual[lane]),
+    rest: Complex32 { re: @rest_re[lane], im: @rest_im[lane] },
+    mutual_radius: bound(@mutual_radius[lane]),
+    largest_mutual: bound(@largest_mutual[lane]),
   }
 }
 
@@ -188,7 +189,7 @@ data Crossing { inverse: Disc, inverse_size: F32, beyond: Disc }
 
 inline fn Section.cross(self, y: Disc) -> Crossing {
   own = @own
-  conjugate = Point { re: own.center.re + y.center.re, im: -(own.center.im + y.center.im) }
+  conjugate = Complex32 { re: own.center.re + y.center.re, im: -(own.center.im + y.center.im) }
   reach = (own.radius + y.radius) * widening
   clearance = (-reach).mul_add(reach, conjugate.squared_size())
 
@@ -198,13 +199,13 @@ inline fn Section.cross(self, y: Disc) -> Crossing {
   loss = greater(2.0 * (own.center.re - own.radius), 0.0)
   is_tight = reach * loss < clearance
   scale = 1.0 / (if is_tight { clearance } else { loss })
-  top = Point {
+  top = Complex32 {
     re: if is_tight { conjugate.re } else { 1.0 },
     im: if is_tight { conjugate.im } else { 0.0 },
   }
 
-  tight_remainder = times_plus(y.center, conjugate, Point { re: -reach * reach, im: 0.0 })
-  remainder = Point {
+  tight_remainder = times_plus(y.center, conjugate, Complex32 { re: -reach * reach, im: 0.0 })
+  remainder = Complex32 {
     re: if is_tight { tight_remainder.re } else { loss - own.center.re },
     im: if is_tight { tight_remainder.im } else { -own.center.im },
   }
@@ -219,7 +220,7 @@ inline fn Section.cross(self, y: Disc) -> Crossing {
   radius = @largest_mutual.mul_add(inverse.radius, @mutual_radius.mul_add(inverse_size, own.radius))
   is_known = radius < unknown.radius
   beyond = Disc {
-    center: Point {
+    center: Complex32 {
       re: if is_known { center.re } else { 0.0 },
       im: if is_known { center.im } else { 0.0 },
     },
@@ -288,7 +289,7 @@ pub inline fn Fronts.deepen(self, layers: Sections) -> Fronts {
     largest_far = largest_mutual * largest_inverse
 
     offset = Disc {
-      center: Point { re: @offset.re[lane] + near.re, im: @offset.im[lane] + near.im },
+      center: Complex32 { re: @offset.re[lane] + near.re, im: @offset.im[lane] + near.im },
       radius: @offset.radius[lane] + near_radius,
     }
 
@@ -300,7 +301,7 @@ pub inline fn Fronts.deepen(self, layers: Sections) -> Fronts {
     largest_gain = largest_near * largest_far
     half = 0.5 / greater(beyond.center.re - beyond.radius, 0.0)
     any_back = Disc {
-      center: Point {
+      center: Complex32 {
         re: new_gain.center.re.mul_add(half, offset.center.re),
         im: new_gain.center.im.mul_add(half, offset.center.im),
       },
@@ -328,14 +329,18 @@ pub inline fn Fronts.deepen(self, layers: Sections) -> Fronts {
 pub inline fn Fronts.add_least_missed(self, backs: Discs, weights: Row, edit sums: Row) {
   for lane in 0..lanes {
     (own, back, gain) = (@admittance.at(lane), backs.at(lane), @gain.at(lane))
-    conjugate = Point { re: own.center.re + back.center.re, im: -(own.center.im + back.center.im) }
+    conjugate = Complex32 {
+      re: own.center.re + back.center.re,
+      im: -(own.center.im + back.center.im),
+    }
+
     reach = (own.radius + back.radius) * widening
     scale = 1.0 / greater((-reach).mul_add(reach, conjugate.squared_size()), 0.0)
     turned = times(gain.center, conjugate)
     spread =
       @largest_gain[lane].mul_add(reach, gain.radius * (conjugate.re.abs() + conjugate.im.abs()))
     reflection = Disc {
-      center: Point {
+      center: Complex32 {
         re: turned.re.mul_add(scale, @offset.re[lane]),
         im: turned.im.mul_add(scale, @offset.im[lane]),
       },
@@ -387,7 +392,7 @@ pub simd fn around(sets: [Discs], blocks: Size) -> List<Packed> {
     for index in block..sets.size by blocks {
       for lane in 0..lanes {
         Disc { center, radius } = sets[index].at(lane)
-        offset = Point { re: center.re - re[lane], im: center.im - im[lane] }
+        offset = Complex32 { re: center.re - re[lane], im: center.im - im[lane] }
         reach = (offset.squared_size().sqrt() + radius) * widening
         radii[lane] = greater(if radius < 0.0 { radius } else { reach }, radii[lane])
       }

@@ -14,7 +14,7 @@ fn draw_discs(edit rng: random.Rng) -> Discs {
   for lane in 0..lanes {
     size = F32((10.0).pow(16.0 * rng.float() - 9.0))
     disc = Disc {
-      center: Point { re: size * F32(rng.float()), im: size * F32(2.0 * rng.float() - 1.0) },
+      center: Complex32 { re: size * F32(rng.float()), im: size * F32(2.0 * rng.float() - 1.0) },
       radius: if rng.below(3) == 0 { 0.0 } else { size * F32(rng.float()) },
     }
 

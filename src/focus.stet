@@ -15,7 +15,7 @@ const without_air: List<Lens> = [:points]
 const with_air: List<Lens> = [:bands(12), :points, :bands(72), :bands(216)]
 
 // With very many slabs or targets there are fewer closeups, to keep a catalog within this size.
-const max_blocks = 1 << 18
+const max_catalog_blocks = 1 << 18
 
 // Waste is counted in tests of one stack's ceiling. Sifting a stack takes about this many.
 pub const sifting_waste = 8
@@ -44,7 +44,7 @@ pub fn Focus.new(targets: Size, all: [Choice], patience: Int) -> Focus {
   var focus = Focus {
     waste: List.filled(targets, 0),
     lenses: if all.any(choice => choice.layer.model is :air) { with_air } else { without_air },
-    most_blocks: max_blocks / max(all.size, 1),
+    most_blocks: max_catalog_blocks / max(all.size, 1),
     patience,
   }
 

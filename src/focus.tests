@@ -3,8 +3,8 @@ import ./samples
 
 // The sample stock has air gaps.
 fn with_gaps(targets: Size, patience: Int) -> Focus {
-  room = choices.Amount { depth: 100, pieces: 1, cost: 10_000 }
-  all = choices.all(samples.materials(), [absorption.Target { frequency: 500 }], room)
+  limit = choices.Amount { depth: 100, pieces: 1, cost: 10_000 }
+  all = choices.all(samples.materials(), [absorption.Target { frequency: 500 }], limit)
   Focus(targets, all, patience)
 }
 
@@ -44,7 +44,7 @@ test "a heat that's spent spends the whole search" {
   expect heat.is_spent and focus.is_spent
 }
 
-test "there's no closeup that the catalog has no room for" {
+test "there's no closeup that the catalog is too large for" {
   var focus = Focus { ..with_gaps(2, 0), most_blocks: 21 }
   expect sharpened(edit focus, [1, 2]) == [(1, :bands(12))]
   focus.blame(each(0, 1), 1000)

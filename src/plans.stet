@@ -82,9 +82,9 @@ pub fn best(materials: [Material], room: Room, limits: Limits, places: Places) -
 
   // No area of a stack is enough if one of its slabs is out of range where the room needs help.
   targets = needs.map(need => Target { frequency: need.frequency })
-  all = choices.all(materials, targets, limits.room())
+  all = choices.all(materials, targets, limits.amount())
     .filter(choice => needs.all(need => choice.range.has(need.frequency)))
-  found = tender.hold(all, limits.room(), needs, room.wall, places)
+  found = tender.hold(all, limits.amount(), needs, room.wall, places)
   if found.bids.is_empty() {
     return if found.least_over is some(area) { :needs_wall(area) } else { :no_area }
   }

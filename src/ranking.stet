@@ -4,7 +4,7 @@ import ./backs { Node }
 import ./bands { Bands }
 import ./catalog { Catalog }
 import ./choices { Amount }
-import ./contest { Bar, Contest, Judge, entry_fits }
+import ./contest { Bar, Contest, Brief, entry_fits }
 import ./discs { Packed }
 import ./shortlist { Places, Rank, Shortlist }
 import ./transfers { Row, lanes }
@@ -12,10 +12,10 @@ import ./walk { Front, Job, Progress, Referee }
 import ./absorption
 
 // Returns the best stacks.
-pub fn best(judge: Judge, places: Places) -> Shortlist {
-  claim every entry in result.entries { entry_fits(entry, judge.choices, judge.room) }
+pub fn best(brief: Brief, places: Places) -> Shortlist {
+  claim every entry in result.entries { entry_fits(entry, brief.choices, brief.limit) }
 
-  job = Job(judge, :on_the_mean)
+  job = Job(brief, :on_the_mean)
   var ranking = Ranking(Contest(places), job.catalog), progress = Progress()
   if not job.run(edit ranking, edit progress) { panic("a ranking is never spent") }
   ranking.contest.shortlist
@@ -65,14 +65,14 @@ fn Ranking.new(take contest: Contest, catalog: Catalog) -> Ranking {
 }
 
 Ranking is Referee {
-  spec fn fits(self, judge: Judge) -> Bool { @contest.fits(judge) }
+  spec fn fits(self, brief: Brief) -> Bool { @contest.fits(brief) }
   spec fn is_settled(self) -> Bool { @contest.is_settled() }
 
   fn is_spent(self) -> Bool { false }
   fn heat(self, catalog: Catalog) -> Ranking { Ranking(@contest.heat(), catalog) }
   fn merge(edit self, take heat: Ranking) { @contest.merge(take heat.contest) }
-  fn review(edit self, judge: Judge) { @contest.review(judge) }
-  fn settle(edit self, judge: Judge) { @contest.settle(judge) }
+  fn review(edit self, brief: Brief) { @contest.review(brief) }
+  fn settle(edit self, brief: Brief) { @contest.settle(brief) }
 
   fn is_hopeful(self, front: Front, back: [Packed], least: Amount) -> Bool {
     least_missed(front, back) <= @allowance.most_missed(front.used.plus(least))
@@ -103,8 +103,8 @@ Ranking is Referee {
     nodes.truncate(hopeful)
   }
 
-  fn enter(edit self, path: [Size], front: Front, last: [Packed], catalog: Catalog, judge: Judge) {
-    if @contest.enter(path, front.used, front.bands.ceiling(least_missed(front, last)), judge) {
+  fn enter(edit self, path: [Size], front: Front, last: [Packed], catalog: Catalog, brief: Brief) {
+    if @contest.enter(path, front.used, front.bands.ceiling(least_missed(front, last)), brief) {
       @allowance = Allowance(@contest.bar(), catalog.coarse.bands)
     }
   }

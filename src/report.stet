@@ -1,6 +1,6 @@
 // The text that's printed: a table of stacks, their absorption curves, and what's out of range.
 import unicode
-import ./absorption { Point, Target }
+import ./absorption { CurvePoint, Target }
 import ./census { Count }
 import ./field { Incidence }
 import ./models { Hertz, Hundredths }
@@ -72,7 +72,7 @@ fn is_target(frequency: Hertz, targets: [Target]) -> Bool {
 }
 
 // Such a curve's score gets a star.
-pub fn is_out_of_range_at_a_target(curve: [Point], targets: [Target]) -> Bool {
+pub fn is_out_of_range_at_a_target(curve: [CurvePoint], targets: [Target]) -> Bool {
   curve.any(point => is_target(point.frequency, targets) and not point.is_in_range)
 }
 
@@ -80,7 +80,7 @@ pub fn hertz_text(frequency: Hundredths) -> Text { frequency.text().without_trai
 
 fn summary(
   rated: [Rated],
-  curves: [List<Point>],
+  curves: [List<CurvePoint>],
   materials: [Material],
   targets: [Target],
 ) -> Text {
@@ -102,7 +102,7 @@ fn summary(
 
 // `first` is the position of the first of these curves among all the stacks.
 fn curve_table(
-  curves: [List<Point>],
+  curves: [List<CurvePoint>],
   first: Size,
   frequencies: [Hertz],
   targets: [Target],
@@ -119,7 +119,7 @@ fn curve_table(
 }
 
 // A point that's out of range gets a star, and a faint bar.
-fn point_text(point: Point) -> Text {
+fn point_text(point: CurvePoint) -> Text {
   // The number is followed by a star exactly when it's out of range.
   claim point.is_in_range or result.starts_with(point.absorption.to_fixed(2))
   claim (result.get(point.absorption.to_fixed(2).size) == '*') == not point.is_in_range

@@ -6,7 +6,7 @@ import parallel
 import ./absorption { Target }
 import ./census { Count }
 import ./choices { Amount }
-import ./contest { Judge }
+import ./contest { Brief }
 import ./field { Incidence }
 import ./models { Millimeters }
 import ./ranking
@@ -65,14 +65,14 @@ fn find(
   proved require every material in materials { material.has_one_price_each() }
   claim every rated in result.best { limits.are_kept_by(rated.stack, materials) }
 
-  room = limits.room()
-  all = choices.all(materials, targets, room)
-  judge = Judge { choices: all, targets, incidence, room }
+  limit = limits.amount()
+  all = choices.all(materials, targets, limit)
+  brief = Brief { choices: all, targets, incidence, limit }
 
   // Counting fills the time that other cores would spend waiting for the search.
   (finalists, compared) = parallel.both_complete(
-    () => ranking.best(judge, places),
-    () => census.count(all, targets, room),
+    () => ranking.best(brief, places),
+    () => census.count(all, targets, limit),
   )
   prove every entry in finalists.entries { limits.are_kept_by(entry.stack, materials) } by {
     choices.path_adds_up(entry.order.reversed(), all, materials)
@@ -90,7 +90,7 @@ pub spec fn Limits.are_kept_by(self, stack: [Piece], materials: [Material]) -> B
     and cost <= (@budget?.units else cost)
 }
 
-// Judges a finished stack from the stock alone, with none of the search's running totals.
+// Checks a finished stack from the stock alone, with none of the search's running totals.
 fn Limits.allow(self, stack: [Piece], materials: [Material]) -> Bool {
   claim if result {
     every piece in stack { stacks.is_stocked(piece, materials) }
@@ -101,7 +101,7 @@ fn Limits.allow(self, stack: [Piece], materials: [Material]) -> Bool {
 }
 
 // A piece is at least 1 mm thick, so a stack can't have more pieces than that allows.
-pub fn Limits.room(self) -> Amount {
+pub fn Limits.amount(self) -> Amount {
   Amount { depth: @depth, pieces: min(@pieces, @depth), cost: @budget?.units else Int.max_value() }
 }
 

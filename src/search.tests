@@ -208,12 +208,12 @@ test "the final check refuses a stack that breaks any limit" {
 }
 
 // The plain version of the whole search: it offers every stack in turn, at its printed score.
-fn offer_every_stack(judge: Judge, edit shortlist: Shortlist) {
-  paths = every_path(judge.choices, judge.room, [])
-  walls: List<Layers> = paths.map(path => path.reversed().map(at => judge.choices[at].layer))
-  for index, printed in absorption.scores(walls, judge.targets, judge.incidence) {
+fn offer_every_stack(brief: Brief, edit shortlist: Shortlist) {
+  paths = every_path(brief.choices, brief.limit, [])
+  walls: List<Layers> = paths.map(path => path.reversed().map(at => brief.choices[at].layer))
+  for index, printed in absorption.scores(walls, brief.targets, brief.incidence) {
     score = printed else continue
-    slabs = paths[index].reversed().map(at => judge.choices[at])
+    slabs = paths[index].reversed().map(at => brief.choices[at])
     stack = slabs.flat_map(slab => slab.pieces)
     cost = Money.units(slabs.sum(slab => slab.amount.cost))
     rank = Rank { score, cost, depth: stacks.depth(stack), pieces: stack.size }
@@ -252,12 +252,12 @@ fn extreme_case(seed: u32) -> Case {
 }
 
 fn Case.expect_every_offer(self) {
-  room = @limits.room()
-  all = choices.all(@materials, @targets, room)
-  judge = Judge { choices: all, targets: @targets, incidence: @incidence, room }
+  limit = @limits.amount()
+  all = choices.all(@materials, @targets, limit)
+  brief = Brief { choices: all, targets: @targets, incidence: @incidence, limit }
   var expected = Shortlist(@places)
-  offer_every_stack(judge, edit expected)
-  expect ranking.best(judge, @places).entries == expected.entries
+  offer_every_stack(brief, edit expected)
+  expect ranking.best(brief, @places).entries == expected.entries
 }
 
 test "any stock gives the very stacks that offering each in turn gives, ties and all" (seed: u32) {

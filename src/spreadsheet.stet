@@ -1,5 +1,5 @@
 // The CSV that `--csv` prints: a line for each stack, with its depth, cost, score and curve.
-import ./absorption { Point, Score, Target }
+import ./absorption { CurvePoint, Score, Target }
 import ./field { Incidence }
 import ./report
 import ./stacks { Piece, Rated }
@@ -24,7 +24,12 @@ pub fn render(
   output
 }
 
-fn cells(entry: Rated, curve: [Point], materials: [Material], targets: [Target]) -> List<Text> {
+fn cells(
+  entry: Rated,
+  curve: [CurvePoint],
+  materials: [Material],
+  targets: [Target],
+) -> List<Text> {
   summary: List<Text> = [
     stack_cell(entry.stack, materials),
     "{stacks.depth(entry.stack)}",
@@ -48,7 +53,7 @@ fn score_cell(score: Score?, is_partial: Bool) -> Text {
 }
 
 // Out of range, the number keeps its star, so that it can't be charted as one to be trusted.
-fn point_cell(point: Point) -> Text {
+fn point_cell(point: CurvePoint) -> Text {
   // It's the number alone in range, and is never without its star outside.
   claim if point.is_in_range { result == F64(point.absorption).round_to(3).to_fixed(3) }
   claim point.is_in_range or result.ends_with("*")

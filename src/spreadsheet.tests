@@ -20,8 +20,8 @@ test "a value has three decimals, and a minus sign only if it's below zero as it
     (F32(-0.012), "-0.012"),
   )
 
-  expect point_cell(Point { frequency: 50, absorption, is_in_range: true }) == written
-  expect point_cell(Point { frequency: 50, absorption, is_in_range: false }) == "{written}*"
+  expect point_cell(CurvePoint { frequency: 50, absorption, is_in_range: true }) == written
+  expect point_cell(CurvePoint { frequency: 50, absorption, is_in_range: false }) == "{written}*"
 }
 
 // Draws from the whole of every range, with names that are hard to write in a cell.

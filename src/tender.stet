@@ -7,7 +7,7 @@ import ./absorption { Layers, Target }
 import ./backs { Node }
 import ./catalog { Catalog }
 import ./choices { Amount, Choice, Ending }
-import ./contest { Judge, best_score }
+import ./contest { Brief, best_score }
 import ./discs { Packed }
 import ./field { Detail }
 import ./focus { Focus }
@@ -22,17 +22,17 @@ pub type BidCount = Int where it >= 1
 // in a Focus, and changes only how long it takes.
 pub fn hold(
   all: [Choice],
-  room: Amount,
+  limit: Amount,
   needs: [Need],
   wall: Wall,
   wanted: BidCount,
   patience: Int = focus.usual_patience,
 ) -> Frontier {
   require needs.size > 0, needs.map(need => need.frequency).is_sorted()
-  claim every bid in result.bids { bid_fits(bid, all, room) }
+  claim every bid in result.bids { bid_fits(bid, all, limit) }
 
   targets = needs.map(need => Target { frequency: need.frequency })
-  judge = Judge { choices: all, targets, incidence: :diffuse, room }
+  brief = Brief { choices: all, targets, incidence: :diffuse, limit }
   var tender = Tender {
     needs,
     turns: List.filled_by(needs.size, at => at),
@@ -43,20 +43,20 @@ pub fn hold(
 
   var progress = Progress()
   loop {
-    job = Job(judge, :on_each_target(copy tender.focus.closeups))
+    job = Job(brief, :on_each_target(copy tender.focus.closeups))
     while job.run(edit tender, edit progress) {
       if tender.is_sure_of(wanted) { return tender.frontier }
       tender.reach *= 2
       (tender.cap, progress) = (tender.frontier.total_at(tender.reach), Progress())
     }
 
-    if tender.focus.closeups.is_empty() { tender.scout(judge, wanted, patience) }
+    if tender.focus.closeups.is_empty() { tender.scout(brief, wanted, patience) }
     tender.focus.sharpen()
   }
 }
 
-pub spec fn bid_fits(bid: Bid, all: [Choice], room: Amount) -> Bool {
-  choices.path_fits(bid.order.reversed(), all, room)
+pub spec fn bid_fits(bid: Bid, all: [Choice], limit: Amount) -> Bool {
+  choices.path_fits(bid.order.reversed(), all, limit)
 }
 
 // A bid that's waiting needs at least its area, and maybe more. One need is enough to rule a stack
@@ -82,25 +82,25 @@ const thinning = 3
 // Stacks may also get through because the frontier is still far from the best, since one more sheet
 // or gap can be worth a lot. Where there are many porous materials, a few of them come close to the
 // best, and make hundreds of times fewer stacks.
-fn Tender.scout(edit self, judge: Judge, wanted: BidCount, patience: Int) {
-  proved require @all_fit(judge)
-  claim @all_fit(judge)
+fn Tender.scout(edit self, brief: Brief, wanted: BidCount, patience: Int) {
+  proved require @all_fit(brief)
+  claim @all_fit(brief)
 
-  kept = List.filled_by(judge.choices.size, at => Size(at)).filter(at => {
-    not is_porous(judge.choices[at]) or judge.choices[at].kind % thinning == 1
+  kept = List.filled_by(brief.choices.size, at => Size(at)).filter(at => {
+    not is_porous(brief.choices[at]) or brief.choices[at].kind % thinning == 1
   })
 
-  if judge.choices.all(choice => is_porous(choice)) or 3 * kept.size > 2 * judge.choices.size {
+  if brief.choices.all(choice => is_porous(choice)) or 3 * kept.size > 2 * brief.choices.size {
     return
   }
 
-  fewer = kept.map(at => judge.choices[at])
-  found = hold(fewer, judge.room, @needs, @frontier.wall, wanted, patience)
+  fewer = kept.map(at => brief.choices[at])
+  found = hold(fewer, brief.limit, @needs, @frontier.wall, wanted, patience)
   renumbered = found.renumbered(kept)
   prove every index, bid in found.bids {
-    bid_fits(renumbered.bids[index], judge.choices, judge.room)
+    bid_fits(renumbered.bids[index], brief.choices, brief.limit)
   } by {
-    choices.renumbered_path(bid.order.reversed(), fewer, kept, judge.choices)
+    choices.renumbered_path(bid.order.reversed(), fewer, kept, brief.choices)
     prove renumbered.bids[index].order.reversed() == bid.order.reversed().map(at => kept[at])
   }
 
@@ -132,16 +132,16 @@ const max_waiting = 1024
 
 const any_ending: Ending = (0, 0)
 
-spec fn bids_fit(bids: [Bid], judge: Judge) -> Bool {
-  every bid in bids { bid_fits(bid, judge.choices, judge.room) }
+spec fn bids_fit(bids: [Bid], brief: Brief) -> Bool {
+  every bid in bids { bid_fits(bid, brief.choices, brief.limit) }
 }
 
-spec fn Tender.all_fit(self, judge: Judge) -> Bool {
-  bids_fit(@waiting, judge) and bids_fit(@frontier.bids, judge)
+spec fn Tender.all_fit(self, brief: Brief) -> Bool {
+  bids_fit(@waiting, brief) and bids_fit(@frontier.bids, brief)
 }
 
 Tender is Referee {
-  spec fn fits(self, judge: Judge) -> Bool { @all_fit(judge) }
+  spec fn fits(self, brief: Brief) -> Bool { @all_fit(brief) }
   spec fn is_settled(self) -> Bool { @waiting.is_empty() }
 
   fn is_spent(self) -> Bool { @focus.is_spent }
@@ -163,10 +163,10 @@ Tender is Referee {
     @waiting.append(take heat.waiting)
   }
 
-  fn review(edit self, judge: Judge) { @score_waiting(judge) }
+  fn review(edit self, brief: Brief) { @score_waiting(brief) }
 
-  fn settle(edit self, judge: Judge) {
-    @score_waiting(judge)
+  fn settle(edit self, brief: Brief) {
+    @score_waiting(brief)
     if @frontier.total_at(@reach) is some(total) { @cap = min(total, @cap else total) }
   }
 
@@ -194,7 +194,7 @@ Tender is Referee {
     front: Front,
     last: [Packed],
     _catalog: Catalog,
-    judge: Judge,
+    brief: Brief,
   ) {
     simd512.enable()
     area = match @floor(front, last, @most_area(front.used, any_ending)) {
@@ -206,7 +206,7 @@ Tender is Referee {
     hope = Bid { area, used: front.used, order: path.reversed() }
     if is_out(hope, @frontier, @cap) { return }
     @waiting.push(hope)
-    if @waiting.size >= max_waiting { @score_waiting(judge) }
+    if @waiting.size >= max_waiting { @score_waiting(brief) }
   }
 }
 
@@ -234,17 +234,17 @@ inline fn Tender.floor(self, front: Front, back: [Packed], most: Int) -> Floor {
   :area(area)
 }
 
-fn Tender.score_waiting(edit self, judge: Judge) {
-  proved require @all_fit(judge)
-  claim @all_fit(judge) and @waiting.is_empty()
+fn Tender.score_waiting(edit self, brief: Brief) {
+  proved require @all_fit(brief)
+  claim @all_fit(brief) and @waiting.is_empty()
 
   @waiting.retain(hope => not is_out(hope, @frontier, @cap))
   @waiting.sort_with((a, b) => b.beats(a))
   var size = min_batch
   while not @waiting.is_empty() {
     batch = @waiting.split_off(max(@waiting.size - size, 0))
-    sifted = @measure(batch, :sifting(judge.room.depth), judge)
-    for bid in take @measure(sifted, :fine, judge) { @frontier.offer(bid) }
+    sifted = @measure(batch, :sifting(brief.limit.depth), brief)
+    for bid in take @measure(sifted, :fine, brief) { @frontier.offer(bid) }
     @waiting.retain(hope => not is_out(hope, @frontier, @cap))
     size = min(4 * size, max_waiting)
   }
@@ -252,16 +252,16 @@ fn Tender.score_waiting(edit self, judge: Judge) {
 
 // Returns the bids that may still have a place, with the areas that their scores give. Those are
 // exact if the detail is fine, and otherwise floors.
-fn Tender.measure(edit self, hopes: [Bid], detail: Detail, judge: Judge) -> List<Bid> {
-  proved require bids_fit(hopes, judge)
-  claim bids_fit(result, judge)
+fn Tender.measure(edit self, hopes: [Bid], detail: Detail, brief: Brief) -> List<Bid> {
+  proved require bids_fit(hopes, brief)
+  claim bids_fit(result, brief)
   claim identical(self, Tender { ..old self, turns: @turns, focus: @focus })
 
   var left = hopes.map(hope => Bid { ..hope, area: 1 }), dropped = List.filled(@needs.size, 0)
   for tone in @turns {
     if left.is_empty() { break }
     before = left.size
-    left = @measure_at(@needs[tone], left, detail, judge)
+    left = @measure_at(@needs[tone], left, detail, brief)
     dropped[tone] = before - left.size
     @focus.blame(tone, focus.sifting_waste * dropped[tone])
   }
@@ -275,12 +275,12 @@ fn Tender.measure_at(
   need: Need,
   take bids: List<Bid>,
   detail: Detail,
-  judge: Judge,
+  brief: Brief,
 ) -> List<Bid> {
-  proved require bids_fit(bids, judge)
-  claim bids_fit(result, judge)
+  proved require bids_fit(bids, brief)
+  claim bids_fit(result, brief)
 
-  walls: List<Layers> = bids.map(bid => bid.order.reversed().map(at => judge.choices[at].layer))
+  walls: List<Layers> = bids.map(bid => bid.order.reversed().map(at => brief.choices[at].layer))
   alone = [Target { frequency: need.frequency }]
   scores = match detail {
     :fine => absorption.scores(walls, alone, :diffuse)

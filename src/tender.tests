@@ -4,9 +4,9 @@ import ./samples { draw }
 import ./stock { Material, Money, Offer }
 
 // Offers every stack in turn, at the area that its printed scores give.
-fn expect_every_offer(materials: [Material], room: Amount, needs: [Need], wall: Wall) {
-  all = choices.all(materials, needs.map(need => Target { frequency: need.frequency }), room)
-  orders = samples.every_path(all, room, [])
+fn expect_every_offer(materials: [Material], limit: Amount, needs: [Need], wall: Wall) {
+  all = choices.all(materials, needs.map(need => Target { frequency: need.frequency }), limit)
+  orders = samples.every_path(all, limit, [])
   walls: List<Layers> = orders.map(order => order.reversed().map(at => all[at].layer))
   var expected = Frontier(wall)
   for index, scores in absorption.scores_at_each(walls, needs.map(need => need.frequency)) {
@@ -21,7 +21,7 @@ fn expect_every_offer(materials: [Material], room: Amount, needs: [Need], wall: 
   // With no patience, it stops for a closeup whenever a stack is scored in vain.
   (every_bid, usual) = (expected.bids.size + 1, focus.usual_patience)
   for (wanted, patience) in [(1, usual), (2, usual), (4, 1), (every_bid, usual), (every_bid, 0)] {
-    found = hold(all, room, needs, wall, wanted, patience)
+    found = hold(all, limit, needs, wall, wanted, patience)
     expect found.bids.first_items(wanted) == expected.bids.first_items(wanted)
     if found.bids.is_empty() { expect found.least_over == expected.least_over }
   }
@@ -43,8 +43,8 @@ test "a stock that's full of ties gives the very bids that offering each stack g
     lacking: draw(edit rng, 500, 20_000),
   })
 
-  room = Amount { depth: 110, pieces, cost: Int.max_value() }
-  expect_every_offer(materials, room, needs, draw(edit rng, 5, 100))
+  limit = Amount { depth: 110, pieces, cost: Int.max_value() }
+  expect_every_offer(materials, limit, needs, draw(edit rng, 5, 100))
 }
 
 // Nearly any five of these need less wall than any four, so a thread soon has too many waiting.
@@ -99,6 +99,6 @@ test "a hall that rings in the treble gives the very bids that offering each sta
     })
     .reversed()
 
-  room = Amount { depth: 100, pieces, cost: Int.max_value() }
-  expect_every_offer(materials, room, needs, [1, 10_000][rng.below(2)])
+  limit = Amount { depth: 100, pieces, cost: Int.max_value() }
+  expect_every_offer(materials, limit, needs, [1, 10_000][rng.below(2)])
 }

@@ -4,7 +4,7 @@ import ./backs { Backs, Node }
 import ./bands { Bands }
 import ./catalog { Catalog, Ceilings, View }
 import ./choices { Amount, Kind }
-import ./contest { Judge }
+import ./contest { Brief }
 import ./discs { Fronts, Packed }
 
 // The choices on a path, as one set of bands sees them, and what they use.
@@ -13,7 +13,7 @@ pub data Front { bands: read Bands, fronts: [Fronts], used: Amount }
 // What a walk is looking for, and the best that it has found.
 pub trait Referee: Owned + Copy {
   // Whether all its stacks fit, scored or not.
-  spec fits(self, judge: Judge) -> Bool
+  spec fits(self, brief: Brief) -> Bool
 
   // Whether every stack that's been entered has been scored or ruled out.
   spec is_settled(self) -> Bool
@@ -23,23 +23,23 @@ pub trait Referee: Owned + Copy {
 
   // Returns a referee for another thread, which starts from what this one has scored.
   heat(self, catalog: Catalog) -> Self
-    claim every judge: Judge {
-      if @fits(judge) { result.fits(judge) }
+    claim every brief: Brief {
+      if @fits(brief) { result.fits(brief) }
     }
 
   merge(edit self, take heat: Self)
-    claim every judge: Judge {
-      if (old self).fits(judge) and (old heat).fits(judge) { @fits(judge) }
+    claim every brief: Brief {
+      if (old self).fits(brief) and (old heat).fits(brief) { @fits(brief) }
     }
 
   // Scores enough of the stacks that have been entered to rule out more in the next round.
-  review(edit self, judge: Judge)
-    proved require @fits(judge)
-    claim @fits(judge)
+  review(edit self, brief: Brief)
+    proved require @fits(brief)
+    claim @fits(brief)
 
-  settle(edit self, judge: Judge)
-    proved require @fits(judge)
-    claim @fits(judge) and @is_settled()
+  settle(edit self, brief: Brief)
+    proved require @fits(brief)
+    claim @fits(brief) and @is_settled()
 
   // Whether a stack may have a place, if it has a back that's within these discs and uses this
   // much.
@@ -48,24 +48,24 @@ pub trait Referee: Owned + Copy {
   // Removes the nodes whose backs aren't hopeful. One that has no discs is taken to miss nothing.
   keep_hopeful(edit self, front: Front, edit nodes: List<u32>, all: [Node])
     claim every node in nodes { (old nodes).has(node) }
-    claim every judge: Judge {
-      if (old self).fits(judge) { @fits(judge) }
+    claim every brief: Brief {
+      if (old self).fits(brief) { @fits(brief) }
     }
 
   // Takes a whole stack. `front` has the discs of all but its last choice, and what all of it uses.
-  enter(edit self, path: [Size], front: Front, last: [Packed], catalog: Catalog, judge: Judge)
-    proved require @fits(judge) and choices.path_fits(path, judge.choices, judge.room)
-    claim @fits(judge)
+  enter(edit self, path: [Size], front: Front, last: [Packed], catalog: Catalog, brief: Brief)
+    proved require @fits(brief) and choices.path_fits(path, brief.choices, brief.limit)
+    claim @fits(brief)
 }
 
 // What all threads read.
-pub type Job { pub readonly catalog: Catalog, backs: Backs, pub readonly judge: Judge }
-  claim @catalog.choices == @judge.choices
-  claim backs.ends_are_exact(@backs.nodes, @judge.choices)
+pub type Job { pub readonly catalog: Catalog, backs: Backs, pub readonly brief: Brief }
+  claim @catalog.choices == @brief.choices
+  claim backs.ends_are_exact(@backs.nodes, @brief.choices)
 
-pub fn Job.new(judge: Judge, ceilings: Ceilings) -> Job {
-  catalog = Catalog(judge.choices, judge.targets, judge.incidence, judge.room.depth, ceilings)
-  Job { backs: Backs(catalog, judge.room), catalog, judge }
+pub fn Job.new(brief: Brief, ceilings: Ceilings) -> Job {
+  catalog = Catalog(brief.choices, brief.targets, brief.incidence, brief.limit.depth, ceilings)
+  Job { backs: Backs(catalog, brief.limit), catalog, brief }
 }
 
 // The stacks that have one choice in front are cut into this many shares, by their second choice.
@@ -86,27 +86,27 @@ pub fn Progress.new() -> Progress { Progress {} }
 // Goes through every stack that's left, and returns false if the referee was spent before that. A
 // high bar rules out far more, and small stacks set one cheaply.
 pub fn Job.run<R: Referee>(self, edit referee: R, edit progress: Progress) -> Bool {
-  proved require referee.fits(@judge)
-  claim referee.fits(@judge) and referee.is_settled()
+  proved require referee.fits(@brief)
+  claim referee.fits(@brief) and referee.is_settled()
 
-  room = @judge.room
-  for pieces in max(progress.done + 1, 2)..=min(room.pieces - 1, max_warm_up) {
-    scope = Scope { room: Amount { ..room, pieces }, done: progress.done }
+  limit = @brief.limit
+  for pieces in max(progress.done + 1, 2)..=min(limit.pieces - 1, max_warm_up) {
+    scope = Scope { limit: Amount { ..limit, pieces }, done: progress.done }
     if not @pass(scope, edit progress.taken, edit referee) { return false }
     progress = Progress { done: pieces }
   }
 
-  @pass(Scope { room, done: progress.done }, edit progress.taken, edit referee)
+  @pass(Scope { limit, done: progress.done }, edit progress.taken, edit referee)
 }
 
-// The stacks that fit `room`, apart from those of up to `done` pieces.
-data Scope { room: Amount, done: Int }
+// The stacks that fit `limit`, apart from those of up to `done` pieces.
+data Scope { limit: Amount, done: Int }
 
 // Threads only learn of each other's finds between rounds. So the first round is small, and each
 // takes its shares from all over the stock. Returns whether they've all been taken.
 fn Job.pass<R: Referee>(self, scope: Scope, edit taken: List<Bool>, edit referee: R) -> Bool {
-  proved require referee.fits(@judge) and scope.room.fits(@judge.room)
-  claim referee.fits(@judge)
+  proved require referee.fits(@brief) and scope.limit.fits(@brief.limit)
+  claim referee.fits(@brief)
 
   // Nothing that it finds is left waiting, so the next pass starts from the best bar there is.
   claim referee.is_settled()
@@ -120,11 +120,11 @@ fn Job.pass<R: Referee>(self, scope: Scope, edit taken: List<Bool>, edit referee
   while start < shares and not referee.is_spent() {
     end = min(max(5 * start, shares.ceil_div(6)), shares)
     @round(scope, Turns { start, end, stride }, edit taken, edit referee)
-    referee.review(@judge)
+    referee.review(@brief)
     start = end
   }
 
-  referee.settle(@judge)
+  referee.settle(@brief)
   not taken.has(false)
 }
 
@@ -132,15 +132,15 @@ fn Job.pass<R: Referee>(self, scope: Scope, edit taken: List<Bool>, edit referee
 data Turns { start: Int, end: Int, stride: Int }
 
 fn Job.round<R: Referee>(self, scope: Scope, turns: Turns, edit taken: [Bool], edit referee: R) {
-  proved require referee.fits(@judge) and scope.room.fits(@judge.room)
-  claim referee.fits(@judge)
+  proved require referee.fits(@brief) and scope.limit.fits(@brief.limit)
+  claim referee.fits(@brief)
 
   walks = min(turns.end - turns.start, max_walks)
   heats = parallel.filled_by(walks, number => {
     @take_turns(scope, Turns { ..turns, start: turns.start + number }, walks, taken, referee)
   })
 
-  prove every heat in heats { heat.referee.fits(@judge) }
+  prove every heat in heats { heat.referee.fits(@brief) }
   for heat in take heats {
     for share in heat.finished { taken[share] = true }
     referee.merge(take heat.referee)
@@ -159,8 +159,8 @@ fn Job.take_turns<R: Referee>(
   taken: [Bool],
   referee: R,
 ) -> Heat<R> {
-  proved require referee.fits(@judge) and scope.room.fits(@judge.room)
-  claim result.referee.fits(@judge)
+  proved require referee.fits(@brief) and scope.limit.fits(@brief.limit)
+  claim result.referee.fits(@brief)
 
   shares = @catalog.choices.size * stripes
   var walk = Walk(self, scope, referee.heat(@catalog)), finished = List<Size>()
@@ -175,12 +175,12 @@ fn Job.take_turns<R: Referee>(
   Heat { referee: take walk.referee, finished }
 }
 
-// The fronts for the room alone, and then behind each choice on a path. The first `known` of them
+// The empty fronts, and then those behind each choice on a path. The first `known` of them
 // are up to date.
 type Trail { levels: List<List<Fronts>> = [], known: Size = 1 }
 
 fn Trail.catch_up(edit self, view: View, path: [Size]) {
-  while @levels.size <= path.size { @levels.push(view.bands.room) }
+  while @levels.size <= path.size { @levels.push(view.bands.empty_fronts) }
   for level in @known..=path.size {
     bands.deepen(@levels[level - 1], view.slabs[path[level - 1]].sections, edit @levels[level])
   }
@@ -229,12 +229,12 @@ type Walk<R: Referee> {
 
 // Whether the running total is right, and every stack that's been entered fits.
 spec fn Walk.is_sound(self, job: Job) -> Bool {
-  all = job.judge.choices
+  all = job.brief.choices
   @used.depth == choices.path_depth(@path, all)
     and @used.pieces == choices.path_pieces(@path, all)
     and @used.cost == choices.path_cost(@path, all)
-    and @scope.room.fits(job.judge.room)
-    and @referee.fits(job.judge)
+    and @scope.limit.fits(job.brief.limit)
+    and @referee.fits(job.brief)
 }
 
 // Whether it's sound, and back where it was.
@@ -243,10 +243,10 @@ spec fn Walk.is_back_at(self, before: Walk<R>, job: Job) -> Bool {
 }
 
 // Whether one more choice fits behind the path.
-spec fn Walk.has_room_for(self, amount: Amount) -> Bool {
-  @used.depth + amount.depth <= @scope.room.depth
-    and @used.pieces + amount.pieces <= @scope.room.pieces
-    and @used.cost + amount.cost <= @scope.room.cost
+spec fn Walk.can_add(self, amount: Amount) -> Bool {
+  @used.depth + amount.depth <= @scope.limit.depth
+    and @used.pieces + amount.pieces <= @scope.limit.pieces
+    and @used.cost + amount.cost <= @scope.limit.cost
 }
 
 fn Walk.new(job: Job, scope: Scope, take referee: R) -> Walk<R> {
@@ -265,9 +265,9 @@ fn Walk.take_share(edit self, job: Job, share: Size) {
 
   (first, stripe) = (share / stripes, share % stripes)
   choice = job.catalog.choices[first]
-  if not choice.can_begin() or not choice.amount.fits(@scope.room) { return }
+  if not choice.can_begin() or not choice.amount.fits(@scope.limit) { return }
   if stripe == 0 and choice.can_end() { @try_last(job, first) }
-  if choice.amount.pieces == @scope.room.pieces { return }
+  if choice.amount.pieces == @scope.limit.pieces { return }
 
   @push(job, first)
   @try_choices(job, stripe, stripes)
@@ -301,7 +301,7 @@ fn Walk.try_choices(edit self, job: Job, start: Size, step: Size) {
   proved require @is_sound(job)
   claim @is_back_at(old self, job)
 
-  (left, ahead) = (@scope.room.minus(@used), @ahead(job))
+  (left, ahead) = (@scope.limit.minus(@used), @ahead(job))
   for index in start..job.catalog.choices.size by step {
     choice = job.catalog.choices[index]
     if choice.amount.depth > left.depth { break }  // The rest are thicker.
@@ -350,7 +350,7 @@ fn Walk.sift_nodes(edit self, job: Job) {
   proved require @is_sound(job)
   claim @is_back_at(old self, job)
 
-  (left, ahead) = (@scope.room.minus(@used), @ahead(job))
+  (left, ahead) = (@scope.limit.minus(@used), @ahead(job))
   while not @nodes.is_empty() {
     @keep_hopeful(job, left, ahead)
     swap(edit @nodes, edit @hopeful)
@@ -397,8 +397,8 @@ fn Walk.keep_hopeful(edit self, job: Job, left: Amount, ahead: Kind) {
 // Tries the stack that has one more choice behind the path, against the wall.
 fn Walk.try_last(edit self, job: Job, last: Size) {
   proved require @is_sound(job)
-    and last < job.judge.choices.size
-    and @has_room_for(job.judge.choices[last].amount)
+    and last < job.brief.choices.size
+    and @can_add(job.brief.choices[last].amount)
   claim @is_back_at(old self, job)
 
   (view, amount) = (job.catalog.coarse, job.catalog.choices[last].amount)
@@ -410,8 +410,8 @@ fn Walk.try_last(edit self, job: Job, last: Size) {
 
 fn Walk.look_closer(edit self, job: Job, last: Size) {
   proved require @is_sound(job)
-    and last < job.judge.choices.size
-    and @has_room_for(job.judge.choices[last].amount)
+    and last < job.brief.choices.size
+    and @can_add(job.brief.choices[last].amount)
   claim @is_back_at(old self, job)
   claim @hopeful == old @hopeful
 
@@ -423,6 +423,6 @@ fn Walk.look_closer(edit self, job: Job, last: Size) {
   trail.catch_up(view, @path)
   front = Front { bands: view.bands, fronts: trail.levels[@path.size], used }
   @path.push(last)
-  @referee.enter(@path, front, view.slabs[last].on_wall, job.catalog, job.judge)
+  @referee.enter(@path, front, view.slabs[last].on_wall, job.catalog, job.brief)
   _ = @path.pop()
 }

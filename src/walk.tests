@@ -5,13 +5,13 @@ import ./samples
 type Collector { fill: Int, orders: List<List<Size>> = [], is_full: Bool = false }
 
 Collector is Referee {
-  spec fn fits(self, _judge: Judge) -> Bool { true }
+  spec fn fits(self, _brief: Brief) -> Bool { true }
   spec fn is_settled(self) -> Bool { true }
 
   fn is_spent(self) -> Bool { @is_full }
   fn heat(self, _catalog: Catalog) -> Collector { Collector { fill: @fill, is_full: @is_full } }
-  fn review(edit self, _judge: Judge) {}
-  fn settle(edit self, _judge: Judge) {}
+  fn review(edit self, _brief: Brief) {}
+  fn settle(edit self, _brief: Brief) {}
   fn is_hopeful(self, _front: Front, _back: [Packed], _least: Amount) -> Bool { true }
   fn keep_hopeful(edit self, _front: Front, edit _nodes: List<u32>, _all: [Node]) {}
 
@@ -26,7 +26,7 @@ Collector is Referee {
     _front: Front,
     _last: [Packed],
     _catalog: Catalog,
-    _judge: Judge,
+    _brief: Brief,
   ) {
     if @orders.size < @fill { @orders.push(path.reversed()) } else { @is_full = true }
   }
@@ -35,9 +35,9 @@ Collector is Referee {
 test "a walk that's stopped and carried on, again and again, enters every stack" (seed: u32) {
   var rng = random.new(u64(seed))
   (materials, targets) = (samples.draw_stock(edit rng, rows: 8), samples.draw_targets(edit rng))
-  room = Amount { depth: 100, pieces: 1 + rng.below(5), cost: samples.draw(edit rng, 1000, 4000) }
-  all = choices.all(materials, targets, room)
-  job = Job(Judge { choices: all, targets, incidence: :at(0), room }, :on_the_mean)
+  limit = Amount { depth: 100, pieces: 1 + rng.below(5), cost: samples.draw(edit rng, 1000, 4000) }
+  all = choices.all(materials, targets, limit)
+  job = Job(Brief { choices: all, targets, incidence: :at(0), limit }, :on_the_mean)
 
   var collector = Collector { fill: rng.below(3) }, progress = Progress()
   while not job.run(edit collector, edit progress) {
@@ -45,5 +45,5 @@ test "a walk that's stopped and carried on, again and again, enters every stack"
     (collector.fill, collector.is_full) = (2 * collector.fill + 1, false)
   }
 
-  expect Set.of(collector.orders) == Set.of(samples.every_path(all, room, []))
+  expect Set.of(collector.orders) == Set.of(samples.every_path(all, limit, []))
 }
