@@ -50,7 +50,8 @@ pub fn Choice.can_end(self) -> Bool { @kind != sheet }
 // Air in front would only move the wall out into the room.
 pub fn Choice.can_begin(self) -> Bool { @layer.model is not :air }
 
-// A path is some choices in a row, given by their positions among them all.
+// A path is some choices in a row, from the room to the wall, given by their positions among them
+// all.
 pub spec fn path_depth(path: [Size], all: [Choice]) -> Int {
   path.sum(at => all.get(at)?.amount.depth else 0)
 }
@@ -74,9 +75,24 @@ pub spec fn path_stack(path: [Size], all: [Choice]) -> [Piece] {
   path_stack(path[..path.size - 1], all) + if at < all.size { all[at].pieces[..] } else { [] }
 }
 
-// The choice that's on the wall and the one in front of it, or 0 if there isn't one. A tie in all
-// else goes by the choices from the wall outward, so a later ending loses it.
+// A tie in all else goes to the earlier path. They're compared from the wall outward, because the
+// stacks in one branch of backs.stet end alike, and so can all lose a tie at once.
+pub fn is_earlier(path: [Size], other: [Size]) -> Bool {
+  for from_wall in 1..=min(path.size, other.size) {
+    (own, theirs) = (path[path.size - from_wall], other[other.size - from_wall])
+    if own != theirs { return own < theirs }
+  }
+
+  path.size < other.size
+}
+
+// The choice that's on the wall and the one in front of it, or 0 if there isn't one. A path that
+// has a later ending than another is never the earlier.
 pub type Ending = (u32, u32)
+
+pub inline fn ending(path: [Size]) -> Ending {
+  (u32(path[path.size - 1]), u32(path.get(path.size - 2) else 0))
+}
 
 // Returns the pieces of a path.
 pub fn stack(path: [Size], all: [Choice]) -> List<Piece> {

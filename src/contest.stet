@@ -11,7 +11,7 @@ import ./stock { Money }
 // All that's needed to score a stack, and the limit that it has to fit.
 pub data Brief { choices: [Choice], targets: [Target], incidence: Incidence, limit: Amount }
 
-// `path` has its choices, from the room to the wall. Its rank is no better than `hope`.
+// Its rank is no better than `hope`.
 data Candidate { path: List<Size>, hope: Rank }
 
 fn Candidate.layers(self, brief: Brief) -> Layers { @path.map(index => brief.choices[index].layer) }
@@ -44,8 +44,7 @@ pub type Contest {
 
 // Whether an entry's stack is that of a path that fits.
 pub spec fn entry_fits(entry: Entry, all: [Choice], limit: Amount) -> Bool {
-  entry.stack == choices.path_stack(entry.order.reversed(), all)
-    and choices.path_fits(entry.order.reversed(), all, limit)
+  entry.stack == choices.path_stack(entry.path, all) and choices.path_fits(entry.path, all, limit)
 }
 
 // Whether all its stacks fit, scored or not.
@@ -181,7 +180,7 @@ fn Contest.score(edit self, batch: [Candidate], brief: Brief) {
     rank = Rank { ..candidate.hope, score }
     if @shortlist.rules_out(rank) { continue }
     stack = choices.stack(candidate.path, brief.choices)
-    entries.push(Entry { rank, stack, layers: walls[index], order: candidate.path.reversed() })
+    entries.push(Entry { rank, stack, layers: walls[index], path: candidate.path })
   }
 
   if not entries.is_empty() { @record(entries) }
@@ -210,7 +209,7 @@ fn Contest.record(edit self, entries: [Entry]) {
   claim @waiting == old @waiting
 
   var offers = @shortlist.entries + entries
-  offers.sort_with((a, b) => a.order < b.order)
+  offers.sort_with((a, b) => choices.is_earlier(a.path, b.path))
   @shortlist = Shortlist(@places)
   for entry in take offers { @shortlist.offer(entry) }
 }

@@ -7,22 +7,22 @@ import ./sabine { Area }
 
 pub type Wall = Int where 1 <= it <= 10_000  // m²
 
-// An area of one stack, which uses `used` for each m². `order` is the positions of its slabs among
-// all of them, from the wall outward.
-pub data Bid { area: Area, used: Amount, order: List<Size> }
+// An area of one stack, which uses `used` for each m².
+pub data Bid { area: Area, used: Amount, path: List<Size> }
 
 // In hundredths. The dearest stack on the largest wall is too much for an Int.
 pub fn Bid.total(self) -> i128 { i128(@area) * @used.cost }
 
 // The lower total wins. Ties go to the smaller area, which leaves the same cost, and then as they
-// do on a shortlist: to the thinner stack, the simpler, and the earlier in order.
+// do on a shortlist: to the thinner stack, the simpler, and the earlier path.
 pub fn Bid.beats(self, other: Bid) -> Bool {
   claim if @total() < other.total() { result }
   claim if @total() > other.total() { not result }
   claim if @total() == other.total() and @area != other.area { result == (@area < other.area) }
 
-  (@total(), @area, @used.depth, @used.pieces, @order[..])
-    < (other.total(), other.area, other.used.depth, other.used.pieces, other.order[..])
+  own = (@total(), @area, @used.depth, @used.pieces)
+  theirs = (other.total(), other.area, other.used.depth, other.used.pieces)
+  if own == theirs { choices.is_earlier(@path, other.path) } else { own < theirs }
 }
 
 // Whether there's no reason to show the other one beside this.
@@ -109,11 +109,11 @@ pub fn Frontier.merge(edit self, other: Frontier) {
 pub fn Frontier.renumbered(self, positions: [Size]) -> Frontier {
   claim result.wall == @wall and result.bids.size == @bids.size
   claim every index, bid in @bids {
-    (every at in bid.order { at < positions.size })
-      and result.bids[index].order == bid.order.map(at => positions[at])
+    (every at in bid.path { at < positions.size })
+      and result.bids[index].path == bid.path.map(at => positions[at])
   }
 
-  bids = @bids.map(bid => Bid { ..bid, order: bid.order.map(at => positions[at]) })
+  bids = @bids.map(bid => Bid { ..bid, path: bid.path.map(at => positions[at]) })
   Frontier { wall: @wall, bids, least_over: @least_over }
 }
 
@@ -131,8 +131,8 @@ pub fn Frontier.most_area(self, least: Amount, ending: Ending) -> Int {
   most = if next == 0 { @most_wall() } else { @bids[next - 1].area - 1 }
   rival = @bids.get(next) else return most
   if rival.used.cost == least.cost {
-    loses_ties = (least.depth, least.pieces, Int(ending.0), Int(ending.1))
-      > (rival.used.depth, rival.used.pieces, rival.order[0], rival.order.get(1) else 0)
+    loses_ties = (least.depth, least.pieces, ending)
+      > (rival.used.depth, rival.used.pieces, choices.ending(rival.path))
     return rival.area - Int(loses_ties)
   }
 

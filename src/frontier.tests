@@ -7,7 +7,7 @@ data Offered { area: Several, cost: Several, depth: Few, pieces: Few, last: Few,
 // Some are free, and some have only one choice.
 fn Offered.bid(self) -> Bid {
   used = Amount { depth: @depth, pieces: @pieces, cost: @cost - 1 }
-  Bid { area: @area, used, order: if @next == 4 { [@last] } else { [@last, @next - 1] } }
+  Bid { area: @area, used, path: if @next == 4 { [@last] } else { [@next - 1, @last] } }
 }
 
 fn offered_all(offers: [Offered], wall: Wall) -> Frontier {
@@ -62,7 +62,7 @@ test "no bid that has a place is over the most area for anything less" (
 ) {
   (frontier, bid) = (offered_all(offers, wall), offered.bid())
   spared = Amount { depth: less.0 - 1, pieces: less.1 - 1, cost: min(less.2 - 1, bid.used.cost) }
-  ending = (u32(offered.last), u32(max((bid.order.get(1) else 0) - (less.3 - 1), 0)))
+  ending = (u32(offered.last), u32(max((bid.path.get(bid.path.size - 2) else 0) - (less.3 - 1), 0)))
   expect frontier.rules_out(bid) or bid.area <= frontier.most_area(bid.used.minus(spared), ending)
 }
 
@@ -81,13 +81,13 @@ test "renumbering changes only the bids' choices" (offers: List<Offered>, wall: 
   frontier = offered_all(offers, wall)
   moved = frontier.renumbered([0, 10, 20, 30, 40])
   expect moved.least_over == frontier.least_over
-  expect moved.bids == frontier.bids.map(bid => Bid { ..bid, order: bid.order.map(at => 10 * at) })
+  expect moved.bids == frontier.bids.map(bid => Bid { ..bid, path: bid.path.map(at => 10 * at) })
 }
 
 test "the dearest stack on the largest wall has a total" {
   used = Amount { depth: 10_000, pieces: 10_000, cost: 10_000 * 100_000_000_000 }
   var frontier = Frontier(10_000)
-  frontier.offer(Bid { area: 10_000, used, order: [0] })
+  frontier.offer(Bid { area: 10_000, used, path: [0] })
   expect frontier.bids[0].total().text() == "10000000000000000000"
   expect frontier.most_area(Amount { ..used, cost: 1 }, (0, 0)) == 10_000
 }

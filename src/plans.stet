@@ -90,13 +90,13 @@ pub fn best(materials: [Material], room: Room, limits: Limits, places: Places) -
   }
 
   prove every bid in found.bids {
-    limits.are_kept_by(choices.path_stack(bid.order.reversed(), all), materials)
+    limits.are_kept_by(choices.path_stack(bid.path, all), materials)
   } by {
-    choices.path_adds_up(bid.order.reversed(), all, materials)
+    choices.path_adds_up(bid.path, all, materials)
   }
 
   :plans(found.bids.first_items(places).map(bid => {
-    Plan(choices.stack(bid.order.reversed(), all), bid.area, materials, room)
+    Plan(choices.stack(bid.path, all), bid.area, materials, room)
   }))
 }
 

@@ -254,13 +254,14 @@ pub fn buildable(materials: [Material], limits: Limits) -> List<(Stack, Money)> 
   })
 }
 
-// Returns every path that can go in front of this one, with its choices from the wall outward.
-pub fn every_path(all: [Choice], left: Amount, path: List<Size>) -> List<List<Size>> {
-  behind = path.last().map(index => all[index].kind) else choices.sheet
+// Returns every path that ends with this one, in the order in which they win ties.
+pub fn every_path(all: [Choice], left: Amount, back: List<Size> = []) -> List<List<Size>> {
+  behind = back.first().map(index => all[index].kind) else choices.sheet
   var paths = List<List<Size>>()
   for index, choice in all {
     if choice.kind == behind or not choice.amount.fits(left) { continue }
-    longer = path + [index]
+    front: List<Size> = [index]
+    longer = front + back
     if choice.layer.model is not :air { paths.push(longer) }
     paths.append(every_path(all, left.minus(choice.amount), longer))
   }

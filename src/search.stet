@@ -75,7 +75,7 @@ fn find(
     () => census.count(all, targets, limit),
   )
   prove every entry in finalists.entries { limits.are_kept_by(entry.stack, materials) } by {
-    choices.path_adds_up(entry.order.reversed(), all, materials)
+    choices.path_adds_up(entry.path, all, materials)
   }
 
   ranked = finalists.entries.map(entry => Rated { stack: entry.stack, score: entry.rank.score })

@@ -209,15 +209,15 @@ test "the final check refuses a stack that breaks any limit" {
 
 // The plain version of the whole search: it offers every stack in turn, at its printed score.
 fn offer_every_stack(brief: Brief, edit shortlist: Shortlist) {
-  paths = every_path(brief.choices, brief.limit, [])
-  walls: List<Layers> = paths.map(path => path.reversed().map(at => brief.choices[at].layer))
+  paths = every_path(brief.choices, brief.limit)
+  walls: List<Layers> = paths.map(path => path.map(at => brief.choices[at].layer))
   for index, printed in absorption.scores(walls, brief.targets, brief.incidence) {
     score = printed else continue
-    slabs = paths[index].reversed().map(at => brief.choices[at])
+    slabs = paths[index].map(at => brief.choices[at])
     stack = slabs.flat_map(slab => slab.pieces)
     cost = Money.units(slabs.sum(slab => slab.amount.cost))
     rank = Rank { score, cost, depth: stacks.depth(stack), pieces: stack.size }
-    shortlist.offer(Entry { rank, stack, layers: walls[index], order: paths[index] })
+    shortlist.offer(Entry { rank, stack, layers: walls[index], path: paths[index] })
   }
 }
 

@@ -16,8 +16,7 @@ pub fn Rank.beats(self, other: Rank) -> Bool {
   (@cost, @depth, @pieces) < (other.cost, other.depth, other.pieces)
 }
 
-// `order` is the positions of its slabs among all of them, from the wall outward.
-pub data Entry { rank: Rank, stack: Stack, layers: Layers, order: List<Size> = [] }
+pub data Entry { rank: Rank, stack: Stack, layers: Layers, path: List<Size> = [] }
 
 pub type Shortlist { places: Places, pub readonly entries: List<Entry> = [] }
   claim @entries.size <= @places

@@ -56,7 +56,7 @@ pub fn hold(
 }
 
 pub spec fn bid_fits(bid: Bid, all: [Choice], limit: Amount) -> Bool {
-  choices.path_fits(bid.order.reversed(), all, limit)
+  choices.path_fits(bid.path, all, limit)
 }
 
 // A bid that's waiting needs at least its area, and maybe more. One need is enough to rule a stack
@@ -100,8 +100,7 @@ fn Tender.scout(edit self, brief: Brief, wanted: BidCount, patience: Int) {
   prove every index, bid in found.bids {
     bid_fits(renumbered.bids[index], brief.choices, brief.limit)
   } by {
-    choices.renumbered_path(bid.order.reversed(), fewer, kept, brief.choices)
-    prove renumbered.bids[index].order.reversed() == bid.order.reversed().map(at => kept[at])
+    choices.renumbered_path(bid.path, fewer, kept, brief.choices)
   }
 
   @frontier.merge(renumbered)
@@ -203,7 +202,7 @@ Tender is Referee {
       :too_dear => return
     }
 
-    hope = Bid { area, used: front.used, order: path.reversed() }
+    hope = Bid { area, used: front.used, path }
     if is_out(hope, @frontier, @cap) { return }
     @waiting.push(hope)
     if @waiting.size >= max_waiting { @score_waiting(brief) }
@@ -280,7 +279,7 @@ fn Tender.measure_at(
   proved require bids_fit(bids, brief)
   claim bids_fit(result, brief)
 
-  walls: List<Layers> = bids.map(bid => bid.order.reversed().map(at => brief.choices[at].layer))
+  walls: List<Layers> = bids.map(bid => bid.path.map(at => brief.choices[at].layer))
   alone = [Target { frequency: need.frequency }]
   scores = match detail {
     :fine => absorption.scores(walls, alone, :diffuse)

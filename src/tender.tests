@@ -6,16 +6,16 @@ import ./stock { Material, Money, Offer }
 // Offers every stack in turn, at the area that its printed scores give.
 fn expect_every_offer(materials: [Material], limit: Amount, needs: [Need], wall: Wall) {
   all = choices.all(materials, needs.map(need => Target { frequency: need.frequency }), limit)
-  orders = samples.every_path(all, limit, [])
-  walls: List<Layers> = orders.map(order => order.reversed().map(at => all[at].layer))
+  paths = samples.every_path(all, limit)
+  walls: List<Layers> = paths.map(path => path.map(at => all[at].layer))
   var expected = Frontier(wall)
   for index, scores in absorption.scores_at_each(walls, needs.map(need => need.frequency)) {
     areas = List.filled_by(needs.size, at => needs[at].area(scores[at]))
     if areas.any(area => area is none) { continue }
     var used = choices.nothing
-    for at in orders[index] { used = used.plus(all[at].amount) }
+    for at in paths[index] { used = used.plus(all[at].amount) }
     area = areas.filter_map(each => each).max() else panic("there's a need")
-    expected.offer(Bid { area, used, order: orders[index] })
+    expected.offer(Bid { area, used, path: paths[index] })
   }
 
   // With no patience, it stops for a closeup whenever a stack is scored in vain.

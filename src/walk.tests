@@ -2,7 +2,7 @@ import random
 import ./samples
 
 // Rules nothing out, but is spent once a heat has taken its `fill` of stacks, and drops the rest.
-type Collector { fill: Int, orders: List<List<Size>> = [], is_full: Bool = false }
+type Collector { fill: Int, paths: List<List<Size>> = [], is_full: Bool = false }
 
 Collector is Referee {
   spec fn fits(self, _brief: Brief) -> Bool { true }
@@ -17,7 +17,7 @@ Collector is Referee {
 
   fn merge(edit self, take heat: Collector) {
     if heat.is_full { @is_full = true }
-    @orders.append(take heat.orders)
+    @paths.append(take heat.paths)
   }
 
   fn enter(
@@ -28,7 +28,7 @@ Collector is Referee {
     _catalog: Catalog,
     _brief: Brief,
   ) {
-    if @orders.size < @fill { @orders.push(path.reversed()) } else { @is_full = true }
+    if @paths.size < @fill { @paths.push(path) } else { @is_full = true }
   }
 }
 
@@ -45,5 +45,5 @@ test "a walk that's stopped and carried on, again and again, enters every stack"
     (collector.fill, collector.is_full) = (2 * collector.fill + 1, false)
   }
 
-  expect Set.of(collector.orders) == Set.of(samples.every_path(all, limit, []))
+  expect Set.of(collector.paths) == Set.of(samples.every_path(all, limit))
 }
