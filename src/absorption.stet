@@ -123,6 +123,15 @@ pub fn round_score(mean: F32) -> Score {
   Thousandths.units(units)
 }
 
+// Returns the best score that a stack with this ceiling can have.
+pub fn best_score(ceiling: F64) -> Score {
+  claim every score: Score {
+    if least_mean(score) + 1e-9 <= ceiling <= 1e9 { score <= result }
+  }
+
+  Thousandths.units((ceiling * 1000.0).round().to_int_clamped(0, 1000))
+}
+
 // A target outside a wall's range adds nothing. If they all are, the wall has no mean.
 pub fn means(
   walls: [Layers],

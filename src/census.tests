@@ -1,8 +1,8 @@
 import random
 import ./absorption { Layers }
+import ./limits { Limits }
 import ./plain
 import ./samples { draw }
-import ./search { Limits }
 import ./stacks
 import ./stock { Material, Money, Offer }
 

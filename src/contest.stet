@@ -2,19 +2,21 @@
 //
 // Scoring at every angle is slow, and much cheaper for many stacks at once. So candidates wait, the
 // most hopeful go first, and most of the others are beaten before their turn.
-import ./absorption { Layers, Score, Target, Thousandths }
+import ./absorption { Layers }
+import ./brief { Brief }
 import ./choices { Amount, Choice }
-import ./field { Incidence }
+import ./field
 import ./shortlist { Entry, Places, Rank, Shortlist }
 import ./stock { Money }
-
-// All that's needed to score a stack, and the limit that it has to fit.
-pub data Brief { choices: [Choice], targets: [Target], incidence: Incidence, limit: Amount }
 
 // Its rank is no better than `hope`.
 data Candidate { path: List<Size>, hope: Rank }
 
 fn Candidate.layers(self, brief: Brief) -> Layers { @path.map(index => brief.choices[index].layer) }
+
+spec fn Candidate.fits(self, brief: Brief) -> Bool {
+  choices.path_fits(@path, brief.choices, brief.limit)
+}
 
 // A stack needs a mean of `to_beat` to have a place, or `to_tie` if it's no dearer than `rival`.
 pub data Bar { to_tie: F64, to_beat: F64, rival: Amount }
@@ -49,9 +51,8 @@ pub spec fn entry_fits(entry: Entry, all: [Choice], limit: Amount) -> Bool {
 
 // Whether all its stacks fit, scored or not.
 pub spec fn Contest.fits(self, brief: Brief) -> Bool {
-  (every candidate in @waiting {
-    choices.path_fits(candidate.path, brief.choices, brief.limit)
-  }) and every entry in @shortlist.entries { entry_fits(entry, brief.choices, brief.limit) }
+  (every candidate in @waiting { candidate.fits(brief) })
+    and every entry in @shortlist.entries { entry_fits(entry, brief.choices, brief.limit) }
 }
 
 // Whether the bar is as high as the stacks that have been entered can make it.
@@ -88,21 +89,12 @@ pub fn Contest.bar(self) -> Bar {
   }
 }
 
-// Returns the best score that a stack with this ceiling can have.
-pub fn best_score(ceiling: F64) -> Score {
-  claim every score: Score {
-    if absorption.least_mean(score) + 1e-9 <= ceiling <= 1e9 { score <= result }
-  }
-
-  Thousandths.units((ceiling * 1000.0).round().to_int_clamped(0, 1000))
-}
-
 // Returns true if the bar may have moved.
 pub fn Contest.enter(edit self, path: [Size], used: Amount, ceiling: F64, brief: Brief) -> Bool {
   proved require @fits(brief) and choices.path_fits(path, brief.choices, brief.limit)
   claim @fits(brief)
 
-  score = best_score(ceiling)
+  score = absorption.best_score(ceiling)
   hope = Rank { score, cost: Money.units(used.cost), depth: used.depth, pieces: used.pieces }
   if @shortlist.rules_out(hope) { return false }
 
@@ -160,10 +152,7 @@ fn Contest.score_until(edit self, allowed: Size, brief: Brief) {
 }
 
 fn Contest.score(edit self, batch: [Candidate], brief: Brief) {
-  proved require every candidate in batch {
-    choices.path_fits(candidate.path, brief.choices, brief.limit)
-  }
-
+  proved require every candidate in batch { candidate.fits(brief) }
   proved require @fits(brief)
   claim @fits(brief)
 
@@ -195,7 +184,7 @@ fn Contest.sift(self, batch: [Candidate], brief: Brief) -> List<Candidate> {
   var left = List<Candidate>()
   for index, candidate in batch {
     mean = means[index] else continue
-    hope = Rank { ..candidate.hope, score: best_score(mean + field.sifting_error) }
+    hope = Rank { ..candidate.hope, score: absorption.best_score(mean + field.sifting_error) }
     if not @shortlist.rules_out(hope) { left.push(candidate) }
   }
 

@@ -2,11 +2,12 @@
 import cli
 import io
 import system
+import ./limits { Limits }
 import ./options { Command, Predict, Search, Sizing }
 import ./plans { Room }
 import ./quote
 import ./report
-import ./search { Limits }
+import ./search
 import ./spreadsheet
 import ./stacks
 import ./stock { Material }

@@ -3,10 +3,10 @@ import cli
 import ./absorption { Target, Weight }
 import ./field { Degrees, Incidence }
 import ./frontier { Wall }
+import ./limits { PieceCount }
 import ./models { Hertz, Hundredths, Millimeters }
 import ./plans { Decays }
 import ./sabine { Decay, Seconds, Volume }
-import ./search { PieceCount }
 import ./shortlist { Places }
 import ./stock { Price }
 

@@ -1,12 +1,12 @@
 // Sizes the treatment for a room: which stacks to buy, and how much of each.
 import ./absorption { Score, Target }
+import ./choices
 import ./frontier { Wall }
+import ./limits { Limits }
 import ./sabine { Area, Decay, Volume }
-import ./search { Limits }
 import ./shortlist { Places }
 import ./stacks { Stack }
 import ./stock { Material }
-import ./choices
 import ./tender
 
 // From low to high, with no frequency twice.

@@ -1,6 +1,8 @@
 import random
+import ./limits { Limits }
 import ./models { Hertz, Hundredths }
 import ./samples { draw, draw_or_end }
+import ./search
 
 // All that a room's search is given.
 data Case { materials: List<Material>, room: Room, limits: Limits, places: Places }

@@ -1,15 +1,16 @@
 // The referee of a search for the highest scores. It compares ceilings with a contest's bar.
 import cpu/simd512
+import ./absorption
 import ./backs { Node }
 import ./bands { Bands }
+import ./brief { Brief }
 import ./catalog { Catalog }
 import ./choices { Amount }
-import ./contest { Bar, Contest, Brief, entry_fits }
+import ./contest { Bar, Contest, entry_fits }
 import ./discs { Packed }
 import ./shortlist { Places, Rank, Shortlist }
 import ./transfers { Row, lanes }
 import ./walk { Front, Job, Progress, Referee }
-import ./absorption
 
 // Returns the best stacks.
 pub fn best(brief: Brief, places: Places) -> Shortlist {

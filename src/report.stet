@@ -3,8 +3,8 @@ import unicode
 import ./absorption { CurvePoint, Target }
 import ./census { Count }
 import ./field { Incidence }
+import ./limits { Limits }
 import ./models { Hertz, Hundredths }
-import ./search { Limits }
 import ./stacks { Piece, Rated }
 import ./stock { Material }
 

@@ -3,8 +3,8 @@ import random
 import ./absorption { Layer, Target }
 import ./choices { Amount, Choice }
 import ./field { Incidence }
+import ./limits { Limits }
 import ./models { Hertz, Holes, Hundredths, Model }
-import ./search { Limits }
 import ./stacks { Piece, Stack }
 import ./stock { Material, Money, Offer, Price }
 

@@ -4,19 +4,15 @@
 // left are scored (contest.stet). The result is what scoring every one would give.
 import parallel
 import ./absorption { Target }
+import ./brief { Brief }
 import ./census { Count }
-import ./choices { Amount }
-import ./contest { Brief }
+import ./choices
 import ./field { Incidence }
-import ./models { Millimeters }
+import ./limits { Limits }
 import ./ranking
 import ./shortlist { Places }
-import ./stacks { Piece, Rated }
-import ./stock { Material, Money }
-
-pub type PieceCount = Int where it >= 1
-
-pub data Limits { depth: Millimeters, pieces: PieceCount, budget: Money? = none }
+import ./stacks { Rated }
+import ./stock { Material }
 
 pub data Outcome { best: List<Rated>, compared: Count }
 
@@ -80,32 +76,4 @@ fn find(
 
   ranked = finalists.entries.map(entry => Rated { stack: entry.stack, score: entry.rank.score })
   Outcome { best: ranked, compared }
-}
-
-pub spec fn Limits.are_kept_by(self, stack: [Piece], materials: [Material]) -> Bool {
-  cost = stack.sum(piece => stacks.listed_price(piece, materials))
-  (every piece in stack { stacks.is_stocked(piece, materials) })
-    and stack.sum(piece => piece.thickness) <= @depth
-    and stack.size <= @pieces
-    and cost <= (@budget?.units else cost)
-}
-
-// Checks a finished stack from the stock alone, with none of the search's running totals.
-fn Limits.allow(self, stack: [Piece], materials: [Material]) -> Bool {
-  claim if result {
-    every piece in stack { stacks.is_stocked(piece, materials) }
-  }
-
-  cost = stacks.cost(stack, materials) else return false
-  stacks.depth(stack) <= @depth and stack.size <= @pieces and @can_afford(cost)
-}
-
-// A piece is at least 1 mm thick, so a stack can't have more pieces than that allows.
-pub fn Limits.amount(self) -> Amount {
-  Amount { depth: @depth, pieces: min(@pieces, @depth), cost: @budget?.units else Int.max_value() }
-}
-
-fn Limits.can_afford(self, cost: Money) -> Bool {
-  budget = @budget else return true
-  cost <= budget
 }

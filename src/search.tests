@@ -1,11 +1,13 @@
 import random
 import ./absorption { Layers, Score, Weight }
+import ./brief { Brief }
+import ./limits { Limits }
 import ./models { Hertz, Holes, Hundredths, Model, to_float }
 import ./plain
 import ./samples { every_path }
 import ./shortlist { Entry, Rank, Shortlist }
-import ./stacks { Stack }
-import ./stock { Offer }
+import ./stacks { Piece, Stack }
+import ./stock { Money, Offer }
 
 // What the ranking goes by, in order.
 type Standing = (Int, Money, Int, Int)
@@ -89,6 +91,7 @@ test "any small stock gives what trying everything gives" (
   }
 
   limits = Limits { depth: 10 * depth, pieces, budget: budget.map(cents => Money.units(cents)) }
+
   expect_exhaustive(materials, targets_at([40, 100, 250, 3000]), :at(30), limits, places)
 }
 
@@ -192,19 +195,6 @@ test "an empty stock, or one that doesn't fit, gives nothing" {
   materials = each([], samples.materials())
   expect best(materials, targets_at([125]), :diffuse, Limits { depth: 24, pieces: 4 }, 5)
     == Outcome { best: [], compared: Count { stacks: 0 } }
-}
-
-test "the final check refuses a stack that breaks any limit" {
-  materials = samples.materials()
-  limits = Limits { depth: 100, pieces: 2, budget: 14 }
-  expect limits.allow(stacks.parse("wool:50+wool:50", materials), materials)
-  expect not Limits { ..limits, depth: 99 }.allow(
-    stacks.parse("wool:50+wool:50", materials),
-    materials,
-  )
-  for text in ["wool:49", "wool:25+wool:25+air:25", "foam:50+wool:25"] {
-    expect not limits.allow(stacks.parse(text, materials), materials)
-  }
 }
 
 // The plain version of the whole search: it offers every stack in turn, at its printed score.

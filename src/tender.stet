@@ -5,9 +5,9 @@
 import cpu/simd512
 import ./absorption { Layers, Target }
 import ./backs { Node }
+import ./brief { Brief }
 import ./catalog { Catalog }
 import ./choices { Amount, Choice, Ending }
-import ./contest { Brief, best_score }
 import ./discs { Packed }
 import ./field { Detail }
 import ./focus { Focus }
@@ -225,7 +225,7 @@ inline fn Tender.floor(self, front: Front, back: [Packed], most: Int) -> Floor {
     tone = @turns.get(turn) else turn
     need = @focus.closeups.get(turn - @turns.size)?.target else tone
     ceiling = front.bands.ceiling_at(tone, front.fronts, back)
-    needed = @needs[need].area(best_score(ceiling)) else return :short_at(need)
+    needed = @needs[need].area(absorption.best_score(ceiling)) else return :short_at(need)
     if needed > most { return :short_at(need) }
     area = max(area, needed)
   }
@@ -284,7 +284,7 @@ fn Tender.measure_at(
   scores = match detail {
     :fine => absorption.scores(walls, alone, :diffuse)
     :sifting(_) => absorption.means(walls, alone, :diffuse, detail)
-      .map(mean => mean.map(value => best_score(value + field.sifting_error)))
+      .map(mean => mean.map(value => absorption.best_score(value + field.sifting_error)))
   }
 
   var left = List<Bid>()

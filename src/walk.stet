@@ -2,9 +2,9 @@
 import parallel
 import ./backs { Backs, Node }
 import ./bands { Bands }
+import ./brief { Brief }
 import ./catalog { Catalog, Ceilings, View }
 import ./choices { Amount, Kind }
-import ./contest { Brief }
 import ./discs { Fronts, Packed }
 
 // The choices on a path, as one set of bands sees them, and what they use.

@@ -1,4 +1,5 @@
 import random
+import ./brief { Brief }
 import ./samples
 
 // Rules nothing out, but is spent once a heat has taken its `fill` of stacks, and drops the rest.
