@@ -250,6 +250,21 @@ pub fn scores(walls: [Layers], targets: [Target], incidence: Incidence) -> List<
   means(walls, targets, incidence, :fine).map(mean => mean.map(value => round_score(F32(value))))
 }
 
+// Returns the best score that each wall can have, going by this much detail. If that's fine, it's
+// the very score.
+pub fn best_scores(
+  walls: [Layers],
+  targets: [Target],
+  incidence: Incidence,
+  detail: Detail,
+) -> List<Score?> {
+  match detail {
+    :fine => scores(walls, targets, incidence)
+    :sifting(_) => means(walls, targets, incidence, detail)
+      .map(mean => mean.map(value => best_score(value + field.sifting_error)))
+  }
+}
+
 // Returns a row for each wall, with the score that it gets at each frequency alone, from all
 // angles.
 pub fn scores_at_each(walls: [Layers], frequencies: [Hertz]) -> List<List<Score?>> {

@@ -1,18 +1,14 @@
 // The shortlist, and the stacks that may belong on it but haven't been scored yet.
-//
-// Scoring at every angle is slow, and much cheaper for many stacks at once. So candidates wait, the
-// most hopeful go first, and most of the others are beaten before their turn.
-import ./absorption { Layers }
+import ./absorption
+import ./batches { Scorer }
 import ./brief { Brief }
 import ./choices { Amount, Choice }
-import ./field
+import ./field { Detail }
 import ./shortlist { Entry, Places, Rank, Shortlist }
 import ./stock { Money }
 
 // Its rank is no better than `hope`.
 data Candidate { path: List<Size>, hope: Rank }
-
-fn Candidate.layers(self, brief: Brief) -> Layers { @path.map(index => brief.choices[index].layer) }
 
 spec fn Candidate.fits(self, brief: Brief) -> Bool {
   choices.path_fits(@path, brief.choices, brief.limit)
@@ -61,9 +57,6 @@ pub spec fn Contest.is_settled(self) -> Bool { @waiting.is_empty() }
 // A ceiling that's this many thousandths above the bar is likely to raise it.
 const promising_lead = 4
 
-// Scoring this many at once shares enough of their layers.
-const min_batch = 16
-
 const max_waiting = 4096
 
 pub fn Contest.new(places: Places) -> Contest { Contest { places, shortlist: Shortlist(places) } }
@@ -107,7 +100,7 @@ pub fn Contest.enter(edit self, path: [Size], used: Amount, ceiling: F64, brief:
   true
 }
 
-fn Contest.batch_size(self) -> Size { max(@places, min_batch) }
+fn Contest.batch_size(self) -> Size { max(@places, batches.min_size) }
 
 pub fn Contest.merge(edit self, take heat: Contest) {
   claim every brief: Brief {
@@ -134,58 +127,57 @@ pub fn Contest.settle(edit self, brief: Brief) {
   @score_until(0, brief)
 }
 
-// Scores a batch, and then larger ones until no more than `allowed` candidates are waiting.
 fn Contest.score_until(edit self, allowed: Size, brief: Brief) {
   proved require @fits(brief)
   claim @fits(brief) and @waiting.size <= allowed
 
   @promising = 0
-  @waiting.retain(candidate => not @shortlist.rules_out(candidate.hope))
-  @waiting.sort_with((a, b) => b.hope.beats(a.hope))
-  var size = @batch_size()
-  while not @waiting.is_empty() {
-    @score(@waiting.split_off(max(@waiting.size - size, 0)), brief)
-    @waiting.retain(candidate => not @shortlist.rules_out(candidate.hope))
-    if @waiting.size <= allowed { return }
-    size = min(4 * size, max_waiting / 4)
+  (waiting, first_size) = (replace(edit @waiting, []), @batch_size())
+  @waiting = batches.score_until(edit self, waiting, allowed, brief, first_size)
+}
+
+Contest is Scorer {
+  Hope = Candidate
+
+  spec fn hope_fits(candidate: Candidate, brief: Brief) -> Bool { candidate.fits(brief) }
+
+  spec fn scored_fit(self, brief: Brief) -> Bool {
+    every entry in @shortlist.entries { entry_fits(entry, brief.choices, brief.limit) }
+  }
+
+  fn is_more_hopeful(candidate: Candidate, other: Candidate) -> Bool {
+    candidate.hope.beats(other.hope)
+  }
+
+  fn is_beaten(self, candidate: Candidate) -> Bool { @shortlist.rules_out(candidate.hope) }
+
+  fn score(edit self, batch: [Candidate], brief: Brief) {
+    sifted = @measure(batch, brief.sifting(), brief)
+    entries = @measure(sifted, :fine, brief).map(scored => Entry {
+      rank: scored.hope,
+      stack: choices.stack(scored.path, brief.choices),
+      layers: brief.layers(scored.path),
+      path: scored.path,
+    })
+
+    if not entries.is_empty() { @record(entries) }
   }
 }
 
-fn Contest.score(edit self, batch: [Candidate], brief: Brief) {
-  proved require every candidate in batch { candidate.fits(brief) }
-  proved require @fits(brief)
-  claim @fits(brief)
+// Returns the candidates that may still have a place, with the ranks that their scores give. Those
+// are exact if the detail is fine, and otherwise only hopes.
+fn Contest.measure(self, batch: [Candidate], detail: Detail, brief: Brief) -> List<Candidate> {
+  claim every candidate in result { batch.any(given => given.path == candidate.path) }
 
-  left = @sift(batch, brief)
-  if left.is_empty() { return }
-
-  walls = left.map(candidate => candidate.layers(brief))
-  scores = absorption.scores(walls, brief.targets, brief.incidence)
-  var entries = List<Entry>()
-  for index, candidate in left {
-    invariant every entry in entries { entry_fits(entry, brief.choices, brief.limit) }
-
-    score = scores[index] else panic("a sifted stack has a target within its range")
-    rank = Rank { ..candidate.hope, score }
-    if @shortlist.rules_out(rank) { continue }
-    stack = choices.stack(candidate.path, brief.choices)
-    entries.push(Entry { rank, stack, layers: walls[index], path: candidate.path })
-  }
-
-  if not entries.is_empty() { @record(entries) }
-}
-
-// Returns the candidates that may still have a place, going by their means over fewer angles.
-fn Contest.sift(self, batch: [Candidate], brief: Brief) -> List<Candidate> {
-  claim every candidate in result { batch.has(candidate) }
-
-  walls = batch.map(candidate => candidate.layers(brief))
-  means = absorption.means(walls, brief.targets, brief.incidence, :sifting(brief.limit.depth))
   var left = List<Candidate>()
+  if batch.is_empty() { return left }
+
+  walls = batch.map(candidate => brief.layers(candidate.path))
+  scores = absorption.best_scores(walls, brief.targets, brief.incidence, detail)
   for index, candidate in batch {
-    mean = means[index] else continue
-    hope = Rank { ..candidate.hope, score: absorption.best_score(mean + field.sifting_error) }
-    if not @shortlist.rules_out(hope) { left.push(candidate) }
+    score = scores[index] else continue
+    hope = Rank { ..candidate.hope, score }
+    if not @shortlist.rules_out(hope) { left.push(Candidate { path: candidate.path, hope }) }
   }
 
   left

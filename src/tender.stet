@@ -1,10 +1,9 @@
 // The referee of a search for a room's plans. A ceiling on what a stack absorbs at each frequency
 // puts a floor under its area, and so under its total.
-//
-// As in a contest, the stacks that are left wait to be scored, and the most hopeful go first.
 import cpu/simd512
-import ./absorption { Layers, Target }
+import ./absorption { Target }
 import ./backs { Node }
+import ./batches { Scorer }
 import ./brief { Brief }
 import ./catalog { Catalog }
 import ./choices { Amount, Choice, Ending }
@@ -120,13 +119,6 @@ inline fn Tender.most_area(self, least: Amount, ending: Ending) -> Int {
   if @cap is some(cap) { frontier.affordable(most, least.cost, cap) } else { most }
 }
 
-fn is_out(bid: Bid, found: Frontier, cap: i128?) -> Bool {
-  bid.total() > (cap else bid.total()) or found.rules_out(bid)
-}
-
-// Scoring this many at once shares enough of their layers.
-const min_batch = 16
-
 const max_waiting = 1024
 
 const any_ending: Ending = (0, 0)
@@ -203,7 +195,7 @@ Tender is Referee {
     }
 
     hope = Bid { area, used: front.used, path }
-    if is_out(hope, @frontier, @cap) { return }
+    if @is_beaten(hope) { return }
     @waiting.push(hope)
     if @waiting.size >= max_waiting { @score_waiting(brief) }
   }
@@ -237,15 +229,25 @@ fn Tender.score_waiting(edit self, brief: Brief) {
   proved require @all_fit(brief)
   claim @all_fit(brief) and @waiting.is_empty()
 
-  @waiting.retain(hope => not is_out(hope, @frontier, @cap))
-  @waiting.sort_with((a, b) => b.beats(a))
-  var size = min_batch
-  while not @waiting.is_empty() {
-    batch = @waiting.split_off(max(@waiting.size - size, 0))
-    sifted = @measure(batch, :sifting(brief.limit.depth), brief)
+  waiting = replace(edit @waiting, [])
+  @waiting = batches.score_until(edit self, waiting, allowed: 0, brief: brief)
+}
+
+Tender is Scorer {
+  Hope = Bid
+
+  spec fn hope_fits(hope: Bid, brief: Brief) -> Bool { bid_fits(hope, brief.choices, brief.limit) }
+  spec fn scored_fit(self, brief: Brief) -> Bool { bids_fit(@frontier.bids, brief) }
+
+  fn is_more_hopeful(hope: Bid, other: Bid) -> Bool { hope.beats(other) }
+
+  fn is_beaten(self, hope: Bid) -> Bool {
+    hope.total() > (@cap else hope.total()) or @frontier.rules_out(hope)
+  }
+
+  fn score(edit self, batch: [Bid], brief: Brief) {
+    sifted = @measure(batch, brief.sifting(), brief)
     for bid in take @measure(sifted, :fine, brief) { @frontier.offer(bid) }
-    @waiting.retain(hope => not is_out(hope, @frontier, @cap))
-    size = min(4 * size, max_waiting)
   }
 }
 
@@ -279,19 +281,13 @@ fn Tender.measure_at(
   proved require bids_fit(bids, brief)
   claim bids_fit(result, brief)
 
-  walls: List<Layers> = bids.map(bid => bid.path.map(at => brief.choices[at].layer))
-  alone = [Target { frequency: need.frequency }]
-  scores = match detail {
-    :fine => absorption.scores(walls, alone, :diffuse)
-    :sifting(_) => absorption.means(walls, alone, :diffuse, detail)
-      .map(mean => mean.map(value => absorption.best_score(value + field.sifting_error)))
-  }
-
+  walls = bids.map(bid => brief.layers(bid.path))
+  scores = absorption.best_scores(walls, [Target { frequency: need.frequency }], :diffuse, detail)
   var left = List<Bid>()
   for index, bid in take bids {
     area = need.area(scores[index]) else continue
     measured = Bid { ..bid, area: max(bid.area, area) }
-    if not is_out(measured, @frontier, @cap) { left.push(measured) }
+    if not @is_beaten(measured) { left.push(measured) }
   }
 
   left

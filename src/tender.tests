@@ -1,4 +1,5 @@
 import random
+import ./absorption { Layers }
 import ./models { Hundredths }
 import ./samples { draw }
 import ./stock { Material, Money, Offer }
