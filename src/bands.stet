@@ -15,101 +15,18 @@
 // material has enough loss to stay passive if cos² θ is moved by 0.03 in any complex direction, and
 // a sheet is the same at every angle. So their admittance is analytic in a strip around the real
 // angles, and the rule converges quickly. Behind them, a gap is taken to be anything passive.
-import math { tau }
-import ./absorption { Layer, Target }
-import ./angles { Angles, Panels }
+import ./absorption { Layer }
 import ./complex { Complex }
 import ./discs { Circle, Discs, Fronts, Packed, Sections }
-import ./field { Incidence }
-import ./models { Hertz, Millimeters }
-import ./transfers { Line, Row, WideRow, lanes }
+import ./models { Model }
+import ./tones { Band, Tone }
+import ./transfers { Line, Row, lanes }
 
-// A target, with the angles at which layers are sampled. In a diffuse field their cosines go from 0
-// to 1 in equal `steps`, and a band has every angle from one of them to a later one. A single angle
-// has no steps. Nor do points, which are single angles that have `weights`.
-pub type Tone {
-  frequency: Hertz,
-  share: F64,
-  phase: F64,
-  cosines: List<WideRow>,
-  steps: Size,
-  weights: List<WideRow> = [],
-}
-
-// Returns the tones from low to high.
-pub fn tones(targets: [Target], incidence: Incidence, depth: Millimeters) -> List<Tone> {
-  total = F64(targets.sum(target => target.weight))
-  targets
-    .sorted_by(target => target.frequency.units)
-    .map(target => Tone(target.frequency, F64(target.weight) / total, incidence, depth))
-}
-
-// The phase across a layer changes by at most 0.05 in a step, until there are this many blocks. A
-// layer that's deeper than that is opaque, or else it's air, which `resonates` deals with.
-const max_sample_blocks = 128
-
-fn Tone.new(frequency: Hertz, share: F64, incidence: Incidence, depth: Millimeters) -> Tone {
-  phase = tau * models.in_wavelengths(depth, frequency)
-  if incidence.angles(frequency, :fine) is :single(cosine) {
-    return Tone { frequency, share, phase, cosines: [[cosine; lanes]], steps: 0 }
-  }
-
-  blocks = (4.0 + phase / (0.05 * F64(lanes))).to_int_clamped(1, max_sample_blocks)
-  Tone.in_steps(frequency, share, phase, blocks)
-}
-
-fn Tone.in_steps(frequency: Hertz, share: F64, phase: F64, blocks: Size) -> Tone {
-  steps = blocks * lanes - 1
-  cosines = List.filled_by(blocks, block => {
-    var row = [0.0; lanes]
-    for lane in 0..lanes { row[lane] = F64(block * lanes + lane) / F64(steps) }
-    row
-  })
-
-  Tone { frequency, share, phase, cosines, steps }
-}
-
-// The ways to look closer at a tone of a diffuse field.
-pub type Lens = bands(blocks: Size) | points
-
-const point_angles: Angles = :spread(Panels { first: 0, count: 4, total: 4 })
-
-pub fn Lens.blocks(self) -> Size {
-  if self is :bands(blocks) { blocks } else { point_angles.blocks() }
-}
-
-// Returns the tone with the angles that a lens needs. With three for each, bands come out nearly
-// even.
-pub fn Tone.through(self, lens: Lens) -> Tone {
-  if lens is :bands(blocks) {
-    return Tone.in_steps(@frequency, @share, @phase, max(@cosines.size, 3 * blocks))
-  }
-
-  rows = List.filled_by(point_angles.blocks(), block => point_angles.block(block))
-  Tone { ..self, cosines: rows.map(row => row.0), steps: 0, weights: rows.map(row => row.1) }
-}
-
-fn Tone.has_points(self) -> Bool { not @weights.is_empty() }
-
-fn Tone.cosine(self, angle: Size) -> F64 { @cosines[angle / lanes][angle % lanes] }
-
-// Returns where each of about `count` bands ends, and the next starts. They're a little wider
-// toward grazing, which has less weight.
-fn Tone.cut(self, count: Size) -> List<Size> {
-  var ends: List<Size> = List.filled_by(count, band => {
-    edge = (F64(band + 1) / F64(count)).pow(0.9)
-    (edge * F64(@steps)).ceil().to_int_clamped(0, @steps)
-  })
-
-  ends.dedup()
-  ends
-}
-
-// `ends` has each tone's bands. They take the lanes in order, and any lanes left over have no
+// `cuts` has each tone's bands. They take the lanes in order, and any lanes left over have no
 // weight. `slack` and `gain` are the two limits above, for all the bands together. If the tones are
 // kept apart, each has one of the `spans`.
 pub type Bands {
-  ends: List<List<Size>>,
+  cuts: List<List<Band>>,
   weights: List<Row>,
   pub readonly empty_fronts: List<Fronts>,
   pub readonly probes: List<Probe>,
@@ -128,14 +45,14 @@ pub fn Bands.new(tones: [Tone], fineness: F64) -> Bands {
   blocks = max((fineness * wanted.sum() / F64(lanes)).round(), 1.0)
   stretch = blocks * F64(lanes) / wanted.sum()
 
-  var ends = List<List<Size>>(), so_far = 0.0
+  var cuts = List<List<Band>>(), so_far = 0.0
   for index, tone in tones {
     before = so_far.round()
     so_far += wanted[index] * stretch
-    ends.push(tone.cut((so_far.round() - before).to_int_clamped(1, tone.steps + 1)))
+    cuts.push(tone.cut((so_far.round() - before).to_int_clamped(1, tone.angle_count())))
   }
 
-  Bands.ending_at(ends, tones)
+  Bands.of(cuts, tones, tones.map(tone => tone.share))
 }
 
 // Gives each tone its number of blocks to itself, and the whole weight, so that each can have a
@@ -143,31 +60,26 @@ pub fn Bands.new(tones: [Tone], fineness: F64) -> Bands {
 pub fn Bands.apart(tones: [Tone], blocks: [Size]) -> Bands {
   require blocks.size == tones.size
 
-  var all = Bands { ends: [], weights: [], empty_fronts: [], probes: [], slack: 0.0, gain: 1.0 }
+  var all = Bands { cuts: [], weights: [], empty_fronts: [], probes: [], slack: 0.0, gain: 1.0 }
   for index, tone in tones {
-    alone = if tone.has_points() {
-      Bands.at_points(tone)
-    } else {
-      Bands.ending_at([tone.cut(blocks[index] * lanes)], [Tone { ..copy tone, share: 1.0 }])
-    }
-
-    if alone.ends[0].size != blocks[index] * lanes { panic("each tone's bands fill its blocks") }
+    alone = Bands.of([tone.cut(blocks[index] * lanes)], [copy tone], [1.0])
+    if alone.cuts[0].size != blocks[index] * lanes { panic("each tone's bands fill its blocks") }
     (start, end) = (all.blocks(), all.blocks() + blocks[index])
     all.spans.push(Span {
       start,
       end,
       slack: alone.slack,
       gain: alone.gain,
-      margin: if tone.has_points() { point_margin } else { alone.margin() },
+      margin: tone.margin(blocks[index]),
     })
 
-    all.ends.extend(alone.ends)
+    all.cuts.extend(alone.cuts)
     all.weights.extend(alone.weights)
     all.empty_fronts.extend(alone.empty_fronts)
   }
 
   all.probes = if blocks.max() == blocks.min() {
-    probes(tones, all.ends)
+    probes(tones, all.cuts)
   } else {
     close_probes(tones, all.spans)
   }
@@ -175,37 +87,23 @@ pub fn Bands.apart(tones: [Tone], blocks: [Size]) -> Bands {
   all
 }
 
-// Each point is a band that starts where it ends.
-fn Bands.at_points(tone: Tone) -> Bands {
-  Bands {
-    ends: [List.filled_by(tone.cosines.size * lanes, angle => angle)],
-    weights: tone.weights.flat_map(row => pack(row, 0.0)),
-    empty_fronts: tone.cosines.flat_map(row => pack(row, 1.0)).map(row => Fronts(row)),
-    probes: [],
-    slack: 0.0,
-    gain: 1.0,
-  }
-}
-
-fn Bands.ending_at(take ends: List<List<Size>>, tones: [Tone]) -> Bands {
+fn Bands.of(take cuts: List<List<Band>>, tones: [Tone], shares: [F64]) -> Bands {
   var weights = List<F64>(), cosines = List<F64>(), slack = 0.0, gain = 1.0
-  for index, tone in tones {
-    var start = 0
-    for end in ends[index] {
-      band = Band(tone.cosine(start), tone.cosine(end))
-      weights.push(tone.share * band.weight)
-      cosines.push(band.cosine)
-      slack += tone.share * band.weight * band.variance / 12.0
-      (gain, start) = (max(gain, band.gain), end)
+  for index, share in shares {
+    for Band { arrival, .. } in cuts[index] {
+      weights.push(share * arrival.weight)
+      cosines.push(arrival.cosine)
+      slack += share * arrival.weight * arrival.variance / 12.0
+      gain = max(gain, arrival.gain)
     }
   }
 
   empty_fronts = pack(cosines, 1.0).map(row => Fronts(row))
   Bands {
-    ends,
+    cuts,
     weights: pack(weights, 0.0),
     empty_fronts,
-    probes: probes(tones, ends),
+    probes: probes(tones, cuts),
     slack,
     gain,
   }
@@ -217,12 +115,12 @@ pub data Probe { band: Size, usual: F32 }
 const probe_count = 7
 
 // A front hides its back from the high tones, so the probes are spread over the lower half or so.
-fn probes(tones: [Tone], ends: [List<Size>]) -> List<Probe> {
+fn probes(tones: [Tone], cuts: [List<Band>]) -> List<Probe> {
   List.filled_by(probe_count, index => {
     tone = (2 * index + 1) * tones.size * 11 / (40 * probe_count)
     Probe {
-      band: ends[..tone].sum(each => each.size) + ends[tone].size / 2,
-      usual: tones[tone].usual_admittance(),
+      band: cuts[..tone].sum(each => each.size) + cuts[tone].size / 2,
+      usual: usual_admittance(tones[tone]),
     }
   })
 }
@@ -237,31 +135,12 @@ fn close_probes(tones: [Tone], spans: [Span]) -> List<Probe> {
     tone = closest[index % closest.size]
     Probe {
       band: spans[tone].start * lanes + most * lanes * (index + 2) / (probe_count + 2),
-      usual: tones[tone].usual_admittance(),
+      usual: usual_admittance(tones[tone]),
     }
   })
 }
 
-fn Tone.usual_admittance(self) -> F32 { F32(min(0.7 * @phase, 1.0)) }
-
-data Band { weight: F64, cosine: F64, variance: F64, gain: F64 }
-
-// These are integrals from one cosine to the other, with the weight 2 cos θ. If the two are equal,
-// all the sound arrives at that angle.
-fn Band.new(low: F64, high: F64) -> Band {
-  if low == high {
-    return Band { weight: 1.0, cosine: low, variance: 0.0, gain: 1.0 }
-  }
-
-  // The logs are of the cosine over `high`. `drop` is the one at `low`, where that has any weight.
-  weight = (high - low) * (high + low)
-  drop = if low > 0.0 { (low / high).ln() } else { 0.0 }
-  mean = -0.5 - low * low * drop / weight
-  mean_square = -mean - low * low * drop * drop / weight
-  cosine = high * mean.exp()
-  gain = 2.0 * cosine * (cosine - low) + 2.0 * (high.powi(3) - cosine.powi(3)) / (3.0 * cosine)
-  Band { weight, cosine, variance: mean_square - mean * mean, gain: gain / weight }
-}
+fn usual_admittance(tone: Tone) -> F32 { F32(min(0.7 * tone.phase, 1.0)) }
 
 fn pack(values: [F64], padding: F32) -> List<Row> {
   values.chunks(lanes).map(chunk => {
@@ -273,14 +152,10 @@ fn pack(values: [F64], padding: F32) -> List<Row> {
 
 pub fn Bands.blocks(self) -> Size { @weights.size }
 
-// For rounding, here and in the score itself. The worst that's been seen in a score is 0.00003.
-const margin = 0.0002
-
-// The same for points, where there's no narrow resonance. The worst that's been seen is 0.0000003.
-const point_margin = 0.00001
-
 // Each block that's added to a sum can round it up once more.
-fn Bands.margin(self) -> F64 { margin + F64(@blocks()) * F64(F32.epsilon()) / 2.0 }
+fn Bands.margin(self) -> F64 {
+  tones.band_margin + F64(@blocks()) * F64(F32.epsilon()) / 2.0
+}
 
 // Returns the highest mean absorption that a stack can have, if the discs say that it misses this
 // much.
@@ -326,14 +201,14 @@ pub inline fn Bands.ceiling_at(self, tone: Size, fronts: [Fronts], backs: [Packe
   min(absorbed + span.slack, absorbed * span.gain) + span.margin
 }
 
-pub fn Bands.tones(self) -> Size { @ends.size }
+pub fn Bands.tones(self) -> Size { @cuts.size }
 
 // A layer's own and mutual admittances at each of a tone's angles.
 data Sweep { own: List<Complex>, mutual: List<Complex> }
 
 inline fn Sweep.fill(edit self, line: Line, tone: Tone) {
-  @own.grow_to(tone.cosines.size * lanes, Complex(0.0))
-  @mutual.grow_to(tone.cosines.size * lanes, Complex(0.0))
+  @own.grow_to(tone.angle_count(), Complex(0.0))
+  @mutual.grow_to(tone.angle_count(), Complex(0.0))
   for block, cosines in tone.cosines {
     at = line.transfers(cosines)
     edit owns = @own[block * lanes..][..lanes]
@@ -373,50 +248,38 @@ inline fn circle_along(curve: [Complex], start: Size, end: Size) -> Circle {
   Circle { ..circle, radius: circle.radius + sharpest.sqrt() / 4.0 }
 }
 
-// Whether a gap is a whole number of half wavelengths deep at some angle in a band. Its admittances
-// peak there so sharply that samples can't follow them. Points can't tell, so for them it always
-// may be.
-inline fn resonates(layer: Layer, tone: Tone, start: Size, end: Size) -> Bool {
-  if layer.model is not :air { return false }
-  if tone.has_points() { return true }
-  halves = 2.0 * models.in_wavelengths(layer.thickness, tone.frequency)
-  (halves * tone.cosine(start)).floor() != (halves * tone.cosine(end)).floor()
-}
-
 const anywhere = Circle { center: Complex(0.0), radius: 1e15 }
 
-// Returns the layer's discs for each of several ways to cut the tones, or the first few, into
-// bands.
-pub simd fn enclose(layer: Layer, tones: [Tone], cuts: [Bands]) -> List<List<Sections>> {
+// Returns the layer's discs in each of several sets of bands, which cut up all the tones or the
+// first few.
+pub simd fn enclose(layer: Layer, tones: [Tone], sets: [Bands]) -> List<List<Sections>> {
   // No value from outside a model's range is even worked out, so none can move a ceiling.
-  claim before models.Model.medium(model, thickness, frequency) {
-    model.range(thickness).has(frequency)
-  }
+  claim before Model.medium(model, thickness, frequency) { model.range(thickness).has(frequency) }
 
   range = layer.model.range(layer.thickness)
-  var enclosed = cuts.map(bands => List.filled(bands.blocks(), discs.no_sections))
-  var used = List.filled(cuts.size, 0), sweep = Sweep { own: [], mutual: [] }
+  var enclosed = sets.map(bands => List.filled(bands.blocks(), discs.no_sections))
+  var used = List.filled(sets.size, 0), sweep = Sweep { own: [], mutual: [] }
   for index, tone in tones {
     is_in_range = range.has(tone.frequency)
     if is_in_range {
       sweep.fill(Line(layer.model.medium(layer.thickness, tone.frequency)), tone)
     }
 
-    for cut, bands in cuts {
-      if index >= bands.tones() { continue }
-      var start = 0, at = used[cut]
-      used[cut] += bands.ends[index].size
+    for set, bands in sets {
+      if index >= bands.cuts.size { continue }
+      var at = used[set]
+      used[set] += bands.cuts[index].size
       if not is_in_range { continue }
-      for end in bands.ends[index] {
-        if tone.has_points() { start = end }
-        (own, mutual) = if resonates(layer, tone, start, end) {
+      for band in bands.cuts[index] {
+        (own, mutual) = if tone.may_resonate(layer, band) {
           (anywhere, anywhere)
         } else {
+          (start, end) = (band.start, band.end)
           (circle_along(sweep.own, start, end), circle_along(sweep.mutual, start, end))
         }
 
-        enclosed[cut][at / lanes].put(at % lanes, own, mutual)
-        (start, at) = (end, at + 1)
+        enclosed[set][at / lanes].put(at % lanes, own, mutual)
+        at += 1
       }
     }
   }

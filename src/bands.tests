@@ -1,7 +1,10 @@
 import random
-import ./models { Holes, Hundredths, Model }
+import ./absorption { Target }
+import ./field { Incidence }
+import ./models { Hertz, Holes, Hundredths, Model }
 import ./samples { draw, draw_incidence }
 import ./stock { Material }
+import ./tones { Lens, band_margin, point_margin }
 
 // Returns the discs that come from taking the first `split` layers as the front.
 fn halves(wall: [Layer], split: Size, tones: [Tone], bands: Bands) -> (List<Fronts>, List<Packed>) {
@@ -28,12 +31,12 @@ fn headroom(wall: List<Layer>, targets: [Target], incidence: Incidence, fineness
   depth = wall.sum(layer => layer.thickness).clamp(1, 10_000)
   mean = absorption.means([wall], targets, incidence, :sifting(depth))[0] else 0.0
   printed = absorption.means([wall], targets, incidence, :fine)[0] else 0.0
-  all = tones(targets, incidence, depth)
+  all = tones.all(targets, incidence, depth)
   bands = Bands(all, fineness)
   var most = 0.0
   for split in 0..=wall.size {
     ceiling = ceiling_of(wall, split, all, bands)
-    expect ceiling >= max(mean, printed) + margin / 2.0
+    expect ceiling >= max(mean, printed) + band_margin / 2.0
     most = max(most, ceiling - mean)
   }
 
@@ -80,13 +83,17 @@ test "no stack from a supplier is above its ceiling" (seed: u32) {
 test "with the tones apart, no stack is above its ceiling at any one of them" (seed: u32) {
   var rng = random.new(u64(seed))
   wall = draw_any_wall(edit rng)
-  all = tones(samples.draw_extreme_targets(edit rng), :diffuse, wall.sum(layer => layer.thickness))
+  all = tones.all(
+    samples.draw_extreme_targets(edit rng),
+    :diffuse,
+    wall.sum(layer => layer.thickness),
+  )
   bands = Bands.apart(all, all.map(_ => 1 + rng.below(3)))
   (fronts, backs) = halves(wall, rng.below(wall.size + 1), all, bands)
   for index, tone in all {
     ceiling = bands.ceiling_at(index, fronts, backs)
     printed = absorption.means([wall], [Target { frequency: tone.frequency }], :diffuse, :fine)[0]
-    expect ceiling >= (printed else 0.0) + margin / 2.0
+    expect ceiling >= (printed else 0.0) + band_margin / 2.0
     if printed is none { expect ceiling < 0.0005 }
   }
 }
@@ -110,7 +117,7 @@ test "however narrow the bands are, no stack is above its ceiling" (seed: u32) {
   wall = draw_any_wall(edit rng)
   blocks = samples.draw_or_end(edit rng, 4, 216)
   tone = tone_for(wall, samples.draw_frequency(edit rng)).through(:bands(blocks))
-  expect headroom_at(wall, rng.below(wall.size + 1), tone, blocks) >= margin / 2.0
+  expect headroom_at(wall, rng.below(wall.size + 1), tone, blocks) >= band_margin / 2.0
 }
 
 // Draws a frequency at which all the layers' models hold, if there is one.
@@ -141,22 +148,6 @@ test "no stack is above its ceiling from points, with or without gaps" (seed: u3
   }
 }
 
-test "within its range, a porous material has the loss that points rely on" {
-  is_fibrous = each(false, true)
-  for step in 0..=200 {
-    resistivity = (1000.0 * (10_000.0).pow(F64(step) / 200.0)).to_int_clamped(1000, 10_000_000)
-    model: Model = if is_fibrous { :allard_champoux(resistivity) } else { :miki(resistivity) }
-    frequencies: List<Hertz> = [45, 1000]
-    for frequency in frequencies.filter(hz => model.range(1).has(hz)) {
-      :fluid(fluid, _) = model.medium(1, frequency) else panic("it's porous")
-
-      // A layer loses power by its compressibility less sin² θ over its density, which is the
-      // least at an angle of 0.
-      expect fluid.density.im < 0.0 and -fluid.compressibility.im * fluid.density.abs() >= 0.03
-    }
-  }
-}
-
 const graded_wools: List<Layer> = [5000, 5500, 30_000, 9000, 50_000][..].map(resistivity => Layer {
   model: :allard_champoux(resistivity),
   thickness: 20,
@@ -171,9 +162,9 @@ test "in the treble, it takes narrow bands or points to bring a ceiling within a
 
 test "a tone's bands fill its blocks, however many angles it has" {
   for hz in 1..=400 {
-    all = tones([Target { frequency: Hundredths.units(5000 * hz) }], :diffuse, 300)
+    all = tones.all([Target { frequency: Hundredths.units(5000 * hz) }], :diffuse, 300)
     for blocks in 1..=3 {
-      expect Bands.apart(all, [blocks]).ends[0].size == blocks * lanes
+      expect Bands.apart(all, [blocks]).cuts[0].size == blocks * lanes
     }
   }
 }
@@ -182,7 +173,7 @@ test "a target that's out of range adds nothing to a ceiling, wherever the layer
   foam = Layer { model: :miki(30_000), thickness: 80 }
   wool = Layer { model: :allard_champoux(10_000), thickness: 80 }
   wall = each([foam, wool], [wool, foam])
-  all = tones(
+  all = tones.all(
     [Target { frequency: 299.99, weight: 9 }, Target { frequency: 300 }],
     each(:diffuse, :at(0)),
     160,
@@ -223,32 +214,6 @@ test "a circle along a curve holds the peak between two samples" {
   expect (complex.one - circle.center).abs() <= circle.radius
 }
 
-// Half a meter is one half wavelength at a cosine of 0.343, and two at 0.686.
-test "a gap resonates in just the bands where it's a whole number of half wavelengths deep" {
-  tone = Tone(1000, 1.0, :diffuse, 500)
-  gap = Layer { model: :air, thickness: 500 }
-  for at in 0..tone.steps {
-    has_peak = [0.343, 0.686].any(cosine => tone.cosine(at) < cosine <= tone.cosine(at + 1))
-    expect resonates(gap, tone, at, at + 1) == has_peak
-  }
-
-  expect not resonates(Layer { ..gap, model: :miki(5000) }, tone, 0, tone.steps)
-}
-
-test "a band's figures are those of a sum over many of its angles" {
-  (low, high) = each((0.0, 1.0), (0.0, 0.02), (0.1, 0.4), (0.9995, 1.0))
-  band = Band(low, high)
-  step = (high - low) / 4000.0
-  cosines = List.filled_by(4000, at => low + (F64(at) + 0.5) * step)
-  share = 2.0 * step / band.weight
-  expect cosines.sum(c => share * c).is_near(1.0, 1e-9)
-  expect cosines.sum(c => share * c * (c / band.cosine).ln()).is_near(0.0, 1e-6)
-  expect cosines.sum(c => share * c * (c / band.cosine).ln().powi(2)).is_near(band.variance, 1e-5)
-  expect cosines
-    .sum(c => share * c * max(c / band.cosine, band.cosine / c))
-    .is_near(band.gain, 1e-6)
-}
-
 test "a ceiling is close, and closer with more bands or at a single angle" {
   board = Layer { model: :perforated(Holes { diameter: 5, open: 1 }), thickness: 9 }
   wool = Layer { model: :allard_champoux(20_000), thickness: 40 }
@@ -263,7 +228,7 @@ test "a ceiling is close, and closer with more bands or at a single angle" {
 }
 
 test "the most that may be missed is what has that ceiling" {
-  bands = Bands(tones([Target { frequency: 125 }], :diffuse, 100), 4.0)
+  bands = Bands(tones.all([Target { frequency: 125 }], :diffuse, 100), 4.0)
   mean = each(0.0005, 0.01, 0.5, 1.0)
   expect bands.ceiling(bands.most_missed(mean)).is_near(mean, 1e-6)
 }

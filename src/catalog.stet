@@ -1,11 +1,12 @@
 // The choices, with the discs that enclose them. All of a search's threads read this.
 import parallel
 import ./absorption { Target }
-import ./bands { Bands, Lens }
+import ./bands { Bands }
 import ./choices { Choice }
 import ./discs { Packed, Sections }
 import ./field { Incidence }
 import ./models { Millimeters }
+import ./tones { Lens }
 
 // One choice in one set of bands. `on_wall` is the admittance in front of it, if it can be last.
 pub data Enclosed { sections: List<Sections>, on_wall: List<Packed> }
@@ -37,7 +38,7 @@ pub fn Catalog.new(
   depth: Millimeters,
   ceilings: Ceilings = :on_the_mean,
 ) -> Catalog {
-  var tones = bands.tones(targets, incidence, depth)
+  var tones = tones.all(targets, incidence, depth)
   cuts: List<Bands> = match (ceilings, incidence) {
     (:on_the_mean, :at(_)) => [Bands(tones, coarse_bands)]
     (:on_the_mean, :diffuse) => [Bands(tones, coarse_bands), Bands(tones, fine_bands)]

@@ -6,9 +6,9 @@
 // through so many stacks in vain that the closeup would have paid for itself.
 //
 // This decides only how fast the search is.
-import ./bands { Lens }
 import ./catalog { Closeup }
 import ./choices { Choice }
+import ./tones { Lens }
 
 // A target gets these in turn. Points are closer than any bands, but can't see past an air gap.
 const without_air: List<Lens> = [:points]
