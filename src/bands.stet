@@ -1,4 +1,5 @@
-// Puts a ceiling on a stack's score, from a few bands of angles in place of every angle.
+// Lays out a few bands of angles, which stand in for every angle in a ceiling on a stack's score.
+// tones.stet cuts the bands, and spans.stet adds them up.
 //
 // Two things change across a band. One is what each layer does, which discs.stet encloses. The
 // other is the arriving wave's own admittance, cos θ, which is replaced by its geometric mean.
@@ -22,25 +23,25 @@ import ./models { Model }
 import ./tones { Band, Tone }
 import ./transfers { Line, Row, lanes }
 
-// `cuts` has each tone's bands. They take the lanes in order, and any lanes left over have no
-// weight. `slack` and `gain` are the two limits above, for all the bands together. If the tones are
-// kept apart, each has one of the `spans`.
+// `cuts` has each tone's bands, which take the lanes in order. `empty_fronts` are those of a stack
+// that has no layers yet.
 pub type Bands {
-  cuts: List<List<Band>>,
-  weights: List<Row>,
+  pub readonly cuts: List<List<Band>>,
   pub readonly empty_fronts: List<Fronts>,
   pub readonly probes: List<Probe>,
-  slack: F64 where 0.0 <= it <= 1.0,
-  gain: F64 where 1.0 <= it <= 2.0,
-  spans: List<Span> = [],
 }
 
-// The blocks that a tone has to itself, with the two limits and the margin for just those.
-data Span { start: Size, end: Size, slack: F64, gain: F64, margin: F64 }
+fn Bands.new(take cuts: List<List<Band>>, take probes: List<Probe>) -> Bands {
+  cosines = cuts.flat_map(cut => cut.map(band => band.arrival.cosine))
+  Bands { cuts, empty_fronts: pack(cosines, 1.0).map(row => Fronts(row)), probes }
+}
 
-// A tone of average weight has about `fineness` bands, or twice that if the depth is over a sixth
-// of its wavelength, since layers then change more with the angle.
-pub fn Bands.new(tones: [Tone], fineness: F64) -> Bands {
+pub fn Bands.blocks(self) -> Size { @empty_fronts.size }
+
+// Shares a few blocks among all the tones. One of average weight has about `fineness` bands, or
+// twice that if the depth is over a sixth of its wavelength, since layers then change more with the
+// angle.
+pub fn Bands.pooled(tones: [Tone], fineness: F64) -> Bands {
   wanted = tones.map(tone => (1.0 + min(tone.phase, 1.0)) * (tone.share * F64(tones.size)).pow(0.4))
   blocks = max((fineness * wanted.sum() / F64(lanes)).round(), 1.0)
   stretch = blocks * F64(lanes) / wanted.sum()
@@ -52,61 +53,28 @@ pub fn Bands.new(tones: [Tone], fineness: F64) -> Bands {
     cuts.push(tone.cut((so_far.round() - before).to_int_clamped(1, tone.angle_count())))
   }
 
-  Bands.of(cuts, tones, tones.map(tone => tone.share))
+  probes = low_probes(tones, cuts)
+  Bands(cuts, probes)
 }
 
-// Gives each tone its number of blocks to itself, and the whole weight, so that each can have a
-// ceiling of its own. Even the lowest tone of a diffuse field has enough angles for three.
+// Gives each tone its number of blocks to itself, so that each can have a ceiling of its own. Even
+// the lowest tone of a diffuse field has enough angles for three.
 pub fn Bands.apart(tones: [Tone], blocks: [Size]) -> Bands {
   require blocks.size == tones.size
 
-  var all = Bands { cuts: [], weights: [], empty_fronts: [], probes: [], slack: 0.0, gain: 1.0 }
-  for index, tone in tones {
-    alone = Bands.of([tone.cut(blocks[index] * lanes)], [copy tone], [1.0])
-    if alone.cuts[0].size != blocks[index] * lanes { panic("each tone's bands fill its blocks") }
-    (start, end) = (all.blocks(), all.blocks() + blocks[index])
-    all.spans.push(Span {
-      start,
-      end,
-      slack: alone.slack,
-      gain: alone.gain,
-      margin: tone.margin(blocks[index]),
-    })
+  cuts = List.filled_by(tones.size, index => {
+    cut = tones[index].cut(blocks[index] * lanes)
+    if cut.size != blocks[index] * lanes { panic("each tone's bands fill its blocks") }
+    cut
+  })
 
-    all.cuts.extend(alone.cuts)
-    all.weights.extend(alone.weights)
-    all.empty_fronts.extend(alone.empty_fronts)
-  }
-
-  all.probes = if blocks.max() == blocks.min() {
-    probes(tones, all.cuts)
+  probes = if blocks.max() == blocks.min() {
+    low_probes(tones, cuts)
   } else {
-    close_probes(tones, all.spans)
+    close_probes(tones, cuts)
   }
 
-  all
-}
-
-fn Bands.of(take cuts: List<List<Band>>, tones: [Tone], shares: [F64]) -> Bands {
-  var weights = List<F64>(), cosines = List<F64>(), slack = 0.0, gain = 1.0
-  for index, share in shares {
-    for Band { arrival, .. } in cuts[index] {
-      weights.push(share * arrival.weight)
-      cosines.push(arrival.cosine)
-      slack += share * arrival.weight * arrival.variance / 12.0
-      gain = max(gain, arrival.gain)
-    }
-  }
-
-  empty_fronts = pack(cosines, 1.0).map(row => Fronts(row))
-  Bands {
-    cuts,
-    weights: pack(weights, 0.0),
-    empty_fronts,
-    probes: probes(tones, cuts),
-    slack,
-    gain,
-  }
+  Bands(cuts, probes)
 }
 
 // A band at which backs are compared, and the usual size of their admittance there.
@@ -114,94 +82,43 @@ pub data Probe { band: Size, usual: F32 }
 
 const probe_count = 7
 
-// A front hides its back from the high tones, so the probes are spread over the lower half or so.
-fn probes(tones: [Tone], cuts: [List<Band>]) -> List<Probe> {
-  List.filled_by(probe_count, index => {
-    tone = (2 * index + 1) * tones.size * 11 / (40 * probe_count)
-    Probe {
-      band: cuts[..tone].sum(each => each.size) + cuts[tone].size / 2,
-      usual: usual_admittance(tones[tone]),
-    }
+// A front hides its back from the high tones, so only about the lower half of them are probed. Like
+// the probes themselves, this decides only how fast the search is.
+const probed_percent = 55
+
+// Cuts the lower tones into equal parts, and probes the middle band of the tone in the middle of
+// each.
+fn low_probes(tones: [Tone], cuts: [List<Band>]) -> List<Probe> {
+  List.filled_by(probe_count, part => {
+    tone = tones.size * probed_percent * (2 * part + 1) / (100 * 2 * probe_count)
+    probe(tones, cuts, tone, cuts[tone].size / 2)
   })
 }
 
-// The tones that have the most blocks are those that decide, so they get the probes.
-fn close_probes(tones: [Tone], spans: [Span]) -> List<Probe> {
-  most = spans.map(span => span.end - span.start).max() else panic("there's a tone")
-  closest = List
-    .filled_by(tones.size, tone => tone)
-    .filter(tone => spans[tone].end - spans[tone].start == most)
+// The tones that have the most bands are those that decide, so they get the probes.
+fn close_probes(tones: [Tone], cuts: [List<Band>]) -> List<Probe> {
+  most = cuts.map(cut => cut.size).max() else panic("there's a tone")
+  closest = List.filled_by(tones.size, tone => tone).filter(tone => cuts[tone].size == most)
   List.filled_by(probe_count, index => {
-    tone = closest[index % closest.size]
-    Probe {
-      band: spans[tone].start * lanes + most * lanes * (index + 2) / (probe_count + 2),
-      usual: usual_admittance(tones[tone]),
-    }
+    probe(tones, cuts, closest[index % closest.size], most * (index + 2) / (probe_count + 2))
   })
 }
 
-fn usual_admittance(tone: Tone) -> F32 { F32(min(0.7 * tone.phase, 1.0)) }
+// `band` is a position among just that tone's.
+fn probe(tones: [Tone], cuts: [List<Band>], tone: Size, band: Size) -> Probe {
+  Probe {
+    band: cuts[..tone].sum(cut => cut.size) + band,
+    usual: F32(min(0.7 * tones[tone].phase, 1.0)),
+  }
+}
 
-fn pack(values: [F64], padding: F32) -> List<Row> {
+pub fn pack(values: [F64], padding: F32) -> List<Row> {
   values.chunks(lanes).map(chunk => {
     var row = [padding; lanes]
     for lane, value in chunk { row[lane] = F32(value) }
     row
   })
 }
-
-pub fn Bands.blocks(self) -> Size { @weights.size }
-
-// Each block that's added to a sum can round it up once more.
-fn Bands.margin(self) -> F64 {
-  tones.band_margin + F64(@blocks()) * F64(F32.epsilon()) / 2.0
-}
-
-// Returns the highest mean absorption that a stack can have, if the discs say that it misses this
-// much.
-pub fn Bands.ceiling(self, missed: F32) -> F64 {
-  absorbed = 1.0 - F64(missed)
-  min(absorbed + @slack, absorbed * @gain) + @margin()
-}
-
-// A stack that misses more than this has a ceiling below `mean`.
-pub fn Bands.most_missed(self, mean: F64) -> F32 {
-  claim every missed: F32 {
-    if -1.0 <= mean <= 2.0 and 0.0 <= missed <= 2.0 and @ceiling(missed) >= mean + 9e-7 {
-      missed <= result
-    }
-  }
-
-  F32(1.0 - max(mean - @margin() - @slack, (mean - @margin()) / @gain))
-}
-
-// The total of these lanes is a floor under the weighted share of the power that's missed with
-// these fronts and backs.
-pub inline fn Bands.least_missed(self, fronts: [Fronts], backs: [Packed]) -> Row {
-  require fronts.size == @weights.size, backs.size == @weights.size
-
-  var sums = [F32(0); lanes]
-  for block in 0..@weights.size {
-    fronts[block].add_least_missed(backs[block].unpack(), @weights[block], edit sums)
-  }
-
-  sums
-}
-
-// Returns the most that's absorbed at one tone with these fronts and backs, if the bands keep the
-// tones apart.
-pub inline fn Bands.ceiling_at(self, tone: Size, fronts: [Fronts], backs: [Packed]) -> F64 {
-  span = @spans[tone]
-  var sums = [F32(0); lanes]
-  for block in span.start..span.end {
-    fronts[block].add_least_missed(backs[block].unpack(), @weights[block], edit sums)
-  }
-
-  absorbed = 1.0 - F64(transfers.total(sums))
-  min(absorbed + span.slack, absorbed * span.gain) + span.margin
-}
-
-pub fn Bands.tones(self) -> Size { @cuts.size }
 
 // A layer's own and mutual admittances at each of a tone's angles.
 data Sweep { own: List<Complex>, mutual: List<Complex> }

@@ -1,8 +1,9 @@
 import random
 import ./absorption { Target }
 import ./field { Incidence }
-import ./models { Hertz, Holes, Hundredths, Model }
+import ./models { Hertz, Holes, Hundredths }
 import ./samples { draw, draw_incidence }
+import ./spans
 import ./stock { Material }
 import ./tones { Lens, band_margin, point_margin }
 
@@ -22,7 +23,7 @@ fn halves(wall: [Layer], split: Size, tones: [Tone], bands: Bands) -> (List<Fron
 
 fn ceiling_of(wall: [Layer], split: Size, tones: [Tone], bands: Bands) -> F64 {
   (fronts, backs) = halves(wall, split, tones, bands)
-  bands.ceiling(transfers.total(bands.least_missed(fronts, backs)))
+  spans.over_all(bands, tones).ceiling_with(fronts, backs)
 }
 
 // Returns how far the highest of the wall's ceilings is above its mean, and checks that none is
@@ -32,7 +33,7 @@ fn headroom(wall: List<Layer>, targets: [Target], incidence: Incidence, fineness
   mean = absorption.means([wall], targets, incidence, :sifting(depth))[0] else 0.0
   printed = absorption.means([wall], targets, incidence, :fine)[0] else 0.0
   all = tones.all(targets, incidence, depth)
-  bands = Bands(all, fineness)
+  bands = Bands.pooled(all, fineness)
   var most = 0.0
   for split in 0..=wall.size {
     ceiling = ceiling_of(wall, split, all, bands)
@@ -90,8 +91,9 @@ test "with the tones apart, no stack is above its ceiling at any one of them" (s
   )
   bands = Bands.apart(all, all.map(_ => 1 + rng.below(3)))
   (fronts, backs) = halves(wall, rng.below(wall.size + 1), all, bands)
+  each_span = spans.one_each(bands, all)
   for index, tone in all {
-    ceiling = bands.ceiling_at(index, fronts, backs)
+    ceiling = each_span[index].ceiling_with(fronts, backs)
     printed = absorption.means([wall], [Target { frequency: tone.frequency }], :diffuse, :fine)[0]
     expect ceiling >= (printed else 0.0) + band_margin / 2.0
     if printed is none { expect ceiling < 0.0005 }
@@ -105,7 +107,7 @@ fn headroom_at(wall: List<Layer>, split: Size, tone: Tone, blocks: Size) -> F64 
   bands = Bands.apart(tones, [blocks])
   (fronts, backs) = halves(wall, split, tones, bands)
   printed = absorption.means([wall], [Target { frequency: tone.frequency }], :diffuse, :fine)[0]
-  bands.ceiling_at(0, fronts, backs) - (printed else 0.0)
+  spans.one_each(bands, tones)[0].ceiling_with(fronts, backs) - (printed else 0.0)
 }
 
 fn tone_for(wall: [Layer], frequency: Hertz) -> Tone {
@@ -179,7 +181,7 @@ test "a target that's out of range adds nothing to a ceiling, wherever the layer
     160,
   )
   for split in 0..=2 {
-    expect 0.05 < ceiling_of(wall, split, all, Bands(all, 24.0)) < 0.101
+    expect 0.05 < ceiling_of(wall, split, all, Bands.pooled(all, 24.0)) < 0.101
   }
 }
 
@@ -228,7 +230,8 @@ test "a ceiling is close, and closer with more bands or at a single angle" {
 }
 
 test "the most that may be missed is what has that ceiling" {
-  bands = Bands(tones.all([Target { frequency: 125 }], :diffuse, 100), 4.0)
+  all = tones.all([Target { frequency: 125 }], :diffuse, 100)
+  span = spans.over_all(Bands.pooled(all, 4.0), all)
   mean = each(0.0005, 0.01, 0.5, 1.0)
-  expect bands.ceiling(bands.most_missed(mean)).is_near(mean, 1e-6)
+  expect span.ceiling(span.most_missed(mean)).is_near(mean, 1e-6)
 }

@@ -6,7 +6,8 @@ import ./choices { Choice }
 import ./discs { Packed, Sections }
 import ./field { Incidence }
 import ./models { Millimeters }
-import ./tones { Lens }
+import ./spans { Spans, TargetSpans }
+import ./tones { Lens, Tone }
 
 // One choice in one set of bands. `on_wall` is the admittance in front of it, if it can be last.
 pub data Enclosed { sections: List<Sections>, on_wall: List<Packed> }
@@ -15,16 +16,15 @@ pub data Enclosed { sections: List<Sections>, on_wall: List<Packed> }
 // needs only one set.
 pub data Catalog { choices: List<Choice>, coarse: View, fine: View? }
 
-pub data View { bands: Bands, slabs: List<Enclosed> }
+pub data View { bands: Bands, spans: Spans, slabs: List<Enclosed> = [] }
 
 const coarse_bands = 4.0
 const fine_bands = 24.0
 
-// What the ceilings are on. One on each target is only for a diffuse field. Its coarse bands have a
-// tone for each target, from low to high, and then one for each closeup.
+// What the ceilings are on. One on each target is only for a diffuse field.
 pub type Ceilings = on_the_mean | on_each_target(closeups: List<Closeup>)
 
-// A closer ceiling on one of the targets.
+// A closer ceiling on one of the targets, which are numbered from low to high.
 pub data Closeup { target: Size, lens: Lens }
 
 // For each target, when it has a ceiling of its own.
@@ -38,25 +38,24 @@ pub fn Catalog.new(
   depth: Millimeters,
   ceilings: Ceilings = :on_the_mean,
 ) -> Catalog {
-  var tones = tones.all(targets, incidence, depth)
-  cuts: List<Bands> = match (ceilings, incidence) {
-    (:on_the_mean, :at(_)) => [Bands(tones, coarse_bands)]
-    (:on_the_mean, :diffuse) => [Bands(tones, coarse_bands), Bands(tones, fine_bands)]
+  var sampled = tones.all(targets, incidence, depth)
+  var views: List<View> = match (ceilings, incidence) {
+    (:on_the_mean, :at(_)) => [View.pooled(sampled, coarse_bands)]
+    (:on_the_mean, :diffuse) => [
+      View.pooled(sampled, coarse_bands),
+      View.pooled(sampled, fine_bands),
+    ]
     (:on_each_target(closeups), _) => {
-      fine = Bands.apart(tones, tones.map(_ => fine_blocks))
-      var blocks: List<Size> = tones.map(_ => coarse_blocks)
-      for closeup in closeups {
-        tones.push(tones[closeup.target].through(closeup.lens))
-        blocks.push(closeup.lens.blocks())
-      }
-
-      [Bands.apart(tones, blocks), fine]
+      fine = View.apart(sampled, fine_blocks, [])
+      for closeup in closeups { sampled.push(sampled[closeup.target].through(closeup.lens)) }
+      [View.apart(sampled, coarse_blocks, closeups), fine]
     }
   }
 
+  sets = views.map(view => view.bands)
   enclosed = parallel.map(choices, choice => {
     var slabs = List<Enclosed>()
-    for sections in take bands.enclose(choice.layer, tones, cuts) {
+    for sections in take bands.enclose(choice.layer, sampled, sets) {
       slabs.push(Enclosed {
         on_wall: if choice.can_end() { on_wall(sections) } else { [] },
         sections,
@@ -66,13 +65,32 @@ pub fn Catalog.new(
     slabs
   })
 
-  var views = cuts.map(bands => View { bands, slabs: [] })
   for slabs in take enclosed {
-    for cut, slab in take slabs { views[cut].slabs.push(slab) }
+    for set, slab in take slabs { views[set].slabs.push(slab) }
   }
 
   coarse = views.remove(0)
   Catalog { choices, coarse, fine: views.pop() }
+}
+
+fn View.pooled(sampled: [Tone], fineness: F64) -> View {
+  pooled = Bands.pooled(sampled, fineness)
+  View { spans: :on_the_mean(spans.over_all(pooled, sampled)), bands: pooled }
+}
+
+// `sampled` has a tone for each target, which gets this many blocks, and then one for each closeup.
+fn View.apart(sampled: [Tone], blocks: Size, closeups: [Closeup]) -> View {
+  targets = sampled.size - closeups.size
+  apart = Bands.apart(
+    sampled,
+    List.filled(targets, blocks) + closeups.map(closeup => closeup.lens.blocks()),
+  )
+  all = spans.one_each(apart, sampled)
+  closer = List.filled_by(closeups.size, at => (closeups[at].target, all[targets + at]))
+  View {
+    bands: apart,
+    spans: :on_each_target(TargetSpans { own: all[..targets], closeups: closer }),
+  }
 }
 
 fn on_wall(sections: [Sections]) -> List<Packed> {

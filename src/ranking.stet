@@ -2,13 +2,13 @@
 import cpu/simd512
 import ./absorption
 import ./backs { Node }
-import ./bands { Bands }
 import ./brief { Brief }
 import ./catalog { Catalog }
 import ./choices { Amount }
 import ./contest { Bar, Contest, entry_fits }
 import ./discs { Packed }
 import ./shortlist { Places, Rank, Shortlist }
+import ./spans { Span }
 import ./transfers { Row, lanes }
 import ./walk { Front, Job, Progress, Referee }
 
@@ -25,10 +25,10 @@ pub fn best(brief: Brief, places: Places) -> Shortlist {
 // The bar, as the most that a stack may miss in one set of bands.
 data Allowance { to_tie: F32, to_beat: F32, rival: Amount }
 
-fn Allowance.new(bar: Bar, bands: Bands) -> Allowance {
+fn Allowance.new(bar: Bar, span: Span) -> Allowance {
   Allowance {
-    to_tie: bands.most_missed(bar.to_tie),
-    to_beat: bands.most_missed(bar.to_beat),
+    to_tie: span.most_missed(bar.to_tie),
+    to_beat: span.most_missed(bar.to_beat),
     rival: bar.rival,
   }
 }
@@ -42,19 +42,19 @@ inline fn Allowance.most_missed(self, used: Amount) -> F32 {
 // place, so long as its ceiling is a millionth above the least mean that gets its score.
 pub proof fn pruning_spares_a_place(
   field: Contest,
-  bands: Bands,
+  span: Span,
   rank: Rank,
   least: Amount,
   missed: F32,
 ) {
   require not field.shortlist.rules_out(rank), contest.uses_at_least(rank, least)
-  require 0.0 <= missed <= 2.0, bands.ceiling(missed) >= absorption.least_mean(rank.score) + 1e-6
-  claim missed <= Allowance(field.bar(), bands).most_missed(least) by {
+  require 0.0 <= missed <= 2.0, span.ceiling(missed) >= absorption.least_mean(rank.score) + 1e-6
+  claim missed <= Allowance(field.bar(), span).most_missed(least) by {
     needed = field.bar().mean_needed(least)
     prove -1.0 <= needed <= absorption.least_mean(rank.score) + 1e-9
     prove needed <= 2.0
-    prove bands.ceiling(missed) >= needed + 9e-7
-    prove missed <= bands.most_missed(needed)
+    prove span.ceiling(missed) >= needed + 9e-7
+    prove missed <= span.most_missed(needed)
   }
 }
 
@@ -62,7 +62,7 @@ pub proof fn pruning_spares_a_place(
 type Ranking { contest: Contest, allowance: Allowance, sums: List<Row> = [] }
 
 fn Ranking.new(take contest: Contest, catalog: Catalog) -> Ranking {
-  Ranking { allowance: Allowance(contest.bar(), catalog.coarse.bands), contest }
+  Ranking { allowance: Allowance(contest.bar(), catalog.coarse.spans.of_the_mean()), contest }
 }
 
 Ranking is Referee {
@@ -84,13 +84,14 @@ Ranking is Referee {
 
     // Adding across lanes has a loop of its own, since it would hold up the next test.
     @sums.grow_to(nodes.size, [0.0; lanes])
+    span = front.spans.of_the_mean()
     edit sums = @sums[..nodes.size]
     for at in 0..nodes.size {
       enclosed = all[Int(nodes[at])].discs[..]
       sums[at] = if enclosed.is_empty() {
         [0.0; lanes]
       } else {
-        front.bands.least_missed(front.fronts, enclosed)
+        span.least_missed(front.fronts, enclosed)
       }
     }
 
@@ -105,8 +106,9 @@ Ranking is Referee {
   }
 
   fn enter(edit self, path: [Size], front: Front, last: [Packed], catalog: Catalog, brief: Brief) {
-    if @contest.enter(path, front.used, front.bands.ceiling(least_missed(front, last)), brief) {
-      @allowance = Allowance(@contest.bar(), catalog.coarse.bands)
+    ceiling = front.spans.of_the_mean().ceiling(least_missed(front, last))
+    if @contest.enter(path, front.used, ceiling, brief) {
+      @allowance = Allowance(@contest.bar(), catalog.coarse.spans.of_the_mean())
     }
   }
 }
@@ -114,5 +116,5 @@ Ranking is Referee {
 // Returns a floor under what's missed with this back behind the front.
 simd fn least_missed(front: Front, back: [Packed]) -> F32 {
   simd512.enable()
-  transfers.total(front.bands.least_missed(front.fronts, back))
+  transfers.total(front.spans.of_the_mean().least_missed(front.fronts, back))
 }

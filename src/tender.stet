@@ -212,17 +212,24 @@ inline fn Tender.floor(self, front: Front, back: [Packed], most: Int) -> Floor {
   if area > most { return :too_dear }
   if back.is_empty() { return :area(area) }
 
-  // The closeups come last, if these bands have them.
-  for turn in 0..front.bands.tones() {
-    tone = @turns.get(turn) else turn
-    need = @focus.closeups.get(turn - @turns.size)?.target else tone
-    ceiling = front.bands.ceiling_at(tone, front.fronts, back)
-    needed = @needs[need].area(absorption.best_score(ceiling)) else return :short_at(need)
-    if needed > most { return :short_at(need) }
-    area = max(area, needed)
+  spans = front.spans.of_each_target()
+  for need in @turns {
+    ceiling = spans.own[need].ceiling_with(front.fronts, back)
+    area = max(area, least_area(@needs[need], ceiling, most) else return :short_at(need))
+  }
+
+  for (need, span) in spans.closeups {
+    ceiling = span.ceiling_with(front.fronts, back)
+    area = max(area, least_area(@needs[need], ceiling, most) else return :short_at(need))
   }
 
   :area(area)
+}
+
+// Returns the least area that could meet a need under this ceiling, unless it's over `most`.
+inline fn least_area(need: Need, ceiling: F64, most: Int) -> Area? {
+  area = try need.area(absorption.best_score(ceiling))
+  if area > most { none } else { area }
 }
 
 fn Tender.score_waiting(edit self, brief: Brief) {

@@ -1,14 +1,15 @@
 // Builds stacks from the room toward the wall, and enters those that a referee can't rule out.
 import parallel
 import ./backs { Backs, Node }
-import ./bands { Bands }
+import ./bands
 import ./brief { Brief }
 import ./catalog { Catalog, Ceilings, View }
 import ./choices { Amount, Kind }
 import ./discs { Fronts, Packed }
+import ./spans { Spans }
 
 // The choices on a path, as one set of bands sees them, and what they use.
-pub data Front { bands: read Bands, fronts: [Fronts], used: Amount }
+pub data Front { spans: read Spans, fronts: [Fronts], used: Amount }
 
 // What a walk is looking for, and the best that it has found.
 pub trait Referee: Owned + Copy {
@@ -390,7 +391,7 @@ fn Walk.keep_hopeful(edit self, job: Job, left: Amount, ahead: Kind) {
   }
 
   @nodes.truncate(fitting)
-  front = Front { bands: job.catalog.coarse.bands, fronts: @coarse.levels[@path.size], used: @used }
+  front = Front { spans: job.catalog.coarse.spans, fronts: @coarse.levels[@path.size], used: @used }
   @referee.keep_hopeful(front, edit @nodes, all)
 }
 
@@ -404,7 +405,7 @@ fn Walk.try_last(edit self, job: Job, last: Size) {
   (view, amount) = (job.catalog.coarse, job.catalog.choices[last].amount)
   if @used.pieces + amount.pieces <= @scope.done { return }
   @coarse.catch_up(view, @path)
-  front = Front { bands: view.bands, fronts: @coarse.levels[@path.size], used: @used }
+  front = Front { spans: view.spans, fronts: @coarse.levels[@path.size], used: @used }
   if @referee.is_hopeful(front, view.slabs[last].on_wall, amount) { @look_closer(job, last) }
 }
 
@@ -421,7 +422,7 @@ fn Walk.look_closer(edit self, job: Job, last: Size) {
   view = if job.catalog.fine is some(fine) { fine } else { job.catalog.coarse }
   edit trail = if job.catalog.fine is none { @coarse } else { @fine }
   trail.catch_up(view, @path)
-  front = Front { bands: view.bands, fronts: trail.levels[@path.size], used }
+  front = Front { spans: view.spans, fronts: trail.levels[@path.size], used }
   @path.push(last)
   @referee.enter(@path, front, view.slabs[last].on_wall, job.catalog, job.brief)
   _ = @path.pop()
