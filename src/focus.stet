@@ -68,14 +68,19 @@ pub fn Focus.blame(edit self, target: Size, waste: Int) {
   if @allowed[target] is some(most) and @waste[target] > most { @is_spent = true }
 }
 
-// Gives a closeup to the target that has wasted the most, and to any that are close behind.
+// A target is close behind the worst if it has wasted at least one part in this many as much. It
+// would likely stop the search next, and each stop builds the whole catalog again.
+const close_behind = 8
+
+// Gives a closeup to the target that has wasted the most, and to any that are close behind. If the
+// focus was spent, that's at least one.
 pub fn Focus.sharpen(edit self) {
   open = List
     .filled_by(@waste.size, target => target)
     .filter(target => @next(target) is not none)
     .sorted_by(target => -@waste[target])
   for target in open {
-    if 8 * @waste[target] >= @waste[open[0]] and @next(target) is some(closeup) {
+    if close_behind * @waste[target] >= @waste[open[0]] and @next(target) is some(closeup) {
       @closeups.push(closeup)
     }
   }

@@ -1,5 +1,6 @@
 // Sizes the treatment for a room: which stacks to buy, and how much of each.
 import ./absorption { Score, Target }
+import ./bidding
 import ./choices
 import ./frontier { Wall }
 import ./limits { Limits }
@@ -7,7 +8,6 @@ import ./sabine { Area, Decay, Volume }
 import ./shortlist { Places }
 import ./stacks { Stack }
 import ./stock { Material }
-import ./tender
 
 // From low to high, with no frequency twice.
 pub type Decays = List<Decay> where every i in 1..it.size { it[i - 1].frequency < it[i].frequency }
@@ -84,7 +84,7 @@ pub fn best(materials: [Material], room: Room, limits: Limits, places: Places) -
   targets = needs.map(need => Target { frequency: need.frequency })
   all = choices.all(materials, targets, limits.amount())
     .filter(choice => needs.all(need => choice.range.has(need.frequency)))
-  found = tender.hold(all, limits.amount(), needs, room.wall, places)
+  found = bidding.hold(all, limits.amount(), needs, room.wall, places)
   if found.bids.is_empty() {
     return if found.least_over is some(area) { :needs_wall(area) } else { :no_area }
   }

@@ -12,109 +12,67 @@ import ./field { Detail }
 import ./focus { Focus }
 import ./frontier { Bid, Frontier, Wall }
 import ./sabine { Area, Need }
-import ./walk { Front, Job, Progress, Referee }
+import ./walk { Front, Referee }
 
 pub type BidCount = Int where it >= 1
-
-// Returns a frontier that begins with the first `wanted` bids among all the stacks that can be
-// built from the choices. The needs go from low to high, as a catalog's tones do. `patience` is as
-// in a Focus, and changes only how long it takes.
-pub fn hold(
-  all: [Choice],
-  limit: Amount,
-  needs: [Need],
-  wall: Wall,
-  wanted: BidCount,
-  patience: Int = focus.usual_patience,
-) -> Frontier {
-  require needs.size > 0, needs.map(need => need.frequency).is_sorted()
-  claim every bid in result.bids { bid_fits(bid, all, limit) }
-
-  targets = needs.map(need => Target { frequency: need.frequency })
-  brief = Brief { choices: all, targets, incidence: :diffuse, limit }
-  var tender = Tender {
-    needs,
-    turns: List.filled_by(needs.size, at => at),
-    frontier: Frontier(wall),
-    focus: Focus(needs.size, all, patience),
-    reach: wanted,
-  }
-
-  var progress = Progress()
-  loop {
-    job = Job(brief, :on_each_target(copy tender.focus.closeups))
-    while job.run(edit tender, edit progress) {
-      if tender.is_sure_of(wanted) { return tender.frontier }
-      tender.reach *= 2
-      (tender.cap, progress) = (tender.frontier.total_at(tender.reach), Progress())
-    }
-
-    if tender.focus.closeups.is_empty() { tender.scout(brief, wanted, patience) }
-    tender.focus.sharpen()
-  }
-}
 
 pub spec fn bid_fits(bid: Bid, all: [Choice], limit: Amount) -> Bool {
   choices.path_fits(bid.path, all, limit)
 }
 
 // A bid that's waiting needs at least its area, and maybe more. One need is enough to rule a stack
-// out, so `turns` has their positions with the likeliest first.
+// out, so `trial_order` has their positions with the likeliest first.
 //
 // The last plans, which need the least wall, are by far the hardest to be sure of, and are seldom
 // shown. So a walk passes over any stack whose total is above `cap`, which is the lowest that the
 // bid in place `reach` has had between its passes. Once its focus is spent, it passes over the rest
-// of its share, which is taken again later.
-type Tender {
-  needs: List<Need>,
-  turns: List<Size>,
-  frontier: Frontier,
-  focus: Focus,
+// of its share. bidding.stet makes up for both.
+pub type Tender {
+  pub readonly needs: List<Need>,
+  pub readonly wanted: BidCount,
+  pub readonly frontier: Frontier,
+  pub readonly focus: Focus,
+  trial_order: List<Size>,
   reach: BidCount,
   cap: i128? = none,
   waiting: List<Bid> = [],
 }
 
-// A scout takes one in this many of the porous materials.
-const thinning = 3
-
-// Stacks may also get through because the frontier is still far from the best, since one more sheet
-// or gap can be worth a lot. Where there are many porous materials, a few of them come close to the
-// best, and make hundreds of times fewer stacks.
-fn Tender.scout(edit self, brief: Brief, wanted: BidCount, patience: Int) {
-  proved require @all_fit(brief)
-  claim @all_fit(brief)
-
-  kept = List.filled_by(brief.choices.size, at => Size(at)).filter(at => {
-    not is_porous(brief.choices[at]) or brief.choices[at].kind % thinning == 1
-  })
-
-  if brief.choices.all(choice => is_porous(choice)) or 3 * kept.size > 2 * brief.choices.size {
-    return
+pub fn Tender.new(
+  all: [Choice],
+  needs: [Need],
+  wall: Wall,
+  wanted: BidCount,
+  patience: Int,
+) -> Tender {
+  Tender {
+    needs,
+    wanted,
+    frontier: Frontier(wall),
+    focus: Focus(needs.size, all, patience),
+    trial_order: List.filled_by(needs.size, at => at),
+    reach: wanted,
   }
-
-  fewer = kept.map(at => brief.choices[at])
-  found = hold(fewer, brief.limit, @needs, @frontier.wall, wanted, patience)
-  renumbered = found.renumbered(kept)
-  prove every index, bid in found.bids {
-    bid_fits(renumbered.bids[index], brief.choices, brief.limit)
-  } by {
-    choices.renumbered_path(bid.path, fewer, kept, brief.choices)
-  }
-
-  @frontier.merge(renumbered)
 }
 
-fn is_porous(choice: Choice) -> Bool { choice.layer.model is :miki(_) | :allard_champoux(_) }
-
-// One find can push out several bids, and then those that move up may have been passed over.
-fn Tender.is_sure_of(self, wanted: BidCount) -> Bool {
+// After a whole walk, whether the wanted bids are all under the cap. One find can push out several
+// bids, and then those that move up may have been passed over.
+pub fn Tender.is_sure(self) -> Bool {
   cap = @cap else return true
-  @frontier.total_at(wanted) is some(total) and total <= cap
+  @frontier.total_at(@wanted) is some(total) and total <= cap
 }
+
+pub fn Tender.raise_cap(edit self) {
+  @reach *= 2
+  @cap = @frontier.total_at(@reach)
+}
+
+pub fn Tender.sharpen(edit self) { @focus.sharpen() }
+
+// Takes in bids that were found elsewhere.
+pub fn Tender.adopt(edit self, found: Frontier) { @frontier.merge(found) }
 
 inline fn Tender.most_area(self, least: Amount, ending: Ending) -> Int {
-  if @focus.is_spent { return 0 }
   most = @frontier.most_area(least, ending)
   if @cap is some(cap) { frontier.affordable(most, least.cost, cap) } else { most }
 }
@@ -127,11 +85,11 @@ spec fn bids_fit(bids: [Bid], brief: Brief) -> Bool {
   every bid in bids { bid_fits(bid, brief.choices, brief.limit) }
 }
 
-spec fn Tender.all_fit(self, brief: Brief) -> Bool {
+pub spec fn Tender.all_fit(self, brief: Brief) -> Bool {
   bids_fit(@waiting, brief) and bids_fit(@frontier.bids, brief)
 }
 
-Tender is Referee {
+pub Tender is Referee {
   spec fn fits(self, brief: Brief) -> Bool { @all_fit(brief) }
   spec fn is_settled(self) -> Bool { @waiting.is_empty() }
 
@@ -140,7 +98,8 @@ Tender is Referee {
   fn heat(self, _catalog: Catalog) -> Tender {
     Tender {
       needs: @needs,
-      turns: @turns,
+      wanted: @wanted,
+      trial_order: @trial_order,
       frontier: @frontier,
       focus: @focus.heat(),
       reach: @reach,
@@ -163,11 +122,13 @@ Tender is Referee {
 
   simd fn is_hopeful(self, front: Front, back: [Packed], least: Amount) -> Bool {
     simd512.enable()
+    if @focus.is_spent { return false }
     @floor(front, back, @most_area(front.used.plus(least), any_ending)) is :area(_)
   }
 
   simd fn keep_hopeful(edit self, front: Front, edit nodes: List<u32>, all: [Node]) {
     simd512.enable()
+    if @focus.is_spent { return nodes.clear() }
     var hopeful = 0
     for at in 0..nodes.size {
       node = all[Int(nodes[at])]
@@ -188,6 +149,7 @@ Tender is Referee {
     brief: Brief,
   ) {
     simd512.enable()
+    if @focus.is_spent { return }
     area = match @floor(front, last, @most_area(front.used, any_ending)) {
       :area(least) => least
       :short_at(need) => return @focus.blame(need, 1)
@@ -213,7 +175,7 @@ inline fn Tender.floor(self, front: Front, back: [Packed], most: Int) -> Floor {
   if back.is_empty() { return :area(area) }
 
   spans = front.spans.of_each_target()
-  for need in @turns {
+  for need in @trial_order {
     ceiling = spans.own[need].ceiling_with(front.fronts, back)
     area = max(area, least_area(@needs[need], ceiling, most) else return :short_at(need))
   }
@@ -249,7 +211,7 @@ Tender is Scorer {
   fn is_more_hopeful(hope: Bid, other: Bid) -> Bool { hope.beats(other) }
 
   fn is_beaten(self, hope: Bid) -> Bool {
-    hope.total() > (@cap else hope.total()) or @frontier.rules_out(hope)
+    (@cap is some(cap) and hope.total() > cap) or @frontier.rules_out(hope)
   }
 
   fn score(edit self, batch: [Bid], brief: Brief) {
@@ -263,18 +225,18 @@ Tender is Scorer {
 fn Tender.measure(edit self, hopes: [Bid], detail: Detail, brief: Brief) -> List<Bid> {
   proved require bids_fit(hopes, brief)
   claim bids_fit(result, brief)
-  claim identical(self, Tender { ..old self, turns: @turns, focus: @focus })
+  claim identical(self, Tender { ..old self, trial_order: @trial_order, focus: @focus })
 
   var left = hopes.map(hope => Bid { ..hope, area: 1 }), dropped = List.filled(@needs.size, 0)
-  for tone in @turns {
+  for need in @trial_order {
     if left.is_empty() { break }
     before = left.size
-    left = @measure_at(@needs[tone], left, detail, brief)
-    dropped[tone] = before - left.size
-    @focus.blame(tone, focus.sifting_waste * dropped[tone])
+    left = @measure_at(@needs[need], left, detail, brief)
+    dropped[need] = before - left.size
+    @focus.blame(need, focus.sifting_waste * dropped[need])
   }
 
-  @turns.sort_by(tone => -dropped[tone])
+  @trial_order.sort_by(need => -dropped[need])
   left
 }
 

@@ -1,5 +1,6 @@
 import random
 import ./absorption { Layers }
+import ./frontier { Bid }
 import ./models { Hundredths }
 import ./samples { draw }
 import ./stock { Material, Money, Offer }
