@@ -2,6 +2,7 @@
 import cli
 import io
 import system
+import ./chart { Chart }
 import ./limits { Limits }
 import ./options { Command, Predict, Search, Sizing }
 import ./plans { Room }
@@ -27,12 +28,8 @@ fn predict(materials: [Material], written: [Text], given: Predict) -> Text {
     stacks.parse(text, materials) catch e { fail Failure.bad_input("\"{text}\": {e.message}") }
   })
 
-  rated = stacks.rate(parsed, materials, targets, incidence)
-  if given.csv {
-    return spreadsheet.render(rated, materials, targets, incidence)
-  }
-
-  report.render(rated, materials, targets, incidence)
+  shown = Chart(stacks.rate(parsed, materials, targets, incidence), materials, targets, incidence)
+  if given.csv { spreadsheet.render(shown, materials) } else { report.render(shown, materials) }
 }
 
 fn propose(materials: [Material], given: Search) -> Text {
@@ -42,12 +39,10 @@ fn propose(materials: [Material], given: Search) -> Text {
   limits = Limits { depth: given.depth, pieces: given.pieces, budget: given.budget }
   outcome = search.best(materials, given.hz.list, incidence, limits, given.top)
   if outcome.best.is_empty() { fail Failure.nothing_found }
-  if given.csv {
-    return spreadsheet.render(outcome.best, materials, given.hz.list, incidence)
-  }
 
-  report.search_heading(outcome.compared, limits)
-    + report.render(outcome.best, materials, given.hz.list, incidence)
+  shown = Chart(outcome.best, materials, given.hz.list, incidence)
+  if given.csv { return spreadsheet.render(shown, materials) }
+  report.search_heading(outcome.compared, limits) + report.render(shown, materials)
 }
 
 fn size(materials: [Material], given: Sizing) -> Text {

@@ -25,6 +25,8 @@ const prandtl = 0.71
 
 pub fn to_float(number: Hundredths) -> F64 { F64(number.units) / 100.0 }
 
+pub fn hertz_text(frequency: Hundredths) -> Text { frequency.text().without_trailing_zeros() }
+
 fn meters(thickness: Millimeters) -> F64 { F64(thickness) / 1000.0 }
 
 pub fn in_wavelengths(thickness: Millimeters, frequency: Hertz) -> F64 {

@@ -1,8 +1,8 @@
 // The text that's printed for a room: a table of plans, the decays that they give, and notes.
 import unicode
 import ./absorption { Score }
+import ./models { hertz_text }
 import ./plans { Plan, Room }
-import ./report { hertz_text }
 import ./sabine { Area, Decay, Volume }
 import ./stock { Material }
 import ./stacks

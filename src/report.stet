@@ -1,17 +1,13 @@
 // The text that's printed: a table of stacks, their absorption curves, and what's out of range.
 import unicode
-import ./absorption { CurvePoint, Target }
+import ./absorption { CurvePoint }
 import ./census { Count }
+import ./chart { Chart, Curve }
 import ./field { Incidence }
 import ./limits { Limits }
-import ./models { Hertz, Hundredths }
-import ./stacks { Piece, Rated }
+import ./models { Hertz, hertz_text }
+import ./stacks { Piece }
 import ./stock { Material }
-
-const third_octaves: List<Hertz> = [
-  50, 63, 80, 100, 125, 160, 200, 250, 315, 400, 500, 630, 800, 1000, 1250, 1600, 2000, 2500, 3150,
-  4000, 5000,
-]
 
 // These keep the curves within 80 columns.
 const curves_across = 4
@@ -19,36 +15,16 @@ const bar_width = 9
 
 const eighth_blocks = ["", "▏", "▎", "▍", "▌", "▋", "▊", "▉"]
 
-pub fn render(
-  rated: [Rated],
-  materials: [Material],
-  targets: [Target],
-  incidence: Incidence,
-) -> Text {
-  frequencies = curve_frequencies(targets)
-  walls = rated.map(entry => stacks.layers(entry.stack, materials))
-  curves = absorption.curves(walls, frequencies, incidence)
+pub fn render(shown: Chart, materials: [Material]) -> Text {
+  var sections = [heading(shown.incidence), summary(shown.curves, materials)].list()
+  for first in 0..shown.curves.size by curves_across { sections.push(curve_table(shown, first)) }
 
-  var sections = [heading(incidence), summary(rated, curves, materials, targets)].list()
-  for first in 0..curves.size by curves_across {
-    sections.push(
-      curve_table(curves[first..].first_items(curves_across), first, frequencies, targets)
-    )
-  }
-
-  notes = range_notes(rated, materials, frequencies)
+  notes = range_notes(shown, materials)
   if not notes.is_empty() {
     sections.push("* Outside a model's stated range. It adds nothing to a score.\n{notes.join("")}")
   }
 
   sections.join("\n")
-}
-
-// Returns the third octaves and the targets, rising, each once.
-pub fn curve_frequencies(targets: [Target]) -> List<Hertz> {
-  var frequencies = (third_octaves + targets.map(target => target.frequency)).sorted()
-  frequencies.dedup()
-  frequencies
 }
 
 pub fn search_heading(compared: Count, limits: Limits) -> Text {
@@ -67,52 +43,30 @@ fn heading(incidence: Incidence) -> Text {
   "Sound arrives {arrival}. Stacks read from room to wall, in mm.\n"
 }
 
-fn is_target(frequency: Hertz, targets: [Target]) -> Bool {
-  targets.any(target => target.frequency == frequency)
-}
-
-// Such a curve's score gets a star.
-pub fn is_out_of_range_at_a_target(curve: [CurvePoint], targets: [Target]) -> Bool {
-  curve.any(point => is_target(point.frequency, targets) and not point.is_in_range)
-}
-
-pub fn hertz_text(frequency: Hundredths) -> Text { frequency.text().without_trailing_zeros() }
-
-fn summary(
-  rated: [Rated],
-  curves: [List<CurvePoint>],
-  materials: [Material],
-  targets: [Target],
-) -> Text {
+fn summary(curves: [Curve], materials: [Material]) -> Text {
   var rows: List<List<Text>> = [["#", "Score", "Depth", "Cost", "Stack"]]
-  for index, entry in rated {
-    is_partial = is_out_of_range_at_a_target(curves[index], targets)
-    score = entry.score.map(value => value.text()) else "-"
+  for index, curve in curves {
     rows.push([
       "{index + 1}",
-      if is_partial { "{score}*" } else { score },
-      "{stacks.depth(entry.stack)}",
-      stacks.cost(entry.stack, materials).map(cost => cost.text()) else "not stocked",
-      stacks.text(entry.stack, materials),
+      curve.score_text(missing: "-"),
+      "{stacks.depth(curve.stack)}",
+      stacks.cost(curve.stack, materials).map(cost => cost.text()) else "not stocked",
+      stacks.text(curve.stack, materials),
     ])
   }
 
   unicode.format_table(rows, [:right, :left, :right, :right])
 }
 
-// `first` is the position of the first of these curves among all the stacks.
-fn curve_table(
-  curves: [List<CurvePoint>],
-  first: Size,
-  frequencies: [Hertz],
-  targets: [Target],
-) -> Text {
+// Returns a table of the next few curves, from the one at `first`.
+fn curve_table(shown: Chart, first: Size) -> Text {
+  curves = shown.curves[first..].first_items(curves_across)
   labels: List<Text> = ["", "Hz"]
   var rows: List<List<Text>> = [labels + List.filled_by(curves.size, i => "#{first + i + 1}")]
-  for index, frequency in frequencies {
-    mark = if is_target(frequency, targets) { ">" } else { "" }
+  for index, frequency in shown.frequencies {
+    mark = if chart.is_target(frequency, shown.targets) { ">" } else { "" }
     label: List<Text> = [mark, hertz_text(frequency)]
-    rows.push(label + curves.map(curve => point_text(curve[index])))
+    rows.push(label + curves.map(curve => point_text(curve.points[index])))
   }
 
   unicode.format_table(rows, [:left, :right])
@@ -136,11 +90,11 @@ fn point_text(point: CurvePoint) -> Text {
 }
 
 // Returns a line for each material that has put a star on a curve.
-fn range_notes(rated: [Rated], materials: [Material], frequencies: [Hertz]) -> List<Text> {
+fn range_notes(shown: Chart, materials: [Material]) -> List<Text> {
   var notes = List<Text>()
-  for entry in rated {
-    for piece in entry.stack {
-      if range_note(piece, materials[piece.material], frequencies) is some(note) {
+  for curve in shown.curves {
+    for piece in curve.stack {
+      if range_note(piece, materials[piece.material], shown.frequencies) is some(note) {
         notes.push_unique(note)
       }
     }

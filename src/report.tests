@@ -1,4 +1,5 @@
 import random
+import ./models { Hundredths }
 import ./plain
 import ./samples
 
@@ -8,7 +9,8 @@ test "a value or a score has a star exactly when the plain version is out of ran
   targets = samples.draw_extreme_targets(edit rng)
   given = List.filled_by(1 + rng.below(6), _ => samples.draw_stack(edit rng, materials))
   walls = given.map(stack => stacks.layers(stack, materials))
-  output = render(stacks.rate(given, materials, targets, :at(0)), materials, targets, :at(0))
+  rated = stacks.rate(given, materials, targets, :at(0))
+  output = render(Chart(rated, materials, targets, :at(0)), materials)
   sections = output.split_text("\n\n").list()
   for index, row in sections[1].lines()[1..] {
     is_trusted = targets.all(target => plain.is_in_range(walls[index], target.frequency))
@@ -19,7 +21,7 @@ test "a value or a score has a star exactly when the plain version is out of ran
   var stars = 0
   for first in 0..walls.size by curves_across {
     rows = sections[2 + first / curves_across].lines()[1..]
-    expect rows.size >= third_octaves.size
+    expect rows.size >= chart.third_octaves.size
     for row in rows {
       numbers = row.words().filter(word => word.bytes.any(byte => byte.is_digit()))
       frequency: Hertz = Hundredths.read(numbers[0]) else panic("a row starts with its frequency")

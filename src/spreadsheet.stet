@@ -1,43 +1,26 @@
 // The CSV that `--csv` prints: a line for each stack, with its depth, cost, score and curve.
-import ./absorption { CurvePoint, Score, Target }
-import ./field { Incidence }
-import ./report
-import ./stacks { Piece, Rated }
+import ./absorption { CurvePoint }
+import ./chart { Chart, Curve }
+import ./models { hertz_text }
+import ./stacks { Piece }
 import ./stock { Material }
 
-pub fn render(
-  rated: [Rated],
-  materials: [Material],
-  targets: [Target],
-  incidence: Incidence,
-) -> Text {
-  frequencies = report.curve_frequencies(targets)
-  walls = rated.map(entry => stacks.layers(entry.stack, materials))
-  curves = absorption.curves(walls, frequencies, incidence)
-
+pub fn render(shown: Chart, materials: [Material]) -> Text {
   labels: List<Text> = ["stack", "depth_mm", "cost", "score"]
-  var output = line(labels + frequencies.map(frequency => report.hertz_text(frequency)))
-  for index, entry in rated {
-    output.add(line(cells(entry, curves[index], materials, targets)))
-  }
-
+  var output = line(labels + shown.frequencies.map(frequency => hertz_text(frequency)))
+  for curve in shown.curves { output.add(line(cells(curve, materials))) }
   output
 }
 
-fn cells(
-  entry: Rated,
-  curve: [CurvePoint],
-  materials: [Material],
-  targets: [Target],
-) -> List<Text> {
+fn cells(curve: Curve, materials: [Material]) -> List<Text> {
   summary: List<Text> = [
-    stack_cell(entry.stack, materials),
-    "{stacks.depth(entry.stack)}",
-    stacks.cost(entry.stack, materials).map(cost => cost.text()) else "",
-    score_cell(entry.score, report.is_out_of_range_at_a_target(curve, targets)),
+    stack_cell(curve.stack, materials),
+    "{stacks.depth(curve.stack)}",
+    stacks.cost(curve.stack, materials).map(cost => cost.text()) else "",
+    curve.score_text(missing: ""),
   ]
 
-  summary + curve.map(point => point_cell(point))
+  summary + curve.points.map(point => point_cell(point))
 }
 
 fn stack_cell(stack: [Piece], materials: [Material]) -> Text {
@@ -45,11 +28,6 @@ fn stack_cell(stack: [Piece], materials: [Material]) -> Text {
   claim result.is_empty() or result[0] is not '=' | '@' | '+' | '-'
 
   stacks.text(stack, materials, separator: "+")
-}
-
-fn score_cell(score: Score?, is_partial: Bool) -> Text {
-  number = score.map(value => value.text()) else ""
-  if is_partial { "{number}*" } else { number }
 }
 
 // Out of range, the number keeps its star, so that it can't be charted as one to be trusted.

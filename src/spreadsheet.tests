@@ -3,7 +3,9 @@ import random
 import unicode
 import ./models { Hertz, Hundredths, to_float }
 import ./plain
+import ./report
 import ./samples
+import ./stacks { Rated }
 
 test "only a comma or a double quote gets a cell quoted" {
   cell = each("", "a b", "it's", "a;b", "=a", "\\.", "laine é", "\u{feff}wool")
@@ -43,8 +45,9 @@ test "each line has the depth, cost and score that the table has, and a stack th
   targets = samples.draw_extreme_targets(edit rng)
   given = List.filled_by(1 + rng.below(6), _ => samples.draw_stack(edit rng, materials))
   rated = stacks.rate(given, materials, targets, :at(0))
-  sections = report.render(rated, materials, targets, :at(0)).split_text("\n\n").list()
-  rows = csv.rows(render(rated, materials, targets, :at(0)), ',')
+  charted = Chart(rated, materials, targets, :at(0))
+  sections = report.render(charted, materials).split_text("\n\n").list()
+  rows = csv.rows(render(charted, materials), ',')
 
   expect rows[0][4..].map(cell => cell[..])
     == sections[2].lines()[1..].map(line => { line.trim_prefix(">").words().list()[0] })
@@ -71,7 +74,7 @@ test "a value is within 0.001 of the plain version, and has a star exactly when 
   given = List.filled_by(1 + rng.below(6), _ => samples.draw_stack(edit rng, materials))
   degrees = rng.below(90)
   rated = stacks.rate(given, materials, targets, :at(degrees))
-  rows = csv.rows(render(rated, materials, targets, :at(degrees)), ',')
+  rows = csv.rows(render(Chart(rated, materials, targets, :at(degrees)), materials), ',')
   for index, row in rows[1..] {
     wall = stacks.layers(given[index], materials)
     is_trusted = targets.all(target => plain.is_in_range(wall, target.frequency))
@@ -97,7 +100,7 @@ test "whatever a stock calls a material, its stack doesn't begin as a formula do
       }
 
       rated = [Rated { stack: [Piece { material: 0, thickness: 5 }], score: none }]
-      cell = csv.rows(render(rated, materials, [], :at(0)), ',')[1][0]
+      cell = csv.rows(render(Chart(rated, materials, [], :at(0)), materials), ',')[1][0]
       expect cell[0] is not '=' | '@' | '+' | '-' and unicode.trim(cell)[0] is not '=' | '@'
     }
   }
