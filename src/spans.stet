@@ -13,7 +13,7 @@ pub type Span {
   weights: List<Row>,
   slack: F64 where 0.0 <= it <= 1.0,
   gain: F64 where 1.0 <= it <= 2.0,
-  margin: F64,
+  margin: F64 where 0.0 <= it <= 1.0,
 }
 
 // Each of the `cuts` comes with its tone's share of the weight.
