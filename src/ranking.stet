@@ -52,8 +52,9 @@ pub proof fn pruning_spares_a_place(
   claim missed <= Allowance(field.bar(), span).most_missed(least) by {
     needed = field.bar().mean_needed(least)
     prove -1.0 <= needed <= absorption.least_mean(rank.score) + 1e-9
-    prove needed <= 2.0
     prove span.ceiling(missed) >= needed + 9e-7
+
+    // This is the claim of `most_missed`, and the allowance is its answer for what's needed.
     prove missed <= span.most_missed(needed)
   }
 }
