@@ -1,8 +1,8 @@
 #!/bin/sh
 # Runs the built program, $PROGRAM, on rooms with a 100-row stock, five pieces in 100 mm and eight
 # frequencies. Each takes a few seconds in the unoptimized build that scripts get, and
-# slow/ten_seconds.sh times the real one.
-# plans.out was printed by a build that had no ceilings, and so sifted every stack.
+# slow/room_ten_seconds.sh times the real one.
+# room_full_stock.out was printed by a build that had no ceilings, and so sifted every stack.
 set -eu
 
 here=$(dirname "$0")
@@ -24,7 +24,7 @@ wide=63:1.2:1,125:1.3:0.8,250:1.3:0.65,500:1.2:0.6,1000:1.2:0.6,2000:1.2:0.6,300
   room supplier.csv --volume 900 --wall 600 --decay $wide --top 100
   room supplier.csv --volume 100000 --wall 10000 --decay $wide --budget 40
   room supplier.csv --volume 80 --wall 100 --decay "${boom%,*},20:2:1"
-} | diff "$here/plans.out" -
+} | diff "$here/room_full_stock.out" -
 
 # Millions of these stacks tie in all but their order.
 {

@@ -3,7 +3,7 @@
 # budget can't change the plans, they have to come within ten seconds without it. It needs an
 # optimized build:
 #
-#     stet build -o tmp/absorber && PROGRAM=tmp/absorber slow/no_guessing.sh
+#     stet build -o tmp/absorber && PROGRAM=tmp/absorber slow/room_no_budget.sh
 set -eu
 
 folder=$(mktemp -d)

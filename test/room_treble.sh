@@ -1,7 +1,7 @@
 #!/bin/sh
 # Runs the built program, $PROGRAM, on a hall that rings in the treble, with stocks of wools in which
-# millions of stacks come within a hundredth of the best. halls.out was printed by a build that had
-# no cap on a plan's total and only wide bands, and so took minutes.
+# millions of stacks come within a hundredth of the best. room_treble.out was printed by a build that
+# had no cap on a plan's total and only wide bands, and so took minutes.
 set -eu
 
 awk 'BEGIN { print "material,model,thickness_mm,price,flow_resistivity"
@@ -25,9 +25,10 @@ room() {
   room twenty.csv --volume 8000 --wall 500
   room hundred.csv --volume 8000 --wall 2000
   room hundred.csv --volume 8000 --wall 1010
-} | diff "$(dirname "$0")/halls.out" -
+} | diff "$(dirname "$0")/room_treble.out" -
 
-# With air gaps, and a wall that only the very best stacks fit. halls_gaps.out is the owner's case.
+# With air gaps, and a wall that only the very best stacks fit. room_treble_gaps.out came with a
+# ticket, as what the program printed then.
 awk 'BEGIN { print "material,model,thickness_mm,price,flow_resistivity,hole_mm,open_percent"
   for (t = 10; t <= 30; t += 10) printf "air,air,%d,%.2f,,,\n", t, 0.3 + t / 50
   for (i = 0; i < 15; i++) for (t = 10; t <= 30; t += 5)
@@ -35,4 +36,4 @@ awk 'BEGIN { print "material,model,thickness_mm,price,flow_resistivity,hole_mm,o
 }' > gaps.csv
 
 decay=1000:1.5:1,2000:1.5:1,4000:1.5:0.8,5000:1.5:0.7
-room gaps.csv --volume 8000 --wall 996 --top 100 | diff "$(dirname "$0")/halls_gaps.out" -
+room gaps.csv --volume 8000 --wall 996 --top 100 | diff "$(dirname "$0")/room_treble_gaps.out" -
