@@ -51,13 +51,14 @@ pub fn one_each(bands: Bands, tones: [Tone]) -> List<Span> {
 }
 
 // The total of these lanes is a floor under the weighted share of the power that's missed with
-// these fronts and backs.
+// these fronts and backs, which are just the span's own blocks. A span over all the tones has them
+// all.
 pub inline fn Span.least_missed(self, fronts: [Fronts], backs: [Packed]) -> Row {
-  blocks = @weights.size
-  (own_fronts, own_backs) = (fronts[@start..][..blocks], backs[@start..][..blocks])
+  require fronts.size == @weights.size, backs.size == @weights.size
+
   var sums = [F32(0); lanes]
-  for block in 0..blocks {
-    own_fronts[block].add_least_missed(own_backs[block].unpack(), @weights[block], edit sums)
+  for block in 0..@weights.size {
+    fronts[block].add_least_missed(backs[block].unpack(), @weights[block], edit sums)
   }
 
   sums
@@ -70,8 +71,10 @@ pub inline fn Span.ceiling(self, missed: F32) -> F64 {
   min(absorbed + @slack, absorbed * @gain) + @margin
 }
 
+// Returns the ceiling with these fronts and backs, which have every block of the bands.
 pub inline fn Span.ceiling_with(self, fronts: [Fronts], backs: [Packed]) -> F64 {
-  @ceiling(transfers.total(@least_missed(fronts, backs)))
+  end = @start + @weights.size
+  @ceiling(transfers.total(@least_missed(fronts[@start..end], backs[@start..end])))
 }
 
 // A stack that misses more than this has a ceiling below `mean`.
